@@ -1,0 +1,3 @@
+// Symbolic partial derivatives of piecewise formulas, with the conditions under which they hold.
+
+pub module
