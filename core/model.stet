@@ -1,0 +1,23 @@
+// What the user supplies, as plain data. It can be built directly, or parsed from text.
+
+import ./fraction { Fraction }
+import ./relation { Relation }
+
+// A formula whose value is a real number. It's undefined wherever a part that it uses is.
+pub type Expr =
+  | number(Fraction)
+  // A variable, or an earlier definition.
+  | name(Text)
+  | sum(List<Expr>)
+  | product(List<Expr>)
+  | negative(Expr)
+  | reciprocal(Expr)
+  | power(Expr, Expr)
+  // A call of a built-in function, such as "min" or "abs", or of one of the user's.
+  | call(Text, List<Expr>)
+  // The value of the first piece whose test holds, or else of the last formula. Later tests and
+  // other pieces aren't used.
+  | piecewise(List<(Test, Expr)>, Expr)
+
+// A formula that's true or false. `all` and `any` stop at the first test that settles them.
+pub type Test = compare(Expr, Relation, Expr) | all(List<Test>) | any(List<Test>) | opposite(Test)
