@@ -39,6 +39,11 @@ pub fn Term.operands(self) -> List<TermId> {
   }
 }
 
+// Says whether the term is true or false, and not a number.
+pub fn Term.is_test(self) -> Bool {
+  self is :truth(_) | :compare(_, _, _) | :opposite(_) | :both(_, _) | :either(_, _)
+}
+
 // Says whether the term only uses terms whose positions are below `end`.
 pub fn Term.uses_only_before(self, end: Size) -> Bool {
   match self {
