@@ -84,6 +84,8 @@ pub proof fn no_term_is_stored_twice(graph: Graph) {
 
 pub fn Graph.new() -> Graph { Graph { terms: [], ids: Map() } }
 
+pub fn Graph.find(self, term: Term) -> TermId? { @ids.get(term) }
+
 // Returns the term's position, after adding it if it's new.
 pub fn Graph.intern(edit self, take term: Term) -> TermId {
   require term.uses_only_before(@terms.size)
