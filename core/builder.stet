@@ -4,12 +4,17 @@
 // defined in more places, as when x/x becomes 1. So where an output is defined has to be worked out
 // from the user's formula, and never from a term.
 
+part logic
+
 import ./exact
 import ./fraction { Fraction }
 import ./graph { Builtin, Graph, Operator, Term, TermId }
+import ./relation { Relation, Verdict }
 
 pub const zero: TermId = 0
 pub const one: TermId = 1
+pub const everywhere: TermId = 2
+pub const nowhere: TermId = 3
 
 // Arithmetic whose result would be longer than this is left in the formula, which is just as exact.
 // Otherwise a few squarings could fill the memory, and coefficients could outgrow a float.
@@ -20,6 +25,7 @@ pub type Builder { pub readonly graph: Graph }
 pub fn Builder.new() -> Builder {
   var graph = Graph.new()
   for n in [0, 1] { _ = graph.intern(:number(Fraction.whole(n))) }
+  for holds in [true, false] { _ = graph.intern(:truth(holds)) }
   Builder { graph }
 }
 

@@ -38,3 +38,28 @@ test "a huge constant is left as a formula" {
   for _ in 0..1000 { square = b.multiply(square, square) }
   expect b.graph.terms.size < 5000
 }
+
+test "conditions on the same terms are merged, and the rest keep their order" {
+  var b = Builder.new()
+  x = b.variable("x")
+  in_domain = b.compare(zero, :at_most, x)
+  is_apart = b.compare(x, :unequal, zero)
+  other = b.compare(b.variable("y"), :less, x)
+  expect b.text(b.all([in_domain, other, is_apart, other])) == "x > 0 and y < x"
+  expect b.either(in_domain, is_apart) == everywhere
+  expect b.all([other, in_domain, b.opposite(in_domain)]) == nowhere
+}
+
+test "a choice of tests asks each only where it's chosen" {
+  var b = Builder.new()
+  is_positive = b.compare(b.variable("x"), :greater, zero)
+  other = b.compare(b.variable("y"), :unequal, zero)
+  expect b.text(b.choose_test(is_positive, other, everywhere)) == "x <= 0 or y != 0"
+  expect b.choose_test(is_positive, is_positive, everywhere) == everywhere
+}
+
+test "a choice between constants is made at once" {
+  var b = Builder.new()
+  expect b.extreme(:min, one, zero) == zero and b.extreme(:max, one, zero) == one
+  expect b.choose(b.compare(one, :less, zero), b.variable("x"), one) == one
+}

@@ -1,0 +1,137 @@
+// Builds tests, and terms that choose between others.
+//
+// A test is read from left to right, and its earlier parts may be what makes the later ones
+// defined. So no rule here reorders them.
+
+part of builder
+
+// Lists of conditions up to this long are searched for repeats when they're joined. A longer one
+// keeps its repeats, so that joining takes constant time.
+const max_searched = 8
+
+pub fn Builder.compare(edit self, a: TermId, relation: Relation, b: TermId) -> TermId {
+  if a == b { return truth(relation.holds(0)) }
+  if @constant(a) is some(left) {
+    if @constant(b) is some(right) { return truth(relation.holds(left.compare(right))) }
+    return @decided(b, relation.flipped(), a)
+  }
+
+  @intern(:compare(a, relation, b))
+}
+
+fn Builder.decided(edit self, a: TermId, verdict: Verdict, b: TermId) -> TermId {
+  match verdict {
+    :settled(holds) => truth(holds)
+    :depends(relation) => @compare(a, relation, b)
+  }
+}
+
+fn truth(holds: Bool) -> TermId {
+  if holds { everywhere } else { nowhere }
+}
+
+pub fn Builder.opposite(edit self, test: TermId) -> TermId {
+  match @graph.terms[test] {
+    :truth(holds) => truth(not holds)
+    :compare(a, relation, b) => @decided(a, relation.opposite(), b)
+    :opposite(inner) => inner
+    else => @intern(:opposite(test))
+  }
+}
+
+pub fn Builder.both(edit self, first: TermId, second: TermId) -> TermId {
+  if first == nowhere or second == everywhere or first == second { return first }
+  if second == nowhere or first == everywhere { return second }
+
+  var parts = @few_parts(first) else return @intern(:both(first, second))
+  later_parts = @few_parts(second) else return @intern(:both(first, second))
+  for part in later_parts { @require_also(edit parts, part) }
+  if parts.has(nowhere) { return nowhere }
+
+  var all = parts[0]
+  for part in parts[1..] { all = @intern(:both(all, part)) }
+  all
+}
+
+// Returns the test that all of these hold.
+pub fn Builder.all(edit self, tests: [TermId]) -> TermId {
+  var all = everywhere
+  for test in tests { all = @both(all, test) }
+  all
+}
+
+// Returns the tests that a chain of `both` joins, or none if there are many.
+fn Builder.few_parts(self, test: TermId) -> List<TermId>? {
+  var parts = List<TermId>(), rest = test
+  for _ in 0..max_searched {
+    :both(earlier, last) = @graph.terms[rest] else {
+      parts.push(rest)
+      return parts.reversed()
+    }
+
+    parts.push(last)
+    rest = earlier
+  }
+
+  none
+}
+
+// Adds a test to the list, unless it can be merged with one that's there.
+fn Builder.require_also(edit self, edit parts: List<TermId>, test: TermId) {
+  for edit part in parts {
+    if part == test { return }
+    if @merged(part, test, (a, b) => a.both(b)) is some(merged) {
+      part = merged
+      return
+    }
+  }
+
+  parts.push(test)
+}
+
+pub fn Builder.either(edit self, first: TermId, second: TermId) -> TermId {
+  if first == everywhere or second == nowhere or first == second { return first }
+  if second == everywhere or first == nowhere { return second }
+  @merged(first, second, (a, b) => a.either(b)) else @intern(:either(first, second))
+}
+
+// Makes one test of two that compare the same terms.
+fn Builder.merged(
+  edit self,
+  first: TermId,
+  second: TermId,
+  merge: fn(Relation, Relation) -> Verdict,
+) -> TermId? {
+  :compare(a, relation, b) = @graph.terms[first] else return none
+  :compare(c, other, d) = @graph.terms[second] else return none
+  if a == c and b == d { @decided(a, merge(relation, other), b) } else { none }
+}
+
+// Chooses between two numbers.
+pub fn Builder.choose(edit self, when: TermId, a: TermId, b: TermId) -> TermId {
+  if when == everywhere or a == b { return a }
+  if when == nowhere { return b }
+  @intern(:choice(when, a, b))
+}
+
+// Chooses between two tests.
+pub fn Builder.choose_test(edit self, when: TermId, a: TermId, b: TermId) -> TermId {
+  if a == b { return a }
+  if b == nowhere { return @both(when, a) }
+  if a == everywhere { return @either(when, b) }
+  @both(@either(@opposite(when), a), @either(when, b))
+}
+
+pub fn Builder.extreme(edit self, operator: Operator, a: TermId, b: TermId) -> TermId {
+  picks_first = @picks_first(operator, a, b)
+  if picks_first == everywhere { return a }
+  if picks_first == nowhere { return b }
+  @commuting(operator, a, b)
+}
+
+// Returns the test that a alone is the min or the max of a and b.
+pub fn Builder.picks_first(edit self, operator: Operator, a: TermId, b: TermId) -> TermId {
+  require operator is :min | :max
+
+  @compare(a, if operator is :min { :less } else { :greater }, b)
+}
