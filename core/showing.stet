@@ -25,6 +25,10 @@ pub data Listing {
   texts: Map<TermId, Text>,
 }
 
+pub fn Listing.text_of(self, root: TermId) -> Str {
+  @texts.get(root) else panic("each root is written")
+}
+
 // Writes several terms, with names for the parts that they share.
 pub fn show_all(graph: Graph, roots: [TermId]) -> Listing {
   ids = graph.used_by(roots)
@@ -58,7 +62,7 @@ pub fn show_all(graph: Graph, roots: [TermId]) -> Listing {
 // Writes one term on one line, followed by the definitions that it needs.
 pub fn show(graph: Graph, id: TermId) -> Text {
   listing = show_all(graph, [id])
-  text = listing.texts.get(id) else panic("each root is written")
+  text = listing.text_of(id)
   if listing.definitions.is_empty() {
     text
   } else {

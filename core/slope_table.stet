@@ -1,0 +1,166 @@
+// The result: a sparse table of partial derivatives, over one list of shared terms.
+
+import ./graph { Graph, Term, TermId }
+import ./showing { show_name }
+
+// A table's text counts an output's structural zeros if there are too many to list.
+const max_listed_zeros = 10
+
+// `value` means something only where the test `defined` holds.
+pub data Output { name: Text, value: TermId, defined: TermId }
+
+// The slope of `outputs[row]` in `variables[column]`. Wherever the test `condition` holds, the
+// output is defined, the slope exists, and `formula` is that slope.
+pub data Entry { row: Size, column: Size, formula: TermId, condition: TermId }
+
+pub type NameError = no_such_output(Text) | no_such_variable(Text)
+
+pub NameError is Shown {
+  fn text(self) -> Text {
+    match self {
+      :no_such_output(name) => "the table has no output named {show_name(name)}"
+      :no_such_variable(name) => "the table has no slopes in {show_name(name)}"
+    }
+  }
+}
+
+pub type Table {
+  graph: Graph,
+  pub readonly variables: List<Text>,
+  pub readonly outputs: List<Output>,
+  // In order of row, and then of column.
+  pub readonly entries: List<Entry>,
+  rows: Map<Text, Size>,
+  columns: Map<Text, Size>,
+}
+
+// Makes a table that has only the terms that it uses.
+pub fn assemble(graph: Graph, variables: [Text], outputs: [Output], entries: [Entry]) -> Table {
+  (kept, moved) = graph.pruned(roots_of(outputs, entries))
+  Table {
+    graph: kept,
+    variables,
+    outputs: outputs.map(output => Output {
+      ..output,
+      value: new_id(moved, output.value),
+      defined: new_id(moved, output.defined),
+    }),
+    entries: entries.sorted_by(entry => (entry.row, entry.column)).map(entry => Entry {
+      ..entry,
+      formula: new_id(moved, entry.formula),
+      condition: new_id(moved, entry.condition),
+    }),
+    rows: positions(outputs.map(output => output.name)),
+    columns: positions(variables),
+  }
+}
+
+fn roots_of(outputs: [Output], entries: [Entry]) -> List<TermId> {
+  var roots = List<TermId>()
+  for output in outputs { roots.extend([output.value, output.defined]) }
+  for entry in entries { roots.extend([entry.formula, entry.condition]) }
+  roots
+}
+
+fn new_id(moved: Map<TermId, TermId>, id: TermId) -> TermId {
+  moved.get(id) else panic("pruning keeps each root")
+}
+
+fn positions(names: [Text]) -> Map<Text, Size> {
+  var found = Map<Text, Size>()
+  for position, name in names { found[name] = position }
+  found
+}
+
+// Returns the terms that the outputs and entries refer to. Each comes after those that it uses.
+pub fn Table.terms(self) -> [Term] {
+  claim every id, term in result { term.uses_only_before(id) }
+  claim every a in 0..result.size {
+    every b in 0..a { result[a] != result[b] }
+  }
+
+  @graph.terms
+}
+
+pub fn Table.row(self, output: Str) -> Size fails NameError {
+  @rows.get(output) else fail :no_such_output(output)
+}
+
+// Returns none for a structural zero, which is when the output never mentions the variable.
+pub fn Table.entry(self, output: Str, variable: Str) -> Entry? fails NameError {
+  column = @columns.get(variable) else fail :no_such_variable(variable)
+  in_row = @row_entries(@row(output))
+  entry = try in_row.get(in_row.partition_point(each => each.column < column))
+  if entry.column == column { entry } else { none }
+}
+
+fn Table.row_entries(self, row: Size) -> [Entry] {
+  start = @entries.partition_point(entry => entry.row < row)
+  @entries[start..@entries.partition_point(entry => entry.row <= row)]
+}
+
+// Returns the variables that the output never mentions.
+pub fn Table.structural_zeros(self, output: Str) -> List<Text> fails NameError {
+  @zeros_in(@row(output))
+}
+
+fn Table.zeros_in(self, row: Size) -> List<Text> {
+  filled = Set.of(@row_entries(row).map(entry => entry.column))
+  var zeros = List<Text>()
+  for column, name in @variables {
+    if not filled.has(column) { zeros.push(name) }
+  }
+
+  zeros
+}
+
+// Splits an entry's condition into tests that all have to hold. The list is empty if the formula
+// holds everywhere. Try them in order, since a test may be undefined where an earlier one fails.
+pub fn Table.conditions(self, entry: Entry) -> List<TermId> {
+  var parts = List<TermId>(), seen = Set<TermId>(), waiting: List<TermId> = [entry.condition]
+  while waiting.pop() is some(id) {
+    if not seen.add(id) { continue }
+    match @graph.terms[id] {
+      :both(first, second) => waiting.extend([second, first])
+      :truth(true) => {}
+      else => parts.push(id)
+    }
+  }
+
+  parts
+}
+
+// Writes one of the table's terms, such as an entry's formula or its condition.
+pub fn Table.show(self, term: TermId) -> Text { showing.show(@graph, term) }
+
+// Writes the shared terms, and then each output with its slopes and their conditions.
+pub Table is Shown {
+  fn text(self) -> Text {
+    listing = showing.show_all(@graph, roots_of(@outputs, @entries))
+    var lines = copy listing.definitions
+    for row, output in @outputs {
+      name = show_name(output.name)
+      lines.push(@line(listing, name, output.value, output.defined))
+      in_row = @row_entries(row)
+      for entry in in_row {
+        label = "  d{name}/d{show_name(@variables[entry.column])}"
+        lines.push(@line(listing, label, entry.formula, entry.condition))
+      }
+
+      zero_count = @variables.size - in_row.size
+      if zero_count > max_listed_zeros {
+        lines.push("  structural zeros: {zero_count} variables")
+      } else if zero_count > 0 {
+        lines.push("  structural zeros: {@zeros_in(row).map(zero => show_name(zero)).join(", ")}")
+      }
+    }
+
+    lines.join("\n")
+  }
+}
+
+fn Table.line(self, listing: showing.Listing, label: Str, value: TermId, test: TermId) -> Text {
+  equation = "{label} = {listing.text_of(value)}"
+  if @graph.terms[test] is :truth(true) { return equation }
+  "{equation}  where {listing.text_of(test)}"
+}
