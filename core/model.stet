@@ -21,3 +21,9 @@ pub type Expr =
 
 // A formula that's true or false. `all` and `any` stop at the first test that settles them.
 pub type Test = compare(Expr, Relation, Expr) | all(List<Test>) | any(List<Test>) | opposite(Test)
+
+// A named formula, which later ones may use. Only an output gets a row in the table.
+pub data Definition { name: Text, formula: Expr, is_output: Bool = true }
+
+// Any name that a model uses and doesn't define is a variable.
+pub data Model { definitions: List<Definition> }

@@ -1,17 +1,17 @@
-// Reads formulas from text.
+// Reads formulas and models from text.
 
 import big { Integer }
 import scan { ParseError, Scanner }
 import unicode
 import ./fraction { Fraction }
-import ./model { Expr, Test }
+import ./model { Definition, Expr, Model, Test }
 import ./relation { Relation }
 
 // The parser is recursive, so the stack limits how deeply brackets, signs and powers can nest.
 const max_nesting = 1000
 
 const digits = ascii_set("0123456789")
-const keywords: List<Text> = ["if", "then", "else", "and", "or", "not"]
+const keywords: List<Text> = ["if", "then", "else", "and", "or", "not", "let"]
 
 // After an opening bracket, the parser can't yet tell whether a number or a test follows.
 type Phrase = number(Expr) | test(Test)
@@ -26,6 +26,12 @@ pub fn parse_test(text: Str) -> Test fails ParseError {
   parse_whole(text, (edit input) => condition(edit input))
 }
 
+// Reads statements such as "let r = x^2 + y^2" and "f = 1/r". Each ends at a semicolon, or at the
+// end of a line that the next one doesn't continue.
+pub fn parse_model(text: Str) -> Model fails ParseError {
+  parse_whole(text, (edit input) => statements(edit input))
+}
+
 fn parse_whole<T: Owned>(text: Str, parse: fn(edit Scanner) -> T fails ParseError | TooDeep) -> T
     fails ParseError {
   var input = scan.new(text, scan.Comments { line: "#" })
@@ -35,6 +41,30 @@ fn parse_whole<T: Owned>(text: Str, parse: fn(edit Scanner) -> T fails ParseErro
 
   input.expect_end()
   parsed
+}
+
+fn statements(edit input: Scanner) -> Model {
+  var model = Model { definitions: [] }
+  while input.skip_to_token() is not none {
+    model.definitions.push(definition(edit input))
+    end_statement(edit input)
+  }
+
+  model
+}
+
+fn definition(edit input: Scanner) -> Definition {
+  is_output = not eat_keyword(edit input, "let")
+  defined = name(edit input, "a name")
+  input.expect_token("=")
+  Definition { name: defined, formula: formula(edit input), is_output }
+}
+
+fn end_statement(edit input: Scanner) {
+  if input.eat_token(";") or input.skip_to_token() is none { return }
+  if input.text_since(0).bytes.last_where(byte => byte is not ' ' | '\t') != '\n' {
+    fail input.error("expected an operator, or the end of the line")
+  }
 }
 
 fn formula(edit input: Scanner) -> Expr {

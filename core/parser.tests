@@ -45,3 +45,21 @@ test "nesting that's too deep is refused" {
   expect complaint("{"(".repeat(999)}x{")".repeat(999)}") == "none"
   expect complaint(each("(", "-", "f(", "2^", "if ").repeat(5000)).contains("more than 1000 deep")
 }
+
+test "a model is a list of statements" {
+  model = parse_model("""
+    # A comment
+    let r = x
+      + y  # The sum goes on.
+    f = r; g = 2;
+    """)
+
+  expect model.definitions == [
+    Definition { name: "r", formula: parse_formula("x + y"), is_output: false },
+    Definition { name: "f", formula: :name("r") },
+    Definition { name: "g", formula: number("2") },
+  ]
+
+  expect parse_model("").definitions.is_empty()
+  expect parse_model("f = 1\ng = 2x") fails ParseError { line: 2, column: 6, .. }
+}
