@@ -93,7 +93,20 @@ pub fn Builder.divide(edit self, a: TermId, b: TermId) -> TermId {
 }
 
 fn Builder.divide_rests(edit self, a: TermId, b: TermId) -> TermId {
-  if b == one { a } else if a == b { one } else { @intern(:binary(:divide, a, b)) }
+  if b == one { return a }
+
+  (a_base, a_exponent) = @split_exponent(a)
+  (b_base, b_exponent) = @split_exponent(b)
+  if a_base == b_base and @folded(a_exponent.minus(b_exponent).abs()) is some(exponent) {
+    power = @power(a_base, exponent)
+    return if a_exponent.compare(b_exponent) >= 0 {
+      power
+    } else {
+      @intern(:binary(:divide, one, power))
+    }
+  }
+
+  @intern(:binary(:divide, a, b))
 }
 
 pub fn Builder.power(edit self, base: TermId, exponent: TermId) -> TermId {

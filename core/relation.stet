@@ -12,7 +12,7 @@ pub table Relation | symbol: Str | if_less: Bool | if_equal: Bool | if_greater: 
 // What a comparison comes to, once it's known which orders it accepts.
 pub type Verdict = settled(Bool) | depends(Relation)
 
-pub fn verdict(if_less: Bool, if_equal: Bool, if_greater: Bool) -> Verdict {
+fn verdict(if_less: Bool, if_equal: Bool, if_greater: Bool) -> Verdict {
   match (if_less, if_equal, if_greater) {
     (false, false, false) => :settled(false)
     (true, false, false) => :depends(:less)
@@ -50,7 +50,7 @@ pub fn Relation.holds(self, order: Int) -> Bool {
   if order < 0 { @if_less } else if order == 0 { @if_equal } else { @if_greater }
 }
 
-pub fn Relation.opposite(self) -> Verdict {
+internal fn Relation.opposite(self) -> Verdict {
   claim every a: Int {
     every b: Int { result.is_between(a, b) != @is_between(a, b) }
   }
@@ -59,7 +59,7 @@ pub fn Relation.opposite(self) -> Verdict {
 }
 
 // Returns the relation that says the same of the two sides when they're swapped.
-pub fn Relation.flipped(self) -> Verdict {
+internal fn Relation.flipped(self) -> Verdict {
   claim every a: Int {
     every b: Int { result.is_between(b, a) == @is_between(a, b) }
   }
@@ -67,7 +67,7 @@ pub fn Relation.flipped(self) -> Verdict {
   verdict(@if_greater, @if_equal, @if_less)
 }
 
-pub fn Relation.both(self, other: Relation) -> Verdict {
+internal fn Relation.both(self, other: Relation) -> Verdict {
   claim every a: Int {
     every b: Int {
       result.is_between(a, b) == (@is_between(a, b) and other.is_between(a, b))
@@ -81,7 +81,7 @@ pub fn Relation.both(self, other: Relation) -> Verdict {
   )
 }
 
-pub fn Relation.either(self, other: Relation) -> Verdict {
+internal fn Relation.either(self, other: Relation) -> Verdict {
   claim every a: Int {
     every b: Int {
       result.is_between(a, b) == (@is_between(a, b) or other.is_between(a, b))

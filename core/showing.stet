@@ -6,7 +6,7 @@ import ./graph { Graph, Operator, Term, TermId }
 import ./parser
 
 // A term that's used twice gets a name such as $1, unless it's this short.
-const longest_repeated_number = 12
+const longest_repeated_number = 8
 const longest_repeated_test = 32
 
 // A longer term than this gets a name in any case, so that the text of a deep graph is written in

@@ -1,0 +1,103 @@
+// The rule for each operation: its value, where it's defined, and how it follows its operands.
+// Nothing here depends on which variable is moving.
+
+import ./builder { Builder, everywhere, one, zero }
+import ./graph { TermId }
+
+// A node's position in the list of all the operations in a model.
+pub type NodeId = distinct Int
+
+// What's known of one of the user's formulas. `value` means something only where `defined` holds.
+pub data Operand { node: NodeId, value: TermId, defined: TermId }
+
+pub data Node { value: TermId, defined: TermId, shape: Shape }
+
+// The terms in a shape are only used where the node is defined.
+pub type Shape =
+  | constant
+  | variable
+  // The chain rule applies.
+  | chain(List<Link>)
+
+// How a node follows one of its operands.
+pub data Link {
+  operand: NodeId,
+  partial: TermId,
+  // Where the node stays defined and continuous as this operand moves.
+  continuous: TermId = everywhere,
+}
+
+pub fn Shape.operands(self) -> List<NodeId> {
+  match self {
+    :constant | :variable => []
+    :chain(links) => links.map(link => link.operand)
+  }
+}
+
+pub fn sum(edit b: Builder, u: Operand, v: Operand) -> Node {
+  Node {
+    value: b.add(u.value, v.value),
+    defined: b.both(u.defined, v.defined),
+    shape: :chain([Link { operand: u.node, partial: one }, Link { operand: v.node, partial: one }]),
+  }
+}
+
+pub fn product(edit b: Builder, u: Operand, v: Operand) -> Node {
+  Node {
+    value: b.multiply(u.value, v.value),
+    defined: b.both(u.defined, v.defined),
+    shape: :chain([
+      Link { operand: u.node, partial: v.value },
+      Link { operand: v.node, partial: u.value },
+    ]),
+  }
+}
+
+pub fn negative(edit b: Builder, u: Operand) -> Node {
+  Node {
+    value: b.negate(u.value),
+    defined: u.defined,
+    shape: :chain([Link { operand: u.node, partial: b.whole(-1) }]),
+  }
+}
+
+pub fn reciprocal(edit b: Builder, u: Operand) -> Node {
+  partial = b.divide(b.whole(-1), b.multiply(u.value, u.value))
+  Node {
+    value: b.divide(one, u.value),
+    defined: b.both(u.defined, b.compare(u.value, :unequal, zero)),
+    shape: :chain([Link { operand: u.node, partial }]),
+  }
+}
+
+// A negative base needs a whole exponent, and 0 needs one that isn't negative. 0^0 is 1.
+pub fn power(edit b: Builder, base: Operand, exponent: Operand) -> Node {
+  u = base.value
+  n = exponent.value
+  value = b.power(u, n)
+  is_whole = b.compare(b.apply(:floor, n), :equal, n)
+  is_nonzero = b.compare(u, :unequal, zero)
+  domain = b.both(
+    b.either(b.compare(u, :at_least, zero), is_whole),
+    b.either(is_nonzero, b.compare(n, :at_least, zero)),
+  )
+
+  is_polynomial = b.both(is_whole, b.compare(n, :greater, zero))
+  by_base = Link {
+    operand: base.node,
+    partial: b.multiply(n, b.power(u, b.subtract(n, one))),
+    continuous: if n == zero { everywhere } else { b.either(is_nonzero, is_polynomial) },
+  }
+
+  by_exponent = Link {
+    operand: exponent.node,
+    partial: b.multiply(value, b.apply(:ln, u)),
+    continuous: b.compare(u, :greater, zero),
+  }
+
+  Node {
+    value,
+    defined: b.all([base.defined, exponent.defined, domain]),
+    shape: :chain([by_base, by_exponent]),
+  }
+}

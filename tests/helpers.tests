@@ -1,0 +1,13 @@
+import slopes { Table }
+
+pub fn table_of(model: Str) -> Table { slopes.differentiate(slopes.parse(model), ["x", "y"]) }
+
+// Returns the slope of a formula in x, and its condition if it has one. Any more statements can
+// follow the formula.
+pub fn by_x(formula: Str) -> Text {
+  found = table_of("f = {formula}")
+  entry = found.entry("f", "x") else return "no entry"
+  slope = found.show(entry.formula)
+  if found.conditions(entry).is_empty() { return slope }
+  "{slope} where {found.show(entry.condition)}"
+}
