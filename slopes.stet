@@ -8,8 +8,10 @@ import ./core/fraction
 import ./core/graph
 import ./core/model
 import ./core/parser
+import ./core/point
 import ./core/problem
 import ./core/relation
+import ./core/scalar
 import ./core/slope_table
 
 // What goes in.
@@ -28,11 +30,14 @@ pub type Term = graph.Term
 pub type TermId = graph.TermId
 pub type Builtin = graph.Builtin
 pub type Operator = graph.Operator
+pub type Point<N: scalar.Scalar> = point.Point<N>
+pub type Slope<N> = point.Slope<N>
 
 // What can go wrong.
 pub type ParseError = scan.ParseError
 pub type ModelError = problem.ModelError
 pub type NameError = slope_table.NameError
+pub type EvaluationError = scalar.EvaluationError
 
 // Reads a model such as "let r = x^2 + y^2; f = min(r, 1)". README.md has the notation.
 pub fn parse(text: Str) -> Model fails ParseError { parser.parse_model(text) }

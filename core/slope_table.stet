@@ -1,6 +1,8 @@
 // The result: a sparse table of partial derivatives, over one list of shared terms.
 
+import ./fraction { Fraction }
 import ./graph { Graph, Term, TermId }
+import ./point { Point }
 import ./showing { show_name }
 
 // A table's text counts an output's structural zeros if there are too many to list.
@@ -129,6 +131,30 @@ pub fn Table.conditions(self, entry: Entry) -> List<TermId> {
 
   parts
 }
+
+// Prepares to evaluate the table in floats. `functions` is given the name and the arguments of each
+// call of one of the user's functions. The conditions are tested in floats too, so they can be
+// misjudged within a rounding error of a corner.
+pub fn Table.at(
+  self,
+  inputs: Map<Text, F64>,
+  take functions: fn(Str, [F64]) -> F64? = no_functions,
+) -> Point<F64> {
+  point.new(self, inputs, functions, max_bits: 64)
+}
+
+// Prepares to evaluate the table with no rounding. A short formula can have a huge value, so it's
+// an error for a numerator or a denominator to take more than max_bits.
+pub fn Table.exactly_at(
+  self,
+  inputs: Map<Text, Fraction>,
+  take functions: fn(Str, [Fraction]) -> Fraction? = no_functions,
+  max_bits: Size = 1_000_000,
+) -> Point<Fraction> {
+  point.new(self, inputs, functions, max_bits)
+}
+
+fn no_functions<N: Owned>(_name: Str, _arguments: [N]) -> N? { none }
 
 // Writes one of the table's terms, such as an entry's formula or its condition.
 pub fn Table.show(self, term: TermId) -> Text { showing.show(@graph, term) }

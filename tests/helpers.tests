@@ -1,4 +1,4 @@
-import slopes { Table }
+import slopes { Fraction, Table }
 
 pub fn table_of(model: Str) -> Table { slopes.differentiate(slopes.parse(model), ["x", "y"]) }
 
@@ -10,4 +10,12 @@ pub fn by_x(formula: Str) -> Text {
   slope = found.show(entry.formula)
   if found.conditions(entry).is_empty() { return slope }
   "{slope} where {found.show(entry.condition)}"
+}
+
+pub fn fraction(text: Str) -> Fraction { Fraction.read(text) else panic("it's a fraction") }
+
+pub fn floats(x: F64, y: F64) -> Map<Text, F64> { Map.of_pairs([("x", x), ("y", y)]) }
+
+pub fn fractions(x: Str, y: Str) -> Map<Text, Fraction> {
+  Map.of_pairs([("x", fraction(x)), ("y", fraction(y))])
 }
