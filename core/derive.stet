@@ -1,15 +1,11 @@
 // Carries each variable's slopes forward, through just the nodes that mention it.
 
-import ./builder { Builder, everywhere, one, zero }
-import ./graph { TermId }
 import ./model { Model }
+import ./motion { Motion }
 import ./problem { ModelError }
-import ./rules { Link, Node, NodeId, Shape }
+import ./rules { Node, NodeId }
 import ./slope_table { Entry, Output, Table }
 import ./source { Source }
-
-// Given that a node is defined, its slope exists and is `formula` wherever `smooth` holds.
-data Slope { formula: TermId, smooth: TermId }
 
 // Builds the partial derivatives of the model's outputs in these variables. Any other variable is
 // held constant.
@@ -23,10 +19,11 @@ pub fn differentiate(model: Model, variables: [Text]) -> Table fails ModelError 
   var entries = List<Entry>()
   for column, name in variables {
     variable = source.variables.get(name) else continue
-    var motion = Motion {}
+    var motion = Motion.new()
     for id in mentioning(users, variable.node) {
       node = source.nodes[Int(id)]
-      slope = motion.advance(edit source.terms, id, node.shape)
+      motion.find_continuity(edit source.terms, id, node.shape)
+      slope = motion.find_slope(edit source.terms, id, node.shape)
       for row in rows.get(id) else continue {
         condition = source.terms.both(node.defined, slope.smooth)
         entries.push(Entry { row, column, formula: slope.formula, condition })
@@ -71,30 +68,4 @@ fn mentioning(users: [List<NodeId>], variable: NodeId) -> List<NodeId> {
   }
 
   found.keys().sorted()
-}
-
-// What happens to each node as one variable moves. A node that isn't here doesn't mention it.
-type Motion { slopes: Map<NodeId, Slope> = Map() }
-
-// Works out a node that mentions the variable, once its operands are done.
-fn Motion.advance(edit self, edit b: Builder, id: NodeId, shape: Shape) -> Slope {
-  slope = match shape {
-    :constant => Slope { formula: zero, smooth: everywhere }
-    :variable => Slope { formula: one, smooth: everywhere }
-    :chain(links) => @chain_slope(edit b, links)
-  }
-
-  @slopes[id] = slope
-  slope
-}
-
-fn Motion.chain_slope(self, edit b: Builder, links: [Link]) -> Slope {
-  var formula = zero, smooth = everywhere
-  for link in links {
-    inner = @slopes.get(link.operand) else continue
-    formula = b.add(formula, b.multiply(link.partial, inner.formula))
-    smooth = b.all([smooth, inner.smooth, link.continuous])
-  }
-
-  Slope { formula, smooth }
 }

@@ -10,6 +10,7 @@ pub type ModelError =
   | not_a_variable(Text)
   | repeated_variable(Text)
   | too_deep(Text)
+  | wrong_argument_count(function: Text, given: Size)
   | unsupported
 
 pub ModelError is Shown {
@@ -20,7 +21,10 @@ pub ModelError is Shown {
       :not_a_variable(name) => "{show_name(name)} is defined by the model, so it isn't a variable"
       :repeated_variable(name) => "the variable {show_name(name)} is listed twice"
       :too_deep(name) => "{show_name(name)} nests too deeply, so give some of its parts names"
-      :unsupported => "only arithmetic is supported so far"
+      :wrong_argument_count(function, given) => {
+        "{show_name(function)} doesn't take {given.with_noun("argument", "arguments")}"
+      }
+      :unsupported => "only min and max are supported so far"
     }
   }
 }

@@ -2,7 +2,8 @@
 // Nothing here depends on which variable is moving.
 
 import ./builder { Builder, everywhere, one, zero }
-import ./graph { TermId }
+import ./graph { Operator, TermId }
+import ./relation { Relation }
 
 // A node's position in the list of all the operations in a model.
 pub type NodeId = distinct Int
@@ -18,6 +19,12 @@ pub type Shape =
   | variable
   // The chain rule applies.
   | chain(List<Link>)
+  // The value stays the same nearby, wherever the operands are continuous and `is_level` holds.
+  | plateau(operands: List<NodeId>, is_level: TermId)
+  // A min or a max, which is continuous even where it changes sides.
+  | extreme(first: NodeId, second: NodeId, picks_first: TermId, is_apart: TermId)
+  // A choice by a test whose value is `holds`. A side that's none is a constant.
+  | branch(test: NodeId, holds: TermId, taken: NodeId?, otherwise: NodeId?)
 
 // How a node follows one of its operands.
 pub data Link {
@@ -31,6 +38,9 @@ pub fn Shape.operands(self) -> List<NodeId> {
   match self {
     :constant | :variable => []
     :chain(links) => links.map(link => link.operand)
+    :plateau(operands, _) => operands
+    :extreme(first, second, _, _) => [first, second]
+    :branch(test, _, taken, otherwise) => [some(test), taken, otherwise].filter_map(node => node)
   }
 }
 
@@ -99,5 +109,57 @@ pub fn power(edit b: Builder, base: Operand, exponent: Operand) -> Node {
     value,
     defined: b.all([base.defined, exponent.defined, domain]),
     shape: :chain([by_base, by_exponent]),
+  }
+}
+
+pub fn smaller(edit b: Builder, u: Operand, v: Operand) -> Node { extreme(edit b, :min, u, v) }
+pub fn larger(edit b: Builder, u: Operand, v: Operand) -> Node { extreme(edit b, :max, u, v) }
+
+fn extreme(edit b: Builder, operator: Operator, u: Operand, v: Operand) -> Node {
+  is_apart = if u.value == v.value { everywhere } else { b.compare(u.value, :unequal, v.value) }
+  Node {
+    value: b.extreme(operator, u.value, v.value),
+    defined: b.both(u.defined, v.defined),
+    shape: :extreme(u.node, v.node, b.picks_first(operator, u.value, v.value), is_apart),
+  }
+}
+
+pub fn choice(edit b: Builder, test: Operand, u: Operand, v: Operand) -> Node {
+  Node {
+    value: b.choose(test.value, u.value, v.value),
+    defined: b.both(test.defined, b.choose_test(test.value, u.defined, v.defined)),
+    shape: :branch(test.node, test.value, u.node, v.node),
+  }
+}
+
+pub fn comparison(edit b: Builder, u: Operand, relation: Relation, v: Operand) -> Node {
+  Node {
+    value: b.compare(u.value, relation, v.value),
+    defined: b.both(u.defined, v.defined),
+    shape: :plateau([u.node, v.node], b.compare(u.value, :unequal, v.value)),
+  }
+}
+
+pub fn opposite(edit b: Builder, test: Operand) -> Node {
+  Node {
+    value: b.opposite(test.value),
+    defined: test.defined,
+    shape: :plateau([test.node], everywhere),
+  }
+}
+
+pub fn both(edit b: Builder, first: Operand, second: Operand) -> Node {
+  Node {
+    value: b.both(first.value, second.value),
+    defined: b.both(first.defined, b.choose_test(first.value, second.defined, everywhere)),
+    shape: :branch(first.node, first.value, second.node, none),
+  }
+}
+
+pub fn either(edit b: Builder, first: Operand, second: Operand) -> Node {
+  Node {
+    value: b.either(first.value, second.value),
+    defined: b.both(first.defined, b.choose_test(first.value, everywhere, second.defined)),
+    shape: :branch(first.node, first.value, none, second.node),
   }
 }

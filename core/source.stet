@@ -3,8 +3,9 @@
 // The list mirrors what the user wrote, and isn't simplified. So it still knows that x/x mentions
 // x, and is undefined at 0.
 
-import ./builder { Builder, everywhere }
-import ./model { Definition, Expr, Model }
+import ./builder { Builder, everywhere, nowhere, one, zero }
+import ./graph { TermId }
+import ./model { Definition, Expr, Model, Test }
 import ./problem { ModelError }
 import ./rules { Node, NodeId, Operand }
 
@@ -40,7 +41,7 @@ fn Source.push(edit self, take node: Node) -> Operand {
   operand
 }
 
-fn Source.constant(edit self, value: Size) -> Operand {
+fn Source.constant(edit self, value: TermId) -> Operand {
   @push(Node { value, defined: everywhere, shape: :constant })
 }
 
@@ -50,8 +51,8 @@ fn Source.formula(edit self, expr: Expr) -> Operand fails ModelError | TooDeep {
   match expr {
     :number(value) => @constant(@terms.number(value))
     :name(name) => @named(name)
-    :sum(terms) => @combined(@formulas(terms), rules.sum) else @constant(builder.zero)
-    :product(factors) => @combined(@formulas(factors), rules.product) else @constant(builder.one)
+    :sum(terms) => @combined(@formulas(terms), rules.sum) else @constant(zero)
+    :product(factors) => @combined(@formulas(factors), rules.product) else @constant(one)
     :negative(inner) => {
       operand = @formula(inner)
       @push(rules.negative(edit @terms, operand))
@@ -64,8 +65,50 @@ fn Source.formula(edit self, expr: Expr) -> Operand fails ModelError | TooDeep {
       operands = (@formula(base), @formula(exponent))
       @push(rules.power(edit @terms, operands.0, operands.1))
     }
-    :call(_, _) | :piecewise(_, _) => fail ModelError.unsupported
+    :call(name, arguments) => @call(name, @formulas(arguments))
+    :piecewise(pieces, last) => @piecewise(pieces, last)
   }
+}
+
+fn Source.piecewise(edit self, pieces: [(Test, Expr)], last: Expr) -> Operand {
+  var sides = List<(Operand, Operand)>()
+  for (when, value) in pieces { sides.push((@test(when), @formula(value))) }
+  var rest = @formula(last)
+  for (when, value) in reverse sides { rest = @push(rules.choice(edit @terms, when, value, rest)) }
+  rest
+}
+
+fn Source.test(edit self, test: Test) -> Operand fails ModelError | TooDeep {
+  max_depth max_formula_depth
+
+  match test {
+    :compare(left, relation, right) => {
+      sides = (@formula(left), @formula(right))
+      @push(rules.comparison(edit @terms, sides.0, relation, sides.1))
+    }
+    :all(tests) => @combined(@tests(tests), rules.both) else @constant(everywhere)
+    :any(tests) => @combined(@tests(tests), rules.either) else @constant(nowhere)
+    :opposite(inner) => {
+      operand = @test(inner)
+      @push(rules.opposite(edit @terms, operand))
+    }
+  }
+}
+
+fn Source.call(edit self, name: Str, arguments: [Operand]) -> Operand fails ModelError {
+  called = match name {
+    "min" => @combined(arguments, rules.smaller)
+    "max" => @combined(arguments, rules.larger)
+    else => fail :unsupported
+  }
+
+  called else fail :wrong_argument_count(name, arguments.size)
+}
+
+fn Source.tests(edit self, tests: [Test]) -> List<Operand> {
+  var operands = List<Operand>()
+  for test in tests { operands.push(@test(test)) }
+  operands
 }
 
 fn Source.formulas(edit self, exprs: [Expr]) -> List<Operand> {
