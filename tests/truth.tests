@@ -1,0 +1,106 @@
+// Compares the tables of random models with the definition of a derivative.
+
+import random
+import slopes { Fraction, Table }
+import ./helpers { fraction, fractions, table_of }
+import ./reference { Formula, Walk }
+
+const coordinates: List<Text> = ["-1", "0", "1/2", "1", "2"]
+
+// With exact numbers, a step can be so small that a quotient is within a hair of the true slope.
+const step = fraction("1/1{"0".repeat(60)}")
+const tolerance = fraction("1/1{"0".repeat(30)}")
+
+fn is_slope_from_side(formula: Formula, start: Walk, by: Fraction, slope: Fraction) -> Bool {
+  var here = copy start, there = Walk { ..start, x: start.x.plus(by) }
+  before = reference.value_of(edit here, formula) else return false
+  after = reference.value_of(edit there, formula) else return false
+  quotient = after.minus(before).over(by) else panic("the step isn't 0")
+  quotient.minus(slope).abs().compare(tolerance) < 0
+}
+
+// Returns what's wrong with an output's value or its slope in x, at one point.
+fn fault_at(found: Table, output: Str, formula: Formula, x: Str, y: Str) -> Text? {
+  var at = found.exactly_at(fractions(x, y)), walk = Walk { x: fraction(x), y: fraction(y) }
+  expected = reference.value_of(edit walk, formula)
+  if at.value(output) != expected { return "the value is wrong" }
+
+  match at.slope(output, "x") {
+    :undefined => if expected is not none { return "it's called undefined" }
+    :may_not_exist(_) => if not walk.met_edge { return "it's ruled out, away from any edge" }
+    :value(slope) => for by in [step, step.negated()] {
+      if not is_slope_from_side(formula, walk, by, slope) { return "{slope} isn't the slope" }
+    }
+  }
+
+  none
+}
+
+fn fault(found: Table, output: Str, formula: Formula) -> Text {
+  text = reference.written(formula)
+  if (found.entry(output, "x") is not none) != reference.mentions_x(formula) {
+    return "{text}: the entry should be there exactly if x is"
+  }
+
+  for x in coordinates {
+    for y in coordinates {
+      if fault_at(found, output, formula, x, y) is some(why) { return "{text} at {x}, {y}: {why}" }
+    }
+  }
+
+  ""
+}
+
+test "a slope is right where its conditions hold, and they fail only at an edge" (seed: u64) {
+  var rng = random.new(seed)
+  for depth in [1, 2, 2, 3, 3, 4] {
+    f = reference.random_formula(edit rng, depth)
+    g = reference.random_formula(edit rng, depth)
+    found = table_of("f = {reference.written(f)}; g = {reference.written(g)}; h = f*g - f")
+    expect fault(found, "f", f) == ""
+    expect fault(found, "g", g) == ""
+    expect fault(found, "h", :two("-", :two("*", f, g), f)) == ""
+  }
+}
+
+// coefficient * x^x_power * y^y_power
+data Monomial { top: i32, bottom: Bottom, x_power: Degree, y_power: Degree }
+type Bottom = u32 where it > 0
+type Degree = Int where 0 <= it <= 6
+type Polynomial = List<Monomial> where it.size <= 6
+
+fn polynomial_text(terms: [Monomial]) -> Text {
+  var text = "0"
+  for m in terms {
+    text.add(" + {m.top}/{m.bottom}*x^{m.x_power}*y^{m.y_power}")
+  }
+
+  text
+}
+
+test "the slope of a product of polynomials is exact everywhere" (
+  p: Polynomial,
+  q: Polynomial,
+  x_sevenths: i8,
+  y_thirds: i8,
+) {
+  x = fraction("{x_sevenths}/7")
+  y = fraction("{y_thirds}/3")
+
+  // The reference multiplies the product out, and lowers each power of x.
+  var expected = Fraction.whole(0)
+  for a in p {
+    for b in q {
+      degree = a.x_power + b.x_power
+      var term = fraction("{a.top}/{a.bottom}").times(fraction("{b.top}/{b.bottom}"))
+      for _ in 1..degree { term = term.times(x) }
+      for _ in 0..a.y_power + b.y_power { term = term.times(y) }
+      expected = expected.plus(term.times(Fraction.whole(degree)))
+    }
+  }
+
+  found = table_of("f = ({polynomial_text(p)}) * ({polynomial_text(q)})")
+  var at = found.exactly_at(fractions("{x}", "{y}"))
+  expect at.slope("f", "x") == :value(expected)
+  expect found.entries.all(entry => found.conditions(entry).is_empty())
+}
