@@ -70,7 +70,7 @@ fn Motion.chain_slope(self, edit b: Builder, links: [Link]) -> Slope {
   for link in links {
     inner = @slopes.get(link.operand) else continue
     formula = b.add(formula, b.multiply(link.partial, inner.formula))
-    smooth = b.all([smooth, inner.smooth, link.continuous])
+    smooth = b.all([smooth, inner.smooth, link.continuous, link.smooth])
   }
 
   Slope { formula, smooth }

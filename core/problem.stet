@@ -24,7 +24,7 @@ pub ModelError is Shown {
       :wrong_argument_count(function, given) => {
         "{show_name(function)} doesn't take {given.with_noun("argument", "arguments")}"
       }
-      :unsupported => "only min and max are supported so far"
+      :unsupported => "only built-in functions are supported so far"
     }
   }
 }

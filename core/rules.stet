@@ -2,7 +2,7 @@
 // Nothing here depends on which variable is moving.
 
 import ./builder { Builder, everywhere, one, zero }
-import ./graph { Operator, TermId }
+import ./graph { Builtin, Operator, TermId }
 import ./relation { Relation }
 
 // A node's position in the list of all the operations in a model.
@@ -32,6 +32,8 @@ pub data Link {
   partial: TermId,
   // Where the node stays defined and continuous as this operand moves.
   continuous: TermId = everywhere,
+  // Where it has no corner, given that it's continuous.
+  smooth: TermId = everywhere,
 }
 
 pub fn Shape.operands(self) -> List<NodeId> {
@@ -109,6 +111,45 @@ pub fn power(edit b: Builder, base: Operand, exponent: Operand) -> Node {
     value,
     defined: b.all([base.defined, exponent.defined, domain]),
     shape: :chain([by_base, by_exponent]),
+  }
+}
+
+pub fn builtin(edit b: Builder, function: Builtin, operand: Operand) -> Node {
+  u = operand.value
+  value = b.apply(function, u)
+  domain = match function {
+    :sqrt => b.compare(u, :at_least, zero)
+    :ln => b.compare(u, :greater, zero)
+    :tan => b.compare(b.apply(:cos, u), :unequal, zero)
+    :abs | :sign | :floor | :exp | :sin | :cos | :atan | :tanh => everywhere
+  }
+
+  is_nonzero = b.compare(u, :unequal, zero)
+  link = Link { operand: operand.node, partial: builtin_slope(edit b, function, u, value) }
+  shape: Shape = match function {
+    :abs => :chain([Link { ..link, smooth: is_nonzero }])
+    :sqrt => :chain([Link { ..link, continuous: is_nonzero }])
+    :sign => :plateau([operand.node], is_nonzero)
+    :floor => :plateau([operand.node], b.compare(value, :unequal, u))
+    :exp | :ln | :sin | :cos | :tan | :atan | :tanh => :chain([link])
+  }
+
+  Node { value, defined: b.both(operand.defined, domain), shape }
+}
+
+// Returns the slope of a function at u, where it has this value.
+fn builtin_slope(edit b: Builder, function: Builtin, u: TermId, value: TermId) -> TermId {
+  match function {
+    :abs => b.apply(:sign, u)
+    :sign | :floor => zero
+    :sqrt => b.divide(one, b.add(value, value))
+    :exp => value
+    :ln => b.divide(one, u)
+    :sin => b.apply(:cos, u)
+    :cos => b.negate(b.apply(:sin, u))
+    :tan => b.add(one, b.multiply(value, value))
+    :atan => b.divide(one, b.add(one, b.multiply(u, u)))
+    :tanh => b.subtract(one, b.multiply(value, value))
   }
 }
 

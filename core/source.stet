@@ -4,7 +4,7 @@
 // x, and is undefined at 0.
 
 import ./builder { Builder, everywhere, nowhere, one, zero }
-import ./graph { TermId }
+import ./graph { Builtin, TermId }
 import ./model { Definition, Expr, Model, Test }
 import ./problem { ModelError }
 import ./rules { Node, NodeId, Operand }
@@ -96,6 +96,11 @@ fn Source.test(edit self, test: Test) -> Operand fails ModelError | TooDeep {
 }
 
 fn Source.call(edit self, name: Str, arguments: [Operand]) -> Operand fails ModelError {
+  if Builtin.from_name(name) is some(function) {
+    [argument] = arguments else fail :wrong_argument_count(name, arguments.size)
+    return @push(rules.builtin(edit @terms, function, argument))
+  }
+
   called = match name {
     "min" => @combined(arguments, rules.smaller)
     "max" => @combined(arguments, rules.larger)

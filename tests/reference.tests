@@ -9,6 +9,7 @@ pub type Formula =
   | x
   | y
   | power(Formula, Int)
+  | one(Text, Formula)
   | two(Text, Formula, Formula)
   | conditional(Question, Formula, Formula)
 
@@ -28,9 +29,10 @@ pub fn random_formula(edit rng: Rng, depth: Int) -> Formula {
   }
 
   first = random_formula(edit rng, depth - 1)
-  match rng.below(8) {
+  match rng.below(10) {
     0 => :power(first, rng.between(-2, 3))
-    1 | 2 => {
+    1 | 2 => :one(pick(edit rng, ["abs", "abs", "sign", "floor"]), first)
+    3 | 4 => {
       question = random_question(edit rng, depth - 1)
       :conditional(question, first, random_formula(edit rng, depth - 1))
     }
@@ -60,6 +62,7 @@ pub fn written(formula: Formula) -> Text {
     :x => "x"
     :y => "y"
     :power(base, n) => "({written(base)}^{n})"
+    :one(name, a) => "{name}({written(a)})"
     :two(name, a, b) if name.size > 1 => "{name}({written(a)}, {written(b)})"
     :two(operator, a, b) => "({written(a)} {operator} {written(b)})"
     :conditional(when, a, b) => "(if {asked(when)} then {written(a)} else {written(b)})"
@@ -94,6 +97,16 @@ pub fn value_of(edit walk: Walk, formula: Formula) -> Fraction? {
       var product = Fraction.whole(1)
       for _ in 0..n.abs() { product = product.times(factor) }
       if n >= 0 { product } else { Fraction.whole(1).over(product) }
+    }
+    :one(name, a) => {
+      u = try value_of(edit walk, a)
+      is_edge = if name == "floor" { u.is_whole() } else { u.sign() == 0 }
+      if is_edge and mentions_x(a) { walk.met_edge = true }
+      match name {
+        "abs" => if u.sign() < 0 { u.negated() } else { u }
+        "sign" => Fraction.whole(u.sign())
+        else => u.floor()
+      }
     }
     :two(operator, a, b) => {
       left = try value_of(edit walk, a)
