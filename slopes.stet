@@ -17,6 +17,7 @@ import ./core/slope_table
 // What goes in.
 pub type Model = model.Model
 pub type Definition = model.Definition
+pub type Template = model.Template
 pub type Expr = model.Expr
 pub type Test = model.Test
 pub type Relation = relation.Relation
@@ -36,6 +37,7 @@ pub type Slope<N> = point.Slope<N>
 // What can go wrong.
 pub type ParseError = scan.ParseError
 pub type ModelError = problem.ModelError
+pub type MissingSlope = problem.MissingSlope
 pub type NameError = slope_table.NameError
 pub type EvaluationError = scalar.EvaluationError
 

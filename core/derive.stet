@@ -2,7 +2,7 @@
 
 import ./model { Model }
 import ./motion { Motion }
-import ./problem { ModelError }
+import ./problem { MissingSlope, ModelError }
 import ./rules { Node, NodeId }
 import ./slope_table { Entry, Output, Table }
 import ./source { Source }
@@ -12,6 +12,9 @@ import ./source { Source }
 pub fn differentiate(model: Model, variables: [Text]) -> Table fails ModelError {
   var source = Source.new(model)
   check_variables(source, variables)
+  is_used = used_by_outputs(source)
+  check_templates(source, variables, is_used)
+
   users = users_of(source.nodes)
   var rows = Map<NodeId, List<Size>>()
   for row, (_, output) in source.outputs { rows.get_or_insert(output.node, []).push(row) }
@@ -23,6 +26,8 @@ pub fn differentiate(model: Model, variables: [Text]) -> Table fails ModelError 
     for id in mentioning(users, variable.node) {
       node = source.nodes[Int(id)]
       motion.find_continuity(edit source.terms, id, node.shape)
+      if not is_used[Int(id)] { continue }
+
       slope = motion.find_slope(edit source.terms, id, node.shape)
       for row in rows.get(id) else continue {
         condition = source.terms.both(node.defined, slope.smooth)
@@ -46,6 +51,39 @@ fn check_variables(source: Source, variables: [Text]) fails ModelError {
     if source.definitions.has(name) { fail :not_a_variable(name) }
     if not seen.add(name) { fail :repeated_variable(name) }
   }
+}
+
+// Says of each node whether an output is made from it. The rest need no slopes, since they're in
+// unused definitions or in templates.
+fn used_by_outputs(source: Source) -> List<Bool> {
+  var is_used = List.filled(source.nodes.size, false)
+  for (_, output) in source.outputs { is_used[Int(output.node)] = true }
+  for position, node in reverse source.nodes {
+    if not is_used[position] { continue }
+    for operand in node.shape.operands() { is_used[Int(operand)] = true }
+  }
+
+  is_used
+}
+
+fn check_templates(source: Source, variables: [Text], is_used: [Bool]) fails ModelError {
+  var moves = List.filled(source.nodes.size, false), missing = Set<MissingSlope>()
+  for name in variables {
+    if source.variables.get(name) is some(variable) { moves[Int(variable.node)] = true }
+  }
+
+  for position, node in source.nodes {
+    if node.shape.operands().any(operand => moves[Int(operand)]) { moves[position] = true }
+    if not is_used[position] { continue }
+    :call(function, links) = node.shape else continue
+    for index, link in links {
+      if link.partial is none and moves[Int(link.operand)] {
+        _ = missing.add(MissingSlope { function, argument: index + 1 })
+      }
+    }
+  }
+
+  if not missing.is_empty() { fail :missing_templates(missing.keys()) }
 }
 
 // Returns, for each node, the nodes that have it as an operand.

@@ -25,5 +25,20 @@ pub type Test = compare(Expr, Relation, Expr) | all(List<Test>) | any(List<Test>
 // A named formula, which later ones may use. Only an output gets a row in the table.
 pub data Definition { name: Text, formula: Expr, is_output: Bool = true }
 
+// Describes one of the user's own functions. Its formulas can use only its parameters.
+//
+// The function is taken to be differentiable inside its domain, wherever `smooth` holds and the
+// slope formulas are defined and don't jump.
+pub data Template {
+  name: Text,
+  parameters: List<Text>,
+  // The partial derivative in each parameter that has one. It may call any function, even this one.
+  slopes: Map<Text, Expr>,
+  // Where the function has a value. This can call only built-in functions.
+  domain: Test = :all([]),
+  // Rules out any corner or jump that the slope formulas don't show.
+  smooth: Test = :all([]),
+}
+
 // Any name that a model uses and doesn't define is a variable.
-pub data Model { definitions: List<Definition> }
+pub data Model { definitions: List<Definition>, templates: List<Template> = [] }

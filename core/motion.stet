@@ -26,7 +26,7 @@ pub fn Motion.new() -> Motion { Motion { continuous: Map(), slopes: Map() } }
 pub fn Motion.find_continuity(edit self, edit b: Builder, id: NodeId, shape: Shape) {
   @continuous[id] = match shape {
     :constant | :variable => everywhere
-    :chain(links) => @chain_continuity(edit b, links)
+    :chain(links) | :call(_, links) => @chain_continuity(edit b, links)
     :plateau(operands, is_level) => b.both(@all_continuous(edit b, operands), is_level)
     :extreme(first, second, _, _) => @all_continuous(edit b, [first, second])
     :branch(test, holds, taken, otherwise) =>
@@ -38,10 +38,14 @@ fn Motion.chain_continuity(self, edit b: Builder, links: [Link]) -> TermId {
   var continuous = everywhere
   for link in links {
     inner = @continuous.get(link.operand) else continue
-    continuous = b.all([continuous, inner, link.continuous])
+    continuous = b.all([continuous, inner, @link_continuity(edit b, link)])
   }
 
   continuous
+}
+
+fn Motion.link_continuity(self, edit b: Builder, link: Link) -> TermId {
+  b.both(link.continuous, @all_continuous(edit b, link.watched))
 }
 
 // The node's continuity has to be found first.
@@ -49,7 +53,7 @@ pub fn Motion.find_slope(edit self, edit b: Builder, id: NodeId, shape: Shape) -
   slope = match shape {
     :constant => still
     :variable => Slope { formula: one, smooth: everywhere }
-    :chain(links) => @chain_slope(edit b, links)
+    :chain(links) | :call(_, links) => @chain_slope(edit b, links)
     :plateau(_, _) => Slope { formula: zero, smooth: @continuity(id) }
     :extreme(first, second, picks_first, is_apart) => {
       if_first = @slope_given(edit b, first, @continuity(second))
@@ -69,8 +73,9 @@ fn Motion.chain_slope(self, edit b: Builder, links: [Link]) -> Slope {
   var formula = zero, smooth = everywhere
   for link in links {
     inner = @slopes.get(link.operand) else continue
-    formula = b.add(formula, b.multiply(link.partial, inner.formula))
-    smooth = b.all([smooth, inner.smooth, link.continuous, link.smooth])
+    partial = link.partial else panic("a model that lacks a needed template is refused")
+    formula = b.add(formula, b.multiply(partial, inner.formula))
+    smooth = b.all([smooth, inner.smooth, @link_continuity(edit b, link), link.smooth])
   }
 
   Slope { formula, smooth }

@@ -4,14 +4,14 @@ import big { Integer }
 import scan { ParseError, Scanner }
 import unicode
 import ./fraction { Fraction }
-import ./model { Definition, Expr, Model, Test }
+import ./model { Definition, Expr, Model, Template, Test }
 import ./relation { Relation }
 
 // The parser is recursive, so the stack limits how deeply brackets, signs and powers can nest.
 const max_nesting = 1000
 
 const digits = ascii_set("0123456789")
-const keywords: List<Text> = ["if", "then", "else", "and", "or", "not", "let"]
+const keywords: List<Text> = ["if", "then", "else", "and", "or", "not", "let", "function"]
 
 // After an opening bracket, the parser can't yet tell whether a number or a test follows.
 type Phrase = number(Expr) | test(Test)
@@ -46,7 +46,12 @@ fn parse_whole<T: Owned>(text: Str, parse: fn(edit Scanner) -> T fails ParseErro
 fn statements(edit input: Scanner) -> Model {
   var model = Model { definitions: [] }
   while input.skip_to_token() is not none {
-    model.definitions.push(definition(edit input))
+    if eat_keyword(edit input, "function") {
+      model.templates.push(template(edit input))
+    } else {
+      model.definitions.push(definition(edit input))
+    }
+
     end_statement(edit input)
   }
 
@@ -58,6 +63,43 @@ fn definition(edit input: Scanner) -> Definition {
   defined = name(edit input, "a name")
   input.expect_token("=")
   Definition { name: defined, formula: formula(edit input), is_output }
+}
+
+// Reads "f(a, b) { defined where a > 0; smooth where b != 0; slope a = b/a }".
+fn template(edit input: Scanner) -> Template {
+  function = name(edit input, "a function's name")
+  input.expect_token("(")
+  parameters = bracketed_list(edit input, (edit rest) => name(edit rest, "a parameter"))
+  input.expect_token("\{")
+
+  var slopes = Map<Text, Expr>(), domain = List<Test>(), smooth = List<Test>()
+  while not input.eat_token("}") {
+    if eat_keyword(edit input, "slope") {
+      start = token_offset(edit input)
+      parameter = name(edit input, "a parameter")
+      if slopes.has(parameter) {
+        fail input.error_at(start, "this parameter already has a slope")
+      }
+
+      input.expect_token("=")
+      slopes[parameter] = formula(edit input)
+    } else if eat_keyword(edit input, "defined") {
+      domain.push(where_clause(edit input))
+    } else if eat_keyword(edit input, "smooth") {
+      smooth.push(where_clause(edit input))
+    } else {
+      fail input.error("expected slope, defined where, smooth where or }")
+    }
+
+    if input.skip_to_token() != '}' { end_statement(edit input) }
+  }
+
+  Template { name: function, parameters, slopes, domain: :all(domain), smooth: :all(smooth) }
+}
+
+fn where_clause(edit input: Scanner) -> Test {
+  expect_keyword(edit input, "where")
+  condition(edit input)
 }
 
 fn end_statement(edit input: Scanner) {

@@ -19,6 +19,8 @@ pub type Shape =
   | variable
   // The chain rule applies.
   | chain(List<Link>)
+  // It applies to a call of one of the user's functions too, which has a link for each argument.
+  | call(function: Text, links: List<Link>)
   // The value stays the same nearby, wherever the operands are continuous and `is_level` holds.
   | plateau(operands: List<NodeId>, is_level: TermId)
   // A min or a max, which is continuous even where it changes sides.
@@ -29,9 +31,12 @@ pub type Shape =
 // How a node follows one of its operands.
 pub data Link {
   operand: NodeId,
-  partial: TermId,
+  // This is none if no template gives it.
+  partial: TermId?,
   // Where the node stays defined and continuous as this operand moves.
   continuous: TermId = everywhere,
+  // Parts of a template that have to be continuous for that as well.
+  watched: List<NodeId> = [],
   // Where it has no corner, given that it's continuous.
   smooth: TermId = everywhere,
 }
@@ -39,7 +44,7 @@ pub data Link {
 pub fn Shape.operands(self) -> List<NodeId> {
   match self {
     :constant | :variable => []
-    :chain(links) => links.map(link => link.operand)
+    :chain(links) | :call(_, links) => links.map(link => link.operand)
     :plateau(operands, _) => operands
     :extreme(first, second, _, _) => [first, second]
     :branch(test, _, taken, otherwise) => [some(test), taken, otherwise].filter_map(node => node)
@@ -150,6 +155,34 @@ fn builtin_slope(edit b: Builder, function: Builtin, u: TermId, value: TermId) -
     :tan => b.add(one, b.multiply(value, value))
     :atan => b.divide(one, b.add(one, b.multiply(u, u)))
     :tanh => b.subtract(one, b.multiply(value, value))
+  }
+}
+
+// A template's formulas, with a call's arguments in place of its parameters.
+pub data Instance { domain: Operand, smooth: Operand, partials: List<Operand?> }
+
+// A function is differentiable where its partial derivatives are continuous. So a template such as
+// `if u > 0 then 1 else 0` rules out its own corner, and the edge of the domain is ruled out too.
+pub fn call(edit b: Builder, function: Str, arguments: [Operand], instance: Instance) -> Node {
+  domain = instance.domain
+  is_smooth = b.both(instance.smooth.defined, instance.smooth.value)
+  var links = List<Link>()
+  for position, argument in arguments {
+    var link = Link { operand: argument.node, partial: none, continuous: is_smooth }
+    link.watched.push(domain.node)
+    if instance.partials[position] is some(partial) {
+      link.partial = partial.value
+      link.continuous = b.both(is_smooth, partial.defined)
+      link.watched.push(partial.node)
+    }
+
+    links.push(link)
+  }
+
+  Node {
+    value: b.call(function, arguments.map(argument => argument.value)),
+    defined: b.all(arguments.map(argument => argument.defined) + [domain.defined, domain.value]),
+    shape: :call(function, links),
   }
 }
 

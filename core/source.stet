@@ -3,11 +3,13 @@
 // The list mirrors what the user wrote, and isn't simplified. So it still knows that x/x mentions
 // x, and is undefined at 0.
 
+part calls
+
 import ./builder { Builder, everywhere, nowhere, one, zero }
 import ./graph { Builtin, TermId }
-import ./model { Definition, Expr, Model, Test }
+import ./model { Definition, Expr, Model, Template, Test }
 import ./problem { ModelError }
-import ./rules { Node, NodeId, Operand }
+import ./rules { Instance, Node, NodeId, Operand }
 
 // The stack limits how deep one formula can be. A chain of definitions has no limit.
 const max_formula_depth = 4000
@@ -18,10 +20,17 @@ pub type Source {
   pub readonly variables: Map<Text, Operand> = Map(),
   pub readonly definitions: Map<Text, Operand> = Map(),
   pub readonly outputs: List<(Text, Operand)> = [],
+  templates: Map<Text, Frozen<Template>> = Map(),
+  // How many arguments each of the user's functions takes.
+  arities: Map<Text, Size> = Map(),
+  // This is set while one of a template's formulas is being read.
+  scope: Scope? = none,
 }
 
 pub fn Source.new(model: Model) -> Source fails ModelError {
   var source = Source { terms: Builder.new() }
+  for template in model.templates { source.declare(template) }
+  for template in model.templates { source.try_out(template) }
   for definition in model.definitions { source.define(definition) }
   source
 }
@@ -95,21 +104,6 @@ fn Source.test(edit self, test: Test) -> Operand fails ModelError | TooDeep {
   }
 }
 
-fn Source.call(edit self, name: Str, arguments: [Operand]) -> Operand fails ModelError {
-  if Builtin.from_name(name) is some(function) {
-    [argument] = arguments else fail :wrong_argument_count(name, arguments.size)
-    return @push(rules.builtin(edit @terms, function, argument))
-  }
-
-  called = match name {
-    "min" => @combined(arguments, rules.smaller)
-    "max" => @combined(arguments, rules.larger)
-    else => fail :unsupported
-  }
-
-  called else fail :wrong_argument_count(name, arguments.size)
-}
-
 fn Source.tests(edit self, tests: [Test]) -> List<Operand> {
   var operands = List<Operand>()
   for test in tests { operands.push(@test(test)) }
@@ -122,7 +116,11 @@ fn Source.formulas(edit self, exprs: [Expr]) -> List<Operand> {
   operands
 }
 
-fn Source.named(edit self, name: Str) -> Operand {
+fn Source.named(edit self, name: Str) -> Operand fails ModelError {
+  if @scope is some(scope) {
+    return scope.arguments.get(name) else fail :not_a_parameter(scope.function, name)
+  }
+
   if (@definitions.get(name) else @variables.get(name)) is some(known) { return known }
   variable = @push(Node { value: @terms.variable(name), defined: everywhere, shape: :variable })
   @variables[name] = variable

@@ -1,0 +1,96 @@
+// Reads calls, and fills in the templates of the user's functions.
+
+part of source
+
+// The parts of a template, in the order that they can refer to one another. A call in one part
+// brings in only the later parts of the callee's template, so filling in always comes to an end,
+// even if a slope calls its own function.
+type Part = slopes | smooth | domain
+
+type Scope { function: Text, arguments: Map<Text, Operand>, part: Part }
+
+fn Source.declare(edit self, template: Template) fails ModelError {
+  name = template.name
+  if name is "min" | "max" or Builtin.from_name(name) is not none { fail :built_in(name) }
+  if @templates.has(name) { fail :defined_twice(name) }
+
+  var parameters = Set<Text>()
+  for parameter in template.parameters {
+    if not parameters.add(parameter) { fail :repeated_parameter(name, parameter) }
+  }
+
+  for parameter, _ in template.slopes {
+    if not parameters.has(parameter) { fail :not_a_parameter(name, parameter) }
+  }
+
+  @templates[name] = Frozen.of(template)
+  @arities[name] = template.parameters.size
+}
+
+// Finds the faults in a template's formulas, even if nothing calls it.
+fn Source.try_out(edit self, template: Template) fails ModelError {
+  arguments = List.filled(template.parameters.size, @constant(zero))
+  _ = @instance(template, arguments) catch TooDeep {} { fail :too_deep(template.name) }
+}
+
+fn Source.call(edit self, name: Str, arguments: [Operand]) -> Operand fails ModelError | TooDeep {
+  if Builtin.from_name(name) is some(function) {
+    [argument] = arguments else fail ModelError.wrong_argument_count(name, arguments.size)
+    return @push(rules.builtin(edit @terms, function, argument))
+  }
+
+  called = match name {
+    "min" => @combined(arguments, rules.smaller)
+    "max" => @combined(arguments, rules.larger)
+    else => @user_call(name, arguments)
+  }
+
+  called else fail ModelError.wrong_argument_count(name, arguments.size)
+}
+
+// Returns none if the function takes another number of arguments.
+fn Source.user_call(edit self, name: Str, arguments: [Operand]) -> Operand? {
+  // The edge of such a domain couldn't be found without the callee's slopes.
+  if @scope is some(scope) and scope.part is :domain {
+    fail ModelError.call_in_domain(scope.function, name)
+  }
+
+  if @arities.get_or_insert(name, arguments.size) != arguments.size { return none }
+  instance = if @templates.get(name) is some(template) {
+    @instance(template.value, arguments)
+  } else {
+    anywhere = @constant(everywhere)
+    Instance { domain: anywhere, smooth: anywhere, partials: List.filled(arguments.size, none) }
+  }
+
+  @push(rules.call(edit @terms, name, arguments, instance))
+}
+
+fn Source.instance(edit self, template: Template, arguments: [Operand]) -> Instance {
+  var bound = Map<Text, Operand>()
+  for position, parameter in template.parameters {
+    // The call already requires its arguments to be defined.
+    bound[parameter] = Operand { ..arguments[position], defined: everywhere }
+  }
+
+  outer = @scope.take()
+  @scope = Scope { function: template.name, arguments: bound, part: :domain }
+  domain = @test(template.domain)
+
+  @enter(:smooth)
+  smooth = if outer?.part == :smooth { @constant(everywhere) } else { @test(template.smooth) }
+
+  @enter(:slopes)
+  var partials = List<Operand?>()
+  for parameter in template.parameters {
+    slope = template.slopes.get(parameter)
+    partials.push(if outer is none and slope is some(given) { @formula(given) } else { none })
+  }
+
+  @scope = outer
+  Instance { domain, smooth, partials }
+}
+
+fn Source.enter(edit self, part: Part) {
+  if edit @scope is some(scope) { scope.part = part }
+}
