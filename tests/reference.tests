@@ -18,6 +18,26 @@ pub type Question =
   | joined(Text, Question, Question)
   | negated(Question)
 
+// The user's functions that random formulas call.
+pub const templates = """
+  function relu(u) \{ slope u = if u > 0 then 1 else 0 }
+  function cap(u) \{ defined where u <= 1; slope u = 2*abs(u) }
+  function parallel(a, b) \{
+    defined where a + b != 0
+    slope a = (b/(a + b))^2
+    slope b = (a - parallel(a, b))/(a + b)
+  }
+  """
+
+pub fn user_function(name: Str, arguments: [Fraction]) -> Fraction? {
+  match (name, arguments) {
+    ("relu", [u]) => if u.sign() > 0 { u } else { Fraction.whole(0) }
+    ("cap", [u]) => if u.compare(Fraction.whole(1)) <= 0 { u.times(u.abs()) } else { none }
+    ("parallel", [a, b]) => a.times(b).over(a.plus(b))
+    else => none
+  }
+}
+
 // The numbers are few and small, so that ties and divisions by 0 are common.
 pub fn random_formula(edit rng: Rng, depth: Int) -> Formula {
   if depth == 0 or rng.chance(0.15) {
@@ -31,13 +51,13 @@ pub fn random_formula(edit rng: Rng, depth: Int) -> Formula {
   first = random_formula(edit rng, depth - 1)
   match rng.below(10) {
     0 => :power(first, rng.between(-2, 3))
-    1 | 2 => :one(pick(edit rng, ["abs", "abs", "sign", "floor"]), first)
+    1 | 2 => :one(pick(edit rng, ["abs", "sign", "floor", "relu", "cap"]), first)
     3 | 4 => {
       question = random_question(edit rng, depth - 1)
       :conditional(question, first, random_formula(edit rng, depth - 1))
     }
     else => {
-      operator = pick(edit rng, ["+", "-", "*", "*", "/", "min", "max"])
+      operator = pick(edit rng, ["+", "-", "*", "*", "/", "min", "max", "parallel"])
       :two(operator, first, random_formula(edit rng, depth - 1))
     }
   }
@@ -100,18 +120,27 @@ pub fn value_of(edit walk: Walk, formula: Formula) -> Fraction? {
     }
     :one(name, a) => {
       u = try value_of(edit walk, a)
-      is_edge = if name == "floor" { u.is_whole() } else { u.sign() == 0 }
+      is_edge = match name {
+        "floor" => u.is_whole()
+        "cap" => u == Fraction.whole(1)
+        else => u.sign() == 0
+      }
+
       if is_edge and mentions_x(a) { walk.met_edge = true }
       match name {
         "abs" => if u.sign() < 0 { u.negated() } else { u }
         "sign" => Fraction.whole(u.sign())
-        else => u.floor()
+        "floor" => u.floor()
+        else => user_function(name, [u])
       }
     }
     :two(operator, a, b) => {
       left = try value_of(edit walk, a)
       right = try value_of(edit walk, b)
-      if operator.size > 1 and left == right and mentions_x(formula) { walk.met_edge = true }
+      if operator is "min" | "max" and left == right and mentions_x(formula) {
+        walk.met_edge = true
+      }
+
       combine(operator, left, right)
     }
     :conditional(when, a, b) => value_of(edit walk, if try answer(edit walk, when) { a } else { b })
@@ -125,7 +154,8 @@ fn combine(operator: Str, a: Fraction, b: Fraction) -> Fraction? {
     "*" => a.times(b)
     "/" => a.over(b)
     "min" => if a.compare(b) <= 0 { a } else { b }
-    else => if a.compare(b) >= 0 { a } else { b }
+    "max" => if a.compare(b) >= 0 { a } else { b }
+    else => user_function(operator, [a, b])
   }
 }
 

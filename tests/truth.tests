@@ -21,7 +21,8 @@ fn is_slope_from_side(formula: Formula, start: Walk, by: Fraction, slope: Fracti
 
 // Returns what's wrong with an output's value or its slope in x, at one point.
 fn fault_at(found: Table, output: Str, formula: Formula, x: Str, y: Str) -> Text? {
-  var at = found.exactly_at(fractions(x, y)), walk = Walk { x: fraction(x), y: fraction(y) }
+  var at = found.exactly_at(fractions(x, y), reference.user_function)
+  var walk = Walk { x: fraction(x), y: fraction(y) }
   expected = reference.value_of(edit walk, formula)
   if at.value(output) != expected { return "the value is wrong" }
 
@@ -56,7 +57,13 @@ test "a slope is right where its conditions hold, and they fail only at an edge"
   for depth in [1, 2, 2, 3, 3, 4] {
     f = reference.random_formula(edit rng, depth)
     g = reference.random_formula(edit rng, depth)
-    found = table_of("f = {reference.written(f)}; g = {reference.written(g)}; h = f*g - f")
+    found = table_of("""
+      {reference.templates}
+      f = {reference.written(f)}
+      g = {reference.written(g)}
+      h = f*g - f
+      """)
+
     expect fault(found, "f", f) == ""
     expect fault(found, "g", g) == ""
     expect fault(found, "h", :two("-", :two("*", f, g), f)) == ""
