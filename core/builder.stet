@@ -10,6 +10,7 @@ import ./exact
 import ./fraction { Fraction }
 import ./graph { Builtin, Graph, Operator, Term, TermId }
 import ./relation { Relation, Verdict }
+import ./signs { Signs, any_sign }
 
 pub const zero: TermId = 0
 pub const one: TermId = 1
@@ -20,17 +21,39 @@ pub const nowhere: TermId = 3
 // Otherwise a few squarings could fill the memory, and coefficients could outgrow a float.
 const max_folded_bits = 256
 
-pub type Builder { pub readonly graph: Graph }
+// `signs` has an item for each of the graph's terms.
+pub type Builder { pub readonly graph: Graph, signs: List<Signs> }
 
 pub fn Builder.new() -> Builder {
-  var graph = Graph.new()
-  for n in [0, 1] { _ = graph.intern(:number(Fraction.whole(n))) }
-  for holds in [true, false] { _ = graph.intern(:truth(holds)) }
-  Builder { graph }
+  var b = Builder { graph: Graph.new(), signs: [] }
+  for n in [0, 1] { _ = b.whole(n) }
+  for holds in [true, false] { _ = b.intern(:truth(holds)) }
+  b
 }
 
-// allow(slow-guard): The check only looks at this term's operands.
-fn Builder.intern(edit self, take term: Term) -> TermId { @graph.intern(term) }
+fn Builder.intern(edit self, take term: Term) -> TermId {
+  // allow(slow-guard): The check only looks at this term's operands.
+  id = @graph.intern(term)
+  if id == @signs.size { @signs.push(@signs_of(@graph.terms[id])) }
+  id
+}
+
+fn Builder.signs_of(self, term: Term) -> Signs {
+  match term {
+    :number(value) => Signs.of(value.sign())
+    :unary(function, a) => @signs[a].through(function)
+    :binary(:add, a, b) => @signs[a].plus(@signs[b])
+    :binary(:multiply, a, b) => @signs[a].times(@signs[b])
+    :binary(:divide, a, b) => @signs[a].over(@signs[b])
+    :binary(:power, a, b) => @signs[a].power(@constant(b) is some(n) and n.is_even())
+    :binary(:min, a, b) => @signs[a].smaller(@signs[b])
+    :binary(:max, a, b) => @signs[a].larger(@signs[b])
+    :choice(_, a, b) => @signs[a].union(@signs[b])
+    else => any_sign
+  }
+}
+
+pub fn Builder.is_never_negative(self, id: TermId) -> Bool { not @signs[id].negative }
 
 pub fn Builder.number(edit self, value: Fraction) -> TermId { @intern(:number(value)) }
 pub fn Builder.whole(edit self, n: Int) -> TermId { @number(Fraction.whole(n)) }
@@ -130,6 +153,7 @@ pub fn Builder.power(edit self, base: TermId, exponent: TermId) -> TermId {
 
 pub fn Builder.apply(edit self, function: Builtin, a: TermId) -> TermId {
   if @constant(a) is some(x) and exact.apply(function, x) is some(value) { return @number(value) }
+  if function is :abs and @is_never_negative(a) { return a }
   @intern(:unary(function, a))
 }
 

@@ -117,7 +117,7 @@ pub fn Fraction.power(self, exponent: Fraction, max_bits: Size) -> Fraction? {
 
   // The powers of 0, 1 and -1 depend only on whether the exponent is odd.
   count = if @bits() == 1 {
-    if exponent.numerator.magnitude.is_odd() { 1 } else { 2 }
+    if exponent.is_even() { 2 } else { 1 }
   } else {
     size = try Size.of(try exponent.numerator.abs().to_int())
     if size > max_bits / @bits() { return none }
@@ -151,6 +151,8 @@ pub fn Fraction.compare(self, other: Fraction) -> Int {
 
 pub fn Fraction.sign(self) -> Int { @numerator.sign() }
 pub fn Fraction.is_whole(self) -> Bool { @denominator.to_int() == 1 }
+
+pub fn Fraction.is_even(self) -> Bool { @is_whole() and not @numerator.magnitude.is_odd() }
 
 pub fn Fraction.to_int(self) -> Int? {
   if @is_whole() { @numerator.to_int() } else { none }

@@ -11,6 +11,7 @@ const max_searched = 8
 
 pub fn Builder.compare(edit self, a: TermId, relation: Relation, b: TermId) -> TermId {
   if a == b { return truth(relation.holds(0)) }
+  if @signs[a].settle(relation, @signs[b]) is some(holds) { return truth(holds) }
   if @constant(a) is some(left) {
     if @constant(b) is some(right) { return truth(relation.holds(left.compare(right))) }
     return @decided(b, relation.flipped(), a)

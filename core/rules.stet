@@ -132,7 +132,9 @@ pub fn builtin(edit b: Builder, function: Builtin, operand: Operand) -> Node {
   is_nonzero = b.compare(u, :unequal, zero)
   link = Link { operand: operand.node, partial: builtin_slope(edit b, function, u, value) }
   shape: Shape = match function {
+    :abs if b.is_never_negative(u) => :chain([Link { ..link, partial: one }])
     :abs => :chain([Link { ..link, smooth: is_nonzero }])
+    :sqrt if b.is_never_negative(u) => :chain([Link { ..link, smooth: is_nonzero }])
     :sqrt => :chain([Link { ..link, continuous: is_nonzero }])
     :sign => :plateau([operand.node], is_nonzero)
     :floor => :plateau([operand.node], b.compare(value, :unequal, u))

@@ -75,3 +75,15 @@ test "a root is exact where it's a fraction" {
 test "a built-in function takes one argument" {
   expect table_of("f = sin(x, y)") fails :wrong_argument_count("sin", 2)
 }
+
+test "a condition that the signs settle is left out" {
+  expect by_x("1/(1 + exp(-x))") == "exp(-x)/(1 + exp(-x))^2"
+  expect by_x("ln(1 + x^2)") == "2*x/(1 + x^2)"
+  expect by_x("abs(x^2)") == "2*x"
+  expect by_x("sqrt(x^2 + y^2)") == "x/sqrt(x^2 + y^2) where x^2 + y^2 != 0"
+}
+
+test "a distance is continuous at 0, though it has no slope there" {
+  var at = table_of("let r = sqrt(x^2 + y^2); f = r; g = max(r, 1 + x)").at(floats(0.0, 0.0))
+  expect at.slope("f", "x") is :may_not_exist(_) and at.slope("g", "x") == :value(1.0)
+}
