@@ -1,5 +1,6 @@
 // A list of terms that refer to one another by position, in which no term is stored twice.
 
+import json { Json }
 import ./fraction { Fraction }
 import ./relation { Relation }
 
@@ -27,6 +28,8 @@ pub type Term =
   // Where the first term settles the answer, the second may be undefined.
   | both(TermId, TermId)
   | either(TermId, TermId)
+
+pub Term is Json
 
 // Returns the terms that this one uses.
 pub fn Term.operands(self) -> List<TermId> {
@@ -83,6 +86,31 @@ pub proof fn no_term_is_stored_twice(graph: Graph) {
 }
 
 pub fn Graph.new() -> Graph { Graph { terms: [], ids: Map() } }
+
+// Returns none unless the terms are in order, none is repeated, and each operand is of the kind
+// that's expected: a test or a number.
+pub fn Graph.of(terms: [Term]) -> Graph? {
+  claim if result is some(graph) { graph.terms == terms }
+
+  var graph = Graph.new()
+  for position, term in terms {
+    invariant graph.terms == terms[..position]
+
+    if not term.uses_only_before(position) or not graph.fits(term) { return none }
+    if graph.intern(term) != position { return none }
+  }
+
+  graph
+}
+
+fn Graph.fits(self, term: Term) -> Bool {
+  are_tests = term.operands().map(operand => @terms[operand].is_test())
+  match term {
+    :choice(_, _, _) => are_tests == [true, false, false]
+    :opposite(_) | :both(_, _) | :either(_, _) => not are_tests.has(false)
+    else => not are_tests.has(true)
+  }
+}
 
 pub fn Graph.find(self, term: Term) -> TermId? { @ids.get(term) }
 

@@ -1,5 +1,8 @@
 // The result: a sparse table of partial derivatives, over one list of shared terms.
 
+part storage
+
+import json { Json }
 import ./fraction { Fraction }
 import ./graph { Graph, Term, TermId }
 import ./point { Point }
