@@ -3,6 +3,7 @@
 pub module
 
 import scan
+import ./core/c_code
 import ./core/derive
 import ./core/fraction
 import ./core/graph
@@ -40,6 +41,7 @@ pub type ModelError = problem.ModelError
 pub type MissingSlope = problem.MissingSlope
 pub type NameError = slope_table.NameError
 pub type EvaluationError = scalar.EvaluationError
+pub type CodeError = c_code.CodeError
 
 // Reads a model such as "let r = x^2 + y^2; f = min(r, 1)". README.md has the notation.
 pub fn parse(text: Str) -> Model fails ParseError { parser.parse_model(text) }

@@ -3,6 +3,7 @@
 part storage
 
 import json { Json }
+import ./c_code { CodeError }
 import ./fraction { Fraction }
 import ./graph { Graph, Term, TermId }
 import ./point { Point }
@@ -156,6 +157,25 @@ pub fn Table.exactly_at(
 ) -> Point<Fraction> {
   point.new(self, inputs, functions, max_bits)
 }
+
+// Returns the names that the table needs values for: its variables, and then any that it holds
+// constant.
+pub fn Table.inputs(self) -> List<Text> {
+  var names = Set.of(@variables)
+  for term in @graph.terms {
+    if term is :variable(name) { _ = names.add(name) }
+  }
+
+  names.keys()
+}
+
+// Writes a C function, `void name(const double *inputs, double *values, double *slopes)`, whose
+// arrays are in the order of `inputs()`, `outputs` and `entries`. A value or a slope is NaN where
+// its conditions don't hold.
+//
+// The user's function f is called as `name_f`. Every term is worked out, even in a branch that
+// isn't taken, so it has to return something for any arguments.
+pub fn Table.c_code(self, name: Str) -> Text fails CodeError { c_code.write(self, name) }
 
 fn no_functions<N: Owned>(_name: Str, _arguments: [N]) -> N? { none }
 

@@ -1,0 +1,30 @@
+import ./helpers { table_of }
+
+test "the C code has a line for each term" {
+  found = table_of("f = g(k)*ln(x)")
+  expect found.inputs() == ["x", "y", "k"]
+  expect found.c_code("model") == """
+    #include <math.h>
+    double model_g(double);
+    void model(const double *inputs, double *values, double *slopes) \{
+      const double t0 = 0.0;
+      const double t1 = inputs[2];
+      const double t2 = model_g(t1);
+      const double t3 = inputs[0];
+      const double t4 = log(t3);
+      const int t5 = t3 > t0;
+      const double t6 = t2 * t4;
+      const double t7 = t2 / t3;
+      values[0] = t5 ? t6 : NAN;
+      slopes[0] = t5 ? t7 : NAN;
+    }
+
+    """
+}
+
+test "what C can't express is refused" {
+  name = each("", "2d", "f() \{} void g")
+  expect table_of("f = x").c_code(name) fails :not_a_c_name(_)
+  expect table_of("f = tank.level(k)").c_code("model") fails :not_a_c_name("tank.level")
+  expect table_of("f = {"9".repeat(400)}").c_code("model") fails :too_large_for_double(_)
+}
