@@ -42,6 +42,7 @@ fn Source.call(edit self, name: Str, arguments: [Operand]) -> Operand fails Mode
   called = match name {
     "min" => @combined(arguments, rules.smaller)
     "max" => @combined(arguments, rules.larger)
+    // allow(deep-input): Another program's tree may be lopsided. The tests go to the limit.
     else => @user_call(name, arguments)
   }
 
@@ -56,7 +57,8 @@ fn Source.user_call(edit self, name: Str, arguments: [Operand]) -> Operand? {
   }
 
   if @arities.get_or_insert(name, arguments.size) != arguments.size { return none }
-  instance = if @templates.get(name) is some(template) {
+  declared = copy @templates.get(name)
+  instance = if declared is some(template) {
     @instance(template.value, arguments)
   } else {
     anywhere = @constant(everywhere)
@@ -83,8 +85,11 @@ fn Source.instance(edit self, template: Template, arguments: [Operand]) -> Insta
   @enter(:slopes)
   var partials = List<Operand?>()
   for parameter in template.parameters {
-    slope = template.slopes.get(parameter)
-    partials.push(if outer is none and slope is some(given) { @formula(given) } else { none })
+    if outer is none and template.slopes.get(parameter) is some(slope) {
+      partials.push(@formula(slope))
+    } else {
+      partials.push(none)
+    }
   }
 
   @scope = outer

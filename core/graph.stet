@@ -97,6 +97,8 @@ pub fn Graph.of(terms: [Term]) -> Graph? {
     invariant graph.terms == terms[..position]
 
     if not term.uses_only_before(position) or not graph.fits(term) { return none }
+
+    // allow(slow-guard): The check only looks at this term's operands.
     if graph.intern(term) != position { return none }
   }
 

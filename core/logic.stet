@@ -14,7 +14,7 @@ pub fn Builder.compare(edit self, a: TermId, relation: Relation, b: TermId) -> T
   if @signs[a].settle(relation, @signs[b]) is some(holds) { return truth(holds) }
   if @constant(a) is some(left) {
     if @constant(b) is some(right) { return truth(relation.holds(left.compare(right))) }
-    return @decided(b, relation.flipped(), a)
+    return @intern(:compare(b, relation.flipped(), a))
   }
 
   @intern(:compare(a, relation, b))

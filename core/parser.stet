@@ -111,6 +111,8 @@ fn end_statement(edit input: Scanner) {
 
 fn formula(edit input: Scanner) -> Expr {
   start = token_offset(edit input)
+
+  // allow(deep-input): A polynomial in Horner's form nests deeply. The tests go to the limit.
   as_number(sum(edit input), input, start)
 }
 
@@ -250,6 +252,8 @@ fn atom(edit input: Scanner) -> Phrase {
 
   word = name(edit input, "a number, a name or (")
   if not input.eat_token("(") { return :number(:name(word)) }
+
+  // allow(deep-input): A polynomial in Horner's form nests deeply. The tests go to the limit.
   :number(:call(word, bracketed_list(edit input, (edit rest) => formula(edit rest))))
 }
 

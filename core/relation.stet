@@ -59,12 +59,18 @@ internal fn Relation.opposite(self) -> Verdict {
 }
 
 // Returns the relation that says the same of the two sides when they're swapped.
-internal fn Relation.flipped(self) -> Verdict {
+internal fn Relation.flipped(self) -> Relation {
   claim every a: Int {
     every b: Int { result.is_between(b, a) == @is_between(a, b) }
   }
 
-  verdict(@if_greater, @if_equal, @if_less)
+  match self {
+    :less => :greater
+    :at_most => :at_least
+    :equal | :unequal => self
+    :at_least => :at_most
+    :greater => :less
+  }
 }
 
 internal fn Relation.both(self, other: Relation) -> Verdict {

@@ -1,0 +1,75 @@
+// Takes large and deep models through each thing that the package does, and prints how long it
+// took.
+
+import json
+import slopes { Definition, Expr, Model, Table }
+
+const size = 20_000
+
+fn numbered(count: Size, item: fn(Int) -> Text) -> List<Text> {
+  List.filled_by(count, i => item(i))
+}
+
+// The slope of f in x0 has to be `expected` where every variable is 1.
+fn try_model(title: Str, text: Str, variable_count: Size, expected: F64) {
+  start = Clock.monotonic()
+  variables = numbered(variable_count, i => "x{i}")
+  found = slopes.differentiate(slopes.parse(text), variables)
+  built = Clock.monotonic()
+
+  term_count = found.terms().size
+  if "{found}".size > 100 * term_count { panic("{title}: the text is out of proportion") }
+  if found.c_code("model").lines().size < term_count { panic("{title}: the code is cut short") }
+
+  loaded = json.decode<Table>(json.encode(found))
+  var at = loaded.at(Map.of(variables, name => (name, 1.0)))
+  for entry in loaded.entries {
+    if at.slope_of(entry) is not :value(_) { panic("{title}: a slope is ruled out") }
+  }
+
+  if not (at.slope("f", "x0") is :value(slope) and slope.is_near(expected, 1e-9)) {
+    panic("{title}: the slope is wrong")
+  }
+
+  Console.print(
+    "{title}: {found.entries.size} entries and {term_count} terms in {built - start}, "
+      + "and the rest in {Clock.monotonic() - built}"
+  )
+}
+
+fn nested(depth: Size) -> Model {
+  var formula = Expr.name("x")
+  for _ in 0..depth {
+    formula = :piecewise([(:compare(formula, :greater, :name("y")), :name("x"))], :name("y"))
+  }
+
+  Model { definitions: [Definition { name: "f", formula }] }
+}
+
+fn main() {
+  try_model(
+    "sum",
+    "f = {numbered(size, i => "abs(x{i})*ln(x{i} + 1)").join(" + ")}",
+    size,
+    2.0.ln() + 0.5,
+  )
+  try_model("product", "f = {numbered(size, i => "x{i}").join("*")}", size, 1.0)
+
+  rows = numbered(size, i => "r{i} = max(x{i}, 0)/x{i + 1} - x{i + 2}^2")
+  try_model("band", "{rows.join("\n")}; f = r0", size + 2, 1.0)
+
+  steps = numbered(size, i => "s{i + 1} = min(s{i}*x1/x2, {i + 2})")
+  try_model("simulation", "let s0 = x0; {steps.join("\n")}; f = s{size}", 3, 1.0)
+
+  pieces = numbered(size, i => "if x0 > {size - i}.5 then {i}/x0 else")
+  try_model("lookup table", "f = {pieces.join(" ")} 3*x0", 1, 3.0)
+
+  // Each variable passes through all the later steps, so the work here is quadratic.
+  feeds = numbered(500, i => "let s{i + 1} = s{i}*x{i + 1}")
+  try_model("chain", "let s0 = x0; {feeds.join("\n")}; f = s500", 501, 1.0)
+
+  try_model("nesting", "f = {"0 + 1*abs(".repeat(999)}x0{")".repeat(999)}", 1, 1.0)
+  _ = slopes.differentiate(nested(3999), ["x"])
+  _ = slopes.differentiate(nested(4000), ["x"]) catch :too_deep(_) { return }
+  panic("a formula that's too deep wasn't refused")
+}
