@@ -9,7 +9,24 @@ part of builder
 // keeps its repeats, so that joining takes constant time.
 const max_searched = 8
 
+// Writes `2*(p - q) > 0` as `p > q`, which is how the user's own test is likely to say it, so that
+// the two can be merged.
 pub fn Builder.compare(edit self, a: TermId, relation: Relation, b: TermId) -> TermId {
+  (coefficient, rest) = @split_coefficient(a)
+  if b != zero or coefficient.sign() == 0 { return @compare_sides(a, relation, b) }
+
+  turned = if coefficient.sign() < 0 { relation.flipped() } else { relation }
+  if @graph.terms[rest] is :binary(:add, p, q) {
+    if @is_subtracted(q) { return @compare_sides(p, turned, @negate(q)) }
+    if @is_subtracted(p) { return @compare_sides(q, turned, @negate(p)) }
+  }
+
+  @compare_sides(rest, turned, zero)
+}
+
+fn Builder.is_subtracted(self, id: TermId) -> Bool { @split_coefficient(id).0.sign() < 0 }
+
+fn Builder.compare_sides(edit self, a: TermId, relation: Relation, b: TermId) -> TermId {
   if a == b { return truth(relation.holds(0)) }
   if @signs[a].settle(relation, @signs[b]) is some(holds) { return truth(holds) }
   if @constant(a) is some(left) {
@@ -105,7 +122,9 @@ fn Builder.merged(
 ) -> TermId? {
   :compare(a, relation, b) = @graph.terms[first] else return none
   :compare(c, other, d) = @graph.terms[second] else return none
-  if a == c and b == d { @decided(a, merge(relation, other), b) } else { none }
+  if a == c and b == d { return @decided(a, merge(relation, other), b) }
+  if a == d and b == c { return @decided(a, merge(relation, other.flipped()), b) }
+  none
 }
 
 // Chooses between two numbers.

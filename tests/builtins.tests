@@ -1,7 +1,7 @@
 import ./helpers { by_x, floats, fraction, fractions, table_of }
 
 test by_x {
-  "abs(x - y)"  => "sign(x - y) where x - y != 0"
+  "abs(x - y)"  => "sign(x - y) where x != y"
   "x*abs(y)"    => "abs(y)"
   "sign(x)"     => "0 where x != 0"
   "floor(x)"    => "0 where floor(x) != x"

@@ -43,3 +43,9 @@ test "a jump on the losing side is ruled out, since it may win nearby" {
   var at = table_of("f = min(0, if x <= 0 then 1 else -1)").at(floats(0.0, 0.0))
   expect at.slope("f", "x") is :may_not_exist(_)
 }
+
+test "a condition that the branch's own test implies is left out" {
+  expect by_x("if y < x then sqrt(3*(x - y)) else 0")
+    == "if y < x then 1.5/sqrt(3*(x - y)) else 0 where y != x"
+  expect by_x("if x < 1 then ln(1 - x) else 0") == "if x < 1 then -1/(1 - x) else 0 where x != 1"
+}
