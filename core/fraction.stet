@@ -154,10 +154,6 @@ pub fn Fraction.is_whole(self) -> Bool { @denominator.to_int() == 1 }
 
 pub fn Fraction.is_even(self) -> Bool { @is_whole() and not @numerator.magnitude.is_odd() }
 
-pub fn Fraction.to_int(self) -> Int? {
-  if @is_whole() { @numerator.to_int() } else { none }
-}
-
 // Returns the nearest float, or none if that would be infinite.
 pub fn Fraction.to_float(self) -> F64? { @numerator.divide_to_float(@denominator) }
 

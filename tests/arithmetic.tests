@@ -1,5 +1,5 @@
 import slopes { Definition, Model, Term }
-import ./helpers { by_x, table_of }
+import ./helpers { by_x, fraction, fractions, table_of }
 
 test "a polynomial has exact slopes, and no conditions" {
   expect by_x("x^3/7 - 0.1*x*y + y") == "3/7*x^2 - 0.1*y"
@@ -59,4 +59,12 @@ test "a name has just one meaning" {
   expect table_of("f = f + 1") fails :used_before_definition("f")
   expect table_of("let y = 2*x; f = y") fails :not_a_variable("y")
   expect slopes.differentiate(slopes.parse("f = x"), ["x", "x"]) fails :repeated_variable("x")
+}
+
+test "coefficients that are too long to gather are still exact" {
+  long = "7".repeat(100)
+  found = table_of("f = ({long}*x^2/3 + {long}*x^2)/{long} + 1e100*x/1e99")
+  var at = found.exactly_at(fractions("1/2", "0"))
+  expect at.slope("f", "x") == :value(fraction("34/3"))
+  expect found.entries.all(entry => found.conditions(entry).is_empty())
 }

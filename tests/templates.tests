@@ -91,3 +91,24 @@ test "a function is only called inside its domain" {
   expect outside.slope("f", "y") == :undefined
   expect outside.slope("g", "y") fails :missing_function("other")
 }
+
+test "a template can be built as data" {
+  template = slopes.Template {
+    name: "g",
+    parameters: ["_u"],
+    slopes: Map.of_pairs([("_u", slopes.parse_formula("+1/_u"))]),
+    domain: slopes.parse_test("not not _u > 0"),
+  }
+
+  definition = slopes.Definition { name: "f", formula: :call("g", [:name("x")]) }
+  model = slopes.Model { definitions: [definition], templates: [template] }
+  expect "{slopes.differentiate(model, ["x"])}" == """
+    f = g(x)  where x > 0
+      df/dx = 1/x  where x > 0
+    """
+}
+
+test "a function that the caller doesn't supply has no value" {
+  var at = table_of("f = x*g(1)").at(floats(1.0, 1.0))
+  expect at.slope("f", "x") fails :missing_function("g")
+}
