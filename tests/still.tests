@@ -1,0 +1,83 @@
+// A part that's still for a variable counts as a constant, whatever is applied to it.
+
+import json
+import slopes { Fraction, Table }
+import ./helpers { fractions, table_of }
+
+const root_template = "function root(u) \{ defined where u >= 0; slope u = 1/(2*root(u)) }"
+
+// This is the square root, of the numbers that the cases give it.
+fn root(_name: Str, arguments: [Fraction]) -> Fraction? {
+  [0, 1, 2].map(n => Fraction.whole(n)).first_where(n => n.times(n) == arguments[0])
+}
+
+// Returns the exact slopes of f in x and in y, from a table that has been stored and read back.
+fn slopes_at(model: Str, x: Str, y: Str) -> Text {
+  found = json.decode<Table>(json.encode(table_of("{root_template}; {model}")))
+  var at = found.exactly_at(fractions(x, y), root), answers = List<Text>()
+  for variable in ["x", "y"] {
+    answers.push(match at.slope("f", variable) {
+      :value(slope) => "{slope}"
+      :undefined => "undefined"
+      :may_not_exist(_) => "ruled out"
+    })
+  }
+
+  answers.join(", ")
+}
+
+test "a tank has a slope below its weir" {
+  model = slopes.parse("spill = 1.7*max(level - weir, 0)^1.5; net = inflow - 2*level - spill")
+  found = slopes.differentiate(model, ["level"])
+  (level, spill, net) = each((1.0, 0.0, -2.0), (3.0, 2.55, -4.55))
+  var at = found.at(Map.of_pairs([("level", level), ("weir", 2.0), ("inflow", 1.0)]))
+  expect at.slope("spill", "level") is :value(slope) and slope.is_near(spill, 1e-12)
+  expect at.slope("net", "level") is :value(slope) and slope.is_near(net, 1e-12)
+}
+
+test "a piece that ignores the variable is still where it's chosen" {
+  expect slopes_at("f = x + sqrt(if y > 0 then x else 0)", "1", "-1") == "1, 0"
+  expect slopes_at("f = x + sqrt(if y > 0 then x else 0)", "0", "1") == "ruled out, 0"
+  expect slopes_at("f = x + abs(if y > 0 then x else 0)", "1", "-1") == "1, 0"
+  expect slopes_at("f = x + floor(if y > 0 then x else 3)", "1", "-1") == "1, 0"
+}
+
+test "a still part has to be in the domain of what's applied to it" {
+  expect slopes_at("f = sqrt(max(0, x))", "-1", "0") == "0, 0"
+  expect slopes_at("f = sqrt(max(0, x))", "4", "0") == "1/4, 0"
+  expect slopes_at("f = sqrt(max(0, x))", "0", "0") == "ruled out, 0"
+  expect slopes_at("f = ln(max(0, x))", "-1", "0") == "undefined, undefined"
+}
+
+test "a tie between still parts isn't a corner" {
+  expect slopes_at("f = min(max(x, 0), max(y, 0))", "-1", "-1") == "0, 0"
+  expect slopes_at("f = min(max(x, 0), max(y, 0))", "1", "1") == "ruled out, ruled out"
+}
+
+test "a comparison of still parts keeps its answer" {
+  switched = "let on = if x > 0 then 1 else 0; f = if on == 1 then x^2 else -x"
+  expect slopes_at(switched, "2", "0") == "4, 0"
+  expect slopes_at(switched, "-1", "0") == "-1, 0"
+  expect slopes_at(switched, "0", "0") == "ruled out, 0"
+
+  stepped = "f = if floor(x) == 2 then x else 0"
+  expect slopes_at(stepped, "5/2", "0") == "1, 0"
+  expect slopes_at(stepped, "2", "0") == "ruled out, 0"
+  expect slopes_at(stepped, "3", "0") == "ruled out, 0"
+}
+
+test "a function of a still part is still, but needs its template" {
+  expect slopes_at("f = x + root(max(x, 0))", "-1", "0") == "1, 0"
+  expect slopes_at("f = x + root(max(x, 0))", "4", "0") == "5/4, 0"
+  expect slopes_at("f = x + root(max(x, 0))", "0", "0") == "ruled out, 0"
+  expect table_of("f = x + root(max(x, 0))") fails :missing_templates([
+    slopes.MissingSlope { function: "root", argument: 1 },
+  ])
+}
+
+test "a part that's made only from still parts is still" {
+  distance = "f = sqrt(max(x, 0)^2 + max(y, 0)^2)"
+  expect slopes_at(distance, "-1", "-1") == "0, 0"
+  expect slopes_at(distance, "3", "4") == "3/5, 4/5"
+  expect slopes_at(distance, "0", "-1") == "ruled out, 0"
+}
