@@ -22,6 +22,7 @@ pub type Question =
 pub const templates = """
   function relu(u) \{ slope u = if u > 0 then 1 else 0 }
   function cap(u) \{ defined where u <= 1; slope u = 2*abs(u) }
+  function size(u) \{ slope u = u/size(u) }
   function parallel(a, b) \{
     defined where a + b != 0
     slope a = (b/(a + b))^2
@@ -33,6 +34,7 @@ pub fn user_function(name: Str, arguments: [Fraction]) -> Fraction? {
   match (name, arguments) {
     ("relu", [u]) => if u.sign() > 0 { u } else { Fraction.whole(0) }
     ("cap", [u]) => if u.compare(Fraction.whole(1)) <= 0 { u.times(u.abs()) } else { none }
+    ("size", [u]) => u.abs()
     ("parallel", [a, b]) => a.times(b).over(a.plus(b))
     else => none
   }
@@ -49,10 +51,17 @@ pub fn random_formula(edit rng: Rng, depth: Int) -> Formula {
   }
 
   first = random_formula(edit rng, depth - 1)
-  match rng.below(10) {
+  match rng.below(12) {
     0 => :power(first, rng.between(-2, 3))
-    1 | 2 => :one(pick(edit rng, ["abs", "sign", "floor", "relu", "cap"]), first)
-    3 | 4 => {
+    1 | 2 => :one(pick(edit rng, ["abs", "sign", "floor", "relu", "cap", "size"]), first)
+    // These give a root and a variable power whose values are fractions.
+    3 => if rng.chance(0.5) {
+      :one("sqrt", :power(first, 2))
+    } else {
+      :two("^", first, :one("sign", random_formula(edit rng, depth - 1)))
+    }
+    4 => :two(pick(edit rng, ["min", "max"]), first, :number(rng.between(0, 1)))
+    5 | 6 => {
       question = random_question(edit rng, depth - 1)
       :conditional(question, first, random_formula(edit rng, depth - 1))
     }
@@ -102,8 +111,10 @@ pub fn mentions_x(formula: Formula) -> Bool { written(formula).replace("max", ""
 pub data Walk {
   x: Fraction,
   y: Fraction,
-  // Whether the evaluation has stood on the edge between two cases, in a part that mentions x.
-  met_edge: Bool = false,
+  // Whether the evaluation has stood on the edge between two cases, in a part that isn't still for
+  // x. Some edges are only corners, and at the rest the part may jump or stop being defined.
+  met_corner: Bool = false,
+  met_jump: Bool = false,
 }
 
 // Returns none where the formula is undefined.
@@ -120,14 +131,12 @@ pub fn value_of(edit walk: Walk, formula: Formula) -> Fraction? {
     }
     :one(name, a) => {
       u = try value_of(edit walk, a)
-      is_edge = match name {
-        "floor" => u.is_whole()
-        "cap" => u == Fraction.whole(1)
-        else => u.sign() == 0
+      if is_edge(name, u) and not is_still(walk, a) {
+        if name is "abs" | "sqrt" { walk.met_corner = true } else { walk.met_jump = true }
       }
 
-      if is_edge and mentions_x(a) { walk.met_edge = true }
       match name {
+        "sqrt" => if a is :power(base, 2) { value_at(walk, base).abs() } else { panic("no square") }
         "abs" => if u.sign() < 0 { u.negated() } else { u }
         "sign" => Fraction.whole(u.sign())
         "floor" => u.floor()
@@ -137,13 +146,23 @@ pub fn value_of(edit walk: Walk, formula: Formula) -> Fraction? {
     :two(operator, a, b) => {
       left = try value_of(edit walk, a)
       right = try value_of(edit walk, b)
-      if operator is "min" | "max" and left == right and mentions_x(formula) {
-        walk.met_edge = true
+      if operator is "min" | "max" and left == right and not is_still(walk, formula) {
+        walk.met_corner = true
       }
 
+      is_zero_to_zero = operator == "^" and left.sign() == 0 and right.sign() == 0
+      if is_zero_to_zero and not is_still(walk, a) { walk.met_jump = true }
       combine(operator, left, right)
     }
     :conditional(when, a, b) => value_of(edit walk, if try answer(edit walk, when) { a } else { b })
+  }
+}
+
+fn is_edge(name: Str, u: Fraction) -> Bool {
+  match name {
+    "floor" => u.is_whole()
+    "cap" => u == Fraction.whole(1)
+    else => u.sign() == 0
   }
 }
 
@@ -153,6 +172,7 @@ fn combine(operator: Str, a: Fraction, b: Fraction) -> Fraction? {
     "-" => a.minus(b)
     "*" => a.times(b)
     "/" => a.over(b)
+    "^" => if b.sign() > 0 { a } else if b.sign() == 0 { Fraction.whole(1) } else { Fraction.whole(1).over(a) }
     "min" => if a.compare(b) <= 0 { a } else { b }
     "max" => if a.compare(b) >= 0 { a } else { b }
     else => user_function(operator, [a, b])
@@ -163,7 +183,7 @@ fn answer(edit walk: Walk, question: Question) -> Bool? {
   match question {
     :compare(relation, a, b) => {
       order = (try value_of(edit walk, a)).compare(try value_of(edit walk, b))
-      if order == 0 and (mentions_x(a) or mentions_x(b)) { walk.met_edge = true }
+      if not is_steady(walk, question) { walk.met_jump = true }
       match relation {
         "<" => order < 0
         "<=" => order <= 0
@@ -179,4 +199,45 @@ fn answer(edit walk: Walk, question: Question) -> Bool? {
     }
     :negated(inner) => not (try answer(edit walk, inner))
   }
+}
+
+// Says whether a formula that's defined here is still for x, by README.md's definition. It doesn't
+// ask whether a test or a losing side jumps, which is what `met_jump` is for.
+pub fn is_still(at: Walk, formula: Formula) -> Bool {
+  match formula {
+    :number(_) | :y => true
+    :x => false
+    :power(base, _) => is_still(at, base)
+    :one(name, a) => {
+      is_still(at, a) or (name is "sign" | "floor" and not is_edge(name, value_at(at, a)))
+    }
+    :two(operator, a, b) if operator is "min" | "max" and value_at(at, a) != value_at(at, b) => {
+      is_still(at, if value_at(at, formula) == value_at(at, a) { a } else { b })
+    }
+    :two(_, a, b) => is_still(at, a) and is_still(at, b)
+    :conditional(when, a, b) => {
+      is_steady(at, when) and is_still(at, if answer_at(at, when) { a } else { b })
+    }
+  }
+}
+
+// Says whether a question is away from its edge, or only has a tie between still parts.
+fn is_steady(at: Walk, question: Question) -> Bool {
+  match question {
+    :compare(_, a, b) => value_at(at, a) != value_at(at, b) or (is_still(at, a) and is_still(at, b))
+    :joined(word, a, b) => {
+      is_steady(at, a) and (answer_at(at, a) == (word == "or") or is_steady(at, b))
+    }
+    :negated(inner) => is_steady(at, inner)
+  }
+}
+
+fn value_at(at: Walk, formula: Formula) -> Fraction {
+  var walk = copy at
+  value_of(edit walk, formula) else panic("the formula is defined")
+}
+
+fn answer_at(at: Walk, question: Question) -> Bool {
+  var walk = copy at
+  answer(edit walk, question) else panic("the question is defined")
 }

@@ -28,7 +28,11 @@ fn fault_at(found: Table, output: Str, formula: Formula, x: Str, y: Str) -> Text
 
   match at.slope(output, "x") {
     :undefined => if expected is not none { return "it's called undefined" }
-    :may_not_exist(_) => if not walk.met_edge { return "it's ruled out, away from any edge" }
+    :may_not_exist(_) if walk.met_jump => {}
+    :may_not_exist(_) => {
+      if not walk.met_corner { return "it's ruled out, away from any edge" }
+      if reference.is_still(walk, formula) { return "it's ruled out, though it's still" }
+    }
     :value(slope) => for by in [step, step.negated()] {
       if not is_slope_from_side(formula, walk, by, slope) { return "{slope} isn't the slope" }
     }
@@ -67,6 +71,60 @@ test "a slope is right where its conditions hold, and they fail only at an edge"
     expect fault(found, "f", f) == ""
     expect fault(found, "g", g) == ""
     expect fault(found, "h", :two("-", :two("*", f, g), f)) == ""
+  }
+}
+
+// Each of these is applied to a part u. Most have no exact value, or no slope, at some small
+// number.
+const applied: List<Text> = [
+  "sqrt(u)",
+  "u^1.5",
+  "u^0.5",
+  "2^u",
+  "u^u",
+  "u^y",
+  "1/u",
+  "exp(u)",
+  "ln(u)",
+  "sin(u)",
+  "cos(u)",
+  "atan(u)",
+  "tanh(u)",
+  "abs(sin(u))",
+  "floor(u)",
+  "sign(u)",
+  "u*exp(y)",
+  "min(u, y)",
+  "max(exp(u), 2)",
+  "min(exp(u), cos(u))",
+  "(if u == y then 1 else 2)",
+  "size(u)",
+  "parallel(u, y)",
+]
+
+test "whatever is applied to a still part adds nothing, and rules nothing out" (seed: u64) {
+  var rng = random.new(seed)
+  part = reference.random_formula(edit rng, 3)
+  outputs = List.filled_by(applied.size, row => "f{row} = x + {applied[row]}")
+  found = table_of("""
+    {reference.templates}
+    let u = {reference.written(part)}
+    {outputs.join("; ")}
+    """)
+
+  for x in coordinates {
+    for y in coordinates {
+      var walk = Walk { x: fraction(x), y: fraction(y) }
+      if reference.value_of(edit walk, part) is none or walk.met_jump { continue }
+      if not reference.is_still(walk, part) { continue }
+
+      var at = found.exactly_at(fractions(x, y), reference.user_function)
+      for row, outer in applied {
+        slope = at.slope("f{row}", "x")
+        if slope is :undefined { continue }
+        expect (outer, x, y, slope) == (outer, x, y, :value(Fraction.whole(1)))
+      }
+    }
   }
 }
 
