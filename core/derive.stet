@@ -25,7 +25,7 @@ pub fn differentiate(model: Model, variables: [Text]) -> Table fails ModelError 
     var motion = Motion.new()
     for id in mentioning(users, variable.node) {
       node = source.nodes[Int(id)]
-      motion.find_continuity(edit source.terms, id, node.shape)
+      motion.find_nearby(edit source.terms, id, node.shape)
       if not is_used[Int(id)] { continue }
 
       slope = motion.find_slope(edit source.terms, id, node.shape)

@@ -172,7 +172,13 @@ fn combine(operator: Str, a: Fraction, b: Fraction) -> Fraction? {
     "-" => a.minus(b)
     "*" => a.times(b)
     "/" => a.over(b)
-    "^" => if b.sign() > 0 { a } else if b.sign() == 0 { Fraction.whole(1) } else { Fraction.whole(1).over(a) }
+    "^" => if b.sign() > 0 {
+      a
+    } else if b.sign() == 0 {
+      Fraction.whole(1)
+    } else {
+      Fraction.whole(1).over(a)
+    }
     "min" => if a.compare(b) <= 0 { a } else { b }
     "max" => if a.compare(b) >= 0 { a } else { b }
     else => user_function(operator, [a, b])
