@@ -55,6 +55,8 @@ fn Builder.signs_of(self, term: Term) -> Signs {
 
 pub fn Builder.is_never_negative(self, id: TermId) -> Bool { not @signs[id].negative }
 
+pub fn Builder.is_leaf(self, id: TermId) -> Bool { @graph.terms[id] is :number(_) | :variable(_) }
+
 pub fn Builder.number(edit self, value: Fraction) -> TermId { @intern(:number(value)) }
 pub fn Builder.whole(edit self, n: Int) -> TermId { @number(Fraction.whole(n)) }
 pub fn Builder.variable(edit self, name: Str) -> TermId { @intern(:variable(name)) }

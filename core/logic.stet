@@ -139,6 +139,7 @@ pub fn Builder.choose_test(edit self, when: TermId, a: TermId, b: TermId) -> Ter
   if a == b { return a }
   if b == nowhere { return @both(when, a) }
   if a == everywhere { return @either(when, b) }
+  if a == nowhere { return @both(@opposite(when), b) }
   @both(@either(@opposite(when), a), @either(when, b))
 }
 

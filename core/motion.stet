@@ -8,12 +8,18 @@
 
 import ./builder { Builder, everywhere, nowhere, one, zero }
 import ./graph { TermId }
-import ./rules { Link, NodeId, Shape }
+import ./rules { Contest, Link, NodeId, Shape }
 
 // Given that a node is defined, its slope exists and is `formula` wherever `smooth` holds.
-pub data Slope { formula: TermId, smooth: TermId }
+pub data Slope {
+  formula: TermId,
+  smooth: TermId,
+  // The slope where the node isn't still, or none if it always is. It leaves out the test for that,
+  // so a chain of operations needs the test only once, at its end.
+  moving: TermId?,
+}
 
-const flat = Slope { formula: zero, smooth: everywhere }
+const flat = Slope { formula: zero, smooth: everywhere, moving: none }
 
 // What a node does near a point at which it's defined.
 data Nearby {
@@ -43,12 +49,12 @@ pub fn Motion.find_nearby(edit self, edit b: Builder, id: NodeId, shape: Shape) 
       ),
       still: everywhere,
     }
-    :extreme(first, second, picks_first, is_apart) => Nearby {
+    :extreme(first, second, contest) => Nearby {
       continuous: @all_continuous(edit b, [first, second]),
       // Each side has to be still, or else lose outright.
       still: b.both(
-        b.either(@stillness(first), b.both(is_apart, b.opposite(picks_first))),
-        b.either(@stillness(second), picks_first),
+        b.either(@stillness(first), contest.picks_second),
+        b.either(@stillness(second), contest.picks_first),
       ),
     }
     :branch(test, holds, taken, otherwise) => Nearby {
@@ -81,21 +87,10 @@ fn Motion.link_continuity(self, edit b: Builder, link: Link) -> TermId {
 pub fn Motion.find_slope(edit self, edit b: Builder, id: NodeId, shape: Shape) -> Slope {
   slope = match shape {
     :constant => flat
-    :variable => Slope { formula: one, smooth: everywhere }
+    :variable => Slope { formula: one, smooth: everywhere, moving: one }
     :chain(links) | :call(_, links) => @chain_slope(edit b, links)
-    :plateau(_, _) => Slope { formula: zero, smooth: @continuity(id) }
-    :extreme(first, second, picks_first, is_apart) => {
-      if_first = @slope_given(edit b, first, @continuity(second))
-      if_second = @slope_given(edit b, second, @continuity(first))
-      chosen = switch(edit b, is_apart, picks_first, if_first, if_second)
-
-      // If both sides are still, it doesn't matter which is chosen.
-      are_still = @all_still(edit b, [first, second])
-      Slope {
-        formula: b.choose(are_still, zero, chosen.formula),
-        smooth: b.either(b.both(are_still, @continuity(id)), chosen.smooth),
-      }
-    }
+    :plateau(_, _) => Slope { ..flat, smooth: @continuity(id) }
+    :extreme(first, second, contest) => @extreme_slope(edit b, id, first, second, contest)
     :branch(test, holds, taken, otherwise) => {
       switch(edit b, @continuity(test), holds, @slope(taken), @slope(otherwise))
     }
@@ -106,19 +101,54 @@ pub fn Motion.find_slope(edit self, edit b: Builder, id: NodeId, shape: Shape) -
 }
 
 fn Motion.chain_slope(self, edit b: Builder, links: [Link]) -> Slope {
-  var formula = zero, smooth = everywhere
+  var slope = flat
   for link in links {
     inner = @slopes.get(link.operand) else continue
-    partial = link.partial else panic("a model that lacks a needed template is refused")
-
-    // Where the operand is still, the partial derivative may be undefined, so 0 times it won't do.
     still = @stillness(link.operand)
-    formula = b.add(formula, b.choose(still, zero, b.multiply(partial, inner.formula)))
     own = b.either(still, b.both(@link_continuity(edit b, link), link.smooth))
-    smooth = b.all([smooth, inner.smooth, own])
+    slope.smooth = b.all([slope.smooth, inner.smooth, own])
+
+    // Where the operand is still, a partial derivative may be undefined, so 0 times it won't do,
+    // unless it's just a number or a variable.
+    partial = link.partial else panic("a model that lacks a needed template is refused")
+    moving = b.multiply(partial, inner.moving else continue)
+    share = if still != nowhere and b.is_leaf(partial) {
+      b.multiply(partial, inner.formula)
+    } else {
+      b.choose(still, zero, moving)
+    }
+
+    slope.formula = b.add(slope.formula, share)
+    slope.moving = if slope.moving is none { moving } else { slope.formula }
   }
 
-  Slope { formula, smooth }
+  slope
+}
+
+fn Motion.extreme_slope(
+  self,
+  edit b: Builder,
+  id: NodeId,
+  first: NodeId,
+  second: NodeId,
+  contest: Contest,
+) -> Slope {
+  if_first = @slope_given(edit b, first, @continuity(second))
+  if_second = @slope_given(edit b, second, @continuity(first))
+  if @stillness(first) == nowhere or @stillness(second) == nowhere {
+    return switch(edit b, contest.is_apart, contest.picks_first, if_first, if_second)
+  }
+
+  // Both sides may be still, and then a tie is no corner. So either the whole is still, or a side
+  // that can move wins outright.
+  still = @stillness(id)
+  var smooth = b.both(still, @continuity(id))
+  for (wins, side) in [(contest.picks_first, if_first), (contest.picks_second, if_second)] {
+    if side.moving is not none { smooth = b.either(smooth, b.both(wins, side.smooth)) }
+  }
+
+  moving = choose_moving(edit b, contest.picks_first, if_first, if_second)
+  Slope { formula: b.choose(still, zero, moving else zero), smooth, moving }
 }
 
 // Chooses between two slopes, by a test that keeps its answer nearby wherever `is_steady` holds.
@@ -126,7 +156,14 @@ fn switch(edit b: Builder, is_steady: TermId, when: TermId, first: Slope, second
   Slope {
     formula: b.choose(when, first.formula, second.formula),
     smooth: b.both(is_steady, b.choose_test(when, first.smooth, second.smooth)),
+    moving: choose_moving(edit b, when, first, second),
   }
+}
+
+// If only one side can move, it has to be the chosen one wherever the whole isn't still.
+fn choose_moving(edit b: Builder, when: TermId, first: Slope, second: Slope) -> TermId? {
+  if_first = first.moving else return second.moving
+  b.choose(when, if_first, second.moving else return if_first)
 }
 
 fn Motion.slope_given(self, edit b: Builder, node: NodeId, condition: TermId) -> Slope {

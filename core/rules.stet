@@ -24,9 +24,12 @@ pub type Shape =
   // The value stays the same nearby, wherever the operands are continuous and `is_level` holds.
   | plateau(operands: List<NodeId>, is_level: TermId)
   // A min or a max, which is continuous even where it changes sides.
-  | extreme(first: NodeId, second: NodeId, picks_first: TermId, is_apart: TermId)
+  | extreme(first: NodeId, second: NodeId, contest: Contest)
   // A choice by a test whose value is `holds`. A side that's none is a constant.
   | branch(test: NodeId, holds: TermId, taken: NodeId?, otherwise: NodeId?)
+
+// The tests that one side of a min or a max is chosen outright, and that either of them is.
+pub data Contest { picks_first: TermId, picks_second: TermId, is_apart: TermId }
 
 // How a node follows one of its operands.
 pub data Link {
@@ -46,7 +49,7 @@ pub fn Shape.operands(self) -> List<NodeId> {
     :constant | :variable => []
     :chain(links) | :call(_, links) => links.map(link => link.operand)
     :plateau(operands, _) => operands
-    :extreme(first, second, _, _) => [first, second]
+    :extreme(first, second, _) => [first, second]
     :branch(test, _, taken, otherwise) => [some(test), taken, otherwise].filter_map(node => node)
   }
 }
@@ -193,10 +196,12 @@ pub fn larger(edit b: Builder, u: Operand, v: Operand) -> Node { extreme(edit b,
 
 fn extreme(edit b: Builder, operator: Operator, u: Operand, v: Operand) -> Node {
   is_apart = if u.value == v.value { everywhere } else { b.compare(u.value, :unequal, v.value) }
+  picks_first = b.picks_first(operator, u.value, v.value)
+  picks_second = b.both(is_apart, b.opposite(picks_first))
   Node {
     value: b.extreme(operator, u.value, v.value),
     defined: b.both(u.defined, v.defined),
-    shape: :extreme(u.node, v.node, b.picks_first(operator, u.value, v.value), is_apart),
+    shape: :extreme(u.node, v.node, Contest { picks_first, picks_second, is_apart }),
   }
 }
 

@@ -11,13 +11,14 @@ fn numbered(count: Size, item: fn(Int) -> Text) -> List<Text> {
 }
 
 // The slope of f in x0 has to be `expected` where every variable is 1.
-fn try_model(title: Str, text: Str, variable_count: Size, expected: F64) {
+fn try_model(title: Str, text: Str, variable_count: Size, expected: F64, max_terms: Size) {
   start = Clock.monotonic()
   variables = numbered(variable_count, i => "x{i}")
   found = slopes.differentiate(slopes.parse(text), variables)
   built = Clock.monotonic()
 
   term_count = found.terms().size
+  if term_count > max_terms { panic("{title}: the table has grown to {term_count} terms") }
   if "{found}".size > 100 * term_count { panic("{title}: the text is out of proportion") }
   if found.c_code("model").lines().size < term_count { panic("{title}: the code is cut short") }
 
@@ -52,23 +53,46 @@ fn main() {
     "f = {numbered(size, i => "abs(x{i})*ln(x{i} + 1)").join(" + ")}",
     size,
     2.0.ln() + 0.5,
+    max_terms: 15 * size,
   )
-  try_model("product", "f = {numbered(size, i => "x{i}").join("*")}", size, 1.0)
+  try_model(
+    "product",
+    "f = {numbered(size, i => "x{i}").join("*")}",
+    size,
+    1.0,
+    max_terms: 16 * size,
+  )
 
   rows = numbered(size, i => "r{i} = max(x{i}, 0)/x{i + 1} - x{i + 2}^2")
-  try_model("band", "{rows.join("\n")}; f = r0", size + 2, 1.0)
+  try_model("band", "{rows.join("\n")}; f = r0", size + 2, 1.0, max_terms: 15 * size)
 
   steps = numbered(size, i => "s{i + 1} = min(s{i}*x1/x2, {i + 2})")
-  try_model("simulation", "let s0 = x0; {steps.join("\n")}; f = s{size}", 3, 1.0)
+  try_model(
+    "simulation",
+    "let s0 = x0; {steps.join("\n")}; f = s{size}",
+    3,
+    1.0,
+    max_terms: 31 * size,
+  )
 
   pieces = numbered(size, i => "if x0 > {size - i}.5 then {i}/x0 else")
-  try_model("lookup table", "f = {pieces.join(" ")} 3*x0", 1, 3.0)
+  try_model("lookup table", "f = {pieces.join(" ")} 3*x0", 1, 3.0, max_terms: 16 * size)
+
+  // The level stays below the weir, so each step's spill is still.
+  spills = numbered(size, i => "let s{i + 1} = s{i} - 1.7*max(s{i} - 2*x1, 0)^1.5")
+  try_model("tank", "let s0 = x0; {spills.join("\n")}; f = s{size}", 2, 1.0, max_terms: 32 * size)
+
+  squares = numbered(size, i => "max(x{i}, 0)^2").join(" + ")
+  try_model("penalty", "f = sqrt({squares})", size, 1.0 / F64(size).sqrt(), max_terms: 11 * size)
 
   // Each variable passes through all the later steps, so the work here is quadratic.
   feeds = numbered(500, i => "let s{i + 1} = s{i}*x{i + 1}")
-  try_model("chain", "let s0 = x0; {feeds.join("\n")}; f = s500", 501, 1.0)
+  try_model("chain", "let s0 = x0; {feeds.join("\n")}; f = s500", 501, 1.0, max_terms: 130_000)
 
-  try_model("nesting", "f = {"0 + 1*abs(".repeat(999)}x0{")".repeat(999)}", 1, 1.0)
+  clamps = numbered(300, i => "let s{i + 1} = max(s{i}*x{i + 1}, 0)")
+  try_model("clamps", "let s0 = x0; {clamps.join("\n")}; f = s300", 301, 1.0, max_terms: 190_000)
+
+  try_model("nesting", "f = {"0 + 1*abs(".repeat(999)}x0{")".repeat(999)}", 1, 1.0, max_terms: 10)
   _ = slopes.differentiate(nested(3999), ["x"])
   _ = slopes.differentiate(nested(4000), ["x"]) catch :too_deep(_) { return }
   panic("a formula that's too deep wasn't refused")

@@ -2,7 +2,7 @@
 
 import json
 import slopes { Fraction, Table }
-import ./helpers { fractions, table_of }
+import ./helpers { by_x, fractions, table_of }
 
 const root_template = "function root(u) \{ defined where u >= 0; slope u = 1/(2*root(u)) }"
 
@@ -80,4 +80,33 @@ test "a part that's made only from still parts is still" {
   expect slopes_at(distance, "-1", "-1") == "0, 0"
   expect slopes_at(distance, "3", "4") == "3/5, 4/5"
   expect slopes_at(distance, "0", "-1") == "ruled out, 0"
+}
+
+test "a shown slope tests for stillness once, and only where it has to" {
+  expect by_x("ln(1 + max(x, 0)^2)")
+    == "if x < 0 then 0 else 2*$1/(1 + $1^2), with $1 = max(x, 0) where x != 0"
+  expect by_x("max(x - y, 0)^1.5")
+    == "if x < y then 0 else 1.5*max(x - y, 0)^0.5 where x != y and (x < y or max(x - y, 0) != 0)"
+  expect by_x("y*max(x, 0)") == "y*(if x > 0 then 1 else 0) where x != 0"
+  expect by_x("x + sqrt(floor(x))") == "1 where floor(x) >= 0 and floor(x) != x"
+}
+
+test "one argument can be still while another moves" {
+  expect slopes_at("f = x^(if x > 0 then x else 2)", "-3", "0") == "-6, 0"
+  expect slopes_at("f = x*sqrt(max(x, 0)) + x", "-1", "0") == "1, 0"
+
+  scaled = """
+    f = g(max(x, 0), x)
+    function g(a, b) \{ defined where a >= 0; slope a = b/(2*sqrt(a)); slope b = 1 + sqrt(a) }
+    """
+  expect slopes_at(scaled, "-1", "0") == "1, 0"
+  expect slopes_at(scaled, "0", "0") == "ruled out, 0"
+  expect slopes_at(scaled, "4", "0") == "4, 0"
+}
+
+test "a still side can win over a corner, but not over a jump or a moving tie" {
+  expect slopes_at("f = x + sqrt(max(abs(x), 1) - 1)", "0", "0") == "1, 0"
+  expect slopes_at("f = sqrt(max(0, if x <= 0 then -1 else 1))", "0", "0") == "ruled out, 0"
+  expect slopes_at("f = max(max(x, 0), min(x, 0))", "0", "0") == "ruled out, 0"
+  expect slopes_at("f = max(max(x, 0), x + 1)", "-1", "0") == "ruled out, 0"
 }
