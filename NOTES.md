@@ -1,15 +1,14 @@
 # Notes
 
 ## Open questions
-- **Does an output that mentions a variable always get an entry?** The spec only says when there's none. Here it always does, even if the formula is 0, since `if x > 0 then 1 else 2` has a jump to report.
-- **When is a function "needed"?** Here it's when an output uses it, and one of its arguments mentions a variable that was asked for. That includes a call in the test of an `if`, since only a template says where the function doesn't jump.
-- **Must the conditions hold wherever the derivative exists?** The spec says "may not exist", so no. `abs(x)^2` is ruled out at 0, though it has a slope there.
+- **Should a power have a slope at a still base of 0, or a still exponent of 0, when its other operand moves?** Here the still part counts as a variable that's held constant, and the moving operand keeps its own edge. So `max(level - weir, 0)^n` has a slope in level below the weir, but is ruled out in n there, and `x^floor(y)` is ruled out in x at x = 0, y = 1/2. Both slopes are really 0.
+- **Is a `min`, a `max` or an `if` away from its own edge if its losing side, or a side of its test, may jump there?** Here it isn't, since the choice may change nearby, as in `min(0, if x <= 0 then 1 else -1)` at 0. That cautiously rules out `max(sign(x), 5)` at 0 too. A mere corner there rules nothing out.
 
 ## Rules that must always hold
-1. Wherever an entry's conditions hold, its formula is the true derivative. So they never hold at a corner, at a jump, or where the output is undefined.
+1. Wherever an entry's conditions hold, its formula can be evaluated and is the true derivative. So they never hold at a corner, at a jump, or where the output is undefined.
 2. A polynomial's derivatives are exact, and hold everywhere. No fraction is ever rounded.
-3. An output that never mentions a variable has no entry for it.
-4. A branch that isn't taken, or that ignores the variable, adds nothing to the slope, and its corners rule nothing out.
+3. An output that never mentions a variable has no entry for it. One that does keeps its entry, even if the formula is 0.
+4. A part that's still for a variable, as README.md defines it, adds nothing to a slope in it, and rules nothing out. Nor does a branch that isn't taken.
 5. If a function needs a derivative template and has none, the error names it. A slope is never guessed.
 6. Outputs share their work: a table holds each term once, after the terms that it uses.
 
@@ -17,6 +16,8 @@
 - An output is undefined wherever a part that it uses is, even if that part cancels, as in `x/x` or `0*ln(x)`. An undefined output has no slopes, not even its structural zeros.
 - `and` and `or` stop at the first test that settles them. A corner in that first test is ruled out even if the second would settle the answer.
 - `0^0` is 1. A negative base needs a whole exponent, and a slope in the exponent needs a positive base.
+- A function needs a template when an output uses it and one of its arguments mentions a variable that was asked for, even in the test of an `if`, or where that argument is still.
+- A template's `smooth where` applies whenever any of the call's arguments moves, even if it only names those that are still.
 - A function with no template is taken to be defined everywhere.
 - A template's formulas can use only its parameters, and its domain can call only built-in functions.
 - A name that's defined twice, or used before its definition, is an error. So is asking for a slope in a defined name, or looking up a name that the table doesn't have.
