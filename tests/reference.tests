@@ -1,169 +1,147 @@
-// Random formulas, and a plain evaluator for them that knows no rule of differentiation. Of the
-// package it uses only Fraction, whose arithmetic is proved.
+// A plain evaluator for random formulas, which knows no rule of differentiation. Of the package it
+// uses only Fraction, whose arithmetic is proved.
 
-import random { Rng }
 import slopes { Fraction }
-
-pub type Formula =
-  | number(Int)
-  | x
-  | y
-  | power(Formula, Int)
-  | one(Text, Formula)
-  | two(Text, Formula, Formula)
-  | conditional(Question, Formula, Formula)
-
-pub type Question =
-  | compare(Text, Formula, Formula)
-  | joined(Text, Question, Question)
-  | negated(Question)
-
-// The user's functions that random formulas call.
-pub const templates = """
-  function relu(u) \{ slope u = if u > 0 then 1 else 0 }
-  function cap(u) \{ defined where u <= 1; slope u = 2*abs(u) }
-  function size(u) \{ slope u = u/size(u) }
-  function parallel(a, b) \{
-    defined where a + b != 0
-    slope a = (b/(a + b))^2
-    slope b = (a - parallel(a, b))/(a + b)
-  }
-  """
+import ./random_models { Formula, Question }
 
 pub fn user_function(name: Str, arguments: [Fraction]) -> Fraction? {
   match (name, arguments) {
     ("relu", [u]) => if u.sign() > 0 { u } else { Fraction.whole(0) }
     ("cap", [u]) => if u.compare(Fraction.whole(1)) <= 0 { u.times(u.abs()) } else { none }
     ("size", [u]) => u.abs()
+    ("step", [u]) => Fraction.whole(if u.sign() > 0 { 1 } else { 0 })
     ("parallel", [a, b]) => a.times(b).over(a.plus(b))
     else => none
   }
 }
 
-// The numbers are few and small, so that ties and divisions by 0 are common.
-pub fn random_formula(edit rng: Rng, depth: Int) -> Formula {
-  if depth == 0 or rng.chance(0.15) {
-    return match rng.below(5) {
-      0 | 1 => :x
-      2 => :y
-      else => :number(rng.between(-1, 2))
-    }
-  }
-
-  first = random_formula(edit rng, depth - 1)
-  match rng.below(12) {
-    0 => :power(first, rng.between(-2, 3))
-    1 | 2 => :one(pick(edit rng, ["abs", "sign", "floor", "relu", "cap", "size"]), first)
-    // These give a root and a variable power whose values are fractions.
-    3 => if rng.chance(0.5) {
-      :one("sqrt", :power(first, 2))
-    } else {
-      :two("^", first, :one("sign", random_formula(edit rng, depth - 1)))
-    }
-    4 => :two(pick(edit rng, ["min", "max"]), first, :number(rng.between(0, 1)))
-    5 | 6 => {
-      question = random_question(edit rng, depth - 1)
-      :conditional(question, first, random_formula(edit rng, depth - 1))
-    }
-    else => {
-      operator = pick(edit rng, ["+", "-", "*", "*", "/", "min", "max", "parallel"])
-      :two(operator, first, random_formula(edit rng, depth - 1))
-    }
-  }
-}
-
-fn random_question(edit rng: Rng, depth: Int) -> Question {
-  if depth > 0 and rng.chance(0.4) {
-    first = random_question(edit rng, depth - 1)
-    if rng.chance(0.3) { return :negated(first) }
-    return :joined(pick(edit rng, ["and", "or"]), first, random_question(edit rng, depth - 1))
-  }
-
-  relation = pick(edit rng, ["<", "<=", "==", "!=", ">=", ">"])
-  :compare(relation, random_formula(edit rng, depth), random_formula(edit rng, depth))
-}
-
-fn pick(edit rng: Rng, words: [Text]) -> Text { words[rng.below(words.size)] }
-
-pub fn written(formula: Formula) -> Text {
+pub fn mentions(formula: Formula, variable: Str) -> Bool {
   match formula {
-    :number(n) => "({n})"
-    :x => "x"
-    :y => "y"
-    :power(base, n) => "({written(base)}^{n})"
-    :one(name, a) => "{name}({written(a)})"
-    :two(name, a, b) if name.size > 1 => "{name}({written(a)}, {written(b)})"
-    :two(operator, a, b) => "({written(a)} {operator} {written(b)})"
-    :conditional(when, a, b) => "(if {asked(when)} then {written(a)} else {written(b)})"
+    :number(_) => false
+    :variable(name) => name == variable
+    :named(_, a) | :power(a, _) | :one(_, a) => mentions(a, variable)
+    :two(_, a, b) => mentions(a, variable) or mentions(b, variable)
+    :extreme(_, sides) => sides.any(side => mentions(side, variable))
+    :conditional(when, a, b) => {
+      asks_about(when, variable) or mentions(a, variable) or mentions(b, variable)
+    }
   }
 }
 
-fn asked(question: Question) -> Text {
+fn asks_about(question: Question, variable: Str) -> Bool {
   match question {
-    :compare(relation, a, b) => "{written(a)} {relation} {written(b)}"
-    :joined(word, a, b) => "({asked(a)} {word} {asked(b)})"
-    :negated(inner) => "(not {asked(inner)})"
+    :compare(_, a, b) => mentions(a, variable) or mentions(b, variable)
+    :joined(_, a, b) => asks_about(a, variable) or asks_about(b, variable)
+    :negated(inner) => asks_about(inner, variable)
   }
 }
 
-pub fn mentions_x(formula: Formula) -> Bool { written(formula).replace("max", "").has('x') }
+// A point, and the variable that moves from it.
+pub data Place { x: Fraction, y: Fraction, moving: Text }
 
-pub data Walk {
-  x: Fraction,
-  y: Fraction,
-  // Whether the evaluation has stood on the edge between two cases, in a part that isn't still for
-  // x. Some edges are only corners, and at the rest the part may jump or stop being defined.
-  met_corner: Bool = false,
-  met_jump: Bool = false,
+pub fn Place.moved(self, by: Fraction) -> Place {
+  if @moving == "x" { Place { ..self, x: @x.plus(by) } } else { Place { ..self, y: @y.plus(by) } }
 }
+
+// What README.md and NOTES.md say of a part near a place. A part that's made from several has the
+// last of their courses, in this order.
+pub type Course =
+  // It counts as a constant.
+  | still
+  | smooth
+  // It's continuous, and may have no slope.
+  | corner
+  // It may jump, or stop being defined.
+  | jump
+
+fn worse(a: Course, b: Course) -> Course {
+  if Int(a) < Int(b) { b } else { a }
+}
+
+// An operation's own edge only counts if its operand moves.
+fn through(operand: Course, edge: Course) -> Course {
+  if operand is :still { :still } else { worse(operand, edge) }
+}
+
+// A test, a losing side or the operand of a sign or a floor only matters if it may jump.
+fn hidden(course: Course) -> Course {
+  if course is :jump { :jump } else { :still }
+}
+
+pub data Part { value: Fraction, course: Course }
 
 // Returns none where the formula is undefined.
-pub fn value_of(edit walk: Walk, formula: Formula) -> Fraction? {
+pub fn evaluate(at: Place, formula: Formula) -> Part? {
   match formula {
-    :number(n) => Fraction.whole(n)
-    :x => walk.x
-    :y => walk.y
+    :number(n) => Part { value: Fraction.whole(n), course: :still }
+    :variable(name) => Part {
+      value: if name == "x" { at.x } else { at.y },
+      course: if name == at.moving { :smooth } else { :still },
+    }
+    :named(_, meaning) => evaluate(at, meaning)
     :power(base, n) => {
-      factor = try value_of(edit walk, base)
-      var product = Fraction.whole(1)
-      for _ in 0..n.abs() { product = product.times(factor) }
-      if n >= 0 { product } else { Fraction.whole(1).over(product) }
+      u = try evaluate(at, base)
+      Part { value: try whole_power(u.value, n), course: u.course }
     }
     :one(name, a) => {
-      u = try value_of(edit walk, a)
-      if is_edge(name, u) and not is_still(walk, a) {
-        if name is "abs" | "sqrt" { walk.met_corner = true } else { walk.met_jump = true }
+      u = try evaluate(at, a)
+      value = match name {
+        "sqrt" => if a is :power(base, 2) {
+          (try evaluate(at, base)).value.abs()
+        } else {
+          panic("no square")
+        }
+        "abs" => if u.value.sign() < 0 { u.value.negated() } else { u.value }
+        "sign" => Fraction.whole(u.value.sign())
+        "floor" => u.value.floor()
+        else => try user_function(name, [u.value])
       }
 
-      match name {
-        "sqrt" => if a is :power(base, 2) { value_at(walk, base).abs() } else { panic("no square") }
-        "abs" => if u.sign() < 0 { u.negated() } else { u }
-        "sign" => Fraction.whole(u.sign())
-        "floor" => u.floor()
-        else => user_function(name, [u])
-      }
+      edge = edge_of(name, u.value)
+      is_level = name is "sign" | "floor" and edge is :smooth
+      Part { value, course: if is_level { hidden(u.course) } else { through(u.course, edge) } }
     }
+    :two("^", a, b) => power(try evaluate(at, a), try evaluate(at, b))
     :two(operator, a, b) => {
-      left = try value_of(edit walk, a)
-      right = try value_of(edit walk, b)
-      if operator is "min" | "max" and left == right and not is_still(walk, formula) {
-        walk.met_corner = true
-      }
-
-      is_zero_to_zero = operator == "^" and left.sign() == 0 and right.sign() == 0
-      if is_zero_to_zero and not is_still(walk, a) { walk.met_jump = true }
-      combine(operator, left, right)
+      (u, v) = (try evaluate(at, a), try evaluate(at, b))
+      Part { value: try combine(operator, u.value, v.value), course: worse(u.course, v.course) }
     }
-    :conditional(when, a, b) => value_of(edit walk, if try answer(edit walk, when) { a } else { b })
+    :extreme(name, sides) => {
+      var parts = List<Part>()
+      for side in sides { parts.push(try evaluate(at, side)) }
+      extreme(if name == "min" { -1 } else { 1 }, parts)
+    }
+    :conditional(when, a, b) => {
+      (holds, course) = try answer(at, when)
+      chosen = try evaluate(at, if holds { a } else { b })
+      Part { ..chosen, course: worse(course, chosen.course) }
+    }
   }
 }
 
-fn is_edge(name: Str, u: Fraction) -> Bool {
-  match name {
-    "floor" => u.is_whole()
-    "cap" => u == Fraction.whole(1)
-    else => u.sign() == 0
+// A template doesn't say which of its edges are only corners, so each may be a jump.
+fn edge_of(function: Str, u: Fraction) -> Course {
+  match function {
+    "abs" | "sqrt" if u.sign() == 0 => :corner
+    "sign" | "relu" | "size" | "step" if u.sign() == 0 => :jump
+    "floor" if u.is_whole() => :jump
+    "cap" if u == Fraction.whole(1) => :jump
+    else => :smooth
   }
+}
+
+fn whole_power(base: Fraction, n: Int) -> Fraction? {
+  var product = Fraction.whole(1)
+  for _ in 0..n.abs() { product = product.times(base) }
+  if n >= 0 { product } else { Fraction.whole(1).over(product) }
+}
+
+// The exponent is a sign.
+fn power(base: Part, exponent: Part) -> Part? {
+  n = exponent.value.sign()
+  edge: Course = if base.value.sign() == 0 and n == 0 { :jump } else { :smooth }
+  course = worse(through(base.course, edge), exponent.course)
+  Part { value: try whole_power(base.value, n), course }
 }
 
 fn combine(operator: Str, a: Fraction, b: Fraction) -> Fraction? {
@@ -172,25 +150,40 @@ fn combine(operator: Str, a: Fraction, b: Fraction) -> Fraction? {
     "-" => a.minus(b)
     "*" => a.times(b)
     "/" => a.over(b)
-    "^" => if b.sign() > 0 {
-      a
-    } else if b.sign() == 0 {
-      Fraction.whole(1)
-    } else {
-      Fraction.whole(1).over(a)
-    }
-    "min" => if a.compare(b) <= 0 { a } else { b }
-    "max" => if a.compare(b) >= 0 { a } else { b }
     else => user_function(operator, [a, b])
   }
 }
 
-fn answer(edit walk: Walk, question: Question) -> Bool? {
+// The direction is -1 for a min, and 1 for a max.
+fn extreme(direction: Int, sides: [Part]) -> Part {
+  var value = sides[0].value
+  for side in sides {
+    if side.value.compare(value) == direction { value = side.value }
+  }
+
+  is_tied = sides.count(side => side.value.compare(value) == 0) > 1
+  var course = Course.still
+  for side in sides {
+    course = worse(
+      course,
+      if side.value.compare(value) != 0 {
+        hidden(side.course)
+      } else {
+        through(side.course, if is_tied { :corner } else { :smooth })
+      },
+    )
+  }
+
+  Part { value, course }
+}
+
+// Returns the answer, which is either still or may jump.
+fn answer(at: Place, question: Question) -> (Bool, Course)? {
   match question {
     :compare(relation, a, b) => {
-      order = (try value_of(edit walk, a)).compare(try value_of(edit walk, b))
-      if not is_steady(walk, question) { walk.met_jump = true }
-      match relation {
+      (u, v) = (try evaluate(at, a), try evaluate(at, b))
+      order = u.value.compare(v.value)
+      holds = match relation {
         "<" => order < 0
         "<=" => order <= 0
         "==" => order == 0
@@ -198,52 +191,19 @@ fn answer(edit walk: Walk, question: Question) -> Bool? {
         ">=" => order >= 0
         else => order > 0
       }
+
+      sides = worse(u.course, v.course)
+      (holds, if order == 0 { through(sides, :jump) } else { hidden(sides) })
     }
     :joined(word, a, b) => {
-      first = try answer(edit walk, a)
-      if first == (word == "or") { first } else { answer(edit walk, b) }
+      first = try answer(at, a)
+      if first.0 == (word == "or") { return first }
+      (holds, course) = try answer(at, b)
+      (holds, worse(first.1, course))
     }
-    :negated(inner) => not (try answer(edit walk, inner))
-  }
-}
-
-// Says whether a formula that's defined here is still for x, by README.md's definition. It doesn't
-// ask whether a test or a losing side jumps, which is what `met_jump` is for.
-pub fn is_still(at: Walk, formula: Formula) -> Bool {
-  match formula {
-    :number(_) | :y => true
-    :x => false
-    :power(base, _) => is_still(at, base)
-    :one(name, a) => {
-      is_still(at, a) or (name is "sign" | "floor" and not is_edge(name, value_at(at, a)))
-    }
-    :two(operator, a, b) if operator is "min" | "max" and value_at(at, a) != value_at(at, b) => {
-      is_still(at, if value_at(at, formula) == value_at(at, a) { a } else { b })
-    }
-    :two(_, a, b) => is_still(at, a) and is_still(at, b)
-    :conditional(when, a, b) => {
-      is_steady(at, when) and is_still(at, if answer_at(at, when) { a } else { b })
+    :negated(inner) => {
+      (holds, course) = try answer(at, inner)
+      (not holds, course)
     }
   }
-}
-
-// Says whether a question is away from its edge, or only has a tie between still parts.
-fn is_steady(at: Walk, question: Question) -> Bool {
-  match question {
-    :compare(_, a, b) => value_at(at, a) != value_at(at, b) or (is_still(at, a) and is_still(at, b))
-    :joined(word, a, b) => {
-      is_steady(at, a) and (answer_at(at, a) == (word == "or") or is_steady(at, b))
-    }
-    :negated(inner) => is_steady(at, inner)
-  }
-}
-
-fn value_at(at: Walk, formula: Formula) -> Fraction {
-  var walk = copy at
-  value_of(edit walk, formula) else panic("the formula is defined")
-}
-
-fn answer_at(at: Walk, question: Question) -> Bool {
-  var walk = copy at
-  answer(edit walk, question) else panic("the question is defined")
 }

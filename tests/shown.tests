@@ -1,8 +1,8 @@
 // A formula that's shown has to mean what the table's term does.
 
-import random
 import slopes { Fraction }
 import ./helpers { fractions, table_of }
+import ./random_models { Generator, templates, written }
 import ./reference
 
 // Puts the definitions of $1, $2 and so on in their places.
@@ -18,9 +18,9 @@ fn written_out(shown: Str) -> Text {
 }
 
 test "a formula and its condition are read back with the same values" (seed: u64) {
-  var rng = random.new(seed)
-  formula = reference.written(reference.random_formula(edit rng, 3))
-  found = table_of("{reference.templates}; f = x/3 - {formula}")
+  var generator = Generator.new(seed)
+  formula = written(generator.formula(3))
+  found = table_of("{templates}; f = x/3 - {formula}")
   entry = found.entry("f", "x") else panic("f mentions x")
   condition = match found.show(entry.condition) {
     "true" => "0 == 0"

@@ -1,8 +1,7 @@
 import json
-import random
 import slopes { Table }
 import ./helpers { floats, table_of }
-import ./reference
+import ./random_models { Generator, templates, written }
 
 // A table as it's stored today. Later versions have to go on reading this.
 const stored = """
@@ -45,9 +44,9 @@ test "a damaged table is refused" {
 }
 
 test "a table reads back as it was" (seed: u64) {
-  var rng = random.new(seed)
-  formula = reference.written(reference.random_formula(edit rng, 4))
-  before = table_of("{reference.templates}; f = {formula}; g = sin(f)*{"9".repeat(6000)}")
+  var generator = Generator.new(seed)
+  formula = written(generator.formula(4))
+  before = table_of("{templates}; f = {formula}; g = sin(f)*{"9".repeat(6000)}")
   after = json.decode<Table>(json.encode(before))
   expect after.terms() == before.terms() and after.variables == before.variables
   expect after.outputs == before.outputs and after.entries == before.entries

@@ -1,9 +1,9 @@
 // Compares the tables of random models with the definition of a derivative.
 
-import random
 import slopes { Fraction, Table }
 import ./helpers { fraction, fractions, table_of }
-import ./reference { Formula, Walk }
+import ./random_models { Formula, Generator, templates, written, written_model }
+import ./reference { Place }
 
 const coordinates: List<Text> = ["-1", "0", "1/2", "1", "2"]
 
@@ -11,66 +11,63 @@ const coordinates: List<Text> = ["-1", "0", "1/2", "1", "2"]
 const step = fraction("1/1{"0".repeat(60)}")
 const tolerance = fraction("1/1{"0".repeat(30)}")
 
-fn is_slope_from_side(formula: Formula, start: Walk, by: Fraction, slope: Fraction) -> Bool {
-  var here = copy start, there = Walk { ..start, x: start.x.plus(by) }
-  before = reference.value_of(edit here, formula) else return false
-  after = reference.value_of(edit there, formula) else return false
-  quotient = after.minus(before).over(by) else panic("the step isn't 0")
+fn is_slope_from_side(formula: Formula, place: Place, by: Fraction, slope: Fraction) -> Bool {
+  before = reference.evaluate(place, formula) else return false
+  after = reference.evaluate(place.moved(by), formula) else return false
+  quotient = after.value.minus(before.value).over(by) else panic("the step isn't 0")
   quotient.minus(slope).abs().compare(tolerance) < 0
 }
 
-// Returns what's wrong with an output's value or its slope in x, at one point.
-fn fault_at(found: Table, output: Str, formula: Formula, x: Str, y: Str) -> Text? {
-  var at = found.exactly_at(fractions(x, y), reference.user_function)
-  var walk = Walk { x: fraction(x), y: fraction(y) }
-  expected = reference.value_of(edit walk, formula)
-  if at.value(output) != expected { return "the value is wrong" }
+// Returns what's wrong with an output's value or its slope, at one place.
+fn fault_at(found: Table, output: Str, formula: Formula, place: Place) -> Text? {
+  inputs = Map<Text, Fraction>.of_pairs([("x", place.x), ("y", place.y)])
+  var at = found.exactly_at(inputs, reference.user_function)
+  expected = reference.evaluate(place, formula)
+  if at.value(output) != expected?.value { return "the value is wrong" }
 
-  match at.slope(output, "x") {
+  match at.slope(output, place.moving) {
     :undefined => if expected is not none { return "it's called undefined" }
-    :may_not_exist(_) if walk.met_jump => {}
-    :may_not_exist(_) => {
-      if not walk.met_corner { return "it's ruled out, away from any edge" }
-      if reference.is_still(walk, formula) { return "it's ruled out, though it's still" }
+    :may_not_exist(_) => match expected?.course {
+      some(:corner | :jump) => {}
+      some(:still) => return "it's ruled out, though it's still"
+      some(:smooth) => return "it's ruled out, away from any edge that it follows"
+      none => return "it isn't called undefined"
     }
     :value(slope) => for by in [step, step.negated()] {
-      if not is_slope_from_side(formula, walk, by, slope) { return "{slope} isn't the slope" }
+      if not is_slope_from_side(formula, place, by, slope) { return "{slope} isn't the slope" }
     }
   }
 
   none
 }
 
-fn fault(found: Table, output: Str, formula: Formula) -> Text {
-  text = reference.written(formula)
-  if (found.entry(output, "x") is not none) != reference.mentions_x(formula) {
-    return "{text}: the entry should be there exactly if x is"
+fn fault(found: Table, output: Str, formula: Formula, moving: Str) -> Text? {
+  if (found.entry(output, moving) is not none) != reference.mentions(formula, moving) {
+    return "the entry should be there exactly if the variable is"
   }
 
   for x in coordinates {
     for y in coordinates {
-      if fault_at(found, output, formula, x, y) is some(why) { return "{text} at {x}, {y}: {why}" }
+      place = Place { x: fraction(x), y: fraction(y), moving }
+      if fault_at(found, output, formula, place) is some(why) { return "at {x}, {y}, {why}" }
     }
   }
 
-  ""
+  none
 }
 
 test "a slope is right where its conditions hold, and they fail only at an edge" (seed: u64) {
-  var rng = random.new(seed)
+  var generator = Generator.new(seed)
   for depth in [1, 2, 2, 3, 3, 4] {
-    f = reference.random_formula(edit rng, depth)
-    g = reference.random_formula(edit rng, depth)
-    found = table_of("""
-      {reference.templates}
-      f = {reference.written(f)}
-      g = {reference.written(g)}
-      h = f*g - f
-      """)
-
-    expect fault(found, "f", f) == ""
-    expect fault(found, "g", g) == ""
-    expect fault(found, "h", :two("-", :two("*", f, g), f)) == ""
+    model = generator.model(depth)
+    text = written_model(model)
+    found = table_of("{templates}; {text}")
+    for output in model.filter(statement => statement.is_output) {
+      for moving in ["x", "y"] {
+        why = fault(found, output.name, output.formula, moving)
+        expect (why.map(it => "{text}: d{output.name}/d{moving}: {it}") else "") == ""
+      }
+    }
   }
 }
 
@@ -103,20 +100,19 @@ const applied: List<Text> = [
 ]
 
 test "whatever is applied to a still part adds nothing, and rules nothing out" (seed: u64) {
-  var rng = random.new(seed)
-  part = reference.random_formula(edit rng, 3)
+  var generator = Generator.new(seed)
+  part = generator.formula(3)
   outputs = List.filled_by(applied.size, row => "f{row} = x + {applied[row]}")
   found = table_of("""
-    {reference.templates}
-    let u = {reference.written(part)}
+    {templates}
+    let u = {written(part)}
     {outputs.join("; ")}
     """)
 
   for x in coordinates {
     for y in coordinates {
-      var walk = Walk { x: fraction(x), y: fraction(y) }
-      if reference.value_of(edit walk, part) is none or walk.met_jump { continue }
-      if not reference.is_still(walk, part) { continue }
+      place = Place { x: fraction(x), y: fraction(y), moving: "x" }
+      if reference.evaluate(place, part)?.course != :still { continue }
 
       var at = found.exactly_at(fractions(x, y), reference.user_function)
       for row, outer in applied {

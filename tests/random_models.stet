@@ -1,0 +1,128 @@
+// Random piecewise models in x and y, for the tests and the scripts.
+
+import random { Rng }
+
+pub type Formula =
+  | number(Int)
+  | variable(Text)
+  // A use of an earlier definition, along with the formula that it stands for.
+  | named(Text, Formula)
+  | power(Formula, Int)
+  | one(Text, Formula)
+  | two(Text, Formula, Formula)
+  // A min or a max.
+  | extreme(Text, List<Formula>)
+  | conditional(Question, Formula, Formula)
+
+pub type Question =
+  | compare(Text, Formula, Formula)
+  | joined(Text, Question, Question)
+  | negated(Question)
+
+pub data Statement { name: Text, formula: Formula, is_output: Bool }
+
+// The user's functions that random formulas call.
+pub const templates = """
+  function relu(u) \{ slope u = if u > 0 then 1 else 0 }
+  function cap(u) \{ defined where u <= 1; slope u = 2*abs(u) }
+  function size(u) \{ slope u = u/size(u) }
+  function step(u) \{ smooth where u != 0; slope u = 0 }
+  function parallel(a, b) \{
+    defined where a + b != 0
+    slope a = (b/(a + b))^2
+    slope b = (a - parallel(a, b))/(a + b)
+  }
+  """
+
+// Draws formulas. Their numbers are few and small, so that ties and divisions by 0 are common.
+pub type Generator { rng: Rng, earlier: List<Formula> = [] }
+
+pub fn Generator.new(seed: u64) -> Generator { Generator { rng: random.new(seed) } }
+
+// Returns two named parts and three outputs. The last output uses the other two.
+pub fn Generator.model(edit self, depth: Int) -> List<Statement> {
+  var statements = List<Statement>()
+  for name in ["p", "q", "f", "g"] {
+    is_output = name is "f" | "g"
+    formula = @formula(if is_output { depth } else { min(depth, 2) })
+    statements.push(Statement { name, formula, is_output })
+    if not is_output { @earlier.push(:named(name, formula)) }
+  }
+
+  @earlier.clear()
+  f = Formula.named("f", statements[2].formula)
+  g = Formula.named("g", statements[3].formula)
+  statements.push(Statement { name: "h", formula: :two("-", :two("*", f, g), f), is_output: true })
+  statements
+}
+
+pub fn Generator.formula(edit self, depth: Int) -> Formula {
+  if depth == 0 or @rng.chance(0.15) { return @leaf() }
+
+  first = @formula(depth - 1)
+  match @rng.below(13) {
+    0 => :power(first, @rng.between(-2, 3))
+    1 | 2 => :one(@pick(["abs", "sign", "floor", "relu", "cap", "size", "step"]), first)
+    // These give a root and a variable power whose values are fractions.
+    3 => if @rng.chance(0.5) {
+      :one("sqrt", :power(first, 2))
+    } else {
+      :two("^", first, :one("sign", @formula(depth - 1)))
+    }
+    4 => :extreme(@pick(["min", "max"]), [first, :number(@rng.between(0, 1))])
+    5 | 6 => :conditional(@question(depth - 1), first, @formula(depth - 1))
+    7 | 8 => {
+      var sides: List<Formula> = [first]
+      for _ in 0..@rng.between(0, 1) { sides.push(@formula(depth - 1)) }
+      for _ in 0..@rng.between(0, 3) { sides.push(@formula(min(depth - 1, 1))) }
+      @rng.shuffle(edit sides)
+      :extreme(@pick(["min", "max"]), sides)
+    }
+    else => :two(@pick(["+", "-", "*", "*", "/", "parallel"]), first, @formula(depth - 1))
+  }
+}
+
+fn Generator.leaf(edit self) -> Formula {
+  if @rng.chance(0.15) and @rng.choice(@earlier) is some(named) { return named }
+  if @rng.chance(0.6) { :variable(@pick(["x", "y"])) } else { :number(@rng.between(-1, 2)) }
+}
+
+fn Generator.question(edit self, depth: Int) -> Question {
+  if depth > 0 and @rng.chance(0.4) {
+    first = @question(depth - 1)
+    if @rng.chance(0.3) { return :negated(first) }
+    return :joined(@pick(["and", "or"]), first, @question(depth - 1))
+  }
+
+  :compare(@pick(["<", "<=", "==", "!=", ">=", ">"]), @formula(depth), @formula(depth))
+}
+
+fn Generator.pick(edit self, words: [Text]) -> Text { words[@rng.below(words.size)] }
+
+// Writes a model's statements, without the templates.
+pub fn written_model(statements: [Statement]) -> Text {
+  statements
+    .map(line => "{if line.is_output { "" } else { "let " }}{line.name} = {written(line.formula)}")
+    .join("; ")
+}
+
+pub fn written(formula: Formula) -> Text {
+  match formula {
+    :number(n) => "({n})"
+    :variable(name) | :named(name, _) => name
+    :power(base, n) => "({written(base)}^{n})"
+    :one(name, a) => "{name}({written(a)})"
+    :two(name, a, b) if name.size > 1 => "{name}({written(a)}, {written(b)})"
+    :two(operator, a, b) => "({written(a)} {operator} {written(b)})"
+    :extreme(name, sides) => "{name}({sides.map(side => written(side)).join(", ")})"
+    :conditional(when, a, b) => "(if {asked(when)} then {written(a)} else {written(b)})"
+  }
+}
+
+fn asked(question: Question) -> Text {
+  match question {
+    :compare(relation, a, b) => "{written(a)} {relation} {written(b)}"
+    :joined(word, a, b) => "({asked(a)} {word} {asked(b)})"
+    :negated(inner) => "(not {asked(inner)})"
+  }
+}
