@@ -35,9 +35,12 @@ pub const templates = """
   """
 
 // Draws formulas. Their numbers are few and small, so that ties and divisions by 0 are common.
-pub type Generator { rng: Rng, earlier: List<Formula> = [] }
+pub type Generator { rng: Rng, is_rational: Bool, earlier: List<Formula> = [] }
 
-pub fn Generator.new(seed: u64) -> Generator { Generator { rng: random.new(seed) } }
+// A rational model's values are all fractions. Any other can use every built-in function and power.
+pub fn Generator.new(seed: u64, is_rational: Bool = true) -> Generator {
+  Generator { rng: random.new(seed), is_rational }
+}
 
 // Returns two named parts and three outputs. The last output uses the other two.
 pub fn Generator.model(edit self, depth: Int) -> List<Statement> {
@@ -60,6 +63,8 @@ pub fn Generator.formula(edit self, depth: Int) -> Formula {
   if depth == 0 or @rng.chance(0.15) { return @leaf() }
 
   first = @formula(depth - 1)
+  if not @is_rational and @rng.chance(0.4) { return @irrational(first, depth) }
+
   match @rng.below(13) {
     0 => :power(first, @rng.between(-2, 3))
     1 | 2 => :one(@pick(["abs", "sign", "floor", "relu", "cap", "size", "step"]), first)
@@ -79,6 +84,15 @@ pub fn Generator.formula(edit self, depth: Int) -> Formula {
       :extreme(@pick(["min", "max"]), sides)
     }
     else => :two(@pick(["+", "-", "*", "*", "/", "parallel"]), first, @formula(depth - 1))
+  }
+}
+
+fn Generator.irrational(edit self, take first: Formula, depth: Int) -> Formula {
+  match @rng.below(6) {
+    0 => :one("sqrt", first)
+    1 => :two("^", first, :two("/", :number(@rng.between(-1, 3)), :number(@rng.between(2, 3))))
+    2 => :two("^", first, @formula(depth - 1))
+    else => :one(@pick(["exp", "ln", "sin", "cos", "tan", "atan", "tanh"]), first)
   }
 }
 

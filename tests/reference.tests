@@ -3,16 +3,22 @@
 
 import slopes { Fraction }
 import ./random_models { Formula, Question }
+import ./real { Real }
 
-pub fn user_function(name: Str, arguments: [Fraction]) -> Fraction? {
+pub fn user_function(name: Str, arguments: [Real]) -> Real? {
   match (name, arguments) {
-    ("relu", [u]) => if u.sign() > 0 { u } else { Fraction.whole(0) }
-    ("cap", [u]) => if u.compare(Fraction.whole(1)) <= 0 { u.times(u.abs()) } else { none }
+    ("relu", [u]) => if u.sign() > 0 { u } else { Real.whole(0) }
+    ("cap", [u]) => if u.compare(Real.whole(1)) <= 0 { u.times(u.abs()) } else { none }
     ("size", [u]) => u.abs()
-    ("step", [u]) => Fraction.whole(if u.sign() > 0 { 1 } else { 0 })
+    ("step", [u]) => Real.whole(if u.sign() > 0 { 1 } else { 0 })
     ("parallel", [a, b]) => a.times(b).over(a.plus(b))
     else => none
   }
+}
+
+// The same functions, for a table that's evaluated in fractions.
+pub fn exact_function(name: Str, arguments: [Fraction]) -> Fraction? {
+  if user_function(name, arguments.map(u => Real.exact(u))) is some(:exact(v)) { v } else { none }
 }
 
 pub fn mentions(formula: Formula, variable: Str) -> Bool {
@@ -37,9 +43,9 @@ fn asks_about(question: Question, variable: Str) -> Bool {
 }
 
 // A point, and the variable that moves from it.
-pub data Place { x: Fraction, y: Fraction, moving: Text }
+pub data Place { x: Real, y: Real, moving: Text }
 
-pub fn Place.moved(self, by: Fraction) -> Place {
+pub fn Place.moved(self, by: Real) -> Place {
   if @moving == "x" { Place { ..self, x: @x.plus(by) } } else { Place { ..self, y: @y.plus(by) } }
 }
 
@@ -68,12 +74,12 @@ fn hidden(course: Course) -> Course {
   if course is :jump { :jump } else { :still }
 }
 
-pub data Part { value: Fraction, course: Course }
+pub data Part { value: Real, course: Course }
 
 // Returns none where the formula is undefined.
 pub fn evaluate(at: Place, formula: Formula) -> Part? {
   match formula {
-    :number(n) => Part { value: Fraction.whole(n), course: :still }
+    :number(n) => Part { value: Real.whole(n), course: :still }
     :variable(name) => Part {
       value: if name == "x" { at.x } else { at.y },
       course: if name == at.moving { :smooth } else { :still },
@@ -81,23 +87,17 @@ pub fn evaluate(at: Place, formula: Formula) -> Part? {
     :named(_, meaning) => evaluate(at, meaning)
     :power(base, n) => {
       u = try evaluate(at, base)
-      Part { value: try whole_power(u.value, n), course: u.course }
+      Part { ..u, value: try u.value.power(Real.whole(n)) }
     }
     :one(name, a) => {
       u = try evaluate(at, a)
-      value = match name {
-        "sqrt" => if a is :power(base, 2) {
-          (try evaluate(at, base)).value.abs()
-        } else {
-          panic("no square")
-        }
-        "abs" => if u.value.sign() < 0 { u.value.negated() } else { u.value }
-        "sign" => Fraction.whole(u.value.sign())
-        "floor" => u.value.floor()
-        else => try user_function(name, [u.value])
+      value = try if name is "relu" | "cap" | "size" | "step" {
+        user_function(name, [u.value])
+      } else {
+        u.value.apply(name)
       }
 
-      edge = edge_of(name, u.value)
+      edge = edge_of(name, a, u.value)
       is_level = name is "sign" | "floor" and edge is :smooth
       Part { value, course: if is_level { hidden(u.course) } else { through(u.course, edge) } }
     }
@@ -120,31 +120,40 @@ pub fn evaluate(at: Place, formula: Formula) -> Part? {
 }
 
 // A template doesn't say which of its edges are only corners, so each may be a jump.
-fn edge_of(function: Str, u: Fraction) -> Course {
+fn edge_of(function: Str, operand: Formula, u: Real) -> Course {
   match function {
-    "abs" | "sqrt" if u.sign() == 0 => :corner
+    "abs" if u.sign() == 0 => :corner
+    "sqrt" if u.sign() == 0 => root_edge(operand)
     "sign" | "relu" | "size" | "step" if u.sign() == 0 => :jump
     "floor" if u.is_whole() => :jump
-    "cap" if u == Fraction.whole(1) => :jump
+    "cap" if u.compare(Real.whole(1)) == 0 => :jump
     else => :smooth
   }
 }
 
-fn whole_power(base: Fraction, n: Int) -> Fraction? {
-  var product = Fraction.whole(1)
-  for _ in 0..n.abs() { product = product.times(base) }
-  if n >= 0 { product } else { Fraction.whole(1).over(product) }
+// A root of 0 stops being defined if its operand goes any lower, and some plainly can't.
+fn root_edge(operand: Formula) -> Course {
+  match operand {
+    :named(_, meaning) => root_edge(meaning)
+    :power(_, 2) | :one("abs" | "sqrt", _) => :corner
+    :extreme("max", sides) if sides.has(:number(0)) => :corner
+    else => :jump
+  }
 }
 
-// The exponent is a sign.
-fn power(base: Part, exponent: Part) -> Part? {
-  n = exponent.value.sign()
-  edge: Course = if base.value.sign() == 0 and n == 0 { :jump } else { :smooth }
-  course = worse(through(base.course, edge), exponent.course)
-  Part { value: try whole_power(base.value, n), course }
+fn power(u: Part, n: Part) -> Part? {
+  by_base: Course = if u.value.sign() != 0 or (n.value.is_whole() and n.value.sign() > 0) {
+    :smooth
+  } else {
+    :jump
+  }
+
+  by_exponent: Course = if u.value.sign() > 0 { :smooth } else { :jump }
+  course = worse(through(u.course, by_base), through(n.course, by_exponent))
+  Part { value: try u.value.power(n.value), course }
 }
 
-fn combine(operator: Str, a: Fraction, b: Fraction) -> Fraction? {
+fn combine(operator: Str, a: Real, b: Real) -> Real? {
   match operator {
     "+" => a.plus(b)
     "-" => a.minus(b)

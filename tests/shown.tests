@@ -35,8 +35,8 @@ test "a formula and its condition are read back with the same values" (seed: u64
 
   for x in ["-2", "0", "1/3", "1"] {
     for y in ["-1", "0", "2/7"] {
-      var at = found.exactly_at(fractions(x, y), reference.user_function)
-      var again = reread.exactly_at(fractions(x, y), reference.user_function)
+      var at = found.exactly_at(fractions(x, y), reference.exact_function)
+      var again = reread.exactly_at(fractions(x, y), reference.exact_function)
       expected: Fraction? = if at.slope_of(entry) is :value(slope) { slope } else { none }
       expect again.value("slope") == expected
     }

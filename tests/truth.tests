@@ -1,73 +1,123 @@
 // Compares the tables of random models with the definition of a derivative.
 
-import slopes { Fraction, Table }
+import slopes { Fraction, Slope, Table }
+import ../core/point
 import ./helpers { fraction, fractions, table_of }
-import ./random_models { Formula, Generator, templates, written, written_model }
+import ./random_models { Formula, Generator, Statement, templates, written, written_model }
+import ./real { OutOfRange, Real }
 import ./reference { Place }
 
 const coordinates: List<Text> = ["-1", "0", "1/2", "1", "2"]
 
-// With exact numbers, a step can be so small that a quotient is within a hair of the true slope.
-const step = fraction("1/1{"0".repeat(60)}")
-const tolerance = fraction("1/1{"0".repeat(30)}")
+// With so many digits, a step can be so small that a quotient is within a hair of the true slope.
+const step = Real.exact(fraction("1/1{"0".repeat(60)}"))
+const tolerance = Real.exact(fraction("1/1{"0".repeat(30)}"))
 
-fn is_slope_from_side(formula: Formula, place: Place, by: Fraction, slope: Fraction) -> Bool {
-  before = reference.evaluate(place, formula) else return false
+// What a table says at a place.
+data Answer { value: Real?, slope: Slope<Real> }
+
+fn exact_answer(found: Table, output: Str, x: Str, y: Str, moving: Str) -> Answer {
+  var at = found.exactly_at(fractions(x, y), reference.exact_function)
+  slope: Slope<Real> = match at.slope(output, moving) {
+    :value(slope) => :value(:exact(slope))
+    :undefined => :undefined
+    :may_not_exist(test) => :may_not_exist(test)
+  }
+
+  Answer { value: at.value(output).map(value => Real.exact(value)), slope }
+}
+
+fn precise_answer(found: Table, output: Str, place: Place) -> Answer {
+  inputs = Map<Text, Real>.of_pairs([("x", place.x), ("y", place.y)])
+  var at = point.new(found, inputs, reference.user_function, max_bits: 0)
+  Answer { value: at.value(output), slope: at.slope(output, place.moving) }
+}
+
+fn place_at(x: Str, y: Str, moving: Str) -> Place {
+  Place { x: :exact(fraction(x)), y: :exact(fraction(y)), moving }
+}
+
+fn is_slope_from_side(formula: Formula, place: Place, value: Real, by: Real, slope: Real) -> Bool {
   after = reference.evaluate(place.moved(by), formula) else return false
-  quotient = after.value.minus(before.value).over(by) else panic("the step isn't 0")
+  quotient = after.value.minus(value).over(by) else panic("the step isn't 0")
   quotient.minus(slope).abs().compare(tolerance) < 0
 }
 
-// Returns what's wrong with an output's value or its slope, at one place.
-fn fault_at(found: Table, output: Str, formula: Formula, place: Place) -> Text? {
-  inputs = Map<Text, Fraction>.of_pairs([("x", place.x), ("y", place.y)])
-  var at = found.exactly_at(inputs, reference.user_function)
-  expected = reference.evaluate(place, formula)
-  if at.value(output) != expected?.value { return "the value is wrong" }
+// Returns what's wrong with a table's answer.
+fn fault_in(answer: Answer, formula: Formula, place: Place) -> Text? {
+  expected = reference.evaluate(place, formula) else {
+    return if answer.value is none and answer.slope is :undefined { none } else { "it's undefined" }
+  }
 
-  match at.slope(output, place.moving) {
-    :undefined => if expected is not none { return "it's called undefined" }
-    :may_not_exist(_) => match expected?.course {
-      some(:corner | :jump) => {}
-      some(:still) => return "it's ruled out, though it's still"
-      some(:smooth) => return "it's ruled out, away from any edge that it follows"
-      none => return "it isn't called undefined"
+  if answer.value?.compare(expected.value) != 0 { return "the value is wrong" }
+  match answer.slope {
+    :undefined => return "it's called undefined"
+    :may_not_exist(_) => match expected.course {
+      :corner | :jump => {}
+      :still => return "it's ruled out, though it's still"
+      :smooth => return "it's ruled out, away from any edge that it follows"
     }
     :value(slope) => for by in [step, step.negated()] {
-      if not is_slope_from_side(formula, place, by, slope) { return "{slope} isn't the slope" }
+      if not is_slope_from_side(formula, place, expected.value, by, slope) {
+        return "{slope.to_float() else F64.infinity()} isn't the slope"
+      }
     }
   }
 
   none
 }
 
-fn fault(found: Table, output: Str, formula: Formula, moving: Str) -> Text? {
-  if (found.entry(output, moving) is not none) != reference.mentions(formula, moving) {
-    return "the entry should be there exactly if the variable is"
-  }
+// Returns the first fault in the table of a model, or "" if there's none.
+fn fault(model: [Statement], is_rational: Bool) -> Text {
+  text = written_model(model)
+  found = table_of("{templates}; {text}")
+  for output in model.filter(statement => statement.is_output) {
+    for moving in ["x", "y"] {
+      title = "{text}: d{output.name}/d{moving}"
+      if (found.entry(output.name, moving) is not none)
+          != reference.mentions(output.formula, moving) {
+        return "{title} should have an entry exactly if the variable is mentioned"
+      }
 
-  for x in coordinates {
-    for y in coordinates {
-      place = Place { x: fraction(x), y: fraction(y), moving }
-      if fault_at(found, output, formula, place) is some(why) { return "at {x}, {y}, {why}" }
+      for x in coordinates {
+        for y in coordinates {
+          place = place_at(x, y, moving)
+          why = if is_rational {
+            fault_in(exact_answer(found, output.name, x, y, moving), output.formula, place)
+          } else {
+            precise_fault(found, output, place)
+          }
+
+          if why is some(reason) { return "{title} at {x}, {y}: {reason}" }
+        }
+      }
     }
   }
 
-  none
+  ""
+}
+
+// Leaves out a place at which a number is too large for the reference.
+fn precise_fault(found: Table, output: Statement, place: Place) -> Text? {
+  _ = reference.evaluate(place, output.formula) catch OutOfRange {} { return none }
+  answer = precise_answer(found, output.name, place) catch e {
+    return if e is :too_large(_) { none } else { "{e}" }
+  }
+
+  fault_in(answer, output.formula, place)
 }
 
 test "a slope is right where its conditions hold, and they fail only at an edge" (seed: u64) {
   var generator = Generator.new(seed)
   for depth in [1, 2, 2, 3, 3, 4] {
-    model = generator.model(depth)
-    text = written_model(model)
-    found = table_of("{templates}; {text}")
-    for output in model.filter(statement => statement.is_output) {
-      for moving in ["x", "y"] {
-        why = fault(found, output.name, output.formula, moving)
-        expect (why.map(it => "{text}: d{output.name}/d{moving}: {it}") else "") == ""
-      }
-    }
+    expect fault(generator.model(depth), is_rational: true) == ""
+  }
+}
+
+test "so it is with roots, powers and transcendental functions" (seed: u64) {
+  var generator = Generator.new(seed, is_rational: false)
+  for depth in [1, 2, 3] {
+    expect fault(generator.model(depth), is_rational: false) == ""
   }
 }
 
@@ -111,10 +161,9 @@ test "whatever is applied to a still part adds nothing, and rules nothing out" (
 
   for x in coordinates {
     for y in coordinates {
-      place = Place { x: fraction(x), y: fraction(y), moving: "x" }
-      if reference.evaluate(place, part)?.course != :still { continue }
+      if reference.evaluate(place_at(x, y, "x"), part)?.course != :still { continue }
 
-      var at = found.exactly_at(fractions(x, y), reference.user_function)
+      var at = found.exactly_at(fractions(x, y), reference.exact_function)
       for row, outer in applied {
         slope = at.slope("f{row}", "x")
         if slope is :undefined { continue }
