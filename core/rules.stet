@@ -102,11 +102,14 @@ pub fn power(edit b: Builder, base: Operand, exponent: Operand) -> Node {
     b.either(is_nonzero, b.compare(n, :at_least, zero)),
   )
 
-  is_polynomial = b.both(is_whole, b.compare(n, :greater, zero))
-  by_base = Link {
-    operand: base.node,
-    partial: b.multiply(n, b.power(u, b.subtract(n, one))),
-    continuous: if n == zero { everywhere } else { b.either(is_nonzero, is_polynomial) },
+  is_raised = b.compare(n, :greater, zero)
+  var by_base = Link { operand: base.node, partial: b.multiply(n, b.power(u, b.subtract(n, one))) }
+  if n != zero and b.is_never_negative(u) {
+    // The base can't leave the domain, so a fractional power has no more than a corner at 0.
+    by_base.continuous = b.either(is_nonzero, is_raised)
+    by_base.smooth = b.either(is_nonzero, is_whole)
+  } else if n != zero {
+    by_base.continuous = b.either(is_nonzero, b.both(is_whole, is_raised))
   }
 
   by_exponent = Link {

@@ -42,7 +42,7 @@ pub fn Generator.new(seed: u64, is_rational: Bool = true) -> Generator {
   Generator { rng: random.new(seed), is_rational }
 }
 
-// Returns two named parts and three outputs. The last output uses the other two.
+// Returns two named parts and four outputs. The last two outputs use the first two.
 pub fn Generator.model(edit self, depth: Int) -> List<Statement> {
   var statements = List<Statement>()
   for name in ["p", "q", "f", "g"] {
@@ -56,6 +56,10 @@ pub fn Generator.model(edit self, depth: Int) -> List<Statement> {
   f = Formula.named("f", statements[2].formula)
   g = Formula.named("g", statements[3].formula)
   statements.push(Statement { name: "h", formula: :two("-", :two("*", f, g), f), is_output: true })
+
+  // The 2 often wins, which shows whether a corner is told apart from a jump.
+  highest = Formula.extreme("max", [f, g, :number(2)])
+  statements.push(Statement { name: "k", formula: highest, is_output: true })
   statements
 }
 
@@ -88,10 +92,16 @@ pub fn Generator.formula(edit self, depth: Int) -> Formula {
 }
 
 fn Generator.irrational(edit self, take first: Formula, depth: Int) -> Formula {
+  base: Formula = match @rng.below(4) {
+    0 => :one("abs", first)
+    1 => :extreme("max", [first, :number(0)])
+    else => first
+  }
+
   match @rng.below(6) {
-    0 => :one("sqrt", first)
-    1 => :two("^", first, :two("/", :number(@rng.between(-1, 3)), :number(@rng.between(2, 3))))
-    2 => :two("^", first, @formula(depth - 1))
+    0 => :one("sqrt", base)
+    1 => :two("^", base, :two("/", :number(@rng.between(-1, 3)), :number(@rng.between(2, 3))))
+    2 => :two("^", base, @formula(depth - 1))
     else => :one(@pick(["exp", "ln", "sin", "cos", "tan", "atan", "tanh"]), first)
   }
 }

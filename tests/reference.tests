@@ -101,7 +101,7 @@ pub fn evaluate(at: Place, formula: Formula) -> Part? {
       is_level = name is "sign" | "floor" and edge is :smooth
       Part { value, course: if is_level { hidden(u.course) } else { through(u.course, edge) } }
     }
-    :two("^", a, b) => power(try evaluate(at, a), try evaluate(at, b))
+    :two("^", a, b) => power(a, try evaluate(at, a), try evaluate(at, b))
     :two(operator, a, b) => {
       (u, v) = (try evaluate(at, a), try evaluate(at, b))
       Part { value: try combine(operator, u.value, v.value), course: worse(u.course, v.course) }
@@ -141,9 +141,11 @@ fn root_edge(operand: Formula) -> Course {
   }
 }
 
-fn power(u: Part, n: Part) -> Part? {
+fn power(base: Formula, u: Part, n: Part) -> Part? {
   by_base: Course = if u.value.sign() != 0 or (n.value.is_whole() and n.value.sign() > 0) {
     :smooth
+  } else if n.value.sign() > 0 {
+    root_edge(base)
   } else {
     :jump
   }

@@ -2,7 +2,7 @@
 
 import json
 import slopes { Fraction, Table }
-import ./helpers { by_x, fractions, table_of }
+import ./helpers { by_x, floats, fractions, table_of }
 
 const root_template = "function root(u) \{ defined where u >= 0; slope u = 1/(2*root(u)) }"
 
@@ -117,4 +117,17 @@ test "a part that only cancels isn't still, and a moving operand keeps its edge"
   expect slopes_at("f = max(x, 0)^y", "-1", "2") == "0, ruled out"
   expect slopes_at("f = x^floor(y)", "0", "1/2") == "ruled out, 0"
   expect slopes_at("f = max(sign(x), 5)", "0", "0") == "ruled out, 0"
+}
+
+test "a fractional power of a part that can't be negative has only a corner at 0" {
+  spill = each("max(x, 0)^1.5", "abs(x)^0.5", "abs(x)^y")
+  var at = table_of("f = x + max({spill}, 1); g = {spill}").at(floats(0.0, 1.5))
+  expect at.slope("f", "x") == :value(1.0) and at.slope("g", "x") is :may_not_exist(_)
+}
+
+test "a power may jump at 0 if its base can go lower, or its exponent is 0" {
+  expect slopes_at("f = max(abs(x)^y, 2)", "0", "0") == "ruled out, ruled out"
+
+  var at = table_of("f = max(x^1.5, 1)").at(floats(0.0, 0.0))
+  expect at.slope("f", "x") is :may_not_exist(_)
 }
