@@ -4,8 +4,9 @@ part of source
 
 // The parts of a template, in the order that they can refer to one another. A call in one part
 // brings in only the later parts of the callee's template, so filling in always comes to an end,
-// even if a slope calls its own function.
-type Part = slopes | smooth | domain
+// even if a slope calls its own function. A callee's slopes are brought in once, since they may be
+// all that shows where the callee jumps, and so where its caller has a corner.
+type Part = slopes | callee_slopes | smooth | domain
 
 type Scope { function: Text, arguments: Map<Text, Operand>, part: Part }
 
@@ -82,10 +83,11 @@ fn Source.instance(edit self, template: Template, arguments: [Operand]) -> Insta
   @enter(:smooth)
   smooth = if outer?.part == :smooth { @constant(everywhere) } else { @test(template.smooth) }
 
-  @enter(:slopes)
+  @enter(if outer is none { :slopes } else { :callee_slopes })
+  has_slopes = outer is none or outer?.part == :slopes
   var partials = List<Operand?>()
   for parameter in template.parameters {
-    if outer is none and template.slopes.get(parameter) is some(slope) {
+    if has_slopes and template.slopes.get(parameter) is some(slope) {
       partials.push(@formula(slope))
     } else {
       partials.push(none)

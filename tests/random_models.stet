@@ -27,12 +27,16 @@ pub const templates = """
   function cap(u) \{ defined where u <= 1; slope u = 2*abs(u) }
   function size(u) \{ slope u = u/size(u) }
   function step(u) \{ smooth where u != 0; slope u = 0 }
+  function toll(u) \{ slope u = if u > 1 then 2 else 1 }
+  function bill(u) \{ slope u = toll(u) }
   function parallel(a, b) \{
     defined where a + b != 0
     slope a = (b/(a + b))^2
     slope b = (a - parallel(a, b))/(a + b)
   }
   """
+
+pub const one_argument_functions: List<Text> = ["relu", "cap", "size", "step", "toll", "bill"]
 
 // Draws formulas. Their numbers are few and small, so that ties and divisions by 0 are common.
 pub type Generator { rng: Rng, is_rational: Bool, earlier: List<Formula> = [] }
@@ -71,7 +75,8 @@ pub fn Generator.formula(edit self, depth: Int) -> Formula {
 
   match @rng.below(13) {
     0 => :power(first, @rng.between(-2, 3))
-    1 | 2 => :one(@pick(["abs", "sign", "floor", "relu", "cap", "size", "step"]), first)
+    1 => :one(@pick(["abs", "sign", "floor"]), first)
+    2 => :one(@pick(one_argument_functions), first)
     // These give a root and a variable power whose values are fractions.
     3 => if @rng.chance(0.5) {
       :one("sqrt", :power(first, 2))

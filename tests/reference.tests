@@ -2,7 +2,7 @@
 // uses only Fraction, whose arithmetic is proved.
 
 import slopes { Fraction }
-import ./random_models { Formula, Question }
+import ./random_models { Formula, Question, one_argument_functions }
 import ./real { Real }
 
 pub fn user_function(name: Str, arguments: [Real]) -> Real? {
@@ -11,6 +11,12 @@ pub fn user_function(name: Str, arguments: [Real]) -> Real? {
     ("cap", [u]) => if u.compare(Real.whole(1)) <= 0 { u.times(u.abs()) } else { none }
     ("size", [u]) => u.abs()
     ("step", [u]) => Real.whole(if u.sign() > 0 { 1 } else { 0 })
+    ("toll", [u]) => if u.compare(Real.whole(1)) > 0 { u.plus(u) } else { u }
+    ("bill", [u]) => {
+      square = u.times(u)
+      excess = square.minus(Real.whole(1))
+      (if u.compare(Real.whole(1)) > 0 { square.plus(excess) } else { square }).over(Real.whole(2))
+    }
     ("parallel", [a, b]) => a.times(b).over(a.plus(b))
     else => none
   }
@@ -91,7 +97,7 @@ pub fn evaluate(at: Place, formula: Formula) -> Part? {
     }
     :one(name, a) => {
       u = try evaluate(at, a)
-      value = try if name is "relu" | "cap" | "size" | "step" {
+      value = try if one_argument_functions.has(name) {
         user_function(name, [u.value])
       } else {
         u.value.apply(name)
@@ -126,7 +132,7 @@ fn edge_of(function: Str, operand: Formula, u: Real) -> Course {
     "sqrt" if u.sign() == 0 => root_edge(operand)
     "sign" | "relu" | "size" | "step" if u.sign() == 0 => :jump
     "floor" if u.is_whole() => :jump
-    "cap" if u.compare(Real.whole(1)) == 0 => :jump
+    "cap" | "toll" | "bill" if u.compare(Real.whole(1)) == 0 => :jump
     else => :smooth
   }
 }

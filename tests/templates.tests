@@ -36,6 +36,24 @@ test "a slope inherits the conditions of the functions that it calls" {
     == "step(x) where x < 9 and x != 0"
 }
 
+test "a slope may jump at an edge that only its callee's slope shows" {
+  // The toll doubles at 10, so the bill has a corner there.
+  expect by_x("""
+    bill(x)
+    function bill(u) \{ slope u = toll(u) }
+    function toll(u) \{ slope u = if u > 10 then 2 else 1 }
+    """)
+    == "toll(x) where x != 10"
+
+  expect by_x("ramp(x); function ramp(u) \{ slope u = s(u) }; function s(u) \{ slope u = 0/u }")
+    == "s(x) where x != 0"
+}
+
+test "templates that call each other are filled in, and a smooth pair has no conditions" {
+  expect by_x("sh(x); function sh(u) \{ slope u = ch(u) }; function ch(u) \{ slope u = sh(u) }")
+    == "ch(x)"
+}
+
 test "every function that needs a template is named" {
   model = "f = g(x) + h(k, y) + g(2*x); function h(a, b) \{ slope a = b }"
   expect table_of(model) fails :missing_templates([
