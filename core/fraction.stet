@@ -1,6 +1,9 @@
 // Exact fractions of any size.
 
+part fraction_laws
+
 import big { Integer }
+import ./ratio { Ratio }
 
 // A fraction is kept in its lowest terms, so `==` compares values.
 pub type Fraction { pub readonly numerator: Integer, pub readonly denominator: Integer }
@@ -29,9 +32,11 @@ pub spec fn Fraction.is_ratio(self, top: Int, bottom: Int) -> Bool {
 
 pub spec fn Fraction.top(self) -> Int { @numerator.value() }
 pub spec fn Fraction.bottom(self) -> Int { @denominator.value() }
+internal spec fn Fraction.value(self) -> Ratio { Ratio.of(@top(), @bottom()) }
 
 pub fn Fraction.whole(n: Int) -> Fraction {
   claim result.top() == n and result.bottom() == 1
+  claim result.value() == Ratio.whole(n)
 
   Fraction { numerator: Integer.from_int(n), denominator: Integer.from_int(1) }
 }
@@ -73,6 +78,7 @@ pub fn Fraction.plus(self, other: Fraction) -> Fraction {
     @top() * other.bottom() + other.top() * @bottom(),
     @bottom() * other.bottom(),
   )
+  claim result.value() == @value().plus(other.value()) by { has_sum(result, self, other) }
 
   top = @numerator.mul(other.denominator).add(other.numerator.mul(@denominator))
   reduced(top, @denominator.mul(other.denominator))
@@ -80,6 +86,7 @@ pub fn Fraction.plus(self, other: Fraction) -> Fraction {
 
 pub fn Fraction.negated(self) -> Fraction {
   claim result.top() == -@top() and result.bottom() == @bottom()
+  claim result.value() == @value().negated() by { has_product(result, Fraction.whole(-1), self) }
 
   Fraction { numerator: @numerator.neg(), denominator: @denominator }
 }
@@ -89,12 +96,14 @@ pub fn Fraction.minus(self, other: Fraction) -> Fraction {
     @top() * other.bottom() - other.top() * @bottom(),
     @bottom() * other.bottom(),
   )
+  claim result.value() == @value().minus(other.value())
 
   @plus(other.negated())
 }
 
 pub fn Fraction.times(self, other: Fraction) -> Fraction {
   claim result.is_ratio(@top() * other.top(), @bottom() * other.bottom())
+  claim result.value() == @value().times(other.value()) by { has_product(result, self, other) }
 
   reduced(@numerator.mul(other.numerator), @denominator.mul(other.denominator))
 }
@@ -106,12 +115,22 @@ pub fn Fraction.over(self, divisor: Fraction) -> Fraction? {
     quotient.is_ratio(@top() * divisor.bottom(), @bottom() * divisor.top())
   }
 
+  claim if result is some(quotient) { quotient.value() == @value().over(divisor.value()) } by {
+    if result is some(quotient) { has_quotient(quotient, self, divisor) }
+  }
+
   Fraction.ratio(@numerator.mul(divisor.denominator), @denominator.mul(divisor.numerator))
 }
 
 // Returns none for a negative power of 0, if the exponent isn't whole, or if the result could take
 // more than max_bits. Anything to the power 0 is 1.
 pub fn Fraction.power(self, exponent: Fraction, max_bits: Size) -> Fraction? {
+  claim if result is some(power) {
+    exponent.bottom() == 1
+      and (@top() != 0 or exponent.top() >= 0)
+      and power.value() == @value().power(exponent.top())
+  }
+
   if not exponent.is_whole() { return none }
   if exponent.sign() == 0 { return Fraction.whole(1) }
 
@@ -126,6 +145,7 @@ pub fn Fraction.power(self, exponent: Fraction, max_bits: Size) -> Fraction? {
 
   top = @numerator.pow(count)
   bottom = @denominator.pow(count)
+  proof has_power(self, exponent.top(), count, top.value(), bottom.value())
   if exponent.sign() > 0 { Fraction.ratio(top, bottom) } else { Fraction.ratio(bottom, top) }
 }
 
@@ -133,18 +153,22 @@ pub fn Fraction.power(self, exponent: Fraction, max_bits: Size) -> Fraction? {
 pub fn Fraction.floor(self) -> Fraction {
   claim result.bottom() == 1
   claim result.top() * @bottom() <= @top() < (result.top() + 1) * @bottom()
+  claim result.value() == @value().floor() by { has_floor(result, self) }
 
   division = @numerator.div_rem_floor(@denominator) else panic("a denominator isn't 0")
   Fraction { numerator: division.quotient, denominator: Integer.from_int(1) }
 }
 
 pub fn Fraction.abs(self) -> Fraction {
+  claim result.value() == @value().abs()
+
   if @sign() < 0 { @negated() } else { self }
 }
 
 // Returns -1, 0 or 1, as this is less than, equal to or greater than the other.
 pub fn Fraction.compare(self, other: Fraction) -> Int {
   claim result == (@top() * other.bottom() - other.top() * @bottom()).sign()
+  claim result == @value().order(other.value()) by { has_order(self, other) }
 
   @numerator.mul(other.denominator).compare(other.numerator.mul(@denominator))
 }
