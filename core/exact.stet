@@ -2,9 +2,14 @@
 
 import ./fraction { Fraction }
 import ./graph { Builtin }
+import ./meaning { can_give }
+import ./ratio { Ratio }
 
 // Returns none if the value is irrational or undefined.
 pub fn apply(function: Builtin, x: Fraction) -> Fraction? {
+  claim if result is some(y) { can_give(function, x.value(), y.value()) }
+  claim if function is :abs | :sign | :floor { result is not none }
+
   zero = Fraction.whole(0)
   one = Fraction.whole(1)
   match function {
@@ -19,8 +24,20 @@ pub fn apply(function: Builtin, x: Fraction) -> Fraction? {
 }
 
 fn square_root(x: Fraction) -> Fraction? {
+  claim if result is some(root) { can_give(:sqrt, x.value(), root.value()) }
+
   top = x.numerator.magnitude.sqrt().to_integer()
   bottom = x.denominator.magnitude.sqrt().to_integer()
   root = try Fraction.ratio(top, bottom)
-  if root.times(root) == x { root } else { none }
+  if root.times(root) != x { return none }
+
+  prove every other: Ratio {
+    if other.top >= 0 and other.times(other) == x.value() { other == root.value() }
+  } by {
+    if other.top >= 0 and other.times(other) == x.value() {
+      ratio.root_is_unique(other, root.value())
+    }
+  }
+
+  root
 }

@@ -45,6 +45,10 @@ pub spec fn Ratio.sign(self) -> Int { @top.sign() }
 
 pub spec fn Ratio.plus(self, other: Ratio) -> Ratio {
   opaque
+
+  claim if @top >= 0 and other.top >= 0 { result.sign() == max(@sign(), other.sign()) }
+  claim if @top <= 0 and other.top <= 0 { result.sign() == min(@sign(), other.sign()) }
+
   Ratio.of(@top * other.bottom + other.top * @bottom, @bottom * other.bottom)
 }
 
@@ -80,6 +84,8 @@ pub spec fn Ratio.order(self, other: Ratio) -> Int {
   opaque
 
   claim -1 <= result <= 1
+  claim if @sign() != other.sign() or @top == 0 { result == (@sign() - other.sign()).sign() }
+  claim if self == other { result == 0 }
 
   (@top * other.bottom - other.top * @bottom).sign()
 }

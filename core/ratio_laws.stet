@@ -215,17 +215,24 @@ pub proof fn order_is_sign_of_difference(x: Ratio, y: Ratio) {
   if x.order(y) == 0 { same_ratio(x, x.top, x.bottom, y, y.top, y.bottom) }
 }
 
-pub proof fn order_against_zero(x: Ratio) {
-  claim x.order(Ratio.whole(0)) == x.sign()
+pub proof fn root_is_unique(x: Ratio, y: Ratio) {
+  require x.top >= 0, y.top >= 0, x.times(x) == y.times(y)
+  claim x == y
 
-  unfold x.order(Ratio.whole(0))
+  square = x.times(x)
+  product_of_ratios(x, x.top, x.bottom, x, x.top, x.bottom)
+  product_of_ratios(y, y.top, y.bottom, y, y.top, y.bottom)
+  (p, q) = (x.top * y.bottom, y.top * x.bottom)
+  prove (p * p) * square.bottom == (q * q) * square.bottom
+  same_root(p, q)
+  same_ratio(x, x.top, x.bottom, y, y.top, y.bottom)
 }
 
-pub proof fn sign_of_sum(x: Ratio, y: Ratio) {
-  claim if x.top >= 0 and y.top >= 0 { x.plus(y).sign() == max(x.sign(), y.sign()) }
-  claim if x.top <= 0 and y.top <= 0 { x.plus(y).sign() == min(x.sign(), y.sign()) }
+proof fn same_root(p: Int, q: Int) {
+  require p >= 0, q >= 0, p * p == q * q
+  claim p == q
 
-  unfold x.plus(y)
+  prove (p - q) * (p + q) == 0
 }
 
 pub proof fn next_power(x: Ratio, n: Int) {
@@ -240,7 +247,10 @@ pub proof fn next_power(x: Ratio, n: Int) {
 }
 
 pub proof fn sign_of_power(x: Ratio, n: Int) {
+  about x.power(n)
+
   decreases n.abs()
+
   claim x.power(n).sign() == if n == 0 { 1 } else if n % 2 == 0 { x.sign().abs() } else { x.sign() }
 
   if n > 0 { sign_of_power(x, n - 1) }

@@ -70,6 +70,7 @@ pub fn Generator.model(edit self, depth: Int) -> List<Statement> {
 pub fn Generator.formula(edit self, depth: Int) -> Formula {
   if depth == 0 or @rng.chance(0.15) { return @leaf() }
 
+  // allow(may-not-terminate): Each way round the recursion lowers the depth, which starts small.
   first = @formula(depth - 1)
   if not @is_rational and @rng.chance(0.4) { return @irrational(first, depth) }
 
