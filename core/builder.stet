@@ -4,11 +4,13 @@
 // defined in more places, as when x/x becomes 1. So where an output is defined has to be worked out
 // from the user's formula, and never from a term.
 
-part logic
+part logic, builder_laws
 
 import ./exact
 import ./fraction { Fraction }
 import ./graph { Builtin, Graph, Operator, Term, TermId }
+import ./meaning { Values, combined, stands_for }
+import ./ratio { Ratio }
 import ./relation { Relation, Verdict }
 import ./signs { Signs, any_sign }
 
@@ -21,44 +23,96 @@ pub const nowhere: TermId = 3
 // Otherwise a few squarings could fill the memory, and coefficients could outgrow a float.
 const max_folded_bits = 256
 
-// `signs` has an item for each of the graph's terms.
 pub type Builder { pub readonly graph: Graph, signs: List<Signs> }
+  claim @signs.size == @graph.terms.size
+  // Wherever a term is defined, it has one of the signs that are noted for it.
+  claim every at: Values {
+    if at.fit(@graph) { has_constants(at) and has_signs(at, @signs) }
+  }
+  // Adding terms changes nothing about those that are there.
+  claim every method {
+    every at: Values {
+      if at.fit(@graph) { at.fit((old self).graph) }
+    }
+  }
+
+spec fn has_constants(at: Values) -> Bool {
+  at.number(zero) == Ratio.whole(0)
+    and at.number(one) == Ratio.whole(1)
+    and at.truth(everywhere) == true
+    and at.truth(nowhere) == false
+}
+
+spec fn has_signs(at: Values, signs: [Signs]) -> Bool {
+  every id, allowed in signs {
+    if at.number(id) is some(x) { allowed.allows(x) }
+  }
+}
 
 pub fn Builder.new() -> Builder {
-  var b = Builder { graph: Graph.new(), signs: [] }
-  for n in [0, 1] { _ = b.whole(n) }
-  for holds in [true, false] { _ = b.intern(:truth(holds)) }
-  b
+  var graph = Graph.new()
+  _ = graph.intern(:number(Fraction.whole(0)))
+  _ = graph.intern(:number(Fraction.whole(1)))
+  _ = graph.intern(:truth(true))
+  _ = graph.intern(:truth(false))
+  Builder { graph, signs: [Signs.of(0), Signs.of(1), any_sign, any_sign] }
 }
 
 fn Builder.intern(edit self, take term: Term) -> TermId {
+  claim stands_for(@graph, result, term)
+
   // allow(slow-guard): The check only looks at this term's operands.
   id = @graph.intern(term)
-  if id == @signs.size { @signs.push(@signs_of(@graph.terms[id])) }
+  if id == @signs.size { @signs.push(signs_of(@graph.terms[id], @graph, @signs)) }
   id
 }
 
-fn Builder.signs_of(self, term: Term) -> Signs {
+// Works out a term's signs from those of its operands.
+fn signs_of(term: Term, graph: Graph, signs: [Signs]) -> Signs {
+  claim every at: Values {
+    if at.fit(graph) and has_signs(at, signs) and at.number_of(term) is some(x) { result.allows(x) }
+  }
+
+  claim if term is :variable(_) | :call(_, _) { result == any_sign }
+
   match term {
     :number(value) => Signs.of(value.sign())
-    :unary(function, a) => @signs[a].through(function)
-    :binary(:add, a, b) => @signs[a].plus(@signs[b])
-    :binary(:multiply, a, b) => @signs[a].times(@signs[b])
-    :binary(:divide, a, b) => @signs[a].over(@signs[b])
-    :binary(:power, a, b) => @signs[a].power(@constant(b) is some(n) and n.is_even())
-    :binary(:min, a, b) => @signs[a].smaller(@signs[b])
-    :binary(:max, a, b) => @signs[a].larger(@signs[b])
-    :choice(_, a, b) => @signs[a].union(@signs[b])
+    :unary(function, a) => signs[a].through(function)
+    :binary(:add, a, b) => signs[a].plus(signs[b])
+    :binary(:multiply, a, b) => signs[a].times(signs[b])
+    :binary(:divide, a, b) => signs[a].over(signs[b])
+    :binary(:power, a, b) => signs[a].power(graph.terms[b] is :number(n) and n.is_even())
+    :binary(:min, a, b) => signs[a].smaller(signs[b])
+    :binary(:max, a, b) => signs[a].larger(signs[b])
+    :choice(_, a, b) => signs[a].union(signs[b])
     else => any_sign
   }
 }
 
-pub fn Builder.is_never_negative(self, id: TermId) -> Bool { not @signs[id].negative }
+pub fn Builder.is_never_negative(self, id: TermId) -> Bool {
+  claim every at: Values {
+    if result and at.fit(@graph) and at.number(id) is some(x) { x.top >= 0 }
+  }
+
+  not @signs[id].negative
+}
 
 pub fn Builder.is_leaf(self, id: TermId) -> Bool { @graph.terms[id] is :number(_) | :variable(_) }
 
-pub fn Builder.number(edit self, value: Fraction) -> TermId { @intern(:number(value)) }
-pub fn Builder.whole(edit self, n: Int) -> TermId { @number(Fraction.whole(n)) }
+pub fn Builder.number(edit self, value: Fraction) -> TermId {
+  claim stands_for(@graph, result, :number(value))
+
+  @intern(:number(value))
+}
+
+pub fn Builder.whole(edit self, n: Int) -> TermId {
+  claim every at: Values {
+    if at.fit(@graph) { at.number(result) == Ratio.whole(n) }
+  }
+
+  @number(Fraction.whole(n))
+}
+
 pub fn Builder.variable(edit self, name: Str) -> TermId { @intern(:variable(name)) }
 
 pub fn Builder.call(edit self, name: Str, arguments: [TermId]) -> TermId {
@@ -70,11 +124,14 @@ fn Builder.constant(self, id: TermId) -> Fraction? {
 }
 
 pub fn Builder.add(edit self, a: TermId, b: TermId) -> TermId {
+  claim stands_for(@graph, result, :binary(:add, a, b))
+
   if a == zero { return b }
   if b == zero { return a }
 
   (a_coefficient, a_rest) = @split_coefficient(a)
   (b_coefficient, b_rest) = @split_coefficient(b)
+  proof coefficients_add(a_coefficient.value(), b_coefficient.value())
   if a_rest == b_rest and @scaled(a_coefficient.plus(b_coefficient), a_rest) is some(sum) {
     return sum
   }
@@ -82,20 +139,40 @@ pub fn Builder.add(edit self, a: TermId, b: TermId) -> TermId {
   @commuting(:add, a, b)
 }
 
-pub fn Builder.negate(edit self, a: TermId) -> TermId { @multiply(@whole(-1), a) }
-pub fn Builder.subtract(edit self, a: TermId, b: TermId) -> TermId { @add(a, @negate(b)) }
+pub fn Builder.negate(edit self, a: TermId) -> TermId {
+  claim every at: Values {
+    if at.fit(@graph) and at.number(a) is some(x) { at.number(result) == x.negated() }
+  }
+
+  @multiply(@whole(-1), a)
+}
+
+pub fn Builder.subtract(edit self, a: TermId, b: TermId) -> TermId {
+  claim every at: Values {
+    if at.fit(@graph) and at.number(a) is some(x) and at.number(b) is some(y) {
+      at.number(result) == x.minus(y)
+    }
+  }
+
+  @add(a, @negate(b))
+}
 
 pub fn Builder.multiply(edit self, a: TermId, b: TermId) -> TermId {
+  claim stands_for(@graph, result, :binary(:multiply, a, b))
+
   if a == zero or b == one { return a }
   if b == zero or a == one { return b }
 
   (a_coefficient, a_rest) = @split_coefficient(a)
   (b_coefficient, b_rest) = @split_coefficient(b)
+  proof coefficients_gather(a_coefficient.value(), b_coefficient.value())
   @scaled(a_coefficient.times(b_coefficient), @multiply_rests(a_rest, b_rest))
     else @commuting(:multiply, a, b)
 }
 
 fn Builder.multiply_rests(edit self, a: TermId, b: TermId) -> TermId {
+  claim stands_for(@graph, result, :binary(:multiply, a, b))
+
   if a == one { return b }
   if b == one { return a }
   if @reciprocal_of(b) is some(divisor) { return @divide_rests(a, divisor) }
@@ -103,6 +180,7 @@ fn Builder.multiply_rests(edit self, a: TermId, b: TermId) -> TermId {
 
   (a_base, a_exponent) = @split_exponent(a)
   (b_base, b_exponent) = @split_exponent(b)
+  proof powers_multiply(a_exponent.value(), b_exponent.value())
   if a_base == b_base and @folded(a_exponent.plus(b_exponent)) is some(exponent) {
     return @power(a_base, exponent)
   }
@@ -111,17 +189,23 @@ fn Builder.multiply_rests(edit self, a: TermId, b: TermId) -> TermId {
 }
 
 pub fn Builder.divide(edit self, a: TermId, b: TermId) -> TermId {
+  claim stands_for(@graph, result, :binary(:divide, a, b))
+
   (a_coefficient, a_rest) = @split_coefficient(a)
   (b_coefficient, b_rest) = @split_coefficient(b)
   coefficient = a_coefficient.over(b_coefficient) else return @intern(:binary(:divide, a, b))
+  proof coefficients_gather(a_coefficient.value(), b_coefficient.value())
   @scaled(coefficient, @divide_rests(a_rest, b_rest)) else @intern(:binary(:divide, a, b))
 }
 
 fn Builder.divide_rests(edit self, a: TermId, b: TermId) -> TermId {
+  claim stands_for(@graph, result, :binary(:divide, a, b))
+
   if b == one { return a }
 
   (a_base, a_exponent) = @split_exponent(a)
   (b_base, b_exponent) = @split_exponent(b)
+  proof powers_divide(a_exponent.value(), b_exponent.value())
   if a_base == b_base and @folded(a_exponent.minus(b_exponent).abs()) is some(exponent) {
     power = @power(a_base, exponent)
     return if a_exponent.compare(b_exponent) >= 0 {
@@ -135,6 +219,8 @@ fn Builder.divide_rests(edit self, a: TermId, b: TermId) -> TermId {
 }
 
 pub fn Builder.power(edit self, base: TermId, exponent: TermId) -> TermId {
+  claim stands_for(@graph, result, :binary(:power, base, exponent))
+
   if exponent == zero or base == one { return one }
   if exponent == one { return base }
 
@@ -145,6 +231,7 @@ pub fn Builder.power(edit self, base: TermId, exponent: TermId) -> TermId {
 
     // This wouldn't be right for other exponents, since (x^2)^0.5 isn't x.
     (root, inner) = @split_exponent(base)
+    proof powers_nest(inner.value(), outer.value())
     if inner.is_whole() and @folded(inner.times(outer)) is some(product) {
       return if product == one { root } else { @intern(:binary(:power, root, product)) }
     }
@@ -154,6 +241,8 @@ pub fn Builder.power(edit self, base: TermId, exponent: TermId) -> TermId {
 }
 
 pub fn Builder.apply(edit self, function: Builtin, a: TermId) -> TermId {
+  claim stands_for(@graph, result, :unary(function, a))
+
   if @constant(a) is some(x) and exact.apply(function, x) is some(value) { return @number(value) }
   if function is :abs and @is_never_negative(a) { return a }
   @intern(:unary(function, a))
@@ -161,15 +250,25 @@ pub fn Builder.apply(edit self, function: Builtin, a: TermId) -> TermId {
 
 // Reuses the term with its operands the other way around, if there is one.
 fn Builder.commuting(edit self, operator: Operator, a: TermId, b: TermId) -> TermId {
+  claim if operator is not :divide | :power { stands_for(@graph, result, :binary(operator, a, b)) }
+
   @graph.find(:binary(operator, b, a)) else @intern(:binary(operator, a, b))
 }
 
 fn Builder.folded(edit self, value: Fraction) -> TermId? {
+  claim if result is some(id) { stands_for(@graph, id, :number(value)) }
+
   if value.bits() <= max_folded_bits { @number(value) } else { none }
 }
 
 // Returns coefficient * rest, or none if the coefficient is too long.
 fn Builder.scaled(edit self, coefficient: Fraction, rest: TermId) -> TermId? {
+  claim every at: Values {
+    if at.fit(@graph) and result is some(id) and at.number(rest) is some(x) {
+      at.number(id) == coefficient.value().times(x)
+    }
+  }
+
   number = try @folded(coefficient)
   if number == zero or rest == one { return number }
   if number == one { rest } else { @intern(:binary(:multiply, number, rest)) }
@@ -177,6 +276,12 @@ fn Builder.scaled(edit self, coefficient: Fraction, rest: TermId) -> TermId? {
 
 // Splits 3*x into 3 and x, and a number into itself and 1.
 fn Builder.split_coefficient(self, id: TermId) -> (Fraction, TermId) {
+  claim every at: Values {
+    if at.fit(@graph) and at.number(id) is some(x) {
+      at.number(result.1) is some(rest) and x == result.0.value().times(rest)
+    }
+  }
+
   match @graph.terms[id] {
     :number(value) => (value, one)
     :binary(:multiply, a, rest) if @constant(a) is some(value) => (value, rest)
@@ -186,6 +291,12 @@ fn Builder.split_coefficient(self, id: TermId) -> (Fraction, TermId) {
 
 // Splits x^3 into x and 3.
 fn Builder.split_exponent(self, id: TermId) -> (TermId, Fraction) {
+  claim every at: Values {
+    if at.fit(@graph) and at.number(id) is some(x) {
+      at.number(result.0) is some(base) and combined(:power, base, result.1.value()) == x
+    }
+  }
+
   match @graph.terms[id] {
     :binary(:power, base, exponent) if @constant(exponent) is some(value) => (base, value)
     else => (id, Fraction.whole(1))
@@ -193,5 +304,11 @@ fn Builder.split_exponent(self, id: TermId) -> (TermId, Fraction) {
 }
 
 fn Builder.reciprocal_of(self, id: TermId) -> TermId? {
+  claim every at: Values {
+    if at.fit(@graph) and result is some(divisor) and at.number(id) is some(x) {
+      at.number(divisor) is some(y) and y.top != 0 and x == y.inverse()
+    }
+  }
+
   if @graph.terms[id] is :binary(:divide, top, divisor) and top == one { divisor } else { none }
 }

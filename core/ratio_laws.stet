@@ -63,6 +63,7 @@ pub proof fn inverse_of_ratio(x: Ratio, a: Int, b: Int) {
 }
 
 pub proof fn sum_commutes(x: Ratio, y: Ratio) {
+  about x.plus(y)
   claim x.plus(y) == y.plus(x)
 
   unfold x.plus(y)
@@ -70,6 +71,7 @@ pub proof fn sum_commutes(x: Ratio, y: Ratio) {
 }
 
 pub proof fn product_commutes(x: Ratio, y: Ratio) {
+  about x.times(y)
   claim x.times(y) == y.times(x)
 
   unfold x.times(y)
@@ -319,4 +321,52 @@ pub proof fn power_of_ratio(x: Ratio, a: Int, b: Int, n: Int) {
     power_of_ratio(x, a, b, n - 1)
     product_of_ratios(x, a, b, x.power(n - 1), a.power(n - 1), b.power(n - 1))
   }
+}
+
+// The prover tries the rest of these by itself, wherever it meets such a sum, product or power.
+
+pub proof fn adding_zero(x: Ratio, y: Ratio) {
+  about x.plus(y)
+  claim if y.top == 0 { x.plus(y) == x }
+  claim if x.bottom == 1 and y.bottom == 1 { x.plus(y) == Ratio.whole(x.top + y.top) }
+
+  zero_and_one(x)
+  zero_and_one(y)
+  whole_numbers(x.top, y.top)
+}
+
+pub proof fn multiplying_by_one(x: Ratio, y: Ratio) {
+  about x.times(y)
+  claim if y == Ratio.whole(1) { x.times(y) == x }
+  claim if y.top == 0 { x.times(y) == Ratio.whole(0) }
+  claim if x.bottom == 1 and y.bottom == 1 { x.times(y) == Ratio.whole(x.top * y.top) }
+
+  zero_and_one(x)
+  zero_and_one(y)
+  whole_numbers(x.top, y.top)
+}
+
+pub proof fn inverse_of_one(x: Ratio) {
+  about x.inverse()
+  claim if x == Ratio.whole(1) { x.inverse() == x }
+
+  inverse_cancels(Ratio.whole(1))
+}
+
+pub proof fn simple_powers(x: Ratio, n: Int) {
+  about x.power(n)
+
+  decreases n.abs()
+
+  claim if n == 1 or x == Ratio.whole(1) { x.power(n) == x }
+
+  if n > 0 { simple_powers(x, n - 1) }
+  if n < 0 { simple_powers(x, n + 1) }
+}
+
+pub proof fn order_turns_round(x: Ratio, y: Ratio) {
+  about x.order(y)
+  claim y.order(x) == -x.order(y) and (x.order(y) == 0) == (x == y)
+
+  order_is_sign_of_difference(x, y)
 }
