@@ -9,7 +9,7 @@ part logic, builder_laws
 import ./exact
 import ./fraction { Fraction }
 import ./graph { Builtin, Graph, Operator, Term, TermId }
-import ./meaning { Values, combined, stands_for }
+import ./meaning { Values, combined, extends, stands_for }
 import ./ratio { Ratio }
 import ./relation { Relation, Verdict }
 import ./signs { Signs, any_sign }
@@ -29,12 +29,7 @@ pub type Builder { pub readonly graph: Graph, signs: List<Signs> }
   claim every at: Values {
     if at.fit(@graph) { has_constants(at) and has_signs(at, @signs) }
   }
-  // Adding terms changes nothing about those that are there.
-  claim every method {
-    every at: Values {
-      if at.fit(@graph) { at.fit((old self).graph) }
-    }
-  }
+  claim every method { extends(@graph, (old self).graph) }
 
 spec fn has_constants(at: Values) -> Bool {
   at.number(zero) == Ratio.whole(0)
@@ -159,6 +154,7 @@ pub fn Builder.subtract(edit self, a: TermId, b: TermId) -> TermId {
 
 pub fn Builder.multiply(edit self, a: TermId, b: TermId) -> TermId {
   claim stands_for(@graph, result, :binary(:multiply, a, b))
+  claim if a == zero { result == zero }
 
   if a == zero or b == one { return a }
   if b == zero or a == one { return b }

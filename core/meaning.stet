@@ -104,6 +104,13 @@ pub spec fn Values.fit(self, graph: Graph) -> Bool {
   every id, term in graph.terms { @obey(id, term) }
 }
 
+// Says whether the earlier graph's terms mean what they did, as they do if terms were only added.
+pub spec fn extends(graph: Graph, earlier: Graph) -> Bool {
+  every at: Values {
+    if at.fit(graph) { at.fit(earlier) }
+  }
+}
+
 // Says whether the term at this position has the plain term's value, if the plain one has any.
 pub spec fn Values.agree(self, id: Int, plain: Term) -> Bool {
   (@number_of(plain) is none or @number(id) == @number_of(plain))

@@ -1,8 +1,12 @@
 // The rule for each operation: its value, where it's defined, and how it follows its operands.
 // Nothing here depends on which variable is moving.
 
+part rule_specs
+
 import ./builder { Builder, everywhere, one, zero }
-import ./graph { Builtin, Operator, TermId }
+import ./graph { Builtin, Graph, Operator, TermId }
+import ./meaning { Values, extends }
+import ./ratio { Ratio }
 import ./relation { Relation }
 
 // A node's position in the list of all the operations in a model.
@@ -45,6 +49,8 @@ pub data Link {
 }
 
 pub fn Shape.operands(self) -> List<NodeId> {
+  claim @has_operands(result)
+
   match self {
     :constant | :variable => []
     :chain(links) | :call(_, links) => links.map(link => link.operand)
@@ -55,6 +61,11 @@ pub fn Shape.operands(self) -> List<NodeId> {
 }
 
 pub fn sum(edit b: Builder, u: Operand, v: Operand) -> Node {
+  claim result.shape.has_operands([u.node, v.node])
+  claim every at: Values {
+    if at.fit(b.graph) { is_sum(at, result, u, v) }
+  }
+
   Node {
     value: b.add(u.value, v.value),
     defined: b.both(u.defined, v.defined),
@@ -63,6 +74,11 @@ pub fn sum(edit b: Builder, u: Operand, v: Operand) -> Node {
 }
 
 pub fn product(edit b: Builder, u: Operand, v: Operand) -> Node {
+  claim result.shape.has_operands([u.node, v.node])
+  claim every at: Values {
+    if at.fit(b.graph) { is_product(at, result, u, v) }
+  }
+
   Node {
     value: b.multiply(u.value, v.value),
     defined: b.both(u.defined, v.defined),
@@ -74,6 +90,11 @@ pub fn product(edit b: Builder, u: Operand, v: Operand) -> Node {
 }
 
 pub fn negative(edit b: Builder, u: Operand) -> Node {
+  claim result.shape.has_operands([u.node])
+  claim every at: Values {
+    if at.fit(b.graph) { is_negative(at, result, u) }
+  }
+
   Node {
     value: b.negate(u.value),
     defined: u.defined,
@@ -82,6 +103,11 @@ pub fn negative(edit b: Builder, u: Operand) -> Node {
 }
 
 pub fn reciprocal(edit b: Builder, u: Operand) -> Node {
+  claim result.shape.has_operands([u.node])
+  claim every at: Values {
+    if at.fit(b.graph) { is_reciprocal(at, result, u) }
+  }
+
   partial = b.divide(b.whole(-1), b.multiply(u.value, u.value))
   Node {
     value: b.divide(one, u.value),
@@ -92,40 +118,131 @@ pub fn reciprocal(edit b: Builder, u: Operand) -> Node {
 
 // A negative base needs a whole exponent, and 0 needs one that isn't negative. 0^0 is 1.
 pub fn power(edit b: Builder, base: Operand, exponent: Operand) -> Node {
+  claim result.shape.has_operands([base.node, exponent.node])
+  claim every at: Values {
+    if at.fit(b.graph) { is_power(at, result, base, exponent) }
+  }
+
+  claim every at: Values {
+    if at.fit(b.graph) { has_power_slopes(at, b.graph, result, base, exponent) }
+  }
+
   u = base.value
   n = exponent.value
   value = b.power(u, n)
-  is_whole = b.compare(b.apply(:floor, n), :equal, n)
-  is_nonzero = b.compare(u, :unequal, zero)
-  domain = b.both(
-    b.either(b.compare(u, :at_least, zero), is_whole),
-    b.either(is_nonzero, b.compare(n, :at_least, zero)),
-  )
-
-  is_raised = b.compare(n, :greater, zero)
-  var by_base = Link { operand: base.node, partial: b.multiply(n, b.power(u, b.subtract(n, one))) }
-  if n != zero and b.is_never_negative(u) {
-    // The base can't leave the domain, so a fractional power has no more than a corner at 0.
-    by_base.continuous = b.either(is_nonzero, is_raised)
-    by_base.smooth = b.either(is_nonzero, is_whole)
-  } else if n != zero {
-    by_base.continuous = b.either(is_nonzero, b.both(is_whole, is_raised))
-  }
-
-  by_exponent = Link {
-    operand: exponent.node,
-    partial: b.multiply(value, b.apply(:ln, u)),
-    continuous: b.compare(u, :greater, zero),
-  }
-
+  edges = power_edges(edit b, u, n)
+  domain = power_domain(edit b, u, n, edges)
+  by_base = base_link(edit b, base, n, edges)
+  by_exponent = exponent_link(edit b, exponent.node, u, value)
   Node {
     value,
-    defined: b.all([base.defined, exponent.defined, domain]),
+    defined: b.both(b.both(base.defined, exponent.defined), domain),
     shape: :chain([by_base, by_exponent]),
   }
 }
 
+// The tests that a power's exponent is whole, and that its base isn't 0.
+data PowerEdges { is_whole: TermId, is_nonzero: TermId }
+
+fn power_edges(edit b: Builder, u: TermId, n: TermId) -> PowerEdges {
+  claim extends(b.graph, (old b).graph)
+  claim every at: Values {
+    if at.fit(b.graph) and at.number(u) is some(x) and at.number(n) is some(y) {
+      result.describe(at, x, y)
+    }
+  }
+
+  PowerEdges {
+    is_whole: b.compare(b.apply(:floor, n), :equal, n),
+    is_nonzero: b.compare(u, :unequal, zero),
+  }
+}
+
+fn power_domain(edit b: Builder, u: TermId, n: TermId, edges: PowerEdges) -> TermId {
+  claim extends(b.graph, (old b).graph)
+  claim every at: Values {
+    if at.fit(b.graph)
+        and at.number(u) is some(x)
+        and at.number(n) is some(y)
+        and edges.describe(at, x, y) {
+      at.truth(result) == not is_outside_power(x, y)
+    }
+  }
+
+  b.both(
+    b.either(b.compare(u, :at_least, zero), edges.is_whole),
+    b.either(edges.is_nonzero, b.compare(n, :at_least, zero)),
+  )
+}
+
+fn base_link(edit b: Builder, base: Operand, n: TermId, edges: PowerEdges) -> Link {
+  claim extends(b.graph, (old b).graph) and result.operand == base.node
+  claim every at: Values {
+    if at.fit(b.graph)
+        and at.number(base.value) is some(x)
+        and at.number(n) is some(y)
+        and edges.describe(at, x, y) {
+      result.follows_base(at, b.graph, base, x, y, is_constant: n == zero)
+    }
+  }
+
+  link = Link { operand: base.node, partial: power_slope(edit b, base.value, n) }
+  if n == zero { return link }
+
+  is_raised = b.compare(n, :greater, zero)
+  if not b.is_never_negative(base.value) {
+    return Link {
+      ..link,
+      continuous: b.either(edges.is_nonzero, b.both(edges.is_whole, is_raised)),
+    }
+  }
+
+  // The base can't leave the domain, so a fractional power has no more than a corner at 0.
+  Link {
+    ..link,
+    continuous: b.either(edges.is_nonzero, is_raised),
+    smooth: b.either(edges.is_nonzero, edges.is_whole),
+  }
+}
+
+fn power_slope(edit b: Builder, u: TermId, n: TermId) -> TermId {
+  claim extends(b.graph, (old b).graph)
+  claim every at: Values {
+    if at.fit(b.graph) and at.number(u) is some(x) and at.number(n) is some(y) and y.bottom == 1 {
+      if x.top != 0 or y.top > 0 or n == zero { at.number(result) == y.times(x.power(y.top - 1)) }
+    }
+  }
+
+  b.multiply(n, b.power(u, b.subtract(n, one)))
+}
+
+fn exponent_link(edit b: Builder, exponent: NodeId, u: TermId, value: TermId) -> Link {
+  claim extends(b.graph, (old b).graph) and result.operand == exponent
+  claim every at: Values {
+    if at.fit(b.graph) and at.number(u) is some(x) {
+      result.follows_exponent(at, x, at.number(value))
+    }
+  }
+
+  Link {
+    operand: exponent,
+    partial: b.multiply(value, b.apply(:ln, u)),
+    continuous: b.compare(u, :greater, zero),
+  }
+}
+
 pub fn builtin(edit b: Builder, function: Builtin, operand: Operand) -> Node {
+  claim result.shape.has_operands([operand.node])
+  claim every at: Values {
+    if at.fit(b.graph) { is_builtin(at, result, function, operand) }
+  }
+
+  claim every at: Values {
+    if at.fit(b.graph) { has_builtin_slope(at, b.graph, result, function, operand) }
+  } by {
+    cases function
+  }
+
   u = operand.value
   value = b.apply(function, u)
   domain = match function {
@@ -152,6 +269,19 @@ pub fn builtin(edit b: Builder, function: Builtin, operand: Operand) -> Node {
 
 // Returns the slope of a function at u, where it has this value.
 fn builtin_slope(edit b: Builder, function: Builtin, u: TermId, value: TermId) -> TermId {
+  claim every at: Values {
+    if at.fit(b.graph)
+        and at.number(u) is some(x)
+        and at.number(value) is some(y)
+        and textbook_slope(at, function, x, y) is some(slope) {
+      at.number(result) == slope
+    }
+  } by {
+    cases function
+  }
+
+  claim extends(b.graph, (old b).graph)
+
   match function {
     :abs => b.apply(:sign, u)
     :sign | :floor => zero
@@ -172,6 +302,8 @@ pub data Instance { domain: Operand, smooth: Operand, partials: List<Operand?> }
 // A function is differentiable where its partial derivatives are continuous. So a template such as
 // `if u > 0 then 1 else 0` rules out its own corner, and the edge of the domain is ruled out too.
 pub fn call(edit b: Builder, function: Str, arguments: [Operand], instance: Instance) -> Node {
+  claim result.shape.has_operands(arguments.map(argument => argument.node))
+
   domain = instance.domain
   is_smooth = b.both(instance.smooth.defined, instance.smooth.value)
   var links = List<Link>()
@@ -194,10 +326,31 @@ pub fn call(edit b: Builder, function: Str, arguments: [Operand], instance: Inst
   }
 }
 
-pub fn smaller(edit b: Builder, u: Operand, v: Operand) -> Node { extreme(edit b, :min, u, v) }
-pub fn larger(edit b: Builder, u: Operand, v: Operand) -> Node { extreme(edit b, :max, u, v) }
+pub fn smaller(edit b: Builder, u: Operand, v: Operand) -> Node {
+  claim result.shape.has_operands([u.node, v.node])
+  claim every at: Values {
+    if at.fit(b.graph) { is_extreme(at, result, :min, u, v) }
+  }
+
+  extreme(edit b, :min, u, v)
+}
+
+pub fn larger(edit b: Builder, u: Operand, v: Operand) -> Node {
+  claim result.shape.has_operands([u.node, v.node])
+  claim every at: Values {
+    if at.fit(b.graph) { is_extreme(at, result, :max, u, v) }
+  }
+
+  extreme(edit b, :max, u, v)
+}
 
 fn extreme(edit b: Builder, operator: Operator, u: Operand, v: Operand) -> Node {
+  require operator is :min | :max
+  claim result.shape.has_operands([u.node, v.node])
+  claim every at: Values {
+    if at.fit(b.graph) { is_extreme(at, result, operator, u, v) }
+  }
+
   is_apart = if u.value == v.value { everywhere } else { b.compare(u.value, :unequal, v.value) }
   picks_first = b.picks_first(operator, u.value, v.value)
   picks_second = b.both(is_apart, b.opposite(picks_first))
@@ -209,6 +362,11 @@ fn extreme(edit b: Builder, operator: Operator, u: Operand, v: Operand) -> Node 
 }
 
 pub fn choice(edit b: Builder, test: Operand, u: Operand, v: Operand) -> Node {
+  claim result.shape.has_operands([test.node, u.node, v.node])
+  claim every at: Values {
+    if at.fit(b.graph) { is_choice(at, result, test, u, v) }
+  }
+
   Node {
     value: b.choose(test.value, u.value, v.value),
     defined: b.both(test.defined, b.choose_test(test.value, u.defined, v.defined)),
@@ -217,6 +375,11 @@ pub fn choice(edit b: Builder, test: Operand, u: Operand, v: Operand) -> Node {
 }
 
 pub fn comparison(edit b: Builder, u: Operand, relation: Relation, v: Operand) -> Node {
+  claim result.shape.has_operands([u.node, v.node])
+  claim every at: Values {
+    if at.fit(b.graph) { is_comparison(at, result, u, relation, v) }
+  }
+
   Node {
     value: b.compare(u.value, relation, v.value),
     defined: b.both(u.defined, v.defined),
@@ -225,6 +388,11 @@ pub fn comparison(edit b: Builder, u: Operand, relation: Relation, v: Operand) -
 }
 
 pub fn opposite(edit b: Builder, test: Operand) -> Node {
+  claim result.shape.has_operands([test.node])
+  claim every at: Values {
+    if at.fit(b.graph) { is_opposite(at, result, test) }
+  }
+
   Node {
     value: b.opposite(test.value),
     defined: test.defined,
@@ -233,6 +401,11 @@ pub fn opposite(edit b: Builder, test: Operand) -> Node {
 }
 
 pub fn both(edit b: Builder, first: Operand, second: Operand) -> Node {
+  claim result.shape.has_operands([first.node, second.node])
+  claim every at: Values {
+    if at.fit(b.graph) { is_joined(at, result, first, second, settled_by: false) }
+  }
+
   Node {
     value: b.both(first.value, second.value),
     defined: b.both(first.defined, b.choose_test(first.value, second.defined, everywhere)),
@@ -241,6 +414,11 @@ pub fn both(edit b: Builder, first: Operand, second: Operand) -> Node {
 }
 
 pub fn either(edit b: Builder, first: Operand, second: Operand) -> Node {
+  claim result.shape.has_operands([first.node, second.node])
+  claim every at: Values {
+    if at.fit(b.graph) { is_joined(at, result, first, second, settled_by: true) }
+  }
+
   Node {
     value: b.either(first.value, second.value),
     defined: b.both(first.defined, b.choose_test(first.value, everywhere, second.defined)),
