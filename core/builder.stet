@@ -92,7 +92,13 @@ pub fn Builder.is_never_negative(self, id: TermId) -> Bool {
   not @signs[id].negative
 }
 
-pub fn Builder.is_leaf(self, id: TermId) -> Bool { @graph.terms[id] is :number(_) | :variable(_) }
+pub fn Builder.is_leaf(self, id: TermId) -> Bool {
+  claim every at: Values {
+    if result and at.fit(@graph) { at.number(id) is not none }
+  }
+
+  @graph.terms[id] is :number(_) | :variable(_)
+}
 
 pub fn Builder.number(edit self, value: Fraction) -> TermId {
   claim stands_for(@graph, result, :number(value))

@@ -38,7 +38,7 @@ pub spec fn combined(operator: Operator, x: Ratio, y: Ratio) -> Ratio? {
 }
 
 // The values of a graph's terms at some point, by their positions. One that's undefined there is
-// left out. A variable or a call of one of the user's functions can have any value.
+// left out. A variable can have any value, and a call of one of the user's functions any or none.
 pub spec data Values {
   numbers: SpecMap<Int, Ratio>,
   truths: SpecMap<Int, Bool>,
@@ -95,8 +95,11 @@ pub spec fn Values.all(self, tests: [Int]) -> Bool? {
 
 // Says whether the value at this position is what the term works out to.
 pub spec fn Values.obey(self, id: Int, term: Term) -> Bool {
-  term is :variable(_) | :call(_, _)
-    or (@number(id) == @number_of(term) and @truth(id) == @truth_of(term))
+  match term {
+    :variable(_) => @number(id) is not none
+    :call(_, _) => true
+    else => @number(id) == @number_of(term) and @truth(id) == @truth_of(term)
+  }
 }
 
 // Says whether these are the values of the graph's terms at some point.
@@ -126,6 +129,10 @@ pub spec fn stands_for(graph: Graph, id: Int, plain: Term) -> Bool {
 
 // There are values that fit any graph, whatever its inputs, so the claims about them aren't empty.
 pub proof fn every_point_has_values(graph: Graph, given: Values) {
+  require every id, term in graph.terms {
+    if term is :variable(_) { given.number(id) is not none }
+  }
+
   claim worked_out(graph.terms, given).fit(graph)
   claim every id, term in graph.terms {
     if term is :variable(_) | :call(_, _) {
@@ -165,6 +172,10 @@ spec fn worked_out(terms: [Term], given: Values) -> Values {
 
 proof fn first_terms_fit(graph: Graph, count: Int, given: Values) {
   require 0 <= count <= graph.terms.size
+  require every id, term in graph.terms {
+    if term is :variable(_) { given.number(id) is not none }
+  }
+
   decreases count
 
   spec at = worked_out(graph.terms[..count], given)

@@ -6,8 +6,12 @@
 // Stillness is tracked too, since a node that's still counts as a constant. So `sqrt(max(x, 0))`
 // has a slope at -1, though sqrt has none at 0.
 
+part motion_specs
+
 import ./builder { Builder, everywhere, nowhere, one, zero }
 import ./graph { TermId }
+import ./meaning { Values, extends }
+import ./ratio { Ratio }
 import ./rules { Contest, Link, NodeId, Shape }
 
 // Given that a node is defined, its slope exists and is `formula` wherever `smooth` holds.
@@ -101,28 +105,63 @@ pub fn Motion.find_slope(edit self, edit b: Builder, id: NodeId, shape: Shape) -
 }
 
 fn Motion.chain_slope(self, edit b: Builder, links: [Link]) -> Slope {
-  var slope = flat
-  for link in links {
-    inner = @slopes.get(link.operand) else continue
-    still = @stillness(link.operand)
-    own = b.either(still, b.both(@link_continuity(edit b, link), link.smooth))
-    slope.smooth = b.all([slope.smooth, inner.smooth, own])
+  claim every at: Values {
+    if at.fit(b.graph) { @obeys_chain_rule(at, links, result) }
+  }
 
-    // Where the operand is still, a partial derivative may be undefined, so 0 times it won't do,
-    // unless it's just a number or a variable.
-    partial = link.partial else panic("a model that lacks a needed template is refused")
-    moving = b.multiply(partial, inner.moving else continue)
-    share = if still != nowhere and b.is_leaf(partial) {
-      b.multiply(partial, inner.formula)
-    } else {
-      b.choose(still, zero, moving)
+  var slope = flat
+  for done, link in links {
+    invariant every at: Values {
+      if at.fit(b.graph) { @obeys_chain_rule(at, links[..done], slope) }
     }
 
-    slope.formula = b.add(slope.formula, share)
-    slope.moving = if slope.moving is none { moving } else { slope.formula }
+    inner = @slopes.get(link.operand) else continue
+    still = @stillness(link.operand)
+    own = @link_smoothness(edit b, link, still)
+    slope.smooth = b.both(b.both(slope.smooth, inner.smooth), own)
+
+    partial = link.partial else panic("a model that lacks a needed template is refused")
+    add_share(edit b, edit slope, partial, inner, still)
   }
 
   slope
+}
+
+fn Motion.link_smoothness(self, edit b: Builder, link: Link, still: TermId) -> TermId {
+  claim extends(b.graph, (old b).graph)
+  claim every at: Values {
+    if at.fit(b.graph) and @is_off_edge(at, link, still) is some(holds) {
+      at.truth(result) == holds
+    }
+  }
+
+  b.either(still, b.both(@link_continuity(edit b, link), link.smooth))
+}
+
+// Adds an operand's slope, times the partial derivative in it.
+fn add_share(edit b: Builder, edit slope: Slope, partial: TermId, inner: Slope, still: TermId) {
+  claim extends(b.graph, (old b).graph) and slope.smooth == old slope.smooth
+  claim every at: Values {
+    every before: Change {
+      if at.fit(b.graph)
+          and (old slope).gives(at, before)
+          and share_of(at, partial, inner, still) is some(share) {
+        slope.gives(at, before.plus(share))
+      }
+    }
+  }
+
+  // Where the operand is still, a partial derivative may be undefined, so 0 times it won't do,
+  // unless it's just a number or a variable.
+  moving = b.multiply(partial, inner.moving else return)
+  share = if still != nowhere and b.is_leaf(partial) {
+    b.multiply(partial, inner.formula)
+  } else {
+    b.choose(still, zero, moving)
+  }
+
+  slope.formula = b.add(slope.formula, share)
+  slope.moving = if slope.moving is none { moving } else { slope.formula }
 }
 
 fn Motion.extreme_slope(
@@ -153,6 +192,13 @@ fn Motion.extreme_slope(
 
 // Chooses between two slopes, by a test that keeps its answer nearby wherever `is_steady` holds.
 fn switch(edit b: Builder, is_steady: TermId, when: TermId, first: Slope, second: Slope) -> Slope {
+  // The side that isn't taken adds nothing, and rules nothing out.
+  claim every at: Values {
+    if at.fit(b.graph) and at.truth(when) is some(is_first) {
+      result.follows(at, is_steady, if is_first { first } else { second })
+    }
+  }
+
   Slope {
     formula: b.choose(when, first.formula, second.formula),
     smooth: b.both(is_steady, b.choose_test(when, first.smooth, second.smooth)),
