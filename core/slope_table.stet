@@ -34,14 +34,34 @@ pub type Table {
   graph: Graph,
   pub readonly variables: List<Text>,
   pub readonly outputs: List<Output>,
-  // In order of row, and then of column.
   pub readonly entries: List<Entry>,
   rows: Map<Text, Size>,
   columns: Map<Text, Size>,
 }
+  // The entries are in order of row, and then of column.
+  claim every later in 0..@entries.size {
+    every earlier in 0..later { @entries[earlier].cell() <= @entries[later].cell() }
+  }
+  claim indexes(@rows, @outputs.map(output => output.name)) and indexes(@columns, @variables)
+
+spec fn Entry.cell(self) -> (Int, Int) { (@row, @column) }
+
+internal spec fn has_cell(entries: [Entry], row: Int, column: Int) -> Bool {
+  any entry in entries { entry.row == row and entry.column == column }
+}
+
+spec fn indexes(index: Map<Text, Size>, names: [Text]) -> Bool {
+  (every name in names { index.has(name) })
+    and every name, position in index { names.get(position) == name }
+}
 
 // Makes a table that has only the terms that it uses.
 pub fn assemble(graph: Graph, variables: [Text], outputs: [Output], entries: [Entry]) -> Table {
+  claim result.variables == variables
+  claim result.outputs.map(output => output.name) == outputs.map(output => output.name)
+  claim every entry in entries { has_cell(result.entries, entry.row, entry.column) }
+  claim every entry in result.entries { has_cell(entries, entry.row, entry.column) }
+
   (kept, moved) = graph.pruned(roots_of(outputs, entries))
   Table {
     graph: kept,
@@ -73,6 +93,8 @@ fn new_id(moved: Map<TermId, TermId>, id: TermId) -> TermId {
 }
 
 fn positions(names: [Text]) -> Map<Text, Size> {
+  claim indexes(result, names)
+
   var found = Map<Text, Size>()
   for position, name in names { found[name] = position }
   found
@@ -94,6 +116,14 @@ pub fn Table.row(self, output: Str) -> Size fails NameError {
 
 // Returns none for a structural zero, which is when the output never mentions the variable.
 pub fn Table.entry(self, output: Str, variable: Str) -> Entry? fails NameError {
+  claim succeeds == (@outputs.any(each => each.name == output) and @variables.has(variable))
+  claim if succeeds and @rows.get(output) is some(row) and @columns.get(variable) is some(column) {
+    match result {
+      some(entry) => @entries.has(entry) and entry.row == row and entry.column == column
+      none => not has_cell(@entries, row, column)
+    }
+  }
+
   column = @columns.get(variable) else fail :no_such_variable(variable)
   in_row = @row_entries(@row(output))
   entry = try in_row.get(in_row.partition_point(each => each.column < column))
