@@ -35,6 +35,10 @@ fn Source.try_out(edit self, template: Template) fails ModelError {
 }
 
 fn Source.call(edit self, name: Str, arguments: [Operand]) -> Operand fails ModelError | TooDeep {
+  claim every marks: Marks {
+    if succeeds and @fits(marks) { marks.has(result) == marks.has_any(arguments) }
+  }
+
   if Builtin.from_name(name) is some(function) {
     [argument] = arguments else fail ModelError.wrong_argument_count(name, arguments.size)
     return @push(rules.builtin(edit @terms, function, argument))
@@ -52,6 +56,12 @@ fn Source.call(edit self, name: Str, arguments: [Operand]) -> Operand fails Mode
 
 // Returns none if the function takes another number of arguments.
 fn Source.user_call(edit self, name: Str, arguments: [Operand]) -> Operand? {
+  claim every marks: Marks {
+    if succeeds and result is some(call) and @fits(marks) {
+      marks.has(call) == marks.has_any(arguments)
+    }
+  }
+
   // The edge of such a domain couldn't be found without the callee's slopes.
   if @scope is some(scope) and scope.part is :domain {
     fail ModelError.call_in_domain(scope.function, name)

@@ -34,6 +34,25 @@ pub spec fn Shape.has_operands(self, nodes: [NodeId]) -> Bool {
   }
 }
 
+pub spec fn Shape.uses_any(self, nodes: SpecSet<NodeId>) -> Bool {
+  match self {
+    :constant | :variable => false
+    :chain(links) | :call(_, links) => any link in links { nodes.has(link.operand) }
+    :plateau(operands, _) => any operand in operands { nodes.has(operand) }
+    :extreme(first, second, _) => nodes.has(first) or nodes.has(second)
+    :branch(test, _, taken, otherwise) => nodes.has(test)
+      or (taken is some(a) and nodes.has(a))
+      or (otherwise is some(b) and nodes.has(b))
+  }
+}
+
+pub proof fn uses_its_operands(shape: Shape, operands: [NodeId], nodes: SpecSet<NodeId>) {
+  about shape.has_operands(operands), shape.uses_any(nodes)
+  claim if shape.has_operands(operands) {
+    shape.uses_any(nodes) == any operand in operands { nodes.has(operand) }
+  }
+}
+
 // Says whether the link has this partial derivative, and no condition that fails.
 spec fn Link.has_partial(self, at: Values, slope: Ratio) -> Bool {
   @partial is some(partial)

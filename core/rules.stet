@@ -302,6 +302,7 @@ pub data Instance { domain: Operand, smooth: Operand, partials: List<Operand?> }
 // A function is differentiable where its partial derivatives are continuous. So a template such as
 // `if u > 0 then 1 else 0` rules out its own corner, and the edge of the domain is ruled out too.
 pub fn call(edit b: Builder, function: Str, arguments: [Operand], instance: Instance) -> Node {
+  claim result.shape is :call(_, _)
   claim result.shape.has_operands(arguments.map(argument => argument.node))
 
   domain = instance.domain

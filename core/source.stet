@@ -7,6 +7,7 @@ part calls
 
 import ./builder { Builder, everywhere, nowhere, one, zero }
 import ./graph { Builtin, TermId }
+import ./mentions { Marks, appears_in, appears_in_test, is_closed, output_names }
 import ./model { Definition, Expr, Model, Template, Test }
 import ./problem { ModelError }
 import ./rules { Instance, Node, NodeId, Operand }
@@ -26,16 +27,79 @@ pub type Source {
   // This is set while one of a template's formulas is being read.
   scope: Scope? = none,
 }
+  // Each variable has a node of its own, and no name is both a variable and a definition.
+  claim every name, variable in @variables {
+    @nodes.get(Int(variable.node)) is some(node)
+      and node.shape is :variable
+      and not @definitions.has(name)
+  }
+  claim every a, first in @variables {
+    every b, second in @variables { a == b or first.node != second.node }
+  }
+  claim every method {
+    every marks: Marks {
+      if marks.fit(@nodes, @variables, @definitions) {
+        marks.fit(old @nodes, old @variables, old @definitions)
+      }
+    }
+  }
+  claim every method {
+    if succeeds { (@scope is none) == (old @scope is none) }
+  }
+  claim every method except [define] {
+    identical(@definitions, old @definitions) and @outputs == old @outputs
+  }
+
+pub spec fn Source.fits(self, marks: Marks) -> Bool { marks.fit(@nodes, @variables, @definitions) }
+
+// Says whether the nodes mention just what these definitions do.
+pub spec fn Source.mirrors(self, definitions: [Definition]) -> Bool {
+  (every marks: Marks {
+    if @fits(marks) { is_closed(marks.names, definitions) }
+  })
+    and (every name, _ in @definitions {
+      any definition in definitions { definition.name == name }
+    })
+    and @outputs.map(output => output.0) == output_names(definitions)
+    and (every output in @outputs { @definitions.get(output.0) == output.1 })
+}
 
 pub fn Source.new(model: Model) -> Source fails ModelError {
+  claim if succeeds { result.mirrors(model.definitions) }
+
   var source = Source { terms: Builder.new() }
   for template in model.templates { source.declare(template) }
   for template in model.templates { source.try_out(template) }
-  for definition in model.definitions { source.define(definition) }
+  for done, definition in model.definitions {
+    invariant source.scope is none and source.mirrors(model.definitions[..done])
+
+    source.define(definition)
+  }
+
   source
 }
 
 fn Source.define(edit self, definition: Definition) fails ModelError {
+  claim if succeeds {
+    @outputs.map(output => output.0)
+      == (old @outputs).map(output => output.0) + output_names([definition])
+  }
+
+  claim every marks: Marks {
+    if succeeds and old @scope is none and @fits(marks) {
+      marks.names.has(definition.name) == appears_in(marks.names, definition.formula)
+    }
+  }
+
+  claim if succeeds {
+    every name, _ in @definitions { name == definition.name or (old @definitions).has(name) }
+  }
+
+  claim if succeeds
+      and every output in old @outputs { (old @definitions).get(output.0) == output.1 } {
+    every output in @outputs { @definitions.get(output.0) == output.1 }
+  }
+
   name = definition.name
   if @definitions.has(name) { fail :defined_twice(name) }
   defined = @formula(definition.formula) catch TooDeep {} { fail :too_deep(name) }
@@ -45,17 +109,30 @@ fn Source.define(edit self, definition: Definition) fails ModelError {
 }
 
 fn Source.push(edit self, take node: Node) -> Operand {
+  claim every marks: Marks {
+    if @fits(marks) { marks.obey(result.node, node.shape) }
+  }
+
   operand = Operand { node: NodeId(@nodes.size), value: node.value, defined: node.defined }
   @nodes.push(node)
   operand
 }
 
 fn Source.constant(edit self, value: TermId) -> Operand {
+  claim every marks: Marks {
+    if @fits(marks) { not marks.has(result) }
+  }
+
   @push(Node { value, defined: everywhere, shape: :constant })
 }
 
 fn Source.formula(edit self, expr: Expr) -> Operand fails ModelError | TooDeep {
   max_depth max_formula_depth
+  claim every marks: Marks {
+    if succeeds and old @scope is none and @fits(marks) {
+      marks.has(result) == appears_in(marks.names, expr)
+    }
+  }
 
   match expr {
     :number(value) => @constant(@terms.number(value))
@@ -80,15 +157,53 @@ fn Source.formula(edit self, expr: Expr) -> Operand fails ModelError | TooDeep {
 }
 
 fn Source.piecewise(edit self, pieces: [(Test, Expr)], last: Expr) -> Operand {
+  claim every marks: Marks {
+    if succeeds and old @scope is none and @fits(marks) {
+      marks.has(result)
+        == (appears_in(marks.names, last) or any piece in pieces {
+          appears_in_test(marks.names, piece.0) or appears_in(marks.names, piece.1)
+        })
+    }
+  }
+
   var sides = List<(Operand, Operand)>()
-  for (when, value) in pieces { sides.push((@test(when), @formula(value))) }
+  for done, (when, value) in pieces {
+    invariant sides.size == done
+    invariant every marks: Marks {
+      if old @scope is none and @fits(marks) {
+        every i in 0..done {
+          marks.has(sides[i].0) == appears_in_test(marks.names, pieces[i].0)
+            and marks.has(sides[i].1) == appears_in(marks.names, pieces[i].1)
+        }
+      }
+    }
+
+    sides.push((@test(when), @formula(value)))
+  }
+
   var rest = @formula(last)
-  for (when, value) in reverse sides { rest = @push(rules.choice(edit @terms, when, value, rest)) }
+  for done, (when, value) in reverse sides {
+    invariant every marks: Marks {
+      if old @scope is none and @fits(marks) {
+        marks.has(rest)
+          == (appears_in(marks.names, last)
+            or any i in done..sides.size { marks.has(sides[i].0) or marks.has(sides[i].1) })
+      }
+    }
+
+    rest = @push(rules.choice(edit @terms, when, value, rest))
+  }
+
   rest
 }
 
 fn Source.test(edit self, test: Test) -> Operand fails ModelError | TooDeep {
   max_depth max_formula_depth
+  claim every marks: Marks {
+    if succeeds and old @scope is none and @fits(marks) {
+      marks.has(result) == appears_in_test(marks.names, test)
+    }
+  }
 
   match test {
     :compare(left, relation, right) => {
@@ -105,18 +220,54 @@ fn Source.test(edit self, test: Test) -> Operand fails ModelError | TooDeep {
 }
 
 fn Source.tests(edit self, tests: [Test]) -> List<Operand> {
+  claim every marks: Marks {
+    if succeeds and old @scope is none and @fits(marks) {
+      marks.has_any(result) == any test in tests { appears_in_test(marks.names, test) }
+    }
+  }
+
   var operands = List<Operand>()
-  for test in tests { operands.push(@test(test)) }
+  for done, test in tests {
+    invariant every marks: Marks {
+      if old @scope is none and @fits(marks) {
+        marks.has_any(operands) == any each in tests[..done] { appears_in_test(marks.names, each) }
+      }
+    }
+
+    operands.push(@test(test))
+  }
+
   operands
 }
 
 fn Source.formulas(edit self, exprs: [Expr]) -> List<Operand> {
+  claim every marks: Marks {
+    if succeeds and old @scope is none and @fits(marks) {
+      marks.has_any(result) == any expr in exprs { appears_in(marks.names, expr) }
+    }
+  }
+
   var operands = List<Operand>()
-  for expr in exprs { operands.push(@formula(expr)) }
+  for done, expr in exprs {
+    invariant every marks: Marks {
+      if old @scope is none and @fits(marks) {
+        marks.has_any(operands) == any each in exprs[..done] { appears_in(marks.names, each) }
+      }
+    }
+
+    operands.push(@formula(expr))
+  }
+
   operands
 }
 
 fn Source.named(edit self, name: Str) -> Operand fails ModelError {
+  claim every marks: Marks {
+    if succeeds and old @scope is none and @fits(marks) {
+      marks.has(result) == marks.names.has(name)
+    }
+  }
+
   if @scope is some(scope) {
     return scope.arguments.get(name) else fail :not_a_parameter(scope.function, name)
   }
@@ -134,13 +285,29 @@ fn Source.combined(
   take operands: List<Operand>,
   rule: fn(edit Builder, Operand, Operand) -> Node,
 ) -> Operand? {
+  claim (result is none) == operands.is_empty()
+  claim every marks: Marks {
+    if result is some(top) and @fits(marks) { marks.has(top) == marks.has_any(operands) }
+  }
+
   var level = take operands
   while level.size > 1 {
-    var above = List<Operand>()
-    for pair in level.chunks(2) {
-      above.push(if pair is [u, v] { @push(rule(edit @terms, u, v)) } else { pair[0] })
+    invariant level.is_empty() == (old operands).is_empty()
+    invariant every marks: Marks {
+      if @fits(marks) { marks.has_any(level) == marks.has_any(old operands) }
     }
 
+    var above = List<Operand>()
+    for pair in 0..level.size / 2 {
+      invariant above.size == pair
+      invariant every marks: Marks {
+        if @fits(marks) { marks.has_any(above) == marks.has_any(level[..2 * pair]) }
+      }
+
+      above.push(@push(rule(edit @terms, level[2 * pair], level[2 * pair + 1])))
+    }
+
+    if level.size % 2 == 1 { above.push(level[level.size - 1]) }
     level = above
   }
 
