@@ -1,39 +1,56 @@
 // Carries each variable's slopes forward, through just the nodes that mention it.
 
-import ./model { Model }
+part derive_specs
+
+import ./builder { Builder }
+import ./mentions { Marks, are_mentions, output_names }
+import ./model { Definition, Model }
 import ./motion { Motion }
 import ./problem { MissingSlope, ModelError }
 import ./rules { Node, NodeId }
-import ./slope_table { Entry, Output, Table }
+import ./slope_table { Entry, Output, Table, has_cell }
 import ./source { Source }
 
 // Builds the partial derivatives of the model's outputs in these variables. Any other variable is
 // held constant.
 pub fn differentiate(model: Model, variables: [Text]) -> Table fails ModelError {
+  // There's a row for each output, and an entry exactly where the output mentions the variable.
+  claim if succeeds {
+    result.variables == variables
+      and result.outputs.map(output => output.name) == output_names(model.definitions)
+  }
+
+  claim if succeeds {
+    every column, variable in variables {
+      is_column(result.entries, column, model.definitions, variable)
+    }
+  }
+
   var source = Source.new(model)
   check_variables(source, variables)
   is_used = used_by_outputs(source)
   check_templates(source, variables, is_used)
 
   users = users_of(source.nodes)
-  var rows = Map<NodeId, List<Size>>()
-  for row, (_, output) in source.outputs { rows.get_or_insert(output.node, []).push(row) }
-
+  rows = rows_of(source)
   var entries = List<Entry>()
   for column, name in variables {
-    variable = source.variables.get(name) else continue
-    var motion = Motion.new()
-    for id in mentioning(users, variable.node) {
-      node = source.nodes[Int(id)]
-      motion.find_nearby(edit source.terms, id, node.shape)
-      if not is_used[Int(id)] { continue }
-
-      slope = motion.find_slope(edit source.terms, id, node.shape)
-      for row in rows.get(id) else continue {
-        condition = source.terms.both(node.defined, slope.smooth)
-        entries.push(Entry { row, column, formula: slope.formula, condition })
-      }
+    invariant source.mirrors(model.definitions)
+    invariant every entry in entries { entry.column < column }
+    invariant every done in 0..column {
+      is_column(entries, done, model.definitions, variables[done])
     }
+
+    moving = if source.variables.get(name) is some(variable) {
+      mentioning(users, variable.node)
+    } else {
+      []
+    }
+
+    added = column_entries(edit source.terms, source.nodes, moving, is_used, rows, column)
+    proof column_is_right(source, model.definitions, name, users, moving, added, column)
+    proof columns_join(entries, added, column, model.definitions, variables)
+    entries.append(added)
   }
 
   outputs = source.outputs.map(((name, output)) => Output {
@@ -42,10 +59,56 @@ pub fn differentiate(model: Model, variables: [Text]) -> Table fails ModelError 
     defined: output.defined,
   })
 
-  slope_table.assemble(source.terms.graph, variables, outputs, entries)
+  assembled = slope_table.assemble(source.terms.graph, variables, outputs, entries)
+  proof columns_carry_over(entries, assembled.entries, model.definitions, variables)
+  assembled
+}
+
+// Returns the entries for one variable, given the nodes that mention it, in order.
+fn column_entries(
+  edit terms: Builder,
+  nodes: [Node],
+  moving: [NodeId],
+  is_used: [Bool],
+  rows: Map<NodeId, List<Size>>,
+  column: Size,
+) -> List<Entry> {
+  claim lists_rows(result, moving, is_used, rows, column)
+
+  var motion = Motion.new(), entries = List<Entry>()
+  for done, id in moving {
+    invariant lists_rows(entries, moving[..done], is_used, rows, column)
+
+    node = nodes[Int(id)]
+    motion.find_nearby(edit terms, id, node.shape)
+    if not is_used[Int(id)] { continue }
+
+    slope = motion.find_slope(edit terms, id, node.shape)
+    in_rows = rows.get(id) else continue
+    condition = terms.both(node.defined, slope.smooth)
+    entries.append(in_rows.map(row => Entry { row, column, formula: slope.formula, condition }))
+  }
+
+  entries
+}
+
+// Returns the rows of the outputs that each node is.
+fn rows_of(source: Source) -> Map<NodeId, List<Size>> {
+  claim every row, output in source.outputs { is_row_of(result, output.1.node, row) }
+  claim every id, found in result {
+    every row in found { source.outputs.get(row)?.1.node == id }
+  }
+
+  var rows = Map<NodeId, List<Size>>()
+  for row, (_, output) in source.outputs { rows.get_or_insert(output.node, []).push(row) }
+  rows
 }
 
 fn check_variables(source: Source, variables: [Text]) fails ModelError {
+  claim if succeeds {
+    every name in variables { not source.definitions.has(name) }
+  }
+
   var seen = Set<Text>()
   for name in variables {
     if source.definitions.has(name) { fail :not_a_variable(name) }
@@ -56,6 +119,8 @@ fn check_variables(source: Source, variables: [Text]) fails ModelError {
 // Says of each node whether an output is made from it. The rest need no slopes, since they're in
 // unused definitions or in templates.
 fn used_by_outputs(source: Source) -> List<Bool> {
+  claim every output in source.outputs { result.get(Int(output.1.node)) == true }
+
   var is_used = List.filled(source.nodes.size, false)
   for (_, output) in source.outputs { is_used[Int(output.node)] = true }
   for position, node in reverse source.nodes {
@@ -88,22 +153,50 @@ fn check_templates(source: Source, variables: [Text], is_used: [Bool]) fails Mod
 
 // Returns, for each node, the nodes that have it as an operand.
 fn users_of(nodes: [Node]) -> List<List<NodeId>> {
+  claim lists_users(result, nodes)
+
   var users = List.filled(nodes.size, List<NodeId>())
   for position, node in nodes {
-    for operand in node.shape.operands() { users[Int(operand)].push(NodeId(position)) }
+    invariant users.size == nodes.size and lists_users(users, nodes[..position])
+
+    add_user(edit users, NodeId(position), node.shape.operands())
   }
 
   users
 }
 
+fn add_user(edit users: List<List<NodeId>>, user: NodeId, operands: [NodeId]) {
+  claim users.size == old users.size
+    and every operand in operands { 0 <= Int(operand) < users.size }
+  claim every id, found in users {
+    every other: NodeId {
+      found.has(other)
+        == ((old users)[id].has(other) or (other == user and operands.has(NodeId(id))))
+    }
+  }
+
+  for operand in operands { users[Int(operand)].push(user) }
+}
+
 // Returns the variable's node and all that depend on it, in order.
 fn mentioning(users: [List<NodeId>], variable: NodeId) -> List<NodeId> {
+  claim is_reach(result, users, variable)
+  claim result.is_sorted()
+
   var found = Set.of([variable]), waiting: List<NodeId> = [variable]
   while waiting.pop() is some(id) {
-    for user in users[Int(id)] {
+    invariant is_reached(found, waiting, users, variable)
+
+    for done, user in users[Int(id)] {
+      invariant is_reached(found, waiting + [id], users, variable)
+      invariant every earlier in users[Int(id)][..done] { found.has(earlier) }
+
+      prove is_user(users, id, user)
       if found.add(user) { waiting.push(user) }
     }
   }
 
-  found.keys().sorted()
+  in_order = found.keys().sorted()
+  prove every id: NodeId { in_order.has(id) == found.has(id) }
+  in_order
 }

@@ -56,7 +56,8 @@ pub spec fn Marks.has_any(self, operands: [Operand]) -> Bool {
 
 // Says whether a node is marked exactly if one of its operands is. A variable can be either.
 pub spec fn Marks.obey(self, id: NodeId, shape: Shape) -> Bool {
-  shape is :variable or @nodes.has(id) == shape.uses_any(@nodes)
+  shape is :variable
+    or @nodes.has(id) == any operand in shape.operand_list() { @nodes.has(operand) }
 }
 
 // Says whether each name is marked exactly if its node is.

@@ -21,35 +21,15 @@ pub spec fn outcome(at: Values, value: Int, defined: Int) -> Outcome {
 spec fn Operand.at(self, at: Values) -> Outcome { outcome(at, @value, @defined) }
 spec fn Node.at(self, at: Values) -> Outcome { outcome(at, @value, @defined) }
 
-pub spec fn Shape.has_operands(self, nodes: [NodeId]) -> Bool {
+pub spec fn Shape.operand_list(self) -> [NodeId] {
   match self {
-    :constant | :variable => nodes.size == 0
-    :chain(links) | :call(_, links) => links.size == nodes.size
-      and every i, link in links { link.operand == nodes[i] }
-    :plateau(operands, _) => nodes == operands
-    :extreme(first, second, _) => nodes == [first, second]
-    :branch(test, _, some(a), some(b)) => nodes == [test, a, b]
-    :branch(test, _, some(a), none) | :branch(test, _, none, some(a)) => nodes == [test, a]
-    :branch(test, _, none, none) => nodes == [test]
-  }
-}
-
-pub spec fn Shape.uses_any(self, nodes: SpecSet<NodeId>) -> Bool {
-  match self {
-    :constant | :variable => false
-    :chain(links) | :call(_, links) => any link in links { nodes.has(link.operand) }
-    :plateau(operands, _) => any operand in operands { nodes.has(operand) }
-    :extreme(first, second, _) => nodes.has(first) or nodes.has(second)
-    :branch(test, _, taken, otherwise) => nodes.has(test)
-      or (taken is some(a) and nodes.has(a))
-      or (otherwise is some(b) and nodes.has(b))
-  }
-}
-
-pub proof fn uses_its_operands(shape: Shape, operands: [NodeId], nodes: SpecSet<NodeId>) {
-  about shape.has_operands(operands), shape.uses_any(nodes)
-  claim if shape.has_operands(operands) {
-    shape.uses_any(nodes) == any operand in operands { nodes.has(operand) }
+    :constant | :variable => []
+    :chain(links) | :call(_, links) => links.map(link => link.operand)
+    :plateau(operands, _) => operands
+    :extreme(first, second, _) => [first, second]
+    :branch(test, _, some(a), some(b)) => [test, a, b]
+    :branch(test, _, some(a), none) | :branch(test, _, none, some(a)) => [test, a]
+    :branch(test, _, none, none) => [test]
   }
 }
 

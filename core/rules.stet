@@ -49,7 +49,7 @@ pub data Link {
 }
 
 pub fn Shape.operands(self) -> List<NodeId> {
-  claim @has_operands(result)
+  claim result == @operand_list()
 
   match self {
     :constant | :variable => []
@@ -61,7 +61,7 @@ pub fn Shape.operands(self) -> List<NodeId> {
 }
 
 pub fn sum(edit b: Builder, u: Operand, v: Operand) -> Node {
-  claim result.shape.has_operands([u.node, v.node])
+  claim result.shape.operand_list() == [u.node, v.node]
   claim every at: Values {
     if at.fit(b.graph) { is_sum(at, result, u, v) }
   }
@@ -74,7 +74,7 @@ pub fn sum(edit b: Builder, u: Operand, v: Operand) -> Node {
 }
 
 pub fn product(edit b: Builder, u: Operand, v: Operand) -> Node {
-  claim result.shape.has_operands([u.node, v.node])
+  claim result.shape.operand_list() == [u.node, v.node]
   claim every at: Values {
     if at.fit(b.graph) { is_product(at, result, u, v) }
   }
@@ -90,7 +90,7 @@ pub fn product(edit b: Builder, u: Operand, v: Operand) -> Node {
 }
 
 pub fn negative(edit b: Builder, u: Operand) -> Node {
-  claim result.shape.has_operands([u.node])
+  claim result.shape.operand_list() == [u.node]
   claim every at: Values {
     if at.fit(b.graph) { is_negative(at, result, u) }
   }
@@ -103,7 +103,7 @@ pub fn negative(edit b: Builder, u: Operand) -> Node {
 }
 
 pub fn reciprocal(edit b: Builder, u: Operand) -> Node {
-  claim result.shape.has_operands([u.node])
+  claim result.shape.operand_list() == [u.node]
   claim every at: Values {
     if at.fit(b.graph) { is_reciprocal(at, result, u) }
   }
@@ -118,7 +118,7 @@ pub fn reciprocal(edit b: Builder, u: Operand) -> Node {
 
 // A negative base needs a whole exponent, and 0 needs one that isn't negative. 0^0 is 1.
 pub fn power(edit b: Builder, base: Operand, exponent: Operand) -> Node {
-  claim result.shape.has_operands([base.node, exponent.node])
+  claim result.shape.operand_list() == [base.node, exponent.node]
   claim every at: Values {
     if at.fit(b.graph) { is_power(at, result, base, exponent) }
   }
@@ -232,7 +232,7 @@ fn exponent_link(edit b: Builder, exponent: NodeId, u: TermId, value: TermId) ->
 }
 
 pub fn builtin(edit b: Builder, function: Builtin, operand: Operand) -> Node {
-  claim result.shape.has_operands([operand.node])
+  claim result.shape.operand_list() == [operand.node]
   claim every at: Values {
     if at.fit(b.graph) { is_builtin(at, result, function, operand) }
   }
@@ -303,7 +303,7 @@ pub data Instance { domain: Operand, smooth: Operand, partials: List<Operand?> }
 // `if u > 0 then 1 else 0` rules out its own corner, and the edge of the domain is ruled out too.
 pub fn call(edit b: Builder, function: Str, arguments: [Operand], instance: Instance) -> Node {
   claim result.shape is :call(_, _)
-  claim result.shape.has_operands(arguments.map(argument => argument.node))
+  claim result.shape.operand_list() == arguments.map(argument => argument.node)
 
   domain = instance.domain
   is_smooth = b.both(instance.smooth.defined, instance.smooth.value)
@@ -328,7 +328,7 @@ pub fn call(edit b: Builder, function: Str, arguments: [Operand], instance: Inst
 }
 
 pub fn smaller(edit b: Builder, u: Operand, v: Operand) -> Node {
-  claim result.shape.has_operands([u.node, v.node])
+  claim result.shape.operand_list() == [u.node, v.node]
   claim every at: Values {
     if at.fit(b.graph) { is_extreme(at, result, :min, u, v) }
   }
@@ -337,7 +337,7 @@ pub fn smaller(edit b: Builder, u: Operand, v: Operand) -> Node {
 }
 
 pub fn larger(edit b: Builder, u: Operand, v: Operand) -> Node {
-  claim result.shape.has_operands([u.node, v.node])
+  claim result.shape.operand_list() == [u.node, v.node]
   claim every at: Values {
     if at.fit(b.graph) { is_extreme(at, result, :max, u, v) }
   }
@@ -347,7 +347,7 @@ pub fn larger(edit b: Builder, u: Operand, v: Operand) -> Node {
 
 fn extreme(edit b: Builder, operator: Operator, u: Operand, v: Operand) -> Node {
   require operator is :min | :max
-  claim result.shape.has_operands([u.node, v.node])
+  claim result.shape.operand_list() == [u.node, v.node]
   claim every at: Values {
     if at.fit(b.graph) { is_extreme(at, result, operator, u, v) }
   }
@@ -363,7 +363,7 @@ fn extreme(edit b: Builder, operator: Operator, u: Operand, v: Operand) -> Node 
 }
 
 pub fn choice(edit b: Builder, test: Operand, u: Operand, v: Operand) -> Node {
-  claim result.shape.has_operands([test.node, u.node, v.node])
+  claim result.shape.operand_list() == [test.node, u.node, v.node]
   claim every at: Values {
     if at.fit(b.graph) { is_choice(at, result, test, u, v) }
   }
@@ -376,7 +376,7 @@ pub fn choice(edit b: Builder, test: Operand, u: Operand, v: Operand) -> Node {
 }
 
 pub fn comparison(edit b: Builder, u: Operand, relation: Relation, v: Operand) -> Node {
-  claim result.shape.has_operands([u.node, v.node])
+  claim result.shape.operand_list() == [u.node, v.node]
   claim every at: Values {
     if at.fit(b.graph) { is_comparison(at, result, u, relation, v) }
   }
@@ -389,7 +389,7 @@ pub fn comparison(edit b: Builder, u: Operand, relation: Relation, v: Operand) -
 }
 
 pub fn opposite(edit b: Builder, test: Operand) -> Node {
-  claim result.shape.has_operands([test.node])
+  claim result.shape.operand_list() == [test.node]
   claim every at: Values {
     if at.fit(b.graph) { is_opposite(at, result, test) }
   }
@@ -402,7 +402,7 @@ pub fn opposite(edit b: Builder, test: Operand) -> Node {
 }
 
 pub fn both(edit b: Builder, first: Operand, second: Operand) -> Node {
-  claim result.shape.has_operands([first.node, second.node])
+  claim result.shape.operand_list() == [first.node, second.node]
   claim every at: Values {
     if at.fit(b.graph) { is_joined(at, result, first, second, settled_by: false) }
   }
@@ -415,7 +415,7 @@ pub fn both(edit b: Builder, first: Operand, second: Operand) -> Node {
 }
 
 pub fn either(edit b: Builder, first: Operand, second: Operand) -> Node {
-  claim result.shape.has_operands([first.node, second.node])
+  claim result.shape.operand_list() == [first.node, second.node]
   claim every at: Values {
     if at.fit(b.graph) { is_joined(at, result, first, second, settled_by: true) }
   }
