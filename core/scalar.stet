@@ -3,6 +3,7 @@
 import ./exact
 import ./fraction { Fraction }
 import ./graph { Builtin, Operator }
+import ./meaning { combined }
 import ./showing { show_name }
 
 pub type EvaluationError =
@@ -88,6 +89,11 @@ pub Fraction is Scalar {
   }
 
   fn binary(operator: Operator, a: Fraction, b: Fraction, max_bits: Size) -> Fraction {
+    claim if succeeds { combined(operator, a.value(), b.value()) == result.value() }
+    claim if operator is not :power and combined(operator, a.value(), b.value()) is not none {
+      succeeds
+    }
+
     match operator {
       :add => a.plus(b)
       :multiply => a.times(b)
