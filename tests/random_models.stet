@@ -98,9 +98,10 @@ pub fn Generator.formula(edit self, depth: Int) -> Formula {
 }
 
 fn Generator.irrational(edit self, take first: Formula, depth: Int) -> Formula {
-  base: Formula = match @rng.below(4) {
+  base: Formula = match @rng.below(5) {
     0 => :one("abs", first)
     1 => :extreme("max", [first, :number(0)])
+    2 => :power(first, 2)
     else => first
   }
 
