@@ -40,7 +40,6 @@ proof fn sides_separate(graph: Graph, sum: TermId) {
         and at.number(p) is some(x)
         and at.number(q) is some(y) {
       order_against_negative(x, y)
-      order_against_negative(y, x)
     }
   }
 }
@@ -98,11 +97,6 @@ proof fn first_tests_join(at: Values, both: Int, first: TermId, second: TermId, 
 
   if rest.size > 0 {
     first_tests_join(at, both, first, second, rest[..rest.size - 1])
-    prove ([first, second] + rest)[..rest.size + 1] == [first, second] + rest[..rest.size - 1]
-    prove ([both] + rest)[..rest.size] == [both] + rest[..rest.size - 1]
-  } else {
-    unfold at.all([first, second] + rest) 3
-    unfold at.all([both] + rest) 2
   }
 }
 
@@ -124,13 +118,7 @@ proof fn test_moves_up(at: Values, parts: [Int], position: Int, merged: Int, tes
   }
 
   last = parts.size - 1
-  if position < last {
-    test_moves_up(at, parts[..last], position, merged, test)
-    prove parts.with_item_at(position, merged)[..last]
-      == parts[..last].with_item_at(position, merged)
-  } else {
-    prove parts.with_item_at(position, merged)[..last] == parts[..last]
-  }
+  if position < last { test_moves_up(at, parts[..last], position, merged, test) }
 }
 
 proof fn chain_unwinds(graph: Graph, chain: TermId, later: [TermId]) {

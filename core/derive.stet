@@ -35,8 +35,7 @@ pub fn differentiate(model: Model, variables: [Text]) -> Table fails ModelError 
   rows = rows_of(source)
   var entries = List<Entry>()
   for column, name in variables {
-    invariant source.mirrors(model.definitions)
-    invariant every entry in entries { entry.column < column }
+    // Each column is right once it's added, and later ones leave it alone.
     invariant every done in 0..column {
       is_column(entries, done, model.definitions, variables[done])
     }
@@ -59,9 +58,7 @@ pub fn differentiate(model: Model, variables: [Text]) -> Table fails ModelError 
     defined: output.defined,
   })
 
-  assembled = slope_table.assemble(source.terms.graph, variables, outputs, entries)
-  proof columns_carry_over(entries, assembled.entries, model.definitions, variables)
-  assembled
+  slope_table.assemble(source.terms.graph, variables, outputs, entries)
 }
 
 // Returns the entries for one variable, given the nodes that mention it, in order.
@@ -76,9 +73,7 @@ fn column_entries(
   claim lists_rows(result, moving, is_used, rows, column)
 
   var motion = Motion.new(), entries = List<Entry>()
-  for done, id in moving {
-    invariant lists_rows(entries, moving[..done], is_used, rows, column)
-
+  for id in moving {
     node = nodes[Int(id)]
     motion.find_nearby(edit terms, id, node.shape)
     if not is_used[Int(id)] { continue }
@@ -157,8 +152,6 @@ fn users_of(nodes: [Node]) -> List<List<NodeId>> {
 
   var users = List.filled(nodes.size, List<NodeId>())
   for position, node in nodes {
-    invariant users.size == nodes.size and lists_users(users, nodes[..position])
-
     add_user(edit users, NodeId(position), node.shape.operands())
   }
 

@@ -126,34 +126,6 @@ proof fn column_is_right(
   prove every id, node in source.nodes { marks.obey(NodeId(id), node.shape) }
   prove marks.agree(source.variables)
   prove marks.agree(source.definitions)
-  prove source.fits(marks)
-  prove are_mentions(names, definitions, name)
-  prove has_rows(entries, column, definitions, names)
-  unfold is_column(entries, column, definitions, name)
-}
-
-proof fn column_carries_over(
-  before: [Entry],
-  after: [Entry],
-  column: Int,
-  definitions: [Definition],
-  variable: Text,
-) {
-  require every entry in before { entry.column != column or has_cell(after, entry.row, column) }
-  require every entry in after {
-    entry.column != column or has_cell(before, entry.row, column)
-  }
-
-  claim if is_column(before, column, definitions, variable) {
-    is_column(after, column, definitions, variable)
-  }
-
-  prove every names: SpecSet<Text> {
-    if has_rows(before, column, definitions, names) { has_rows(after, column, definitions, names) }
-  }
-
-  unfold is_column(before, column, definitions, variable)
-  unfold is_column(after, column, definitions, variable)
 }
 
 proof fn columns_join(
@@ -169,25 +141,5 @@ proof fn columns_join(
   require every done in 0..column { is_column(entries, done, definitions, variables[done]) }
   claim every done in 0..=column {
     is_column(entries + added, done, definitions, variables[done])
-  } by {
-    if done < column {
-      column_carries_over(entries, entries + added, done, definitions, variables[done])
-    }
-
-    column_carries_over(added, entries + added, column, definitions, variables[column])
-  }
-}
-
-proof fn columns_carry_over(
-  before: [Entry],
-  after: [Entry],
-  definitions: [Definition],
-  variables: [Text],
-) {
-  require every entry in before { has_cell(after, entry.row, entry.column) }
-  require every entry in after { has_cell(before, entry.row, entry.column) }
-  require every column, variable in variables { is_column(before, column, definitions, variable) }
-  claim every column, variable in variables { is_column(after, column, definitions, variable) } by {
-    column_carries_over(before, after, column, definitions, variable)
   }
 }

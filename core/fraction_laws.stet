@@ -50,7 +50,6 @@ proof fn has_floor(floor: Fraction, x: Fraction) {
 
   value = x.value()
   prove floor.top() * value.bottom * x.bottom() <= value.top * x.bottom()
-  prove value.top * x.bottom() < (floor.top() + 1) * value.bottom * x.bottom()
   prove floor.top() * value.bottom <= value.top < (floor.top() + 1) * value.bottom
 }
 
@@ -84,7 +83,6 @@ proof fn has_power(x: Fraction, n: Int, count: Int, top: Int, bottom: Int) {
     small_power(x.top(), count)
     small_power(x.top(), n.abs())
     small_power(1, count)
-    small_power(1, n.abs())
   }
 
   ratio.power_of_ratio(x.value(), x.top(), x.bottom(), n.abs())

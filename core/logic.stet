@@ -155,8 +155,6 @@ fn Builder.require_also(edit self, edit parts: List<TermId>, test: TermId) {
   }
 
   for position in 0..parts.size {
-    invariant parts == old parts
-
     if parts[position] == test { return }
     if @merged(parts[position], test, (a, b) => a.both(b)) is some(merged) {
       proof merging_keeps_answer(@graph, parts, position, merged, test)

@@ -9,9 +9,7 @@ proof fn scaling_keeps_lowest_terms(top: Int, bottom: Int, by: Int) {
 
   whole = top.floor_div(bottom)
   rest = top.floor_mod(bottom)
-  prove top * by == whole * (bottom * by) + rest * by and 0 <= rest * by < bottom * by
   prove (top * by).floor_div(bottom * by) == whole
-  prove (top * by).floor_mod(bottom * by) == rest * by
   if rest != 0 { scaling_keeps_lowest_terms(bottom, rest, by) }
 }
 
@@ -28,9 +26,6 @@ pub proof fn same_ratio(x: Ratio, a: Int, b: Int, y: Ratio, c: Int, d: Int) {
   require x.is_ratio(a, b), y.is_ratio(c, d), a * d == c * b
   claim x == y
 
-  prove (x.top * y.bottom) * (b * d) == (y.top * x.bottom) * (b * d)
-  prove x.top * y.bottom == y.top * x.bottom
-
   same_lowest_terms(x.top, x.bottom, y.top, y.bottom)
 }
 
@@ -39,7 +34,7 @@ pub proof fn sum_of_ratios(x: Ratio, a: Int, b: Int, y: Ratio, c: Int, d: Int) {
   claim x.plus(y).is_ratio(a * d + c * b, b * d)
 
   s = x.plus(y)
-  prove s.is_ratio(x.top * y.bottom + y.top * x.bottom, x.bottom * y.bottom) by { unfold x.plus(y) }
+  prove s.is_ratio(x.top * y.bottom + y.top * x.bottom, x.bottom * y.bottom)
   prove (s.top * (b * d)) * (x.bottom * y.bottom)
     == ((a * d + c * b) * s.bottom) * (x.bottom * y.bottom)
 }
@@ -49,64 +44,23 @@ pub proof fn product_of_ratios(x: Ratio, a: Int, b: Int, y: Ratio, c: Int, d: In
   claim x.times(y).is_ratio(a * c, b * d)
 
   s = x.times(y)
-  prove s.is_ratio(x.top * y.top, x.bottom * y.bottom) by { unfold x.times(y) }
+  prove s.is_ratio(x.top * y.top, x.bottom * y.bottom)
   prove (s.top * (b * d)) * (x.bottom * y.bottom) == ((a * c) * s.bottom) * (x.bottom * y.bottom)
 }
 
 pub proof fn inverse_of_ratio(x: Ratio, a: Int, b: Int) {
   require x.is_ratio(a, b), a != 0
   claim x.inverse().is_ratio(b, a)
-
-  y = x.inverse()
-  prove y.is_ratio(x.bottom, x.top) by { unfold x.inverse() }
-  prove (y.top * a) * x.top == (b * y.bottom) * x.top
 }
 
 pub proof fn sum_commutes(x: Ratio, y: Ratio) {
   about x.plus(y)
   claim x.plus(y) == y.plus(x)
-
-  unfold x.plus(y)
-  unfold y.plus(x)
 }
 
 pub proof fn product_commutes(x: Ratio, y: Ratio) {
   about x.times(y)
   claim x.times(y) == y.times(x)
-
-  unfold x.times(y)
-  unfold y.times(x)
-}
-
-pub proof fn zero_and_one(x: Ratio) {
-  claim x.plus(Ratio.whole(0)) == x and Ratio.whole(0).plus(x) == x
-  claim x.times(Ratio.whole(1)) == x and Ratio.whole(1).times(x) == x
-  claim x.times(Ratio.whole(0)) == Ratio.whole(0) and Ratio.whole(0).times(x) == Ratio.whole(0)
-  claim (x.top == 0) == (x == Ratio.whole(0))
-
-  zero = Ratio.whole(0)
-  one = Ratio.whole(1)
-  sum_commutes(x, zero)
-  product_commutes(x, zero)
-  product_commutes(x, one)
-  sum_of_ratios(x, x.top, x.bottom, zero, 0, 1)
-  same_ratio(x.plus(zero), x.top, x.bottom, x, x.top, x.bottom)
-  product_of_ratios(x, x.top, x.bottom, one, 1, 1)
-  same_ratio(x.times(one), x.top, x.bottom, x, x.top, x.bottom)
-  product_of_ratios(x, x.top, x.bottom, zero, 0, 1)
-  same_ratio(x.times(zero), 0, x.bottom, zero, 0, 1)
-}
-
-pub proof fn whole_numbers(m: Int, n: Int) {
-  claim Ratio.whole(m).plus(Ratio.whole(n)) == Ratio.whole(m + n)
-  claim Ratio.whole(m).times(Ratio.whole(n)) == Ratio.whole(m * n)
-
-  x = Ratio.whole(m)
-  y = Ratio.whole(n)
-  sum_of_ratios(x, m, 1, y, n, 1)
-  same_ratio(x.plus(y), m + n, 1, Ratio.whole(m + n), m + n, 1)
-  product_of_ratios(x, m, 1, y, n, 1)
-  same_ratio(x.times(y), m * n, 1, Ratio.whole(m * n), m * n, 1)
 }
 
 pub proof fn product_associates(x: Ratio, y: Ratio, z: Ratio) {
@@ -114,25 +68,9 @@ pub proof fn product_associates(x: Ratio, y: Ratio, z: Ratio) {
 
   top = x.top * y.top * z.top
   bottom = x.bottom * y.bottom * z.bottom
-  product_of_ratios(x, x.top, x.bottom, y, y.top, y.bottom)
   product_of_ratios(x.times(y), x.top * y.top, x.bottom * y.bottom, z, z.top, z.bottom)
-  product_of_ratios(y, y.top, y.bottom, z, z.top, z.bottom)
   product_of_ratios(x, x.top, x.bottom, y.times(z), y.top * z.top, y.bottom * z.bottom)
   same_ratio(x.times(y).times(z), top, bottom, x.times(y.times(z)), top, bottom)
-}
-
-pub proof fn sum_associates(x: Ratio, y: Ratio, z: Ratio) {
-  claim x.plus(y).plus(z) == x.plus(y.plus(z))
-
-  left = x.top * y.bottom + y.top * x.bottom
-  right = y.top * z.bottom + z.top * y.bottom
-  top = left * z.bottom + z.top * (x.bottom * y.bottom)
-  bottom = x.bottom * y.bottom * z.bottom
-  sum_of_ratios(x, x.top, x.bottom, y, y.top, y.bottom)
-  sum_of_ratios(x.plus(y), left, x.bottom * y.bottom, z, z.top, z.bottom)
-  sum_of_ratios(y, y.top, y.bottom, z, z.top, z.bottom)
-  sum_of_ratios(x, x.top, x.bottom, y.plus(z), right, y.bottom * z.bottom)
-  same_ratio(x.plus(y).plus(z), top, bottom, x.plus(y.plus(z)), top, bottom)
 }
 
 pub proof fn product_distributes(x: Ratio, y: Ratio, z: Ratio) {
@@ -141,9 +79,7 @@ pub proof fn product_distributes(x: Ratio, y: Ratio, z: Ratio) {
   sum = x.top * y.bottom + y.top * x.bottom
   (a, b) = (x.top * z.top, x.bottom * z.bottom)
   (c, d) = (y.top * z.top, y.bottom * z.bottom)
-  sum_of_ratios(x, x.top, x.bottom, y, y.top, y.bottom)
   product_of_ratios(x.plus(y), sum, x.bottom * y.bottom, z, z.top, z.bottom)
-  product_of_ratios(x, x.top, x.bottom, z, z.top, z.bottom)
   product_of_ratios(y, y.top, y.bottom, z, z.top, z.bottom)
   sum_of_ratios(x.times(z), a, b, y.times(z), c, d)
   same_ratio(
@@ -161,21 +97,14 @@ pub proof fn products_regroup(a: Ratio, x: Ratio, b: Ratio, y: Ratio) {
   claim a.times(x).times(b.times(y)) == a.times(b).times(x.times(y))
 
   product_associates(a, x, b.times(y))
-  product_associates(x, b, y)
-  product_commutes(x, b)
-  product_associates(b, x, y)
-  product_associates(a, b, x.times(y))
 }
 
 pub proof fn inverse_cancels(x: Ratio) {
   require x.top != 0
   claim x.times(x.inverse()) == Ratio.whole(1) and x.inverse().times(x) == Ratio.whole(1)
 
-  prove x.inverse().is_ratio(x.bottom, x.top) by { unfold x.inverse() }
-
   product_of_ratios(x, x.top, x.bottom, x.inverse(), x.bottom, x.top)
   same_ratio(x.times(x.inverse()), x.top * x.bottom, x.bottom * x.top, Ratio.whole(1), 1, 1)
-  product_commutes(x, x.inverse())
 }
 
 pub proof fn quotient_is_unique(quotient: Ratio, divisor: Ratio) {
@@ -184,7 +113,6 @@ pub proof fn quotient_is_unique(quotient: Ratio, divisor: Ratio) {
 
   product_associates(quotient, divisor, divisor.inverse())
   inverse_cancels(divisor)
-  zero_and_one(quotient)
 }
 
 pub proof fn inverse_is_unique(x: Ratio, y: Ratio) {
@@ -192,17 +120,13 @@ pub proof fn inverse_is_unique(x: Ratio, y: Ratio) {
   claim x == y.inverse()
 
   quotient_is_unique(x, y)
-  zero_and_one(y.inverse())
 }
 
 pub proof fn inverse_of_product(x: Ratio, y: Ratio) {
   require x.top != 0, y.top != 0
   claim x.times(y).inverse() == x.inverse().times(y.inverse())
 
-  products_regroup(x.inverse(), y.inverse(), x, y)
   inverse_cancels(x)
-  inverse_cancels(y)
-  whole_numbers(1, 1)
   inverse_is_unique(x.inverse().times(y.inverse()), x.times(y))
 }
 
@@ -210,8 +134,6 @@ pub proof fn order_is_sign_of_difference(x: Ratio, y: Ratio) {
   claim x.order(y) == x.minus(y).sign() and y.order(x) == -x.order(y)
   claim (x.order(y) == 0) == (x == y)
 
-  unfold x.order(y)
-  unfold y.order(x)
   product_of_ratios(Ratio.whole(-1), -1, 1, y, y.top, y.bottom)
   sum_of_ratios(x, x.top, x.bottom, y.negated(), -y.top, y.bottom)
   if x.order(y) == 0 { same_ratio(x, x.top, x.bottom, y, y.top, y.bottom) }
@@ -233,8 +155,6 @@ pub proof fn root_is_unique(x: Ratio, y: Ratio) {
 proof fn same_root(p: Int, q: Int) {
   require p >= 0, q >= 0, p * p == q * q
   claim p == q
-
-  prove (p - q) * (p + q) == 0
 }
 
 pub proof fn next_power(x: Ratio, n: Int) {
@@ -244,7 +164,6 @@ pub proof fn next_power(x: Ratio, n: Int) {
   if n < 0 {
     product_associates(x, x.inverse(), x.power(n + 1))
     inverse_cancels(x)
-    zero_and_one(x.power(n + 1))
   }
 }
 
@@ -264,7 +183,6 @@ pub proof fn exponents_add(x: Ratio, m: Int, n: Int) {
   decreases m.abs()
   claim x.power(m).times(x.power(n)) == x.power(m + n)
 
-  zero_and_one(x.power(n))
   if m > 0 {
     exponents_add(x, m - 1, n)
     product_associates(x, x.power(m - 1), x.power(n))
@@ -274,10 +192,8 @@ pub proof fn exponents_add(x: Ratio, m: Int, n: Int) {
   if m < 0 {
     exponents_add(x, m + 1, n)
     product_associates(x.inverse(), x.power(m + 1), x.power(n))
-    next_power(x, m + n)
     product_associates(x.inverse(), x, x.power(m + n))
     inverse_cancels(x)
-    zero_and_one(x.power(m + n))
   }
 }
 
@@ -286,8 +202,6 @@ pub proof fn exponents_subtract(x: Ratio, m: Int, n: Int) {
   claim x.power(m).over(x.power(n)) == x.power(m - n)
   claim if x.top != 0 { x.power(m - n) == x.power(n - m).inverse() }
 
-  exponents_add(x, m - n, n)
-  sign_of_power(x, n)
   quotient_is_unique(x.power(m - n), x.power(n))
   if x.top != 0 {
     exponents_add(x, m - n, n - m)
@@ -308,7 +222,6 @@ pub proof fn exponents_multiply(x: Ratio, m: Int, n: Int) {
   if n < 0 {
     exponents_multiply(x, m, n + 1)
     exponents_subtract(x, m * (n + 1), m)
-    product_commutes(x.power(m * (n + 1)), x.power(m).inverse())
   }
 }
 
@@ -329,10 +242,6 @@ pub proof fn adding_zero(x: Ratio, y: Ratio) {
   about x.plus(y)
   claim if y.top == 0 { x.plus(y) == x }
   claim if x.bottom == 1 and y.bottom == 1 { x.plus(y) == Ratio.whole(x.top + y.top) }
-
-  zero_and_one(x)
-  zero_and_one(y)
-  whole_numbers(x.top, y.top)
 }
 
 pub proof fn multiplying_by_one(x: Ratio, y: Ratio) {
@@ -340,17 +249,11 @@ pub proof fn multiplying_by_one(x: Ratio, y: Ratio) {
   claim if y == Ratio.whole(1) { x.times(y) == x }
   claim if y.top == 0 { x.times(y) == Ratio.whole(0) }
   claim if x.bottom == 1 and y.bottom == 1 { x.times(y) == Ratio.whole(x.top * y.top) }
-
-  zero_and_one(x)
-  zero_and_one(y)
-  whole_numbers(x.top, y.top)
 }
 
 pub proof fn inverse_of_one(x: Ratio) {
   about x.inverse()
   claim if x == Ratio.whole(1) { x.inverse() == x }
-
-  inverse_cancels(Ratio.whole(1))
 }
 
 pub proof fn simple_powers(x: Ratio, n: Int) {

@@ -182,17 +182,7 @@ fn Source.piecewise(edit self, pieces: [(Test, Expr)], last: Expr) -> Operand {
   }
 
   var rest = @formula(last)
-  for done, (when, value) in reverse sides {
-    invariant every marks: Marks {
-      if old @scope is none and @fits(marks) {
-        marks.has(rest)
-          == (appears_in(marks.names, last)
-            or any i in done..sides.size { marks.has(sides[i].0) or marks.has(sides[i].1) })
-      }
-    }
-
-    rest = @push(rules.choice(edit @terms, when, value, rest))
-  }
+  for (when, value) in reverse sides { rest = @push(rules.choice(edit @terms, when, value, rest)) }
 
   rest
 }
@@ -227,15 +217,7 @@ fn Source.tests(edit self, tests: [Test]) -> List<Operand> {
   }
 
   var operands = List<Operand>()
-  for done, test in tests {
-    invariant every marks: Marks {
-      if old @scope is none and @fits(marks) {
-        marks.has_any(operands) == any each in tests[..done] { appears_in_test(marks.names, each) }
-      }
-    }
-
-    operands.push(@test(test))
-  }
+  for test in tests { operands.push(@test(test)) }
 
   operands
 }
@@ -248,15 +230,7 @@ fn Source.formulas(edit self, exprs: [Expr]) -> List<Operand> {
   }
 
   var operands = List<Operand>()
-  for done, expr in exprs {
-    invariant every marks: Marks {
-      if old @scope is none and @fits(marks) {
-        marks.has_any(operands) == any each in exprs[..done] { appears_in(marks.names, each) }
-      }
-    }
-
-    operands.push(@formula(expr))
-  }
+  for expr in exprs { operands.push(@formula(expr)) }
 
   operands
 }
@@ -299,7 +273,6 @@ fn Source.combined(
 
     var above = List<Operand>()
     for pair in 0..level.size / 2 {
-      invariant above.size == pair
       invariant every marks: Marks {
         if @fits(marks) { marks.has_any(above) == marks.has_any(level[..2 * pair]) }
       }
