@@ -157,25 +157,27 @@ pub fn Real.floor(self) -> Real {
 }
 
 fn Real.limited(self) -> Real fails OutOfRange {
-  if @abs().compare(Real.whole(max_argument)) > 0 { fail OutOfRange {} }
+  if @abs().compare(Real.whole(max_argument)) >= 0 { fail OutOfRange {} }
   self
 }
 
 // Returns none where the power is undefined, by the rule in NOTES.md.
 pub fn Real.power(self, exponent: Real) -> Real? fails OutOfRange {
-  if not exponent.is_whole() {
-    if @sign() == 0 and exponent.sign() > 0 { return Real.whole(0) }
+  // This comes first, so that a power of 0 isn't in range where one of a nearby base isn't.
+  n = exponent.limited()
+  if not n.is_whole() {
+    if @sign() == 0 and n.sign() > 0 { return Real.whole(0) }
     if @sign() <= 0 { return none }
-    return :rough(exponent.limited().roughly().times(@roughly().ln()).exp())
+    return :rough(n.roughly().times(@roughly().ln()).exp())
   }
 
-  var product = Real.whole(1), left = exponent.limited().floor().abs()
+  var product = Real.whole(1), left = n.floor().abs()
   while left.sign() > 0 {
     product = product.times(self)
     left = left.minus(Real.whole(1))
   }
 
-  if exponent.sign() >= 0 { product } else { Real.whole(1).over(product) }
+  if n.sign() >= 0 { product } else { Real.whole(1).over(product) }
 }
 
 // Returns none where the built-in function is undefined.
@@ -270,4 +272,8 @@ test "an identity is a tie, to all but the spare bits" {
   expect of("tan", of("atan", x)).compare(x) == 0
   expect of("sqrt", x).power(Real.whole(2))?.compare(x) == 0
   expect of("atan", Real.whole(1)).times(Real.whole(2)).apply("tan") is none
+}
+
+test "a large exponent is out of range, whatever the base" {
+  expect Real.whole(each(0, 1)).power(of("exp", Real.whole(4))) fails OutOfRange {}
 }
