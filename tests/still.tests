@@ -114,6 +114,7 @@ test "a still side can win over a corner, but not over a jump or a moving tie" {
 test "a part that only cancels isn't still, and a moving operand keeps its edge" {
   expect slopes_at("f = sqrt(x - x)", "1", "0") == "ruled out, 0"
   expect slopes_at("f = sqrt(0*x)", "1", "0") == "ruled out, 0"
+  expect slopes_at("f = sqrt(max(x - x, 0))", "1", "0") == "ruled out, 0"
   expect slopes_at("f = max(x, 0)^y", "-1", "2") == "0, ruled out"
   expect slopes_at("f = x^floor(y)", "0", "1/2") == "ruled out, 0"
   expect slopes_at("f = max(sign(x), 5)", "0", "0") == "ruled out, 0"

@@ -19,6 +19,14 @@ test "a template's corners, poles and edges become conditions" {
   expect by_x("g(x); function g(u) \{ slope u = abs(u) }") == "abs(x)"
 }
 
+test "a call whose arguments are equal keeps the corner that its template has there" {
+  // This is the larger of a and b, so higher(x, x) is x, though both of its slopes give 0 at a tie.
+  higher = "function higher(a, b) \{ slope a = sign(max(a - b, 0)); slope b = sign(max(b - a, 0)) }"
+  call = each("higher(x, x)", "higher(2*x + y, y + 2*x)")
+  var at = table_of("{higher}; f = {call}").at(floats(1.0, 1.0))
+  expect at.slope("f", "x") is :may_not_exist(_)
+}
+
 test "only the domain applies to a call that doesn't mention the variable" {
   expect by_x("x*g(y); function g(u) \{ defined where u >= 1; smooth where u != 2; slope u = 1/u }")
     == "g(y) where y >= 1"
