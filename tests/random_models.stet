@@ -39,7 +39,13 @@ pub const templates = """
 pub const one_argument_functions: List<Text> = ["relu", "cap", "size", "step", "toll", "bill"]
 
 // Draws formulas. Their numbers are few and small, so that ties and divisions by 0 are common.
-pub type Generator { rng: Rng, is_rational: Bool, earlier: List<Formula> = [] }
+pub type Generator {
+  rng: Rng,
+  is_rational: Bool,
+  // What stands wherever a formula has a variable.
+  pub inputs: List<Formula> = [:variable("x"), :variable("y")],
+  earlier: List<Formula> = [],
+}
 
 // A rational model's values are all fractions. Any other can use every built-in function and power.
 pub fn Generator.new(seed: u64, is_rational: Bool = true) -> Generator {
@@ -115,7 +121,7 @@ fn Generator.irrational(edit self, take first: Formula, depth: Int) -> Formula {
 
 fn Generator.leaf(edit self) -> Formula {
   if @rng.chance(0.15) and @rng.choice(@earlier) is some(named) { return named }
-  if @rng.chance(0.6) { :variable(@pick(["x", "y"])) } else { :number(@rng.between(-1, 2)) }
+  if @rng.chance(0.6) { @inputs[@rng.below(@inputs.size)] } else { :number(@rng.between(-1, 2)) }
 }
 
 fn Generator.question(edit self, depth: Int) -> Question {

@@ -173,6 +173,46 @@ test "whatever is applied to a still part adds nothing, and rules nothing out" (
   }
 }
 
+// Says whether the formula stays defined and close to its value, whichever way x and y both go.
+fn is_continuous(formula: Formula, place: Place) -> Bool {
+  here = reference.evaluate(place, formula) else return false
+  steps = [step.negated(), Real.whole(0), step]
+  for across in steps {
+    for up in steps {
+      nearby = Place { ..place, x: place.x.plus(across), y: place.y.plus(up) }
+      there = reference.evaluate(nearby, formula) else return false
+      if there.value.minus(here.value).abs().compare(tolerance) >= 0 { return false }
+    }
+  }
+
+  true
+}
+
+// The chain rule needs a function's slopes to be continuous in every direction, and not only along
+// the line that its arguments follow. So these templates have edges that run along that line.
+test "a call has no slope where its template's slope jumps, even if its arguments move together" (
+  seed: u64,
+) {
+  var generator = Generator.new(seed)
+  for ratio in [1, -1, 2] {
+    along = Formula.two("*", :number(ratio), :variable("x"))
+    gap = Formula.two("-", along, :variable("y"))
+    generator.inputs = [gap, gap, :variable("y")]
+    for _ in 0..10 {
+      slope = generator.formula(3)
+      model = "function g(x, y) \{ slope x = {written(slope)}; slope y = 0 }; f = g(x, {ratio}*x)"
+      found = table_of("{templates}; {model}")
+      for x in coordinates {
+        var at = found.exactly_at(fractions(x, "0"), reference.exact_function)
+        if at.slope("f", "x") is not :value(_) { continue }
+
+        y = fraction(x).times(Fraction.whole(ratio))
+        if not is_continuous(slope, place_at(x, "{y}", "x")) { panic("{model}: a slope at {x}") }
+      }
+    }
+  }
+}
+
 // coefficient * x^x_power * y^y_power
 data Monomial { top: i32, bottom: Bottom, x_power: Degree, y_power: Degree }
 type Bottom = u32 where it > 0
