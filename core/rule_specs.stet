@@ -203,15 +203,18 @@ spec fn textbook_slope(at: Values, function: Builtin, x: Ratio, y: Ratio) -> Rat
 
 spec fn is_extreme(at: Values, node: Node, operator: Operator, u: Operand, v: Operand) -> Bool {
   (:number(x), :number(y)) = (u.at(at), v.at(at)) else return needs_both(at, node, u, v)
-  :extreme(_, _, contest) = node.shape else return false
   lead = if operator is :min { y.order(x) } else { x.order(y) }
+  if node.at(at) != :number(if lead > 0 { x } else { y }) { return false }
 
-  // A term that ties with itself ties everywhere, so either side can be taken to win.
-  is_same = u.value == v.value
-  node.at(at) == :number(if lead > 0 { x } else { y })
+  // A term ties with itself everywhere, so its slope is counted once.
+  if u.value == v.value {
+    return node.has_partial(at, 0, Ratio.whole(0)) and node.has_partial(at, 1, Ratio.whole(1))
+  }
+
+  node.shape is :extreme(_, _, contest)
     and at.truth(contest.picks_first) == (lead > 0)
-    and at.truth(contest.picks_second) == (lead < 0 or is_same)
-    and at.truth(contest.is_apart) == (lead != 0 or is_same)
+    and at.truth(contest.picks_second) == (lead < 0)
+    and at.truth(contest.is_apart) == (lead != 0)
 }
 
 // The side that isn't chosen can be undefined, or even unknown.

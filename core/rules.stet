@@ -352,13 +352,21 @@ fn extreme(edit b: Builder, operator: Operator, u: Operand, v: Operand) -> Node 
     if at.fit(b.graph) { is_extreme(at, result, operator, u, v) }
   }
 
-  is_apart = if u.value == v.value { everywhere } else { b.compare(u.value, :unequal, v.value) }
-  picks_first = b.picks_first(operator, u.value, v.value)
-  picks_second = b.both(is_apart, b.opposite(picks_first))
+  shape: Shape = if u.value == v.value {
+    // A term ties with itself everywhere, so there's no corner, and either side gives the slope.
+    // But neither wins outright, so the whole is only still where both are.
+    :chain([Link { operand: u.node, partial: zero }, Link { operand: v.node, partial: one }])
+  } else {
+    is_apart = b.compare(u.value, :unequal, v.value)
+    picks_first = b.picks_first(operator, u.value, v.value)
+    picks_second = b.both(is_apart, b.opposite(picks_first))
+    :extreme(u.node, v.node, Contest { picks_first, picks_second, is_apart })
+  }
+
   Node {
     value: b.extreme(operator, u.value, v.value),
     defined: b.both(u.defined, v.defined),
-    shape: :extreme(u.node, v.node, Contest { picks_first, picks_second, is_apart }),
+    shape,
   }
 }
 
