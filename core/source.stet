@@ -27,6 +27,10 @@ pub type Source {
   // This is set while one of a template's formulas is being read.
   scope: Scope? = none,
 }
+  // No operation is listed twice, however often it's written or a template brings it in.
+  claim every later in 0..@nodes.size {
+    every earlier in 0..later { @nodes[earlier] != @nodes[later] }
+  }
   // Each variable has a node of its own, and no name is both a variable and a definition.
   claim every name, variable in @variables {
     @nodes.get(Int(variable.node)) is some(node)
