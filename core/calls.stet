@@ -10,6 +10,9 @@ type Part = slopes | callee_slopes | smooth | domain
 
 type Scope { function: Text, arguments: Map<Text, Operand>, part: Part }
 
+// All that a filled-in template depends on. `within` is the part of a template that has the call.
+type Filling { function: Text, arguments: List<NodeId>, within: Part? }
+
 fn Source.declare(edit self, template: Template) fails ModelError {
   name = template.name
   if name is "min" | "max" or Builtin.from_name(name) is not none { fail :built_in(name) }
@@ -79,7 +82,21 @@ fn Source.user_call(edit self, name: Str, arguments: [Operand]) -> Operand? {
   @push(rules.call(edit @terms, name, arguments, instance))
 }
 
+// A template's slopes often all make the same call, so each is filled in just once.
 fn Source.instance(edit self, template: Template, arguments: [Operand]) -> Instance {
+  filling = Filling {
+    function: template.name,
+    arguments: arguments.map(argument => argument.node),
+    within: @scope?.part,
+  }
+
+  if @instances.get(filling) is some(known) { return known }
+  instance = @fill_in(template, arguments)
+  @instances[filling] = instance
+  instance
+}
+
+fn Source.fill_in(edit self, template: Template, arguments: [Operand]) -> Instance {
   var bound = Map<Text, Operand>()
   for position, parameter in template.parameters {
     // The call already requires its arguments to be defined.

@@ -56,7 +56,7 @@ pub spec fn Marks.has_any(self, operands: [Operand]) -> Bool {
 
 // Says whether a node is marked exactly if one of its operands is. A variable can be either.
 pub spec fn Marks.obey(self, id: NodeId, shape: Shape) -> Bool {
-  shape is :variable
+  shape is :variable(_)
     or @nodes.has(id) == any operand in shape.operand_list() { @nodes.has(operand) }
 }
 

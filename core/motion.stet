@@ -44,7 +44,7 @@ pub fn Motion.new() -> Motion { Motion { nearby: Map(), slopes: Map() } }
 pub fn Motion.find_nearby(edit self, edit b: Builder, id: NodeId, shape: Shape) {
   @nearby[id] = match shape {
     :constant => Nearby { continuous: everywhere, still: everywhere }
-    :variable => Nearby { continuous: everywhere, still: nowhere }
+    :variable(_) => Nearby { continuous: everywhere, still: nowhere }
     :chain(links) | :call(_, links) => @chain_nearby(edit b, links)
     :plateau(operands, is_level) => Nearby {
       continuous: b.both(
@@ -91,7 +91,7 @@ fn Motion.link_continuity(self, edit b: Builder, link: Link) -> TermId {
 pub fn Motion.find_slope(edit self, edit b: Builder, id: NodeId, shape: Shape) -> Slope {
   slope = match shape {
     :constant => flat
-    :variable => Slope { formula: one, smooth: everywhere, moving: one }
+    :variable(_) => Slope { formula: one, smooth: everywhere, moving: one }
     :chain(links) | :call(_, links) => @chain_slope(edit b, links)
     :plateau(_, _) => Slope { ..flat, smooth: @continuity(id) }
     :extreme(first, second, contest) => @extreme_slope(edit b, id, first, second, contest)

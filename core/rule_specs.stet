@@ -23,7 +23,7 @@ spec fn Node.at(self, at: Values) -> Outcome { outcome(at, @value, @defined) }
 
 pub spec fn Shape.operand_list(self) -> [NodeId] {
   match self {
-    :constant | :variable => []
+    :constant | :variable(_) => []
     :chain(links) | :call(_, links) => links.map(link => link.operand)
     :plateau(operands, _) => operands
     :extreme(first, second, _) => [first, second]

@@ -20,7 +20,7 @@ pub data Node { value: TermId, defined: TermId, shape: Shape }
 // The terms in a shape are only used where the node is defined.
 pub type Shape =
   | constant
-  | variable
+  | variable(Text)
   // The chain rule applies.
   | chain(List<Link>)
   // It applies to a call of one of the user's functions too, which has a link for each argument.
@@ -52,7 +52,7 @@ pub fn Shape.operands(self) -> List<NodeId> {
   claim result == @operand_list()
 
   match self {
-    :constant | :variable => []
+    :constant | :variable(_) => []
     :chain(links) | :call(_, links) => links.map(link => link.operand)
     :plateau(operands, _) => operands
     :extreme(first, second, _) => [first, second]

@@ -1,7 +1,7 @@
 // Turns a model into a list of operations, each of which comes after its operands.
 //
 // The list mirrors what the user wrote, and isn't simplified. So it still knows that x/x mentions
-// x, and is undefined at 0.
+// x, and is undefined at 0. But an operation that's repeated on the same operands is listed once.
 
 part calls
 
@@ -18,12 +18,15 @@ const max_formula_depth = 4000
 pub type Source {
   pub terms: Builder,
   pub readonly nodes: List<Node> = [],
+  ids: Map<Node, NodeId> = Map(),
   pub readonly variables: Map<Text, Operand> = Map(),
   pub readonly definitions: Map<Text, Operand> = Map(),
   pub readonly outputs: List<(Text, Operand)> = [],
   templates: Map<Text, Frozen<Template>> = Map(),
   // How many arguments each of the user's functions takes.
   arities: Map<Text, Size> = Map(),
+  // The templates that have been filled in.
+  instances: Map<Filling, Instance> = Map(),
   // This is set while one of a template's formulas is being read.
   scope: Scope? = none,
 }
@@ -31,14 +34,13 @@ pub type Source {
   claim every later in 0..@nodes.size {
     every earlier in 0..later { @nodes[earlier] != @nodes[later] }
   }
+  claim every id, node in @nodes { @ids.get(node) == NodeId(id) }
+  claim every node, id in @ids { @nodes.get(Int(id)) == node }
   // Each variable has a node of its own, and no name is both a variable and a definition.
   claim every name, variable in @variables {
     @nodes.get(Int(variable.node)) is some(node)
-      and node.shape is :variable
+      and node.shape == :variable(name)
       and not @definitions.has(name)
-  }
-  claim every a, first in @variables {
-    every b, second in @variables { a == b or first.node != second.node }
   }
   claim every method {
     every marks: Marks {
@@ -112,13 +114,15 @@ fn Source.define(edit self, definition: Definition) fails ModelError {
   if definition.is_output { @outputs.push((name, defined)) }
 }
 
+// Adds the node, unless it's already there.
 fn Source.push(edit self, take node: Node) -> Operand {
   claim every marks: Marks {
     if @fits(marks) { marks.obey(result.node, node.shape) }
   }
 
-  operand = Operand { node: NodeId(@nodes.size), value: node.value, defined: node.defined }
-  @nodes.push(node)
+  id = @ids.get_or_insert(node, NodeId(@nodes.size))
+  operand = Operand { node: id, value: node.value, defined: node.defined }
+  if Int(id) == @nodes.size { @nodes.push(node) }
   operand
 }
 
@@ -251,7 +255,8 @@ fn Source.named(edit self, name: Str) -> Operand fails ModelError {
   }
 
   if (@definitions.get(name) else @variables.get(name)) is some(known) { return known }
-  variable = @push(Node { value: @terms.variable(name), defined: everywhere, shape: :variable })
+  variable =
+    @push(Node { value: @terms.variable(name), defined: everywhere, shape: :variable(name) })
   @variables[name] = variable
   variable
 }

@@ -10,6 +10,9 @@ fn numbered(count: Size, item: fn(Int) -> Text) -> List<Text> {
   List.filled_by(count, i => item(i))
 }
 
+// This is the only function that the models call.
+fn length(_name: Str, arguments: [F64]) -> F64? { arguments.sum(x => x * x).sqrt() }
+
 // The slope of f in x0 has to be `expected` where every variable is 1.
 fn try_model(title: Str, text: Str, variable_count: Size, expected: F64, max_terms: Size) {
   start = Clock.monotonic()
@@ -23,7 +26,7 @@ fn try_model(title: Str, text: Str, variable_count: Size, expected: F64, max_ter
   if found.c_code("model").lines().size < term_count { panic("{title}: the code is cut short") }
 
   loaded = json.decode<Table>(json.encode(found))
-  var at = loaded.at(Map.of(variables, name => (name, 1.0)))
+  var at = loaded.at(Map.of(variables, name => (name, 1.0)), length)
   for entry in loaded.entries {
     if at.slope_of(entry) is not :value(_) { panic("{title}: a slope is ruled out") }
   }
@@ -84,6 +87,13 @@ fn main() {
 
   squares = numbered(size, i => "max(x{i}, 0)^2").join(" + ")
   try_model("penalty", "f = sqrt({squares})", size, 1.0 / F64(size).sqrt(), max_terms: 11 * size)
+
+  // Each of this function's slopes calls it with all its arguments.
+  norm = "norm({numbered(300, i => "x{i}").join(", ")})"
+  domain = "defined where {numbered(300, i => "x{i}^2").join(" + ")} > 0"
+  ratios = numbered(300, i => "slope x{i} = x{i}/{norm}")
+  template = "function {norm} \{ {domain}; {ratios.join("; ")} }"
+  try_model("norm", "{template}; f = {norm}", 300, 1.0 / 300.0.sqrt(), max_terms: 5 * 300)
 
   // Each variable passes through all the later steps, so the work here is quadratic.
   feeds = numbered(500, i => "let s{i + 1} = s{i}*x{i + 1}")
