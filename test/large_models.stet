@@ -41,6 +41,17 @@ fn try_model(title: Str, text: Str, variable_count: Size, expected: F64, max_ter
   )
 }
 
+// Every step of this chain is an output, and the first one has a corner at 0.
+fn try_corner() {
+  steps = numbered(size, i => "s{i + 1} = abs(s{i})*x1")
+  start = Clock.monotonic()
+  found = slopes.differentiate(slopes.parse("let s0 = x0; {steps.join("\n")}"), ["x0", "x1"])
+  built = Clock.monotonic()
+  var at = found.at(Map.of_pairs([("x0", 0.0), ("x1", 0.0)]))
+  for entry in found.entries { _ = at.slope_of(entry) }
+  if Clock.monotonic() - built > built - start { panic("evaluating is slower than building") }
+}
+
 fn nested(depth: Size) -> Model {
   var formula = Expr.name("x")
   for _ in 0..depth {
@@ -51,6 +62,7 @@ fn nested(depth: Size) -> Model {
 }
 
 fn main() {
+  try_corner()
   try_model(
     "sum",
     "f = {numbered(size, i => "abs(x{i})*ln(x{i} + 1)").join(" + ")}",
