@@ -13,6 +13,14 @@ fn numbered(count: Size, item: fn(Int) -> Text) -> List<Text> {
 // This is the only function that the models call.
 fn length(_name: Str, arguments: [F64]) -> F64? { arguments.sum(x => x * x).sqrt() }
 
+// Asks for every slope, where all the variables have this value.
+fn evaluation_time(found: Table, value: F64) -> Duration {
+  start = Clock.monotonic()
+  var at = found.at(Map.of(found.variables, name => (name, value)), length)
+  for entry in found.entries { _ = at.slope_of(entry) }
+  Clock.monotonic() - start
+}
+
 // The slope of f in x0 has to be `expected` where every variable is 1.
 fn try_model(title: Str, text: Str, variable_count: Size, expected: F64, max_terms: Size) {
   start = Clock.monotonic()
@@ -35,21 +43,18 @@ fn try_model(title: Str, text: Str, variable_count: Size, expected: F64, max_ter
     panic("{title}: the slope is wrong")
   }
 
+  // Each term is worked out once, even where slopes are ruled out or outputs are undefined. That
+  // takes a small part of the time that building them did.
+  for value in [-1.0, 0.0, 1.0] {
+    if evaluation_time(found, value) > built - start + 1s {
+      panic("{title}: evaluating at {value} is slower than building")
+    }
+  }
+
   Console.print(
     "{title}: {found.entries.size} entries and {term_count} terms in {built - start}, "
       + "and the rest in {Clock.monotonic() - built}"
   )
-}
-
-// Every step of this chain is an output, and the first one has a corner at 0.
-fn try_corner() {
-  steps = numbered(size, i => "s{i + 1} = abs(s{i})*x1")
-  start = Clock.monotonic()
-  found = slopes.differentiate(slopes.parse("let s0 = x0; {steps.join("\n")}"), ["x0", "x1"])
-  built = Clock.monotonic()
-  var at = found.at(Map.of_pairs([("x0", 0.0), ("x1", 0.0)]))
-  for entry in found.entries { _ = at.slope_of(entry) }
-  if Clock.monotonic() - built > built - start { panic("evaluating is slower than building") }
 }
 
 fn nested(depth: Size) -> Model {
@@ -62,7 +67,6 @@ fn nested(depth: Size) -> Model {
 }
 
 fn main() {
-  try_corner()
   try_model(
     "sum",
     "f = {numbered(size, i => "abs(x{i})*ln(x{i} + 1)").join(" + ")}",
@@ -89,6 +93,10 @@ fn main() {
     1.0,
     max_terms: 31 * size,
   )
+
+  // At 0, the first step's corner rules out all the later ones.
+  folds = numbered(size, i => "s{i + 1} = abs(s{i})*x1")
+  try_model("corners", "let s0 = x0; {folds.join("\n")}; f = s{size}", 2, 1.0, max_terms: 16 * size)
 
   pieces = numbered(size, i => "if x0 > {size - i}.5 then {i}/x0 else")
   try_model("lookup table", "f = {pieces.join(" ")} 3*x0", 1, 3.0, max_terms: 16 * size)
