@@ -13,7 +13,12 @@ pub type Slope<N> =
   // This one of the entry's conditions doesn't hold, as at a corner.
   | may_not_exist(TermId)
 
-type Value<N> = unknown | number(N) | truth(Bool)
+type Value<N> =
+  | unknown
+  | number(N)
+  | holds
+  // A test that's false. Of several that all have to hold, this names the first that doesn't.
+  | broken_by(TermId)
 
 // Each term is worked out at most once, and only if it's needed. So a function is never called in a
 // branch that isn't taken.
@@ -52,14 +57,9 @@ pub fn Point.slope(edit self, output: Str, variable: Str) -> Slope<N>
 // Evaluates one of the table's entries.
 pub fn Point.slope_of(edit self, entry: Entry) -> Slope<N> fails EvaluationError {
   if not @holds(@slopes.outputs[entry.row].defined) { return :undefined }
-  if @holds(entry.condition) { return :value(@number(entry.formula)) }
-
-  var failed = entry.condition
-  while @slopes.terms()[failed] is :both(first, second) {
-    failed = if @holds(first) { second } else { first }
-  }
-
-  :may_not_exist(failed)
+  @work_out(entry.condition)
+  if @known_failure(entry.condition) is some(failed) { return :may_not_exist(failed) }
+  :value(@number(entry.formula))
 }
 
 fn Point.holds(edit self, test: TermId) -> Bool {
@@ -107,17 +107,21 @@ fn Point.compute(self, id: TermId) -> Value<N> {
     :call(name, arguments) => @functions(name, arguments.map(each => @known_number(each)))
       else fail EvaluationError.missing_function(name)
     :choice(when, a, b) => @known_number(if @known_truth(when) { a } else { b })
-    :truth(holds) => return :truth(holds)
+    :truth(holds) => return answer(id, holds)
     :compare(a, relation, b) => {
-      return :truth(relation.holds(N.order(@known_number(a), @known_number(b))))
+      return answer(id, relation.holds(N.order(@known_number(a), @known_number(b))))
     }
-    :opposite(test) => return :truth(not @known_truth(test))
-    :both(first, second) => return :truth(@known_truth(first) and @known_truth(second))
-    :either(first, second) => return :truth(@known_truth(first) or @known_truth(second))
+    :opposite(test) => return answer(id, not @known_truth(test))
+    :both(first, second) => return @values[if @known_truth(first) { second } else { first }]
+    :either(first, second) => return answer(id, @known_truth(first) or @known_truth(second))
   }
 
   N.validate(number, @max_bits)
   :number(number)
+}
+
+fn answer<N: Scalar>(test: TermId, holds: Bool) -> Value<N> {
+  if holds { :holds } else { :broken_by(test) }
 }
 
 fn Point.is_known(self, id: TermId) -> Bool { @values[id] is not :unknown }
@@ -127,7 +131,12 @@ fn Point.known_number(self, id: TermId) -> N {
   number
 }
 
-fn Point.known_truth(self, id: TermId) -> Bool {
-  :truth(holds) = @values[id] else panic("the term is a test that's been worked out")
-  holds
+fn Point.known_truth(self, id: TermId) -> Bool { @known_failure(id) is none }
+
+fn Point.known_failure(self, id: TermId) -> TermId? {
+  match @values[id] {
+    :holds => none
+    :broken_by(test) => test
+    :unknown | :number(_) => panic("the term is a test that's been worked out")
+  }
 }
