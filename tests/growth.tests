@@ -13,3 +13,22 @@ test "a lookup table can have a variable for each of its rows" {
   rows = List.filled_by(count, i => "if t < {i} then x{i} else")
   expect terms_per_variable("{rows.join(" ")} 0") < 200
 }
+
+test "so can any other list that a formula has, wherever the variables are in it" {
+  // The # is an item's number, and the @ is the item.
+  (opening, pattern, closing) = each(
+    ("", "@ + ", "1"),
+    ("", "@ / ", "2"),
+    ("min(", "@, ", "1)"),
+    ("max(", "@, ", "1)"),
+    ("if ", "@ > # and ", "t > 0 then 1 else 0"),
+    ("if ", "@ > # or ", "t > 0 then 1 else 0"),
+    ("", "if t < # then @ else ", "0"),
+    ("", "if t < @ then # else ", "0"),
+    ("", "if @ > # then t*@ else ", "0"),
+  )
+
+  item = pattern.replace("@", each("x#", "ln(x#)", "max(x#, 0)"))
+  items = List.filled_by(count, i => item.replace("#", "{i}"))
+  expect terms_per_variable("{opening}{items.join("")}{closing}") < 200
+}
