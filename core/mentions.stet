@@ -54,6 +54,11 @@ pub spec fn Marks.has_any(self, operands: [Operand]) -> Bool {
   any operand in operands { @has(operand) }
 }
 
+// Says whether the test or the value of any of these pieces is marked.
+pub spec fn Marks.has_any_side(self, sides: [(Operand, Operand)]) -> Bool {
+  any side in sides { @has(side.0) or @has(side.1) }
+}
+
 // Says whether a node is marked exactly if one of its operands is. A variable can be either.
 pub spec fn Marks.obey(self, id: NodeId, shape: Shape) -> Bool {
   shape is :variable(_)

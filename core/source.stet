@@ -15,6 +15,9 @@ import ./rules { Instance, Node, NodeId, Operand }
 // The stack limits how deep one formula can be. A chain of definitions has no limit.
 const max_formula_depth = 4000
 
+// An `else if` chain of up to this many pieces stays as it's written, which is easiest to read.
+const max_chained_pieces = 32
+
 pub type Source {
   pub terms: Builder,
   pub readonly nodes: List<Node> = [],
@@ -176,12 +179,10 @@ fn Source.piecewise(edit self, pieces: [(Test, Expr)], last: Expr) -> Operand {
 
   var sides = List<(Operand, Operand)>()
   for done, (when, value) in pieces {
-    invariant sides.size == done
     invariant every marks: Marks {
       if old @scope is none and @fits(marks) {
-        every i in 0..done {
-          marks.has(sides[i].0) == appears_in_test(marks.names, pieces[i].0)
-            and marks.has(sides[i].1) == appears_in(marks.names, pieces[i].1)
+        marks.has_any_side(sides) == any piece in pieces[..done] {
+          appears_in_test(marks.names, piece.0) or appears_in(marks.names, piece.1)
         }
       }
     }
@@ -189,10 +190,63 @@ fn Source.piecewise(edit self, pieces: [(Test, Expr)], last: Expr) -> Operand {
     sides.push((@test(when), @formula(value)))
   }
 
-  var rest = @formula(last)
-  for (when, value) in reverse sides { rest = @push(rules.choice(edit @terms, when, value, rest)) }
+  @chained(sides, @formula(last))
+}
+
+// Chooses the value of the first piece whose test holds, or else the last.
+fn Source.chained(edit self, take sides: List<(Operand, Operand)>, last: Operand) -> Operand {
+  claim every marks: Marks {
+    if @fits(marks) {
+      marks.has(result) == (marks.has_any_side(sides) or marks.has(last))
+    }
+  }
+
+  // A piece's slope passes through each test before it, so a long chain is made into a tree.
+  var level = take sides
+  while level.size > max_chained_pieces {
+    invariant every marks: Marks {
+      if @fits(marks) { marks.has_any_side(level) == marks.has_any_side(old sides) }
+    }
+
+    level = @paired(level)
+  }
+
+  var rest = last
+  for at, (when, value) in reverse level {
+    invariant every marks: Marks {
+      if @fits(marks) {
+        marks.has(rest) == (marks.has_any_side(level[at..]) or marks.has(last))
+      }
+    }
+
+    rest = @push(rules.choice(edit @terms, when, value, rest))
+  }
 
   rest
+}
+
+// Makes one piece of each two. It's taken if either of them is, and then chooses between them.
+fn Source.paired(edit self, sides: [(Operand, Operand)]) -> List<(Operand, Operand)> {
+  claim every marks: Marks {
+    if @fits(marks) { marks.has_any_side(result) == marks.has_any_side(sides) }
+  }
+
+  var pairs = List<(Operand, Operand)>()
+  for pair in 0..sides.size / 2 {
+    invariant every marks: Marks {
+      if @fits(marks) {
+        marks.has_any_side(pairs) == marks.has_any_side(sides[..2 * pair])
+      }
+    }
+
+    (first_test, first) = sides[2 * pair]
+    (second_test, second) = sides[2 * pair + 1]
+    when = @push(rules.either(edit @terms, first_test, second_test))
+    pairs.push((when, @push(rules.choice(edit @terms, first_test, first, second))))
+  }
+
+  if sides.size % 2 == 1 { pairs.push(sides[sides.size - 1]) }
+  pairs
 }
 
 fn Source.test(edit self, test: Test) -> Operand fails ModelError | TooDeep {
