@@ -80,7 +80,6 @@ pub proof fn product_distributes(x: Ratio, y: Ratio, z: Ratio) {
   (a, b) = (x.top * z.top, x.bottom * z.bottom)
   (c, d) = (y.top * z.top, y.bottom * z.bottom)
   product_of_ratios(x.plus(y), sum, x.bottom * y.bottom, z, z.top, z.bottom)
-  product_of_ratios(y, y.top, y.bottom, z, z.top, z.bottom)
   sum_of_ratios(x.times(z), a, b, y.times(z), c, d)
   same_ratio(
     x.plus(y).times(z),
@@ -135,7 +134,6 @@ pub proof fn order_is_sign_of_difference(x: Ratio, y: Ratio) {
   claim (x.order(y) == 0) == (x == y)
 
   product_of_ratios(Ratio.whole(-1), -1, 1, y, y.top, y.bottom)
-  sum_of_ratios(x, x.top, x.bottom, y.negated(), -y.top, y.bottom)
   if x.order(y) == 0 { same_ratio(x, x.top, x.bottom, y, y.top, y.bottom) }
 }
 
@@ -203,10 +201,7 @@ pub proof fn exponents_subtract(x: Ratio, m: Int, n: Int) {
   claim if x.top != 0 { x.power(m - n) == x.power(n - m).inverse() }
 
   quotient_is_unique(x.power(m - n), x.power(n))
-  if x.top != 0 {
-    exponents_add(x, m - n, n - m)
-    inverse_is_unique(x.power(m - n), x.power(n - m))
-  }
+  if x.top != 0 { exponents_add(x, m - n, n - m) }
 }
 
 pub proof fn exponents_multiply(x: Ratio, m: Int, n: Int) {

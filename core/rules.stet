@@ -276,8 +276,6 @@ fn builtin_slope(edit b: Builder, function: Builtin, u: TermId, value: TermId) -
         and textbook_slope(at, function, x, y) is some(slope) {
       at.number(result) == slope
     }
-  } by {
-    cases function
   }
 
   claim extends(b.graph, (old b).graph)

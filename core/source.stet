@@ -329,7 +329,6 @@ fn Source.combined(
 
   var level = take operands
   while level.size > 1 {
-    invariant level.is_empty() == (old operands).is_empty()
     invariant every marks: Marks {
       if @fits(marks) { marks.has_any(level) == marks.has_any(old operands) }
     }
