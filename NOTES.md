@@ -4,6 +4,10 @@
 - **Should a power have a slope at a still base of 0, or a still exponent of 0, when its other operand moves?** Here the still part counts as a variable that's held constant, and the moving operand keeps its own edge. So `max(level - weir, 0)^n` has a slope in level below the weir, but is ruled out in n there, and `x^floor(y)` is ruled out in x at x = 0, y = 1/2. Both slopes are really 0.
 - **Is a `min`, a `max`, an `if`, a `sign` or a `floor` away from its own edge if its losing side, a side of its test or its operand may jump there?** Here it isn't, since the choice may change nearby, as in `min(0, if x <= 0 then 1 else -1)` at 0. That cautiously rules out `max(sign(x), 5)` at 0 too. A mere corner there rules nothing out.
 - **Should a template be able to say that its function is continuous?** It can't, so each of its edges may be a jump. A function whose slope is `relu(u)` is then ruled out at 0 if `relu` is the user's, and not if the slope is written `max(u, 0)`.
+- **Should a jump be followed through more than one call in templates' slopes?** It isn't, so a slope can be given at a corner. Say that a's slope is `b(u)`, b's is `c(u)`, and c's is `if u > 0 then 2 else 1`. Then b is ruled out at 0, where it may jump, but `a(x)` isn't, unless a or b says `smooth where u != 0`. Following every call would also rule out the knots of a cubic spline that's given by its lower orders, until a template can say that it's continuous.
+- **Should a function that only a slope formula calls need a template?** It doesn't, and is taken to be continuous. So with `slope u = mysign(u)` and no template for `mysign`, there's a slope at 0. Naming it in an error would catch that, but would need a template for every such helper.
+- **Should floats work out values and tests as they were written?** They use the simplified terms, so `if pct/100 <= 0.35 then x else 0` has the slope 0 at pct = 35, where both the exact answer and the formula as written give 1. Keeping the written order would mend that, but values and slopes would share fewer terms, and be shown differently.
+- **What should an overflow give?** `at` fails, even for the slope of `1/(1 + exp(-x))` at -400, which is nearly 0. The C code carries on, so `max(exp(x)/(1 + exp(x)), 0.1)` at 800 is 0.1 there, and not 1. It could give NaN wherever `at` fails, at the cost of a check on each term.
 
 ## Rules that must always hold
 1. Wherever an entry's conditions hold, its formula can be evaluated and is the true derivative. So they never hold at a corner, at a jump, or where the output is undefined.
@@ -22,9 +26,12 @@
 - A part may jump at a step of `sign` or `floor`, at a tie in a test, at an edge of a template, at a power's base of 0 if its exponent is 0 or moves, and at a root of 0. A root or a fractional power of a part that plainly can't be negative, such as `abs(x)`, has a mere corner, as do `abs`, `min` and `max`.
 - Where a slope formula calls one of the user's functions, it takes on that function's edges, including those that its slopes show. That goes one call deep: of the functions that those slopes call, only `defined where` and `smooth where` count.
 - A function with no template is taken to be defined everywhere.
+- A call is ruled out at its template's edge even if its arguments move along that edge, as in `g(x, x)` when g has a corner at a tie.
 - A template's formulas can use only its parameters, and its domain can call only built-in functions.
 - A name that's defined twice, or used before its definition, is an error. So is asking for a slope in a defined name, or looking up a name that the table doesn't have.
 - Comparisons don't chain, and `2x` isn't a product.
 - One formula can nest 1,000 deep as text, and 4,000 deep as data. Sums, products, `else if` chains and chains of definitions have no limit.
+- An `else if` chain of more than 32 pieces is regrouped into a tree, and is shown that way. Its tests are still asked in order.
+- `c_code` only checks how a name is spelled. One that C has taken, such as `double`, is left for the C compiler to refuse.
 - Arithmetic on constants is left in the formula if its result could take more than 256 bits.
-- Evaluation fails if a step that it needs overflows a float, even where the true slope is small. Exact evaluation fails at an irrational step, at a fractional power, or past `max_bits`, which the caller can raise.
+- Exact evaluation fails at an irrational step, at a fractional power, or past `max_bits`, which the caller can raise.
