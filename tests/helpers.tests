@@ -19,3 +19,14 @@ pub fn floats(x: F64, y: F64) -> Map<Text, F64> { Map.of_pairs([("x", x), ("y", 
 pub fn fractions(x: Str, y: Str) -> Map<Text, Fraction> {
   Map.of_pairs([("x", fraction(x)), ("y", fraction(y))])
 }
+
+// Returns an output's value and then its slopes, in floats.
+pub fn answers_at(found: Table, output: Str, inputs: Map<Text, F64>) -> Text {
+  var at = found.at(inputs)
+  var answers: List<Text> = ["{(at.value(output) else return "undefined") + 0.0}"]
+  for variable in found.variables {
+    answers.push(if at.slope(output, variable) is :value(slope) { "{slope + 0.0}" } else { "ruled out" })
+  }
+
+  answers.join(", ")
+}

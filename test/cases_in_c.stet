@@ -1,0 +1,48 @@
+// Compiles the C code for small models, and compares what it gives with known answers.
+
+import exec
+import io
+import slopes
+
+// The inputs are C's text for them. The values are expected first, and then the slopes.
+fn check_case(model: Str, variables: [Text], inputs: Str, expected: Str) {
+  found = slopes.differentiate(slopes.parse(model), variables)
+  count = found.outputs.size + found.entries.size
+  io.save(
+    "tmp/case.c",
+    """
+      {found.c_code("model")}
+      #include <stdio.h>
+      double inputs[] = \{{inputs}}, results[{count}];
+      int main(void) \{
+        model(inputs, results, results + {found.outputs.size});
+        for (int r = 0; r < {count}; r++) \{
+          isnan(results[r]) ? puts("NaN") : printf("%.17g\\n", results[r] + 0.0);
+        }
+      }
+      """,
+  )
+
+  // These flags let the compiler fuse a multiplication with an addition, if the processor can.
+  _ = exec.output("cc -O2 -march=native -Wall -Werror -o tmp/case tmp/case.c -lm")
+  printed = exec.output("tmp/case").lines().join(" ")
+  if printed != expected {
+    panic("{model}: at {inputs}, C gives {printed}, not {expected}")
+  }
+}
+
+fn check_steps() {
+  check_case("f = x*floor(100*done/total)", ["x", "done"], "1, 29, 100", "29 29 NaN")
+  check_case("g = rate*floor(days/49)", ["rate", "days"], "3, 49", "3 1 NaN")
+  check_case(
+    "f = if pct/100 <= 0.35 then x else 0; g = abs(pct/100 - 0.35); h = sqrt(0.35 - pct/100)",
+    ["x", "pct"],
+    "2, 35",
+    "2 0 0 1 NaN NaN NaN",
+  )
+}
+
+fn main() {
+  io.make_folders("tmp")
+  check_steps()
+}
