@@ -30,3 +30,15 @@ pub fn answers_at(found: Table, output: Str, inputs: Map<Text, F64>) -> Text {
 
   answers.join(", ")
 }
+
+// Puts the definitions of $1, $2 and so on in their places.
+pub fn written_out(shown: Str) -> Text {
+  (formula, definitions) = shown.cut_text(", with ")
+  var text: Text = formula
+  for definition in reverse (definitions else "").split_text("; ").list() {
+    (name, meaning) = definition.cut_text(" = ")
+    text = text.replace(name, "({meaning else continue})")
+  }
+
+  text
+}

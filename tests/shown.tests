@@ -2,22 +2,10 @@
 
 import slopes { Fraction, Table }
 import ../core/point
-import ./helpers { fraction, fractions, table_of }
+import ./helpers { fraction, fractions, table_of, written_out }
 import ./random_models { Generator, templates, written }
 import ./real { Real }
 import ./reference
-
-// Puts the definitions of $1, $2 and so on in their places.
-fn written_out(shown: Str) -> Text {
-  (formula, definitions) = shown.cut_text(", with ")
-  var text: Text = formula
-  for definition in reverse (definitions else "").split_text("; ").list() {
-    (name, meaning) = definition.cut_text(" = ")
-    text = text.replace(name, "({meaning else continue})")
-  }
-
-  text
-}
 
 // Returns a table whose one output is f's shown slope in x, where its shown condition holds.
 fn read_back(found: Table) -> Table {
