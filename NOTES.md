@@ -6,7 +6,6 @@
 - **Should a template be able to say that its function is continuous?** It can't, so each of its edges may be a jump. A function whose slope is `relu(u)` is then ruled out at 0 if `relu` is the user's, and not if the slope is written `max(u, 0)`.
 - **Should a jump be followed through more than one call in templates' slopes?** It isn't, so a slope can be given at a corner. Say that a's slope is `b(u)`, b's is `c(u)`, and c's is `if u > 0 then 2 else 1`. Then b is ruled out at 0, where it may jump, but `a(x)` isn't, unless a or b says `smooth where u != 0`. Following every call would also rule out the knots of a cubic spline that's given by its lower orders, until a template can say that it's continuous.
 - **Should a function that only a slope formula calls need a template?** It doesn't, and is taken to be continuous. So with `slope u = mysign(u)` and no template for `mysign`, there's a slope at 0. Naming it in an error would catch that, but would need a template for every such helper.
-- **Should floats work out values and tests as they were written?** They use the simplified terms, so `if pct/100 <= 0.35 then x else 0` has the slope 0 at pct = 35, where both the exact answer and the formula as written give 1. Keeping the written order would mend that, but values and slopes would share fewer terms, and be shown differently.
 - **What should an overflow give?** `at` fails, even for the slope of `1/(1 + exp(-x))` at -400, which is nearly 0. The C code carries on, so `max(exp(x)/(1 + exp(x)), 0.1)` at 800 is 0.1 there, and not 1. It could give NaN wherever `at` fails, at the cost of a check on each term.
 
 ## Rules that must always hold
@@ -16,6 +15,7 @@
 4. A part that's still for a variable, as README.md defines it, adds nothing to a slope in it, and rules nothing out. Nor does a branch that isn't taken.
 5. If a function needs a derivative template and has none, the error names it. A slope is never guessed.
 6. Outputs share their work: a table holds each term once, after the terms that it uses.
+7. Simplifying never changes which side of a step a formula takes, in floats or in fractions, within the limits that README.md gives.
 
 ## Other rules
 - An output is undefined wherever a part that it uses is, even if that part cancels, as in `x/x` or `0*ln(x)`. An undefined output has no slopes, not even its structural zeros.
@@ -33,5 +33,8 @@
 - One formula can nest 1,000 deep as text, and 4,000 deep as data. Sums, products, `else if` chains and chains of definitions have no limit.
 - An `else if` chain of more than 32 pieces is regrouped into a tree, and is shown that way. Its tests are still asked in order.
 - `c_code` only checks how a name is spelled. One that C has taken, such as `double`, is left for the C compiler to refuse.
-- Arithmetic on constants is left in the formula if its result could take more than 256 bits.
-- Exact evaluation fails at an irrational step, at a fractional power, or past `max_bits`, which the caller can raise.
+- Arithmetic on constants is left in the formula if its result could take more than 256 bits. A fraction of two whole numbers is always one number, and so is one like `2.5e-100` that a float can reach.
+- In a product that's built as data, a factor that's a `reciprocal` is a division.
+- A condition is kept if only an underflow could break it, such as `exp(y) != 0` for `x/exp(y)`.
+- A shown formula has the brackets that its rounding depends on, except in a slope's own sums and products. An `if` that mentions a variable, and can only give 0.1, is shown as `0.1*1`, and isn't exact.
+- Exact evaluation fails at an irrational step, even one that cancels, at a fractional power, or past `max_bits`, which the caller can raise.

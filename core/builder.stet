@@ -2,9 +2,10 @@
 //
 // A simplified term has the same value as the plain one wherever that is defined, but it may be
 // defined in more places, as when x/x becomes 1. So where an output is defined has to be worked out
-// from the user's formula, and never from a term.
+// from the user's formula, and never from a term. Simplified arithmetic may round differently too,
+// so it's only for slopes. written.stet builds the user's own.
 
-part logic, builder_laws
+part logic, written, underflow, builder_laws
 
 import ./exact
 import ./fraction { Fraction }
@@ -23,11 +24,21 @@ pub const nowhere: TermId = 3
 // Otherwise a few squarings could fill the memory, and coefficients could outgrow a float.
 const max_folded_bits = 256
 
-pub type Builder { pub readonly graph: Graph, signs: List<Signs> }
+pub type Builder {
+  pub readonly graph: Graph,
+  signs: List<Signs>,
+  least_sizes: List<F64>,
+  // What the written terms simplify to. That can show that there's no corner, but never picks a
+  // side.
+  simplified: Map<TermId, TermId> = Map(),
+}
   claim @signs.size == @graph.terms.size
   // Wherever a term is defined, it has one of the signs that are noted for it.
   claim every at: Values {
     if at.fit(@graph) { has_constants(at) and has_signs(at, @signs) }
+  }
+  claim every at: Values {
+    if at.fit(@graph) { keep_values(at, @simplified) }
   }
   claim every method { extends(@graph, (old self).graph) }
 
@@ -44,13 +55,23 @@ spec fn has_signs(at: Values, signs: [Signs]) -> Bool {
   }
 }
 
+spec fn keep_values(at: Values, simplified: Map<TermId, TermId>) -> Bool {
+  every id, simplest in simplified {
+    at.number(id) is none or at.number(simplest) == at.number(id)
+  }
+}
+
 pub fn Builder.new() -> Builder {
   var graph = Graph.new()
   _ = graph.intern(:number(Fraction.whole(0)))
   _ = graph.intern(:number(Fraction.whole(1)))
   _ = graph.intern(:truth(true))
   _ = graph.intern(:truth(false))
-  Builder { graph, signs: [Signs.of(0), Signs.of(1), any_sign, any_sign] }
+  Builder {
+    graph,
+    signs: [Signs.of(0), Signs.of(1), any_sign, any_sign],
+    least_sizes: [0.0, 1.0, 0.0, 0.0],
+  }
 }
 
 fn Builder.intern(edit self, take term: Term) -> TermId {
@@ -58,7 +79,14 @@ fn Builder.intern(edit self, take term: Term) -> TermId {
 
   // allow(slow-guard): The check only looks at this term's operands.
   id = @graph.intern(term)
-  if id == @signs.size { @signs.push(signs_of(@graph.terms[id], @graph, @signs)) }
+  if id < @signs.size { return id }
+
+  added = @graph.terms[id]
+  size = least_size(added, @graph, @signs, @least_sizes)
+  var allowed = signs_of(added, @graph, @signs)
+  if can_underflow(added) and size < safe_size { allowed.zero = true }
+  @signs.push(allowed)
+  @least_sizes.push(size)
   id
 }
 
@@ -74,6 +102,7 @@ fn signs_of(term: Term, graph: Graph, signs: [Signs]) -> Signs {
     :number(value) => Signs.of(value.sign())
     :unary(function, a) => signs[a].through(function)
     :binary(:add, a, b) => signs[a].plus(signs[b])
+    :binary(:multiply, a, b) if a == b => signs[a].power(is_even: true)
     :binary(:multiply, a, b) => signs[a].times(signs[b])
     :binary(:divide, a, b) => signs[a].over(signs[b])
     :binary(:power, a, b) => signs[a].power(graph.terms[b] is :number(n) and n.is_even())
@@ -84,12 +113,13 @@ fn signs_of(term: Term, graph: Graph, signs: [Signs]) -> Signs {
   }
 }
 
+// This is about real numbers. A sum that cancels may still round to less than 0.
 pub fn Builder.is_never_negative(self, id: TermId) -> Bool {
   claim every at: Values {
     if result and at.fit(@graph) and at.number(id) is some(x) { x.top >= 0 }
   }
 
-  not @signs[id].negative
+  not @signs[id].negative or not @signs[@simplest(id)].negative
 }
 
 pub fn Builder.is_leaf(self, id: TermId) -> Bool {
@@ -246,7 +276,7 @@ pub fn Builder.apply(edit self, function: Builtin, a: TermId) -> TermId {
   claim stands_for(@graph, result, :unary(function, a))
 
   if @constant(a) is some(x) and exact.apply(function, x) is some(value) { return @number(value) }
-  if function is :abs and @is_never_negative(a) { return a }
+  if function is :abs and not @signs[a].negative { return a }
   @intern(:unary(function, a))
 }
 

@@ -5,6 +5,14 @@ import ./graph { Builtin, Operator, Term, TermId }
 import ./showing { show_name }
 import ./slope_table { Table }
 
+// GCC would otherwise fuse a product with a later sum, which rounds differently. Clang only fuses
+// within a statement.
+const no_fusing = """
+  #if defined(__GNUC__) && !defined(__clang__)
+  __attribute__((optimize("fp-contract=off")))
+  #endif
+  """
+
 pub type CodeError = not_a_c_name(Text) | too_large_for_double(Fraction)
 
 pub CodeError is Shown {
@@ -43,6 +51,7 @@ pub fn write(slopes: Table, name: Str) -> Text fails CodeError {
 
   var lines: List<Text> = ["#include <math.h>"]
   lines.append(prototypes.keys())
+  lines.push(no_fusing)
   lines.push("void {name}(const double *inputs, double *values, double *slopes) \{")
   lines.append(body)
   lines.push("}\n")

@@ -10,12 +10,15 @@ part of builder
 const max_searched = 8
 
 // Writes `2*(p - q) > 0` as `p > q`, which is how the user's own test is likely to say it, so that
-// the two can be merged.
+// the two can be merged. That keeps the answer in floats too, unless a small coefficient
+// underflows.
 pub fn Builder.compare(edit self, a: TermId, relation: Relation, b: TermId) -> TermId {
   claim stands_for(@graph, result, :compare(a, relation, b))
 
   (coefficient, rest) = @split_coefficient(a)
-  if b != zero or coefficient.sign() == 0 { return @compare_sides(a, relation, b) }
+  if b != zero or coefficient.abs().compare(Fraction.whole(1)) < 0 {
+    return @compare_sides(a, relation, b)
+  }
 
   turned = if coefficient.sign() < 0 { relation.flipped() } else { relation }
   prove every at: Values {
@@ -214,7 +217,7 @@ pub fn Builder.choose_test(edit self, when: TermId, a: TermId, b: TermId) -> Ter
   @both(@either(@opposite(when), a), @either(when, b))
 }
 
-pub fn Builder.extreme(edit self, operator: Operator, a: TermId, b: TermId) -> TermId {
+fn Builder.extreme(edit self, operator: Operator, a: TermId, b: TermId) -> TermId {
   claim stands_for(@graph, result, :binary(operator, a, b))
 
   picks_first = @picks_first(operator, a, b)

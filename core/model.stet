@@ -9,6 +9,7 @@ pub type Expr =
   // A variable, or an earlier definition.
   | name(Text)
   | sum(List<Expr>)
+  // A factor that's a reciprocal divides what comes before it.
   | product(List<Expr>)
   | negative(Expr)
   | reciprocal(Expr)

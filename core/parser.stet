@@ -10,6 +10,9 @@ import ./relation { Relation }
 // The parser is recursive, so the stack limits how deeply brackets, signs and powers can nest.
 const max_nesting = 1000
 
+// This is room for any power of 10 that a float can reach.
+const max_scale_bits = 1600
+
 const digits = ascii_set("0123456789")
 const keywords: List<Text> = ["if", "then", "else", "and", "or", "not", "let", "function"]
 
@@ -292,11 +295,17 @@ fn literal(edit input: Scanner) -> Expr {
     Fraction.ratio(top, Integer.from_int(10).pow(places.size)) else panic("a power of 10 isn't 0")
   if not input.eat("e") and not input.eat("E") { return :number(value) }
 
-  // The power is kept as a formula, since 1e999999999999 wouldn't fit in memory.
   sign = if input.eat("-") { "-" } else if input.eat("+") { "+" } else { "" }
   exponent = Fraction.read("{sign}{input.eat_while(digits)}")
     else fail input.error("expected the digits of an exponent")
-  :product([:number(value), :power(:number(Fraction.whole(10)), :number(exponent))])
+  ten = Fraction.whole(10)
+  if ten.power(exponent, max_scale_bits) is some(scale) {
+    scaled = value.times(scale)
+    if scaled.to_float() is not none { return :number(scaled) }
+  }
+
+  // Beyond the floats, the power is kept as a formula, since 1e999999999999 wouldn't fit in memory.
+  :product([:number(value), :power(:number(ten), :number(exponent))])
 }
 
 fn integer(text: Str) -> Integer? { Integer.parse_decimal(text, max_digits: text.size) }

@@ -17,7 +17,9 @@ test "operators bind as they do in mathematics" {
 
 test "a decimal is read exactly" {
   expect parse_formula("0.1") == number("1/10") and parse_formula(".50") == number("1/2")
-  expect parse_formula("2.5e-3") == :product([number("5/2"), :power(number("10"), number("-3"))])
+  expect parse_formula("2.5e-3") == number("1/400")
+  expect parse_formula("2.5e-999")
+    == :product([number("5/2"), :power(number("10"), number("-999"))])
 }
 
 test "calls, conditionals and names" {

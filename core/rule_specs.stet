@@ -201,13 +201,26 @@ spec fn textbook_slope(at: Values, function: Builtin, x: Ratio, y: Ratio) -> Rat
   }
 }
 
-spec fn is_extreme(at: Values, node: Node, operator: Operator, u: Operand, v: Operand) -> Bool {
+spec fn always_tie(graph: Graph, u: Operand, v: Operand) -> Bool {
+  every at: Values {
+    if at.fit(graph) and at.number(u.value) is some(x) and at.number(v.value) is some(y) { x == y }
+  }
+}
+
+spec fn is_extreme(
+  at: Values,
+  graph: Graph,
+  node: Node,
+  operator: Operator,
+  u: Operand,
+  v: Operand,
+) -> Bool {
   (:number(x), :number(y)) = (u.at(at), v.at(at)) else return needs_both(at, node, u, v)
   lead = if operator is :min { y.order(x) } else { x.order(y) }
   if node.at(at) != :number(if lead > 0 { x } else { y }) { return false }
 
-  // A term ties with itself everywhere, so its slope is counted once.
-  if u.value == v.value {
+  // Terms that tie everywhere need no corner, and their slope is counted once.
+  if u.value == v.value or (node.shape is :chain(_) and always_tie(graph, u, v)) {
     return node.has_partial(at, 0, Ratio.whole(0)) and node.has_partial(at, 1, Ratio.whole(1))
   }
 

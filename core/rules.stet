@@ -1,5 +1,8 @@
 // The rule for each operation: its value, where it's defined, and how it follows its operands.
 // Nothing here depends on which variable is moving.
+//
+// A value rounds as it's written, apart from those of `sum` and `product`, which join a formula's
+// parts in pairs for the sake of its slopes.
 
 part rule_specs
 
@@ -96,7 +99,7 @@ pub fn negative(edit b: Builder, u: Operand) -> Node {
   }
 
   Node {
-    value: b.negate(u.value),
+    value: b.written(:multiply, b.whole(-1), u.value),
     defined: u.defined,
     shape: :chain([Link { operand: u.node, partial: b.whole(-1) }]),
   }
@@ -110,7 +113,7 @@ pub fn reciprocal(edit b: Builder, u: Operand) -> Node {
 
   partial = b.divide(b.whole(-1), b.multiply(u.value, u.value))
   Node {
-    value: b.divide(one, u.value),
+    value: b.written(:divide, one, u.value),
     defined: b.both(u.defined, b.compare(u.value, :unequal, zero)),
     shape: :chain([Link { operand: u.node, partial }]),
   }
@@ -129,7 +132,7 @@ pub fn power(edit b: Builder, base: Operand, exponent: Operand) -> Node {
 
   u = base.value
   n = exponent.value
-  value = b.power(u, n)
+  value = b.written(:power, u, n)
   edges = power_edges(edit b, u, n)
   domain = power_domain(edit b, u, n, edges)
   by_base = base_link(edit b, base, n, edges)
@@ -244,7 +247,7 @@ pub fn builtin(edit b: Builder, function: Builtin, operand: Operand) -> Node {
   }
 
   u = operand.value
-  value = b.apply(function, u)
+  value = b.written_call(function, u)
   domain = match function {
     :sqrt => b.compare(u, :at_least, zero)
     :ln => b.compare(u, :greater, zero)
@@ -255,7 +258,9 @@ pub fn builtin(edit b: Builder, function: Builtin, operand: Operand) -> Node {
   is_nonzero = b.compare(u, :unequal, zero)
   link = Link { operand: operand.node, partial: builtin_slope(edit b, function, u, value) }
   shape: Shape = match function {
-    :abs if b.is_never_negative(u) => :chain([Link { ..link, partial: one }])
+    :abs if b.is_never_negative(u) => {
+      :chain([Link { ..link, partial: b.choose(b.compare(u, :less, zero), b.whole(-1), one) }])
+    }
     :abs => :chain([Link { ..link, smooth: is_nonzero }])
     :sqrt if b.is_never_negative(u) => :chain([Link { ..link, smooth: is_nonzero }])
     :sqrt => :chain([Link { ..link, continuous: is_nonzero }])
@@ -328,7 +333,7 @@ pub fn call(edit b: Builder, function: Str, arguments: [Operand], instance: Inst
 pub fn smaller(edit b: Builder, u: Operand, v: Operand) -> Node {
   claim result.shape.operand_list() == [u.node, v.node]
   claim every at: Values {
-    if at.fit(b.graph) { is_extreme(at, result, :min, u, v) }
+    if at.fit(b.graph) { is_extreme(at, b.graph, result, :min, u, v) }
   }
 
   extreme(edit b, :min, u, v)
@@ -337,7 +342,7 @@ pub fn smaller(edit b: Builder, u: Operand, v: Operand) -> Node {
 pub fn larger(edit b: Builder, u: Operand, v: Operand) -> Node {
   claim result.shape.operand_list() == [u.node, v.node]
   claim every at: Values {
-    if at.fit(b.graph) { is_extreme(at, result, :max, u, v) }
+    if at.fit(b.graph) { is_extreme(at, b.graph, result, :max, u, v) }
   }
 
   extreme(edit b, :max, u, v)
@@ -347,22 +352,25 @@ fn extreme(edit b: Builder, operator: Operator, u: Operand, v: Operand) -> Node 
   require operator is :min | :max
   claim result.shape.operand_list() == [u.node, v.node]
   claim every at: Values {
-    if at.fit(b.graph) { is_extreme(at, result, operator, u, v) }
+    if at.fit(b.graph) { is_extreme(at, b.graph, result, operator, u, v) }
   }
 
-  shape: Shape = if u.value == v.value {
-    // A term ties with itself everywhere, so there's no corner, and either side gives the slope.
-    // But neither wins outright, so the whole is only still where both are.
-    :chain([Link { operand: u.node, partial: zero }, Link { operand: v.node, partial: one }])
+  picks_first = b.picks_first(operator, u.value, v.value)
+  shape: Shape = if b.are_equal(u.value, v.value) {
+    // Equal terms tie everywhere, so there's no corner, and only rounding can pick the first. But
+    // neither wins outright, so the whole is only still where both are.
+    :chain([
+      Link { operand: u.node, partial: b.choose(picks_first, one, zero) },
+      Link { operand: v.node, partial: b.choose(picks_first, zero, one) },
+    ])
   } else {
     is_apart = b.compare(u.value, :unequal, v.value)
-    picks_first = b.picks_first(operator, u.value, v.value)
     picks_second = b.both(is_apart, b.opposite(picks_first))
     :extreme(u.node, v.node, Contest { picks_first, picks_second, is_apart })
   }
 
   Node {
-    value: b.extreme(operator, u.value, v.value),
+    value: b.written(operator, u.value, v.value),
     defined: b.both(u.defined, v.defined),
     shape,
   }

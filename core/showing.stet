@@ -29,9 +29,11 @@ pub fn Listing.text_of(self, root: TermId) -> Str {
   @texts.get(root) else panic("each root is written")
 }
 
-// Writes several terms, with names for the parts that they share.
-pub fn show_all(graph: Graph, roots: [TermId]) -> Listing {
+// Writes several terms, with names for the parts that they share. `values` are those of the
+// outputs.
+pub fn show_all(graph: Graph, roots: [TermId], values: Set<TermId>) -> Listing {
   ids = graph.used_by(roots)
+  grouped = grouped_terms(graph, ids, values)
   var use_counts = Map<TermId, Int>(), operands = Set<TermId>()
   for root in roots { use_counts.increment(root) }
   for id in ids {
@@ -44,7 +46,11 @@ pub fn show_all(graph: Graph, roots: [TermId]) -> Listing {
   var phrases = Map<TermId, Phrase>(), definitions = List<Text>()
   for id in ids {
     term = graph.terms[id]
-    var phrase = phrase_of(term, operand => phrases.get(operand) else panic("operands come first"))
+    var phrase = phrase_of(
+      term,
+      grouped.has(id),
+      operand => phrases.get(operand) else panic("operands come first"),
+    )
     is_repeated = use_counts.get(id) != 1
     if (is_repeated or operands.has(id)) and needs_name(term, phrase.text, is_repeated) {
       name = "${definitions.size + 1}"
@@ -59,9 +65,26 @@ pub fn show_all(graph: Graph, roots: [TermId]) -> Listing {
   Listing { definitions, texts }
 }
 
+// Returns the terms that have to be read back with the same rounding. That's all of them but a
+// slope's own sums and products, which are easier to read without brackets.
+fn grouped_terms(graph: Graph, ids: [TermId], values: Set<TermId>) -> Set<TermId> {
+  var grouped = Set.of(ids.filter(id => values.has(id)))
+  for id in reverse ids {
+    term = graph.terms[id]
+    match term {
+      _ if grouped.has(id) => grouped.extend(term.operands())
+      :binary(:add | :multiply, _, _) | :choice(_, _, _) => {}
+      :binary(:divide, _, divisor) => grouped.extend([divisor])
+      else => grouped.extend(term.operands())
+    }
+  }
+
+  grouped
+}
+
 // Writes one term on one line, followed by the definitions that it needs.
-pub fn show(graph: Graph, id: TermId) -> Text {
-  listing = show_all(graph, [id])
+pub fn show(graph: Graph, id: TermId, values: Set<TermId> = Set()) -> Text {
+  listing = show_all(graph, [id], values)
   text = listing.text_of(id)
   if listing.definitions.is_empty() {
     text
@@ -81,12 +104,12 @@ fn needs_name(term: Term, text: Str, is_repeated: Bool) -> Bool {
   text.size > if term.is_test() { longest_repeated_test } else { longest_repeated_number }
 }
 
-fn phrase_of(term: Term, operand: fn(TermId) -> Phrase) -> Phrase {
+fn phrase_of(term: Term, is_grouped: Bool, operand: fn(TermId) -> Phrase) -> Phrase {
   match term {
     :number(value) => number_phrase(value)
     :variable(name) => Phrase { text: show_name(name), level: :atom }
     :unary(function, a) => call_phrase(function.name, [operand(a)])
-    :binary(operator, a, b) => binary_phrase(operator, operand(a), operand(b))
+    :binary(operator, a, b) => binary_phrase(operator, operand(a), operand(b), is_grouped)
     :call(name, arguments) => call_phrase(show_name(name), arguments.map(id => operand(id)))
     :choice(when, a, b) => Phrase {
       text: "if {operand(when).text} then {operand(a).within(:sum)} else {operand(b).text}",
@@ -125,8 +148,14 @@ fn call_phrase(name: Str, arguments: [Phrase]) -> Phrase {
   Phrase { text: "{name}({arguments.map(argument => argument.text).join(", ")})", level: :atom }
 }
 
-fn binary_phrase(operator: Operator, a: Phrase, b: Phrase) -> Phrase {
+fn binary_phrase(operator: Operator, a: Phrase, b: Phrase, is_grouped: Bool) -> Phrase {
   match operator {
+    :add if is_grouped => Phrase { text: sum_text(a.within(:sum), b.within(:product)), level: :sum }
+    // A change of sign rounds nothing, wherever it's made.
+    :multiply if is_grouped and a.text != "-1" => Phrase {
+      text: "{a.within(:product)}*{b.within(:power)}",
+      level: :product,
+    }
     :add => Phrase { text: sum_text(a.within(:sum), b.within(:sum)), level: :sum }
     :multiply => Phrase {
       text: product_text(a.within(:product), b.within(:product)),

@@ -37,6 +37,8 @@ pub type Table {
   pub readonly entries: List<Entry>,
   rows: Map<Text, Size>,
   columns: Map<Text, Size>,
+  // The outputs' values.
+  values: Set<TermId>,
 }
   // The entries are in order of row, and then of column.
   claim every later in 0..@entries.size {
@@ -78,6 +80,7 @@ pub fn assemble(graph: Graph, variables: [Text], outputs: [Output], entries: [En
     }),
     rows: positions(outputs.map(output => output.name)),
     columns: positions(variables),
+    values: Set.of(outputs.map(output => new_id(moved, output.value))),
   }
 }
 
@@ -167,8 +170,8 @@ pub fn Table.conditions(self, entry: Entry) -> List<TermId> {
 }
 
 // Prepares to evaluate the table in floats. `functions` is given the name and the arguments of each
-// call of one of the user's functions. The conditions are tested in floats too, so they can be
-// misjudged within a rounding error of a corner.
+// call of one of the user's functions. Each part is worked out as it was written, and that float
+// settles the conditions too.
 pub fn Table.at(
   self,
   inputs: Map<Text, F64>,
@@ -210,12 +213,12 @@ pub fn Table.c_code(self, name: Str) -> Text fails CodeError { c_code.write(self
 fn no_functions<N: Owned>(_name: Str, _arguments: [N]) -> N? { none }
 
 // Writes one of the table's terms, such as an entry's formula or its condition.
-pub fn Table.show(self, term: TermId) -> Text { showing.show(@graph, term) }
+pub fn Table.show(self, term: TermId) -> Text { showing.show(@graph, term, @values) }
 
 // Writes the shared terms, and then each output with its slopes and their conditions.
 pub Table is Shown {
   fn text(self) -> Text {
-    listing = showing.show_all(@graph, roots_of(@outputs, @entries))
+    listing = showing.show_all(@graph, roots_of(@outputs, @entries), @values)
     var lines = copy listing.definitions
     for row, output in @outputs {
       name = show_name(output.name)

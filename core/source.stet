@@ -5,7 +5,7 @@
 
 part calls
 
-import ./builder { Builder, everywhere, nowhere, one, zero }
+import ./builder { Builder, Step, everywhere, nowhere, one, zero }
 import ./graph { Builtin, TermId }
 import ./mentions { Marks, appears_in, appears_in_test, is_closed, output_names }
 import ./model { Definition, Expr, Model, Template, Test }
@@ -22,6 +22,8 @@ pub type Source {
   pub terms: Builder,
   pub readonly nodes: List<Node> = [],
   ids: Map<Node, NodeId> = Map(),
+  // Says of each node whether it's made from any variable.
+  has_variable: List<Bool> = [],
   pub readonly variables: Map<Text, Operand> = Map(),
   pub readonly definitions: Map<Text, Operand> = Map(),
   pub readonly outputs: List<(Text, Operand)> = [],
@@ -123,9 +125,18 @@ fn Source.push(edit self, take node: Node) -> Operand {
     if @fits(marks) { marks.obey(result.node, node.shape) }
   }
 
+  // Only a part that's made of numbers alone is exact, which `if x > 0 then 0.1 else 0.1` isn't.
+  has_variable =
+    node.shape is :variable(_) or node.shape.operands().any(each => @has_variable[Int(each)])
+  if has_variable { node.value = @terms.inexact(node.value) }
+
   id = @ids.get_or_insert(node, NodeId(@nodes.size))
   operand = Operand { node: id, value: node.value, defined: node.defined }
-  if Int(id) == @nodes.size { @nodes.push(node) }
+  if Int(id) == @nodes.size {
+    @nodes.push(node)
+    @has_variable.push(has_variable)
+  }
+
   operand
 }
 
@@ -148,8 +159,8 @@ fn Source.formula(edit self, expr: Expr) -> Operand fails ModelError | TooDeep {
   match expr {
     :number(value) => @constant(@terms.number(value))
     :name(name) => @named(name)
-    :sum(terms) => @combined(@formulas(terms), rules.sum) else @constant(zero)
-    :product(factors) => @combined(@formulas(factors), rules.product) else @constant(one)
+    :sum(terms) => @sum(@formulas(terms))
+    :product(factors) => @product(factors, @formulas(factors))
     :negative(inner) => {
       operand = @formula(inner)
       @push(rules.negative(edit @terms, operand))
@@ -165,6 +176,31 @@ fn Source.formula(edit self, expr: Expr) -> Operand fails ModelError | TooDeep {
     :call(name, arguments) => @call(name, @formulas(arguments))
     :piecewise(pieces, last) => @piecewise(pieces, last)
   }
+}
+
+fn Source.sum(edit self, operands: [Operand]) -> Operand {
+  claim every marks: Marks {
+    if @fits(marks) { marks.has(result) == marks.has_any(operands) }
+  }
+
+  steps = operands.map(operand => Step { operator: :add, operand: operand.value })
+  @combined(operands, rules.sum, @terms.in_order(zero, steps)) else @constant(zero)
+}
+
+fn Source.product(edit self, factors: [Expr], operands: [Operand]) -> Operand {
+  claim every marks: Marks {
+    if @fits(marks) { marks.has(result) == marks.has_any(operands) }
+  }
+
+  steps = List.filled_by(operands.size, at => @factor_step(factors[at], operands[at]))
+  @combined(operands, rules.product, @terms.in_order(one, steps)) else @constant(one)
+}
+
+// A factor that's written as a reciprocal is a division.
+fn Source.factor_step(self, factor: Expr, operand: Operand) -> Step {
+  if factor is not :reciprocal(_) { return Step { operator: :multiply, operand: operand.value } }
+  divisor = @nodes[Int(operand.node)].shape.operands()[0]
+  Step { operator: :divide, operand: @nodes[Int(divisor)].value }
 }
 
 fn Source.piecewise(edit self, pieces: [(Test, Expr)], last: Expr) -> Operand {
@@ -317,10 +353,12 @@ fn Source.named(edit self, name: Str) -> Operand fails ModelError {
 
 // Combines the operands in a balanced tree, or returns none if there aren't any. Each is then only
 // a few steps from the top, so the slopes of a sum or product of n variables take n log n work.
+// Where that grouping could round differently, `written` is the value for the top.
 fn Source.combined(
   edit self,
   take operands: List<Operand>,
   rule: fn(edit Builder, Operand, Operand) -> Node,
+  written: TermId? = none,
 ) -> Operand? {
   claim (result is none) == operands.is_empty()
   claim every marks: Marks {
@@ -339,7 +377,9 @@ fn Source.combined(
         if @fits(marks) { marks.has_any(above) == marks.has_any(level[..2 * pair]) }
       }
 
-      above.push(@push(rule(edit @terms, level[2 * pair], level[2 * pair + 1])))
+      var node = rule(edit @terms, level[2 * pair], level[2 * pair + 1])
+      if level.size == 2 and written is some(value) { node.value = value }
+      above.push(@push(node))
     }
 
     if level.size % 2 == 1 { above.push(level[level.size - 1]) }

@@ -40,6 +40,9 @@ fn check_steps() {
     "2, 35",
     "2 0 0 1 NaN NaN NaN",
   )
+
+  // A fused step would leave a little over.
+  check_case("f = sign(x*y - 1)", ["x"], "0.1, 10", "0 NaN")
 }
 
 fn main() {

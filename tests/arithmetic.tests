@@ -3,7 +3,7 @@ import ./helpers { by_x, fraction, fractions, table_of }
 
 test "a polynomial has exact slopes, and no conditions" {
   expect by_x("x^3/7 - 0.1*x*y + y") == "3/7*x^2 - 0.1*y"
-  expect by_x("(x + y/3)^4") == "4*(x + 1/3*y)^3"
+  expect by_x("(x + y/3)^4") == "4*(x + y/3)^3"
   expect by_x("x*x*x") == "3*x^2"
   expect by_x("x^0 + x^1") == "1"
   expect by_x("2.5e-3*x") == "0.0025"

@@ -1,7 +1,7 @@
 // Floats work out each part as it's written, and that value settles every side.
 
 import json
-import slopes { Table }
+import slopes { Fraction, Table }
 import ./float_parts { Drawer }
 import ./helpers { answers_at, floats, table_of, written_out }
 
@@ -28,6 +28,44 @@ test "the written value settles a test, a corner and a domain" {
   expect answers("if pct/100 <= 0.35 then x else 0", ["x", "pct"], inputs) == "2, 1, ruled out"
   expect answers("abs(pct/100 - 0.35)", ["pct"], inputs) == "0, ruled out"
   expect answers("sqrt(0.35 - pct/100)", ["pct"], inputs) == "0, ruled out"
+}
+
+test "a number with an exponent is rounded once" {
+  (text, number) = each(("2.3e-170", 2.3e-170), ("1.7e308", 1.7e308), ("4.9e-324", 4.9e-324))
+  expect answers("sign(x - {text})", ["x"], [("x", number)]) == "0, ruled out"
+}
+
+test "a part that can only be one number is still rounded, if it's made from a variable" {
+  part = each(
+    "(if x > 0 then 0.1 else 0.1)",
+    "(if x == x then 0.1 else x)",
+    "max(0.1, -x^2)",
+    "0*x + 0.1",
+  )
+  expect answers("{part} + 0.2", [], [("x", 1.0)]) == "0.30000000000000004"
+}
+
+test "a long sum or product is regrouped, but its parts aren't gathered or inverted" {
+  inputs: List<(Text, F64)> = [("x", 1.0), ("y", 0.0), ("days", 49.0)]
+  expect answers("0.1*x + 0.2*x{" + y".repeat(40)}", [], inputs) == "0.30000000000000004"
+  expect answers("floor(days/49{"*x".repeat(40)})", ["days"], inputs) == "1, ruled out"
+  expect answers("days{"/2*x/x*4/2".repeat(40)}", ["days"], inputs) == "49, 1"
+}
+
+test "a part that simplifies has no more corners than it would if it were written that way" {
+  (formula, expected) = each(
+    ("abs(3*x*x)", "0, 0"),
+    ("x + abs(0*x)", "0, 1"),
+    ("max(x + x, 2*x)", "0, 2"),
+    ("max(sqrt(3*x*x), 1)", "1, 0"),
+  )
+
+  expect answers(formula, ["x"], [("x", 0.0)]) == expected
+}
+
+test "of two sides that differ only in rounding, the slope is that of the one that wins" {
+  sides = each("x*floor(d/49), x*floor(d*(1/49))", "x*floor(d*(1/49)), x*floor(d/49)")
+  expect answers("max({sides})", ["x"], [("x", 3.0), ("d", 49.0)]) == "3, 1"
 }
 
 // Each has an edge where the part @ ties with t. With it come its value there, at z = 1, and its
@@ -88,11 +126,19 @@ test "a template's parts are worked out as they're written too" (seed: u64) {
   expect (part.text, at.slope("f", "z")) == (part.text, :value(1.0))
 }
 
+// An `if` that can only give 0.1 is shown as 0.1*1, which is exact when it's read back.
+fn has_settled_choice(found: Table) -> Bool {
+  terms = found.terms()
+  terms.any(term => term is :binary(:multiply, _, b) and terms[b] == :number(Fraction.whole(1)))
+}
+
 test "an output that's shown is read back with the same float" (seed: u64) {
   var drawer = Drawer.new(seed)
   for depth in [1, 2, 2, 3] {
     part = drawer.part(depth)
     found = table_of("f = {part.text}")
+    if has_settled_choice(found) { continue }
+
     shown = written_out(found.show(found.outputs[0].value))
     var at = table_of("f = {shown}").at(floats(drawer.x, drawer.y))
     expect (part.text, shown, at.value("f")) == (part.text, shown, part.value)

@@ -83,6 +83,12 @@ test "a condition that the signs settle is left out" {
   expect by_x("sqrt(x^2 + y^2)") == "x/sqrt(x^2 + y^2) where x^2 + y^2 != 0"
 }
 
+test "a divisor that can't be 0 only has a condition if it can underflow" {
+  expect by_x("x/exp(y)") == "1/exp(y) where exp(y) != 0"
+  divisor = each("(0.1 + y^2)^2", "2*sqrt(2)", "(1 + y*y)/3", "3^200", "1e999")
+  expect not by_x("x/({divisor})").contains("where")
+}
+
 test "a distance is continuous at 0, though it has no slope there" {
   var at = table_of("let r = sqrt(x^2 + y^2); f = r; g = max(r, 1 + x)").at(floats(0.0, 0.0))
   expect at.slope("f", "x") is :may_not_exist(_) and at.slope("g", "x") == :value(1.0)

@@ -6,6 +6,9 @@ test "the C code has a line for each term" {
   expect found.c_code("model") == """
     #include <math.h>
     double model_g(double);
+    #if defined(__GNUC__) && !defined(__clang__)
+    __attribute__((optimize("fp-contract=off")))
+    #endif
     void model(const double *inputs, double *values, double *slopes) \{
       const double t0 = 0.0;
       const double t1 = inputs[2];

@@ -33,7 +33,11 @@ pub fn Drawer.new(seed: u64) -> Drawer {
 // Each step is finite. Each mentions a variable too, since numbers alone are worked out exactly.
 pub fn Drawer.part(edit self, depth: Int) -> Part {
   if depth == 0 {
-    return if @rng.chance(0.6) { Part { text: "x", value: @x } } else { Part { text: "y", value: @y } }
+    return if @rng.chance(0.6) {
+      Part { text: "x", value: @x }
+    } else {
+      Part { text: "y", value: @y }
+    }
   }
 
   // allow(may-not-terminate): Each way round the recursion lowers the depth, which starts small.
@@ -85,12 +89,17 @@ fn joined(a: Part, operator: Str, b: Part) -> Part {
     "-" => a.value - b.value
     "*" => a.value * b.value
     "/" => a.value / b.value
+    // This exponent isn't whole, though its float is.
+    "^" if a.value < 0.0 and b.text == "1e-400" => F64.nan()
     "^" => a.value.pow(b.value)
     "min" => if a.value < b.value { a.value } else { b.value }
     else => if a.value > b.value { a.value } else { b.value }
   }
 
-  if operator.size > 1 { return Part { text: "{operator}({a.text}, {b.text})", value } }
+  if operator.size > 1 {
+    return Part { text: "{operator}({a.text}, {b.text})", value }
+  }
+
   Part { text: "{a.text} {operator} {b.text}", value }
 }
 

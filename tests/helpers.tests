@@ -25,7 +25,9 @@ pub fn answers_at(found: Table, output: Str, inputs: Map<Text, F64>) -> Text {
   var at = found.at(inputs)
   var answers: List<Text> = ["{(at.value(output) else return "undefined") + 0.0}"]
   for variable in found.variables {
-    answers.push(if at.slope(output, variable) is :value(slope) { "{slope + 0.0}" } else { "ruled out" })
+    answers.push(
+      if at.slope(output, variable) is :value(slope) { "{slope + 0.0}" } else { "ruled out" }
+    )
   }
 
   answers.join(", ")

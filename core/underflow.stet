@@ -1,0 +1,33 @@
+// A term that's never 0 as a real number may still be 0 as a float, as exp(-800) is. Its signs have
+// to allow for that, or they would settle a test that floats answer the other way.
+
+part of builder
+
+// A float of this size is well clear of underflow.
+const safe_size = 1e-300
+
+// Says whether the term can come to 0 though none of its operands does, other than by canceling.
+fn can_underflow(term: Term) -> Bool {
+  term is :number(_) | :unary(:exp, _) | :binary(:multiply | :divide | :power, _, _)
+}
+
+// Returns a size that the term's float never falls below, which is 0 if none is known.
+fn least_size(term: Term, graph: Graph, signs: [Signs], least: [F64]) -> F64 {
+  size = match term {
+    :number(value) => value.abs().to_float() else F64.max_value()
+    :unary(:abs, a) => least[a]
+    :unary(:sqrt, a) => least[a].sqrt()
+    :unary(:exp, a) if not signs[a].negative => 1.0
+    :binary(:add, a, b) if not signs[a].plus(signs[b]).zero => least[a] + least[b]
+    :binary(:multiply, a, b) => least[a] * least[b]
+    :binary(:divide, a, b) if graph.terms[b] is :number(_) => least[a] / least[b]
+    :binary(:power, a, n)
+      if graph.terms[n] is :number(exponent)
+        and exponent.to_float() is some(power)
+        and (power > 0.0 or graph.terms[a] is :number(_)) => least[a].pow(power)
+    else => 0.0
+  }
+
+  // A term that overflows has no float at all, so any size will do.
+  if size.is_finite() { size } else { F64.max_value() }
+}
