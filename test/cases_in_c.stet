@@ -45,7 +45,19 @@ fn check_steps() {
   check_case("f = sign(x*y - 1)", ["x"], "0.1, 10", "0 NaN")
 }
 
+fn check_overflows() {
+  check_case(
+    "f = max(exp(x)/(1 + exp(x)), 0.1); g = 2*x; h = if x > 30 then x else ln(1 + exp(x))",
+    ["x"],
+    "800",
+    "NaN 1600 800 NaN 2 1",
+  )
+  check_case("f = exp(x)/(1 + exp(x))", ["x"], "400", "1 NaN")
+  check_case("f = max(x, 0); g = 3*y", ["x", "y"], "NAN, 1", "NaN 3 NaN 3")
+}
+
 fn main() {
   io.make_folders("tmp")
   check_steps()
+  check_overflows()
 }
