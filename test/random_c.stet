@@ -1,5 +1,5 @@
 // Compiles the C code for random models, and compares what it prints with the package's own
-// evaluation in floats.
+// evaluation in floats. It has to give NaN wherever that gives no number.
 
 import exec
 import io
@@ -7,7 +7,7 @@ import slopes { Table }
 import ../tests/random_models { Generator, templates, written_model }
 
 const model_count = 400
-const coordinates = [-1.0, 0.0, 0.5, 1.0, 2.0]
+const coordinates = [-1.0, 0.0, 0.5, 1.0, 2.0, 800.0, -1e308, F64.infinity(), F64.nan()]
 
 // The random models' functions. Each returns something even outside its domain, as C needs.
 const functions = """
@@ -21,9 +21,9 @@ const functions = """
     double m##_bill(double u) \{ return u > 1 ? u * u - 0.5 : u * u / 2; } \\
     double m##_parallel(double a, double b) \{ return a * b / (a + b); }
   static void run(void (*model)(const double *, double *, double *), int rows, int entries) \{
-    const double at[] = \{-1, 0, 0.5, 1, 2};
-    for (int i = 0; i < 25; i++) \{
-      double inputs[] = \{at[i / 5], at[i % 5]}, results[rows + entries];
+    const double at[] = \{-1, 0, 0.5, 1, 2, 800, -1e308, INFINITY, NAN};
+    for (int i = 0; i < 81; i++) \{
+      double inputs[] = \{at[i / 9], at[i % 9]}, results[rows + entries];
       model(inputs, results, results + rows);
       for (int r = 0; r < rows + entries; r++) \{
         isnan(results[r]) ? puts("none") : printf("%.17g\\n", results[r]);
@@ -47,9 +47,13 @@ fn user_function(name: Str, arguments: [F64]) -> F64? {
 
 fn expected_results(found: Table, x: F64, y: F64) -> List<F64?> {
   var at = found.at(Map.of_pairs([("x", x), ("y", y)]), user_function), results = List<F64?>()
-  for output in found.outputs { results.push(at.value(output.name)) }
+  for output in found.outputs {
+    results.push(at.value(output.name) catch slopes.EvaluationError.not_finite { none })
+  }
+
   for entry in found.entries {
-    results.push(if at.slope_of(entry) is :value(slope) { slope } else { none })
+    answer = at.slope_of(entry) catch slopes.EvaluationError.not_finite { :undefined }
+    results.push(if answer is :value(slope) { slope } else { none })
   }
 
   results
