@@ -6,7 +6,6 @@
 - **Should a template be able to say that its function is continuous?** It can't, so each of its edges may be a jump. A function whose slope is `relu(u)` is then ruled out at 0 if `relu` is the user's, and not if the slope is written `max(u, 0)`.
 - **Should a jump be followed through more than one call in templates' slopes?** It isn't, so a slope can be given at a corner. Say that a's slope is `b(u)`, b's is `c(u)`, and c's is `if u > 0 then 2 else 1`. Then b is ruled out at 0, where it may jump, but `a(x)` isn't, unless a or b says `smooth where u != 0`. Following every call would also rule out the knots of a cubic spline that's given by its lower orders, until a template can say that it's continuous.
 - **Should a function that only a slope formula calls need a template?** It doesn't, and is taken to be continuous. So with `slope u = mysign(u)` and no template for `mysign`, there's a slope at 0. Naming it in an error would catch that, but would need a template for every such helper.
-- **What should an overflow give?** `at` fails, even for the slope of `1/(1 + exp(-x))` at -400, which is nearly 0. The C code carries on, so `max(exp(x)/(1 + exp(x)), 0.1)` at 800 is 0.1 there, and not 1. It could give NaN wherever `at` fails, at the cost of a check on each term.
 
 ## Rules that must always hold
 1. Wherever an entry's conditions hold, its formula can be evaluated and is the true derivative. So they never hold at a corner, at a jump, or where the output is undefined.
@@ -16,6 +15,7 @@
 5. If a function needs a derivative template and has none, the error names it. A slope is never guessed.
 6. Outputs share their work: a table holds each term once, after the terms that it uses.
 7. Simplifying never changes which side of a step a formula takes, in floats or in fractions, within the limits that README.md gives.
+8. The C code never gives a number where `at` gives none.
 
 ## Other rules
 - An output is undefined wherever a part that it uses is, even if that part cancels, as in `x/x` or `0*ln(x)`. An undefined output has no slopes, not even its structural zeros.

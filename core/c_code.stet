@@ -1,4 +1,7 @@
 // Writes a table as a C function, with one line for each term.
+//
+// A term is infinite or NaN just where evaluating it in floats would fail. So a test is 1, 0 or
+// NaN, and a step that could make a finite number from one that isn't checks its operands first.
 
 import ./fraction { Fraction }
 import ./graph { Builtin, Operator, Term, TermId }
@@ -37,16 +40,16 @@ pub fn write(slopes: Table, name: Str) -> Text fails CodeError {
       _ = prototypes.add("double {name}_{function}({types});")
     }
 
-    kind = if term.is_test() { "int" } else { "double" }
-    body.push("  const {kind} t{id} = {expression(term, name, inputs)};")
+    body.push("  const double t{id} = {expression(term, name, inputs)};")
   }
 
   for row, output in slopes.outputs {
-    body.push("  values[{row}] = t{output.defined} ? t{output.value} : NAN;")
+    body.push("  values[{row}] = {answer([output.defined], output.value)};")
   }
 
   for position, entry in slopes.entries {
-    body.push("  slopes[{position}] = t{entry.condition} ? t{entry.formula} : NAN;")
+    tests = [slopes.outputs[entry.row].defined, entry.condition]
+    body.push("  slopes[{position}] = {answer(tests, entry.formula)};")
   }
 
   var lines: List<Text> = ["#include <math.h>"]
@@ -66,19 +69,31 @@ fn check_name(name: Str) fails CodeError {
   }
 }
 
+fn answer(tests: [TermId], number: TermId) -> Text {
+  holds = Set.of(tests).map(test => "t{test} == 1").join(" && ")
+  "{holds} && {checked([number], "t{number}")}"
+}
+
+fn checked(operands: [TermId], value: Str) -> Text {
+  if operands.is_empty() { return value }
+  "{operands.map(id => "isfinite(t{id})").join(" && ")} ? {value} : NAN"
+}
+
 fn expression(term: Term, prefix: Str, inputs: Map<Text, Size>) -> Text fails CodeError {
   match term {
     :number(value) => literal(value)
     :variable(name) => "inputs[{inputs.get(name) else panic("each variable is an input")}]"
     :unary(function, a) => unary(function, a)
     :binary(operator, a, b) => binary(operator, a, b)
-    :call(function, arguments) => "{prefix}_{function}({arguments.map(id => "t{id}").join(", ")})"
-    :choice(when, a, b) => "t{when} ? t{a} : t{b}"
+    :call(function, arguments) => {
+      checked(arguments, "{prefix}_{function}({arguments.map(id => "t{id}").join(", ")})")
+    }
+    :choice(when, a, b) => "t{when} == 1 ? t{a} : t{when} == 0 ? t{b} : NAN"
     :truth(holds) => if holds { "1" } else { "0" }
-    :compare(a, relation, b) => "t{a} {relation.symbol} t{b}"
-    :opposite(test) => "!t{test}"
-    :both(a, b) => "t{a} && t{b}"
-    :either(a, b) => "t{a} || t{b}"
+    :compare(a, relation, b) => checked([a, b], "t{a} {relation.symbol} t{b}")
+    :opposite(test) => "1 - t{test}"
+    :both(a, b) => "t{a} == 1 ? t{b} : t{a}"
+    :either(a, b) => "t{a} == 0 ? t{b} : t{a}"
   }
 }
 
@@ -91,9 +106,10 @@ fn literal(value: Fraction) -> Text fails CodeError {
 fn unary(function: Builtin, a: TermId) -> Text {
   match function {
     :abs => "fabs(t{a})"
-    :sign => "(t{a} > 0) - (t{a} < 0)"
+    :sign => checked([a], "(t{a} > 0) - (t{a} < 0)")
     :ln => "log(t{a})"
-    :floor | :sqrt | :exp | :sin | :cos | :tan | :atan | :tanh => "{function.name}(t{a})"
+    :floor | :sqrt | :sin | :cos | :tan => "{function.name}(t{a})"
+    :exp | :atan | :tanh => checked([a], "{function.name}(t{a})")
   }
 }
 
@@ -101,9 +117,9 @@ fn binary(operator: Operator, a: TermId, b: TermId) -> Text {
   match operator {
     :add => "t{a} + t{b}"
     :multiply => "t{a} * t{b}"
-    :divide => "t{a} / t{b}"
-    :power => "pow(t{a}, t{b})"
-    :min => "fmin(t{a}, t{b})"
-    :max => "fmax(t{a}, t{b})"
+    :divide => checked([b], "t{a} / t{b}")
+    :power => checked([a, b], "pow(t{a}, t{b})")
+    :min => checked([a, b], "fmin(t{a}, t{b})")
+    :max => checked([a, b], "fmax(t{a}, t{b})")
   }
 }

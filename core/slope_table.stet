@@ -204,7 +204,7 @@ pub fn Table.inputs(self) -> List<Text> {
 
 // Writes a C function, `void name(const double *inputs, double *values, double *slopes)`, whose
 // arrays are in the order of `inputs()`, `outputs` and `entries`. A value or a slope is NaN where
-// its conditions don't hold.
+// its conditions don't hold, and where `at` would fail because a number isn't finite.
 //
 // The user's function f is called as `name_f`. Every term is worked out, even in a branch that
 // isn't taken, so it has to return something for any arguments.

@@ -82,7 +82,7 @@ fn main() {
   _ = exec.output("cc -std=c99 -Wall -Werror -ffp-contract=off -o tmp/random tmp/random.c -lm")
   lines = exec.output("tmp/random").lines().map(line => "{line}")
 
-  var position = 0, numbers = 0
+  var position = 0, at_finite_inputs = 0, numbers = 0
   for (text, found) in models {
     for x in coordinates {
       for y in coordinates {
@@ -93,6 +93,8 @@ fn main() {
           }
 
           position += 1
+          if not x.is_finite() or not y.is_finite() { continue }
+          at_finite_inputs += 1
           if expected is not none { numbers += 1 }
         }
       }
@@ -100,7 +102,7 @@ fn main() {
   }
 
   if position != lines.size { panic("the C code printed too much") }
-  if numbers < position / 2 {
-    panic("only {numbers} of the {position} results are numbers")
+  if numbers < at_finite_inputs / 2 {
+    panic("only {numbers} of the {at_finite_inputs} results at finite inputs are numbers")
   }
 }

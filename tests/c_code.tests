@@ -12,14 +12,14 @@ test "the C code has a line for each term" {
     void model(const double *inputs, double *values, double *slopes) \{
       const double t0 = 0.0;
       const double t1 = inputs[2];
-      const double t2 = model_g(t1);
+      const double t2 = isfinite(t1) ? model_g(t1) : NAN;
       const double t3 = inputs[0];
       const double t4 = log(t3);
-      const int t5 = t3 > t0;
+      const double t5 = isfinite(t3) && isfinite(t0) ? t3 > t0 : NAN;
       const double t6 = t2 * t4;
-      const double t7 = t2 / t3;
-      values[0] = t5 ? t6 : NAN;
-      slopes[0] = t5 ? t7 : NAN;
+      const double t7 = isfinite(t3) ? t2 / t3 : NAN;
+      values[0] = t5 == 1 && isfinite(t6) ? t6 : NAN;
+      slopes[0] = t5 == 1 && isfinite(t7) ? t7 : NAN;
     }
 
     """
