@@ -1,7 +1,8 @@
 // Templates whose slopes call others of the user's functions.
 
+import random
 import slopes { Fraction }
-import ./helpers { by_x, fraction, fractions, table_of }
+import ./helpers { by_x, floats, fraction, fractions, table_of }
 
 // The coefficients of each function above 0, from the constant up. They're all 0 elsewhere.
 fn ramp(name: Str, arguments: [Fraction]) -> Fraction? {
@@ -37,4 +38,64 @@ test "a jump is followed through any number of calls" {
   between = List.filled_by(10, i => "function a{i + 1}(u) \{ slope u = a{i}(u) }").join("; ")
   expect by_x("a10(x); {between}; function a0(u) \{ slope u = b(u) }; {lower}")
     == "a9(x) where x != 0"
+}
+
+// A call in a slope formula, of the function with this number, at u - shift.
+data Call { callee: Int, shift: Int }
+
+// Returns the calls in the slopes of a few functions, which may form rings if they can go backward.
+fn random_calls(seed: u64, has_rings: Bool) -> List<List<Call>> {
+  var rng = random.new(seed), all = List<List<Call>>()
+  count = rng.between(1, 7)
+  for caller in 0..count {
+    var calls = List<Call>()
+    first = if has_rings { 0 } else { caller + 1 }
+    for _ in 0..if first < count { rng.between(1, 2) } else { 0 } {
+      calls.push(Call { callee: rng.between(first, count - 1), shift: max(rng.between(-1, 2), 0) })
+    }
+
+    all.push(calls)
+  }
+
+  all
+}
+
+// Function number n has a jump of its own at 10*n.
+fn template_of(number: Int, calls: [Call]) -> Text {
+  terms =
+    calls.map(call => " + g{call.callee}(u{if call.shift == 0 { "" } else { " - {call.shift}" }})")
+  "function g{number}(u) \{ slope u = sign(u - {10 * number}){terms.join("")} }"
+}
+
+// Returns the jumps along every path of calls that repeats no function.
+fn jumps_from(all: [List<Call>], path: List<Int>, shift: Int) -> Set<Int> {
+  last = path[path.size - 1]
+  var jumps = Set.of([10 * last + shift])
+  for call in all[last] {
+    if path.has(call.callee) { continue }
+
+    // allow(may-not-terminate): The path grows, and repeats no function.
+    jumps.add_all(jumps_from(all, path + [call.callee], shift + call.shift))
+  }
+
+  jumps
+}
+
+fn any_value(_name: Str, _arguments: [F64]) -> F64? { 1.0 }
+
+test "each jump that a template's calls lead to is ruled out, and with no rings, nothing else is" (
+  seed: u64,
+  has_rings: Bool,
+) {
+  all = random_calls(seed, has_rings)
+  templates = List.filled_by(all.size, number => template_of(number, all[number])).join("; ")
+  found = table_of("{templates}; {List.filled_by(all.size, i => "f{i} = g{i}(x)").join("; ")}")
+  for start in 0..all.size {
+    jumps = jumps_from(all, [start], 0)
+    for x in 0..80 {
+      if has_rings and not jumps.has(x) { continue }
+      var at = found.at(floats(F64(x), 0.0), any_value)
+      expect (start, x, at.slope("f{start}", "x") is :may_not_exist(_)) == (start, x, jumps.has(x))
+    }
+  }
 }
