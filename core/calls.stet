@@ -2,16 +2,18 @@
 
 part of source
 
-// The parts of a template, in the order that they can refer to one another. A call in one part
-// brings in only the later parts of the callee's template, so filling in always comes to an end,
-// even if a slope calls its own function. A callee's slopes are brought in once, since they may be
-// all that shows where the callee jumps, and so where its caller has a corner.
-type Part = slopes | callee_slopes | smooth | domain
+// The parts of a template, in the order that they're filled in.
+type Part = domain | smooth | slopes
 
-type Scope { function: Text, arguments: Map<Text, Operand>, part: Part }
+// All that a filled-in template depends on. The parts after `last_part` are left out.
+type Filling {
+  function: Text,
+  arguments: List<Operand>,
+  last_part: Part = :slopes,
+  lap: Lap = Lap {},
+}
 
-// All that a filled-in template depends on. `within` is the part of a template that has the call.
-type Filling { function: Text, arguments: List<NodeId>, within: Part? }
+type Scope { filling: Filling, arguments: Map<Text, Operand>, part: Part }
 
 fn Source.declare(edit self, template: Template) fails ModelError {
   name = template.name
@@ -31,10 +33,13 @@ fn Source.declare(edit self, template: Template) fails ModelError {
   @arities[name] = template.parameters.size
 }
 
-// Finds the faults in a template's formulas, even if nothing calls it.
+// Finds the faults in a template's formulas, even if nothing calls it, and notes what its slopes
+// call.
 fn Source.try_out(edit self, template: Template) fails ModelError {
   arguments = List.filled(template.parameters.size, @constant(zero))
-  _ = @instance(template, arguments) catch TooDeep {} { fail :too_deep(template.name) }
+  _ = @fill_in(Filling { function: template.name, arguments }) catch TooDeep {} {
+    fail :too_deep(template.name)
+  }
 }
 
 fn Source.call(edit self, name: Str, arguments: [Operand]) -> Operand fails ModelError | TooDeep {
@@ -67,13 +72,12 @@ fn Source.user_call(edit self, name: Str, arguments: [Operand]) -> Operand? {
 
   // The edge of such a domain couldn't be found without the callee's slopes.
   if @scope is some(scope) and scope.part is :domain {
-    fail ModelError.call_in_domain(scope.function, name)
+    fail ModelError.call_in_domain(scope.filling.function, name)
   }
 
   if @arities.get_or_insert(name, arguments.size) != arguments.size { return none }
-  declared = copy @templates.get(name)
-  instance = if declared is some(template) {
-    @instance(template.value, arguments)
+  instance = if @templates.has(name) {
+    @called_instance(@filling(name, arguments))
   } else {
     anywhere = @constant(everywhere)
     Instance { domain: anywhere, smooth: anywhere, partials: List.filled(arguments.size, none) }
@@ -82,39 +86,92 @@ fn Source.user_call(edit self, name: Str, arguments: [Operand]) -> Operand? {
   @push(rules.call(edit @terms, name, arguments, instance))
 }
 
-// A template's slopes often all make the same call, so each is filled in just once.
-fn Source.instance(edit self, template: Template, arguments: [Operand]) -> Instance {
-  filling = Filling {
-    function: template.name,
-    arguments: arguments.map(argument => argument.node),
-    within: @scope?.part,
+// Says how much of its template a call brings in. One in a slope brings in the callee's slopes too,
+// since they may be all that shows where the callee jumps, and so where its caller has a corner.
+fn Source.filling(self, function: Text, arguments: [Operand]) -> Filling {
+  // The call already requires its arguments to be defined.
+  whole = Filling {
+    function,
+    arguments: arguments.map(argument => Operand { ..argument, defined: everywhere }),
   }
 
+  scope = @scope else return whole
+  if scope.part is :smooth { return Filling { ..whole, last_part: :domain } }
+
+  // There are no rings yet while the templates are being tried out.
+  ring = @rings.get(function) else return Filling { ..whole, last_part: :smooth }
+  caller = scope.filling
+  if @rings.get(caller.function) != ring { return whole }
+
+  next = if whole.arguments == caller.arguments {
+    caller.lap.passing_on(ring)
+  } else {
+    caller.lap.changing(caller.function, function)
+  }
+
+  if next is some(lap) { Filling { ..whole, lap } } else { Filling { ..whole, last_part: :smooth } }
+}
+
+fn Source.called_instance(edit self, filling: Filling) -> Instance {
+  scope = @scope else return @outermost_instance(filling)
+  if filling.last_part is not :domain {
+    _ = @slope_calls.add((scope.filling.function, filling.function))
+  }
+
+  @instance(filling)
+}
+
+// A chain of templates can be deeper than the stack. Then the one that was reached is filled in
+// first, and those that led to it are started again.
+fn Source.outermost_instance(edit self, filling: Filling) -> Instance {
+  require @scope is none
+
+  var next = filling, waiting = List<Filling>()
+  loop {
+    invariant @scope is none
+      and identical(@definitions, old @definitions)
+      and @outputs == old @outputs
+    invariant every marks: Marks {
+      if @fits(marks) { (old self).fits(marks) }
+    }
+
+    instance = @instance(next) catch TooDeep(depth) {
+      reached = @scope.take() else panic("a template was being filled in")
+      if reached.filling == next { fail depth }
+      waiting.push(next)
+      next = reached.filling
+      continue
+    }
+
+    next = waiting.pop() else return instance
+  }
+}
+
+// A template's slopes often all make the same call, so each is filled in just once.
+fn Source.instance(edit self, filling: Filling) -> Instance {
   if @instances.get(filling) is some(known) { return known }
-  instance = @fill_in(template, arguments)
+  instance = @fill_in(filling)
   @instances[filling] = instance
   instance
 }
 
-fn Source.fill_in(edit self, template: Template, arguments: [Operand]) -> Instance {
+fn Source.fill_in(edit self, filling: Filling) -> Instance {
+  declared = copy @templates.get(filling.function)
+  template = declared else panic("only a function that has a template is filled in")
   var bound = Map<Text, Operand>()
-  for position, parameter in template.parameters {
-    // The call already requires its arguments to be defined.
-    bound[parameter] = Operand { ..arguments[position], defined: everywhere }
-  }
+  for position, parameter in template.parameters { bound[parameter] = filling.arguments[position] }
 
   outer = @scope.take()
-  @scope = Scope { function: template.name, arguments: bound, part: :domain }
+  @scope = Scope { filling, arguments: bound, part: :domain }
   domain = @test(template.domain)
 
   @enter(:smooth)
-  smooth = if outer?.part == :smooth { @constant(everywhere) } else { @test(template.smooth) }
+  smooth = if filling.last_part is :domain { @constant(everywhere) } else { @test(template.smooth) }
 
-  @enter(if outer is none { :slopes } else { :callee_slopes })
-  has_slopes = outer is none or outer?.part == :slopes
+  @enter(:slopes)
   var partials = List<Operand?>()
   for parameter in template.parameters {
-    if has_slopes and template.slopes.get(parameter) is some(slope) {
+    if filling.last_part is :slopes and template.slopes.get(parameter) is some(slope) {
       partials.push(@formula(slope))
     } else {
       partials.push(none)

@@ -10,6 +10,7 @@ import ./graph { Builtin, TermId }
 import ./mentions { Marks, appears_in, appears_in_test, is_closed, output_names }
 import ./model { Definition, Expr, Model, Template, Test }
 import ./problem { ModelError }
+import ./rings { Lap, Ring }
 import ./rules { Instance, Node, NodeId, Operand }
 
 // The stack limits how deep one formula can be. A chain of definitions has no limit.
@@ -30,6 +31,9 @@ pub type Source {
   templates: Map<Text, Frozen<Template>> = Map(),
   // How many arguments each of the user's functions takes.
   arities: Map<Text, Size> = Map(),
+  // Each template, paired with each one that its slopes are followed into.
+  slope_calls: Set<(Text, Text)> = Set(),
+  rings: Map<Text, Ring> = Map(),
   // The templates that have been filled in.
   instances: Map<Filling, Instance> = Map(),
   // This is set while one of a template's formulas is being read.
@@ -81,6 +85,7 @@ pub fn Source.new(model: Model) -> Source fails ModelError {
   var source = Source { terms: Builder.new() }
   for template in model.templates { source.declare(template) }
   for template in model.templates { source.try_out(template) }
+  source.rings = rings.find(source.templates.keys(), source.slope_calls.keys())
   for done, definition in model.definitions {
     invariant source.scope is none and source.mirrors(model.definitions[..done])
 
@@ -341,7 +346,7 @@ fn Source.named(edit self, name: Str) -> Operand fails ModelError {
   }
 
   if @scope is some(scope) {
-    return scope.arguments.get(name) else fail :not_a_parameter(scope.function, name)
+    return scope.arguments.get(name) else fail :not_a_parameter(scope.filling.function, name)
   }
 
   if (@definitions.get(name) else @variables.get(name)) is some(known) { return known }

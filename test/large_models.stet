@@ -10,7 +10,7 @@ fn numbered(count: Size, item: fn(Int) -> Text) -> List<Text> {
   List.filled_by(count, i => item(i))
 }
 
-// This is the only function that the models call.
+// This stands for any function that the models call.
 fn length(_name: Str, arguments: [F64]) -> F64? { arguments.sum(x => x * x).sqrt() }
 
 // Asks for every slope, where all the variables have this value.
@@ -114,6 +114,10 @@ fn main() {
   ratios = numbered(300, i => "slope x{i} = x{i}/{norm}")
   template = "function {norm} \{ {domain}; {ratios.join("; ")} }"
   try_model("norm", "{template}; f = {norm}", 300, 1.0 / 300.0.sqrt(), max_terms: 5 * 300)
+
+  helpers = numbered(size, i => "function g{i + 1}(u) \{ slope u = g{i}(u) }").join("\n")
+  lowest = "function g0(u) \{ slope u = sign(u) }"
+  try_model("helpers", "{lowest}; {helpers}; f = g{size}(x0)", 1, 1.0, max_terms: 6)
 
   // Each variable passes through all the later steps, so the work here is quadratic.
   feeds = numbered(500, i => "let s{i + 1} = s{i}*x{i + 1}")
