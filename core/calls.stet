@@ -88,6 +88,7 @@ fn Source.user_call(edit self, name: Str, arguments: [Operand]) -> Operand? {
 
 // Says how much of its template a call brings in. One in a slope brings in the callee's slopes too,
 // since they may be all that shows where the callee jumps, and so where its caller has a corner.
+// A continuous one has no jumps to show.
 fn Source.filling(self, function: Text, arguments: [Operand]) -> Filling {
   // The call already requires its arguments to be defined.
   whole = Filling {
@@ -96,7 +97,9 @@ fn Source.filling(self, function: Text, arguments: [Operand]) -> Filling {
   }
 
   scope = @scope else return whole
-  if scope.part is :smooth { return Filling { ..whole, last_part: :domain } }
+  if scope.part is :smooth or @templates.get(function)?.continuous == true {
+    return Filling { ..whole, last_part: :domain }
+  }
 
   // There are no rings yet while the templates are being tried out.
   ring = @rings.get(function) else return Filling { ..whole, last_part: :smooth }
@@ -179,7 +182,7 @@ fn Source.fill_in(edit self, filling: Filling) -> Instance {
   }
 
   @scope = outer
-  Instance { domain, smooth, partials }
+  Instance { domain, smooth, partials, continuous: template.continuous }
 }
 
 fn Source.enter(edit self, part: Part) {

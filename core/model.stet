@@ -39,6 +39,8 @@ pub data Template {
   domain: Test = :all([]),
   // Rules out any corner or jump that the slope formulas don't show.
   smooth: Test = :all([]),
+  // Says that the function has no jump in its domain, so its edges there are mere corners.
+  continuous: Bool = false,
 }
 
 // Any name that a model uses and doesn't define is a variable.

@@ -135,7 +135,8 @@ fn Motion.link_smoothness(self, edit b: Builder, link: Link, still: TermId) -> T
     }
   }
 
-  b.either(still, b.both(@link_continuity(edit b, link), link.smooth))
+  has_no_corner = b.both(link.smooth, @continuity(link.watched_for_corners))
+  b.either(still, b.both(@link_continuity(edit b, link), has_no_corner))
 }
 
 // Adds an operand's slope, times the partial derivative in it.

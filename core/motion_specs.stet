@@ -43,7 +43,8 @@ spec fn Motion.is_off_edge(self, at: Values, link: Link, still: Int) -> Bool? {
   if try at.truth(still) { return true }
   if not (try at.truth(link.continuous)) { return false }
   if not (try at.all(link.watched.map(node => @continuity(node)))) { return false }
-  at.truth(link.smooth)
+  if not (try at.truth(link.smooth)) { return false }
+  at.truth(@continuity(link.watched_for_corners))
 }
 
 // Says whether each operand has a slope, and is off the operation's edge.

@@ -68,14 +68,14 @@ fn definition(edit input: Scanner) -> Definition {
   Definition { name: defined, formula: formula(edit input), is_output }
 }
 
-// Reads "f(a, b) { defined where a > 0; smooth where b != 0; slope a = b/a }".
+// Reads "f(a, b) { continuous; defined where a > 0; smooth where b != 0; slope a = b/a }".
 fn template(edit input: Scanner) -> Template {
   function = name(edit input, "a function's name")
   input.expect_token("(")
   parameters = bracketed_list(edit input, (edit rest) => name(edit rest, "a parameter"))
   input.expect_token("\{")
 
-  var slopes = Map<Text, Expr>(), domain = List<Test>(), smooth = List<Test>()
+  var slopes = Map<Text, Expr>(), domain = List<Test>(), smooth = List<Test>(), continuous = false
   while not input.eat_token("}") {
     if eat_keyword(edit input, "slope") {
       start = token_offset(edit input)
@@ -90,14 +90,23 @@ fn template(edit input: Scanner) -> Template {
       domain.push(where_clause(edit input))
     } else if eat_keyword(edit input, "smooth") {
       smooth.push(where_clause(edit input))
+    } else if eat_keyword(edit input, "continuous") {
+      continuous = true
     } else {
-      fail input.error("expected slope, defined where, smooth where or }")
+      fail input.error("expected slope, defined where, smooth where, continuous or }")
     }
 
     if input.skip_to_token() != '}' { end_statement(edit input) }
   }
 
-  Template { name: function, parameters, slopes, domain: :all(domain), smooth: :all(smooth) }
+  Template {
+    name: function,
+    parameters,
+    slopes,
+    domain: :all(domain),
+    smooth: :all(smooth),
+    continuous,
+  }
 }
 
 fn where_clause(edit input: Scanner) -> Test {

@@ -40,6 +40,7 @@ spec fn Link.has_partial(self, at: Values, slope: Ratio) -> Bool {
     and at.truth(@continuous) == true
     and at.truth(@smooth) == true
     and @watched.size == 0
+    and @watched_for_corners is none
 }
 
 spec fn Link.may_jump(self, at: Values) -> Bool { at.truth(@continuous) == false }

@@ -49,6 +49,8 @@ pub data Link {
   watched: List<NodeId> = [],
   // Where it has no corner, given that it's continuous.
   smooth: TermId = everywhere,
+  // A part of a template that has to be continuous for there to be no corner.
+  watched_for_corners: NodeId? = none,
 }
 
 pub fn Shape.operands(self) -> List<NodeId> {
@@ -300,7 +302,12 @@ fn builtin_slope(edit b: Builder, function: Builtin, u: TermId, value: TermId) -
 }
 
 // A template's formulas, with a call's arguments in place of its parameters.
-pub data Instance { domain: Operand, smooth: Operand, partials: List<Operand?> }
+pub data Instance {
+  domain: Operand,
+  smooth: Operand,
+  partials: List<Operand?>,
+  continuous: Bool = false,
+}
 
 // A function is differentiable where its partial derivatives are continuous. So a template such as
 // `if u > 0 then 1 else 0` rules out its own corner, and the edge of the domain is ruled out too.
@@ -312,12 +319,15 @@ pub fn call(edit b: Builder, function: Str, arguments: [Operand], instance: Inst
   is_smooth = b.both(instance.smooth.defined, instance.smooth.value)
   var links = List<Link>()
   for position, argument in arguments {
-    var link = Link { operand: argument.node, partial: none, continuous: is_smooth }
-    link.watched.push(domain.node)
-    if instance.partials[position] is some(partial) {
-      link.partial = partial.value
-      link.continuous = b.both(is_smooth, partial.defined)
-      link.watched.push(partial.node)
+    partial = instance.partials[position]
+    is_off_edge = b.both(is_smooth, partial?.defined else everywhere)
+    var link = Link { operand: argument.node, partial: partial?.value, watched: [domain.node] }
+    if instance.continuous {
+      link.smooth = is_off_edge
+      link.watched_for_corners = partial?.node
+    } else {
+      link.continuous = is_off_edge
+      if partial is some(formula) { link.watched.push(formula.node) }
     }
 
     links.push(link)

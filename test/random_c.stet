@@ -19,6 +19,8 @@ const functions = """
     double m##_step(double u) \{ return u > 0; } \\
     double m##_toll(double u) \{ return u > 1 ? 2 * u : u; } \\
     double m##_bill(double u) \{ return u > 1 ? u * u - 0.5 : u * u / 2; } \\
+    double m##_knee(double u) \{ return u > 0 ? u : 0; } \\
+    double m##_area(double u) \{ return u > 0 ? u * u / 2 : 0; } \\
     double m##_parallel(double a, double b) \{ return a * b / (a + b); }
   static void run(void (*model)(const double *, double *, double *), int rows, int entries) \{
     const double at[] = \{-1, 0, 0.5, 1, 2, 800, -1e308, INFINITY, NAN};
@@ -34,7 +36,8 @@ const functions = """
 
 fn user_function(name: Str, arguments: [F64]) -> F64? {
   match (name, arguments) {
-    ("relu", [u]) => if u > 0.0 { u } else { 0.0 }
+    ("area", [u]) => if u > 0.0 { u * u / 2.0 } else { 0.0 }
+    ("relu" | "knee", [u]) => if u > 0.0 { u } else { 0.0 }
     ("cap", [u]) => u * u.abs()
     ("size", [u]) => u.abs()
     ("step", [u]) => if u > 0.0 { 1.0 } else { 0.0 }

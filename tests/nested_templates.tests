@@ -40,6 +40,32 @@ test "a jump is followed through any number of calls" {
     == "a9(x) where x != 0"
 }
 
+// Returns the slopes at 0 of some formulas, where relu's template starts with these lines.
+fn relu_slopes(lines: Str) -> List<Text> {
+  relu = "function relu(u) \{ {lines} slope u = if u > 0 then 1 else 0 }"
+  ["area(x)", "max(relu(x), 5)", "relu(x)", "max(relu(9*sign(x)), 5)"].map(
+    formula => slope_at("{relu}; function area(u) \{ slope u = relu(u) }; f = {formula}", "0")
+  )
+}
+
+test "the edges of a continuous function are mere corners" {
+  lines = each("continuous;", "smooth where u != 0; continuous\n")
+  expect relu_slopes(lines) == ["0", "0", "ruled out", "ruled out"]
+  expect relu_slopes("") == ["ruled out", "ruled out", "ruled out", "ruled out"]
+}
+
+test "the edge of a continuous function's domain still counts" {
+  root = "function root(u) \{ continuous; defined where u >= 0; slope u = 1/(2*root(u)) }"
+  expect slope_at("{root}; f = max(root(x), 5)", "0") == "ruled out"
+  expect by_x("g(x); function g(u) \{ slope u = root(u) }; {root}") == "root(x) where x > 0"
+}
+
+test "continuous is a field of a template, and is still a name elsewhere" {
+  expect slopes.parse("function g(u) \{ continuous }").templates
+    == [slopes.Template { name: "g", parameters: ["u"], slopes: Map(), continuous: true }]
+  expect by_x("continuous*x") == "continuous"
+}
+
 // A call in a slope formula, of the function with this number, at u - shift.
 data Call { callee: Int, shift: Int }
 

@@ -29,6 +29,8 @@ pub const templates = """
   function step(u) \{ smooth where u != 0; slope u = 0 }
   function toll(u) \{ slope u = if u > 1 then 2 else 1 }
   function bill(u) \{ slope u = toll(u) }
+  function knee(u) \{ continuous; defined where u >= -1; slope u = if u > 0 then 1 else 0 }
+  function area(u) \{ defined where u >= -1; slope u = knee(u) }
   function parallel(a, b) \{
     defined where a + b != 0
     slope a = (b/(a + b))^2
@@ -36,7 +38,9 @@ pub const templates = """
   }
   """
 
-pub const one_argument_functions: List<Text> = ["relu", "cap", "size", "step", "toll", "bill"]
+pub const one_argument_functions: List<Text> = [
+  "relu", "cap", "size", "step", "toll", "bill", "knee", "area",
+]
 
 // Draws formulas. Their numbers are few and small, so that ties and divisions by 0 are common.
 pub type Generator {

@@ -17,6 +17,10 @@ pub fn user_function(name: Str, arguments: [Real]) -> Real? {
       excess = square.minus(Real.whole(1))
       (if u.compare(Real.whole(1)) > 0 { square.plus(excess) } else { square }).over(Real.whole(2))
     }
+    ("knee" | "area", [u]) if u.compare(Real.whole(-1)) < 0 => none
+    ("knee" | "area", [u]) if u.sign() <= 0 => Real.whole(0)
+    ("knee", [u]) => u
+    ("area", [u]) => u.times(u).over(Real.whole(2))
     ("parallel", [a, b]) => a.times(b).over(a.plus(b))
     else => none
   }
@@ -125,10 +129,11 @@ pub fn evaluate(at: Place, formula: Formula) -> Part? {
   }
 }
 
-// A template doesn't say which of its edges are only corners, so each may be a jump.
+// Each of a template's edges may be a jump, unless it says that its function is continuous.
 fn edge_of(function: Str, operand: Formula, u: Real) -> Course {
   match function {
-    "abs" if u.sign() == 0 => :corner
+    "abs" | "knee" if u.sign() == 0 => :corner
+    "knee" | "area" if u.compare(Real.whole(-1)) == 0 => :jump
     "sqrt" if u.sign() == 0 => root_edge(operand)
     "sign" | "relu" | "size" | "step" if u.sign() == 0 => :jump
     "floor" if u.is_whole() => :jump
