@@ -1,7 +1,7 @@
 // Templates whose slopes call others of the user's functions.
 
 import random
-import slopes { Fraction }
+import slopes { Fraction, MissingSlope }
 import ./helpers { by_x, floats, fraction, fractions, table_of }
 
 // The coefficients of each function above 0, from the constant up. They're all 0 elsewhere.
@@ -64,6 +64,32 @@ test "continuous is a field of a template, and is still a name elsewhere" {
   expect slopes.parse("function g(u) \{ continuous }").templates
     == [slopes.Template { name: "g", parameters: ["u"], slopes: Map(), continuous: true }]
   expect by_x("continuous*x") == "continuous"
+}
+
+fn sign(_name: Str, arguments: [F64]) -> F64? { arguments[0] / arguments[0].abs() }
+
+test "a function that only a slope calls needs a template, though not a slope" {
+  model = "function mag(u) \{ slope u = mysign(u) }; f = y*mag(x)"
+  expect table_of(model) fails :missing_templates([
+    MissingSlope { function: "mysign", argument: 1 },
+  ])
+  expect slopes.differentiate(slopes.parse(model), ["y"]).entries.size == 1
+
+  found = table_of("{model}; function mysign(u) \{ smooth where u != 0 }")
+  var left = found.at(floats(-2.0, 3.0), sign), corner = found.at(floats(0.0, 3.0), sign)
+  expect left.slope("f", "x") == :value(-3.0) and corner.slope("f", "x") is :may_not_exist(_)
+}
+
+test "the slopes of a continuous helper aren't looked at" {
+  gammas = """
+    function lgamma(u) \{ defined where u > 0; slope u = digamma(u) }
+    function digamma(u) \{ continuous; defined where u > 0; slope u = trigamma(u) }
+    """
+
+  expect by_x("lgamma(x); {gammas}") == "digamma(x) where x > 0"
+  expect by_x("digamma(x); {gammas}") fails :missing_templates([
+    MissingSlope { function: "trigamma", argument: 1 },
+  ])
 }
 
 // A call in a slope formula, of the function with this number, at u - shift.
