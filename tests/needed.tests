@@ -1,5 +1,6 @@
 // Which templates a random model needs, and which of its cells are structural zeros.
 
+import random
 import slopes { MissingSlope }
 import ./random_models {
   Formula, Generator, Question, one_argument_functions, templates, written_model,
@@ -71,4 +72,72 @@ test "the structural zeros are the variables that an output never mentions" (see
   }
 
   expect found.entries.size == cells
+}
+
+// A call of the function with this number. Each argument is "a", "b" or "1".
+data Call { callee: Int, arguments: List<Text> }
+
+// A function of a and b. For each of those, it has the calls that its slope makes.
+data Helper { has_template: Bool, continuous: Bool, calls: List<List<Call>> }
+
+const helper_count = 6
+
+// Each helper calls only later ones, and the first has a template.
+fn random_helper(edit rng: random.Rng, number: Int) -> Helper {
+  var calls: List<List<Call>> = [[], []]
+  for _ in 0..if number + 1 < helper_count { 3 } else { 0 } {
+    arguments = List.filled_by(2, _ => "{["a", "b", "1"][rng.below(3)]}")
+    call = Call { callee: rng.between(number + 1, helper_count - 1), arguments }
+    calls[rng.below(2)].push(call)
+  }
+
+  Helper { has_template: number == 0 or rng.chance(0.6), continuous: rng.chance(0.3), calls }
+}
+
+fn Helper.template(self, number: Int) -> Text {
+  sums = @calls.map(
+    calls => calls.map(call => " + h{call.callee}({call.arguments.join(", ")})").join("")
+  )
+  first = if @continuous { "continuous; " } else { "" }
+  "function h{number}(a, b) \{ {first}slope a = 0{sums[0]}; slope b = 0{sums[1]} }"
+}
+
+// Notes what a helper's slopes need, given which of its parameters mention a variable.
+fn note_helpers(edit needs: Set<MissingSlope>, helpers: [Helper], number: Int, moves: [Bool]) {
+  for position, calls in helpers[number].calls {
+    if not moves[position] { continue }
+    for call in calls {
+      inner = call.arguments.map(name => (name == "a" and moves[0]) or (name == "b" and moves[1]))
+      if not helpers[call.callee].has_template {
+        for index, is_moving in inner {
+          if is_moving {
+            _ = needs.add(MissingSlope { function: "h{call.callee}", argument: index + 1 })
+          }
+        }
+      } else if not helpers[call.callee].continuous {
+        // allow(may-not-terminate): Each helper calls only later ones.
+        note_helpers(edit needs, helpers, call.callee, inner)
+      }
+    }
+  }
+}
+
+test "the error names just the helpers that the slopes which are looked at need" (
+  seed: u64,
+  asks_y: Bool,
+) {
+  var rng = random.new(seed), text = "f = h0(x, y)", needs = Set<MissingSlope>()
+  helpers = List.filled_by(helper_count, number => random_helper(edit rng, number))
+  for number, helper in helpers {
+    if helper.has_template { text.add("; {helper.template(number)}") }
+  }
+
+  note_helpers(edit needs, helpers, 0, [true, asks_y])
+  variables: List<Text> = if asks_y { ["x", "y"] } else { ["x"] }
+  _ = slopes.differentiate(slopes.parse(text), variables) catch :missing_templates(named) {
+    expect Set.of(named) == needs and named.size == needs.size and not needs.is_empty()
+    return
+  }
+
+  expect needs.is_empty()
 }
