@@ -33,6 +33,8 @@ fn Source.declare(edit self, template: Template) fails ModelError {
   @arities[name] = template.parameters.size
 }
 
+pub fn Source.has_template(self, function: Str) -> Bool { @templates.has(function) }
+
 // Finds the faults in a template's formulas, even if nothing calls it, and notes what its slopes
 // call.
 fn Source.try_out(edit self, template: Template) fails ModelError {

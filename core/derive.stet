@@ -134,8 +134,15 @@ fn check_templates(source: Source, variables: [Text], is_used: [Bool]) fails Mod
 
   for position, node in source.nodes {
     if node.shape.operands().any(operand => moves[Int(operand)]) { moves[position] = true }
-    if not is_used[position] { continue }
+  }
+
+  is_watched = watched_for_jumps(source.nodes, is_used, moves)
+  for position, node in source.nodes {
     :call(function, links) = node.shape else continue
+
+    // A function that only a slope formula calls needs a template, but that needs no slopes.
+    lacks_template = is_watched[position] and not source.has_template(function)
+    if not is_used[position] and not lacks_template { continue }
     for index, link in links {
       if link.partial is none and moves[Int(link.operand)] {
         _ = missing.add(MissingSlope { function, argument: index + 1 })
@@ -144,6 +151,24 @@ fn check_templates(source: Source, variables: [Text], is_used: [Bool]) fails Mod
   }
 
   if not missing.is_empty() { fail :missing_templates(missing.keys()) }
+}
+
+// Says of each node whether an output is made from it, or a template's formula that's looked at is.
+fn watched_for_jumps(nodes: [Node], is_used: [Bool], moves: [Bool]) -> List<Bool> {
+  var is_watched = copy is_used
+  for position, node in reverse nodes {
+    if not is_watched[position] { continue }
+    for operand in node.shape.operands() { is_watched[Int(operand)] = true }
+
+    :call(_, links) = node.shape else continue
+    for link in links {
+      if not moves[Int(link.operand)] { continue }
+      for part in link.watched { is_watched[Int(part)] = true }
+      if link.watched_for_corners is some(part) { is_watched[Int(part)] = true }
+    }
+  }
+
+  is_watched
 }
 
 // Returns, for each node, the nodes that have it as an operand.

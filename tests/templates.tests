@@ -3,7 +3,8 @@ import ./helpers { by_x, floats, table_of }
 
 test "a template gives a slope for each argument, and may call any function" {
   expect by_x("s(x^2); function s(u) \{ slope u = s(u)*(1 - s(u)) }") == "2*s(x^2)*(1 - s(x^2))*x"
-  expect by_x("g(3*x, x); function g(y, x) \{ slope y = p(x); slope x = y }") == "3*p(x) + 3*x"
+  expect by_x("g(3*x, x); function g(y, x) \{ slope y = p(x); slope x = y }; function p(u) \{}")
+    == "3*p(x) + 3*x"
   expect by_x("j(k, x); function j(n, u) \{ slope u = j(n - 1, u) - j(n + 1, u) }")
     == "j(k - 1, x) - j(k + 1, x)"
 }
