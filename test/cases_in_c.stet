@@ -56,8 +56,16 @@ fn check_overflows() {
   check_case("f = max(x, 0); g = 3*y", ["x", "y"], "NAN, 1", "NaN 3 NaN 3")
 }
 
+fn check_powers() {
+  check_case("f = top*dose^h/(ec^h + dose^h)", ["top", "h", "ec"], "10, 2, 3, 0", "0 0 0 0")
+  for (n, expected) in [("1.5", "0 0"), ("0", "1 NaN"), ("-1", "NaN NaN")] {
+    check_case("f = max(level - weir, 0)^n", ["n"], "{n}, 1, 2", expected)
+  }
+}
+
 fn main() {
   io.make_folders("tmp")
   check_steps()
   check_overflows()
+  check_powers()
 }

@@ -2,7 +2,7 @@
 
 import json
 import slopes { Fraction, Table }
-import ./helpers { by_x, floats, fractions, table_of }
+import ./helpers { answers_at, by_x, floats, fractions, table_of }
 
 const root_template = "function root(u) \{ defined where u >= 0; slope u = 1/(2*root(u)) }"
 
@@ -131,4 +131,22 @@ test "a power may jump at 0 if its base can go lower, or its exponent is 0" {
 
   var at = table_of("f = max(x^1.5, 1)").at(floats(0.0, 0.0))
   expect at.slope("f", "x") is :may_not_exist(_)
+}
+
+test "a still base of 0 under a positive exponent has the slope 0" {
+  built = slopes.differentiate(slopes.parse("f = top*dose^h/(ec^h + dose^h)"), ["top", "h", "ec"])
+  inputs = Map<Text, F64>.of_pairs([("top", 10.0), ("dose", 0.0), ("h", 2.0), ("ec", 3.0)])
+  expect answers_at(built, "f", inputs) == "0, 0, 0, 0"
+  expect answers_at(json.decode<Table>(json.encode(built)), "f", inputs) == "0, 0, 0, 0"
+
+  spill = json.decode<Table>(json.encode(table_of("f = max(x - 2, 0)^y")))
+  expect answers_at(spill, "f", floats(1.0, 1.5)) == "0, 0, 0"
+  expect answers_at(spill, "f", floats(1.0, 0.0)) == "1, 0, ruled out"
+  expect answers_at(spill, "f", floats(1.0, -1.0)) == "undefined"
+}
+
+test "so has any base under a still exponent of 0, if its own conditions hold" {
+  expect slopes_at("f = x^floor(y)", "0", "1/2") == "0, 0"
+  expect answers_at(table_of("f = x^floor(y)"), "f", floats(0.0, 0.5)) == "1, 0, 0"
+  expect slopes_at("f = sqrt(x)^y", "0", "0") == "ruled out, ruled out"
 }
