@@ -162,7 +162,16 @@ fn power(base: Formula, u: Part, n: Part) -> Part? {
   }
 
   by_exponent: Course = if u.value.sign() > 0 { :smooth } else { :jump }
-  course = worse(through(u.course, by_base), through(n.course, by_exponent))
+
+  // Nearby, the power is then always 1, or always 0.
+  is_fixed = (n.course is :still and n.value.sign() == 0)
+    or (u.course is :still and u.value.sign() == 0 and n.value.sign() > 0)
+  course = if is_fixed {
+    worse(u.course, n.course)
+  } else {
+    worse(through(u.course, by_base), through(n.course, by_exponent))
+  }
+
   Part { value: try u.value.power(n.value), course }
 }
 

@@ -121,6 +121,21 @@ test "so it is with roots, powers and transcendental functions" (seed: u64) {
   }
 }
 
+test "so it is for a power, whichever of its operands are still, smooth, at a corner or at a jump" {
+  (x, y) = (Formula.variable("x"), Formula.variable("y"))
+  operands: List<Formula> = [
+    :number(0),
+    x,
+    y,
+    :two("+", x, y),
+    :one("abs", x),
+    :one("floor", y),
+    :extreme("max", [x, :number(0)]),
+  ]
+  formula = Formula.two("^", operands[each(0..7)], operands[each(0..7)])
+  expect fault([Statement { name: "f", formula, is_output: true }], is_rational: false) == ""
+}
+
 // Each of these is applied to a part u. Most have no exact value, or no slope, at some small
 // number.
 const applied: List<Text> = [
