@@ -1,8 +1,7 @@
 # Notes
 
 ## Open questions
-- **Should a power have a slope at a still base of 0, or a still exponent of 0, when its other operand moves?** Here the still part counts as a variable that's held constant, and the moving operand keeps its own edge. So `max(level - weir, 0)^n` has a slope in level below the weir, but is ruled out in n there, and `x^floor(y)` is ruled out in x at x = 0, y = 1/2. Both slopes are really 0.
-- **Is a `min`, a `max`, an `if`, a `sign` or a `floor` away from its own edge if its losing side, a side of its test or its operand may jump there?** Here it isn't, since the choice may change nearby, as in `min(0, if x <= 0 then 1 else -1)` at 0. That cautiously rules out `max(sign(x), 5)` at 0 too. A mere corner there rules nothing out.
+- **Is a power still, where a still 0 fixes it?** Here it has the slope 0 but isn't still, like a part that's multiplied by 0. So at a dose of 0, `sqrt(dose^h)` is ruled out in h, and `(dose/ec)^1.5` in ec. Both slopes are really 0.
 
 ## Rules that must always hold
 1. Wherever an entry's conditions hold, its formula can be evaluated and is the true derivative. So they never hold at a corner, at a jump, or where the output is undefined.
@@ -17,11 +16,11 @@
 ## Other rules
 - An output is undefined wherever a part that it uses is, even if that part cancels, as in `x/x` or `0*ln(x)`. An undefined output has no slopes, not even its structural zeros.
 - `and` and `or` stop at the first test that settles them. A corner in that first test is ruled out even if the second would settle the answer.
-- `0^0` is 1. A negative base needs a whole exponent, and a slope in the exponent needs a positive base.
+- `0^0` is 1. A negative base needs a whole exponent, and a slope in the exponent needs a positive base, or a still base of 0 under a positive exponent.
 - A function needs a template when an output uses it and one of its arguments mentions a variable that was asked for, even in the test of an `if`, or where that argument is still.
 - The slope formula for such an argument is looked at, even if its function is `continuous`. So, in turn, are those of the helpers that it calls, unless they're `continuous`. A helper with no template is named once for each argument that mentions a variable that was asked for.
 - A template's `smooth where` applies whenever any of the call's arguments moves, even if it only names those that are still.
-- A part may jump at a step of `sign` or `floor`, at a tie in a test, at the edge of a template's domain, at its other edges unless it's `continuous`, at a power's base of 0 if its exponent is 0 or moves, and at a root of 0. A root or a fractional power of a part that plainly can't be negative, such as `abs(x)`, has a mere corner, as do `abs`, `min` and `max`.
+- A part may jump at a step of `sign` or `floor`, at a tie in a test, at the edge of a template's domain, at its other edges unless it's `continuous`, at a power's base of 0 if its exponent moves (unless that base is still and the exponent is positive), and at a root of 0. A root or a fractional power of a part that plainly can't be negative, such as `abs(x)`, has a mere corner, as do `abs`, `min` and `max`.
 - Of a function that's called in a `smooth where`, only the domain counts. Of the call at which a ring is left off, only `defined where` and `smooth where` do.
 - A function with no template is taken to be defined everywhere.
 - A call is ruled out at its template's edge even if its arguments move along that edge, as in `g(x, x)` when g has a corner at a tie.

@@ -45,6 +45,10 @@ pub fn Motion.find_nearby(edit self, edit b: Builder, id: NodeId, shape: Shape) 
   @nearby[id] = match shape {
     :constant => Nearby { continuous: everywhere, still: everywhere }
     :variable(_) => Nearby { continuous: everywhere, still: nowhere }
+    :chain(links) if @has_mute(links) => {
+      muted = links.map(link => @muted(edit b, link))
+      @chain_nearby(edit b, muted)
+    }
     :chain(links) | :call(_, links) => @chain_nearby(edit b, links)
     :plateau(operands, is_level) => Nearby {
       continuous: b.both(
@@ -71,6 +75,22 @@ pub fn Motion.find_nearby(edit self, edit b: Builder, id: NodeId, shape: Shape) 
   }
 }
 
+fn Motion.has_mute(self, links: [Link]) -> Bool {
+  links.any(link => link.mute is some(mute) and mute.when != nowhere and @nearby.has(link.operand))
+}
+
+// Where a link is muted, it has no edge, and its partial derivative is 0.
+fn Motion.muted(self, edit b: Builder, link: Link) -> Link {
+  mute = link.mute else return link
+  is_muted = b.both(mute.when, @stillness(mute.other))
+  Link {
+    ..link,
+    partial: link.partial.map(partial => b.choose(is_muted, zero, partial)),
+    continuous: b.either(link.continuous, is_muted),
+    smooth: b.either(link.smooth, is_muted),
+  }
+}
+
 fn Motion.chain_nearby(self, edit b: Builder, links: [Link]) -> Nearby {
   var continuous = everywhere, still = everywhere
   for link in links {
@@ -92,6 +112,10 @@ pub fn Motion.find_slope(edit self, edit b: Builder, id: NodeId, shape: Shape) -
   slope = match shape {
     :constant => flat
     :variable(_) => Slope { formula: one, smooth: everywhere, moving: one }
+    :chain(links) if @has_mute(links) => {
+      muted = links.map(link => @muted(edit b, link))
+      @chain_slope(edit b, muted)
+    }
     :chain(links) | :call(_, links) => @chain_slope(edit b, links)
     :plateau(_, _) => Slope { ..flat, smooth: @continuity(id) }
     :extreme(first, second, contest) => @extreme_slope(edit b, id, first, second, contest)

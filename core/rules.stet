@@ -51,7 +51,11 @@ pub data Link {
   smooth: TermId = everywhere,
   // A part of a template that has to be continuous for there to be no corner.
   watched_for_corners: NodeId? = none,
+  mute: Mute? = none,
 }
+
+// Where `when` holds and the operand `other` is still, the node doesn't depend on a link's operand.
+pub data Mute { other: NodeId, when: TermId }
 
 pub fn Shape.operands(self) -> List<NodeId> {
   claim result == @operand_list()
@@ -137,8 +141,16 @@ pub fn power(edit b: Builder, base: Operand, exponent: Operand) -> Node {
   value = b.written(:power, u, n)
   edges = power_edges(edit b, u, n)
   domain = power_domain(edit b, u, n, edges)
-  by_base = base_link(edit b, base, n, edges)
-  by_exponent = exponent_link(edit b, exponent.node, u, value)
+  var by_base = base_link(edit b, base, n, edges)
+  var by_exponent = exponent_link(edit b, exponent.node, u, value)
+
+  // u^0 is 1 for every u, and 0^n is 0 for every positive n.
+  by_base.mute = Mute { other: exponent.node, when: b.compare(n, :equal, zero) }
+  by_exponent.mute = Mute {
+    other: base.node,
+    when: b.both(b.compare(u, :equal, zero), b.compare(n, :greater, zero)),
+  }
+
   Node {
     value,
     defined: b.both(b.both(base.defined, exponent.defined), domain),

@@ -115,8 +115,8 @@ test "a part that only cancels isn't still, and a moving operand keeps its edge"
   expect slopes_at("f = sqrt(x - x)", "1", "0") == "ruled out, 0"
   expect slopes_at("f = sqrt(0*x)", "1", "0") == "ruled out, 0"
   expect slopes_at("f = sqrt(max(x - x, 0))", "1", "0") == "ruled out, 0"
-  expect slopes_at("f = max(x, 0)^y", "-1", "2") == "0, ruled out"
-  expect slopes_at("f = x^floor(y)", "0", "1/2") == "ruled out, 0"
+  expect slopes_at("f = sqrt(max(x, 0)^y)", "-1", "2") == "0, ruled out"
+  expect slopes_at("f = x^(x + 2)", "0", "0") == "ruled out, 0"
   expect slopes_at("f = max(sign(x), 5)", "0", "0") == "ruled out, 0"
 }
 
@@ -126,8 +126,8 @@ test "a fractional power of a part that can't be negative has only a corner at 0
   expect at.slope("f", "x") == :value(1.0) and at.slope("g", "x") is :may_not_exist(_)
 }
 
-test "a power may jump at 0 if its base can go lower, or its exponent is 0" {
-  expect slopes_at("f = max(abs(x)^y, 2)", "0", "0") == "ruled out, ruled out"
+test "a power may jump at 0 if its base can go lower, or its exponent moves through 0" {
+  expect slopes_at("f = max(abs(x)^y, 2)", "0", "0") == "0, ruled out"
 
   var at = table_of("f = max(x^1.5, 1)").at(floats(0.0, 0.0))
   expect at.slope("f", "x") is :may_not_exist(_)
