@@ -13,10 +13,14 @@ const longest_repeated_test = 32
 // linear time.
 const longest_operand = 200
 
+// A run of more than 32 parts would be regrouped when it's read back. A fraction reads as two.
+const longest_run = 31
+
 // How tightly a text's outermost operator binds, from loosest to tightest.
 type Level = choice | either | both | compare | sum | product | power | atom
 
-type Phrase { text: Text, level: Level }
+// `parts` counts those of a sum or a product that aren't set apart by brackets.
+type Phrase { text: Text, level: Level, parts: Size = 1 }
 
 pub data Listing {
   // Lines such as "$1 = x^2 + y^2", in which each name is defined before it's used.
@@ -109,6 +113,7 @@ fn phrase_of(term: Term, is_grouped: Bool, operand: fn(TermId) -> Phrase) -> Phr
     :number(value) => number_phrase(value)
     :variable(name) => Phrase { text: show_name(name), level: :atom }
     :unary(function, a) => call_phrase(function.name, [operand(a)])
+    :binary(operator, a, b) if is_grouped => grouped_phrase(operator, operand(a), operand(b))
     :binary(operator, a, b) => binary_phrase(operator, operand(a), operand(b), is_grouped)
     :call(name, arguments) => call_phrase(show_name(name), arguments.map(id => operand(id)))
     :choice(when, a, b) => Phrase {
@@ -146,6 +151,13 @@ fn number_phrase(value: Fraction) -> Phrase {
 
 fn call_phrase(name: Str, arguments: [Phrase]) -> Phrase {
   Phrase { text: "{name}({arguments.map(argument => argument.text).join(", ")})", level: :atom }
+}
+
+fn grouped_phrase(operator: Operator, a: Phrase, b: Phrase) -> Phrase {
+  left = if a.parts < longest_run { a } else { Phrase { text: a.within(:atom), level: :atom } }
+  phrase = binary_phrase(operator, left, b, is_grouped: true)
+  if operator is :multiply and a.text == "-1" { return Phrase { ..phrase, parts: b.parts } }
+  Phrase { ..phrase, parts: 1 + if left.level == phrase.level { left.parts } else { 1 } }
 }
 
 fn binary_phrase(operator: Operator, a: Phrase, b: Phrase, is_grouped: Bool) -> Phrase {
