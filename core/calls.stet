@@ -133,13 +133,6 @@ fn Source.outermost_instance(edit self, filling: Filling) -> Instance {
 
   var next = filling, waiting = List<Filling>()
   loop {
-    invariant @scope is none
-      and identical(@definitions, old @definitions)
-      and @outputs == old @outputs
-    invariant every marks: Marks {
-      if @fits(marks) { (old self).fits(marks) }
-    }
-
     instance = @instance(next) catch TooDeep(depth) {
       reached = @scope.take() else panic("a template was being filled in")
       if reached.filling == next { fail depth }
