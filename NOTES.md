@@ -1,25 +1,34 @@
 # Notes
 
 ## Open questions
-- **Is a power still, where a still 0 fixes it?** Here it has the slope 0 but isn't still, like a part that's multiplied by 0. So at a dose of 0, `sqrt(dose^h)` is ruled out in h, and `(dose/ec)^1.5` in ec. Both slopes are really 0.
+None.
 
 ## Rules that must always hold
 1. Wherever an entry's conditions hold, its formula can be evaluated and is the true derivative. So they never hold at a corner, at a jump, or where the output is undefined.
-2. A polynomial's derivatives are exact, and hold everywhere. No fraction is ever rounded.
+2. A polynomial's first and second derivatives are exact, and hold everywhere. No fraction is ever rounded.
 3. An output that never mentions a variable has no entry for it. One that does keeps its entry, even if the formula is 0.
 4. A part that's still for a variable, as README.md defines it, adds nothing to a slope in it, and rules nothing out. Nor does a branch that isn't taken.
 5. If a function needs a derivative template and has none, the error names it. A slope is never guessed.
 6. Outputs share their work: a table holds each term once, after the terms that it uses.
 7. Simplifying never changes which side of a step a formula takes, in floats or in fractions, within the limits that README.md gives.
 8. The C code never gives a number where `at` gives none.
+9. Wherever a second slope gives a number, even the 0 of a pair with no entry, the derivative exists in both orders and is that number.
+10. An output that's named for second slopes has second entries for exactly the pairs that it joins, as README.md defines that.
+11. Asking for second slopes never changes a value or a first slope, or where either holds.
+12. A second slope is ruled out wherever either of its first slopes is. An entry may also be ruled out at an edge in a template, or at a moving base of 0 under a moving or fractional exponent, but nowhere else. A branch that isn't taken, or a part that's still for both variables, adds nothing and rules nothing out.
 
 ## Other rules
 - An output is undefined wherever a part that it uses is, even if that part cancels, as in `x/x` or `0*ln(x)`. An undefined output has no slopes, not even its structural zeros.
 - `and` and `or` stop at the first test that settles them. A corner in that first test is ruled out even if the second would settle the answer.
 - `0^0` is 1. A negative base needs a whole exponent, and a slope in the exponent needs a positive base, or a still base of 0 under a positive exponent.
+- A power that a still 0 fixes has the slope 0, but isn't itself still. So at a dose of 0, `sqrt(dose^h)` is ruled out in h.
 - A function needs a template when an output uses it and one of its arguments mentions a variable that was asked for, even in the test of an `if`, or where that argument is still.
 - The slope formula for such an argument is looked at, even if its function is `continuous`. So, in turn, are those of the helpers that it calls, unless they're `continuous`. A helper with no template is named once for each argument that mentions a variable that was asked for.
 - A template's `smooth where` applies whenever any of the call's arguments moves, even if it only names those that are still.
+- For second slopes, the slope formula for each argument that mentions a variable needs all that it would as an output, even if the call is in the test of an `if`.
+- A second slope needs a `smooth where` to hold nearby too, so `smooth where u >= 0` rules it out at 0. Either side of an `or` will do for that.
+- A template's edge doesn't rule out a mixed second slope, beyond its first slopes, if the call mentions only one of the two variables.
+- Naming an output twice for second slopes is the same as naming it once.
 - A part may jump at a step of `sign` or `floor`, at a tie in a test, at the edge of a template's domain, at its other edges unless it's `continuous`, at a power's base of 0 if its exponent moves (unless that base is still and the exponent is positive), and at a root of 0. A root or a fractional power of a part that plainly can't be negative, such as `abs(x)`, has a mere corner, as do `abs`, `min` and `max`.
 - Of a function that's called in a `smooth where`, only the domain counts. Of the call at which a ring is left off, only `defined where` and `smooth where` do.
 - A function with no template is taken to be defined everywhere.
