@@ -28,6 +28,7 @@ pub type Fraction = fraction.Fraction
 pub type Table = slope_table.Table
 pub type Output = slope_table.Output
 pub type Entry = slope_table.Entry
+pub type SecondEntry = slope_table.SecondEntry
 pub type Term = graph.Term
 pub type TermId = graph.TermId
 pub type Builtin = graph.Builtin

@@ -1,6 +1,6 @@
 // The result: a sparse table of partial derivatives, over one list of shared terms.
 
-part storage
+part second_entries, storage
 
 import json { Json }
 import ./c_code { CodeError }
@@ -19,13 +19,18 @@ pub data Output { name: Text, value: TermId, defined: TermId }
 // output is defined, the slope exists, and `formula` is that slope.
 pub data Entry { row: Size, column: Size, formula: TermId, condition: TermId }
 
-pub type NameError = no_such_output(Text) | no_such_variable(Text)
+pub type NameError =
+  | no_such_output(Text)
+  | no_such_variable(Text)
+  // The output wasn't named for second slopes.
+  | no_second_slopes(Text)
 
 pub NameError is Shown {
   fn text(self) -> Text {
     match self {
       :no_such_output(name) => "the table has no output named {show_name(name)}"
       :no_such_variable(name) => "the table has no slopes in {show_name(name)}"
+      :no_second_slopes(name) => "second slopes of {show_name(name)} weren't asked for"
     }
   }
 }
@@ -35,6 +40,9 @@ pub type Table {
   pub readonly variables: List<Text>,
   pub readonly outputs: List<Output>,
   pub readonly entries: List<Entry>,
+  // The rows of the outputs that were named for second slopes.
+  pub readonly second_rows: Set<Size>,
+  pub readonly second_entries: List<SecondEntry>,
   rows: Map<Text, Size>,
   columns: Map<Text, Size>,
   // The outputs' values.
@@ -43,6 +51,11 @@ pub type Table {
   // The entries are in order of row, and then of column.
   claim every later in 0..@entries.size {
     every earlier in 0..later { @entries[earlier].cell() <= @entries[later].cell() }
+  }
+  claim every later in 0..@second_entries.size {
+    every earlier in 0..later {
+      @second_entries[earlier].cell() <= @second_entries[later].cell()
+    }
   }
   claim indexes(@rows, @outputs.map(output => output.name)) and indexes(@columns, @variables)
 
@@ -58,13 +71,19 @@ spec fn indexes(index: Map<Text, Size>, names: [Text]) -> Bool {
 }
 
 // Makes a table that has only the terms that it uses.
-pub fn assemble(graph: Graph, variables: [Text], outputs: [Output], entries: [Entry]) -> Table {
+pub fn assemble(
+  graph: Graph,
+  variables: [Text],
+  outputs: [Output],
+  entries: [Entry],
+  second: SecondSlopes = SecondSlopes {},
+) -> Table {
   claim result.variables == variables
   claim result.outputs.map(output => output.name) == outputs.map(output => output.name)
   claim every entry in entries { has_cell(result.entries, entry.row, entry.column) }
   claim every entry in result.entries { has_cell(entries, entry.row, entry.column) }
 
-  (kept, moved) = graph.pruned(roots_of(outputs, entries))
+  (kept, moved) = graph.pruned(roots_of(outputs, entries, second.entries))
   Table {
     graph: kept,
     variables,
@@ -78,16 +97,25 @@ pub fn assemble(graph: Graph, variables: [Text], outputs: [Output], entries: [En
       formula: new_id(moved, entry.formula),
       condition: new_id(moved, entry.condition),
     }),
+    second_rows: Set.of(second.rows),
+    second_entries: second.entries
+      .sorted_by(entry => (entry.row, entry.earlier, entry.later))
+      .map(entry => SecondEntry {
+        ..entry,
+        formula: new_id(moved, entry.formula),
+        condition: new_id(moved, entry.condition),
+      }),
     rows: positions(outputs.map(output => output.name)),
     columns: positions(variables),
     values: Set.of(outputs.map(output => new_id(moved, output.value))),
   }
 }
 
-fn roots_of(outputs: [Output], entries: [Entry]) -> List<TermId> {
+fn roots_of(outputs: [Output], entries: [Entry], second_entries: [SecondEntry]) -> List<TermId> {
   var roots = List<TermId>()
   for output in outputs { roots.extend([output.value, output.defined]) }
   for entry in entries { roots.extend([entry.formula, entry.condition]) }
+  for entry in second_entries { roots.extend([entry.formula, entry.condition]) }
   roots
 }
 
@@ -117,6 +145,10 @@ pub fn Table.row(self, output: Str) -> Size fails NameError {
   @rows.get(output) else fail :no_such_output(output)
 }
 
+fn Table.column(self, variable: Str) -> Size fails NameError {
+  @columns.get(variable) else fail :no_such_variable(variable)
+}
+
 // Returns none for a structural zero, which is when the output never mentions the variable.
 pub fn Table.entry(self, output: Str, variable: Str) -> Entry? fails NameError {
   claim succeeds == (@outputs.any(each => each.name == output) and @variables.has(variable))
@@ -127,7 +159,7 @@ pub fn Table.entry(self, output: Str, variable: Str) -> Entry? fails NameError {
     }
   }
 
-  column = @columns.get(variable) else fail :no_such_variable(variable)
+  column = @column(variable)
   in_row = @row_entries(@row(output))
   entry = try in_row.get(in_row.partition_point(each => each.column < column))
   if entry.column == column { entry } else { none }
@@ -155,8 +187,10 @@ fn Table.zeros_in(self, row: Size) -> List<Text> {
 
 // Splits an entry's condition into tests that all have to hold. The list is empty if the formula
 // holds everywhere. Try them in order, since a test may be undefined where an earlier one fails.
-pub fn Table.conditions(self, entry: Entry) -> List<TermId> {
-  var parts = List<TermId>(), seen = Set<TermId>(), waiting: List<TermId> = [entry.condition]
+pub fn Table.conditions(self, entry: Entry) -> List<TermId> { @tests_in(entry.condition) }
+
+fn Table.tests_in(self, condition: TermId) -> List<TermId> {
+  var parts = List<TermId>(), seen = Set<TermId>(), waiting: List<TermId> = [condition]
   while waiting.pop() is some(id) {
     if not seen.add(id) { continue }
     match @graph.terms[id] {
@@ -218,7 +252,7 @@ pub fn Table.show(self, term: TermId) -> Text { showing.show(@graph, term, @valu
 // Writes the shared terms, and then each output with its slopes and their conditions.
 pub Table is Shown {
   fn text(self) -> Text {
-    listing = showing.show_all(@graph, roots_of(@outputs, @entries), @values)
+    listing = showing.show_all(@graph, roots_of(@outputs, @entries, @second_entries), @values)
     var lines = copy listing.definitions
     for row, output in @outputs {
       name = show_name(output.name)
@@ -226,6 +260,12 @@ pub Table is Shown {
       in_row = @row_entries(row)
       for entry in in_row {
         label = "  d{name}/d{show_name(@variables[entry.column])}"
+        lines.push(@line(listing, label, entry.formula, entry.condition))
+      }
+
+      for entry in @row_second_entries(row) {
+        (earlier, later) = (@variables[entry.earlier], @variables[entry.later])
+        label = "  d2{name}/d{show_name(earlier)} d{show_name(later)}"
         lines.push(@line(listing, label, entry.formula, entry.condition))
       }
 

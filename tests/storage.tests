@@ -18,6 +18,8 @@ const stored = """
 test "a stored table can be evaluated, with no model" {
   found = json.decode<Table>(stored)
   expect json.encode(found) == stored.replace("\n", "")
+  expect found.second_entries.is_empty()
+  expect found.second_entry("f", "x", "y") fails :no_second_slopes("f")
 
   var at = found.at(floats(3.0, 2.0))
   expect at.slope("f", "x") == :value(0.5) and at.slope("f", "y") == :value(-0.75)
