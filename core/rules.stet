@@ -18,7 +18,19 @@ pub type NodeId = distinct Int
 // What's known of one of the user's formulas. `value` means something only where `defined` holds.
 pub data Operand { node: NodeId, value: TermId, defined: TermId }
 
-pub data Node { value: TermId, defined: TermId, shape: Shape }
+pub data Node { value: TermId, defined: TermId, shape: Shape, curve: Curve = :straight }
+
+// What second slopes need to know of an operation, besides its shape. Their terms are only built if
+// they're asked for.
+pub type Curve =
+  // Away from its edges, its partial derivatives are constant.
+  | straight
+  | product
+  | reciprocal(TermId)
+  | power(base: TermId, exponent: TermId)
+  | builtin(Builtin, TermId)
+  // A call, with the test that its template gives as `smooth where`.
+  | call(smooth: NodeId)
 
 // The terms in a shape are only used where the node is defined.
 pub type Shape =
@@ -95,6 +107,7 @@ pub fn product(edit b: Builder, u: Operand, v: Operand) -> Node {
       Link { operand: u.node, partial: v.value },
       Link { operand: v.node, partial: u.value },
     ]),
+    curve: :product,
   }
 }
 
@@ -122,6 +135,7 @@ pub fn reciprocal(edit b: Builder, u: Operand) -> Node {
     value: b.written(:divide, one, u.value),
     defined: b.both(u.defined, b.compare(u.value, :unequal, zero)),
     shape: :chain([Link { operand: u.node, partial }]),
+    curve: :reciprocal(u.value),
   }
 }
 
@@ -155,6 +169,7 @@ pub fn power(edit b: Builder, base: Operand, exponent: Operand) -> Node {
     value,
     defined: b.both(b.both(base.defined, exponent.defined), domain),
     shape: :chain([by_base, by_exponent]),
+    curve: :power(u, n),
   }
 }
 
@@ -283,7 +298,8 @@ pub fn builtin(edit b: Builder, function: Builtin, operand: Operand) -> Node {
     :exp | :ln | :sin | :cos | :tan | :atan | :tanh => :chain([link])
   }
 
-  Node { value, defined: b.both(operand.defined, domain), shape }
+  curve: Curve = if function is :abs | :sign | :floor { :straight } else { :builtin(function, u) }
+  Node { value, defined: b.both(operand.defined, domain), shape, curve }
 }
 
 // Returns the slope of a function at u, where it has this value.
@@ -349,6 +365,7 @@ pub fn call(edit b: Builder, function: Str, arguments: [Operand], instance: Inst
     value: b.call(function, arguments.map(argument => argument.value)),
     defined: b.all(arguments.map(argument => argument.defined) + [domain.defined, domain.value]),
     shape: :call(function, links),
+    curve: :call(instance.smooth.node),
   }
 }
 
