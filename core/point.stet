@@ -3,7 +3,7 @@
 import ./fraction { Fraction }
 import ./graph { TermId }
 import ./scalar { EvaluationError, Scalar }
-import ./slope_table { Entry, NameError, Table }
+import ./slope_table { Entry, NameError, SecondEntry, Table }
 
 // What can be said of a partial derivative at a point.
 pub type Slope<N> =
@@ -56,10 +56,37 @@ pub fn Point.slope(edit self, output: Str, variable: Str) -> Slope<N>
 
 // Evaluates one of the table's entries.
 pub fn Point.slope_of(edit self, entry: Entry) -> Slope<N> fails EvaluationError {
-  if not @holds(@slopes.outputs[entry.row].defined) { return :undefined }
-  @work_out(entry.condition)
-  if @known_failure(entry.condition) is some(failed) { return :may_not_exist(failed) }
-  :value(@number(entry.formula))
+  @slope_where(entry.row, entry.condition, entry.formula)
+}
+
+// A pair with no entry has the second slope 0 wherever both of its first slopes hold.
+pub fn Point.second_slope(edit self, output: Str, first: Str, second: Str) -> Slope<N>
+    fails EvaluationError | NameError {
+  if @slopes.second_entry(output, first, second) is some(entry) { return @second_slope_of(entry) }
+  if not @holds(@slopes.outputs[@slopes.row(output)].defined) { return :undefined }
+
+  entries = [@slopes.entry(output, first), @slopes.entry(output, second)].filter_map(each => each)
+  for entry in entries.sorted_by(each => each.column) {
+    if @failure(entry.condition) is some(failed) { return :may_not_exist(failed) }
+  }
+
+  :value(N.of(Fraction.whole(0)))
+}
+
+// Evaluates one of the table's second entries.
+pub fn Point.second_slope_of(edit self, entry: SecondEntry) -> Slope<N> fails EvaluationError {
+  @slope_where(entry.row, entry.condition, entry.formula)
+}
+
+fn Point.slope_where(edit self, row: Size, condition: TermId, formula: TermId) -> Slope<N> {
+  if not @holds(@slopes.outputs[row].defined) { return :undefined }
+  if @failure(condition) is some(failed) { return :may_not_exist(failed) }
+  :value(@number(formula))
+}
+
+fn Point.failure(edit self, test: TermId) -> TermId? {
+  @work_out(test)
+  @known_failure(test)
 }
 
 fn Point.holds(edit self, test: TermId) -> Bool {

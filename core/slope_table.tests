@@ -88,6 +88,17 @@ test "an output that wasn't named isn't taken to have second slopes of 0" {
   expect sample(has_second: true).second_entry("f", "x", "w") fails :no_such_variable("w")
 }
 
+test "a second slope is evaluated, with or without an entry" {
+  slopes = sample(has_second: true)
+  var at = slopes.at(Map.of_pairs([("x", 3.0), ("z", 2.0)]))
+  expect at.second_slope("f", "z", "x") == :value(-0.25)
+  expect at.second_slope("f", "x", "x") == :value(0.0)
+  expect at.second_slope("g", "x", "x") fails NameError.no_second_slopes("g")
+
+  var pole = slopes.at(Map.of_pairs([("x", 3.0), ("z", 0.0)]))
+  expect pole.second_slope("f", "x", each("x", "y", "z")) == :undefined
+}
+
 test "second entries survive storing" {
   before = sample(has_second: each(false, true))
   after = json.decode<Table>(json.encode(before))
