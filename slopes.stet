@@ -54,7 +54,8 @@ pub fn parse_formula(text: Str) -> Expr fails ParseError { parser.parse_formula(
 pub fn parse_test(text: Str) -> Test fails ParseError { parser.parse_test(text) }
 
 // Builds the partial derivatives of the model's outputs in these variables. Any other variable is
-// held constant.
-pub fn differentiate(input: Model, variables: [Text]) -> Table fails ModelError {
-  derive.differentiate(input, variables)
+// held constant. The outputs that are named in `second_slopes` get second partial derivatives too.
+pub fn differentiate(input: Model, variables: [Text], second_slopes: [Text] = []) -> Table
+    fails ModelError {
+  derive.differentiate(input, variables, second_slopes)
 }

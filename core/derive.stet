@@ -1,19 +1,23 @@
 // Carries each variable's slopes forward, through just the nodes that mention it.
 
-part derive_specs
+part second_order, derive_specs
 
 import ./builder { Builder }
+import ./joins { Joins }
 import ./mentions { Marks, are_mentions, output_names }
 import ./model { Definition, Model }
 import ./motion { Motion }
+import ./pair { Pair }
 import ./problem { MissingSlope, ModelError }
 import ./rules { Node, NodeId }
-import ./slope_table { Entry, Output, Table, has_cell }
+import ./slope_table { Entry, Output, SecondEntry, SecondSlopes, Table, has_cell }
 import ./source { Source }
+import ./walks { parts_of }
 
 // Builds the partial derivatives of the model's outputs in these variables. Any other variable is
-// held constant.
-pub fn differentiate(model: Model, variables: [Text]) -> Table fails ModelError {
+// held constant. The outputs that are named in `second_slopes` get those too.
+pub fn differentiate(model: Model, variables: [Text], second_slopes: [Text] = []) -> Table
+    fails ModelError {
   // There's a row for each output, and an entry exactly where the output mentions the variable.
   claim if succeeds {
     result.variables == variables
@@ -28,6 +32,7 @@ pub fn differentiate(model: Model, variables: [Text]) -> Table fails ModelError 
 
   var source = Source.new(model)
   check_variables(source, variables)
+  second_rows = named_rows(source, second_slopes)
   is_used = used_by_outputs(source)
   check_templates(source, variables, is_used)
 
@@ -58,7 +63,8 @@ pub fn differentiate(model: Model, variables: [Text]) -> Table fails ModelError 
     defined: output.defined,
   })
 
-  slope_table.assemble(source.terms.graph, variables, outputs, entries)
+  second = second_slopes_of(edit source, variables, second_rows)
+  slope_table.assemble(source.terms.graph, variables, outputs, entries, second)
 }
 
 // Returns the entries for one variable, given the nodes that mention it, in order.

@@ -1,7 +1,7 @@
 // Finds the pairs of variables that outputs join, without looking at any other pair.
 
 import ./rules { Node, NodeId }
-import ./walks { reached }
+import ./walks { parts_of, reached }
 
 // Outputs and variables are known here by their nodes.
 pub type Joins {
@@ -14,7 +14,7 @@ pub type Joins {
 
 pub fn Joins.new(nodes: [Node], outputs: [NodeId], variables: [NodeId]) -> Joins {
   var users = List.filled(nodes.size, List<NodeId>())
-  for id in reached(outputs, part => nodes[Int(part)].shape.operands()) {
+  for id in parts_of(nodes, outputs) {
     for operand in nodes[Int(id)].shape.operands() { users[Int(operand)].push(id) }
   }
 

@@ -41,6 +41,9 @@ pub type Motion { nearby: Map<NodeId, Nearby>, slopes: Map<NodeId, Slope> }
 
 pub fn Motion.new() -> Motion { Motion { nearby: Map(), slopes: Map() } }
 
+// Says whether the node mentions the variable, once it's been worked out.
+pub fn Motion.reaches(self, id: NodeId) -> Bool { @nearby.has(id) }
+
 pub fn Motion.find_nearby(edit self, edit b: Builder, id: NodeId, shape: Shape) {
   @nearby[id] = match shape {
     :constant => Nearby { continuous: everywhere, still: everywhere }
@@ -80,7 +83,7 @@ fn Motion.has_mute(self, links: [Link]) -> Bool {
 }
 
 // Where a link is muted, it has no edge, and its partial derivative is 0.
-fn Motion.muted(self, edit b: Builder, link: Link) -> Link {
+pub fn Motion.muted(self, edit b: Builder, link: Link) -> Link {
   mute = link.mute else return link
   is_muted = b.both(mute.when, @stillness(mute.other))
   Link {
@@ -254,8 +257,8 @@ fn Motion.continuity(self, node: NodeId?) -> TermId {
   @nearby.get(node else return everywhere)?.continuous else everywhere
 }
 
-fn Motion.stillness(self, node: NodeId?) -> TermId {
+pub fn Motion.stillness(self, node: NodeId?) -> TermId {
   @nearby.get(node else return everywhere)?.still else everywhere
 }
 
-fn Motion.slope(self, node: NodeId?) -> Slope { @slopes.get(node else return flat) else flat }
+pub fn Motion.slope(self, node: NodeId?) -> Slope { @slopes.get(node else return flat) else flat }

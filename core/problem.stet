@@ -14,6 +14,8 @@ pub type ModelError =
   // Slopes were asked for in a name that the model defines.
   | not_a_variable(Text)
   | repeated_variable(Text)
+  // This was named for second slopes.
+  | not_an_output(Text)
   | too_deep(Text)
   | wrong_argument_count(function: Text, given: Size)
   // The rest are faults in a function's template.
@@ -33,6 +35,7 @@ pub ModelError is Shown {
       :used_before_definition(name) => "{show_name(name)} is used before it's defined"
       :not_a_variable(name) => "{show_name(name)} is defined by the model, so it isn't a variable"
       :repeated_variable(name) => "the variable {show_name(name)} is listed twice"
+      :not_an_output(name) => "{show_name(name)} isn't an output, so it can't have second slopes"
       :too_deep(name) => "{show_name(name)} nests too deeply, so give some of its parts names"
       :wrong_argument_count(function, given) => {
         "{show_name(function)} doesn't take {given.with_noun("argument", "arguments")}"

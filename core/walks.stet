@@ -1,6 +1,6 @@
 // Walks through a model's nodes, with work in proportion to those that are reached.
 
-import ./rules { NodeId }
+import ./rules { Node, NodeId }
 
 // Returns the starts, and all that can be reached from them.
 pub fn reached(starts: [NodeId], next: fn(NodeId) -> List<NodeId>) -> Set<NodeId> {
@@ -12,4 +12,9 @@ pub fn reached(starts: [NodeId], next: fn(NodeId) -> List<NodeId>) -> Set<NodeId
   }
 
   found
+}
+
+// Returns the roots, and all that they're made from.
+pub fn parts_of(nodes: [Node], roots: [NodeId]) -> Set<NodeId> {
+  reached(roots, id => nodes[Int(id)].shape.operands())
 }

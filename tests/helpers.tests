@@ -1,3 +1,4 @@
+import json
 import slopes { Fraction, Table }
 
 pub fn table_of(model: Str) -> Table { slopes.differentiate(slopes.parse(model), ["x", "y"]) }
@@ -44,3 +45,53 @@ pub fn written_out(shown: Str) -> Text {
 
   text
 }
+
+// Returns a table with second slopes for every output, which has been stored and read back.
+pub fn second_table(model: Str, variables: [Text] = ["x", "y"]) -> Table {
+  parsed = slopes.parse(model)
+  names = parsed.definitions.filter(each => each.is_output).map(each => each.name)
+  built = slopes.differentiate(parsed, variables, second_slopes: names)
+  loaded = json.decode<Table>(json.encode(built))
+  if loaded.terms() != built.terms() or loaded.second_entries != built.second_entries {
+    panic("storing changed the table")
+  }
+
+  loaded
+}
+
+// Lists the second entries, as in "f:xy".
+pub fn second_cells(found: Table) -> Text {
+  names = found.variables
+  found.second_entries
+    .map(entry => "{found.outputs[entry.row].name}:{names[entry.earlier]}{names[entry.later]}")
+    .join(" ")
+}
+
+// Returns an output's exact second slopes for every pair, in the order that entries have. The
+// inputs are in the order of `inputs()`.
+pub fn exact_seconds(
+  found: Table,
+  output: Str,
+  inputs: [Text],
+  take functions: fn(Str, [Fraction]) -> Fraction? = no_functions,
+) -> Text {
+  var values = Map<Text, Fraction>(), answers = List<Text>()
+  for position, name in found.inputs() { values[name] = fraction(inputs[position]) }
+
+  var at = found.exactly_at(values, functions)
+  for column, first in found.variables {
+    for second in found.variables[column..] {
+      slope = at.second_slope(output, first, second)
+      if at.second_slope(output, second, first) != slope { panic("the order matters") }
+      answers.push(match slope {
+        :value(number) => "{number}"
+        :undefined => "undefined"
+        :may_not_exist(test) => "needs {found.show(test)}"
+      })
+    }
+  }
+
+  answers.join(", ")
+}
+
+fn no_functions(_name: Str, _arguments: [Fraction]) -> Fraction? { none }

@@ -1,0 +1,126 @@
+// What happens to each node as two variables move, which may be the same one twice.
+
+import ./builder { Builder, zero }
+import ./curves { second_partial }
+import ./graph { TermId }
+import ./motion { Motion }
+import ./rules { Link, Node, NodeId }
+import ./share { Share, no_share }
+import ./walks { reached }
+
+// Only the nodes that mention both variables are worked out. Any other has the second slope 0.
+pub type Pair {
+  nodes: [Node],
+  first: read Motion,
+  second: read Motion,
+  slopes: Map<NodeId, Share> = Map(),
+}
+
+// Works out these outputs, given what happens as each variable moves alone.
+pub fn Pair.new(
+  edit b: Builder,
+  nodes: [Node],
+  outputs: [NodeId],
+  first: Motion,
+  second: Motion,
+) -> Pair {
+  var pair = Pair { nodes, first, second }
+  parts = reached(outputs, id => pair.shared(nodes[Int(id)].shape.operands())).keys().sorted()
+  for id in parts { pair.slopes[id] = pair.find_slope(edit b, id) }
+  pair
+}
+
+// Returns those of the nodes that mention both variables.
+fn Pair.shared(self, ids: [NodeId]) -> List<NodeId> {
+  ids.filter(id => @first.reaches(id) and @second.reaches(id))
+}
+
+// Returns the node's second slope, which means something only where its condition holds.
+pub fn Pair.formula(self, edit b: Builder, id: NodeId?) -> TermId {
+  @slope(id else return zero).formula(edit b)
+}
+
+pub fn Pair.condition(self, edit b: Builder, id: NodeId) -> TermId {
+  // The edges that only show when both variables move aren't found yet.
+  is_unsure = @slopes.any((part, _) => match @nodes[Int(part)].curve {
+    :call(_) => true
+    :power(_, exponent) => b.graph.terms[exponent] is not :number(_)
+    else => false
+  })
+
+  if is_unsure { return builder.nowhere }
+
+  b.all([@nodes[Int(id)].defined, @first.slope(id).smooth, @second.slope(id).smooth])
+}
+
+fn Pair.slope(self, id: NodeId) -> Share { @slopes.get(id) else no_share }
+
+fn Pair.find_slope(self, edit b: Builder, id: NodeId) -> Share {
+  match @nodes[Int(id)].shape {
+    :constant | :variable(_) | :plateau(_, _) | :call(_, _) => no_share
+    :chain(links) => @chain_slope(edit b, id, links)
+    // Where the first slopes hold at a tie, both sides are still.
+    :extreme(first, second, contest) => @chosen(edit b, contest.picks_first, first, second)
+    :branch(_, holds, taken, otherwise) => @chosen(edit b, holds, taken, otherwise)
+  }
+}
+
+fn Pair.chosen(self, edit b: Builder, when: TermId, taken: NodeId?, otherwise: NodeId?) -> Share {
+  Share { amount: b.choose(when, @formula(edit b, taken), @formula(edit b, otherwise)) }
+}
+
+// The slope in the first variable adds up each operand's slope times the partial derivative in it.
+// Both of those change as the second variable moves.
+fn Pair.chain_slope(self, edit b: Builder, id: NodeId, links: [Link]) -> Share {
+  var total = no_share
+  for position, link in links {
+    if @first.slope(link.operand).moving is none { continue }
+
+    total = total.plus(edit b, @change_in_partial(edit b, id, links, position))
+    total = total.plus(edit b, @change_in_operand(edit b, link))
+  }
+
+  total
+}
+
+fn Pair.change_in_partial(
+  self,
+  edit b: Builder,
+  id: NodeId,
+  links: [Link],
+  position: Size,
+) -> Share {
+  operand = links[position].operand
+  var total = no_share
+  for other, link in links {
+    if @second.slope(link.operand).moving is none { continue }
+
+    factor = second_partial(edit b, @nodes[Int(id)], position, other)
+    total = total.plus(edit b, @crossed(edit b, factor, operand, link.operand))
+  }
+
+  total
+}
+
+fn Pair.change_in_operand(self, edit b: Builder, link: Link) -> Share {
+  inner = @slope(link.operand)
+  if inner.amount == zero { return no_share }
+
+  partial = @first.muted(edit b, link).partial else panic("the first slope needed this partial")
+  inner.times(edit b, partial, @either_still(edit b, link.operand, link.operand))
+}
+
+// Returns the factor, times u's slope in the first variable, times v's in the second.
+fn Pair.crossed(self, edit b: Builder, factor: TermId, u: NodeId, v: NodeId) -> Share {
+  by_first = @first.slope(u).moving else return no_share
+  by_second = @second.slope(v).moving else return no_share
+  Share {
+    amount: b.multiply(factor, b.multiply(by_first, by_second)),
+    unless: @either_still(edit b, u, v),
+  }
+}
+
+// Returns the test that u is still for the first variable, or else v is for the second.
+fn Pair.either_still(self, edit b: Builder, u: NodeId, v: NodeId) -> TermId {
+  b.either(@first.stillness(u), @second.stillness(v))
+}

@@ -1,0 +1,32 @@
+// The parts that a second slope is added up from.
+
+import ./builder { Builder, nowhere, zero }
+import ./graph { TermId }
+
+// A number that's 0 where the test `unless` holds, and `amount` elsewhere. The test is kept apart,
+// so that a chain of operations on a still part needs it only once, at its end.
+pub data Share { amount: TermId, unless: TermId = nowhere }
+
+pub const no_share = Share { amount: zero }
+
+pub fn Share.formula(self, edit b: Builder) -> TermId { b.choose(@unless, zero, @amount) }
+
+pub fn Share.plus(self, edit b: Builder, other: Share) -> Share {
+  if other.amount == zero { return self }
+  if @amount == zero { return other }
+  if @unless == other.unless {
+    return Share { ..self, amount: b.add(@amount, other.amount) }
+  }
+
+  Share { amount: b.add(@formula(edit b), other.formula(edit b)) }
+}
+
+// The share has to be 0 where `still` holds. The factor may be undefined there, so 0 times it won't
+// do, unless it's just a number or a variable.
+pub fn Share.times(self, edit b: Builder, factor: TermId, still: TermId) -> Share {
+  if @unless == still or b.is_leaf(factor) {
+    return Share { ..self, amount: b.multiply(factor, @amount) }
+  }
+
+  Share { amount: b.multiply(factor, @formula(edit b)), unless: still }
+}
