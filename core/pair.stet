@@ -1,6 +1,8 @@
 // What happens to each node as two variables move, which may be the same one twice.
 
-import ./builder { Builder, zero }
+part pair_edges
+
+import ./builder { Builder, everywhere, zero }
 import ./curves { second_partial }
 import ./graph { TermId }
 import ./motion { Motion }
@@ -14,6 +16,8 @@ pub type Pair {
   first: read Motion,
   second: read Motion,
   slopes: Map<NodeId, Share> = Map(),
+  // A need that's met everywhere is left out.
+  needs: Map<(NodeId, Level), TermId> = Map(),
 }
 
 // Works out these outputs, given what happens as each variable moves alone.
@@ -26,7 +30,12 @@ pub fn Pair.new(
 ) -> Pair {
   var pair = Pair { nodes, first, second }
   parts = reached(outputs, id => pair.shared(nodes[Int(id)].shape.operands())).keys().sorted()
-  for id in parts { pair.slopes[id] = pair.find_slope(edit b, id) }
+  for id in parts {
+    pair.note_need(edit b, id, :continuous)
+    pair.note_need(edit b, id, :has_second_slopes)
+    pair.slopes[id] = pair.find_slope(edit b, id)
+  }
+
   pair
 }
 
@@ -38,19 +47,6 @@ fn Pair.shared(self, ids: [NodeId]) -> List<NodeId> {
 // Returns the node's second slope, which means something only where its condition holds.
 pub fn Pair.formula(self, edit b: Builder, id: NodeId?) -> TermId {
   @slope(id else return zero).formula(edit b)
-}
-
-pub fn Pair.condition(self, edit b: Builder, id: NodeId) -> TermId {
-  // The edges that only show when both variables move aren't found yet.
-  is_unsure = @slopes.any((part, _) => match @nodes[Int(part)].curve {
-    :call(_) => true
-    :power(_, exponent) => b.graph.terms[exponent] is not :number(_)
-    else => false
-  })
-
-  if is_unsure { return builder.nowhere }
-
-  b.all([@nodes[Int(id)].defined, @first.slope(id).smooth, @second.slope(id).smooth])
 }
 
 fn Pair.slope(self, id: NodeId) -> Share { @slopes.get(id) else no_share }

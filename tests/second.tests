@@ -72,3 +72,29 @@ test "a pair with no entry needs the conditions of its first slopes, but not the
   var at = second_table("f = exp(x) + y").at(Map.of_pairs([("x", 800.0), ("y", 0.0)]))
   expect at.second_slope("f", "x", "y") == :value(0.0)
 }
+
+test "a base of 0 has a second slope under a whole exponent that's still" {
+  found = second_table("f = x^k", ["x"])
+  expect ["0", "1", "2", "3"].map(k => exact_seconds(found, "f", ["0", k])) == ["0", "0", "2", "0"]
+  expect exact_seconds(found, "f", ["0", "5/2"]).starts_with("needs")
+  expect exact_seconds(second_table("f = x^k", ["x", "k"]), "f", ["0", "2"]) == "2, needs x != 0, 0"
+}
+
+test "a dose of 0 has second slopes of 0" {
+  found = second_table("f = top*dose^h/(ec^h + dose^h)", ["top", "h", "ec"])
+  var at = found.at(Map.of_pairs([("top", 10.0), ("dose", 0.0), ("h", 2.0), ("ec", 3.0)]))
+  expect at.second_slope("f", each("top", "h", "ec"), each("top", "h", "ec")) == :value(0.0)
+}
+
+test "a power that a still 0 fixes isn't itself still" {
+  expect exact_seconds(second_table("f = sqrt(dose^h)", ["h"]), "f", ["2", "0"])
+    == "needs dose^h > 0"
+}
+
+test "a test or a losing side has to stay defined as both variables move" {
+  hiding = each("max(@, 5)", "(if @ < 5 then 1 else 0)", "floor(@ + 0.5)")
+  for (power, expected) in [("x^y", "0, needs x != 0, 0"), ("abs(x)^y", "0, 1, 0")] {
+    found = second_table("f = x*y + {hiding.replace("@", power)}")
+    expect exact_seconds(found, "f", ["0", "2"]) == expected
+  }
+}

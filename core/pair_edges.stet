@@ -1,0 +1,69 @@
+// What a second slope needs besides its two first slopes.
+//
+// Those only look along two lines through a point, and a second slope needs the points between the
+// lines too. Both slopes of x^y hold at (0, 2), yet it's undefined just to the left and above.
+
+part of pair
+
+// How well a node has to behave as both variables move. Each level is only asked of a node that's
+// already that good for each variable alone, as far as its first slopes can tell.
+type Level =
+  // This is all that a test, or the losing side of a min, has to be.
+  | continuous
+  | has_second_slopes
+
+// Returns the test that the node is defined, and that its second slope is its formula.
+pub fn Pair.condition(self, edit b: Builder, id: NodeId) -> TermId {
+  b.all([@nodes[Int(id)].defined, @has_both_slopes(edit b, id), @need(id, :has_second_slopes)])
+}
+
+fn Pair.has_both_slopes(self, edit b: Builder, id: NodeId) -> TermId {
+  b.both(@first.slope(id).smooth, @second.slope(id).smooth)
+}
+
+// Returns what the node needs, to be at this level.
+fn Pair.need(self, id: NodeId?, level: Level) -> TermId {
+  @needs.get((id else return everywhere, level)) else everywhere
+}
+
+fn Pair.note_need(edit self, edit b: Builder, id: NodeId, level: Level) {
+  node = @nodes[Int(id)]
+  need = match node.shape {
+    :constant | :variable(_) => everywhere
+    :chain(links) => {
+      inner = b.all(links.map(link => @need(link.operand, level)))
+      if node.curve is :power(base, _) {
+        b.both(inner, @power_need(edit b, base, links, level))
+      } else {
+        inner
+      }
+    }
+    :call(_, _) => builder.nowhere
+    :plateau(operands, _) => b.all(operands.map(operand => @need(operand, :continuous)))
+    :extreme(first, second, contest) => b.both(
+      b.choose_test(contest.picks_first, @need(first, level), @need(first, :continuous)),
+      b.choose_test(contest.picks_second, @need(second, level), @need(second, :continuous)),
+    )
+    :branch(test, holds, taken, otherwise) => b.both(
+      @need(test, :continuous),
+      b.choose_test(holds, @need(taken, level), @need(otherwise, level)),
+    )
+  }
+
+  if need != everywhere { @needs[(id, level)] = need }
+}
+
+// The first slopes allow a base of 0 that moves with one variable, under a positive exponent that
+// moves with the other. That's only continuous if the base can't leave the domain.
+fn Pair.power_need(self, edit b: Builder, base: TermId, links: [Link], level: Level) -> TermId {
+  if level is :continuous and b.is_never_negative(base) { return everywhere }
+
+  has_still_operand =
+    b.either(@stillness(edit b, links[1].operand), @stillness(edit b, links[0].operand))
+  b.either(has_still_operand, b.compare(base, :unequal, zero))
+}
+
+// Returns the test that the node is still for both variables.
+fn Pair.stillness(self, edit b: Builder, id: NodeId) -> TermId {
+  b.both(@first.stillness(id), @second.stillness(id))
+}
