@@ -11,6 +11,9 @@ type Filling {
   arguments: List<Operand>,
   last_part: Part = :slopes,
   lap: Lap = Lap {},
+  // Says that the slope formulas will be differentiated, so their calls are read as an output's
+  // are.
+  is_for_second_slopes: Bool = false,
 }
 
 type Scope { filling: Filling, arguments: Map<Text, Operand>, part: Part }
@@ -88,6 +91,19 @@ fn Source.user_call(edit self, name: Str, arguments: [Operand]) -> Operand? {
   @push(rules.call(edit @terms, name, arguments, instance))
 }
 
+// Reads a call's slope formulas again, with all that their own slopes need. There's one for each
+// argument that the function has a slope in.
+pub fn Source.slope_formulas(edit self, function: Text, operands: [NodeId]) -> List<NodeId?>
+    fails ModelError {
+  if not @templates.has(function) { return List.filled(operands.size, none) }
+
+  arguments =
+    operands.map(id => Operand { node: id, value: @nodes[Int(id)].value, defined: everywhere })
+  filling = Filling { function, arguments, is_for_second_slopes: true }
+  instance = @outermost_instance(filling) catch TooDeep {} { fail :too_deep(function) }
+  instance.partials.map(partial => partial?.node)
+}
+
 // Says how much of its template a call brings in. One in a slope brings in the callee's slopes too,
 // since they may be all that shows where the callee jumps, and so where its caller has a corner.
 // A continuous one has no jumps to show.
@@ -99,6 +115,7 @@ fn Source.filling(self, function: Text, arguments: [Operand]) -> Filling {
   }
 
   scope = @scope else return whole
+  if scope.part is :slopes and scope.filling.is_for_second_slopes { return whole }
   if scope.part is :smooth or @templates.get(function)?.continuous == true {
     return Filling { ..whole, last_part: :domain }
   }

@@ -7,7 +7,7 @@ import ./joins { Joins }
 import ./mentions { Marks, are_mentions, output_names }
 import ./model { Definition, Model }
 import ./motion { Motion }
-import ./pair { Pair }
+import ./pair { Pair, SlopeFormulas }
 import ./problem { MissingSlope, ModelError }
 import ./rules { Node, NodeId }
 import ./slope_table { Entry, Output, SecondEntry, SecondSlopes, Table, has_cell }
@@ -34,7 +34,12 @@ pub fn differentiate(model: Model, variables: [Text], second_slopes: [Text] = []
   check_variables(source, variables)
   second_rows = named_rows(source, second_slopes)
   is_used = used_by_outputs(source)
-  check_templates(source, variables, is_used)
+  var missing = missing_slopes(source, variables, is_used)
+  if not missing.is_empty() {
+    // The error names what second slopes lack too.
+    missing.add_all(read_for_second_slopes(edit source, variables, second_rows).missing)
+    fail :missing_templates(missing.keys())
+  }
 
   users = users_of(source.nodes)
   rows = rows_of(source)
@@ -132,8 +137,9 @@ fn used_by_outputs(source: Source) -> List<Bool> {
   is_used
 }
 
-fn check_templates(source: Source, variables: [Text], is_used: [Bool]) fails ModelError {
-  var moves = List.filled(source.nodes.size, false), missing = Set<MissingSlope>()
+// Says of each node whether it mentions any of the variables.
+fn moved_by(source: Source, variables: [Text]) -> List<Bool> {
+  var moves = List.filled(source.nodes.size, false)
   for name in variables {
     if source.variables.get(name) is some(variable) { moves[Int(variable.node)] = true }
   }
@@ -142,7 +148,14 @@ fn check_templates(source: Source, variables: [Text], is_used: [Bool]) fails Mod
     if node.shape.operands().any(operand => moves[Int(operand)]) { moves[position] = true }
   }
 
+  moves
+}
+
+// Returns the slopes that the used nodes need, and that no template gives.
+fn missing_slopes(source: Source, variables: [Text], is_used: [Bool]) -> Set<MissingSlope> {
+  moves = moved_by(source, variables)
   is_watched = watched_for_jumps(source.nodes, is_used, moves)
+  var missing = Set<MissingSlope>()
   for position, node in source.nodes {
     :call(function, links) = node.shape else continue
 
@@ -156,7 +169,7 @@ fn check_templates(source: Source, variables: [Text], is_used: [Bool]) fails Mod
     }
   }
 
-  if not missing.is_empty() { fail :missing_templates(missing.keys()) }
+  missing
 }
 
 // Says of each node whether an output is made from it, or a template's formula that's looked at is.

@@ -253,7 +253,7 @@ fn Motion.all_still(self, edit b: Builder, nodes: [NodeId]) -> TermId {
   b.all(nodes.map(node => @stillness(node)))
 }
 
-fn Motion.continuity(self, node: NodeId?) -> TermId {
+pub fn Motion.continuity(self, node: NodeId?) -> TermId {
   @nearby.get(node else return everywhere)?.continuous else everywhere
 }
 

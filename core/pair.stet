@@ -2,7 +2,7 @@
 
 part pair_edges
 
-import ./builder { Builder, everywhere, zero }
+import ./builder { Builder, everywhere, one, zero }
 import ./curves { second_partial }
 import ./graph { TermId }
 import ./motion { Motion }
@@ -10,9 +10,13 @@ import ./rules { Link, Node, NodeId }
 import ./share { Share, no_share }
 import ./walks { reached }
 
+// The slope formulas that are differentiated, by their call and the position of their argument.
+pub type SlopeFormulas = Map<(NodeId, Size), NodeId>
+
 // Only the nodes that mention both variables are worked out. Any other has the second slope 0.
 pub type Pair {
   nodes: [Node],
+  formulas: read SlopeFormulas,
   first: read Motion,
   second: read Motion,
   slopes: Map<NodeId, Share> = Map(),
@@ -24,14 +28,22 @@ pub type Pair {
 pub fn Pair.new(
   edit b: Builder,
   nodes: [Node],
+  formulas: SlopeFormulas,
   outputs: [NodeId],
   first: Motion,
   second: Motion,
 ) -> Pair {
-  var pair = Pair { nodes, first, second }
-  parts = reached(outputs, id => pair.shared(nodes[Int(id)].shape.operands())).keys().sorted()
-  for id in parts {
+  var pair = Pair { nodes, formulas, first, second }
+
+  // A call's slope formulas can come after it, so they're finished before it needs them.
+  for id in reached(outputs, part => pair.shared(pair.looked_at(part))).keys().sorted() {
     pair.note_need(edit b, id, :continuous)
+    pair.note_need(edit b, id, :has_slopes)
+  }
+
+  for id in reached(outputs, part => pair.shared(nodes[Int(part)].shape.operands()))
+      .keys()
+      .sorted() {
     pair.note_need(edit b, id, :has_second_slopes)
     pair.slopes[id] = pair.find_slope(edit b, id)
   }
@@ -53,8 +65,8 @@ fn Pair.slope(self, id: NodeId) -> Share { @slopes.get(id) else no_share }
 
 fn Pair.find_slope(self, edit b: Builder, id: NodeId) -> Share {
   match @nodes[Int(id)].shape {
-    :constant | :variable(_) | :plateau(_, _) | :call(_, _) => no_share
-    :chain(links) => @chain_slope(edit b, id, links)
+    :constant | :variable(_) | :plateau(_, _) => no_share
+    :chain(links) | :call(_, links) => @chain_slope(edit b, id, links)
     // Where the first slopes hold at a tie, both sides are still.
     :extreme(first, second, contest) => @chosen(edit b, contest.picks_first, first, second)
     :branch(_, holds, taken, otherwise) => @chosen(edit b, holds, taken, otherwise)
@@ -87,6 +99,10 @@ fn Pair.change_in_partial(
   position: Size,
 ) -> Share {
   operand = links[position].operand
+  if @formulas.get((id, position)) is some(formula) {
+    return @crossed(edit b, one, operand, formula)
+  }
+
   var total = no_share
   for other, link in links {
     if @second.slope(link.operand).moving is none { continue }

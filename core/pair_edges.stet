@@ -10,6 +10,8 @@ part of pair
 type Level =
   // This is all that a test, or the losing side of a min, has to be.
   | continuous
+  // A template's slope formula has to be this.
+  | has_slopes
   | has_second_slopes
 
 // Returns the test that the node is defined, and that its second slope is its formula.
@@ -26,6 +28,24 @@ fn Pair.need(self, id: NodeId?, level: Level) -> TermId {
   @needs.get((id else return everywhere, level)) else everywhere
 }
 
+// Returns the nodes that this one's needs depend on.
+fn Pair.looked_at(self, id: NodeId) -> List<NodeId> {
+  node = @nodes[Int(id)]
+  :call(_, links) = node.shape else return node.shape.operands()
+
+  var parts = List<NodeId>()
+  for position, link in links {
+    if not @mentions_either(link.operand) { continue }
+    parts.push(link.operand)
+    parts.append(watched_parts(link, :has_slopes))
+    if @formulas.get((id, position)) is some(formula) { parts.push(formula) }
+  }
+
+  parts
+}
+
+fn Pair.mentions_either(self, id: NodeId) -> Bool { @first.reaches(id) or @second.reaches(id) }
+
 fn Pair.note_need(edit self, edit b: Builder, id: NodeId, level: Level) {
   node = @nodes[Int(id)]
   need = match node.shape {
@@ -38,7 +58,7 @@ fn Pair.note_need(edit self, edit b: Builder, id: NodeId, level: Level) {
         inner
       }
     }
-    :call(_, _) => builder.nowhere
+    :call(_, links) => @call_need(edit b, id, links, level)
     :plateau(operands, _) => b.all(operands.map(operand => @need(operand, :continuous)))
     :extreme(first, second, contest) => b.both(
       b.choose_test(contest.picks_first, @need(first, level), @need(first, :continuous)),
@@ -61,6 +81,45 @@ fn Pair.power_need(self, edit b: Builder, base: TermId, links: [Link], level: Le
   has_still_operand =
     b.either(@stillness(edit b, links[1].operand), @stillness(edit b, links[0].operand))
   b.either(has_still_operand, b.compare(base, :unequal, zero))
+}
+
+fn Pair.call_need(self, edit b: Builder, id: NodeId, links: [Link], level: Level) -> TermId {
+  var need = everywhere
+  for position, link in links {
+    if not @mentions_either(link.operand) { continue }
+
+    own = @template_need(edit b, link, @formulas.get((id, position)), level)
+    need =
+      b.all([need, @need(link.operand, level), b.either(@stillness(edit b, link.operand), own)])
+  }
+
+  need
+}
+
+// Returns what a call needs of its template, where this argument moves.
+fn Pair.template_need(self, edit b: Builder, link: Link, formula: NodeId?, level: Level) -> TermId {
+  inner: Level = if level is :continuous { :continuous } else { :has_slopes }
+  need = b.all(watched_parts(link, level).map(part => @steadiness(edit b, part, inner)))
+  if level is not :has_second_slopes { return need }
+
+  // With slopes in every direction, and not just in the other variable, both orders have to agree.
+  partial = formula else panic("a model that lacks a needed template is refused")
+  b.all([need, @has_both_slopes(edit b, partial), @need(partial, :has_slopes)])
+}
+
+// Returns the parts of a template that mustn't jump, where this argument moves.
+fn watched_parts(link: Link, level: Level) -> List<NodeId> {
+  if level is not :continuous and link.watched_for_corners is some(part) {
+    return link.watched + [part]
+  }
+
+  link.watched
+}
+
+// Returns the test that the node is continuous in each variable, and has what it needs at this
+// level.
+fn Pair.steadiness(self, edit b: Builder, id: NodeId, level: Level) -> TermId {
+  b.all([@first.continuity(id), @second.continuity(id), @need(id, level)])
 }
 
 // Returns the test that the node is still for both variables.

@@ -14,8 +14,41 @@ fn named_rows(source: Source, names: [Text]) -> List<Size> fails ModelError {
   rows
 }
 
-fn second_slopes_of(edit source: Source, variables: [Text], rows: [Size]) -> SecondSlopes {
+// What second slopes take from templates.
+data Reading {
+  formulas: SlopeFormulas,
+  // Says of each node whether a named output or one of those formulas is made from it.
+  is_used: List<Bool>,
+  missing: Set<MissingSlope>,
+}
+
+fn read_for_second_slopes(edit source: Source, variables: [Text], rows: [Size]) -> Reading {
+  moves = moved_by(source, variables)
+  outputs = rows.map(row => source.outputs[row].1.node)
+  var formulas = SlopeFormulas()
+  for id in parts_of(source.nodes, outputs) {
+    :call(function, links) = source.nodes[Int(id)].shape else continue
+    if not moves[Int(id)] { continue }
+
+    operands = links.map(link => link.operand)
+    for position, formula in source.slope_formulas(function, operands) {
+      if formula is some(part) and moves[Int(operands[position])] {
+        formulas[(id, position)] = part
+      }
+    }
+  }
+
+  used = parts_of(source.nodes, outputs + formulas.values())
+  is_used = List.filled_by(source.nodes.size, position => used.has(NodeId(position)))
+  Reading { formulas, missing: missing_slopes(source, variables, is_used), is_used }
+}
+
+fn second_slopes_of(edit source: Source, variables: [Text], rows: [Size]) -> SecondSlopes
+    fails ModelError {
   if rows.is_empty() { return SecondSlopes {} }
+
+  reading = read_for_second_slopes(edit source, variables, rows)
+  if not reading.missing.is_empty() { fail :missing_templates(reading.missing.keys()) }
 
   var columns = Map<NodeId, Size>(), outputs = Map<NodeId, List<Size>>()
   for column, name in variables {
@@ -26,26 +59,27 @@ fn second_slopes_of(edit source: Source, variables: [Text], rows: [Size]) -> Sec
     outputs.get_or_insert(source.outputs[row].1.node, []).push(row)
   }
 
-  SecondSlopes { rows, entries: second_entries(edit source.terms, source.nodes, outputs, columns) }
+  entries = second_entries(edit source.terms, source.nodes, reading, outputs, columns)
+  SecondSlopes { rows, entries }
 }
 
 // Returns the entries, given the rows of the outputs' nodes and the columns of the variables'.
 fn second_entries(
   edit terms: Builder,
   nodes: [Node],
+  reading: Reading,
   rows: Map<NodeId, List<Size>>,
   columns: Map<NodeId, Size>,
 ) -> List<SecondEntry> {
   joins = Joins.new(nodes, rows.keys(), columns.keys())
   users = users_of(nodes)
-  used = parts_of(nodes, rows.keys())
 
   var motions = Map<NodeId, Motion>(), waiting = copy columns, entries = List<SecondEntry>()
   for variable, earlier in columns {
     for (other, outputs) in joins.partners(nodes, variable, id => waiting.has(id)) {
       for id in [variable, other] {
         if not motions.has(id) {
-          motions[id] = motion_of(edit terms, nodes, mentioning(users, id), used)
+          motions[id] = motion_of(edit terms, nodes, mentioning(users, id), reading.is_used)
         }
       }
 
@@ -54,7 +88,7 @@ fn second_entries(
         motions.get(other),
         columns.get(other),
       ) else panic("both are variables that have been moved")
-      pair = Pair.new(edit terms, nodes, outputs, first, second)
+      pair = Pair.new(edit terms, nodes, reading.formulas, outputs, first, second)
       for output in outputs {
         formula = pair.formula(edit terms, output)
         condition = pair.condition(edit terms, output)
@@ -72,12 +106,12 @@ fn second_entries(
 }
 
 // Moves one variable, given the nodes that mention it, in order.
-fn motion_of(edit terms: Builder, nodes: [Node], moving: [NodeId], used: Set<NodeId>) -> Motion {
+fn motion_of(edit terms: Builder, nodes: [Node], moving: [NodeId], is_used: [Bool]) -> Motion {
   var motion = Motion.new()
   for id in moving {
     shape = nodes[Int(id)].shape
     motion.find_nearby(edit terms, id, shape)
-    if used.has(id) { _ = motion.find_slope(edit terms, id, shape) }
+    if is_used[Int(id)] { _ = motion.find_slope(edit terms, id, shape) }
   }
 
   motion

@@ -1,0 +1,104 @@
+// Second slopes of the user's functions, which come from their slope formulas.
+
+import slopes { Fraction, MissingSlope, NameError }
+import ./helpers { exact_seconds, second_table }
+import ./reference { exact_function }
+
+test "a template's slope formulas are differentiated in each argument" {
+  found = second_table("""
+    function parallel(a, b) \{
+      defined where a + b != 0
+      slope a = (b/(a + b))^2
+      slope b = (a/(a + b))^2
+    }
+    f = parallel(x, y); g = parallel(x, x)
+    """)
+
+  expect exact_seconds(found, "f", ["1", "2"]) == "-8/27, 4/27, -2/27"
+  expect exact_seconds(found, "g", ["1", "2"]) == "0, 0, 0"
+}
+
+fn inverse(_name: Str, arguments: [Fraction]) -> Fraction? { Fraction.whole(1).over(arguments[0]) }
+
+test "a slope formula can call its own function" {
+  found = second_table(
+    "function inv(u) \{ defined where u != 0; slope u = -inv(u)^2 }; f = inv(x)",
+    ["x"],
+  )
+  expect exact_seconds(found, "f", ["2"], inverse) == "1/4"
+}
+
+test "a corner in a slope formula, or in its helper, rules out just the second slope" {
+  found = second_table(
+    """
+      function relu(u) \{ continuous; slope u = if u > 0 then 1 else 0 }
+      function area(u) \{ slope u = {each("relu(u)", "max(u, 0)")} }
+      f = area(x); g = x^2 + area(max(x, 0))
+      """,
+    ["x"],
+  )
+
+  expect ["-1", "2", "0"].map(x => exact_seconds(found, "f", [x])) == ["0", "1", "needs x != 0"]
+  expect exact_seconds(found, "g", ["-1"]) == "2"
+
+  var at = found.exactly_at(Map.of_pairs([("x", Fraction.whole(0))]), exact_function)
+  expect at.slope("f", "x") == :value(Fraction.whole(0))
+}
+
+// Returns a table in x, where digamma's template ends with these lines.
+fn gammas(lines: Str, named: Text, more: Str = "") -> slopes.Table {
+  model = slopes.parse("""
+    function lgamma(u) \{ defined where u > 0; slope u = digamma(u) }
+    function digamma(u) \{ continuous; defined where u > 0; {lines} }
+    f = lgamma(x); g = x^2; {more}
+    """)
+  slopes.differentiate(model, ["x"], second_slopes: [named])
+}
+
+test "a helper needs a slope, even if it's continuous, but only for an output that's named" {
+  expect gammas("", "f") fails :missing_templates([
+    MissingSlope { function: "digamma", argument: 1 },
+  ])
+
+  found = gammas("", "g")
+  expect exact_seconds(found, "g", ["3"]) == "2"
+  expect found.second_entry("f", "x", "x") fails NameError.no_second_slopes("f")
+}
+
+test "a helper's own helper needs a template, though not a slope" {
+  slope = "slope u = trigamma(u)"
+  expect gammas(slope, "f") fails :missing_templates([
+    MissingSlope { function: "trigamma", argument: 1 },
+  ])
+
+  found = gammas(slope, "f", "function trigamma(u) \{ continuous; defined where u > 0 }")
+  expect "{found}".lines().has("  d2f/dx dx = trigamma(x)  where x > 0")
+}
+
+test "one error names what first and second slopes lack" {
+  expect gammas("", "f", "h = other(x)") fails :missing_templates([
+    MissingSlope { function: "other", argument: 1 },
+    MissingSlope { function: "digamma", argument: 1 },
+  ])
+}
+
+test "an argument that mentions no variable needs nothing new" {
+  model = "function p(u) \{}; function g(a, b) \{ slope a = a*p(b); slope b = p(a) }; f = g(x, y)"
+  expect "{second_table(model, ["x"])}".ends_with("d2f/dx dx = p(y)")
+  expect second_table(model) fails :missing_templates([MissingSlope { function: "p", argument: 1 }])
+}
+
+// Peano's a*b*(a^2 - b^2)/(a^2 + b^2) has such slopes. Its two orders give -1 and 1 at the origin.
+test "a mixed slope is ruled out where its two orders could differ" {
+  found = second_table("""
+    function g(a, b) \{ slope a = p(a, b); slope b = -p(b, a) }
+    function p(a, b) \{
+      continuous
+      slope a = if b == 0 then 0 else 4*a*b^3*(3*b^2 - a^2)/(a^2 + b^2)^3
+      slope b = if a == 0 then -1 else (a^2 - b^2)*(a^4 + 10*a^2*b^2 + b^4)/(a^2 + b^2)^3
+    }
+    f = g(x, y)
+    """)
+
+  expect exact_seconds(found, "f", ["0", "0"]) == "0, needs y != 0, 0"
+}
