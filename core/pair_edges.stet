@@ -33,7 +33,7 @@ fn Pair.looked_at(self, id: NodeId) -> List<NodeId> {
   node = @nodes[Int(id)]
   :call(_, links) = node.shape else return node.shape.operands()
 
-  var parts = List<NodeId>()
+  var parts: List<NodeId> = [@smooth_test(id)]
   for position, link in links {
     if not @mentions_either(link.operand) { continue }
     parts.push(link.operand)
@@ -42,6 +42,11 @@ fn Pair.looked_at(self, id: NodeId) -> List<NodeId> {
   }
 
   parts
+}
+
+fn Pair.smooth_test(self, call: NodeId) -> NodeId {
+  :call(smooth) = @nodes[Int(call)].curve else panic("the node is a call")
+  smooth
 }
 
 fn Pair.mentions_either(self, id: NodeId) -> Bool { @first.reaches(id) or @second.reaches(id) }
@@ -93,7 +98,29 @@ fn Pair.call_need(self, edit b: Builder, id: NodeId, links: [Link], level: Level
       b.all([need, @need(link.operand, level), b.either(@stillness(edit b, link.operand), own)])
   }
 
-  need
+  if level is :continuous { return need }
+
+  // The first slopes have to exist nearby, and a test such as `u >= 0` needn't hold there.
+  is_inside = @keeps_answer(edit b, @smooth_test(id), true)
+  b.both(need, b.either(@stillness(edit b, id), is_inside))
+}
+
+// Returns the test that this one has the answer here and nearby. Unlike its continuity, that can
+// come from either side of an `or`, so that `a != 0 or b != 0` has an edge only at the origin.
+fn Pair.keeps_answer(self, edit b: Builder, test: NodeId, answer: Bool) -> TermId {
+  node = @nodes[Int(test)]
+  (first, second, settled_by) = match node.shape {
+    :branch(first, _, some(second), none) => (first, second, false)
+    :branch(first, _, none, some(second)) => (first, second, true)
+    :plateau([negated], _) => return @keeps_answer(edit b, negated, not answer)
+    else => {
+      holds = if answer { node.value } else { b.opposite(node.value) }
+      return b.all([node.defined, holds, @steadiness(edit b, test, :continuous)])
+    }
+  }
+
+  sides = (@keeps_answer(edit b, first, answer), @keeps_answer(edit b, second, answer))
+  if answer == settled_by { b.either(sides.0, sides.1) } else { b.both(sides.0, sides.1) }
 }
 
 // Returns what a call needs of its template, where this argument moves.

@@ -102,3 +102,38 @@ test "a mixed slope is ruled out where its two orders could differ" {
 
   expect exact_seconds(found, "f", ["0", "0"]) == "0, needs y != 0, 0"
 }
+
+// This describes u*abs(u), which has a slope at 0 and no second one.
+test "a second slope needs its template to be smooth nearby" {
+  region =
+    each("u >= 0", "not u < 0", "u < 9 and u >= 0", "u > 0 or u == 0", "not (u > 9 or u < 0)")
+  found = second_table(
+    "function g(u) \{ smooth where {region}; slope u = 2*u }; f = g(x); h = x^2 + g(max(x, 0))",
+    ["x"],
+  )
+  expect exact_seconds(found, "f", ["1"]) == "2" and exact_seconds(found, "h", ["-1"]) == "2"
+
+  var at = found.at(Map.of_pairs([("x", 0.0)]))
+  expect at.slope("f", "x") == :value(0.0) and at.second_slope("f", "x", "x") is :may_not_exist(_)
+}
+
+// Below b = 0, g could be b^2*abs(a), which has no slope in a just below the origin.
+test "so does it need a helper to be" {
+  found = second_table("""
+    function g(a, b) \{ slope a = p(a, b); slope b = q(a, b) }
+    function p(a, b) \{ smooth where b >= 0; slope a = 0; slope b = 0 }
+    function q(a, b) \{ smooth where b >= 0; slope a = 0; slope b = 0 }
+    f = g(x, y)
+    """)
+
+  expect exact_seconds(found, "f", ["0", "0"]) == "0, needs y > 0, needs y > 0"
+}
+
+test "either side of an `or` can keep a template smooth" {
+  region = each("a != 0 or b != 0", "not (a == 0 and b == 0)")
+  found = second_table(
+    "function g(a, b) \{ smooth where {region}; slope a = b; slope b = a }; f = g(x, y)"
+  )
+  expect exact_seconds(found, "f", ["0", "1"]) == "0, 1, 0"
+  expect exact_seconds(found, "f", ["1", "0"]) == "0, 1, 0"
+}
