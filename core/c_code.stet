@@ -52,10 +52,19 @@ pub fn write(slopes: Table, name: Str) -> Text fails CodeError {
     body.push("  slopes[{position}] = {answer(tests, entry.formula)};")
   }
 
+  for position, entry in slopes.second_entries {
+    tests = [slopes.outputs[entry.row].defined, entry.condition]
+    body.push("  seconds[{position}] = {answer(tests, entry.formula)};")
+  }
+
+  // No name here has an underscore, so none can hide one of the user's functions.
+  var parameters = "const double *inputs, double *values, double *slopes"
+  if not slopes.second_rows.is_empty() { parameters.add(", double *seconds") }
+
   var lines: List<Text> = ["#include <math.h>"]
   lines.append(prototypes.keys())
   lines.push(no_fusing)
-  lines.push("void {name}(const double *inputs, double *values, double *slopes) \{")
+  lines.push("void {name}({parameters}) \{")
   lines.append(body)
   lines.push("}\n")
   lines.join("\n")

@@ -238,7 +238,8 @@ pub fn Table.inputs(self) -> List<Text> {
 
 // Writes a C function, `void name(const double *inputs, double *values, double *slopes)`, whose
 // arrays are in the order of `inputs()`, `outputs` and `entries`. A value or a slope is NaN where
-// its conditions don't hold, and where `at` would fail because a number isn't finite.
+// its conditions don't hold, and where `at` would fail because a number isn't finite. If any output
+// was named for second slopes, there's also `double *seconds`, in the order of `second_entries`.
 //
 // The user's function f is called as `name_f`. Every term is worked out, even in a branch that
 // isn't taken, so it has to return something for any arguments.

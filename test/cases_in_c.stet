@@ -4,10 +4,18 @@ import exec
 import io
 import slopes
 
-// The inputs are C's text for them. The values are expected first, and then the slopes.
-fn check_case(model: Str, variables: [Text], inputs: Str, expected: Str) {
-  found = slopes.differentiate(slopes.parse(model), variables)
-  count = found.outputs.size + found.entries.size
+// The inputs are C's text for them. The values are expected first, and then the slopes. If any
+// outputs are named, it's just the second slopes.
+fn check_case(model: Str, variables: [Text], inputs: Str, expected: Str, named: [Text] = []) {
+  found = slopes.differentiate(slopes.parse(model), variables, second_slopes: named)
+  before_second = found.outputs.size + found.entries.size
+  count = before_second + found.second_entries.size
+  (start, more) = if named.is_empty() {
+    (0, "")
+  } else {
+    (before_second, ", results + {before_second}")
+  }
+
   io.save(
     "tmp/case.c",
     """
@@ -15,8 +23,8 @@ fn check_case(model: Str, variables: [Text], inputs: Str, expected: Str) {
       #include <stdio.h>
       double inputs[] = \{{inputs}}, results[{count}];
       int main(void) \{
-        model(inputs, results, results + {found.outputs.size});
-        for (int r = 0; r < {count}; r++) \{
+        model(inputs, results, results + {found.outputs.size}{more});
+        for (int r = {start}; r < {count}; r++) \{
           isnan(results[r]) ? puts("NaN") : printf("%.17g\\n", results[r] + 0.0);
         }
       }
@@ -63,9 +71,30 @@ fn check_powers() {
   }
 }
 
+fn check_second_slopes() {
+  xyz: List<Text> = ["x", "y", "z"]
+  check_case(
+    "f = 100*(y - x^2)^2 + (1 - x)^2; g = x^3*y/3 + z",
+    xyz,
+    "1, 1, 1",
+    "802 -400 200 2 1",
+    ["f", "g"],
+  )
+  check_case("f = abs(x) + y^2; g = x*abs(y); h = (x + y)/z", xyz, "1, 0, 0", "2 NaN NaN NaN NaN", [
+    "f", "g", "h",
+  ])
+  check_case("f = exp(x^2); g = x^2*floor(days/49)", ["x", "days"], "26.55, 49", "NaN 2 NaN", [
+    "f", "g",
+  ])
+
+  // The function takes the array even if there's nothing to put in it.
+  check_case("f = abs(x)", ["x"], "1", "", ["f"])
+}
+
 fn main() {
   io.make_folders("tmp")
   check_steps()
   check_overflows()
   check_powers()
+  check_second_slopes()
 }

@@ -22,12 +22,13 @@ const functions = """
     double m##_knee(double u) \{ return u > 0 ? u : 0; } \\
     double m##_area(double u) \{ return u > 0 ? u * u / 2 : 0; } \\
     double m##_parallel(double a, double b) \{ return a * b / (a + b); }
-  static void run(void (*model)(const double *, double *, double *), int rows, int entries) \{
+  typedef void Model(const double *, double *, double *, double *);
+  static void run(Model *model, int rows, int entries, int seconds) \{
     const double at[] = \{-1, 0, 0.5, 1, 2, 800, -1e308, INFINITY, NAN};
     for (int i = 0; i < 81; i++) \{
-      double inputs[] = \{at[i / 9], at[i % 9]}, results[rows + entries];
-      model(inputs, results, results + rows);
-      for (int r = 0; r < rows + entries; r++) \{
+      double inputs[] = \{at[i / 9], at[i % 9]}, results[rows + entries + seconds];
+      model(inputs, results, results + rows, results + rows + entries);
+      for (int r = 0; r < rows + entries + seconds; r++) \{
         isnan(results[r]) ? puts("none") : printf("%.17g\\n", results[r]);
       }
     }
@@ -59,6 +60,11 @@ fn expected_results(found: Table, x: F64, y: F64) -> List<F64?> {
     results.push(if answer is :value(slope) { slope } else { none })
   }
 
+  for entry in found.second_entries {
+    answer = at.second_slope_of(entry) catch slopes.EvaluationError.not_finite { :undefined }
+    results.push(if answer is :value(slope) { slope } else { none })
+  }
+
   results
 }
 
@@ -72,9 +78,12 @@ fn main() {
   for seed in 0..model_count {
     var generator = Generator.new(u64(seed), is_rational: seed % 2 == 0)
     text = written_model(generator.model(1 + seed / 2 % 4))
-    found = slopes.differentiate(slopes.parse("{templates}; {text}"), ["x", "y"])
+    found = slopes.differentiate(slopes.parse("{templates}; {text}"), ["x", "y"], second_slopes: [
+      "f", "h", "k",
+    ])
     code.add("{found.c_code("m{seed}")}FUNCTIONS(m{seed})\n")
-    calls.add("  run(m{seed}, {found.outputs.size}, {found.entries.size});\n")
+    sizes = "{found.outputs.size}, {found.entries.size}, {found.second_entries.size}"
+    calls.add("  run(m{seed}, {sizes});\n")
     models.push((text, found))
   }
 
