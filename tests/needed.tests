@@ -2,22 +2,12 @@
 
 import random
 import slopes { MissingSlope }
-import ./random_models {
-  Formula, Generator, Question, one_argument_functions, templates, written_model,
-}
-import ./reference { mentions }
+import ./random_models { Formula, Generator, one_argument_functions, templates, written_model }
+import ./reference { mentions, parts_of }
 
 // Notes each argument of one of the user's functions that mentions the variable.
 fn note_needs(edit needs: Set<MissingSlope>, formula: Formula, variable: Str) {
-  parts: List<Formula> = match formula {
-    :number(_) | :variable(_) => []
-    :named(_, a) | :power(a, _) | :one(_, a) => [a]
-    :two(_, a, b) => [a, b]
-    :extreme(_, sides) => sides
-    :conditional(when, a, b) => sides_of(when) + [a, b]
-  }
-
-  for index, part in parts {
+  for index, part in parts_of(formula) {
     note_needs(edit needs, part, variable)
     if called_function(formula) is some(function) and mentions(part, variable) {
       _ = needs.add(MissingSlope { function, argument: index + 1 })
@@ -30,14 +20,6 @@ fn called_function(formula: Formula) -> Text? {
     :one(name, _) if one_argument_functions.has(name) => name
     :two("parallel", _, _) => "parallel"
     else => none
-  }
-}
-
-fn sides_of(question: Question) -> List<Formula> {
-  match question {
-    :compare(_, a, b) => [a, b]
-    :joined(_, a, b) => sides_of(a) + sides_of(b)
-    :negated(inner) => sides_of(inner)
   }
 }
 

@@ -52,6 +52,42 @@ fn asks_about(question: Question, variable: Str) -> Bool {
   }
 }
 
+// Returns what the formula is directly made from, counting the sides of its tests.
+pub fn parts_of(formula: Formula) -> List<Formula> {
+  match formula {
+    :number(_) | :variable(_) => []
+    :named(_, a) | :power(a, _) | :one(_, a) => [a]
+    :two(_, a, b) => [a, b]
+    :extreme(_, sides) => sides
+    :conditional(when, a, b) => sides_of(when) + [a, b]
+  }
+}
+
+fn sides_of(question: Question) -> List<Formula> {
+  match question {
+    :compare(_, a, b) => [a, b]
+    :joined(_, a, b) => sides_of(a) + sides_of(b)
+    :negated(inner) => sides_of(inner)
+  }
+}
+
+// Says whether any part of the formula joins the two variables, as README.md defines that.
+pub fn joins(formula: Formula, p: Str, q: Str) -> Bool {
+  is_joined_here = match formula {
+    :number(_) | :variable(_) | :named(_, _) | :extreme(_, _) | :conditional(_, _, _) => false
+    :one("abs" | "sign" | "floor", _) | :two("+" | "-", _, _) => false
+    :two("*", a, b) => are_across(a, b, p, q)
+    :two("/", a, b) => are_across(a, b, p, q) or are_across(b, b, p, q)
+    :power(_, _) | :one(_, _) | :two(_, _, _) => mentions(formula, p) and mentions(formula, q)
+  }
+
+  is_joined_here or parts_of(formula).any(part => joins(part, p, q))
+}
+
+fn are_across(a: Formula, b: Formula, p: Str, q: Str) -> Bool {
+  (mentions(a, p) and mentions(b, q)) or (mentions(a, q) and mentions(b, p))
+}
+
 // A point, and the variable that moves from it.
 pub data Place { x: Real, y: Real, moving: Text }
 
@@ -237,4 +273,50 @@ fn answer(at: Place, question: Question) -> (Bool, Course)? {
       (not holds, course)
     }
   }
+}
+
+// Says whether a second slope may be ruled out though both first slopes hold. The two places differ
+// only in the variable that moves. A part that's hidden, as a test is, only has to stay continuous.
+pub fn has_second_edge(at: [Place], formula: Formula, is_hidden: Bool = false) -> Bool {
+  match formula {
+    // These two have a corner in their slope formulas.
+    :one("cap" | "area", a) if not is_hidden and is_moving_zero(at, a) => true
+    :two("^", a, b)
+      if is_moving_zero(at, a) and moves(at, b) and (not is_hidden or root_edge(a) is :jump) => true
+    :one("sign" | "floor", a) => has_second_edge(at, a, is_hidden: true)
+    :extreme(_, sides) => {
+      value = value_of(at, formula)
+      sides.any(
+        side => has_second_edge(at, side, is_hidden or value_of(at, side).compare(value) != 0)
+      )
+    }
+    :conditional(when, a, b) => {
+      asks_at_second_edge(at, when)
+        or has_second_edge(at, if answer(at[0], when)?.0 == true { a } else { b }, is_hidden)
+    }
+    else => parts_of(formula).any(part => has_second_edge(at, part, is_hidden))
+  }
+}
+
+fn asks_at_second_edge(at: [Place], question: Question) -> Bool {
+  match question {
+    :compare(_, a, b) => [a, b].any(side => has_second_edge(at, side, is_hidden: true))
+    :joined(word, a, b) => {
+      asks_at_second_edge(at, a)
+        or (answer(at[0], a)?.0 != (word == "or") and asks_at_second_edge(at, b))
+    }
+    :negated(inner) => asks_at_second_edge(at, inner)
+  }
+}
+
+fn value_of(at: [Place], formula: Formula) -> Real {
+  evaluate(at[0], formula)?.value else panic("a part that's used is defined")
+}
+
+fn moves(at: [Place], formula: Formula) -> Bool {
+  at.any(place => evaluate(place, formula)?.course != :still)
+}
+
+fn is_moving_zero(at: [Place], formula: Formula) -> Bool {
+  value_of(at, formula).sign() == 0 and moves(at, formula)
 }
