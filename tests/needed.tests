@@ -59,6 +59,10 @@ test "the structural zeros are the variables that an output never mentions" (see
 // A call of the function with this number. Each argument is "a", "b" or "1".
 data Call { callee: Int, arguments: List<Text> }
 
+fn Call.moving_arguments(self, moves: [Bool]) -> List<Bool> {
+  @arguments.map(name => (name == "a" and moves[0]) or (name == "b" and moves[1]))
+}
+
 // A function of a and b. For each of those, it has the calls that its slope makes.
 data Helper { has_template: Bool, continuous: Bool, calls: List<List<Call>> }
 
@@ -89,7 +93,7 @@ fn note_helpers(edit needs: Set<MissingSlope>, helpers: [Helper], number: Int, m
   for position, calls in helpers[number].calls {
     if not moves[position] { continue }
     for call in calls {
-      inner = call.arguments.map(name => (name == "a" and moves[0]) or (name == "b" and moves[1]))
+      inner = call.moving_arguments(moves)
       if not helpers[call.callee].has_template {
         for index, is_moving in inner {
           if is_moving {
@@ -104,9 +108,20 @@ fn note_helpers(edit needs: Set<MissingSlope>, helpers: [Helper], number: Int, m
   }
 }
 
+// Notes what the first helper's slope formulas would need as outputs.
+fn note_second_needs(edit needs: Set<MissingSlope>, helpers: [Helper], moves: [Bool]) {
+  for position, calls in helpers[0].calls {
+    if not moves[position] { continue }
+    for call in calls.filter(each => helpers[each.callee].has_template) {
+      note_helpers(edit needs, helpers, call.callee, call.moving_arguments(moves))
+    }
+  }
+}
+
 test "the error names just the helpers that the slopes which are looked at need" (
   seed: u64,
   asks_y: Bool,
+  asks_second: Bool,
 ) {
   var rng = random.new(seed), text = "f = h0(x, y)", needs = Set<MissingSlope>()
   helpers = List.filled_by(helper_count, number => random_helper(edit rng, number))
@@ -115,8 +130,15 @@ test "the error names just the helpers that the slopes which are looked at need"
   }
 
   note_helpers(edit needs, helpers, 0, [true, asks_y])
+  if asks_second { note_second_needs(edit needs, helpers, [true, asks_y]) }
+
   variables: List<Text> = if asks_y { ["x", "y"] } else { ["x"] }
-  _ = slopes.differentiate(slopes.parse(text), variables) catch :missing_templates(named) {
+  second_slopes: List<Text> = if asks_second { ["f"] } else { [] }
+  _ = slopes.differentiate(
+    slopes.parse(text),
+    variables,
+    second_slopes,
+  ) catch :missing_templates(named) {
     expect Set.of(named) == needs and named.size == needs.size and not needs.is_empty()
     return
   }

@@ -1,7 +1,8 @@
 // Second slopes of the user's functions, which come from their slope formulas.
 
 import slopes { Fraction, MissingSlope, NameError }
-import ./helpers { exact_seconds, second_table }
+import ./helpers { exact_seconds, fractions, second_table }
+import ./random_models { Generator, templates, written }
 import ./reference { exact_function }
 
 test "a template's slope formulas are differentiated in each argument" {
@@ -136,4 +137,23 @@ test "either side of an `or` can keep a template smooth" {
   )
   expect exact_seconds(found, "f", ["0", "1"]) == "0, 1, 0"
   expect exact_seconds(found, "f", ["1", "0"]) == "0, 1, 0"
+}
+
+test "a call's second slope is the first slope of its slope formula, and holds just where that does" (
+  seed: u64,
+) {
+  var generator = Generator.new(seed)
+  formula = written(generator.formula(3))
+  model = "{templates}; function g(x, y) \{ slope x = {formula} }; f = g(x, y); slope = {formula}"
+  found = slopes.differentiate(slopes.parse(model), ["x"], second_slopes: ["f"])
+  for x in ["-1", "0", "1/2", "1", "2"] {
+    for y in ["-1", "0", "1"] {
+      var at = found.exactly_at(fractions(x, y), exact_function)
+      second = at.second_slope("f", "x", "x")
+      match at.slope("slope", "x") {
+        :value(expected) => expect second == :value(expected)
+        else => expect second is :may_not_exist(_)
+      }
+    }
+  }
 }
