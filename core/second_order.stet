@@ -83,11 +83,9 @@ fn second_entries(
         }
       }
 
-      (some(first), some(second), some(later)) = (
-        motions.get(variable),
-        motions.get(other),
-        columns.get(other),
-      ) else panic("both are variables that have been moved")
+      first = motions.get(variable) else panic("it's been moved")
+      second = motions.get(other) else panic("it's been moved")
+      later = columns.get(other) else panic("a partner is one of the variables")
       pair = Pair.new(edit terms, nodes, reading.formulas, outputs, first, second)
       for output in outputs {
         formula = pair.formula(edit terms, output)
@@ -98,6 +96,7 @@ fn second_entries(
       }
     }
 
+    // All of this variable's pairs are done.
     _ = waiting.swap_remove(variable)
     _ = motions.swap_remove(variable)
   }
