@@ -2,11 +2,60 @@
 
 import ./builder { Builder, one, zero }
 import ./graph { Builtin, TermId }
+import ./meaning { Values }
+import ./ratio { Ratio }
 import ./rules { Node }
+
+// The textbook's second partial derivative. This is none where the proofs can't say what that is.
+spec fn textbook_partial(at: Values, node: Node, first: Int, second: Int) -> Ratio? {
+  match node.curve {
+    :straight => Ratio.whole(0)
+    :product => Ratio.whole(if first == second { 0 } else { 1 })
+    :reciprocal(u) => {
+      x = try at.number(u)
+      if x.top != 0 { Ratio.whole(2).over(x.times(x).times(x)) } else { none }
+    }
+    :power(u, n) if first == 0 and second == 0 => textbook_power(try at.number(u), try at.number(n))
+    :builtin(function, u) => textbook_curve(function, try at.number(u), try at.number(node.value))
+    :power(_, _) | :call(_) => none
+  }
+}
+
+// The second slope of a whole power in its base.
+spec fn textbook_power(x: Ratio, n: Ratio) -> Ratio? {
+  if n.bottom != 1 or (x.top == 0 and n.top < 0) { return none }
+  if n.top is 0 | 1 { return Ratio.whole(0) }
+  n.times(Ratio.whole(n.top - 1)).times(x.power(n.top - 2))
+}
+
+// The second slope of a function at x, where its value is y.
+spec fn textbook_curve(function: Builtin, x: Ratio, y: Ratio) -> Ratio? {
+  unit = Ratio.whole(1)
+  match function {
+    :abs | :sign | :floor => Ratio.whole(0)
+    :sqrt => if y.top != 0 {
+      Ratio.whole(-1).over(Ratio.whole(4).times(y.times(y).times(y)))
+    } else {
+      none
+    }
+    :exp => y
+    :ln => if x.top != 0 { Ratio.whole(-1).over(x.times(x)) } else { none }
+    :sin | :cos => y.negated()
+    :tan => Ratio.whole(2).times(y).times(unit.plus(y.times(y)))
+    :atan => Ratio.whole(-2).times(x).over(unit.plus(x.times(x)).times(unit.plus(x.times(x))))
+    :tanh => Ratio.whole(-2).times(y).times(unit.minus(y.times(y)))
+  }
+}
 
 // Returns the node's second partial derivative in the operands at these positions. It means
 // something only where both of those can move without meeting one of the operation's edges.
 pub fn second_partial(edit b: Builder, node: Node, first: Size, second: Size) -> TermId {
+  claim every at: Values {
+    if at.fit(b.graph) and textbook_partial(at, node, first, second) is some(partial) {
+      at.number(result) == partial
+    }
+  }
+
   match node.curve {
     :straight => zero
     :product => if first == second { zero } else { one }
@@ -23,6 +72,15 @@ pub fn second_partial(edit b: Builder, node: Node, first: Size, second: Size) ->
 
 // The exponents 0 and 1 give a straight line, even at a base of 0, where u^(n - 2) is undefined.
 fn twice_by_base(edit b: Builder, u: TermId, n: TermId) -> TermId {
+  claim every at: Values {
+    if at.fit(b.graph)
+        and at.number(u) is some(x)
+        and at.number(n) is some(y)
+        and textbook_power(x, y) is some(slope) {
+      at.number(result) == slope
+    }
+  }
+
   is_straight = b.either(b.compare(n, :equal, zero), b.compare(n, :equal, one))
   factor = b.multiply(n, b.subtract(n, one))
   b.choose(is_straight, zero, b.multiply(factor, b.power(u, b.subtract(n, b.whole(2)))))
@@ -40,6 +98,15 @@ fn by_base_and_exponent(edit b: Builder, u: TermId, n: TermId) -> TermId {
 
 // Returns the second slope of a function at u, where it has this value.
 fn builtin_curve(edit b: Builder, function: Builtin, u: TermId, value: TermId) -> TermId {
+  claim every at: Values {
+    if at.fit(b.graph)
+        and at.number(u) is some(x)
+        and at.number(value) is some(y)
+        and textbook_curve(function, x, y) is some(slope) {
+      at.number(result) == slope
+    }
+  }
+
   match function {
     :abs | :sign | :floor => zero
     :sqrt => b.divide(b.whole(-1), b.multiply(b.whole(4), cube(edit b, value)))

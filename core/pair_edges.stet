@@ -112,6 +112,7 @@ fn Pair.keeps_answer(self, edit b: Builder, test: NodeId, answer: Bool) -> TermI
   (first, second, settled_by) = match node.shape {
     :branch(first, _, some(second), none) => (first, second, false)
     :branch(first, _, none, some(second)) => (first, second, true)
+    // allow(may-not-terminate): This walks down one test, whose depth was limited as it was read.
     :plateau([negated], _) => return @keeps_answer(edit b, negated, not answer)
     else => {
       holds = if answer { node.value } else { b.opposite(node.value) }

@@ -2,6 +2,8 @@
 
 import ./builder { Builder, nowhere, zero }
 import ./graph { TermId }
+import ./meaning { Values }
+import ./ratio { Ratio }
 
 // A number that's 0 where the test `unless` holds, and `amount` elsewhere. The test is kept apart,
 // so that a chain of operations on a still part needs it only once, at its end.
@@ -9,9 +11,25 @@ pub data Share { amount: TermId, unless: TermId = nowhere }
 
 pub const no_share = Share { amount: zero }
 
-pub fn Share.formula(self, edit b: Builder) -> TermId { b.choose(@unless, zero, @amount) }
+spec fn Share.at(self, at: Values) -> Ratio? {
+  if try at.truth(@unless) { Ratio.whole(0) } else { at.number(@amount) }
+}
+
+pub fn Share.formula(self, edit b: Builder) -> TermId {
+  claim every at: Values {
+    if at.fit(b.graph) and @at(at) is some(x) { at.number(result) == x }
+  }
+
+  b.choose(@unless, zero, @amount)
+}
 
 pub fn Share.plus(self, edit b: Builder, other: Share) -> Share {
+  claim every at: Values {
+    if at.fit(b.graph) and @at(at) is some(x) and other.at(at) is some(y) {
+      result.at(at) == x.plus(y)
+    }
+  }
+
   if other.amount == zero { return self }
   if @amount == zero { return other }
   if @unless == other.unless {
@@ -24,6 +42,21 @@ pub fn Share.plus(self, edit b: Builder, other: Share) -> Share {
 // The share has to be 0 where `still` holds. The factor may be undefined there, so 0 times it won't
 // do, unless it's just a number or a variable.
 pub fn Share.times(self, edit b: Builder, factor: TermId, still: TermId) -> Share {
+  claim every at: Values {
+    if at.fit(b.graph) and at.truth(still) == true and @at(at) == Ratio.whole(0) {
+      result.at(at) == Ratio.whole(0)
+    }
+  }
+
+  claim every at: Values {
+    if at.fit(b.graph)
+        and at.truth(still) == false
+        and @at(at) is some(x)
+        and at.number(factor) is some(y) {
+      result.at(at) == y.times(x)
+    }
+  }
+
   if @unless == still or b.is_leaf(factor) {
     return Share { ..self, amount: b.multiply(factor, @amount) }
   }
