@@ -4,11 +4,11 @@ import ./builder { Builder, one, zero }
 import ./graph { Builtin, TermId }
 import ./meaning { Values }
 import ./ratio { Ratio }
-import ./rules { Node }
+import ./rules { Curve }
 
 // The textbook's second partial derivative. This is none where the proofs can't say what that is.
-spec fn textbook_partial(at: Values, node: Node, first: Int, second: Int) -> Ratio? {
-  match node.curve {
+spec fn textbook_partial(at: Values, curve: Curve, value: Int, first: Int, second: Int) -> Ratio? {
+  match curve {
     :straight => Ratio.whole(0)
     :product => Ratio.whole(if first == second { 0 } else { 1 })
     :reciprocal(u) => {
@@ -16,8 +16,8 @@ spec fn textbook_partial(at: Values, node: Node, first: Int, second: Int) -> Rat
       if x.top != 0 { Ratio.whole(2).over(x.times(x).times(x)) } else { none }
     }
     :power(u, n) if first == 0 and second == 0 => textbook_power(try at.number(u), try at.number(n))
-    :builtin(function, u) => textbook_curve(function, try at.number(u), try at.number(node.value))
-    :power(_, _) | :call(_) => none
+    :builtin(function, u) => textbook_curve(function, try at.number(u), try at.number(value))
+    :power(_, _) => none
   }
 }
 
@@ -47,26 +47,31 @@ spec fn textbook_curve(function: Builtin, x: Ratio, y: Ratio) -> Ratio? {
   }
 }
 
-// Returns the node's second partial derivative in the operands at these positions. It means
-// something only where both of those can move without meeting one of the operation's edges.
-pub fn second_partial(edit b: Builder, node: Node, first: Size, second: Size) -> TermId {
+// Returns an operation's second partial derivative in the operands at these positions, given its
+// value. It means something only where both of those can move without meeting one of its edges.
+pub fn second_partial(
+  edit b: Builder,
+  curve: Curve,
+  value: TermId,
+  first: Size,
+  second: Size,
+) -> TermId {
   claim every at: Values {
-    if at.fit(b.graph) and textbook_partial(at, node, first, second) is some(partial) {
+    if at.fit(b.graph) and textbook_partial(at, curve, value, first, second) is some(partial) {
       at.number(result) == partial
     }
   }
 
-  match node.curve {
+  match curve {
     :straight => zero
     :product => if first == second { zero } else { one }
     :reciprocal(u) => b.divide(b.whole(2), cube(edit b, u))
     :power(u, n) => match (first, second) {
       (0, 0) => twice_by_base(edit b, u, n)
-      (1, 1) => twice_by_exponent(edit b, u, node.value)
+      (1, 1) => twice_by_exponent(edit b, u, value)
       else => by_base_and_exponent(edit b, u, n)
     }
-    :builtin(function, u) => builtin_curve(edit b, function, u, node.value)
-    :call(_) => panic("a call's second slopes come from its template")
+    :builtin(function, u) => builtin_curve(edit b, function, u, value)
   }
 }
 

@@ -6,7 +6,8 @@ import ./source { Source }
 fn shown(formula: Str, first: Size = 0, second: Size = 0) -> Text {
   var source = Source.new(parser.parse_model("f = {formula}"))
   node = source.nodes[Int(source.outputs[0].1.node)]
-  partial = second_partial(edit source.terms, node, first, second)
+  :chain(_, curve) = node.shape else panic("the chain rule applies")
+  partial = second_partial(edit source.terms, curve, node.value, first, second)
   showing.show(source.terms.graph, partial)
 }
 

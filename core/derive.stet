@@ -157,7 +157,7 @@ fn missing_slopes(source: Source, variables: [Text], is_used: [Bool]) -> Set<Mis
   is_watched = watched_for_jumps(source.nodes, is_used, moves)
   var missing = Set<MissingSlope>()
   for position, node in source.nodes {
-    :call(function, links) = node.shape else continue
+    :call(function, links, _) = node.shape else continue
 
     // A function that only a slope formula calls needs a template, but that needs no slopes.
     lacks_template = is_watched[position] and not source.has_template(function)
@@ -179,7 +179,7 @@ fn watched_for_jumps(nodes: [Node], is_used: [Bool], moves: [Bool]) -> List<Bool
     if not is_watched[position] { continue }
     for operand in node.shape.operands() { is_watched[Int(operand)] = true }
 
-    :call(_, links) = node.shape else continue
+    :call(_, links, _) = node.shape else continue
     for link in links {
       if not moves[Int(link.operand)] { continue }
       for part in link.watched { is_watched[Int(part)] = true }

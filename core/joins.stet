@@ -51,13 +51,14 @@ pub fn Joins.partners(
 
 // Returns the parts whose variables this node joins with the one that the moving nodes mention.
 fn joined_parts(id: NodeId, node: Node, moving: Set<NodeId>) -> List<NodeId> {
-  match node.curve {
-    :straight => []
-    :product => {
+  match node.shape {
+    :chain(_, :straight) | :plateau(_, _) | :extreme(_, _, _) | :branch(_, _, _, _) => []
+    :constant | :variable(_) => []
+    :chain(_, :product) => {
       [u, v] = node.shape.operands() else panic("a product's node has two factors")
       [(u, v), (v, u)].filter(sides => moving.has(sides.0)).map(sides => sides.1)
     }
-    :reciprocal(_) | :power(_, _) | :builtin(_, _) | :call(_) => [id]
+    :chain(_, :reciprocal(_) | :power(_, _) | :builtin(_, _)) | :call(_, _, _) => [id]
   }
 }
 

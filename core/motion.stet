@@ -48,11 +48,11 @@ pub fn Motion.find_nearby(edit self, edit b: Builder, id: NodeId, shape: Shape) 
   @nearby[id] = match shape {
     :constant => Nearby { continuous: everywhere, still: everywhere }
     :variable(_) => Nearby { continuous: everywhere, still: nowhere }
-    :chain(links) if @has_mute(links) => {
+    :chain(links, _) if @has_mute(links) => {
       muted = links.map(link => @muted(edit b, link))
       @chain_nearby(edit b, muted)
     }
-    :chain(links) | :call(_, links) => @chain_nearby(edit b, links)
+    :chain(links, _) | :call(_, links, _) => @chain_nearby(edit b, links)
     :plateau(operands, is_level) => Nearby {
       continuous: b.both(
         @all_continuous(edit b, operands),
@@ -115,11 +115,11 @@ pub fn Motion.find_slope(edit self, edit b: Builder, id: NodeId, shape: Shape) -
   slope = match shape {
     :constant => flat
     :variable(_) => Slope { formula: one, smooth: everywhere, moving: one }
-    :chain(links) if @has_mute(links) => {
+    :chain(links, _) if @has_mute(links) => {
       muted = links.map(link => @muted(edit b, link))
       @chain_slope(edit b, muted)
     }
-    :chain(links) | :call(_, links) => @chain_slope(edit b, links)
+    :chain(links, _) | :call(_, links, _) => @chain_slope(edit b, links)
     :plateau(_, _) => Slope { ..flat, smooth: @continuity(id) }
     :extreme(first, second, contest) => @extreme_slope(edit b, id, first, second, contest)
     :branch(test, holds, taken, otherwise) => {

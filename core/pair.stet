@@ -36,14 +36,12 @@ pub fn Pair.new(
   var pair = Pair { nodes, formulas, first, second }
 
   // A call's slope formulas can come after it, so they're finished before it needs them.
-  for id in reached(outputs, part => pair.shared(pair.looked_at(part))).keys().sorted() {
+  for id in pair.shared_parts(outputs, part => pair.looked_at(part)) {
     pair.note_need(edit b, id, :continuous)
     pair.note_need(edit b, id, :has_slopes)
   }
 
-  for id in reached(outputs, part => pair.shared(nodes[Int(part)].shape.operands()))
-      .keys()
-      .sorted() {
+  for id in pair.shared_parts(outputs, part => nodes[Int(part)].shape.operands()) {
     pair.note_need(edit b, id, :has_second_slopes)
     pair.slopes[id] = pair.find_slope(edit b, id)
   }
@@ -51,9 +49,11 @@ pub fn Pair.new(
   pair
 }
 
-// Returns those of the nodes that mention both variables.
-fn Pair.shared(self, ids: [NodeId]) -> List<NodeId> {
-  ids.filter(id => @first.reaches(id) and @second.reaches(id))
+// Returns, in order, the nodes that mention both variables and that the outputs lead to.
+fn Pair.shared_parts(self, outputs: [NodeId], next: fn(NodeId) -> List<NodeId>) -> List<NodeId> {
+  found =
+    reached(outputs, id => next(id).filter(part => @first.reaches(part) and @second.reaches(part)))
+  found.keys().sorted()
 }
 
 // Returns the node's second slope, which means something only where its condition holds.
@@ -66,7 +66,7 @@ fn Pair.slope(self, id: NodeId) -> Share { @slopes.get(id) else no_share }
 fn Pair.find_slope(self, edit b: Builder, id: NodeId) -> Share {
   match @nodes[Int(id)].shape {
     :constant | :variable(_) | :plateau(_, _) => no_share
-    :chain(links) | :call(_, links) => @chain_slope(edit b, id, links)
+    :chain(links, _) | :call(_, links, _) => @chain_slope(edit b, id, links)
     // Where the first slopes hold at a tie, both sides are still.
     :extreme(first, second, contest) => @chosen(edit b, contest.picks_first, first, second)
     :branch(_, holds, taken, otherwise) => @chosen(edit b, holds, taken, otherwise)
@@ -99,7 +99,10 @@ fn Pair.change_in_partial(
   position: Size,
 ) -> Share {
   operand = links[position].operand
-  if @formulas.get((id, position)) is some(formula) {
+  node = @nodes[Int(id)]
+  :chain(_, curve) = node.shape else {
+    formula =
+      @formulas.get((id, position)) else panic("a call has a formula for each moving argument")
     return @crossed(edit b, one, operand, formula)
   }
 
@@ -107,7 +110,7 @@ fn Pair.change_in_partial(
   for other, link in links {
     if @second.slope(link.operand).moving is none { continue }
 
-    factor = second_partial(edit b, @nodes[Int(id)], position, other)
+    factor = second_partial(edit b, curve, node.value, position, other)
     total = total.plus(edit b, @crossed(edit b, factor, operand, link.operand))
   }
 

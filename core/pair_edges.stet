@@ -30,10 +30,10 @@ fn Pair.need(self, id: NodeId?, level: Level) -> TermId {
 
 // Returns the nodes that this one's needs depend on.
 fn Pair.looked_at(self, id: NodeId) -> List<NodeId> {
-  node = @nodes[Int(id)]
-  :call(_, links) = node.shape else return node.shape.operands()
+  shape = @nodes[Int(id)].shape
+  :call(_, links, smooth) = shape else return shape.operands()
 
-  var parts: List<NodeId> = [@smooth_test(id)]
+  var parts: List<NodeId> = [smooth]
   for position, link in links {
     if not @mentions_either(link.operand) { continue }
     parts.push(link.operand)
@@ -44,26 +44,20 @@ fn Pair.looked_at(self, id: NodeId) -> List<NodeId> {
   parts
 }
 
-fn Pair.smooth_test(self, call: NodeId) -> NodeId {
-  :call(smooth) = @nodes[Int(call)].curve else panic("the node is a call")
-  smooth
-}
-
 fn Pair.mentions_either(self, id: NodeId) -> Bool { @first.reaches(id) or @second.reaches(id) }
 
 fn Pair.note_need(edit self, edit b: Builder, id: NodeId, level: Level) {
-  node = @nodes[Int(id)]
-  need = match node.shape {
+  need = match @nodes[Int(id)].shape {
     :constant | :variable(_) => everywhere
-    :chain(links) => {
+    :chain(links, curve) => {
       inner = b.all(links.map(link => @need(link.operand, level)))
-      if node.curve is :power(base, _) {
+      if curve is :power(base, _) {
         b.both(inner, @power_need(edit b, base, links, level))
       } else {
         inner
       }
     }
-    :call(_, links) => @call_need(edit b, id, links, level)
+    :call(_, links, smooth) => @call_need(edit b, id, links, smooth, level)
     :plateau(operands, _) => b.all(operands.map(operand => @need(operand, :continuous)))
     :extreme(first, second, contest) => b.both(
       b.choose_test(contest.picks_first, @need(first, level), @need(first, :continuous)),
@@ -88,7 +82,14 @@ fn Pair.power_need(self, edit b: Builder, base: TermId, links: [Link], level: Le
   b.either(has_still_operand, b.compare(base, :unequal, zero))
 }
 
-fn Pair.call_need(self, edit b: Builder, id: NodeId, links: [Link], level: Level) -> TermId {
+fn Pair.call_need(
+  self,
+  edit b: Builder,
+  id: NodeId,
+  links: [Link],
+  smooth: NodeId,
+  level: Level,
+) -> TermId {
   var need = everywhere
   for position, link in links {
     if not @mentions_either(link.operand) { continue }
@@ -101,27 +102,8 @@ fn Pair.call_need(self, edit b: Builder, id: NodeId, links: [Link], level: Level
   if level is :continuous { return need }
 
   // The first slopes have to exist nearby, and a test such as `u >= 0` needn't hold there.
-  is_inside = @keeps_answer(edit b, @smooth_test(id), true)
+  is_inside = @keeps_answer(edit b, smooth, true)
   b.both(need, b.either(@stillness(edit b, id), is_inside))
-}
-
-// Returns the test that this one has the answer here and nearby. Unlike its continuity, that can
-// come from either side of an `or`, so that `a != 0 or b != 0` has an edge only at the origin.
-fn Pair.keeps_answer(self, edit b: Builder, test: NodeId, answer: Bool) -> TermId {
-  node = @nodes[Int(test)]
-  (first, second, settled_by) = match node.shape {
-    :branch(first, _, some(second), none) => (first, second, false)
-    :branch(first, _, none, some(second)) => (first, second, true)
-    // allow(may-not-terminate): This walks down one test, whose depth was limited as it was read.
-    :plateau([negated], _) => return @keeps_answer(edit b, negated, not answer)
-    else => {
-      holds = if answer { node.value } else { b.opposite(node.value) }
-      return b.all([node.defined, holds, @steadiness(edit b, test, :continuous)])
-    }
-  }
-
-  sides = (@keeps_answer(edit b, first, answer), @keeps_answer(edit b, second, answer))
-  if answer == settled_by { b.either(sides.0, sides.1) } else { b.both(sides.0, sides.1) }
 }
 
 // Returns what a call needs of its template, where this argument moves.
@@ -142,6 +124,25 @@ fn watched_parts(link: Link, level: Level) -> List<NodeId> {
   }
 
   link.watched
+}
+
+// Returns the test that this one has the answer here and nearby. Unlike its continuity, that can
+// come from either side of an `or`, so that `a != 0 or b != 0` has an edge only at the origin.
+fn Pair.keeps_answer(self, edit b: Builder, test: NodeId, answer: Bool) -> TermId {
+  node = @nodes[Int(test)]
+  (first, second, settled_by) = match node.shape {
+    :branch(first, _, some(second), none) => (first, second, false)
+    :branch(first, _, none, some(second)) => (first, second, true)
+    // allow(may-not-terminate): This walks down one test, whose depth was limited as it was read.
+    :plateau([negated], _) => return @keeps_answer(edit b, negated, not answer)
+    else => {
+      holds = if answer { node.value } else { b.opposite(node.value) }
+      return b.all([node.defined, holds, @steadiness(edit b, test, :continuous)])
+    }
+  }
+
+  sides = (@keeps_answer(edit b, first, answer), @keeps_answer(edit b, second, answer))
+  if answer == settled_by { b.either(sides.0, sides.1) } else { b.both(sides.0, sides.1) }
 }
 
 // Returns the test that the node is continuous in each variable, and has what it needs at this

@@ -24,7 +24,7 @@ spec fn Node.at(self, at: Values) -> Outcome { outcome(at, @value, @defined) }
 pub spec fn Shape.operand_list(self) -> [NodeId] {
   match self {
     :constant | :variable(_) => []
-    :chain(links) | :call(_, links) => links.map(link => link.operand)
+    :chain(links, _) | :call(_, links, _) => links.map(link => link.operand)
     :plateau(operands, _) => operands
     :extreme(first, second, _) => [first, second]
     :branch(test, _, some(a), some(b)) => [test, a, b]
@@ -50,7 +50,7 @@ spec fn Link.has_corner(self, at: Values) -> Bool {
 }
 
 spec fn Node.has_partial(self, at: Values, position: Int, slope: Ratio) -> Bool {
-  @shape is :chain(links) and links.get(position) is some(link) and link.has_partial(at, slope)
+  @shape is :chain(links, _) and links.get(position) is some(link) and link.has_partial(at, slope)
 }
 
 spec fn is_never_negative(graph: Graph, u: Operand) -> Bool {
@@ -108,7 +108,7 @@ spec fn has_power_slopes(
   exponent: Operand,
 ) -> Bool {
   (:number(x), :number(n)) = (base.at(at), exponent.at(at)) else return true
-  node.shape is :chain(links)
+  node.shape is :chain(links, _)
     and links.size == 2
     and links[0].follows_base(at, graph, base, x, n, is_constant: exponent.value == zero)
     and links[1].follows_exponent(at, x, at.number(node.value))
@@ -171,7 +171,7 @@ spec fn has_builtin_slope(
   if function is :sign { return node.is_level(at) == (x.top != 0) }
   if function is :floor { return node.is_level(at) == (x.bottom != 1) }
 
-  :chain(links) = node.shape else return false
+  :chain(links, _) = node.shape else return false
   link = links.first() else return false
   stays_up = is_never_negative(graph, u)
   match function {
@@ -221,7 +221,7 @@ spec fn is_extreme(
   if node.at(at) != :number(if lead > 0 { x } else { y }) { return false }
 
   // Terms that tie everywhere need no corner, and their slope is counted once.
-  if u.value == v.value or (node.shape is :chain(_) and always_tie(graph, u, v)) {
+  if u.value == v.value or (node.shape is :chain(_, _) and always_tie(graph, u, v)) {
     return node.has_partial(at, 0, Ratio.whole(0)) and node.has_partial(at, 1, Ratio.whole(1))
   }
 

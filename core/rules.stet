@@ -18,34 +18,33 @@ pub type NodeId = distinct Int
 // What's known of one of the user's formulas. `value` means something only where `defined` holds.
 pub data Operand { node: NodeId, value: TermId, defined: TermId }
 
-pub data Node { value: TermId, defined: TermId, shape: Shape, curve: Curve = :straight }
-
-// What second slopes need to know of an operation, besides its shape. Their terms are only built if
-// they're asked for.
-pub type Curve =
-  // Away from its edges, its partial derivatives are constant.
-  | straight
-  | product
-  | reciprocal(TermId)
-  | power(base: TermId, exponent: TermId)
-  | builtin(Builtin, TermId)
-  // A call, with the test that its template gives as `smooth where`.
-  | call(smooth: NodeId)
+pub data Node { value: TermId, defined: TermId, shape: Shape }
 
 // The terms in a shape are only used where the node is defined.
 pub type Shape =
   | constant
   | variable(Text)
   // The chain rule applies.
-  | chain(List<Link>)
+  | chain(List<Link>, Curve)
   // It applies to a call of one of the user's functions too, which has a link for each argument.
-  | call(function: Text, links: List<Link>)
+  // `smooth` is its template's test of that name.
+  | call(function: Text, links: List<Link>, smooth: NodeId)
   // The value stays the same nearby, wherever the operands are continuous and `is_level` holds.
   | plateau(operands: List<NodeId>, is_level: TermId)
   // A min or a max, which is continuous even where it changes sides.
   | extreme(first: NodeId, second: NodeId, contest: Contest)
   // A choice by a test whose value is `holds`. A side that's none is a constant.
   | branch(test: NodeId, holds: TermId, taken: NodeId?, otherwise: NodeId?)
+
+// How an operation's partial derivatives vary. The terms for that are only built if second slopes
+// are asked for.
+pub type Curve =
+  // Away from its edges, they're constant.
+  | straight
+  | product
+  | reciprocal(TermId)
+  | power(base: TermId, exponent: TermId)
+  | builtin(Builtin, TermId)
 
 // The tests that one side of a min or a max is chosen outright, and that either of them is.
 pub data Contest { picks_first: TermId, picks_second: TermId, is_apart: TermId }
@@ -74,7 +73,7 @@ pub fn Shape.operands(self) -> List<NodeId> {
 
   match self {
     :constant | :variable(_) => []
-    :chain(links) | :call(_, links) => links.map(link => link.operand)
+    :chain(links, _) | :call(_, links, _) => links.map(link => link.operand)
     :plateau(operands, _) => operands
     :extreme(first, second, _) => [first, second]
     :branch(test, _, taken, otherwise) => [some(test), taken, otherwise].filter_map(node => node)
@@ -90,7 +89,10 @@ pub fn sum(edit b: Builder, u: Operand, v: Operand) -> Node {
   Node {
     value: b.add(u.value, v.value),
     defined: b.both(u.defined, v.defined),
-    shape: :chain([Link { operand: u.node, partial: one }, Link { operand: v.node, partial: one }]),
+    shape: :chain(
+      [Link { operand: u.node, partial: one }, Link { operand: v.node, partial: one }],
+      :straight,
+    ),
   }
 }
 
@@ -103,11 +105,10 @@ pub fn product(edit b: Builder, u: Operand, v: Operand) -> Node {
   Node {
     value: b.multiply(u.value, v.value),
     defined: b.both(u.defined, v.defined),
-    shape: :chain([
-      Link { operand: u.node, partial: v.value },
-      Link { operand: v.node, partial: u.value },
-    ]),
-    curve: :product,
+    shape: :chain(
+      [Link { operand: u.node, partial: v.value }, Link { operand: v.node, partial: u.value }],
+      :product,
+    ),
   }
 }
 
@@ -120,7 +121,7 @@ pub fn negative(edit b: Builder, u: Operand) -> Node {
   Node {
     value: b.written(:multiply, b.whole(-1), u.value),
     defined: u.defined,
-    shape: :chain([Link { operand: u.node, partial: b.whole(-1) }]),
+    shape: :chain([Link { operand: u.node, partial: b.whole(-1) }], :straight),
   }
 }
 
@@ -134,8 +135,7 @@ pub fn reciprocal(edit b: Builder, u: Operand) -> Node {
   Node {
     value: b.written(:divide, one, u.value),
     defined: b.both(u.defined, b.compare(u.value, :unequal, zero)),
-    shape: :chain([Link { operand: u.node, partial }]),
-    curve: :reciprocal(u.value),
+    shape: :chain([Link { operand: u.node, partial }], :reciprocal(u.value)),
   }
 }
 
@@ -168,8 +168,7 @@ pub fn power(edit b: Builder, base: Operand, exponent: Operand) -> Node {
   Node {
     value,
     defined: b.both(b.both(base.defined, exponent.defined), domain),
-    shape: :chain([by_base, by_exponent]),
-    curve: :power(u, n),
+    shape: :chain([by_base, by_exponent], :power(u, n)),
   }
 }
 
@@ -286,20 +285,23 @@ pub fn builtin(edit b: Builder, function: Builtin, operand: Operand) -> Node {
 
   is_nonzero = b.compare(u, :unequal, zero)
   link = Link { operand: operand.node, partial: builtin_slope(edit b, function, u, value) }
+  curve = Curve.builtin(function, u)
   shape: Shape = match function {
     :abs if b.is_never_negative(u) => {
-      :chain([Link { ..link, partial: b.choose(b.compare(u, :less, zero), b.whole(-1), one) }])
+      :chain(
+        [Link { ..link, partial: b.choose(b.compare(u, :less, zero), b.whole(-1), one) }],
+        :straight,
+      )
     }
-    :abs => :chain([Link { ..link, smooth: is_nonzero }])
-    :sqrt if b.is_never_negative(u) => :chain([Link { ..link, smooth: is_nonzero }])
-    :sqrt => :chain([Link { ..link, continuous: is_nonzero }])
+    :abs => :chain([Link { ..link, smooth: is_nonzero }], :straight)
+    :sqrt if b.is_never_negative(u) => :chain([Link { ..link, smooth: is_nonzero }], curve)
+    :sqrt => :chain([Link { ..link, continuous: is_nonzero }], curve)
     :sign => :plateau([operand.node], is_nonzero)
     :floor => :plateau([operand.node], b.compare(value, :unequal, u))
-    :exp | :ln | :sin | :cos | :tan | :atan | :tanh => :chain([link])
+    :exp | :ln | :sin | :cos | :tan | :atan | :tanh => :chain([link], curve)
   }
 
-  curve: Curve = if function is :abs | :sign | :floor { :straight } else { :builtin(function, u) }
-  Node { value, defined: b.both(operand.defined, domain), shape, curve }
+  Node { value, defined: b.both(operand.defined, domain), shape }
 }
 
 // Returns the slope of a function at u, where it has this value.
@@ -340,7 +342,7 @@ pub data Instance {
 // A function is differentiable where its partial derivatives are continuous. So a template such as
 // `if u > 0 then 1 else 0` rules out its own corner, and the edge of the domain is ruled out too.
 pub fn call(edit b: Builder, function: Str, arguments: [Operand], instance: Instance) -> Node {
-  claim result.shape is :call(_, _)
+  claim result.shape is :call(_, _, _)
   claim result.shape.operand_list() == arguments.map(argument => argument.node)
 
   domain = instance.domain
@@ -364,8 +366,7 @@ pub fn call(edit b: Builder, function: Str, arguments: [Operand], instance: Inst
   Node {
     value: b.call(function, arguments.map(argument => argument.value)),
     defined: b.all(arguments.map(argument => argument.defined) + [domain.defined, domain.value]),
-    shape: :call(function, links),
-    curve: :call(instance.smooth.node),
+    shape: :call(function, links, instance.smooth.node),
   }
 }
 
@@ -398,10 +399,13 @@ fn extreme(edit b: Builder, operator: Operator, u: Operand, v: Operand) -> Node 
   shape: Shape = if b.are_equal(u.value, v.value) {
     // Equal terms tie everywhere, so there's no corner, and only rounding can pick the first. But
     // neither wins outright, so the whole is only still where both are.
-    :chain([
-      Link { operand: u.node, partial: b.choose(picks_first, one, zero) },
-      Link { operand: v.node, partial: b.choose(picks_first, zero, one) },
-    ])
+    :chain(
+      [
+        Link { operand: u.node, partial: b.choose(picks_first, one, zero) },
+        Link { operand: v.node, partial: b.choose(picks_first, zero, one) },
+      ],
+      :straight,
+    )
   } else {
     is_apart = b.compare(u.value, :unequal, v.value)
     picks_second = b.both(is_apart, b.opposite(picks_first))

@@ -27,7 +27,7 @@ fn read_for_second_slopes(edit source: Source, variables: [Text], rows: [Size]) 
   outputs = rows.map(row => source.outputs[row].1.node)
   var formulas = SlopeFormulas()
   for id in parts_of(source.nodes, outputs) {
-    :call(function, links) = source.nodes[Int(id)].shape else continue
+    :call(function, links, _) = source.nodes[Int(id)].shape else continue
     if not moves[Int(id)] { continue }
 
     operands = links.map(link => link.operand)
