@@ -1,5 +1,6 @@
 // Second slopes of the user's functions, which come from their slope formulas.
 
+import json
 import slopes { Fraction, MissingSlope, NameError }
 import ./helpers { exact_seconds, fractions, second_table }
 import ./random_models { Generator, templates, written }
@@ -46,14 +47,14 @@ test "a corner in a slope formula, or in its helper, rules out just the second s
   expect at.slope("f", "x") == :value(Fraction.whole(0))
 }
 
-// Returns a table in x, where digamma's template ends with these lines.
+// Returns a stored table in x, where digamma's template ends with these lines.
 fn gammas(lines: Str, named: Text, more: Str = "") -> slopes.Table {
   model = slopes.parse("""
     function lgamma(u) \{ defined where u > 0; slope u = digamma(u) }
     function digamma(u) \{ continuous; defined where u > 0; {lines} }
     f = lgamma(x); g = x^2; {more}
     """)
-  slopes.differentiate(model, ["x"], second_slopes: [named])
+  json.decode<slopes.Table>(json.encode(slopes.differentiate(model, ["x"], second_slopes: [named])))
 }
 
 test "a helper needs a slope, even if it's continuous, but only for an output that's named" {
