@@ -16,7 +16,13 @@ import ./relation { Relation }
 pub type NodeId = distinct Int
 
 // What's known of one of the user's formulas. `value` means something only where `defined` holds.
-pub data Operand { node: NodeId, value: TermId, defined: TermId }
+pub data Operand {
+  node: NodeId,
+  value: TermId,
+  defined: TermId,
+  // Says that it's some parts of a longer list, which the user didn't write as one.
+  is_group: Bool = false,
+}
 
 pub data Node { value: TermId, defined: TermId, shape: Shape }
 
@@ -63,6 +69,8 @@ pub data Link {
   // A part of a template that has to be continuous for there to be no corner.
   watched_for_corners: NodeId? = none,
   mute: Mute? = none,
+  // Says that the operand is several of a product's factors.
+  is_group: Bool = false,
 }
 
 // Where `when` holds and the operand `other` is still, the node doesn't depend on a link's operand.
@@ -106,7 +114,10 @@ pub fn product(edit b: Builder, u: Operand, v: Operand) -> Node {
     value: b.multiply(u.value, v.value),
     defined: b.both(u.defined, v.defined),
     shape: :chain(
-      [Link { operand: u.node, partial: v.value }, Link { operand: v.node, partial: u.value }],
+      [
+        Link { operand: u.node, partial: v.value, is_group: u.is_group },
+        Link { operand: v.node, partial: u.value, is_group: v.is_group },
+      ],
       :product,
     ),
   }

@@ -24,7 +24,7 @@ pub type Source {
   pub readonly nodes: List<Node> = [],
   ids: Map<Node, NodeId> = Map(),
   // Says of each node whether it's made from any variable.
-  has_variable: List<Bool> = [],
+  pub readonly has_variable: List<Bool> = [],
   pub readonly variables: Map<Text, Operand> = Map(),
   pub readonly definitions: Map<Text, Operand> = Map(),
   pub readonly outputs: List<(Text, Operand)> = [],
@@ -384,7 +384,7 @@ fn Source.combined(
 
       var node = rule(edit @terms, level[2 * pair], level[2 * pair + 1])
       if level.size == 2 and written is some(value) { node.value = value }
-      above.push(@push(node))
+      above.push(Operand { ..@push(node), is_group: level.size > 2 })
     }
 
     if level.size % 2 == 1 { above.push(level[level.size - 1]) }
