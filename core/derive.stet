@@ -12,6 +12,7 @@ import ./problem { MissingSlope, ModelError }
 import ./rules { Node, NodeId }
 import ./slope_table { Entry, Output, SecondEntry, SecondSlopes, Table, has_cell }
 import ./source { Source }
+import ./switches { Switches }
 import ./walks { parts_of }
 
 // Builds the partial derivatives of the model's outputs in these variables. Any other variable is
@@ -43,6 +44,7 @@ pub fn differentiate(model: Model, variables: [Text], second_slopes: [Text] = []
 
   users = users_of(source.nodes)
   rows = rows_of(source)
+  switches = Switches.new(edit source.terms, source.nodes, source.has_variable)
   var entries = List<Entry>()
   for column, name in variables {
     // Each column is right once it's added, and later ones leave it alone.
@@ -56,7 +58,7 @@ pub fn differentiate(model: Model, variables: [Text], second_slopes: [Text] = []
       []
     }
 
-    added = column_entries(edit source.terms, source.nodes, moving, is_used, rows, column)
+    added = column_entries(edit source.terms, source.nodes, switches, moving, is_used, rows, column)
     proof column_is_right(source, model.definitions, name, users, moving, added, column)
     proof columns_join(entries, added, column, model.definitions, variables)
     entries.append(added)
@@ -76,6 +78,7 @@ pub fn differentiate(model: Model, variables: [Text], second_slopes: [Text] = []
 fn column_entries(
   edit terms: Builder,
   nodes: [Node],
+  switches: Switches,
   moving: [NodeId],
   is_used: [Bool],
   rows: Map<NodeId, List<Size>>,
@@ -86,10 +89,10 @@ fn column_entries(
   var motion = Motion.new(), entries = List<Entry>()
   for id in moving {
     node = nodes[Int(id)]
-    motion.find_nearby(edit terms, id, node.shape)
+    motion.find_nearby(edit terms, switches, id, node.shape)
     if not is_used[Int(id)] { continue }
 
-    slope = motion.find_slope(edit terms, id, node.shape)
+    slope = motion.find_slope(edit terms, switches, id, node.shape)
     in_rows = rows.get(id) else continue
     condition = terms.both(node.defined, slope.smooth)
     entries.append(in_rows.map(row => Entry { row, column, formula: slope.formula, condition }))

@@ -4,7 +4,8 @@
 // continuous. So `if abs(x) < 1 then x^2 else 1` has a slope at 0, though abs has none there.
 //
 // Stillness is tracked too, since a node that's still counts as a constant. So `sqrt(max(x, 0))`
-// has a slope at -1, though sqrt has none at 0.
+// has a slope at -1, though sqrt has none at 0. A product is still where a still factor is 0, and
+// then its other factors only have to be continuous.
 
 part motion_specs
 
@@ -13,6 +14,7 @@ import ./graph { TermId }
 import ./meaning { Values, extends }
 import ./ratio { Ratio }
 import ./rules { Contest, Link, NodeId, Shape }
+import ./switches { Switches }
 
 // Given that a node is defined, its slope exists and is `formula` wherever `smooth` holds.
 pub data Slope {
@@ -33,19 +35,53 @@ data Nearby {
   // Given that it's continuous, where it keeps its value nearby. This can be tested wherever the
   // node is defined, but says nothing at a jump.
   still: TermId,
+  // Where it's still because it's a product that's switched off.
+  off: TermId = nowhere,
 }
 
 // Each node that mentions the variable has to be worked out after its operands. The others are
 // left out.
-pub type Motion { nearby: Map<NodeId, Nearby>, slopes: Map<NodeId, Slope> }
+pub type Motion {
+  nearby: Map<NodeId, Nearby> = Map(),
+  slopes: Map<NodeId, Slope> = Map(),
+  // This has the nodes that haven't been worked out again for a pair of variables.
+  alone: Frozen<Motion>? = none,
+}
 
-pub fn Motion.new() -> Motion { Motion { nearby: Map(), slopes: Map() } }
+pub fn Motion.new() -> Motion { Motion {} }
+
+// Starts from what happens as the variable moves alone.
+pub fn Motion.over(take alone: Frozen<Motion>) -> Motion { Motion { alone } }
+
+fn Motion.nearby_of(self, id: NodeId) -> Nearby? { @nearby.get(id) else @alone?.nearby.get(id) }
+fn Motion.slope_of(self, id: NodeId) -> Slope? { @slopes.get(id) else @alone?.slopes.get(id) }
 
 // Says whether the node mentions the variable, once it's been worked out.
-pub fn Motion.reaches(self, id: NodeId) -> Bool { @nearby.has(id) }
+pub fn Motion.reaches(self, id: NodeId) -> Bool { @nearby_of(id) is not none }
 
-pub fn Motion.find_nearby(edit self, edit b: Builder, id: NodeId, shape: Shape) {
-  @nearby[id] = match shape {
+// Works a node out again, where a factor has to be still for the partner's variable too, to switch
+// a product off.
+pub fn Motion.rework(
+  edit self,
+  edit b: Builder,
+  switches: Switches,
+  id: NodeId,
+  shape: Shape,
+  partner: Motion,
+) {
+  @find_nearby(edit b, switches, id, shape, partner)
+  if @slope_of(id) is not none { _ = @find_slope(edit b, switches, id, shape) }
+}
+
+pub fn Motion.find_nearby(
+  edit self,
+  edit b: Builder,
+  switches: Switches,
+  id: NodeId,
+  shape: Shape,
+  partner: Motion = Motion {},
+) {
+  var nearby = match shape {
     :constant => Nearby { continuous: everywhere, still: everywhere }
     :variable(_) => Nearby { continuous: everywhere, still: nowhere }
     :chain(links, _) if @has_mute(links) => {
@@ -76,10 +112,19 @@ pub fn Motion.find_nearby(edit self, edit b: Builder, id: NodeId, shape: Shape) 
       still: b.choose_test(holds, @stillness(taken), @stillness(otherwise)),
     }
   }
+
+  for each in switches.of(id) {
+    if not @reaches(each.rest) { continue }
+    is_still = b.both(@stillness(each.factor), partner.stillness(each.factor))
+    nearby.off = b.either(nearby.off, b.both(is_still, each.is_zero))
+  }
+
+  nearby.still = b.either(nearby.still, nearby.off)
+  @nearby[id] = nearby
 }
 
 fn Motion.has_mute(self, links: [Link]) -> Bool {
-  links.any(link => link.mute is some(mute) and mute.when != nowhere and @nearby.has(link.operand))
+  links.any(link => link.mute is some(mute) and mute.when != nowhere and @reaches(link.operand))
 }
 
 // Where a link is muted, it has no edge, and its partial derivative is 0.
@@ -97,7 +142,7 @@ pub fn Motion.muted(self, edit b: Builder, link: Link) -> Link {
 fn Motion.chain_nearby(self, edit b: Builder, links: [Link]) -> Nearby {
   var continuous = everywhere, still = everywhere
   for link in links {
-    inner = @nearby.get(link.operand) else continue
+    inner = @nearby_of(link.operand) else continue
     own = b.either(inner.still, @link_continuity(edit b, link))
     continuous = b.all([continuous, inner.continuous, own])
     still = b.both(still, inner.still)
@@ -111,15 +156,26 @@ fn Motion.link_continuity(self, edit b: Builder, link: Link) -> TermId {
 }
 
 // `find_nearby` has to be called for the node first.
-pub fn Motion.find_slope(edit self, edit b: Builder, id: NodeId, shape: Shape) -> Slope {
+pub fn Motion.find_slope(
+  edit self,
+  edit b: Builder,
+  switches: Switches,
+  id: NodeId,
+  shape: Shape,
+) -> Slope {
+  is_polynomial = switches.is_polynomial(id)
   slope = match shape {
     :constant => flat
     :variable(_) => Slope { formula: one, smooth: everywhere, moving: one }
     :chain(links, _) if @has_mute(links) => {
       muted = links.map(link => @muted(edit b, link))
-      @chain_slope(edit b, muted)
+      @chain_slope(edit b, muted, is_polynomial)
     }
-    :chain(links, _) | :call(_, links, _) => @chain_slope(edit b, links)
+    :chain(links, :product) if @hides_slope(switches, id) => {
+      plain = @chain_slope(edit b, links, is_polynomial)
+      switched_off(edit b, plain, @nearby.get(id) else panic("it's been worked out"))
+    }
+    :chain(links, _) | :call(_, links, _) => @chain_slope(edit b, links, is_polynomial)
     :plateau(_, _) => Slope { ..flat, smooth: @continuity(id) }
     :extreme(first, second, contest) => @extreme_slope(edit b, id, first, second, contest)
     :branch(test, holds, taken, otherwise) => {
@@ -131,19 +187,37 @@ pub fn Motion.find_slope(edit self, edit b: Builder, id: NodeId, shape: Shape) -
   slope
 }
 
-fn Motion.chain_slope(self, edit b: Builder, links: [Link]) -> Slope {
+// Says whether the node can switch off a factor whose slope may not exist. A polynomial's always
+// does, so 0 times it will do.
+pub fn Motion.hides_slope(self, switches: Switches, id: NodeId) -> Bool {
+  switches.of(id).any(each => @reaches(each.rest) and not switches.is_polynomial(each.rest))
+}
+
+// Returns a product's slope, given the one from the chain rule.
+fn switched_off(edit b: Builder, plain: Slope, nearby: Nearby) -> Slope {
+  // The plain condition comes first, so that where it holds, no factor is worked out for its sake.
+  smooth = if plain.smooth == nearby.continuous {
+    plain.smooth
+  } else {
+    b.either(plain.smooth, b.both(nearby.off, nearby.continuous))
+  }
+
+  Slope { ..plain, formula: b.choose(nearby.still, zero, plain.moving else zero), smooth }
+}
+
+fn Motion.chain_slope(self, edit b: Builder, links: [Link], is_polynomial: Bool) -> Slope {
   claim every at: Values {
-    if at.fit(b.graph) { @obeys_chain_rule(at, links, result) }
+    if at.fit(b.graph) { @obeys_chain_rule(at, links, is_polynomial, result) }
   }
 
   var slope = flat
   for done, link in links {
     invariant every at: Values {
-      if at.fit(b.graph) { @obeys_chain_rule(at, links[..done], slope) }
+      if at.fit(b.graph) { @obeys_chain_rule(at, links[..done], is_polynomial, slope) }
     }
 
-    inner = @slopes.get(link.operand) else continue
-    still = @stillness(link.operand)
+    inner = @slope_of(link.operand) else continue
+    still = @stillness_in(link.operand, is_polynomial)
     own = @link_smoothness(edit b, link, still)
     slope.smooth = b.both(b.both(slope.smooth, inner.smooth), own)
 
@@ -254,11 +328,20 @@ fn Motion.all_still(self, edit b: Builder, nodes: [NodeId]) -> TermId {
 }
 
 pub fn Motion.continuity(self, node: NodeId?) -> TermId {
-  @nearby.get(node else return everywhere)?.continuous else everywhere
+  @nearby_of(node else return everywhere)?.continuous else everywhere
 }
 
 pub fn Motion.stillness(self, node: NodeId?) -> TermId {
-  @nearby.get(node else return everywhere)?.still else everywhere
+  @nearby_of(node else return everywhere)?.still else everywhere
 }
 
-pub fn Motion.slope(self, node: NodeId?) -> Slope { @slopes.get(node else return flat) else flat }
+// Returns the test that the node is a product that's switched off.
+pub fn Motion.off(self, node: NodeId) -> TermId { @nearby_of(node)?.off else nowhere }
+
+// Returns where a node's slope leaves out this operand. A polynomial's formula holds everywhere, so
+// it leaves out none.
+pub fn Motion.stillness_in(self, operand: NodeId, is_polynomial: Bool) -> TermId {
+  if is_polynomial { nowhere } else { @stillness(operand) }
+}
+
+pub fn Motion.slope(self, node: NodeId?) -> Slope { @slope_of(node else return flat) else flat }

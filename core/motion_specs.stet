@@ -31,11 +31,11 @@ spec fn share_of(at: Values, partial: Int, inner: Slope, still: Int) -> Change? 
 }
 
 // The sum of each operand's slope times the partial derivative in it.
-spec fn Motion.chain_rule(self, at: Values, links: [Link]) -> Change? {
+spec fn Motion.chain_rule(self, at: Values, links: [Link], is_polynomial: Bool) -> Change? {
   link = links.last() else return no_change()
-  before = try @chain_rule(at, links[..links.size - 1])
-  inner = @slopes.get(link.operand) else return before
-  before.plus(try share_of(at, try link.partial, inner, @stillness(link.operand)))
+  before = try @chain_rule(at, links[..links.size - 1], is_polynomial)
+  inner = @slope_of(link.operand) else return before
+  before.plus(try share_of(at, try link.partial, inner, @stillness_in(link.operand, is_polynomial)))
 }
 
 // An operation's edge in an operand only counts if that operand moves.
@@ -48,16 +48,26 @@ spec fn Motion.is_off_edge(self, at: Values, link: Link, still: Int) -> Bool? {
 }
 
 // Says whether each operand has a slope, and is off the operation's edge.
-spec fn Motion.is_smooth(self, at: Values, links: [Link]) -> Bool? {
+spec fn Motion.is_smooth(self, at: Values, links: [Link], is_polynomial: Bool) -> Bool? {
   link = links.last() else return true
-  if not (try @is_smooth(at, links[..links.size - 1])) { return false }
-  inner = @slopes.get(link.operand) else return true
-  if try at.truth(inner.smooth) { @is_off_edge(at, link, @stillness(link.operand)) } else { false }
+  if not (try @is_smooth(at, links[..links.size - 1], is_polynomial)) { return false }
+  inner = @slope_of(link.operand) else return true
+  if not (try at.truth(inner.smooth)) { return false }
+  @is_off_edge(at, link, @stillness_in(link.operand, is_polynomial))
 }
 
-spec fn Motion.obeys_chain_rule(self, at: Values, links: [Link], slope: Slope) -> Bool {
-  if @chain_rule(at, links) is some(change) and not slope.gives(at, change) { return false }
-  holds = @is_smooth(at, links) else return true
+spec fn Motion.obeys_chain_rule(
+  self,
+  at: Values,
+  links: [Link],
+  is_polynomial: Bool,
+  slope: Slope,
+) -> Bool {
+  if @chain_rule(at, links, is_polynomial) is some(change) and not slope.gives(at, change) {
+    return false
+  }
+
+  holds = @is_smooth(at, links, is_polynomial) else return true
   at.truth(slope.smooth) == holds
 }
 

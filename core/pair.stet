@@ -1,13 +1,17 @@
 // What happens to each node as two variables move, which may be the same one twice.
+//
+// A product that's switched off for each variable needn't be for both. At the origin, x*y is still
+// for x and for y, yet its mixed slope is 1. So here a factor of 0 has to be still for both.
 
 part pair_edges
 
-import ./builder { Builder, everywhere, one, zero }
+import ./builder { Builder, everywhere, nowhere, one, zero }
 import ./curves { second_partial }
 import ./graph { TermId }
 import ./motion { Motion }
 import ./rules { Link, Node, NodeId }
 import ./share { Share, no_share }
+import ./switches { Switches }
 import ./walks { reached }
 
 // The slope formulas that are differentiated, by their call and the position of their argument.
@@ -16,9 +20,10 @@ pub type SlopeFormulas = Map<(NodeId, Size), NodeId>
 // Only the nodes that mention both variables are worked out. Any other has the second slope 0.
 pub type Pair {
   nodes: [Node],
+  switches: read Switches,
   formulas: read SlopeFormulas,
-  first: read Motion,
-  second: read Motion,
+  first: Motion,
+  second: Motion,
   slopes: Map<NodeId, Share> = Map(),
   // A need that's met everywhere is left out.
   needs: Map<(NodeId, Level), TermId> = Map(),
@@ -28,15 +33,26 @@ pub type Pair {
 pub fn Pair.new(
   edit b: Builder,
   nodes: [Node],
+  switches: Switches,
   formulas: SlopeFormulas,
   outputs: [NodeId],
-  first: Motion,
-  second: Motion,
+  first: Frozen<Motion>,
+  second: Frozen<Motion>,
+  is_mixed: Bool,
 ) -> Pair {
-  var pair = Pair { nodes, formulas, first, second }
+  var pair = Pair {
+    nodes,
+    switches,
+    formulas,
+    first: Motion.over(first),
+    second: Motion.over(second),
+  }
+
+  parts = pair.shared_parts(outputs, part => pair.looked_at(part))
+  if is_mixed { pair.rework(edit b, parts) }
 
   // A call's slope formulas can come after it, so they're finished before it needs them.
-  for id in pair.shared_parts(outputs, part => pair.looked_at(part)) {
+  for id in parts {
     pair.note_need(edit b, id, :continuous)
     pair.note_need(edit b, id, :has_slopes)
   }
@@ -56,6 +72,23 @@ fn Pair.shared_parts(self, outputs: [NodeId], next: fn(NodeId) -> List<NodeId>) 
   found.keys().sorted()
 }
 
+// Only these parts can differ from when each variable moves alone. In any other that mentions one
+// of them, every factor is still for the other.
+fn Pair.rework(edit self, edit b: Builder, parts: [NodeId]) {
+  start =
+    parts.find_where(id => @first.off(id) != nowhere or @second.off(id) != nowhere) else return
+  for id in parts[start..] {
+    shape = @nodes[Int(id)].shape
+    @first.rework(edit b, @switches, id, shape, partner: @second)
+    @second.rework(edit b, @switches, id, shape, partner: @first)
+  }
+}
+
+// Returns the test that the node is a product that's switched off for the pair.
+fn Pair.off(self, edit b: Builder, id: NodeId) -> TermId {
+  b.either(@first.off(id), @second.off(id))
+}
+
 // Returns the node's second slope, which means something only where its condition holds.
 pub fn Pair.formula(self, edit b: Builder, id: NodeId?) -> TermId {
   @slope(id else return zero).formula(edit b)
@@ -66,6 +99,11 @@ fn Pair.slope(self, id: NodeId) -> Share { @slopes.get(id) else no_share }
 fn Pair.find_slope(self, edit b: Builder, id: NodeId) -> Share {
   match @nodes[Int(id)].shape {
     :constant | :variable(_) | :plateau(_, _) => no_share
+    :chain(links, :product)
+        if @first.hides_slope(@switches, id) or @second.hides_slope(@switches, id) => {
+      plain = @chain_slope(edit b, id, links)
+      plain.switched_off(edit b, @off(edit b, id))
+    }
     :chain(links, _) | :call(_, links, _) => @chain_slope(edit b, id, links)
     // Where the first slopes hold at a tie, both sides are still.
     :extreme(first, second, contest) => @chosen(edit b, contest.picks_first, first, second)
@@ -85,7 +123,7 @@ fn Pair.chain_slope(self, edit b: Builder, id: NodeId, links: [Link]) -> Share {
     if @first.slope(link.operand).moving is none { continue }
 
     total = total.plus(edit b, @change_in_partial(edit b, id, links, position))
-    total = total.plus(edit b, @change_in_operand(edit b, link))
+    total = total.plus(edit b, @change_in_operand(edit b, id, link))
   }
 
   total
@@ -103,7 +141,7 @@ fn Pair.change_in_partial(
   :chain(_, curve) = node.shape else {
     formula =
       @formulas.get((id, position)) else panic("a call has a formula for each moving argument")
-    return @crossed(edit b, one, operand, formula)
+    return @crossed(edit b, id, one, operand, formula)
   }
 
   var total = no_share
@@ -111,31 +149,32 @@ fn Pair.change_in_partial(
     if @second.slope(link.operand).moving is none { continue }
 
     factor = second_partial(edit b, curve, node.value, position, other)
-    total = total.plus(edit b, @crossed(edit b, factor, operand, link.operand))
+    total = total.plus(edit b, @crossed(edit b, id, factor, operand, link.operand))
   }
 
   total
 }
 
-fn Pair.change_in_operand(self, edit b: Builder, link: Link) -> Share {
+fn Pair.change_in_operand(self, edit b: Builder, id: NodeId, link: Link) -> Share {
   inner = @slope(link.operand)
   if inner.amount == zero { return no_share }
 
   partial = @first.muted(edit b, link).partial else panic("the first slope needed this partial")
-  inner.times(edit b, partial, @either_still(edit b, link.operand, link.operand))
+  inner.times(edit b, partial, @either_still(edit b, id, link.operand, link.operand))
 }
 
 // Returns the factor, times u's slope in the first variable, times v's in the second.
-fn Pair.crossed(self, edit b: Builder, factor: TermId, u: NodeId, v: NodeId) -> Share {
+fn Pair.crossed(self, edit b: Builder, id: NodeId, factor: TermId, u: NodeId, v: NodeId) -> Share {
   by_first = @first.slope(u).moving else return no_share
   by_second = @second.slope(v).moving else return no_share
   Share {
     amount: b.multiply(factor, b.multiply(by_first, by_second)),
-    unless: @either_still(edit b, u, v),
+    unless: @either_still(edit b, id, u, v),
   }
 }
 
-// Returns the test that u is still for the first variable, or else v is for the second.
-fn Pair.either_still(self, edit b: Builder, u: NodeId, v: NodeId) -> TermId {
-  b.either(@first.stillness(u), @second.stillness(v))
+// Returns the test that the node can leave out u for the first variable, or else v for the second.
+fn Pair.either_still(self, edit b: Builder, id: NodeId, u: NodeId, v: NodeId) -> TermId {
+  is_polynomial = @switches.is_polynomial(id)
+  b.either(@first.stillness_in(u, is_polynomial), @second.stillness_in(v, is_polynomial))
 }

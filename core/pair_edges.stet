@@ -51,10 +51,13 @@ fn Pair.note_need(edit self, edit b: Builder, id: NodeId, level: Level) {
     :constant | :variable(_) => everywhere
     :chain(links, curve) => {
       inner = b.all(links.map(link => @need(link.operand, level)))
-      if curve is :power(base, _) {
-        b.both(inner, @power_need(edit b, base, links, level))
-      } else {
-        inner
+      match curve {
+        :power(base, _) => b.both(inner, @power_need(edit b, base, links, level))
+        // Where it's switched off, its factors only have to be continuous.
+        :product if level is not :continuous => {
+          b.choose_test(@off(edit b, id), @need(id, :continuous), inner)
+        }
+        else => inner
       }
     }
     :call(_, links, smooth) => @call_need(edit b, id, links, smooth, level)

@@ -59,7 +59,8 @@ fn second_slopes_of(edit source: Source, variables: [Text], rows: [Size]) -> Sec
     outputs.get_or_insert(source.outputs[row].1.node, []).push(row)
   }
 
-  entries = second_entries(edit source.terms, source.nodes, reading, outputs, columns)
+  switches = Switches.new(edit source.terms, source.nodes, source.has_variable)
+  entries = second_entries(edit source.terms, source.nodes, switches, reading, outputs, columns)
   SecondSlopes { rows, entries }
 }
 
@@ -67,6 +68,7 @@ fn second_slopes_of(edit source: Source, variables: [Text], rows: [Size]) -> Sec
 fn second_entries(
   edit terms: Builder,
   nodes: [Node],
+  switches: Switches,
   reading: Reading,
   rows: Map<NodeId, List<Size>>,
   columns: Map<NodeId, Size>,
@@ -74,19 +76,29 @@ fn second_entries(
   joins = Joins.new(nodes, rows.keys(), columns.keys())
   users = users_of(nodes)
 
-  var motions = Map<NodeId, Motion>(), waiting = copy columns, entries = List<SecondEntry>()
+  var motions = Map<NodeId, Frozen<Motion>>(), waiting = copy columns, entries = List<SecondEntry>()
   for variable, earlier in columns {
     for (other, outputs) in joins.partners(nodes, variable, id => waiting.has(id)) {
       for id in [variable, other] {
         if not motions.has(id) {
-          motions[id] = motion_of(edit terms, nodes, mentioning(users, id), reading.is_used)
+          motion = motion_of(edit terms, nodes, switches, mentioning(users, id), reading.is_used)
+          motions[id] = Frozen.of(motion)
         }
       }
 
       first = motions.get(variable) else panic("it's been moved")
       second = motions.get(other) else panic("it's been moved")
       later = columns.get(other) else panic("a partner is one of the variables")
-      pair = Pair.new(edit terms, nodes, reading.formulas, outputs, first, second)
+      pair = Pair.new(
+        edit terms,
+        nodes,
+        switches,
+        reading.formulas,
+        outputs,
+        first,
+        second,
+        is_mixed: other != variable,
+      )
       for output in outputs {
         formula = pair.formula(edit terms, output)
         condition = pair.condition(edit terms, output)
@@ -105,12 +117,18 @@ fn second_entries(
 }
 
 // Moves one variable, given the nodes that mention it, in order.
-fn motion_of(edit terms: Builder, nodes: [Node], moving: [NodeId], is_used: [Bool]) -> Motion {
+fn motion_of(
+  edit terms: Builder,
+  nodes: [Node],
+  switches: Switches,
+  moving: [NodeId],
+  is_used: [Bool],
+) -> Motion {
   var motion = Motion.new()
   for id in moving {
     shape = nodes[Int(id)].shape
-    motion.find_nearby(edit terms, id, shape)
-    if is_used[Int(id)] { _ = motion.find_slope(edit terms, id, shape) }
+    motion.find_nearby(edit terms, switches, id, shape)
+    if is_used[Int(id)] { _ = motion.find_slope(edit terms, switches, id, shape) }
   }
 
   motion

@@ -39,6 +39,11 @@ pub fn Share.plus(self, edit b: Builder, other: Share) -> Share {
   Share { amount: b.add(@formula(edit b), other.formula(edit b)) }
 }
 
+// Makes the share 0 where `off` holds, even if its amount is undefined there.
+pub fn Share.switched_off(self, edit b: Builder, off: TermId) -> Share {
+  Share { ..self, unless: b.either(@unless, off) }
+}
+
 // The share has to be 0 where `still` holds. The factor may be undefined there, so 0 times it won't
 // do, unless it's just a number or a variable.
 pub fn Share.times(self, edit b: Builder, factor: TermId, still: TermId) -> Share {

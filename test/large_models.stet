@@ -83,7 +83,7 @@ fn main() {
   )
 
   rows = numbered(size, i => "r{i} = max(x{i}, 0)/x{i + 1} - x{i + 2}^2")
-  try_model("band", "{rows.join("\n")}; f = r0", size + 2, 1.0, max_terms: 15 * size)
+  try_model("band", "{rows.join("\n")}; f = r0", size + 2, 1.0, max_terms: 17 * size)
 
   steps = numbered(size, i => "s{i + 1} = min(s{i}*x1/x2, {i + 2})")
   try_model(
@@ -91,12 +91,12 @@ fn main() {
     "let s0 = x0; {steps.join("\n")}; f = s{size}",
     3,
     1.0,
-    max_terms: 31 * size,
+    max_terms: 43 * size,
   )
 
   // At 0, the first step's corner rules out all the later ones.
   folds = numbered(size, i => "s{i + 1} = abs(s{i})*x1")
-  try_model("corners", "let s0 = x0; {folds.join("\n")}; f = s{size}", 2, 1.0, max_terms: 16 * size)
+  try_model("corners", "let s0 = x0; {folds.join("\n")}; f = s{size}", 2, 1.0, max_terms: 21 * size)
 
   pieces = numbered(size, i => "if x0 > {size - i}.5 then {i}/x0 else")
   try_model("lookup table", "f = {pieces.join(" ")} 3*x0", 1, 3.0, max_terms: 16 * size)
@@ -124,7 +124,7 @@ fn main() {
   try_model("chain", "let s0 = x0; {feeds.join("\n")}; f = s500", 501, 1.0, max_terms: 130_000)
 
   clamps = numbered(300, i => "let s{i + 1} = max(s{i}*x{i + 1}, 0)")
-  try_model("clamps", "let s0 = x0; {clamps.join("\n")}; f = s300", 301, 1.0, max_terms: 190_000)
+  try_model("clamps", "let s0 = x0; {clamps.join("\n")}; f = s300", 301, 1.0, max_terms: 280_000)
 
   try_model("nesting", "f = {"0 + 1*abs(".repeat(999)}x0{")".repeat(999)}", 1, 1.0, max_terms: 10)
   _ = slopes.differentiate(nested(3999), ["x"])

@@ -10,7 +10,7 @@ test "a polynomial has exact slopes, and no conditions" {
 }
 
 test "an undefined point is ruled out, even if it cancels or doesn't involve the variable" {
-  expect by_x("y/x") == "-y/x^2 where x != 0"
+  expect by_x("y/x") == "if y == 0 then 0 else -y/x^2 where x != 0"
   expect by_x("x/x") == "0 where x != 0"
   expect by_x("x + 0*(1/y)") == "1 where y != 0"
   expect by_x("x/0") == "1/0 where false"
@@ -40,7 +40,7 @@ test "outputs share their terms, even where they're written out twice" {
       df/dy = 3*$1^2*x
     g = 1/$1  where $1 != 0
       dg/dx = -(y + 1)/$1^2  where $1 != 0
-      dg/dy = -x/$1^2  where $1 != 0
+      dg/dy = if x == 0 then 0 else -x/$1^2  where $1 != 0
     """
 }
 

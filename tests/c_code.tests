@@ -17,9 +17,11 @@ test "the C code has a line for each term" {
       const double t4 = log(t3);
       const double t5 = isfinite(t3) && isfinite(t0) ? t3 > t0 : NAN;
       const double t6 = t2 * t4;
-      const double t7 = isfinite(t3) ? t2 / t3 : NAN;
+      const double t7 = isfinite(t2) && isfinite(t0) ? t2 == t0 : NAN;
+      const double t8 = isfinite(t3) ? t2 / t3 : NAN;
+      const double t9 = t7 == 1 ? t0 : t7 == 0 ? t8 : NAN;
       values[0] = t5 == 1 && isfinite(t6) ? t6 : NAN;
-      slopes[0] = t5 == 1 && isfinite(t7) ? t7 : NAN;
+      slopes[0] = t5 == 1 && isfinite(t9) ? t9 : NAN;
     }
 
     """

@@ -88,8 +88,8 @@ fn are_across(a: Formula, b: Formula, p: Str, q: Str) -> Bool {
   (mentions(a, p) and mentions(b, q)) or (mentions(a, q) and mentions(b, p))
 }
 
-// A point, and the variable that moves from it.
-pub data Place { x: Real, y: Real, moving: Text }
+// A point, and the variable that moves from it. For a second slope, `partner` is the other one.
+pub data Place { x: Real, y: Real, moving: Text, partner: Text? = none }
 
 pub fn Place.moved(self, by: Real) -> Place {
   if @moving == "x" { Place { ..self, x: @x.plus(by) } } else { Place { ..self, y: @y.plus(by) } }
@@ -115,7 +115,8 @@ fn through(operand: Course, edge: Course) -> Course {
   if operand is :still { :still } else { worse(operand, edge) }
 }
 
-// A test, a losing side or the operand of a sign or a floor only matters if it may jump.
+// A test, a losing side, the operand of a sign or a floor, or a factor that's switched off only
+// matters if it may jump.
 fn hidden(course: Course) -> Course {
   if course is :jump { :jump } else { :still }
 }
@@ -150,7 +151,13 @@ pub fn evaluate(at: Place, formula: Formula) -> Part? {
     :two("^", a, b) => power(a, try evaluate(at, a), try evaluate(at, b))
     :two(operator, a, b) => {
       (u, v) = (try evaluate(at, a), try evaluate(at, b))
-      Part { value: try combine(operator, u.value, v.value), course: worse(u.course, v.course) }
+      is_off = (operator is "*" | "/" and switches_off(at, a, u))
+        or (operator == "*" and switches_off(at, b, v))
+      course = worse(u.course, v.course)
+      Part {
+        value: try combine(operator, u.value, v.value),
+        course: if is_off { hidden(course) } else { course },
+      }
     }
     :extreme(name, sides) => {
       var parts = List<Part>()
@@ -163,6 +170,13 @@ pub fn evaluate(at: Place, formula: Formula) -> Part? {
       Part { ..chosen, course: worse(course, chosen.course) }
     }
   }
+}
+
+// For a second slope, the factor has to be still for both variables.
+fn switches_off(at: Place, factor: Formula, here: Part) -> Bool {
+  if here.course is not :still or here.value.sign() != 0 { return false }
+  partner = at.partner else return true
+  evaluate(Place { ..at, moving: partner, partner: at.moving }, factor)?.course == :still
 }
 
 // Each of a template's edges may be a jump, unless it says that its function is continuous.
@@ -283,6 +297,9 @@ pub fn has_second_edge(at: [Place], formula: Formula, is_hidden: Bool = false) -
     :one("cap" | "area", a) if not is_hidden and is_moving_zero(at, a) => true
     :two("^", a, b)
       if is_moving_zero(at, a) and moves(at, b) and (not is_hidden or root_edge(a) is :jump) => true
+    :two("*" | "/", a, b) if not moves(at, formula) => {
+      [a, b].any(factor => has_second_edge(at, factor, is_hidden: true))
+    }
     :one("sign" | "floor", a) => has_second_edge(at, a, is_hidden: true)
     :extreme(_, sides) => {
       value = value_of(at, formula)
@@ -296,6 +313,17 @@ pub fn has_second_edge(at: [Place], formula: Formula, is_hidden: Bool = false) -
     }
     else => parts_of(formula).any(part => has_second_edge(at, part, is_hidden))
   }
+}
+
+// Says whether the formula is at an edge for the pair, and has a product that's only switched off
+// for the one variable.
+pub fn needs_moving_factor(at: Place, formula: Formula) -> Bool {
+  evaluate(at, formula)?.course is some(:corner | :jump) and is_stiller_alone(at, formula)
+}
+
+fn is_stiller_alone(at: Place, formula: Formula) -> Bool {
+  evaluate(at, formula)?.course != evaluate(Place { ..at, partner: none }, formula)?.course
+    or parts_of(formula).any(part => is_stiller_alone(at, part))
 }
 
 fn asks_at_second_edge(at: [Place], question: Question) -> Bool {

@@ -38,7 +38,7 @@ test "a pair is ruled out with either first slope, even if it has no entry" {
   expect exact_seconds(found, "g", ["0", "-3", "2"]) == "0, -1, 0, 0, 0, 0"
   expect exact_seconds(found, "h", ["0", "-3", "2"]) == "0, 0, -1/4, 0, -1/4, -3/4"
   expect exact_seconds(found, "g", ["1", "0", "0"])
-    == "0, needs y != 0, 0, needs y != 0, needs y != 0, 0"
+    == "0, needs y != 0, 0, needs y != 0 or x == 0, needs y != 0 or x == 0, 0"
   expect exact_seconds(found, "h", ["1", "0", "0"]) == "{"undefined, ".repeat(5)}undefined"
   expect exact_seconds(second_table("f = ln(x)", ["x"]), "f", ["-1"]) == "undefined"
 }
@@ -49,7 +49,8 @@ test "a still part adds nothing, and rules nothing out" {
   expect above.second_slope("f", "c", "level") == :value(3.0)
   expect above.second_slope("f", "level", "level") == :value(0.75)
   expect exact_seconds(found, "f", ["2", "0", "1"]) == "0, 0, 0"
-  expect exact_seconds(found, "f", ["2", "1", "1"]) == "0, needs level != weir, needs level != weir"
+  expect exact_seconds(found, "f", ["2", "1", "1"])
+    == "0, needs level != weir, needs level != weir and (level < weir or max(level - weir, 0) != 0) or c == 0"
 }
 
 test "nor does a branch that isn't taken, or a corner in a test" {

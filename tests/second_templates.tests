@@ -86,7 +86,7 @@ test "one error names what first and second slopes lack" {
 
 test "an argument that mentions no variable needs nothing new" {
   model = "function p(u) \{}; function g(a, b) \{ slope a = a*p(b); slope b = p(a) }; f = g(x, y)"
-  expect "{second_table(model, ["x"])}".ends_with("d2f/dx dx = p(y)")
+  expect "{second_table(model, ["x"])}".ends_with("d2f/dx dx = if p(y) == 0 then 0 else p(y)")
   expect second_table(model) fails :missing_templates([MissingSlope { function: "p", argument: 1 }])
 }
 

@@ -63,7 +63,9 @@ fn fault_at(found: Table, output: Statement, a: Place, b: Place) -> Text? {
   :value(rate) = answer else {
     if not has_first_slopes { return none }
     if not reference.joins(formula, a.moving, b.moving) { return "it's ruled out, with no entry" }
-    return if reference.has_second_edge([a, b], formula) {
+    pair = [Place { ..a, partner: b.moving }, Place { ..b, partner: a.moving }]
+    return if reference.has_second_edge(pair, formula)
+        or pair.any(place => reference.needs_moving_factor(place, formula)) {
       none
     } else {
       "it's ruled out, at no edge"

@@ -87,7 +87,8 @@ test "a shown slope tests for stillness once, and only where it has to" {
     == "if x < 0 then 0 else 2*$1/(1 + $1^2), with $1 = max(x, 0) where x != 0"
   expect by_x("max(x - y, 0)^1.5")
     == "if x < y then 0 else 1.5*max(x - y, 0)^0.5 where x != y and (x < y or max(x - y, 0) != 0)"
-  expect by_x("y*max(x, 0)") == "y*(if x > 0 then 1 else 0) where x != 0"
+  expect by_x("y*max(x, 0)") == "if x < 0 or y == 0 then 0 else y where x != 0 or y == 0"
+  expect by_x("3*max(x, 0)") == "3*(if x > 0 then 1 else 0) where x != 0"
   expect by_x("x + sqrt(floor(x))") == "1 where floor(x) >= 0 and floor(x) != x"
 }
 
@@ -113,7 +114,6 @@ test "a still side can win over a corner, but not over a jump or a moving tie" {
 
 test "a part that only cancels isn't still, and a moving operand keeps its edge" {
   expect slopes_at("f = sqrt(x - x)", "1", "0") == "ruled out, 0"
-  expect slopes_at("f = sqrt(0*x)", "1", "0") == "ruled out, 0"
   expect slopes_at("f = sqrt(max(x - x, 0))", "1", "0") == "ruled out, 0"
   expect slopes_at("f = sqrt(max(x, 0)^y)", "-1", "2") == "0, ruled out"
   expect slopes_at("f = x^(x + 2)", "0", "0") == "ruled out, 0"

@@ -1,0 +1,167 @@
+// A still factor of 0 switches its product off, and the product then counts as a constant.
+
+import slopes { Fraction, MissingSlope }
+import ./helpers { answers_at, by_x, exact_seconds, floats, fraction, second_table, table_of }
+
+// Returns f's exact slope in x, from a table that has been stored and read back.
+fn slope_at(model: Str, x: Str, w: Str) -> Text {
+  inputs = Map<Text, Fraction>.of_pairs([("x", fraction(x)), ("w", fraction(w))])
+  found = second_table(model, ["x"])
+  var at = found.exactly_at(inputs)
+  match at.slope("f", "x") {
+    :value(slope) => "{slope}"
+    :undefined => "undefined"
+    :may_not_exist(_) => "ruled out"
+  }
+}
+
+fn dose_point(dose: F64, ec: F64, h: F64) -> Map<Text, F64> {
+  Map.of_pairs([("top", 10.0), ("dose", dose), ("ec", ec), ("h", h)])
+}
+
+test "a dose curve has slopes at its control" {
+  found = second_table("f = top/(1 + (dose/ec)^h); miss = (f - 9)^2", ["top", "ec", "h"])
+  h = each(0.5, 1.5, 2.0)
+  expect answers_at(found, "f", dose_point(0.0, 3.0, h)) == "10, 1, 0, 0"
+  expect answers_at(found, "miss", dose_point(0.0, 3.0, h)) == "1, 2, 0, 0"
+  expect answers_at(found, each("f", "miss"), dose_point(0.0, 0.0, h)) == "undefined"
+  expect answers_at(found, "f", dose_point(3.0, 3.0, 1.5)) == "5, 0.5, 1.25, 0"
+}
+
+test "the factor can come anywhere in the product" {
+  found = second_table("f = sqrt({each("2*d*t", "t*d*2", "d*(2*t)")})", ["d", "t"])
+  (d, t, expected) =
+    each((2.0, 0.0, "0, 0, ruled out"), (2.0, 1.0, "2, 0.5, 1"), (0.0, 1.0, "0, ruled out, 0"))
+  expect answers_at(found, "f", Map.of_pairs([("d", d), ("t", t)])) == expected
+}
+
+test "a weight of 0 takes away a corner, in another factor or in the divisor" {
+  penalized = "f = x^2 + w*{each("abs(x - 1)", "sqrt(abs(x - 1))")}"
+  expect slope_at(penalized, "1", "0") == "2" and slope_at(penalized, "1", "3") == "ruled out"
+  expect slope_at("f = w/(1 + abs(x))", "0", "0") == "0"
+}
+
+test "the factor can be any still part" {
+  expect ["-1", "-3", "0", "1"].map(x => slope_at("f = x + sqrt(max(x, 0)*(x + 3))", x, "0"))
+    == ["1", "1", "ruled out", "9/4"]
+  expect ["1/2", "0"].map(x => slope_at("f = x + sqrt(floor(x)*x)", x, "0")) == ["1", "ruled out"]
+}
+
+test "a test or a function of a switched-off product is still, but needs its template" {
+  ramp = "function ramp(u) \{ slope u = if u > 0 then 1 else 0 }; f = ramp(w*x)"
+  (model, slope) = each(("f = if w*x > 0 then 1 else x", "1"), (ramp, "0"))
+  expect slope_at(model, "2", "0") == slope and slope_at(model, "0", "1") == "ruled out"
+  expect table_of(each("f = ramp(w*x)", "f = ramp(0*x)", "f = 0*ramp(x)")) fails :missing_templates(
+    [MissingSlope { function: "ramp", argument: 1 }]
+  )
+}
+
+test "a factor that moves switches nothing off, even if it cancels or a 0 fixes it" {
+  expect by_x("sqrt(0*x)") == "0" and slope_at("f = sqrt(0*x)", "1", "0") == "0"
+  expect slope_at("f = sqrt(x*x)", "0", "0") == "ruled out"
+  expect slope_at("f = sqrt((x - x)*x)", "1", "0") == "ruled out"
+  expect slope_at("f = w^x*abs(x - 1)", "1", "0") == "ruled out"
+}
+
+test "a jump in another factor is still ruled out, and an undefined point stays so" {
+  jumping = each("floor(x)", "sqrt(x - 1)", "(if x > 1 then x else 1)", "g(x)")
+  template = "function g(u) \{ slope u = if u > 1 then 1 else 0 }"
+  expect slope_at("f = w*{jumping}; {template}", "1", "0") == "ruled out"
+  expect slope_at("f = w*ln(x)", "-1", "0") == "undefined"
+  expect slope_at("f = w/x", "0", "0") == "undefined"
+}
+
+test "the edge of a continuous function is only a corner" {
+  model = "function g(u) \{ continuous; slope u = if u > 1 then 1 else 0 }; f = w*g(x)"
+  expect slope_at(model, "1", "0") == "0"
+}
+
+test "a slope that's switched off isn't worked out, so it can't overflow or be irrational" {
+  expect slope_at("f = x + {each("w*sin(x)", "exp(x)*w", "exp(w*x + 1)")}", "1", "0") == "1"
+  expect answers_at(table_of("f = x + y/x"), "f", floats(1e-200, 0.0)).cut_text(", ").1
+      is some(rest)
+    and rest.starts_with("1, ")
+}
+
+// Returns f's float slope in x at 0, where a, b and c have these values.
+fn float_slope(formula: Str, a: F64, b: F64, c: F64) -> slopes.Slope<F64> {
+  found = second_table("f = {formula}", ["x"])
+  var at = found.at(Map.of_pairs([("x", 0.0), ("a", a), ("b", b), ("c", c)]))
+  at.slope("f", "x")
+}
+
+test "in floats, a factor is 0 if it works out to 0 as it's written" {
+  expect float_slope("(a/100 - b)*abs(x)", 35.0, 0.35, 0.0) == :value(0.0)
+  expect float_slope("(a*(1/100) - b)*abs(x)", 35.0, 0.35, 0.0) is :may_not_exist(_)
+  expect float_slope("exp(a)*abs(x)", -800.0, 0.0, 0.0) == :value(0.0)
+
+  // The product of b and c underflows, but only the first formula has it as a factor.
+  expect float_slope("abs(x)*a*(b*c)", 1e300, 1e-200, 1e-200) == :value(0.0)
+  expect float_slope("abs(x)*a*b*c", 1e300, 1e-200, 1e-200) is :may_not_exist(_)
+}
+
+test "a polynomial is shown with no test for a factor of 0, even inside another formula" {
+  expect by_x("(y*x + 1)^3*y") == "3*y*(y*x + 1)^2*y"
+  expect by_x("(y*x)^2 + abs(x)") == "2*y*x*y + sign(x) where x != 0"
+  expect by_x("x^2*sin(y)") == "2*sin(y)*x"
+  expect by_x("y*abs(x)") == "if y == 0 then 0 else y*sign(x) where x != 0 or y == 0"
+}
+
+test "a dose curve has second slopes at its control" {
+  variables: List<Text> = ["top", "ec", "h"]
+  found = second_table("f = top/(1 + (dose/ec)^h); miss = (f - 9)^2", variables)
+  (h, a, b) = (each(0.5, 1.5, 2.0), variables[each(0..3)], variables[each(0..3)])
+  var at = found.at(dose_point(0.0, 3.0, h))
+  expect at.second_slope("f", a, b) == :value(0.0)
+  expect at.second_slope("miss", a, b) == :value(if a == "top" and b == "top" { 2.0 } else { 0.0 })
+
+  var outside = found.at(dose_point(0.0, 0.0, h))
+  expect outside.second_slope(each("f", "miss"), a, b) is :undefined
+}
+
+// Returns f's exact second slopes, without the tests that those which are ruled out need.
+fn seconds(model: Str, variables: [Text], inputs: [Text]) -> Text {
+  exact_seconds(second_table(model, variables), "f", inputs)
+    .split_text(", ")
+    .map(answer => if answer.starts_with("needs") { "ruled out" } else { "{answer}" })
+    .join(", ")
+}
+
+test "a factor that's still for both variables switches their second slope off" {
+  root = "f = sqrt({each("2*d*t", "t*d*2", "d*(2*t)")})"
+  expect seconds(root, ["d", "t"], ["2", "0"]) == "0, ruled out, ruled out"
+  expect seconds(root, ["d", "t"], ["2", "1"]) == "-1/8, 1/4, -1/2"
+
+  penalized = "f = x^2 + w*{each("abs(x - 1)", "sqrt(abs(x - 1))")}"
+  expect seconds(penalized, ["x"], ["1", "0"]) == "2"
+  expect seconds(penalized, ["x"], ["1", "3"]) == "ruled out"
+
+  off = each(
+    "sqrt(x*w*y)",
+    "w*abs(x*y)",
+    "sign(x*y*w)",
+    "floor(x + 0.5)*abs(y)",
+    "w*abs(x)^(y + 1)",
+  )
+  expect seconds("f = x*y + {off} + w", ["x", "y"], ["0", "0", "0"]) == "0, 1, 0"
+}
+
+test "a product that's switched off for each variable needn't be for the pair" {
+  (formula, mixed) = each(
+    ("exp(x*y)", "1"),
+    ("sin((x*y)*3)", "3"),
+    ("sin(x)*sin(y)", "1"),
+    ("abs(x)*y", "ruled out"),
+    ("abs(x*y)", "ruled out"),
+    ("sqrt(x*y)", "ruled out"),
+    ("max(x*y, 0)", "ruled out"),
+    ("max(sign(x*y), 5)*x*y", "ruled out"),
+    ("if x*y > 0 then 1 else 0", "ruled out"),
+  )
+
+  expect seconds("f = {formula}", ["x", "y"], ["0", "0"]) == "0, {mixed}, 0"
+}
+
+test "a factor that's switched off has to stay defined as both variables move" {
+  expect seconds("f = w*x^y", ["x", "y"], ["0", "2", "0"]) == "0, ruled out, 0"
+}
