@@ -13,7 +13,7 @@ import ./builder { Builder, everywhere, nowhere, one, zero }
 import ./graph { TermId }
 import ./meaning { Values, extends }
 import ./ratio { Ratio }
-import ./rules { Contest, Link, NodeId, Shape }
+import ./rules { Contest, Link, Node, NodeId, Shape }
 import ./switches { Switches }
 
 // Given that a node is defined, its slope exists and is `formula` wherever `smooth` holds.
@@ -46,6 +46,8 @@ pub type Motion {
   slopes: Map<NodeId, Slope> = Map(),
   // This has the nodes that haven't been worked out again for a pair of variables.
   alone: Frozen<Motion>? = none,
+  // Where each node would be still if no product were switched off. Only second slopes need this.
+  unswitched: Map<NodeId, TermId> = Map(),
 }
 
 pub fn Motion.new() -> Motion { Motion {} }
@@ -123,6 +125,17 @@ pub fn Motion.find_nearby(
   @nearby[id] = nearby
 }
 
+// This comes after all the nodes have been worked out, and takes them in the same order.
+pub fn Motion.note_unswitched(edit self, edit b: Builder, nodes: [Node], moving: [NodeId]) {
+  if moving.all(id => @off(id) == nowhere) { return }
+
+  var plain = Motion.new()
+  for id in moving {
+    plain.find_nearby(edit b, Switches.empty(), id, nodes[Int(id)].shape)
+    @unswitched[id] = plain.stillness(id)
+  }
+}
+
 fn Motion.has_mute(self, links: [Link]) -> Bool {
   links.any(link => link.mute is some(mute) and mute.when != nowhere and @reaches(link.operand))
 }
@@ -189,7 +202,7 @@ pub fn Motion.find_slope(
 
 // Says whether the node can switch off a factor whose slope may not exist. A polynomial's always
 // does, so 0 times it will do.
-pub fn Motion.hides_slope(self, switches: Switches, id: NodeId) -> Bool {
+fn Motion.hides_slope(self, switches: Switches, id: NodeId) -> Bool {
   switches.of(id).any(each => @reaches(each.rest) and not switches.is_polynomial(each.rest))
 }
 
@@ -333,6 +346,11 @@ pub fn Motion.continuity(self, node: NodeId?) -> TermId {
 
 pub fn Motion.stillness(self, node: NodeId?) -> TermId {
   @nearby_of(node else return everywhere)?.still else everywhere
+}
+
+// Unlike `stillness`, this needs no factor's value.
+pub fn Motion.unswitched_stillness(self, node: NodeId) -> TermId {
+  @alone?.unswitched.get(node) else @stillness(node)
 }
 
 // Returns the test that the node is a product that's switched off.

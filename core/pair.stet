@@ -99,11 +99,6 @@ fn Pair.slope(self, id: NodeId) -> Share { @slopes.get(id) else no_share }
 fn Pair.find_slope(self, edit b: Builder, id: NodeId) -> Share {
   match @nodes[Int(id)].shape {
     :constant | :variable(_) | :plateau(_, _) => no_share
-    :chain(links, :product)
-        if @first.hides_slope(@switches, id) or @second.hides_slope(@switches, id) => {
-      plain = @chain_slope(edit b, id, links)
-      plain.switched_off(edit b, @off(edit b, id))
-    }
     :chain(links, _) | :call(_, links, _) => @chain_slope(edit b, id, links)
     // Where the first slopes hold at a tie, both sides are still.
     :extreme(first, second, contest) => @chosen(edit b, contest.picks_first, first, second)
@@ -160,7 +155,42 @@ fn Pair.change_in_operand(self, edit b: Builder, id: NodeId, link: Link) -> Shar
   if inner.amount == zero { return no_share }
 
   partial = @first.muted(edit b, link).partial else panic("the first slope needed this partial")
-  inner.times(edit b, partial, @either_still(edit b, id, link.operand, link.operand))
+  still = @either_still(edit b, id, link.operand, link.operand)
+  if @nodes[Int(id)].shape is not :chain(_, :product) or @switches.is_polynomial(id) {
+    return inner.times(edit b, partial, still)
+  }
+
+  @change_in_factor(edit b, id, link.operand, partial, still)
+}
+
+// Returns one side's second slope, times the other side. Either of those may have no value, so no
+// test here needs one before the share itself would.
+fn Pair.change_in_factor(
+  self,
+  edit b: Builder,
+  id: NodeId,
+  side: NodeId,
+  other: TermId,
+  still: TermId,
+) -> Share {
+  var off = nowhere
+  for each in @switches.of(id) {
+    if each.rest != side or @switches.is_polynomial(side) { continue }
+    off = b.both(@stillness(edit b, each.factor), each.is_zero)
+  }
+
+  inner = @slope(side)
+  unswitched = b.either(@first.unswitched_stillness(side), @second.unswitched_stillness(side))
+  if still == unswitched or b.is_leaf(other) {
+    return inner.times(edit b, other, unswitched).switched_off(edit b, off)
+  }
+
+  // The side's second slope is 0 wherever it's still, and may not need all its factors.
+  slope = inner.formula(edit b)
+  Share { amount: b.multiply(other, slope), unless: b.either(unswitched, off) }.switched_off(
+    edit b,
+    b.compare(slope, :equal, zero),
+  )
 }
 
 // Returns the factor, times u's slope in the first variable, times v's in the second.
@@ -175,6 +205,13 @@ fn Pair.crossed(self, edit b: Builder, id: NodeId, factor: TermId, u: NodeId, v:
 
 // Returns the test that the node can leave out u for the first variable, or else v for the second.
 fn Pair.either_still(self, edit b: Builder, id: NodeId, u: NodeId, v: NodeId) -> TermId {
-  is_polynomial = @switches.is_polynomial(id)
-  b.either(@first.stillness_in(u, is_polynomial), @second.stillness_in(v, is_polynomial))
+  if @switches.is_polynomial(id) { return nowhere }
+
+  (by_first, by_second) = (@first.stillness(u), @second.stillness(v))
+  if by_first == @first.unswitched_stillness(u) { return b.either(by_first, by_second) }
+
+  // A factor of u may have no value, so it's only looked at if it has to be.
+  unswitched = @second.unswitched_stillness(v)
+  first_tests = b.either(unswitched, by_first)
+  if by_second == unswitched { first_tests } else { b.either(first_tests, by_second) }
 }

@@ -131,5 +131,6 @@ fn motion_of(
     if is_used[Int(id)] { _ = motion.find_slope(edit terms, switches, id, shape) }
   }
 
+  motion.note_unswitched(edit terms, nodes, moving)
   motion
 }

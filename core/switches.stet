@@ -11,6 +11,8 @@ pub data Switch { factor: NodeId, is_zero: TermId, rest: NodeId }
 
 pub type Switches { polynomials: List<Bool> = [], by_product: Map<NodeId, List<Switch>> = Map() }
 
+pub fn Switches.empty() -> Switches { Switches {} }
+
 // `has_variable` says of each node whether it's made from any variable.
 pub fn Switches.new(edit b: Builder, nodes: [Node], has_variable: [Bool]) -> Switches {
   var found = Switches {}, others = List<NodeId>()

@@ -165,3 +165,17 @@ test "a product that's switched off for each variable needn't be for the pair" {
 test "a factor that's switched off has to stay defined as both variables move" {
   expect seconds("f = w*x^y", ["x", "y"], ["0", "2", "0"]) == "0, ruled out, 0"
 }
+
+// At w = 1, sin(w) has no exact value.
+test "a second slope that needs no factor's value still doesn't" {
+  (formula, expected) = each(
+    ("sin(w)*x*max(x, 0)", "0"),
+    ("(sin(w) + max(x, 0)^2)*max(x, 0)^2", "0"),
+    ("(w + 1)*(x*sin(w) + min(x, 0)^2 + max(x, 0)^2)", "4"),
+    ("(w + 1)*(x*sin(w) + max(x, 0)^2)", "0"),
+    ("x^2 + sin(w)*abs(x)", "2"),
+    ("((w - 1)*x^2)*sin(w)", "0"),
+  )
+
+  expect seconds("f = {formula}", ["x"], ["-1", "1"]) == expected
+}
