@@ -37,6 +37,8 @@ data Nearby {
   still: TermId,
   // Where it's still because it's a product that's switched off.
   off: TermId = nowhere,
+  // The operand that the chain rule follows, if no other mentions the variable.
+  only: NodeId? = none,
 }
 
 // Each node that mentions the variable has to be worked out after its operands. The others are
@@ -122,7 +124,27 @@ pub fn Motion.find_nearby(
   }
 
   nearby.still = b.either(nearby.still, nearby.off)
+  if @alone is none and not switches.is_inner(id) {
+    nearby.still = @shared_stillness(edit b, switches, nearby)
+  }
+
   @nearby[id] = nearby
+}
+
+// Returns the same test of stillness, grouped as `a or (b or c)` and not as `(a or b) or c`. A
+// variable adds a test at each product that it passes through, and this way all those that pass
+// through the same products share them.
+fn Motion.shared_stillness(self, edit b: Builder, switches: Switches, top: Nearby) -> TermId {
+  if top.still == nowhere { return nowhere }
+
+  var lowest = top, above = nowhere
+  while lowest.only is some(operand) {
+    above = b.either(lowest.off, above)
+    lowest = @nearby_of(operand) else panic("it mentions the variable")
+    if not switches.is_inner(operand) { break }
+  }
+
+  b.either(lowest.still, above)
 }
 
 // This comes after all the nodes have been worked out, and takes them in the same order.
@@ -153,15 +175,17 @@ pub fn Motion.muted(self, edit b: Builder, link: Link) -> Link {
 }
 
 fn Motion.chain_nearby(self, edit b: Builder, links: [Link]) -> Nearby {
-  var continuous = everywhere, still = everywhere
+  var continuous = everywhere, still = everywhere, count = 0, last: NodeId? = none
   for link in links {
     inner = @nearby_of(link.operand) else continue
     own = b.either(inner.still, @link_continuity(edit b, link))
     continuous = b.all([continuous, inner.continuous, own])
     still = b.both(still, inner.still)
+    count += 1
+    last = link.operand
   }
 
-  Nearby { continuous, still }
+  Nearby { continuous, still, only: if count == 1 { last } else { none } }
 }
 
 fn Motion.link_continuity(self, edit b: Builder, link: Link) -> TermId {

@@ -32,3 +32,14 @@ test "so can any other list that a formula has, wherever the variables are in it
   items = List.filled_by(count, i => item.replace("#", "{i}"))
   expect terms_per_variable("{opening}{items.join("")}{closing}") < 200
 }
+
+test "variables share their tests for a factor of 0, even where the table has no slope formulas" {
+  factors = List.filled_by(count, i => "x{i}").join("*")
+  expect terms_per_variable("{each("sign", "floor")}({factors})") < 8
+
+  // Each variable here passes through all the later steps.
+  function = each("", "tanh")
+  steps = List.filled_by(100, i => "let s{i + 1} = {function}(s{i})*a{i} + x{i}")
+  model = slopes.parse("let s0 = 1; {steps.join("; ")}; f = if s100 > 0 then 1 else 0")
+  expect slopes.differentiate(model, List.filled_by(100, i => "x{i}")).terms().size < 1000
+}
