@@ -177,6 +177,19 @@ pub fn Builder.either(edit self, first: TermId, second: TermId) -> TermId {
   @merged(first, second, (a, b) => a.either(b)) else @intern(:either(first, second))
 }
 
+// This is `either`, for a second test that may end with `first or …` itself, as when each of a
+// chain of templates is excused by the same still argument.
+pub fn Builder.excused(edit self, first: TermId, second: TermId) -> TermId {
+  claim stands_for(@graph, result, :either(first, second))
+
+  (earlier, last) = if @graph.terms[second] is :both(a, b) { (a, b) } else { (everywhere, second) }
+  if @graph.terms[last] is :either(excuse, rest) and excuse == first {
+    return @either(first, @both(earlier, rest))
+  }
+
+  @either(first, second)
+}
+
 // Makes one test of two that compare the same terms.
 fn Builder.merged(
   edit self,

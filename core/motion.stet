@@ -178,7 +178,7 @@ fn Motion.chain_nearby(self, edit b: Builder, links: [Link]) -> Nearby {
   var continuous = everywhere, still = everywhere, count = 0, last: NodeId? = none
   for link in links {
     inner = @nearby_of(link.operand) else continue
-    own = b.either(inner.still, @link_continuity(edit b, link))
+    own = b.excused(inner.still, @link_continuity(edit b, link))
     continuous = b.all([continuous, inner.continuous, own])
     still = b.both(still, inner.still)
     count += 1

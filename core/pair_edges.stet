@@ -99,7 +99,7 @@ fn Pair.call_need(
 
     own = @template_need(edit b, link, @formulas.get((id, position)), level)
     need =
-      b.all([need, @need(link.operand, level), b.either(@stillness(edit b, link.operand), own)])
+      b.all([need, @need(link.operand, level), b.excused(@stillness(edit b, link.operand), own)])
   }
 
   if level is :continuous { return need }

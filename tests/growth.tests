@@ -43,3 +43,10 @@ test "variables share their tests for a factor of 0, even where the table has no
   model = slopes.parse("let s0 = 1; {steps.join("; ")}; f = if s100 > 0 then 1 else 0")
   expect slopes.differentiate(model, List.filled_by(100, i => "x{i}")).terms().size < 1000
 }
+
+test "a chain of templates tests once that its argument is switched off" {
+  helpers = List.filled_by(count, i => "function g{i + 1}(u) \{ slope u = g{i}(u) }").join("; ")
+  call = "g{count}({each("x*y", "x*sqrt(y)")})"
+  model = slopes.parse("function g0(u) \{ slope u = sign(u) }; {helpers}; f = {call}")
+  expect slopes.differentiate(model, ["x", "y"], second_slopes: ["f"]).terms().size < 100
+}
