@@ -91,10 +91,32 @@ fn check_second_slopes() {
   check_case("f = abs(x)", ["x"], "1", "", ["f"])
 }
 
+fn check_factors_of_zero() {
+  curve = "f = top/(1 + (dose/ec)^h); miss = (f - 9)^2"
+  fitted: List<Text> = ["top", "ec", "h"]
+  for h in ["0.5", "1.5", "2"] {
+    check_case(curve, fitted, "10, 3, {h}, 0", "10 1 1 0 0 2 0 0")
+
+    // f has no entry for (top, top).
+    check_case(curve, fitted, "10, 3, {h}, 0", "0 0 0 0 0 2 0 0 0 0 0", ["f", "miss"])
+  }
+
+  check_case(curve, fitted, "10, 0, 1.5, 0", "NaN{" NaN".repeat(7)}")
+  check_case(curve, fitted, "10, 0, 1.5, 0", "NaN{" NaN".repeat(10)}", ["f", "miss"])
+  check_case("f = top/(1 + (dose/ec)^h)", fitted, "10, 3, 1.5, 3", "5 0.5 1.25 0")
+
+  penalized = "f = x^2 + w*sqrt(abs(x - 1))"
+  for (w, first, second) in [("0", "1 2", "2"), ("3", "1 NaN", "NaN")] {
+    check_case(penalized, ["x"], "1, {w}", first)
+    check_case(penalized, ["x"], "1, {w}", second, ["f"])
+  }
+}
+
 fn main() {
   io.make_folders("tmp")
   check_steps()
   check_overflows()
   check_powers()
   check_second_slopes()
+  check_factors_of_zero()
 }

@@ -81,6 +81,13 @@ fn main() {
     1.0,
     max_terms: 16 * size,
   )
+  try_model(
+    "root",
+    "f = sqrt({numbered(size, i => "x{i}").join("*")})",
+    size,
+    0.5,
+    max_terms: 25 * size,
+  )
 
   rows = numbered(size, i => "r{i} = max(x{i}, 0)/x{i + 1} - x{i + 2}^2")
   try_model("band", "{rows.join("\n")}; f = r0", size + 2, 1.0, max_terms: 17 * size)

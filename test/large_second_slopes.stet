@@ -95,6 +95,27 @@ fn try_sparse_models() {
   _ = try_model("helpers", "{lowest}; {helpers}; f = g{size}(x0*x1)", 2, entries: 3, mixed: 2.0)
 }
 
+// The variables are the curve's top, its middle and its steepness. The first row is a control.
+fn try_fit(row_count: Size) -> Size {
+  rows = numbered(row_count, i => "(x0/(1 + ({i}/x1)^x2) - {i % 7})^2")
+  var mixed = 0.0
+  for i in 0..row_count {
+    share = 1.0 / F64(1 + i)
+    mixed += 2.0 * (2.0 * share - F64(i % 7)) * F64(i) * share * share
+  }
+
+  try_model("fit", "f = {rows.join(" + ")}", 3, entries: 6, mixed: mixed)
+}
+
+fn try_factors_of_zero() {
+  growth = F64(try_fit(2000)) / F64(try_fit(1000))
+  if not growth.is_near(2.0, 0.1) { panic("twice the rows take {growth} times the terms") }
+
+  // Each pair works out again only the parts that mention both its variables.
+  sizes = numbered(size, i => "x0*abs(x{i + 1})").join(" + ")
+  _ = try_model("weights", "f = {sizes}", size + 1, entries: size, mixed: 1.0)
+}
+
 fn try_dense_models() {
   count = 300
   product = numbered(count, i => "x{i}").join("*")
@@ -122,6 +143,7 @@ fn try_deep_template() {
 
 fn main() {
   try_sparse_models()
+  try_factors_of_zero()
   try_dense_models()
   try_deep_template()
 }

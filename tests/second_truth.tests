@@ -150,6 +150,27 @@ test "so it is for a power, whichever of its operands move, and even if it loses
   expect fault(model, every_point()) == ""
 }
 
+test "so it is for a product that may be switched off, whatever is applied to it" (seed: u64) {
+  var generator = Generator.new(seed), rng = random.new(seed)
+  (x, y) = (Formula.variable("x"), Formula.variable("y"))
+  factors: List<Formula> = [
+    x,
+    y,
+    :two("*", x, y),
+    :one("floor", y),
+    :extreme("max", [x, :number(0)]),
+  ]
+  factor = factors[rng.below(factors.size)]
+  product = Formula.two(if rng.chance(0.7) { "*" } else { "/" }, factor, generator.formula(2))
+  generator.inputs = [product, product, x, y]
+  model = [
+    Statement { name: "f", formula: product, is_output: true },
+    Statement { name: "g", formula: generator.formula(2), is_output: true },
+  ]
+
+  expect fault(model, every_point().filter(point => point.0 == "0" or point.1 == "0")) == ""
+}
+
 test "an output has second entries for exactly the pairs that it joins, in order" (seed: u64) {
   var generator = Generator.new(seed, is_rational: false), cells = List<(Size, Size, Size)>()
   generator.inputs = ["w", "x", "y", "z"].map(name => Formula.variable(name))

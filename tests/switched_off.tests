@@ -1,7 +1,11 @@
 // A still factor of 0 switches its product off, and the product then counts as a constant.
 
 import slopes { Fraction, MissingSlope }
-import ./helpers { answers_at, by_x, exact_seconds, floats, fraction, second_table, table_of }
+import ./helpers {
+  answers_at, by_x, exact_seconds, floats, fraction, fractions, second_table, table_of,
+}
+import ./random_models { Generator, templates, written }
+import ./reference
 
 // Returns f's exact slope in x, from a table that has been stored and read back.
 fn slope_at(model: Str, x: Str, w: Str) -> Text {
@@ -178,4 +182,39 @@ test "a second slope that needs no factor's value still doesn't" {
   )
 
   expect seconds("f = {formula}", ["x"], ["-1", "1"]) == expected
+}
+
+// Returns the output's exact first and second slopes, with none for each that it doesn't have.
+fn all_slopes(found: slopes.Table, output: Str, x: Str, y: Str) -> List<Fraction?> {
+  var at = found.exactly_at(fractions(x, y), reference.exact_function)
+  var all = ["x", "y"].map(variable => at.slope(output, variable))
+  for (a, b) in [("x", "x"), ("x", "y"), ("y", "y")] { all.push(at.second_slope(output, a, b)) }
+  all.map(slope => if slope is :value(number) { some(number) } else { none })
+}
+
+type FactorCount = Int where 2 <= it <= 7
+
+// The random models have only products of two, and these are the ones that have groups.
+test "a long product has the slopes of the same factors in brackets" (
+  seed: u64,
+  count: FactorCount,
+) {
+  var generator = Generator.new(seed), steps = List<Text>()
+  for i in 0..count {
+    operator = if (seed >> i) % 4 == 0 { "/" } else { "*" }
+    steps.push("{operator}{written(generator.formula(i % 3))}")
+  }
+
+  first = written(generator.formula(1))
+  found = second_table("""
+    {templates}
+    f = abs({first}{steps.join("")})
+    g = abs({"(".repeat(count)}{first}{steps.join(")")}))
+    """)
+
+  for x in ["-1", "0", "1/2", "1"] {
+    for y in ["-1", "0", "1"] {
+      expect all_slopes(found, "f", x, y) == all_slopes(found, "g", x, y)
+    }
+  }
 }

@@ -166,7 +166,10 @@ const applied: List<Text> = [
 
 test "whatever is applied to a still part adds nothing, and rules nothing out" (seed: u64) {
   var generator = Generator.new(seed)
-  part = generator.formula(3)
+  drawn = generator.formula(3)
+
+  // This is switched off wherever y is 0.
+  part = each(drawn, Formula.two("*", drawn, :variable("y")))
   outputs = List.filled_by(applied.size, row => "f{row} = x + {applied[row]}")
   found = table_of("""
     {templates}
