@@ -232,6 +232,38 @@ fn Motion.hides_slope(self, switches: Switches, id: NodeId) -> Bool {
 
 // Returns a product's slope, given the one from the chain rule.
 fn switched_off(edit b: Builder, plain: Slope, nearby: Nearby) -> Slope {
+  // No condition that held is lost.
+  claim every at: Values {
+    if at.fit(b.graph) and at.truth(plain.smooth) == true { at.truth(result.smooth) == true }
+  }
+
+  // One that didn't now holds just where the product is switched off, and can't jump.
+  claim every at: Values {
+    if at.fit(b.graph)
+        and at.truth(plain.smooth) == false
+        and at.truth(nearby.off) is some(is_off)
+        and at.truth(nearby.continuous) is some(is_continuous) {
+      at.truth(result.smooth) == (is_off and is_continuous)
+    }
+  }
+
+  // A still product has the slope 0, even if the plain formula is undefined. Any other keeps its
+  // own.
+  claim every at: Values {
+    if at.fit(b.graph) and at.truth(nearby.still) == true { result.gives(at, no_change()) }
+  }
+
+  claim every at: Values {
+    every change: Change {
+      if at.fit(b.graph)
+          and at.truth(nearby.still) == false
+          and not change.is_still
+          and plain.gives(at, change) {
+        result.gives(at, change)
+      }
+    }
+  }
+
   // The plain condition comes first, so that where it holds, no factor is worked out for its sake.
   smooth = if plain.smooth == nearby.continuous {
     plain.smooth
