@@ -112,6 +112,21 @@ fn check_factors_of_zero() {
   }
 }
 
+// The inputs are x, and then the other names as they're first written.
+fn check_scaled_corners() {
+  scaled = "let p = a*sqrt(abs(x - 1))/n; f = x^2 + w*p"
+  for (model, inputs, first, second) in [
+    (scaled, "1, 2, 3, 0", "1 2", "2"),
+    (scaled, "1, 2, 3, 3", "1 NaN", "NaN"),
+    (scaled, "2, 2, 3, 3", "6 5", "1.5"),
+    ("let p = a*abs(x - 1)^1.5/n; f = x^2 + w*p", "1, 2, 3, 0", "1 2", "2"),
+    ("f = x^2 + a*sqrt(abs(x - 1))*b*c*w", "1, 2, 1, 1, 0", "1 2", "2"),
+  ] {
+    check_case(model, ["x"], inputs, first)
+    check_case(model, ["x"], inputs, second, ["f"])
+  }
+}
+
 fn main() {
   io.make_folders("tmp")
   check_steps()
@@ -119,4 +134,5 @@ fn main() {
   check_powers()
   check_second_slopes()
   check_factors_of_zero()
+  check_scaled_corners()
 }

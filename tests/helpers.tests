@@ -1,5 +1,5 @@
 import json
-import slopes { Fraction, Table }
+import slopes { Fraction, Slope, Table }
 
 pub fn table_of(model: Str) -> Table { slopes.differentiate(slopes.parse(model), ["x", "y"]) }
 
@@ -92,6 +92,40 @@ pub fn exact_seconds(
   }
 
   answers.join(", ")
+}
+
+// Reads a point such as "x=1 w=2/3".
+pub fn exact_point(text: Str) -> Map<Text, Fraction> {
+  var inputs = Map<Text, Fraction>()
+  for word in text.words() {
+    (name, value) = word.cut('=')
+    inputs[name] = fraction(value else panic("each name has a value"))
+  }
+
+  inputs
+}
+
+pub fn float_point(text: Str) -> Map<Text, F64> {
+  var inputs = Map<Text, F64>()
+  for name, value in exact_point(text) { inputs[name] = value.to_float() else panic("it's small") }
+  inputs
+}
+
+// Returns f's exact slope in x and its second slope, from a stored table. Floats have to agree.
+pub fn in_x(model: Str, point: Str) -> Text {
+  found = second_table(model, ["x"])
+  var exact = found.exactly_at(exact_point(point)), rounded = found.at(float_point(point))
+  first = agreed(exact.slope("f", "x"), rounded.slope("f", "x"))
+  "{first}, {agreed(exact.second_slope("f", "x", "x"), rounded.second_slope("f", "x", "x"))}"
+}
+
+fn agreed(exact: Slope<Fraction>, rounded: Slope<F64>) -> Text {
+  match (exact, rounded) {
+    (:value(a), :value(b)) if a.to_float() is some(near) and near.is_near(b, 1e-12) => "{a}"
+    (:undefined, :undefined) => "undefined"
+    (:may_not_exist(_), :may_not_exist(_)) => "ruled out"
+    else => panic("floats and fractions disagree")
+  }
 }
 
 fn no_functions(_name: Str, _arguments: [Fraction]) -> Fraction? { none }

@@ -2,7 +2,7 @@
 
 import slopes { Fraction, MissingSlope }
 import ./helpers {
-  answers_at, by_x, exact_seconds, floats, fraction, fractions, second_table, table_of,
+  answers_at, by_x, exact_seconds, floats, fraction, fractions, in_x, second_table, table_of,
 }
 import ./random_models { Generator, templates, written }
 import ./reference
@@ -148,6 +148,16 @@ test "a factor that's still for both variables switches their second slope off" 
     "w*abs(x)^(y + 1)",
   )
   expect seconds("f = x*y + {off} + w", ["x", "y"], ["0", "0", "0"]) == "0, 1, 0"
+}
+
+test "a corner stays switched off, however its product is scaled" {
+  scaled = "let p = a*sqrt(abs(x - 1))/n; f = x^2 + w*p"
+  expect in_x(scaled, "x=1 a=2 n=3 w=3") == "ruled out, ruled out"
+  expect in_x(scaled, "x=2 a=2 n=3 w=3") == "5, 3/2"
+
+  model =
+    each(scaled, "let p = a*abs(x - 1)^1.5/n; f = x^2 + w*p", "f = x^2 + a*sqrt(abs(x - 1))*b*c*w")
+  expect in_x(model, "x=1 a=2 n=3 b=1 c=1 w=0") == "2, 2"
 }
 
 test "a product that's switched off for each variable needn't be for the pair" {
