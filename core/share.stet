@@ -39,8 +39,12 @@ pub fn Share.plus(self, edit b: Builder, other: Share) -> Share {
   Share { amount: b.add(@formula(edit b), other.formula(edit b)) }
 }
 
-// Makes the share 0 where `off` holds, even if its amount is undefined there.
+// Makes the share 0 where `off` holds, even if its amount or its own test is undefined there.
 pub fn Share.switched_off(self, edit b: Builder, off: TermId) -> Share {
+  claim every at: Values {
+    if at.fit(b.graph) and at.truth(off) == true { result.at(at) == Ratio.whole(0) }
+  }
+
   claim every at: Values {
     if at.fit(b.graph) and at.truth(@unless) is not none and at.truth(off) is some(is_off) {
       result.at(at) == if is_off { Ratio.whole(0) } else { @at(at) }

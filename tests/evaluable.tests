@@ -1,0 +1,53 @@
+// Wherever a slope's condition holds, its formula can be evaluated.
+
+import random { Rng }
+import ./helpers { in_x }
+
+// At x = 1, each of these is continuous. Most have no slope there, and no formula for one.
+const corners: List<Text> = [
+  "sqrt(abs(x - 1))",
+  "abs(x - 1)^1.5",
+  "sqrt(max(x - 1, 0))",
+  "abs(x - 1)",
+  "x^3",
+  "cusp(x - 1)",
+]
+
+const cusp = "function cusp(u) \{ continuous; slope u = min(1/abs(u), 1) }"
+
+// Joins the factors in order, and brackets or names some runs of them.
+fn grouped(edit rng: Rng, take factors: List<Text>, edit definitions: List<Text>) -> Text {
+  while factors.size > 2 and rng.chance(0.7) {
+    start = rng.below(factors.size - 1)
+    end = rng.between(start + 2, min(start + 3, factors.size))
+    var group = "({factors[start..end].join("*")}{if rng.chance(0.3) { "/n" } else { "" }})"
+    if rng.chance(0.5) {
+      definitions.push("let p{definitions.size} = {group}")
+      group = "p{definitions.size - 1}"
+    }
+
+    factors.remove_range(start + 1, end)
+    factors[start] = group
+  }
+
+  factors.join("*")
+}
+
+test "a switched-off product is a constant, however its factors are ordered, bracketed or named" (
+  seed: u64,
+) {
+  var rng = random.new(seed)
+  for _ in 0..20 {
+    var factors: List<Text> = ["w", corners[rng.below(corners.size)]]
+    for _ in 0..rng.below(5) {
+      factors.push("{["a", "n", "2", "(a + 1)", "x", "abs(x)"][rng.below(6)]}")
+    }
+
+    rng.shuffle(edit factors)
+    var definitions: List<Text> = [cusp]
+    product = grouped(edit rng, factors, edit definitions)
+    outer = ["u", "u^2", "abs(u)", "u*a", "max(u, 0)"][rng.below(5)]
+    model = "{definitions.join("; ")}; let u = {product}; f = x^2 + {outer}"
+    expect (model, in_x(model, "x=1 a=2 n=3 w=0")) == (model, "2, 2")
+  }
+}
