@@ -181,16 +181,17 @@ fn Pair.change_in_factor(
 
   inner = @slope(side)
   unswitched = b.either(@first.unswitched_stillness(side), @second.unswitched_stillness(side))
-  if still == unswitched or b.is_leaf(other) {
-    return inner.times(edit b, other, unswitched).switched_off(edit b, off)
-  }
+  is_plain = still == unswitched or b.is_leaf(other)
+  if is_plain and off == nowhere { return inner.times(edit b, other, unswitched) }
 
   // The side's second slope is 0 wherever it's still, and may not need all its factors.
-  slope = inner.formula(edit b)
-  Share { amount: b.multiply(other, slope), unless: b.either(unswitched, off) }.switched_off(
-    edit b,
-    b.compare(slope, :equal, zero),
-  )
+  var unless = if inner.unless == unswitched { nowhere } else { inner.unless }
+  if not is_plain {
+    unless = b.either(unless, b.compare(inner.amount, :equal, zero))
+  }
+
+  share = Share { amount: b.multiply(other, inner.amount), unless }
+  share.switched_off(edit b, b.either(unswitched, off))
 }
 
 // Returns the factor, times u's slope in the first variable, times v's in the second.

@@ -6,7 +6,8 @@ import ./meaning { Values }
 import ./ratio { Ratio }
 
 // A number that's 0 where the test `unless` holds, and `amount` elsewhere. The test is kept apart,
-// so that a chain of operations on a still part needs it only once, at its end.
+// so that a chain of operations on a still part needs it only once, at its end. Like the amount, it
+// may be undefined wherever the second slope is ruled out.
 pub data Share { amount: TermId, unless: TermId = nowhere }
 
 pub const no_share = Share { amount: zero }
@@ -51,7 +52,7 @@ pub fn Share.switched_off(self, edit b: Builder, off: TermId) -> Share {
     }
   }
 
-  Share { ..self, unless: b.either(@unless, off) }
+  Share { ..self, unless: b.either(off, @unless) }
 }
 
 // The share has to be 0 where `still` holds. The factor may be undefined there, so 0 times it won't

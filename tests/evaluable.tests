@@ -1,7 +1,7 @@
 // Wherever a slope's condition holds, its formula can be evaluated.
 
 import random { Rng }
-import ./helpers { in_x }
+import ./helpers { float_point, in_x, second_table }
 
 // At x = 1, each of these is continuous. Most have no slope there, and no formula for one.
 const corners: List<Text> = [
@@ -48,6 +48,16 @@ test "a switched-off product is a constant, however its factors are ordered, bra
     product = grouped(edit rng, factors, edit definitions)
     outer = ["u", "u^2", "abs(u)", "u*a", "max(u, 0)"][rng.below(5)]
     model = "{definitions.join("; ")}; let u = {product}; f = x^2 + {outer}"
-    expect (model, in_x(model, "x=1 a=2 n=3 w=0")) == (model, "2, 2")
+    point = "x=1 a=2 n=3 w=0"
+
+    // A max or another moving factor needs the corner's value, and no fractional power is exact.
+    needs_value = outer.starts_with("max") or factors.count(factor => factor.has('x')) > 1
+    if needs_value and model.contains("^1.5") {
+      found = second_table(model, ["x"])
+      var at = found.at(float_point(point))
+      expect at.slope("f", "x") == :value(2.0) and at.second_slope("f", "x", "x") == :value(2.0)
+    } else {
+      expect (model, in_x(model, point)) == (model, "2, 2")
+    }
   }
 }

@@ -112,12 +112,17 @@ pub fn float_point(text: Str) -> Map<Text, F64> {
 }
 
 // Returns f's exact slope in x and its second slope, from a stored table. Floats have to agree.
+// Each of the user's functions just gives back its first argument.
 pub fn in_x(model: Str, point: Str) -> Text {
   found = second_table(model, ["x"])
-  var exact = found.exactly_at(exact_point(point)), rounded = found.at(float_point(point))
+  var exact = found.exactly_at(exact_point(point), exact_identity)
+  var rounded = found.at(float_point(point), identity)
   first = agreed(exact.slope("f", "x"), rounded.slope("f", "x"))
   "{first}, {agreed(exact.second_slope("f", "x", "x"), rounded.second_slope("f", "x", "x"))}"
 }
+
+fn identity(_name: Str, arguments: [F64]) -> F64? { arguments[0] }
+fn exact_identity(_name: Str, arguments: [Fraction]) -> Fraction? { arguments[0] }
 
 fn agreed(exact: Slope<Fraction>, rounded: Slope<F64>) -> Text {
   match (exact, rounded) {
