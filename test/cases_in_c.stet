@@ -21,6 +21,7 @@ fn check_case(model: Str, variables: [Text], inputs: Str, expected: Str, named: 
     """
       {found.c_code("model")}
       #include <stdio.h>
+      double model_g(double u) \{ return u > 1 ? 1 + log(u) : u; }
       double inputs[] = \{{inputs}}, results[{count}];
       int main(void) \{
         model(inputs, results, results + {found.outputs.size}{more});
@@ -127,6 +128,23 @@ fn check_scaled_corners() {
   }
 }
 
+fn check_still_arguments() {
+  for slope in ["if 1/u < 1 then 1/u else 1", "min(1/u, 1)"] {
+    g = "function g(u) \{ defined where u >= 0; slope u = {slope} }"
+    for (formula, inputs, first, second) in [
+      ("x^2 + g(k*max(x, 0))", "-1, 2", "1 -2", "2"),
+      ("x^2 + g(k*max(x, 0))", "0, 2", "0 NaN", "NaN"),
+      ("x^2 + g(k*max(x, 0))", "2, 2", "6.3862943611198908 4.5", "1.75"),
+      ("base + g(dose/x)", "3, 1, 0", "1 0", "0"),
+      ("x^2 + g(w*x)", "1, 0", "1 2", "2"),
+      ("x^2 + g(w*x)", "0, 1", "0 NaN", "NaN"),
+    ] {
+      check_case("{g}; f = {formula}", ["x"], inputs, first)
+      check_case("{g}; f = {formula}", ["x"], inputs, second, ["f"])
+    }
+  }
+}
+
 fn main() {
   io.make_folders("tmp")
   check_steps()
@@ -135,4 +153,5 @@ fn main() {
   check_second_slopes()
   check_factors_of_zero()
   check_scaled_corners()
+  check_still_arguments()
 }

@@ -2,7 +2,7 @@
 
 import json
 import slopes { Fraction, MissingSlope, NameError }
-import ./helpers { exact_seconds, fractions, second_table }
+import ./helpers { exact_seconds, fractions, in_x, second_table }
 import ./random_models { Generator, templates, written }
 import ./reference { exact_function }
 
@@ -45,6 +45,16 @@ test "a corner in a slope formula, or in its helper, rules out just the second s
 
   var at = found.exactly_at(Map.of_pairs([("x", Fraction.whole(0))]), exact_function)
   expect at.slope("f", "x") == :value(Fraction.whole(0))
+}
+
+test "a slope formula's tests aren't asked where the argument is still" {
+  slope = each("if 1/u < 1 then 1/u else 1", "min(1/u, 1)")
+  g = "function g(u) \{ defined where u >= 0; slope u = {slope} }"
+  expect ["-1", "0", "2"].map(x => in_x("{g}; f = x^2 + g(k*max(x, 0))", "x={x} k=2"))
+    == ["-2, 2", "ruled out, ruled out", "9/2, 7/4"]
+  expect in_x("{g}; f = base + g(dose/x)", "base=1 dose=0 x=3") == "0, 0"
+  expect in_x("{g}; f = x^2 + g(w*x)", "x=1 w=0") == "2, 2"
+  expect in_x("{g}; f = x^2 + g(w*x)", "x=0 w=1") == "ruled out, ruled out"
 }
 
 // Returns a stored table in x, where digamma's template ends with these lines.
