@@ -1,7 +1,10 @@
 // Wherever a slope's condition holds, its formula can be evaluated.
 
 import random { Rng }
-import ./helpers { float_point, in_x, second_table }
+import slopes { Fraction }
+import ./helpers { float_point, fractions, in_x, second_table }
+import ./random_models { Formula, Generator, templates, written }
+import ./reference
 
 // At x = 1, each of these is continuous. Most have no slope there, and no formula for one.
 const corners: List<Text> = [
@@ -58,6 +61,31 @@ test "a switched-off product is a constant, however its factors are ordered, bra
       expect at.slope("f", "x") == :value(2.0) and at.second_slope("f", "x", "x") == :value(2.0)
     } else {
       expect (model, in_x(model, point)) == (model, "2, 2")
+    }
+  }
+}
+
+// Gives g a value, which no slope here depends on.
+fn with_g(name: Str, arguments: [Fraction]) -> Fraction? {
+  if name == "g" { arguments[0] } else { reference.exact_function(name, arguments) }
+}
+
+// Everything here is rational, so no limit on fractions excuses a failure.
+test "no slope fails, whatever a template's slope formulas and its arguments are" (seed: u64) {
+  var generator = Generator.new(seed), rng = random.new(seed)
+  (x, y) = (Formula.variable("x"), Formula.variable("y"))
+  for round in 0..20 {
+    generator.inputs = [x, y, :power(x, -1), :power(y, -1), :two("/", x, y)]
+    lines = ["x", "y"].map(name => "slope {name} = {written(generator.formula(2))}").join("; ")
+    template = "function g(x, y) \{ {if rng.chance(0.5) { "continuous; " } else { "" }}{lines} }"
+
+    generator.inputs = [x, y, :two("*", x, y), :two("*", y, :extreme("max", [x, :number(0)]))]
+    call = "g({written(generator.formula(round % 3))}, {written(generator.formula(round % 2))})"
+    found = second_table("{templates}; {template}; f = {call}; weighted = y*{call}")
+    for (across, up) in [("-1", "0"), ("-1", "2"), ("0", "0"), ("0", "1"), ("2", "0"), ("1", "2")] {
+      var at = found.exactly_at(fractions(across, up), with_g)
+      for entry in found.entries { _ = at.slope_of(entry) }
+      for entry in found.second_entries { _ = at.second_slope_of(entry) }
     }
   }
 }
