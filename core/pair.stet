@@ -209,7 +209,12 @@ fn Pair.either_still(self, edit b: Builder, id: NodeId, u: NodeId, v: NodeId) ->
   if @switches.is_polynomial(id) { return nowhere }
 
   (by_first, by_second) = (@first.stillness(u), @second.stillness(v))
-  if by_first == @first.unswitched_stillness(u) { return b.either(by_first, by_second) }
+
+  // A call's slope formula is only sure to be defined where its argument moves.
+  needs_motion = @nodes[Int(id)].shape is :call(_, _, _) and @nodes[Int(v)].defined != everywhere
+  if needs_motion or by_first == @first.unswitched_stillness(u) {
+    return b.either(by_first, by_second)
+  }
 
   // A factor of u may have no value, so it's only looked at if it has to be.
   unswitched = @second.unswitched_stillness(v)
