@@ -181,14 +181,13 @@ fn Pair.change_in_factor(
 
   inner = @slope(side)
   unswitched = b.either(@first.unswitched_stillness(side), @second.unswitched_stillness(side))
-  is_plain = still == unswitched or b.is_leaf(other)
-  if is_plain and off == nowhere { return inner.times(edit b, other, unswitched) }
+  if b.is_leaf(other) or (still == unswitched and off == nowhere) {
+    return inner.times(edit b, other, unswitched).switched_off(edit b, off)
+  }
 
   // The side's second slope is 0 wherever it's still, and may not need all its factors.
   var unless = if inner.unless == unswitched { nowhere } else { inner.unless }
-  if not is_plain {
-    unless = b.either(unless, b.compare(inner.amount, :equal, zero))
-  }
+  if still != unswitched { unless = b.either(unless, b.compare(inner.amount, :equal, zero)) }
 
   share = Share { amount: b.multiply(other, inner.amount), unless }
   share.switched_off(edit b, b.either(unswitched, off))

@@ -194,6 +194,10 @@ test "a second slope that needs no factor's value still doesn't" {
   expect seconds("f = {formula}", ["x"], ["-1", "1"]) == expected
 }
 
+test "a weight of 0 is all that a second slope looks at" {
+  expect seconds("f = w*(if sin(k) > 0 then x^3 else 1)", ["x"], ["1", "0", "1"]) == "0"
+}
+
 // Returns the output's exact first and second slopes, with none for each that it doesn't have.
 fn all_slopes(found: slopes.Table, output: Str, x: Str, y: Str) -> List<Fraction?> {
   var at = found.exactly_at(fractions(x, y), reference.exact_function)
