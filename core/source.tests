@@ -28,3 +28,32 @@ test "the paths through a tangle of templates share their work" {
 
   expect node_count(model) < 2 * 20 * 20 * 20
 }
+
+// Counts the nodes, and the times that a template was filled in.
+fn work(model: Str) -> Size {
+  source = Source.new(parser.parse_model(model))
+  source.nodes.size + source.instances.size
+}
+
+fn bessel_fit(lines: Str) -> Text {
+  var slopes: List<Text> = ["-J1(u)"]
+  for n in 1..100 { slopes.push("(J{n - 1}(u) - J{n + 1}(u))/2") }
+  slopes.push("J99(u) - 100*J100(u)/u")
+
+  templates = List.filled_by(101, n => "function J{n}(u) \{ {lines} slope u = {slopes[n]} }")
+  row = List.filled_by(101, n => "{n + 1}*J{n}(x*#)").join(" + ")
+  rows = List.filled_by(3, i => "({row.replace("#", "{i + 1}")} - {i % 7})^2")
+  "{templates.join("; ")}; f = {rows.join(" + ")}"
+}
+
+test "a ring of Bessel functions takes about the work that it does if they're continuous" {
+  expect work(bessel_fit("")) < 2 * work(bessel_fit("continuous;"))
+}
+
+test "so does a ring whose calls negate their arguments" {
+  templates = List.filled_by(
+    24,
+    i => "function g{i}(u) \{ slope u = g{(i + 1) % 24}(-u) + g{(i + 2) % 24}(-u) }",
+  )
+  expect work("{templates.join("; ")}; f = g0(x)") < 20 * 24
+}
