@@ -1,3 +1,4 @@
+import random
 import ./parser
 
 fn node_count(model: Str) -> Size { Source.new(parser.parse_model(model)).nodes.size }
@@ -56,4 +57,26 @@ test "so does a ring whose calls negate their arguments" {
     i => "function g{i}(u) \{ slope u = g{(i + 1) % 24}(-u) + g{(i + 2) % 24}(-u) }",
   )
   expect work("{templates.join("; ")}; f = g0(x)") < 20 * 24
+}
+
+type RingSize = Int where 10 <= it <= 40
+
+// There are at most eight lists of arguments, which are x and y in either order and of either sign.
+test "any ring takes work in proportion to its templates and their lists of arguments" (
+  seed: u64,
+  size: RingSize,
+) {
+  var rng = random.new(seed), templates = List<Text>()
+  var lists: List<Text> = ["a, b", "-a, b", "b, a"]
+  lists.truncate(rng.between(1, 3))
+  guard = if rng.chance(0.5) { "" } else { "if a*b == 0 then 0 else " }
+  for i in 0..size {
+    calls = [i + 1, i + size - 1, rng.below(size)].map(
+      callee => "g{callee % size}({lists[rng.below(lists.size)]})"
+    )
+    templates.push("function g{i}(a, b) \{ slope a = {guard}{calls.join(" + ")}; slope b = {calls[0]} }")
+  }
+
+  outputs = List.filled_by(size, i => "f{i} = g{i}(x, y)")
+  expect work("{templates.join("; ")}; {outputs.join("; ")}") < 30 * size * [1, 2, 8][lists.size - 1]
 }
