@@ -37,6 +37,7 @@
 - Naming an output twice for second slopes is the same as naming it once.
 - A part may jump at a step of `sign` or `floor`, at a tie in a test, at the edge of a template's domain, at its other edges unless it's `continuous`, at a power's base of 0 if its exponent moves (unless that base is still and the exponent is positive), and at a root of 0. A root or a fractional power of a part that plainly can't be negative, such as `abs(x)`, has a mere corner, as do `abs`, `min` and `max`.
 - Of a function that's called in a `smooth where`, only the domain counts. Of the call at which a ring is left off, only `defined where` and `smooth where` do.
+- A path goes once round a ring if, among the calls that change their arguments, no function makes two and none gets two. Calls that pass their arguments on are always followed, and `-(-u)` counts as `u`. Where over 70 kinds of path lead to one call, they aren't told apart, and some go further.
 - A function with no template is taken to be defined everywhere.
 - A call is ruled out at its template's edge even if its arguments move along that edge, as in `g(x, x)` when g has a corner at a tie.
 - A template's formulas can use only its parameters, and its domain can call only built-in functions.

@@ -10,7 +10,6 @@ type Filling {
   function: Text,
   arguments: List<Operand>,
   last_part: Part = :slopes,
-  lap: Lap = Lap {},
   // Says that the slope formulas will be differentiated, so their calls are read as an output's
   // are.
   is_for_second_slopes: Bool = false,
@@ -97,11 +96,13 @@ pub fn Source.slope_formulas(edit self, function: Text, operands: [NodeId]) -> L
     fails ModelError {
   if not @templates.has(function) { return List.filled(operands.size, none) }
 
-  arguments =
-    operands.map(id => Operand { node: id, value: @nodes[Int(id)].value, defined: everywhere })
-  filling = Filling { function, arguments, is_for_second_slopes: true }
+  filling = Filling { function, arguments: @as_arguments(operands), is_for_second_slopes: true }
   instance = @outermost_instance(filling) catch TooDeep {} { fail :too_deep(function) }
   instance.partials.map(partial => partial?.node)
+}
+
+fn Source.as_arguments(self, ids: [NodeId]) -> List<Operand> {
+  ids.map(id => Operand { node: id, value: @nodes[Int(id)].value, defined: everywhere })
 }
 
 // Says how much of its template a call brings in. One in a slope brings in the callee's slopes too,
@@ -120,18 +121,13 @@ fn Source.filling(self, function: Text, arguments: [Operand]) -> Filling {
     return Filling { ..whole, last_part: :domain }
   }
 
-  // There are no rings yet while the templates are being tried out.
-  ring = @rings.get(function) else return Filling { ..whole, last_part: :smooth }
-  caller = scope.filling
-  if @rings.get(caller.function) != ring { return whole }
-
-  next = if whole.arguments == caller.arguments {
-    caller.lap.passing_on(ring)
-  } else {
-    caller.lap.changing(caller.function, function)
+  // There are no rings yet while the templates are being tried out. A call within one is followed
+  // afterward, along with the rest of its ring.
+  if @rings.get(function) == @rings.get(scope.filling.function) {
+    return Filling { ..whole, last_part: :smooth }
   }
 
-  if next is some(lap) { Filling { ..whole, lap } } else { Filling { ..whole, last_part: :smooth } }
+  whole
 }
 
 fn Source.called_instance(edit self, filling: Filling) -> Instance {
@@ -165,7 +161,7 @@ fn Source.outermost_instance(edit self, filling: Filling) -> Instance {
 // A template's slopes often all make the same call, so each is filled in just once.
 fn Source.instance(edit self, filling: Filling) -> Instance {
   if @instances.get(filling) is some(known) { return known }
-  instance = @fill_in(filling)
+  instance = if @goes_round(filling) { @ring_instance(filling) } else { @fill_in(filling) }
   @instances[filling] = instance
   instance
 }

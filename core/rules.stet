@@ -348,6 +348,8 @@ pub data Instance {
   smooth: Operand,
   partials: List<Operand?>,
   continuous: Bool = false,
+  // A node that's continuous away from the edges of the rest of the template's ring.
+  ring: NodeId? = none,
 }
 
 // A function is differentiable where its partial derivatives are continuous. So a template such as
@@ -369,6 +371,7 @@ pub fn call(edit b: Builder, function: Str, arguments: [Operand], instance: Inst
     } else {
       link.continuous = is_off_edge
       if partial is some(formula) { link.watched.push(formula.node) }
+      if instance.ring is some(ring) { link.watched.push(ring) }
     }
 
     links.push(link)

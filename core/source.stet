@@ -3,15 +3,17 @@
 // The list mirrors what the user wrote, and isn't simplified. So it still knows that x/x mentions
 // x, and is undefined at 0. But an operation that's repeated on the same operands is listed once.
 
-part calls
+part calls, ring_calls
 
 import ./builder { Builder, Step, everywhere, nowhere, one, zero }
+import ./fraction { Fraction }
 import ./graph { Builtin, TermId }
 import ./mentions { Marks, appears_in, appears_in_test, is_closed, output_names }
 import ./model { Definition, Expr, Model, Template, Test }
 import ./problem { ModelError }
-import ./rings { Lap, Ring }
-import ./rules { Instance, Node, NodeId, Operand }
+import ./rings { Call, Gate, Ring, Survey, Turn, Veil }
+import ./rules { Instance, Link, Node, NodeId, Operand, Shape }
+import ./tours { Stop }
 
 // The stack limits how deep one formula can be. A chain of definitions has no limit.
 const max_formula_depth = 4000
@@ -36,6 +38,7 @@ pub type Source {
   rings: Map<Text, Ring> = Map(),
   // The templates that have been filled in.
   instances: Map<Filling, Instance> = Map(),
+  ring_members: Map<Call, Member> = Map(),
   // This is set while one of a template's formulas is being read.
   scope: Scope? = none,
 }
@@ -85,7 +88,7 @@ pub fn Source.new(model: Model) -> Source fails ModelError {
   var source = Source { terms: Builder.new() }
   for template in model.templates { source.declare(template) }
   for template in model.templates { source.try_out(template) }
-  source.rings = rings.find(source.templates.keys(), source.slope_calls.keys())
+  source.rings = rings.find(source.templates.keys(), source.slope_calls)
   for done, definition in model.definitions {
     invariant source.scope is none and source.mirrors(model.definitions[..done])
 

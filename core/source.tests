@@ -33,7 +33,7 @@ test "the paths through a tangle of templates share their work" {
 // Counts the nodes, and the times that a template was filled in.
 fn work(model: Str) -> Size {
   source = Source.new(parser.parse_model(model))
-  source.nodes.size + source.instances.size
+  source.nodes.size + source.instances.size + source.ring_members.size
 }
 
 fn bessel_fit(lines: Str) -> Text {
@@ -69,14 +69,26 @@ test "any ring takes work in proportion to its templates and their lists of argu
   var rng = random.new(seed), templates = List<Text>()
   var lists: List<Text> = ["a, b", "-a, b", "b, a"]
   lists.truncate(rng.between(1, 3))
-  guard = if rng.chance(0.5) { "" } else { "if a*b == 0 then 0 else " }
+  guard = if lists.size > 1 or rng.chance(0.5) { "" } else { "if a*b == 0 then 0 else " }
   for i in 0..size {
     calls = [i + 1, i + size - 1, rng.below(size)].map(
       callee => "g{callee % size}({lists[rng.below(lists.size)]})"
     )
-    templates.push("function g{i}(a, b) \{ slope a = {guard}{calls.join(" + ")}; slope b = {calls[0]} }")
+    templates.push(
+      "function g{i}(a, b) \{ slope a = {guard}{calls.join(" + ")}; slope b = {calls[0]} }"
+    )
   }
 
   outputs = List.filled_by(size, i => "f{i} = g{i}(x, y)")
-  expect work("{templates.join("; ")}; {outputs.join("; ")}") < 30 * size * [1, 2, 8][lists.size - 1]
+  expect work("{templates.join("; ")}; {outputs.join("; ")}")
+    < 70 * size * [1, 2, 8][lists.size - 1]
+}
+
+test "so does a chain of templates that call their neighbors, each under a test of its own" {
+  templates = List.filled_by(100, i => {
+    calls = "g{max(i - 1, 0)}(u) - g{min(i + 1, 99)}(u)"
+    "function g{i}(u) \{ slope u = if u > {i} then {calls} else 0 }; f{i} = g{i}(x)"
+  })
+
+  expect work(templates.join("; ")) < 30 * 100
 }

@@ -66,6 +66,37 @@ fn nested(depth: Size) -> Model {
   Model { definitions: [Definition { name: "f", formula }] }
 }
 
+fn build_time(text: Str) -> Duration {
+  start = Clock.monotonic()
+  _ = slopes.differentiate(slopes.parse(text), ["x"])
+  Clock.monotonic() - start
+}
+
+// Each template starts with these lines.
+fn bessel_fit(lines: Str) -> Text {
+  middle = numbered(99, n => "(J{n}(u) - J{n + 2}(u))/2")
+  formulas = ["-J1(u)"] + middle + ["J99(u) - 100*J100(u)/u"]
+  templates = numbered(101, n => "function J{n}(u) \{ {lines} slope u = {formulas[n]} }")
+  row = numbered(101, n => "{n + 1}*J{n}(x*#)").join(" + ")
+  rows = numbered(100, i => "({row.replace("#", "{i + 1}")} - {i % 7})^2")
+  "{templates.join("; ")}; f = {rows.join(" + ")}"
+}
+
+fn try_rings() {
+  (as_ring, as_continuous) = (build_time(bessel_fit("")), build_time(bessel_fit("continuous;")))
+  if as_ring > as_continuous * 5 { panic("a ring takes {as_ring}, and not {as_continuous}") }
+
+  ring = numbered(
+    size,
+    i => "function g{i}(u) \{ slope u = g{(i + 1) % size}(-u) + g{(i + 2) % size}(-u) }",
+  )
+  try_model("ring", "{ring.join("\n")}; f = g0(x0)", 1, 2.0, max_terms: 8)
+
+  loops = numbered(size, i => "function g{i + 1}(u) \{ slope u = g{i}(u) + g{i + 1}(u) }")
+  lowest = "function g0(u) \{ slope u = sign(u) }"
+  try_model("loops", "{lowest}; {loops.join("\n")}; f = g{size}(x0)", 1, 2.0, max_terms: 7)
+}
+
 fn main() {
   try_model(
     "sum",
@@ -125,6 +156,8 @@ fn main() {
   helpers = numbered(size, i => "function g{i + 1}(u) \{ slope u = g{i}(u) }").join("\n")
   lowest = "function g0(u) \{ slope u = sign(u) }"
   try_model("helpers", "{lowest}; {helpers}; f = g{size}(x0)", 1, 1.0, max_terms: 6)
+
+  try_rings()
 
   // Each variable passes through all the later steps, so the work here is quadratic.
   feeds = numbered(500, i => "let s{i + 1} = s{i}*x{i + 1}")

@@ -1,7 +1,7 @@
 // Templates whose slopes call one another in a ring.
 
 import random { Rng }
-import ./helpers { by_x, floats, table_of }
+import ./helpers { by_x, floats, in_x, table_of }
 
 // Each template calls the next two, on the negative of its argument. g12 starts with these lines.
 fn negating_ring(count: Size, lines: Str) -> Text {
@@ -14,7 +14,7 @@ fn negating_ring(count: Size, lines: Str) -> Text {
 }
 
 test "a ring with countless paths and two lists of arguments has all its edges found" {
-  for count in [24] {
+  for count in [24, 200] {
     expect by_x("g0(x); {negating_ring(count, "")}") == "g1(-x) + g2(-x)"
 
     (slope, condition) =
@@ -22,6 +22,25 @@ test "a ring with countless paths and two lists of arguments has all its edges f
     expect slope == "g1(-x) + g2(-x)"
     expect Set.of((condition else "").split_text(" and ").list()) == Set.of(["x != 1", "-x != 1"])
   }
+}
+
+// At x = 1, k is smooth only on one side.
+test "a call round a ring only has to be continuous where its slope formula hides it" {
+  (slope, expected) = each(
+    ("max(h(u, w), 5)", "5, 0"),
+    ("if h(u, w) > 5 then 0 else u", "1, 1"),
+    ("u + w*h(u, w)", "1, 1"),
+    ("u + h(u, w)", "2, ruled out"),
+  )
+
+  model = """
+    function g(u, w) \{ slope u = {slope} }
+    function h(u, w) \{ slope u = k(u, w) }
+    function k(u, w) \{ smooth where u >= 1; slope u = g(u, w) }
+    f = g(x, w)
+    """
+
+  expect in_x(model, "x=1 w=0") == expected
 }
 
 // A call in a slope formula. It's only made where the formula's parameter is above `floor`.
