@@ -3,6 +3,7 @@
 import exec
 import io
 import slopes
+import ../tests/large_shapes { compounded, tiered }
 
 // The inputs are C's text for them. The values are expected first, and then the slopes. If any
 // outputs are named, it's just the second slopes.
@@ -145,6 +146,14 @@ fn check_still_arguments() {
   }
 }
 
+fn check_tested_sums() {
+  check_case(tiered(2, 2), ["x0", "x1"], "5, 3, 0, 2, 6, 1, 10, 4", "24 0 NaN")
+  check_case(tiered(2, 2), ["x0", "x1"], "5, 4, 0, 2, 6, 1, 10, 4", "32 0 8")
+
+  interest = compounded(3, "S + X*S", "if S > 0 then 1 else 0")
+  check_case(interest, ["x0", "x1", "x2"], "-1, 1, 1", "0 NaN 0 0")
+}
+
 fn main() {
   io.make_folders("tmp")
   check_steps()
@@ -154,4 +163,5 @@ fn main() {
   check_factors_of_zero()
   check_scaled_corners()
   check_still_arguments()
+  check_tested_sums()
 }

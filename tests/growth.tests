@@ -1,6 +1,8 @@
 // A long formula that has many variables mustn't take n^2 work.
 
 import slopes
+import ./helpers { answers_at, float_point, second_table }
+import ./large_shapes { compounded, tiered }
 
 const count = 1000
 
@@ -49,4 +51,27 @@ test "a chain of templates tests once that its argument is switched off" {
   call = "g{count}({each("x*y", "x*sqrt(y)")})"
   model = slopes.parse("function g0(u) \{ slope u = sign(u) }; {helpers}; f = {call}")
   expect slopes.differentiate(model, ["x", "y"], second_slopes: ["f"]).terms().size < 100
+}
+
+// Returns the number of terms, with slopes in x0, x1 and so on.
+fn term_count(model: Str, variable_count: Size) -> Size {
+  slopes.differentiate(slopes.parse(model), List.filled_by(variable_count, i => "x{i}"))
+    .terms().size
+}
+
+test "a tiered rate on a weighted sum grows with the variables plus the tiers" {
+  expect term_count(tiered(200, 200), 200) < 100 * 200
+
+  found = second_table(tiered(2, 2), ["x0", "x1"])
+  point = "a0=0 a1=2 x0=5 t0=6 t1=10 c0=1 c1=4"
+  expect answers_at(found, "f", float_point("{point} x1=3")) == "24, 0, ruled out"
+  expect answers_at(found, "f", float_point("{point} x1=4")) == "32, 0, 8"
+}
+
+test "compound interest that's only tested or rounded grows with its steps" {
+  expect term_count(compounded(200, "S + X*S", "if S > 0 then 1 else 0"), 200) < 20 * 200
+  expect term_count(compounded(200, "S + X*S*(1 - S)", "floor(S)"), 200) < 40 * 200
+
+  found = second_table(compounded(3, "S + X*S", "if S > 0 then 1 else 0"), ["x0", "x1", "x2"])
+  expect answers_at(found, "f", float_point("x0=-1 x1=1 x2=1")) == "0, ruled out, 0, 0"
 }
