@@ -1,5 +1,6 @@
 // A long formula that has many variables mustn't take n^2 work.
 
+import random { Rng }
 import slopes
 import ./helpers { answers_at, float_point, second_table }
 import ./large_shapes { compounded, tiered }
@@ -74,4 +75,37 @@ test "compound interest that's only tested or rounded grows with its steps" {
 
   found = second_table(compounded(3, "S + X*S", "if S > 0 then 1 else 0"), ["x0", "x1", "x2"])
   expect answers_at(found, "f", float_point("x0=-1 x1=1 x2=1")) == "0, ruled out, 0, 0"
+}
+
+// Draws a formula that has no edges, and uses S along any number of paths.
+fn smooth_formula(edit rng: Rng, names: [Text], depth: Int) -> Text {
+  if depth == 0 {
+    return if rng.chance(0.5) { "S" } else { names[rng.below(names.size)] }
+  }
+
+  // allow(may-not-terminate): The depth falls, and starts small.
+  (u, v) =
+    (smooth_formula(edit rng, names, depth - 1), smooth_formula(edit rng, names, rng.below(depth)))
+  shape = ["(U + V)", "(U - V)", "(U*V)", "(U*V)", "tanh(U*V)"][rng.below(5)]
+  shape.replace("U", u).replace("V", v)
+}
+
+// With no tests for a factor of 0, each of these tables has a few terms for each step and tier.
+test "a table that only tests or rounds doubles when its steps and its tiers do" (seed: u64) {
+  var rng = random.new(seed)
+  step = "S + X*a# + {smooth_formula(edit rng, ["X", "b#", "c#", "k"], rng.between(1, 3))}"
+  tier = [
+    "if U < t# then d# else",
+    "if k > t# and U < t# then d# else",
+    "if U > t# or U*U < 4 then d# else",
+    "d#*floor(U + t#) +",
+    "(if k > t# then sign(U - t#) else 0) +",
+  ][rng.below(5)].replace("U", smooth_formula(edit rng, ["k", "e#"], rng.below(3)))
+
+  sizes = [40, 80].map(size => {
+    tiers = List.filled_by(size, i => tier.replace("#", "{i}"))
+    term_count(compounded(size, step, "{tiers.join(" ")} 0"), size)
+  })
+
+  expect (step, tier, 10 * sizes[1] < 23 * sizes[0]) == (step, tier, true)
 }
