@@ -1,8 +1,7 @@
 # Notes
 
 ## Open questions
-- Is the start of a product one of its factors? If `a*b` underflows to 0, that switches off `(a*b)*x`, but not `a*b*x` or `a*b/x`, whose factors are taken to be those that are written side by side. This is the cautious reading.
-- May a table grow out of proportion, if it has no slope formulas to speak of? Where many variables reach a test, a `sign` or a `floor` along several paths through the same products, each needs its own test of whether it's switched off. Rule 13 is kept, and that table grows with the work that's done for each variable.
+None.
 
 ## Rules that must always hold
 1. Wherever an entry's conditions hold, its formula can be evaluated and is the true derivative. So they never hold at a corner, at a jump, or where the output is undefined.
@@ -19,12 +18,14 @@
 12. A second slope is ruled out wherever either of its first slopes is. An entry may also be ruled out at an edge in a template, at a moving base of 0 under a moving or fractional exponent, or where a first slope needs a factor of 0 that moves with the other variable, but nowhere else. A branch that isn't taken, or a part that's still for the pair, adds nothing and rules nothing out.
 13. A product that a still factor of 0 switches off counts as a constant, whatever is applied to it. Corners in its other factors rule nothing out, and their jumps still do.
 14. Switching a product off never rules out a slope that holds without it.
+15. A table stays in proportion to what it would be with no products switched off, even if it only tests or rounds. Where README.md says that it can't, rule 13 is kept.
 
 ## Other rules
 - An output is undefined wherever a part that it uses is, even if that part cancels, as in `x/x` or `0*ln(x)`. An undefined output has no slopes, not even its structural zeros.
 - `and` and `or` stop at the first test that settles them. A corner in that first test is ruled out even if the second would settle the answer.
 - `0^0` is 1. A negative base needs a whole exponent, and a slope in the exponent needs a positive base, or a still base of 0 under a positive exponent.
 - A power that a still 0 fixes has the slope 0, but isn't itself still. So at a dose of 0, `sqrt(dose^h)` is ruled out in h.
+- The start of a product isn't one of its factors. If `a*b` underflows to 0, that switches off `(a*b)*x`, but not `a*b*x` or `a*b/x`.
 - At the origin, `x*y` is still for x and for y, but not for the pair, since its mixed slope is 1.
 - A slope that has to test a factor with no value fails, as for an overflow. That can happen at a corner that would otherwise be ruled out, or where the factor multiplies a slope that cancels, like that of `x - x`.
 - For a factor of 0, a polynomial is one in all its names, and any part that's made of numbers alone can be a coefficient. Its slopes are multiplied by the 0, so they can still overflow.

@@ -13,7 +13,7 @@ import ./rules { Node, NodeId }
 import ./slope_table { Entry, Output, SecondEntry, SecondSlopes, Table, has_cell }
 import ./source { Source }
 import ./switches { Switches }
-import ./walks { parts_of }
+import ./walks { parts_of, reached }
 
 // Builds the partial derivatives of the model's outputs in these variables. Any other variable is
 // held constant. The outputs that are named in `second_slopes` get those too.
@@ -44,6 +44,7 @@ pub fn differentiate(model: Model, variables: [Text], second_slopes: [Text] = []
 
   users = users_of(source.nodes)
   rows = rows_of(source)
+  needs_slope = followed_from(source.nodes, rows.keys())
   switches = Switches.new(edit source.terms, source.nodes, source.has_variable)
   var entries = List<Entry>()
   for column, name in variables {
@@ -58,7 +59,8 @@ pub fn differentiate(model: Model, variables: [Text], second_slopes: [Text] = []
       []
     }
 
-    added = column_entries(edit source.terms, source.nodes, switches, moving, is_used, rows, column)
+    added =
+      column_entries(edit source.terms, source.nodes, switches, moving, needs_slope, rows, column)
     proof column_is_right(source, model.definitions, name, users, moving, added, column)
     proof columns_join(entries, added, column, model.definitions, variables)
     entries.append(added)
@@ -80,20 +82,18 @@ fn column_entries(
   nodes: [Node],
   switches: Switches,
   moving: [NodeId],
-  is_used: [Bool],
+  needs_slope: [Bool],
   rows: Map<NodeId, List<Size>>,
   column: Size,
 ) -> List<Entry> {
-  claim lists_rows(result, moving, is_used, rows, column)
+  claim lists_rows(result, moving, rows, column)
 
   var motion = Motion.new(), entries = List<Entry>()
   for id in moving {
     node = nodes[Int(id)]
-    motion.find_nearby(edit terms, switches, id, node.shape)
-    if not is_used[Int(id)] { continue }
-
-    slope = motion.find_slope(edit terms, switches, id, node.shape)
+    motion.work_out(edit terms, switches, id, node.shape, needs_slope[Int(id)])
     in_rows = rows.get(id) else continue
+    slope = motion.finished_slope(edit terms, id)
     condition = terms.both(node.defined, slope.smooth)
     entries.append(in_rows.map(row => Entry { row, column, formula: slope.formula, condition }))
   }
@@ -125,7 +125,7 @@ fn check_variables(source: Source, variables: [Text]) fails ModelError {
   }
 }
 
-// Says of each node whether an output is made from it. The rest need no slopes, since they're in
+// Says of each node whether an output is made from it. The rest need no templates, since they're in
 // unused definitions or in templates.
 fn used_by_outputs(source: Source) -> List<Bool> {
   claim every output in source.outputs { result.get(Int(output.1.node)) == true }
@@ -138,6 +138,12 @@ fn used_by_outputs(source: Source) -> List<Bool> {
   }
 
   is_used
+}
+
+// Says of each node whether its slope goes into one of the roots'.
+fn followed_from(nodes: [Node], roots: [NodeId]) -> List<Bool> {
+  followed = reached(roots, id => nodes[Int(id)].shape.followed())
+  List.filled_by(nodes.size, position => followed.has(NodeId(position)))
 }
 
 // Says of each node whether it mentions any of the variables.

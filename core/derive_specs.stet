@@ -30,11 +30,10 @@ spec fn is_row_of(rows: Map<NodeId, List<Size>>, id: NodeId, row: Int) -> Bool {
   rows.get(id) is some(found) and any each in found { each == row }
 }
 
-// Says whether the entries are in the rows of the moving nodes that are used, and in no others.
+// Says whether the entries are in the rows of the moving nodes, and in no others.
 spec fn lists_rows(
   entries: [Entry],
   moving: [NodeId],
-  is_used: [Bool],
   rows: Map<NodeId, List<Size>>,
   column: Int,
 ) -> Bool {
@@ -42,7 +41,7 @@ spec fn lists_rows(
     entry.column == column and any id in moving { is_row_of(rows, id, entry.row) }
   })
     and every id in moving {
-      if is_used.get(Int(id)) == true and rows.get(id) is some(found) {
+      if rows.get(id) is some(found) {
         every row in found { has_cell(entries, row, column) }
       }
     }

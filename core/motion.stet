@@ -7,14 +7,14 @@
 // has a slope at -1, though sqrt has none at 0. A product is still where a still factor is 0, and
 // then its other factors only have to be continuous.
 
-part motion_specs
+part motion_layers, motion_specs
 
 import ./builder { Builder, everywhere, nowhere, one, zero }
 import ./graph { TermId }
 import ./meaning { Values, extends }
 import ./ratio { Ratio }
 import ./rules { Contest, Link, Node, NodeId, Shape }
-import ./switches { Switches }
+import ./switches { Switch, Switches }
 
 // Given that a node is defined, its slope exists and is `formula` wherever `smooth` holds.
 pub data Slope {
@@ -35,16 +35,15 @@ data Nearby {
   // Given that it's continuous, where it keeps its value nearby. This can be tested wherever the
   // node is defined, but says nothing at a jump.
   still: TermId,
-  // Where it's still because it's a product that's switched off.
-  off: TermId = nowhere,
-  // The operand that the chain rule follows, if no other mentions the variable.
-  only: NodeId? = none,
+  // Where its base is only in branches that aren't taken.
+  unused: TermId = nowhere,
 }
 
 // Each node that mentions the variable has to be worked out after its operands. The others are
 // left out.
 pub type Motion {
-  nearby: Map<NodeId, Nearby> = Map(),
+  layers: Map<NodeId, Layer> = Map(),
+  spare_steps: Size = 0,
   slopes: Map<NodeId, Slope> = Map(),
   // This has the nodes that haven't been worked out again for a pair of variables.
   alone: Frozen<Motion>? = none,
@@ -57,103 +56,187 @@ pub fn Motion.new() -> Motion { Motion {} }
 // Starts from what happens as the variable moves alone.
 pub fn Motion.over(take alone: Frozen<Motion>) -> Motion { Motion { alone } }
 
-fn Motion.nearby_of(self, id: NodeId) -> Nearby? { @nearby.get(id) else @alone?.nearby.get(id) }
-fn Motion.slope_of(self, id: NodeId) -> Slope? { @slopes.get(id) else @alone?.slopes.get(id) }
+fn Motion.nearby_of(self, id: NodeId) -> Nearby? {
+  (try @layer_of(id)).settled else panic("the node has been settled")
+}
+
+fn Motion.slope_of(self, id: NodeId) -> Slope? {
+  if (try @layer_of(id)).is_flat { return Slope { ..flat, smooth: @continuity(id) } }
+  @slopes.get(id) else @alone?.slopes.get(id)
+}
 
 // Says whether the node mentions the variable, once it's been worked out.
-pub fn Motion.reaches(self, id: NodeId) -> Bool { @nearby_of(id) is not none }
+pub fn Motion.reaches(self, id: NodeId) -> Bool { @layer_of(id) is not none }
 
-// Works a node out again, where a factor has to be still for the partner's variable too, to switch
-// a product off.
+// Says whether the node's slope is 0 wherever it has one, since at most its tests mention the
+// variable.
+pub fn Motion.is_flat(self, id: NodeId) -> Bool { @layer_of(id)?.is_flat != false }
+
+// Works a node out. For a second slope, a factor has to be still for the partner's variable too, to
+// switch a product off, and has to be settled for the partner.
+pub fn Motion.work_out(
+  edit self,
+  edit b: Builder,
+  switches: Switches,
+  id: NodeId,
+  shape: Shape,
+  needs_slope: Bool,
+  partner: Motion = Motion {},
+) {
+  is_flat = shape is not :variable(_) and shape.followed().all(operand => @is_flat(operand))
+  has_slope = needs_slope and not is_flat
+
+  // A polynomial's slope needs no tests.
+  needs_tests = has_slope and not switches.is_polynomial(id)
+  parts = @moving_parts(shape)
+  base = @common_base(parts, needs_tests)
+  if needs_tests or base is none {
+    for part in parts { @settle(edit b, part) }
+  }
+
+  var own = @find_nearby(edit b, base, shape)
+  off = @find_off(edit b, switches.of(id), base, partner)
+  own.still = b.either(own.still, off)
+  settled = if base is none { some(own) } else { none }
+  @layers[id] = Layer { base, own, settled, is_flat, has_switch: off != nowhere }
+
+  if needs_tests { @settle(edit b, id) }
+  if has_slope {
+    @slopes[id] = @find_slope(edit b, switches, id, shape, partner)
+  }
+}
+
+// Returns the test that one of a product's switches is off, given that the base moves.
+pub fn Motion.find_off(
+  self,
+  edit b: Builder,
+  switches: [Switch],
+  base: NodeId?,
+  partner: Motion,
+) -> TermId {
+  var off = nowhere
+  for each in switches {
+    if not @reaches(each.rest) { continue }
+    is_still = b.both(@seen_from(edit b, base, each.factor).still, partner.stillness(each.factor))
+    off = b.either(off, b.both(is_still, each.is_zero))
+  }
+
+  off
+}
+
+// Works a node out again, for a pair of variables.
 pub fn Motion.rework(
   edit self,
   edit b: Builder,
   switches: Switches,
   id: NodeId,
   shape: Shape,
-  partner: Motion,
+  edit partner: Motion,
 ) {
-  @find_nearby(edit b, switches, id, shape, partner)
-  if @slope_of(id) is not none { _ = @find_slope(edit b, switches, id, shape) }
-}
-
-pub fn Motion.find_nearby(
-  edit self,
-  edit b: Builder,
-  switches: Switches,
-  id: NodeId,
-  shape: Shape,
-  partner: Motion = Motion {},
-) {
-  var nearby = match shape {
-    :constant => Nearby { continuous: everywhere, still: everywhere }
-    :variable(_) => Nearby { continuous: everywhere, still: nowhere }
-    :chain(links, _) if @has_mute(links) => {
-      muted = links.map(link => @muted(edit b, link))
-      @chain_nearby(edit b, muted)
-    }
-    :chain(links, _) | :call(_, links, _) => @chain_nearby(edit b, links)
-    :plateau(operands, is_level) => Nearby {
-      continuous: b.both(
-        @all_continuous(edit b, operands),
-        b.either(@all_still(edit b, operands), is_level),
-      ),
-      still: everywhere,
-    }
-    :extreme(first, second, contest) => Nearby {
-      continuous: @all_continuous(edit b, [first, second]),
-      // Each side has to be still, or else lose outright.
-      still: b.both(
-        b.either(@stillness(first), contest.picks_second),
-        b.either(@stillness(second), contest.picks_first),
-      ),
-    }
-    :branch(test, holds, taken, otherwise) => Nearby {
-      continuous: b.both(
-        @continuity(test),
-        b.choose_test(holds, @continuity(taken), @continuity(otherwise)),
-      ),
-      still: b.choose_test(holds, @stillness(taken), @stillness(otherwise)),
-    }
-  }
-
   for each in switches.of(id) {
-    if not @reaches(each.rest) { continue }
-    is_still = b.both(@stillness(each.factor), partner.stillness(each.factor))
-    nearby.off = b.either(nearby.off, b.both(is_still, each.is_zero))
+    if @reaches(each.rest) { partner.settle(edit b, each.factor) }
   }
 
-  nearby.still = b.either(nearby.still, nearby.off)
-  if @alone is none and not switches.is_inner(id) {
-    nearby.still = @shared_stillness(edit b, switches, nearby)
-  }
-
-  @nearby[id] = nearby
+  was_settled = @layer(id).settled is not none
+  @work_out(edit b, switches, id, shape, @alone?.slopes.has(id) == true, partner)
+  if was_settled { @settle(edit b, id) }
 }
 
-// Returns the same test of stillness, grouped as `a or (b or c)` and not as `(a or b) or c`. A
-// variable adds a test at each product that it passes through, and this way all those that pass
-// through the same products share them.
-fn Motion.shared_stillness(self, edit b: Builder, switches: Switches, top: Nearby) -> TermId {
-  if top.still == nowhere { return nowhere }
-
-  var lowest = top, above = nowhere
-  while lowest.only is some(operand) {
-    above = b.either(lowest.off, above)
-    lowest = @nearby_of(operand) else panic("it mentions the variable")
-    if not switches.is_inner(operand) { break }
+// Returns the operands that mention the variable, and the parts of templates that those move.
+fn Motion.moving_parts(self, shape: Shape) -> List<NodeId> {
+  var parts = shape.operands()
+  if shape is :call(_, links, _) {
+    for link in links {
+      if not @reaches(link.operand) { continue }
+      parts.extend(link.watched)
+      if link.watched_for_corners is some(part) { parts.push(part) }
+    }
   }
 
-  b.either(lowest.still, above)
+  parts.retain(part => @reaches(part))
+  parts
+}
+
+// Returns what a node does given that its base moves, apart from being switched off.
+fn Motion.find_nearby(self, edit b: Builder, base: NodeId?, shape: Shape) -> Nearby {
+  match shape {
+    :constant => unmoved
+    :variable(_) => just_moving
+    :chain(links, _) | :call(_, links, _) => @chain_nearby(edit b, base, links)
+    :plateau(operands, is_level) => {
+      var inner = unmoved
+      for operand in operands {
+        inner = together(edit b, inner, @seen_from(edit b, base, operand))
+      }
+
+      continuous = b.both(inner.continuous, b.either(inner.still, is_level))
+      Nearby { continuous, still: everywhere, unused: inner.unused }
+    }
+    :extreme(first, second, contest) => {
+      (u, v) = (@seen_from(edit b, base, first), @seen_from(edit b, base, second))
+
+      // Each side has to be still, or else lose outright.
+      together(
+        edit b,
+        Nearby { ..u, still: b.either(u.still, contest.picks_second) },
+        Nearby { ..v, still: b.either(v.still, contest.picks_first) },
+      )
+    }
+    :branch(test, holds, taken, otherwise) => {
+      asked = @seen_from(edit b, base, test)
+      (u, v) = (@seen_from(edit b, base, taken), @seen_from(edit b, base, otherwise))
+      may_skip_base = base is not none and asked.unused != nowhere
+      Nearby {
+        continuous: b.both(asked.continuous, b.choose_test(holds, u.continuous, v.continuous)),
+        still: b.choose_test(holds, u.still, v.still),
+        unused: if may_skip_base {
+          b.both(asked.unused, b.choose_test(holds, u.unused, v.unused))
+        } else {
+          nowhere
+        },
+      }
+    }
+  }
+}
+
+// Returns what two operands do between them.
+fn together(edit b: Builder, u: Nearby, v: Nearby) -> Nearby {
+  Nearby {
+    continuous: b.both(u.continuous, v.continuous),
+    still: b.both(u.still, v.still),
+    unused: b.both(u.unused, v.unused),
+  }
+}
+
+fn Motion.chain_nearby(self, edit b: Builder, base: NodeId?, links: [Link]) -> Nearby {
+  var nearby = unmoved
+  for link in links {
+    if not @reaches(link.operand) { continue }
+
+    var own = link.continuous
+    if link.mute is some(mute) {
+      own = b.either(own, b.both(mute.when, @seen_from(edit b, base, mute.other).still))
+    }
+
+    watched = b.all(link.watched.map(part => @seen_from(edit b, base, part).continuous))
+    inner = @seen_from(edit b, base, link.operand)
+    nearby = together(edit b, nearby, inner)
+    nearby.continuous = b.both(nearby.continuous, b.excused(inner.still, b.both(own, watched)))
+  }
+
+  nearby
 }
 
 // This comes after all the nodes have been worked out, and takes them in the same order.
 pub fn Motion.note_unswitched(edit self, edit b: Builder, nodes: [Node], moving: [NodeId]) {
-  if moving.all(id => @off(id) == nowhere) { return }
+  if not moving.any(id => @has_switch(id)) { return }
 
   var plain = Motion.new()
   for id in moving {
-    plain.find_nearby(edit b, Switches.empty(), id, nodes[Int(id)].shape)
+    plain.work_out(edit b, Switches.empty(), id, nodes[Int(id)].shape, needs_slope: false)
+    if @layer(id).settled is none { continue }
+
+    plain.settle(edit b, id)
     @unswitched[id] = plain.stillness(id)
   }
 }
@@ -174,54 +257,37 @@ pub fn Motion.muted(self, edit b: Builder, link: Link) -> Link {
   }
 }
 
-fn Motion.chain_nearby(self, edit b: Builder, links: [Link]) -> Nearby {
-  var continuous = everywhere, still = everywhere, count = 0, last: NodeId? = none
-  for link in links {
-    inner = @nearby_of(link.operand) else continue
-    own = b.excused(inner.still, @link_continuity(edit b, link))
-    continuous = b.all([continuous, inner.continuous, own])
-    still = b.both(still, inner.still)
-    count += 1
-    last = link.operand
-  }
-
-  Nearby { continuous, still, only: if count == 1 { last } else { none } }
-}
-
 fn Motion.link_continuity(self, edit b: Builder, link: Link) -> TermId {
   b.both(link.continuous, @all_continuous(edit b, link.watched))
 }
 
-// `find_nearby` has to be called for the node first.
-pub fn Motion.find_slope(
-  edit self,
+fn Motion.find_slope(
+  self,
   edit b: Builder,
   switches: Switches,
   id: NodeId,
   shape: Shape,
+  partner: Motion,
 ) -> Slope {
   is_polynomial = switches.is_polynomial(id)
-  slope = match shape {
-    :constant => flat
+  match shape {
+    :constant | :plateau(_, _) => panic("a flat node's slope isn't worked out")
     :variable(_) => Slope { formula: one, smooth: everywhere, moving: one }
     :chain(links, _) if @has_mute(links) => {
-      muted = links.map(link => @muted(edit b, link))
+      muted = links.filter(link => @reaches(link.operand)).map(link => @muted(edit b, link))
       @chain_slope(edit b, muted, is_polynomial)
     }
     :chain(links, :product) if @hides_slope(switches, id) => {
       plain = @chain_slope(edit b, links, is_polynomial)
-      switched_off(edit b, plain, @nearby.get(id) else panic("it's been worked out"))
+      off = @find_off(edit b, switches.of(id), none, partner)
+      switched_off(edit b, plain, @nearby_of(id) else panic("it's been worked out"), off)
     }
     :chain(links, _) | :call(_, links, _) => @chain_slope(edit b, links, is_polynomial)
-    :plateau(_, _) => Slope { ..flat, smooth: @continuity(id) }
     :extreme(first, second, contest) => @extreme_slope(edit b, id, first, second, contest)
     :branch(test, holds, taken, otherwise) => {
       switch(edit b, @continuity(test), holds, @slope(taken), @slope(otherwise))
     }
   }
-
-  @slopes[id] = slope
-  slope
 }
 
 // Says whether the node can switch off a factor whose slope may not exist. A polynomial's always
@@ -231,7 +297,7 @@ fn Motion.hides_slope(self, switches: Switches, id: NodeId) -> Bool {
 }
 
 // Returns a product's slope, given the one from the chain rule.
-fn switched_off(edit b: Builder, plain: Slope, nearby: Nearby) -> Slope {
+fn switched_off(edit b: Builder, plain: Slope, nearby: Nearby, off: TermId) -> Slope {
   // No condition that held is lost.
   claim every at: Values {
     if at.fit(b.graph) and at.truth(plain.smooth) == true { at.truth(result.smooth) == true }
@@ -241,7 +307,7 @@ fn switched_off(edit b: Builder, plain: Slope, nearby: Nearby) -> Slope {
   claim every at: Values {
     if at.fit(b.graph)
         and at.truth(plain.smooth) == false
-        and at.truth(nearby.off) is some(is_off)
+        and at.truth(off) is some(is_off)
         and at.truth(nearby.continuous) is some(is_continuous) {
       at.truth(result.smooth) == (is_off and is_continuous)
     }
@@ -268,7 +334,7 @@ fn switched_off(edit b: Builder, plain: Slope, nearby: Nearby) -> Slope {
   smooth = if plain.smooth == nearby.continuous {
     plain.smooth
   } else {
-    b.either(plain.smooth, b.both(nearby.off, nearby.continuous))
+    b.either(plain.smooth, b.both(off, nearby.continuous))
   }
 
   Slope { ..plain, formula: b.choose(nearby.still, zero, plain.moving else zero), smooth }
@@ -392,10 +458,6 @@ fn Motion.all_continuous(self, edit b: Builder, nodes: [NodeId]) -> TermId {
   b.all(nodes.map(node => @continuity(node)))
 }
 
-fn Motion.all_still(self, edit b: Builder, nodes: [NodeId]) -> TermId {
-  b.all(nodes.map(node => @stillness(node)))
-}
-
 pub fn Motion.continuity(self, node: NodeId?) -> TermId {
   @nearby_of(node else return everywhere)?.continuous else everywhere
 }
@@ -409,13 +471,18 @@ pub fn Motion.unswitched_stillness(self, node: NodeId) -> TermId {
   @alone?.unswitched.get(node) else @stillness(node)
 }
 
-// Returns the test that the node is a product that's switched off.
-pub fn Motion.off(self, node: NodeId) -> TermId { @nearby_of(node)?.off else nowhere }
+pub fn Motion.has_switch(self, node: NodeId) -> Bool { @layer_of(node)?.has_switch == true }
 
 // Returns where a node's slope leaves out this operand. A polynomial's formula holds everywhere, so
 // it leaves out none.
 pub fn Motion.stillness_in(self, operand: NodeId, is_polynomial: Bool) -> TermId {
   if is_polynomial { nowhere } else { @stillness(operand) }
+}
+
+// Returns the slope of a node that no other may have needed yet.
+pub fn Motion.finished_slope(edit self, edit b: Builder, id: NodeId) -> Slope {
+  if @is_flat(id) { @settle(edit b, id) }
+  @slope(id)
 }
 
 pub fn Motion.slope(self, node: NodeId?) -> Slope { @slope_of(node else return flat) else flat }

@@ -57,7 +57,7 @@ pub fn Pair.new(
     pair.note_need(edit b, id, :has_slopes)
   }
 
-  for id in pair.shared_parts(outputs, part => nodes[Int(part)].shape.operands()) {
+  for id in pair.shared_parts(outputs, part => nodes[Int(part)].shape.followed()) {
     pair.note_need(edit b, id, :has_second_slopes)
     pair.slopes[id] = pair.find_slope(edit b, id)
   }
@@ -75,18 +75,22 @@ fn Pair.shared_parts(self, outputs: [NodeId], next: fn(NodeId) -> List<NodeId>) 
 // Only these parts can differ from when each variable moves alone. In any other that mentions one
 // of them, every factor is still for the other.
 fn Pair.rework(edit self, edit b: Builder, parts: [NodeId]) {
-  start =
-    parts.find_where(id => @first.off(id) != nowhere or @second.off(id) != nowhere) else return
+  start = parts.find_where(id => @first.has_switch(id) or @second.has_switch(id)) else return
   for id in parts[start..] {
     shape = @nodes[Int(id)].shape
-    @first.rework(edit b, @switches, id, shape, partner: @second)
-    @second.rework(edit b, @switches, id, shape, partner: @first)
+    @first.rework(edit b, @switches, id, shape, edit @second)
+    @second.rework(edit b, @switches, id, shape, edit @first)
   }
 }
 
 // Returns the test that the node is a product that's switched off for the pair.
-fn Pair.off(self, edit b: Builder, id: NodeId) -> TermId {
-  b.either(@first.off(id), @second.off(id))
+fn Pair.off(edit self, edit b: Builder, id: NodeId) -> TermId {
+  switches = @switches.of(id)
+  for each in switches { @settle(edit b, each.factor) }
+  b.either(
+    @first.find_off(edit b, switches, none, partner: @second),
+    @second.find_off(edit b, switches, none, partner: @first),
+  )
 }
 
 // Returns the node's second slope, which means something only where its condition holds.
@@ -97,6 +101,8 @@ pub fn Pair.formula(self, edit b: Builder, id: NodeId?) -> TermId {
 fn Pair.slope(self, id: NodeId) -> Share { @slopes.get(id) else no_share }
 
 fn Pair.find_slope(self, edit b: Builder, id: NodeId) -> Share {
+  if @first.is_flat(id) or @second.is_flat(id) { return no_share }
+
   match @nodes[Int(id)].shape {
     :constant | :variable(_) | :plateau(_, _) => no_share
     :chain(links, _) | :call(_, links, _) => @chain_slope(edit b, id, links)
@@ -176,7 +182,7 @@ fn Pair.change_in_factor(
   var off = nowhere
   for each in @switches.of(id) {
     if each.rest != side or @switches.is_polynomial(side) { continue }
-    off = b.both(@stillness(edit b, each.factor), each.is_zero)
+    off = b.all([@first.stillness(each.factor), @second.stillness(each.factor), each.is_zero])
   }
 
   inner = @slope(side)

@@ -54,7 +54,7 @@ fn Pair.note_need(edit self, edit b: Builder, id: NodeId, level: Level) {
       match curve {
         :power(base, _) => b.both(inner, @power_need(edit b, base, links, level))
         // Where it's switched off, its factors only have to be continuous.
-        :product if level is not :continuous => {
+        :product if level is not :continuous and inner != @need(id, :continuous) => {
           b.choose_test(@off(edit b, id), @need(id, :continuous), inner)
         }
         else => inner
@@ -77,7 +77,13 @@ fn Pair.note_need(edit self, edit b: Builder, id: NodeId, level: Level) {
 
 // The first slopes allow a base of 0 that moves with one variable, under a positive exponent that
 // moves with the other. That's only continuous if the base can't leave the domain.
-fn Pair.power_need(self, edit b: Builder, base: TermId, links: [Link], level: Level) -> TermId {
+fn Pair.power_need(
+  edit self,
+  edit b: Builder,
+  base: TermId,
+  links: [Link],
+  level: Level,
+) -> TermId {
   if level is :continuous and b.is_never_negative(base) { return everywhere }
 
   has_still_operand =
@@ -86,7 +92,7 @@ fn Pair.power_need(self, edit b: Builder, base: TermId, links: [Link], level: Le
 }
 
 fn Pair.call_need(
-  self,
+  edit self,
   edit b: Builder,
   id: NodeId,
   links: [Link],
@@ -110,7 +116,13 @@ fn Pair.call_need(
 }
 
 // Returns what a call needs of its template, where this argument moves.
-fn Pair.template_need(self, edit b: Builder, link: Link, formula: NodeId?, level: Level) -> TermId {
+fn Pair.template_need(
+  edit self,
+  edit b: Builder,
+  link: Link,
+  formula: NodeId?,
+  level: Level,
+) -> TermId {
   inner: Level = if level is :continuous { :continuous } else { :has_slopes }
   need = b.all(watched_parts(link, level).map(part => @steadiness(edit b, part, inner)))
   if level is not :has_second_slopes { return need }
@@ -131,7 +143,7 @@ fn watched_parts(link: Link, level: Level) -> List<NodeId> {
 
 // Returns the test that this one has the answer here and nearby. Unlike its continuity, that can
 // come from either side of an `or`, so that `a != 0 or b != 0` has an edge only at the origin.
-fn Pair.keeps_answer(self, edit b: Builder, test: NodeId, answer: Bool) -> TermId {
+fn Pair.keeps_answer(edit self, edit b: Builder, test: NodeId, answer: Bool) -> TermId {
   node = @nodes[Int(test)]
   (first, second, settled_by) = match node.shape {
     :branch(first, _, some(second), none) => (first, second, false)
@@ -150,11 +162,18 @@ fn Pair.keeps_answer(self, edit b: Builder, test: NodeId, answer: Bool) -> TermI
 
 // Returns the test that the node is continuous in each variable, and has what it needs at this
 // level.
-fn Pair.steadiness(self, edit b: Builder, id: NodeId, level: Level) -> TermId {
+fn Pair.steadiness(edit self, edit b: Builder, id: NodeId, level: Level) -> TermId {
+  @settle(edit b, id)
   b.all([@first.continuity(id), @second.continuity(id), @need(id, level)])
 }
 
 // Returns the test that the node is still for both variables.
-fn Pair.stillness(self, edit b: Builder, id: NodeId) -> TermId {
+fn Pair.stillness(edit self, edit b: Builder, id: NodeId) -> TermId {
+  @settle(edit b, id)
   b.both(@first.stillness(id), @second.stillness(id))
+}
+
+fn Pair.settle(edit self, edit b: Builder, id: NodeId) {
+  @first.settle(edit b, id)
+  @second.settle(edit b, id)
 }

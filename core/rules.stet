@@ -88,6 +88,15 @@ pub fn Shape.operands(self) -> List<NodeId> {
   }
 }
 
+// Returns the operands whose slopes go into the node's. The rest are only tested or rounded.
+pub fn Shape.followed(self) -> List<NodeId> {
+  match self {
+    :plateau(_, _) => []
+    :branch(_, _, taken, otherwise) => [taken, otherwise].filter_map(node => node)
+    else => @operands()
+  }
+}
+
 pub fn sum(edit b: Builder, u: Operand, v: Operand) -> Node {
   claim result.shape.operand_list() == [u.node, v.node]
   claim every at: Values {

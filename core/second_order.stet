@@ -17,8 +17,9 @@ fn named_rows(source: Source, names: [Text]) -> List<Size> fails ModelError {
 // What second slopes take from templates.
 data Reading {
   formulas: SlopeFormulas,
-  // Says of each node whether a named output or one of those formulas is made from it.
-  is_used: List<Bool>,
+  // The named outputs, and those formulas.
+  roots: Set<NodeId>,
+  needs_slope: List<Bool>,
   missing: Set<MissingSlope>,
 }
 
@@ -38,9 +39,15 @@ fn read_for_second_slopes(edit source: Source, variables: [Text], rows: [Size]) 
     }
   }
 
-  used = parts_of(source.nodes, outputs + formulas.values())
+  roots = outputs + formulas.values()
+  used = parts_of(source.nodes, roots)
   is_used = List.filled_by(source.nodes.size, position => used.has(NodeId(position)))
-  Reading { formulas, missing: missing_slopes(source, variables, is_used), is_used }
+  Reading {
+    formulas,
+    roots: Set.of(roots),
+    needs_slope: followed_from(source.nodes, roots),
+    missing: missing_slopes(source, variables, is_used),
+  }
 }
 
 fn second_slopes_of(edit source: Source, variables: [Text], rows: [Size]) -> SecondSlopes
@@ -81,7 +88,7 @@ fn second_entries(
     for (other, outputs) in joins.partners(nodes, variable, id => waiting.has(id)) {
       for id in [variable, other] {
         if not motions.has(id) {
-          motion = motion_of(edit terms, nodes, switches, mentioning(users, id), reading.is_used)
+          motion = motion_of(edit terms, nodes, switches, mentioning(users, id), reading)
           motions[id] = Frozen.of(motion)
         }
       }
@@ -122,13 +129,12 @@ fn motion_of(
   nodes: [Node],
   switches: Switches,
   moving: [NodeId],
-  is_used: [Bool],
+  reading: Reading,
 ) -> Motion {
   var motion = Motion.new()
   for id in moving {
-    shape = nodes[Int(id)].shape
-    motion.find_nearby(edit terms, switches, id, shape)
-    if is_used[Int(id)] { _ = motion.find_slope(edit terms, switches, id, shape) }
+    motion.work_out(edit terms, switches, id, nodes[Int(id)].shape, reading.needs_slope[Int(id)])
+    if reading.roots.has(id) { motion.settle(edit terms, id) }
   }
 
   motion.note_unswitched(edit terms, nodes, moving)

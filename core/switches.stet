@@ -1,20 +1,15 @@
 // Finds the factors that can switch a product off, and the tests that they're 0. Nothing here
 // depends on which variable is moving.
 
-import ./builder { Builder, everywhere, nowhere, zero }
+import ./builder { Builder, nowhere, zero }
 import ./graph { TermId }
-import ./rules { Link, Node, NodeId, Shape }
+import ./rules { Link, Node, NodeId }
 import ./walks { parts_of }
 
 // Where `factor` is still and `is_zero` holds, a product doesn't depend on its other side, `rest`.
 pub data Switch { factor: NodeId, is_zero: TermId, rest: NodeId }
 
-pub type Switches {
-  polynomials: List<Bool> = [],
-  by_product: Map<NodeId, List<Switch>> = Map(),
-  // Says of each operand whether it's used just once, by an operation that has no edge in it.
-  inner: Map<NodeId, Bool> = Map(),
-}
+pub type Switches { polynomials: List<Bool> = [], by_product: Map<NodeId, List<Switch>> = Map() }
 
 pub fn Switches.empty() -> Switches { Switches {} }
 
@@ -29,10 +24,7 @@ pub fn Switches.new(edit b: Builder, nodes: [Node], has_variable: [Bool]) -> Swi
 
   // A polynomial's slopes hold everywhere already, so only what's made from one needs its switches.
   for id in parts_of(nodes, others).keys().sorted() {
-    shape = nodes[Int(id)].shape
-    found.note_uses(shape)
-
-    :chain([u, v], :product) = shape else continue
+    :chain([u, v], :product) = nodes[Int(id)].shape else continue
     sides = [(u, v), (v, u)].map(((side, rest)) => Switch {
       factor: side.operand,
       is_zero: found.zero_test(edit b, nodes[Int(side.operand)], side),
@@ -50,16 +42,6 @@ pub fn Switches.new(edit b: Builder, nodes: [Node], has_variable: [Bool]) -> Swi
 pub fn Switches.is_polynomial(self, id: NodeId) -> Bool { @polynomials[Int(id)] }
 
 pub fn Switches.of(self, id: NodeId) -> [Switch] { @by_product.get(id) else [] }
-
-// Says whether the node only passes its stillness on, to the one operation that uses it.
-pub fn Switches.is_inner(self, id: NodeId) -> Bool { @inner.get(id) == true }
-
-fn Switches.note_uses(edit self, shape: Shape) {
-  for position, operand in shape.operands() {
-    has_no_edge = shape is :chain(links, _) and links[position].continuous == everywhere
-    @inner[operand] = has_no_edge and not @inner.has(operand)
-  }
-}
 
 fn Switches.keeps_polynomial(self, b: Builder, node: Node) -> Bool {
   :chain(links, curve) = node.shape else return node.shape is :variable(_)
