@@ -154,6 +154,13 @@ fn check_tested_sums() {
   check_case(interest, ["x0", "x1", "x2"], "-1, 1, 1", "0 NaN 0 0")
 }
 
+// The factor overflows, and no slope needs it.
+fn check_unneeded_factor() {
+  model = "function g(u) \{ smooth where u != 0; slope u = 0 }; f = exp(k)*g(y) + y^2"
+  check_case(model, ["y"], "2, 800", "NaN 4")
+  check_case(model, ["y"], "2, 800", "2", ["f"])
+}
+
 fn main() {
   io.make_folders("tmp")
   check_steps()
@@ -164,4 +171,5 @@ fn main() {
   check_scaled_corners()
   check_still_arguments()
   check_tested_sums()
+  check_unneeded_factor()
 }

@@ -194,6 +194,16 @@ test "a second slope that needs no factor's value still doesn't" {
   expect seconds("f = {formula}", ["x"], ["-1", "1"]) == expected
 }
 
+test "nor does a slope away from a corner, or one in which roots cancel" {
+  ramp = "function ramp(u) \{ continuous; slope u = if u > 0 then 1 else 0 }"
+  expect seconds("{ramp}; f = x^2 + sqrt(y)*ramp(x)", ["x"], ["1", "2"]) == "2"
+  expect in_x("f = x*y^0.5*y^0.5", "x=1 y=4") == "4, 0"
+
+  // In floats, exp(800) overflows.
+  stepped = "function step(u) \{ smooth where u != 0; slope u = 0 }; f = exp(k)*step(x) + x^2"
+  expect in_x(stepped, "x=2 k={each(1, 800)}") == "4, 2"
+}
+
 test "a weight of 0 is all that a second slope looks at" {
   expect seconds("f = w*(if sin(k) > 0 then x^3 else 1)", ["x"], ["1", "0", "1"]) == "0"
 }
