@@ -2,7 +2,7 @@
 
 import random { Rng }
 import slopes { Fraction }
-import ./helpers { float_point, fractions, in_x, second_table }
+import ./helpers { exact_point, float_point, fractions, in_x, second_table }
 import ./random_models { Formula, Generator, templates, written }
 import ./reference
 
@@ -43,7 +43,7 @@ test "a switched-off product is a constant, however its factors are ordered, bra
   for _ in 0..20 {
     var factors: List<Text> = ["w", corners[rng.below(corners.size)]]
     for _ in 0..rng.below(5) {
-      factors.push("{["a", "n", "2", "(a + 1)", "x", "abs(x)"][rng.below(6)]}")
+      factors.push(pick(edit rng, ["a", "n", "2", "(a + 1)", "x", "abs(x)"]))
     }
 
     rng.shuffle(edit factors)
@@ -88,4 +88,72 @@ test "no slope fails, whatever a template's slope formulas and its arguments are
       for entry in found.second_entries { _ = at.second_slope_of(entry) }
     }
   }
+}
+
+// At k = 800, none of these has an exact value, and some overflow.
+const valueless: List<Text> = ["exp(k)", "sqrt(k)", "(sin(k) + 1)", "k^1.5", "(exp(k) - 2)"]
+
+// These have a first or a second slope of 0, though they aren't still.
+const level_parts: List<Text> = ["step(x)", "step(2*x - 1)", "(step(x) + step(x + 3))"]
+const straight_parts: List<Text> = ["knee(x)", "relu(x)", "toll(x/2)", "abs(x)", "(x + step(x))"]
+
+const others: List<Text> = ["x^3", "w*x^2", "w*abs(x)*x", "max(x, 0)^2", "(w + 1)*knee(x)*x"]
+
+const wrappers: List<Text> = [
+  "u",
+  "w*u",
+  "u*(a + 1)",
+  "u/a*(a - w)",
+  "a*(if a > w then u else x)*w^2",
+]
+
+fn pick(edit rng: Rng, items: [Text]) -> Text { items[rng.below(items.size)] }
+
+test "a slope that doesn't depend on a factor holds where that has no value" (seed: u64) {
+  var rng = random.new(seed)
+  for _ in 0..10 {
+    is_level = rng.chance(0.5)
+    var factors: List<Text> = [
+      "F",
+      pick(edit rng, if is_level { level_parts } else { straight_parts }),
+    ]
+    for _ in 0..rng.below(4) { factors.push(pick(edit rng, ["a", "w", "2", "(a + 1)"])) }
+    rng.shuffle(edit factors)
+
+    var lines = List<Text>()
+    product = grouped(edit rng, factors, edit lines)
+    lines.push("let u = {product} + {pick(edit rng, others)}; f = x^2 + {pick(edit rng, wrappers)}")
+    model = "{templates}; {lines.join("; ")}"
+    plain = second_table(model.replace("F", "k"), ["x"])
+    found = second_table(model.replace("F", pick(edit rng, valueless)), ["x"])
+
+    point = "x={pick(edit rng, ["-1/2", "1", "3"])} w={rng.below(2)} a=2 n=4 k=800"
+    var expected = plain.at(float_point(point), float_function)
+    var rounded = found.at(float_point(point), float_function)
+    var exact = found.exactly_at(exact_point(point), reference.exact_function)
+    expect exact.second_slope("f", "x", "x") is :value(_)
+    expect rounded.second_slope("f", "x", "x") == expected.second_slope("f", "x", "x")
+    if is_level {
+      expect exact.slope("f", "x") is :value(_)
+      expect rounded.slope("f", "x") == expected.slope("f", "x")
+    }
+  }
+}
+
+fn float_function(name: Str, arguments: [F64]) -> F64? {
+  if name == "knee" { max(arguments[0], 0.0) } else { none }
+}
+
+test "a slope in which fractional powers cancel is exact" {
+  (formula, slopes_at_two) = each(
+    ("x*P*Q", "1, 0"),
+    ("P*x*Q", "1, 0"),
+    ("(x*(0.5*P))*(3*Q)", "3/2, 0"),
+    ("(-P)*max(x, 0)*Q", "-1, 0"),
+    ("(x*P + 1)*Q", "1, 0"),
+  )
+
+  (first, second) = each(("0.5", "0.5"), ("1.5", "0.5"), ("0.25", "2.75"))
+  model = "f = {formula.replace("P", "y^{first}").replace("Q", "y^{second}")}"
+  expect in_x(model, "x=2 y=1") == slopes_at_two
 }
