@@ -194,7 +194,7 @@ fn Pair.change_in_factor(
   // The side's second slope is 0 wherever it's still, and may not need all its factors.
   var unless = if inner.unless == unswitched { nowhere } else { inner.unless }
   if still != unswitched {
-    unless = b.either(unless, b.compare(inner.amount, :equal, zero))
+    unless = b.either(unless, b.is_zero(inner.amount))
   }
 
   share = Share { amount: b.multiply(other, inner.amount), unless }

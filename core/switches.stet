@@ -1,7 +1,7 @@
 // Finds the factors that can switch a product off, and the tests that they're 0. Nothing here
 // depends on which variable is moving.
 
-import ./builder { Builder, nowhere, zero }
+import ./builder { Builder, nowhere }
 import ./graph { TermId }
 import ./rules { Link, Node, NodeId }
 import ./walks { parts_of }
@@ -58,7 +58,7 @@ fn Switches.keeps_polynomial(self, b: Builder, node: Node) -> Bool {
 // product doesn't, and the reciprocal of a divisor can overflow.
 fn Switches.zero_test(self, edit b: Builder, side: Node, link: Link) -> TermId {
   if side.shape is :chain(_, :reciprocal(_)) { return nowhere }
-  if not link.is_group { return b.compare(side.value, :equal, zero) }
+  if not link.is_group { return b.is_zero(side.value) }
 
   var has_zero = nowhere
   for switch in @of(link.operand) { has_zero = b.either(has_zero, switch.is_zero) }

@@ -31,3 +31,22 @@ fn least_size(term: Term, graph: Graph, signs: [Signs], least: [F64]) -> F64 {
   // A term that overflows has no float at all, so any size will do.
   if size.is_finite() { size } else { F64.max_value() }
 }
+
+// Returns the test that the term is 0. A fractional power has no exact value, yet it can cancel in
+// a slope. So it's only worked out here if the next whole power, which is smaller, has underflowed.
+pub fn Builder.is_zero(edit self, id: TermId) -> TermId {
+  plain = @compare(id, :equal, zero)
+  (coefficient, rest) = @split_coefficient(id)
+  (base, exponent) = @split_exponent(rest)
+  scale = coefficient.abs().to_float() else 0.0
+  if exponent.is_whole() or plain == nowhere or scale < safe_size { return plain }
+
+  is_raised = exponent.sign() > 0
+  at_zero = if is_raised { @compare(base, :equal, zero) } else { nowhere }
+  if scale >= 1.0 and exponent.abs().compare(Fraction.whole(1)) < 0 { return at_zero }
+
+  whole = if is_raised { exponent.floor().plus(Fraction.whole(1)) } else { exponent.floor() }
+  smaller = @multiply(@number(coefficient), @power(base, @number(whole)))
+  shrinks = @compare(base, if is_raised { :less } else { :greater }, one)
+  @either(at_zero, @all([shrinks, @compare(smaller, :equal, zero), plain]))
+}

@@ -104,6 +104,22 @@ test "in floats, a factor is 0 if it works out to 0 as it's written" {
   expect float_slope("abs(x)*a*b*c", 1e300, 1e-200, 1e-200) is :may_not_exist(_)
 }
 
+type Exponent = Int where -4000 <= it <= 4000
+type Magnitude = Int where -323 <= it <= 308
+
+test "so is a fractional power, however large or small its base is" (
+  hundredths: Exponent,
+  magnitude: Magnitude,
+) {
+  (exponent, base) = (F64(hundredths) / 100.0, 10.0.pow(F64(magnitude)))
+  (text, scale) = each(("1", 1.0), ("-4", -4.0), ("1e-20", 1e-20), ("1e-290", 1e-290))
+  value = scale * base.pow(exponent)
+  if not value.is_finite() { return }
+
+  slope = float_slope("({text}*a^({exponent}))*abs(x)", base, 0.0, 0.0)
+  expect (slope is :value(_)) == (value == 0.0)
+}
+
 test "a polynomial is shown with no test for a factor of 0, even inside another formula" {
   expect by_x("(y*x + 1)^3*y") == "3*y*(y*x + 1)^2*y"
   expect by_x("(y*x)^2 + abs(x)") == "2*y*x*y + sign(x) where x != 0"
