@@ -190,6 +190,24 @@ pub fn Builder.excused(edit self, first: TermId, second: TermId) -> TermId {
   @either(first, second)
 }
 
+// Says whether the test only compares numbers and variables, so that it always has an answer. It may
+// say no of a long one.
+pub fn Builder.cannot_fail(self, test: TermId, depth: Size = max_searched) -> Bool {
+  decreases depth
+  claim every at: Values {
+    if result and at.fit(@graph) { at.truth(test) is not none }
+  }
+
+  match @graph.terms[test] {
+    :truth(_) => true
+    :compare(a, _, b) => @is_leaf(a) and @is_leaf(b)
+    :both(a, b) | :either(a, b) => {
+      depth > 0 and @cannot_fail(a, depth - 1) and @cannot_fail(b, depth - 1)
+    }
+    else => false
+  }
+}
+
 // Makes one test of two that compare the same terms.
 fn Builder.merged(
   edit self,

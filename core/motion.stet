@@ -107,7 +107,7 @@ pub fn Motion.work_out(
 }
 
 // Returns the test that one of a product's switches is off, given that the base moves.
-pub fn Motion.find_off(
+fn Motion.find_off(
   self,
   edit b: Builder,
   switches: [Switch],

@@ -83,14 +83,9 @@ fn Pair.rework(edit self, edit b: Builder, parts: [NodeId]) {
   }
 }
 
-// Returns the test that the node is a product that's switched off for the pair.
-fn Pair.off(edit self, edit b: Builder, id: NodeId) -> TermId {
-  switches = @switches.of(id)
-  for each in switches { @settle(edit b, each.factor) }
-  b.either(
-    @first.find_off(edit b, switches, none, partner: @second),
-    @second.find_off(edit b, switches, none, partner: @first),
-  )
+// Returns the test that the node is still for either variable, which needs no factor's value.
+fn Pair.unswitched_stillness(self, edit b: Builder, id: NodeId) -> TermId {
+  b.either(@first.unswitched_stillness(id), @second.unswitched_stillness(id))
 }
 
 // Returns the node's second slope, which means something only where its condition holds.
@@ -186,7 +181,7 @@ fn Pair.change_in_factor(
   }
 
   inner = @slope(side)
-  unswitched = b.either(@first.unswitched_stillness(side), @second.unswitched_stillness(side))
+  unswitched = @unswitched_stillness(edit b, side)
   if b.is_leaf(other) or (still == unswitched and off == nowhere) {
     return inner.times(edit b, other, unswitched).switched_off(edit b, off)
   }

@@ -53,10 +53,7 @@ fn Pair.note_need(edit self, edit b: Builder, id: NodeId, level: Level) {
       inner = b.all(links.map(link => @need(link.operand, level)))
       match curve {
         :power(base, _) => b.both(inner, @power_need(edit b, base, links, level))
-        // Where it's switched off, its factors only have to be continuous.
-        :product if level is not :continuous and inner != @need(id, :continuous) => {
-          b.choose_test(@off(edit b, id), @need(id, :continuous), inner)
-        }
+        :product if level is not :continuous => @product_need(edit b, id, inner, level)
         else => inner
       }
     }
@@ -73,6 +70,39 @@ fn Pair.note_need(edit self, edit b: Builder, id: NodeId, level: Level) {
   }
 
   if need != everywhere { @needs[(id, level)] = need }
+}
+
+// Where a product is switched off, its factors only have to be continuous. A factor of 0 may have
+// no value, and nor may what it hides. So it's tested early if that can't fail, or if the formula
+// needs it anyway, and otherwise only where the product wouldn't do without it.
+fn Pair.product_need(edit self, edit b: Builder, id: NodeId, inner: TermId, level: Level) -> TermId {
+  hidden = @need(id, :continuous)
+  if inner == hidden { return inner }
+
+  var early = nowhere, late = nowhere
+  for each in @switches.of(id) {
+    if not @mentions_either(each.rest) { continue }
+
+    off = b.both(@stillness(edit b, each.factor), each.is_zero)
+    is_needed = if b.cannot_fail(off) {
+      everywhere
+    } else if level is :has_second_slopes and @slope(each.rest).amount != zero {
+      b.opposite(@unswitched_stillness(edit b, each.rest))
+    } else {
+      nowhere
+    }
+
+    early = b.either(early, b.both(is_needed, off))
+    if is_needed != everywhere { late = b.either(late, off) }
+  }
+
+  // The factors' own needs can only be tested where they have first slopes.
+  for side in @nodes[Int(id)].shape.operands() {
+    @settle(edit b, side)
+    early = b.either(early, b.both(b.opposite(@has_both_slopes(edit b, side)), late))
+  }
+
+  b.choose_test(early, hidden, b.either(inner, b.both(late, hidden)))
 }
 
 // The first slopes allow a base of 0 that moves with one variable, under a positive exponent that
@@ -112,7 +142,7 @@ fn Pair.call_need(
 
   // The first slopes have to exist nearby, and a test such as `u >= 0` needn't hold there.
   is_inside = @keeps_answer(edit b, smooth, true)
-  b.both(need, b.either(@stillness(edit b, id), is_inside))
+  b.both(need, b.excused(@stillness(edit b, id), is_inside))
 }
 
 // Returns what a call needs of its template, where this argument moves.
