@@ -190,8 +190,8 @@ pub fn Builder.excused(edit self, first: TermId, second: TermId) -> TermId {
   @either(first, second)
 }
 
-// Says whether the test only compares numbers and variables, so that it always has an answer. It may
-// say no of a long one.
+// Says whether the test only compares numbers and variables, so that it always has an answer. It
+// may say no of a long one.
 pub fn Builder.cannot_fail(self, test: TermId, depth: Size = max_searched) -> Bool {
   decreases depth
   claim every at: Values {

@@ -23,6 +23,9 @@ pub data Slope {
   // The slope where the node isn't still, or none if it always is. It leaves out the test for that,
   // so a chain of operations needs the test only once, at its end.
   moving: TermId?,
+  // Where the slope is known to be 0, if that's more than where the node is still. A part such as
+  // `k*step(x)` has the slope 0 whatever k is, so a formula mustn't test k.
+  vanishes: TermId? = none,
 }
 
 const flat = Slope { formula: zero, smooth: everywhere, moving: none }
@@ -270,7 +273,9 @@ fn Motion.find_slope(
   partner: Motion,
 ) -> Slope {
   is_polynomial = switches.is_polynomial(id)
-  match shape {
+  off = if is_polynomial { nowhere } else { @find_off(edit b, switches.of(id), none, partner) }
+  vanishes = if is_polynomial { none } else { @find_vanishing(edit b, shape, off) }
+  slope = match shape {
     :constant | :plateau(_, _) => panic("a flat node's slope isn't worked out")
     :variable(_) => Slope { formula: one, smooth: everywhere, moving: one }
     :chain(links, _) if @has_mute(links) => {
@@ -279,14 +284,31 @@ fn Motion.find_slope(
     }
     :chain(links, :product) if @hides_slope(switches, id) => {
       plain = @chain_slope(edit b, links, is_polynomial)
-      off = @find_off(edit b, switches.of(id), none, partner)
-      switched_off(edit b, plain, @nearby_of(id) else panic("it's been worked out"), off)
+      nearby = Nearby { continuous: @continuity(id), still: vanishes else @stillness(id) }
+      switched_off(edit b, plain, nearby, off)
     }
     :chain(links, _) | :call(_, links, _) => @chain_slope(edit b, links, is_polynomial)
     :extreme(first, second, contest) => @extreme_slope(edit b, id, first, second, contest)
     :branch(test, holds, taken, otherwise) => {
       switch(edit b, @continuity(test), holds, @slope(taken), @slope(otherwise))
     }
+  }
+
+  Slope { ..slope, vanishes: if slope.moving == zero { some(everywhere) } else { vanishes } }
+}
+
+// Works out where a slope vanishes as its stillness is worked out, if an operand makes those
+// differ.
+fn Motion.find_vanishing(self, edit b: Builder, shape: Shape, off: TermId) -> TermId? {
+  operands = shape.followed()
+  if operands.all(operand => @slope(operand).vanishes is none) { return none }
+
+  match shape {
+    :branch(_, holds, taken, otherwise) =>
+      b.choose_test(holds, @vanishing(taken), @vanishing(otherwise))
+    // Its own test needs the values of both sides.
+    :extreme(_, _, _) => none
+    else => b.either(b.all(operands.map(operand => @vanishing(operand))), off)
   }
 }
 
@@ -352,12 +374,11 @@ fn Motion.chain_slope(self, edit b: Builder, links: [Link], is_polynomial: Bool)
     }
 
     inner = @slope_of(link.operand) else continue
-    still = @stillness_in(link.operand, is_polynomial)
-    own = @link_smoothness(edit b, link, still)
+    own = @link_smoothness(edit b, link, @stillness_in(link.operand, is_polynomial))
     slope.smooth = b.both(b.both(slope.smooth, inner.smooth), own)
 
     partial = link.partial else panic("a model that lacks a needed template is refused")
-    add_share(edit b, edit slope, partial, inner, still)
+    add_share(edit b, edit slope, partial, inner, @vanishing_in(link.operand, is_polynomial))
   }
 
   slope
@@ -473,10 +494,19 @@ pub fn Motion.unswitched_stillness(self, node: NodeId) -> TermId {
 
 pub fn Motion.has_switch(self, node: NodeId) -> Bool { @layer_of(node)?.has_switch == true }
 
-// Returns where a node's slope leaves out this operand. A polynomial's formula holds everywhere, so
-// it leaves out none.
-pub fn Motion.stillness_in(self, operand: NodeId, is_polynomial: Bool) -> TermId {
+// Returns where a formula can leave the node out. That includes wherever it's still.
+pub fn Motion.vanishing(self, node: NodeId?) -> TermId {
+  @slope(node).vanishes else @stillness(node)
+}
+
+// Return where a node's condition and its formula leave out this operand. A polynomial's slope
+// holds everywhere, so it leaves out none.
+fn Motion.stillness_in(self, operand: NodeId, is_polynomial: Bool) -> TermId {
   if is_polynomial { nowhere } else { @stillness(operand) }
+}
+
+fn Motion.vanishing_in(self, operand: NodeId, is_polynomial: Bool) -> TermId {
+  if is_polynomial { nowhere } else { @vanishing(operand) }
 }
 
 // Returns the slope of a node that no other may have needed yet.

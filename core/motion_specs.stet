@@ -35,7 +35,7 @@ spec fn Motion.chain_rule(self, at: Values, links: [Link], is_polynomial: Bool) 
   link = links.last() else return no_change()
   before = try @chain_rule(at, links[..links.size - 1], is_polynomial)
   inner = @slope_of(link.operand) else return before
-  before.plus(try share_of(at, try link.partial, inner, @stillness_in(link.operand, is_polynomial)))
+  before.plus(try share_of(at, try link.partial, inner, @vanishing_in(link.operand, is_polynomial)))
 }
 
 // An operation's edge in an operand only counts if that operand moves.

@@ -188,9 +188,7 @@ fn Pair.change_in_factor(
 
   // The side's second slope is 0 wherever it's still, and may not need all its factors.
   var unless = if inner.unless == unswitched { nowhere } else { inner.unless }
-  if still != unswitched {
-    unless = b.either(unless, b.is_zero(inner.amount))
-  }
+  if still != unswitched { unless = b.either(unless, b.is_zero(inner.amount)) }
 
   share = Share { amount: b.multiply(other, inner.amount), unless }
   share.switched_off(edit b, b.either(unswitched, off))
@@ -210,7 +208,7 @@ fn Pair.crossed(self, edit b: Builder, id: NodeId, factor: TermId, u: NodeId, v:
 fn Pair.either_still(self, edit b: Builder, id: NodeId, u: NodeId, v: NodeId) -> TermId {
   if @switches.is_polynomial(id) { return nowhere }
 
-  (by_first, by_second) = (@first.stillness(u), @second.stillness(v))
+  (by_first, by_second) = (@first.vanishing(u), @second.vanishing(v))
 
   // A call's slope formula is only sure to be defined where its argument moves.
   needs_motion = @nodes[Int(id)].shape is :call(_, _, _) and @nodes[Int(v)].defined != everywhere

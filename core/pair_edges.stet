@@ -75,7 +75,13 @@ fn Pair.note_need(edit self, edit b: Builder, id: NodeId, level: Level) {
 // Where a product is switched off, its factors only have to be continuous. A factor of 0 may have
 // no value, and nor may what it hides. So it's tested early if that can't fail, or if the formula
 // needs it anyway, and otherwise only where the product wouldn't do without it.
-fn Pair.product_need(edit self, edit b: Builder, id: NodeId, inner: TermId, level: Level) -> TermId {
+fn Pair.product_need(
+  edit self,
+  edit b: Builder,
+  id: NodeId,
+  inner: TermId,
+  level: Level,
+) -> TermId {
   hidden = @need(id, :continuous)
   if inner == hidden { return inner }
 
