@@ -27,7 +27,7 @@ None.
 - A power that a still 0 fixes has the slope 0, but isn't itself still. So at a dose of 0, `sqrt(dose^h)` is ruled out in h.
 - The start of a product isn't one of its factors. If `a*b` underflows to 0, that switches off `(a*b)*x`, but not `a*b*x` or `a*b/x`.
 - At the origin, `x*y` is still for x and for y, but not for the pair, since its mixed slope is 1.
-- A slope that has to test a factor with no value fails, as for an overflow. That can happen at a corner that would otherwise be ruled out, or where the factor multiplies a slope that cancels, like that of `x - x`.
+- A slope that has to test a factor with no value fails, as for an overflow. README.md says where a factor is tested though no slope uses it. A corner that would otherwise be ruled out can fail in that way too.
 - For a factor of 0, a polynomial is one in all its names, and any part that's made of numbers alone can be a coefficient. Its slopes are multiplied by the 0, so they can still overflow.
 - A function needs a template when an output uses it and one of its arguments mentions a variable that was asked for, even in the test of an `if`, or where that argument is still.
 - The slope formula for such an argument is looked at, even if its function is `continuous`. So, in turn, are those of the helpers that it calls, unless they're `continuous`. A helper with no template is named once for each argument that mentions a variable that was asked for.

@@ -308,7 +308,7 @@ fn Motion.find_vanishing(self, edit b: Builder, shape: Shape, off: TermId) -> Te
       b.choose_test(holds, @vanishing(taken), @vanishing(otherwise))
     // Its own test needs the values of both sides.
     :extreme(_, _, _) => none
-    else => b.either(b.all(operands.map(operand => @vanishing(operand))), off)
+    else => b.excused(b.all(operands.map(operand => @vanishing(operand))), off)
   }
 }
 
@@ -393,7 +393,7 @@ fn Motion.link_smoothness(self, edit b: Builder, link: Link, still: TermId) -> T
   }
 
   has_no_corner = b.both(link.smooth, @continuity(link.watched_for_corners))
-  b.either(still, b.both(@link_continuity(edit b, link), has_no_corner))
+  b.excused(still, b.both(@link_continuity(edit b, link), has_no_corner))
 }
 
 // Adds an operand's slope, times the partial derivative in it.

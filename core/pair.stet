@@ -212,12 +212,12 @@ fn Pair.either_still(self, edit b: Builder, id: NodeId, u: NodeId, v: NodeId) ->
 
   // A call's slope formula is only sure to be defined where its argument moves.
   needs_motion = @nodes[Int(id)].shape is :call(_, _, _) and @nodes[Int(v)].defined != everywhere
-  if needs_motion or by_first == @first.unswitched_stillness(u) {
-    return b.either(by_first, by_second)
-  }
+  plain_first = @first.unswitched_stillness(u)
+  if needs_motion or by_first == plain_first { return b.either(by_first, by_second) }
 
   // A factor of u may have no value, so it's only looked at if it has to be.
   unswitched = @second.unswitched_stillness(v)
-  first_tests = b.either(unswitched, by_first)
+  soonest = if b.cannot_fail(plain_first) { b.either(plain_first, unswitched) } else { unswitched }
+  first_tests = b.either(soonest, by_first)
   if by_second == unswitched { first_tests } else { b.either(first_tests, by_second) }
 }

@@ -2,7 +2,8 @@
 
 import slopes { Fraction, MissingSlope }
 import ./helpers {
-  answers_at, by_x, exact_seconds, floats, fraction, fractions, in_x, second_table, table_of,
+  answers_at, by_x, exact_point, exact_seconds, floats, fraction, fractions, in_x, second_table,
+  table_of,
 }
 import ./random_models { Generator, templates, written }
 import ./reference
@@ -218,6 +219,15 @@ test "nor does a slope away from a corner, or one in which roots cancel" {
   // In floats, exp(800) overflows.
   stepped = "function step(u) \{ smooth where u != 0; slope u = 0 }; f = exp(k)*step(x) + x^2"
   expect in_x(stepped, "x=2 k={each(1, 800)}") == "4, 2"
+}
+
+test "nor does an edge in another argument, or a pair whose other slope is still" {
+  g = "function g(a, b) \{ smooth where {each("b", "b + 1")} != 0; slope a = 1 }"
+  expect seconds("{g}; f = g(sin(k)*x, b)", ["x"], ["1", "1", "1"]) == "0"
+
+  found = second_table("f = (w*max(x, 0))*(if sin(k) > 0 then y else 1)")
+  var at = found.exactly_at(exact_point("x=-1 y=1 w=1 k=1"))
+  expect at.second_slope("f", "x", "y") == :value(Fraction.whole(0))
 }
 
 test "a weight of 0 is all that a second slope looks at" {
