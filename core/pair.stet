@@ -188,7 +188,9 @@ fn Pair.change_in_factor(
 
   // The side's second slope is 0 wherever it's still, and may not need all its factors.
   var unless = if inner.unless == unswitched { nowhere } else { inner.unless }
-  if still != unswitched { unless = b.either(unless, b.is_zero(inner.amount)) }
+  if still != unswitched {
+    unless = b.either(unless, @switches.is_zero(edit b, inner.amount))
+  }
 
   share = Share { amount: b.multiply(other, inner.amount), unless }
   share.switched_off(edit b, b.either(unswitched, off))

@@ -3,13 +3,18 @@
 
 import ./builder { Builder, nowhere }
 import ./graph { TermId }
-import ./rules { Link, Node, NodeId }
+import ./rules { Link, Node, NodeId, Shape }
 import ./walks { parts_of }
 
 // Where `factor` is still and `is_zero` holds, a product doesn't depend on its other side, `rest`.
 pub data Switch { factor: NodeId, is_zero: TermId, rest: NodeId }
 
-pub type Switches { polynomials: List<Bool> = [], by_product: Map<NodeId, List<Switch>> = Map() }
+pub type Switches {
+  polynomials: List<Bool> = [],
+  by_product: Map<NodeId, List<Switch>> = Map(),
+  // The bases of the divisors and the negative powers.
+  divisors: Set<TermId> = Set(),
+}
 
 pub fn Switches.empty() -> Switches { Switches {} }
 
@@ -20,6 +25,7 @@ pub fn Switches.new(edit b: Builder, nodes: [Node], has_variable: [Bool]) -> Swi
     is_polynomial = not has_variable[position] or found.keeps_polynomial(b, node)
     found.polynomials.push(is_polynomial)
     if not is_polynomial { others.push(NodeId(position)) }
+    if divisor_of(b, node.shape) is some(divisor) { found.divisors.add(b.base_of(divisor)) }
   }
 
   // A polynomial's slopes hold everywhere already, so only what's made from one needs its switches.
@@ -43,6 +49,19 @@ pub fn Switches.is_polynomial(self, id: NodeId) -> Bool { @polynomials[Int(id)] 
 
 pub fn Switches.of(self, id: NodeId) -> [Switch] { @by_product.get(id) else [] }
 
+// Returns the test that the term is 0, which spares a power that may cancel.
+pub fn Switches.is_zero(self, edit b: Builder, term: TermId) -> TermId {
+  b.is_zero(term, is_divided: @divisors.has(b.base_of(term)))
+}
+
+fn divisor_of(b: Builder, shape: Shape) -> TermId? {
+  match shape {
+    :chain(_, :reciprocal(u)) => u
+    :chain(_, :power(u, n)) if b.graph.terms[n] is :number(power) and power.sign() < 0 => u
+    else => none
+  }
+}
+
 fn Switches.keeps_polynomial(self, b: Builder, node: Node) -> Bool {
   :chain(links, curve) = node.shape else return node.shape is :variable(_)
   links.all(link => @is_polynomial(link.operand)) and match curve {
@@ -58,7 +77,7 @@ fn Switches.keeps_polynomial(self, b: Builder, node: Node) -> Bool {
 // product doesn't, and the reciprocal of a divisor can overflow.
 fn Switches.zero_test(self, edit b: Builder, side: Node, link: Link) -> TermId {
   if side.shape is :chain(_, :reciprocal(_)) { return nowhere }
-  if not link.is_group { return b.is_zero(side.value) }
+  if not link.is_group { return @is_zero(edit b, side.value) }
 
   var has_zero = nowhere
   for switch in @of(link.operand) { has_zero = b.either(has_zero, switch.is_zero) }

@@ -25,8 +25,12 @@ test "each factor is compared with 0 as it's written" {
 
 test "a fractional power is only worked out where it could underflow" {
   expect zero_tests("y^0.5/x") == "y == 0" and zero_tests("y^-0.5/x") == ""
-  expect zero_tests("y^1.5/x") == "y == 0 or y < 1 and y^2 == 0 and y^1.5 == 0"
-  expect zero_tests("y^-2.5/x") == "y > 1 and y^(-3) == 0 and y^(-2.5) == 0"
+  expect zero_tests("y^1.5/x") == "y == 0 or abs(y) < 1 and y^2 == 0 and y^1.5 == 0"
+  expect zero_tests("y^-2.5/x") == "abs(y) > 1 and y^(-3) == 0 and y^(-2.5) == 0"
+}
+
+test "so is a whole power, if it could cancel" {
+  expect zero_tests("y^2/x") == "y^2 == 0" and zero_tests("y^2/y") == "abs(y) < 1 and y^2 == 0"
 }
 
 test "a divisor switches nothing off, and nor does a factor that can't be 0" {

@@ -32,21 +32,30 @@ fn least_size(term: Term, graph: Graph, signs: [Signs], least: [F64]) -> F64 {
   if size.is_finite() { size } else { F64.max_value() }
 }
 
-// Returns the test that the term is 0. A fractional power has no exact value, yet it can cancel in
-// a slope. So it's only worked out here if the next whole power, which is smaller, has underflowed.
-pub fn Builder.is_zero(edit self, id: TermId) -> TermId {
+// Returns y, for a multiple of y^3 or of y itself.
+pub fn Builder.base_of(self, id: TermId) -> TermId { @split_exponent(@split_coefficient(id).1).0 }
+
+// Returns the test that the term is 0. A power can cancel in a slope, so where it may have no
+// value, it's only worked out here if it could have underflowed. A fractional one is never exact,
+// and a whole one may overflow, which only matters if something divides by its base.
+pub fn Builder.is_zero(edit self, id: TermId, is_divided: Bool) -> TermId {
   plain = @compare(id, :equal, zero)
   (coefficient, rest) = @split_coefficient(id)
   (base, exponent) = @split_exponent(rest)
   scale = coefficient.abs().to_float() else 0.0
-  if exponent.is_whole() or plain == nowhere or scale < safe_size { return plain }
+  if base == rest or plain == nowhere or scale < safe_size { return plain }
 
   is_raised = exponent.sign() > 0
+  shrinks = @compare(@apply(:abs, base), if is_raised { :less } else { :greater }, one)
+  if exponent.is_whole() {
+    return if is_divided { @both(shrinks, plain) } else { plain }
+  }
+
   at_zero = if is_raised { @compare(base, :equal, zero) } else { nowhere }
   if scale >= 1.0 and exponent.abs().compare(Fraction.whole(1)) < 0 { return at_zero }
 
+  // The next whole power is smaller, so it underflows first.
   whole = if is_raised { exponent.floor().plus(Fraction.whole(1)) } else { exponent.floor() }
   smaller = @multiply(@number(coefficient), @power(base, @number(whole)))
-  shrinks = @compare(base, if is_raised { :less } else { :greater }, one)
   @either(at_zero, @all([shrinks, @compare(smaller, :equal, zero), plain]))
 }

@@ -157,3 +157,9 @@ test "a slope in which fractional powers cancel is exact" {
   model = "f = {formula.replace("P", "y^{first}").replace("Q", "y^{second}")}"
   expect in_x(model, "x=2 y=1") == slopes_at_two
 }
+
+test "one in which whole powers cancel doesn't overflow" {
+  found = second_table("f = {each("x*y^2/y", "(x*y^3)*y^-2", "y^2*x/y")}", ["x"])
+  var at = found.at(Map.of_pairs([("x", 1.0), ("y", 1e200)]))
+  expect at.slope("f", "x") == :value(1e200)
+}

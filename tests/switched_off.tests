@@ -108,16 +108,17 @@ test "in floats, a factor is 0 if it works out to 0 as it's written" {
 type Exponent = Int where -4000 <= it <= 4000
 type Magnitude = Int where -323 <= it <= 308
 
-test "so is a fractional power, however large or small its base is" (
+test "so is a power, however large or small its base is" (
   hundredths: Exponent,
   magnitude: Magnitude,
 ) {
-  (exponent, base) = (F64(hundredths) / 100.0, 10.0.pow(F64(magnitude)))
+  (exponent, base) =
+    (F64(each(hundredths, hundredths / 100 * 100)) / 100.0, 10.0.pow(F64(magnitude)))
   (text, scale) = each(("1", 1.0), ("-4", -4.0), ("1e-20", 1e-20), ("1e-290", 1e-290))
   value = scale * base.pow(exponent)
   if not value.is_finite() { return }
 
-  slope = float_slope("({text}*a^({exponent}))*abs(x)", base, 0.0, 0.0)
+  slope = float_slope("({text}*a^({exponent}))*abs(x) + 0/a", base, 0.0, 0.0)
   expect (slope is :value(_)) == (value == 0.0)
 }
 
