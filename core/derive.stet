@@ -3,6 +3,7 @@
 part second_order, derive_specs
 
 import ./builder { Builder }
+import ./cases { Mover }
 import ./joins { Joins }
 import ./mentions { Marks, are_mentions, output_names }
 import ./model { Definition, Model }
@@ -44,8 +45,14 @@ pub fn differentiate(model: Model, variables: [Text], second_slopes: [Text] = []
 
   users = users_of(source.nodes)
   rows = rows_of(source)
-  needs_slope = followed_from(source.nodes, rows.keys())
-  switches = Switches.new(edit source.terms, source.nodes, source.has_variable)
+  mover = Mover {
+    nodes: source.nodes,
+    switches: Switches.new(edit source.terms, source.nodes, source.has_variable),
+    outputs: Set.of(rows.keys()),
+    needs_slope: followed_from(source.nodes, rows.keys()),
+    max_uses: cases.usual_limit(variables.size),
+  }
+
   var entries = List<Entry>()
   for column, name in variables {
     // Each column is right once it's added, and later ones leave it alone.
@@ -59,8 +66,7 @@ pub fn differentiate(model: Model, variables: [Text], second_slopes: [Text] = []
       []
     }
 
-    added =
-      column_entries(edit source.terms, source.nodes, switches, moving, needs_slope, rows, column)
+    added = column_entries(edit source.terms, mover, moving, rows, column)
     proof column_is_right(source, model.definitions, name, users, moving, added, column)
     proof columns_join(entries, added, column, model.definitions, variables)
     entries.append(added)
@@ -79,22 +85,19 @@ pub fn differentiate(model: Model, variables: [Text], second_slopes: [Text] = []
 // Returns the entries for one variable, given the nodes that mention it, in order.
 fn column_entries(
   edit terms: Builder,
-  nodes: [Node],
-  switches: Switches,
+  mover: Mover,
   moving: [NodeId],
-  needs_slope: [Bool],
   rows: Map<NodeId, List<Size>>,
   column: Size,
 ) -> List<Entry> {
   claim lists_rows(result, moving, rows, column)
 
-  var motion = Motion.new(), entries = List<Entry>()
+  slopes = mover.slopes(edit terms, moving)
+  var entries = List<Entry>()
   for id in moving {
-    node = nodes[Int(id)]
-    motion.work_out(edit terms, switches, id, node.shape, needs_slope[Int(id)])
     in_rows = rows.get(id) else continue
-    slope = motion.finished_slope(edit terms, id)
-    condition = terms.both(node.defined, slope.smooth)
+    slope = slopes.get(id) else panic("each output that moves has a slope")
+    condition = terms.both(mover.nodes[Int(id)].defined, slope.smooth)
     entries.append(in_rows.map(row => Entry { row, column, formula: slope.formula, condition }))
   }
 
@@ -191,8 +194,7 @@ fn watched_for_jumps(nodes: [Node], is_used: [Bool], moves: [Bool]) -> List<Bool
     :call(_, links, _) = node.shape else continue
     for link in links {
       if not moves[Int(link.operand)] { continue }
-      for part in link.watched { is_watched[Int(part)] = true }
-      if link.watched_for_corners is some(part) { is_watched[Int(part)] = true }
+      for part in link.watched_parts() { is_watched[Int(part)] = true }
     }
   }
 

@@ -47,6 +47,10 @@ data Nearby {
 pub type Motion {
   layers: Map<NodeId, Layer> = Map(),
   spare_steps: Size = 0,
+  // A base is overused once this many nodes have needed its stillness, if there's a limit.
+  max_uses: Size? = none,
+  uses: Map<NodeId, Size> = Map(),
+  overused: NodeId? = none,
   slopes: Map<NodeId, Slope> = Map(),
   // This has the nodes that haven't been worked out again for a pair of variables.
   alone: Frozen<Motion>? = none,
@@ -54,7 +58,7 @@ pub type Motion {
   unswitched: Map<NodeId, TermId> = Map(),
 }
 
-pub fn Motion.new() -> Motion { Motion {} }
+pub fn Motion.new(max_uses: Size? = none) -> Motion { Motion { max_uses } }
 
 // Starts from what happens as the variable moves alone.
 pub fn Motion.over(take alone: Frozen<Motion>) -> Motion { Motion { alone } }
@@ -94,7 +98,10 @@ pub fn Motion.work_out(
   parts = @moving_parts(shape)
   base = @common_base(parts, needs_tests)
   if needs_tests or base is none {
-    for part in parts { @settle(edit b, part) }
+    for part in parts {
+      @settle(edit b, part)
+      if base is none { @note_use(@top_base(part)) }
+    }
   }
 
   var own = @find_nearby(edit b, base, shape)
@@ -150,9 +157,7 @@ fn Motion.moving_parts(self, shape: Shape) -> List<NodeId> {
   var parts = shape.operands()
   if shape is :call(_, links, _) {
     for link in links {
-      if not @reaches(link.operand) { continue }
-      parts.extend(link.watched)
-      if link.watched_for_corners is some(part) { parts.push(part) }
+      if @reaches(link.operand) { parts.append(link.watched_parts()) }
     }
   }
 

@@ -110,8 +110,26 @@ pub fn Motion.settle(edit self, edit b: Builder, id: NodeId) {
 }
 
 fn Motion.settle_on(edit self, edit b: Builder, base: NodeId?, id: NodeId) {
+  @note_use(base)
   settled = stacked(edit b, @seen_from(edit b, none, base), @seen_from(edit b, base, id))
   @layers[id] = Layer { ..@layer(id), settled }
+}
+
+// Counts the times that a base's own stillness goes into another node's tests.
+fn Motion.note_use(edit self, base: NodeId?) {
+  (id, limit) = (base else return, @max_uses else return)
+  @uses.get_or_insert(id, 0) += 1
+  if @uses.get(id) == limit { @overused = id }
+}
+
+// Returns a base that has just become overused, which is settled.
+pub fn Motion.take_overused(edit self) -> NodeId? { @overused.take() }
+
+// Takes the node that's just been worked out to be still everywhere, or nowhere.
+pub fn Motion.assume(edit self, edit b: Builder, id: NodeId, is_still: Bool) {
+  @settle(edit b, id)
+  own = Nearby { continuous: @continuity(id), still: if is_still { everywhere } else { nowhere } }
+  @layers[id] = Layer { ..@layer(id), base: none, own, settled: own }
 }
 
 // Joins what a base does with what a node does given that the base moves.

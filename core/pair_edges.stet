@@ -170,11 +170,7 @@ fn Pair.template_need(
 
 // Returns the parts of a template that mustn't jump, where this argument moves.
 fn watched_parts(link: Link, level: Level) -> List<NodeId> {
-  if level is not :continuous and link.watched_for_corners is some(part) {
-    return link.watched + [part]
-  }
-
-  link.watched
+  if level is :continuous { link.watched } else { link.watched_parts() }
 }
 
 // Returns the test that this one has the answer here and nearby. Unlike its continuity, that can

@@ -73,6 +73,11 @@ pub data Link {
   is_group: Bool = false,
 }
 
+// Returns the parts of a template that are looked at as the link's operand moves.
+pub fn Link.watched_parts(self) -> List<NodeId> {
+  if @watched_for_corners is some(part) { @watched + [part] } else { @watched }
+}
+
 // Where `when` holds and the operand `other` is still, the node doesn't depend on a link's operand.
 pub data Mute { other: NodeId, when: TermId }
 

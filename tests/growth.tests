@@ -109,3 +109,24 @@ test "a table that only tests or rounds doubles when its steps and its tiers do"
 
   expect (step, tier, 10 * sizes[1] < 23 * sizes[0]) == (step, tier, true)
 }
+
+test "so does one whose tiers have slopes of their own, or test two sums" {
+  tier = each(
+    "if s < t# then s + c# else",
+    "if s < t# then c#*total else",
+    "if s < t#*r then c# else",
+    "if s < t# and r < u# then c# else",
+    "if k < u# and s < t#*total then c# else",
+  )
+
+  part = each("a#*x#", "exp(a#)*x#*b#")
+  sizes = [100, 200].map(size => {
+    sums = [part, "d#*x#", "x#"].map(
+      item => List.filled_by(size, i => item.replace("#", "{i}")).join(" + ")
+    )
+    tiers = List.filled_by(size, i => tier.replace("#", "{i}")).join(" ")
+    term_count("let s = {sums[0]}; let r = {sums[1]}; let total = {sums[2]}; f = {tiers} s", size)
+  })
+
+  expect 10 * sizes[1] < 23 * sizes[0]
+}

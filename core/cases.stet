@@ -1,0 +1,120 @@
+// Works out the outputs' slopes in one variable, by cases if that shares more with other variables.
+//
+// Layers let variables share what's only tested, if it's all made from one value. Tests on two sums
+// aren't, and nor are tiers that have slopes of their own. Then each variable's test that a sum is
+// still would go into every tier. So that test is asked once, at the top, and the rest is worked
+// out for each answer, which no longer depends on the variable.
+
+import ./builder { Builder, everywhere, nowhere }
+import ./graph { TermId }
+import ./motion { Motion }
+import ./rules { Node, NodeId }
+import ./switches { Switches }
+
+// Each split doubles the work for a variable.
+const max_splits = 3
+
+// Returns how many nodes can need one's stillness before it's split on. A few variables can't
+// repeat enough terms for that to pay.
+pub fn usual_limit(variable_count: Size) -> Size? {
+  if variable_count > 8 { 16 } else { none }
+}
+
+// An output's slope is `formula` wherever `smooth` holds.
+pub data Found { formula: TermId, smooth: TermId }
+
+pub data Mover {
+  nodes: [Node],
+  switches: Switches,
+  outputs: Set<NodeId>,
+  needs_slope: List<Bool>,
+  max_uses: Size?,
+}
+
+// Takes the nodes that mention the variable, in order.
+pub fn Mover.slopes(self, edit b: Builder, moving: [NodeId]) -> Map<NodeId, Found> {
+  @assuming(edit b, moving, Map(), @max_uses)
+    else @assuming(edit b, moving, Map(), none)
+    else panic("with no limit, there are no splits")
+}
+
+// Takes some nodes to be still or not. Returns none if that needs too many splits, as then each
+// case would repeat the terms that they were meant to save.
+fn Mover.assuming(
+  self,
+  edit b: Builder,
+  moving: [NodeId],
+  assumed: Map<NodeId, Bool>,
+  max_uses: Size?,
+) -> Map<NodeId, Found>? {
+  var motion = Motion.new(max_uses)
+  var found = Map<NodeId, Found>()
+  for id in moving {
+    motion.work_out(edit b, @switches, id, @nodes[Int(id)].shape, @needs_slope[Int(id)])
+    if assumed.get(id) is some(is_still) { motion.assume(edit b, id, is_still) }
+    if @outputs.has(id) {
+      slope = motion.finished_slope(edit b, id)
+      found[id] = Found { formula: slope.formula, smooth: slope.smooth }
+    }
+
+    base = motion.take_overused() else continue
+    uses = @where_used(edit b, moving, base) else continue
+    if assumed.size == max_splits { return none }
+
+    // allow(may-not-terminate): Each split assumes one more node.
+    return @by_cases(edit b, moving, copy assumed, base, motion.stillness(base), uses)
+  }
+
+  found
+}
+
+fn Mover.by_cases(
+  self,
+  edit b: Builder,
+  moving: [NodeId],
+  take assumed: Map<NodeId, Bool>,
+  base: NodeId,
+  still: TermId,
+  uses: Map<NodeId, TermId>,
+) -> Map<NodeId, Found>? {
+  assumed[base] = true
+  if_still = try @assuming(edit b, moving, assumed, @max_uses)
+  assumed[base] = false
+  var found = try @assuming(edit b, moving, assumed, @max_uses)
+
+  // Where an output doesn't use the base, it may be undefined, and either case will do.
+  for id, first in if_still {
+    edit second = found.get(id) else panic("both cases have the same outputs")
+    when = b.both(uses.get(id) else nowhere, still)
+    second.formula = b.choose(when, first.formula, second.formula)
+    second.smooth = b.choose_test(when, first.smooth, second.smooth)
+  }
+
+  found
+}
+
+// Returns, for each node that's made from the base, the test that it uses it. That's none if a
+// template may use it while its call's arguments don't, since a slope formula may be undefined.
+fn Mover.where_used(self, edit b: Builder, moving: [NodeId], base: NodeId) -> Map<NodeId, TermId>? {
+  var uses = Map.of_pairs([(base, everywhere)])
+  for id in moving {
+    shape = @nodes[Int(id)].shape
+    var used = nowhere
+    if shape is :branch(test, holds, taken, otherwise) {
+      sides = [taken, otherwise].map(side => uses.get(side else return nowhere) else nowhere)
+      used = b.either(uses.get(test) else nowhere, b.choose_test(holds, sides[0], sides[1]))
+    } else {
+      for operand in shape.operands() { used = b.either(used, uses.get(operand) else nowhere) }
+    }
+
+    if shape is :call(_, links, _)
+        and used != everywhere
+        and links.any(link => link.watched_parts().any(part => uses.has(part))) {
+      return none
+    }
+
+    if used != nowhere { uses[id] = used }
+  }
+
+  uses
+}
