@@ -1,5 +1,7 @@
 # Reviews
 
+Bugs 1 to 5 below have been fixed, and so has the gap in tables that only test or round. Bug 6 is open.
+
 ## 2027-01-07, at 6307568
 Three bugs, all from the ticket "A factor of 0 switches its product off". "Before" means the version before that ticket, 61d56cf.
 
