@@ -97,7 +97,7 @@ fn Mover.by_cases(
 // template may use it while its call's arguments don't, since a slope formula may be undefined.
 fn Mover.where_used(self, edit b: Builder, moving: [NodeId], base: NodeId) -> Map<NodeId, TermId>? {
   var uses = Map.of_pairs([(base, everywhere)])
-  for id in moving {
+  for id in moving[moving.partition_point(each => each <= base)..] {
     shape = @nodes[Int(id)].shape
     var used = nowhere
     if shape is :branch(test, holds, taken, otherwise) {
