@@ -1,6 +1,7 @@
-import ../tests/helpers { fractions, table_of }
+import ../tests/answers { fractions }
 import ../tests/random_models { Generator, templates, written_model }
 import ../tests/reference
+import ../tests/tables { table_of }
 
 test "a slope that's ruled out names the first of its conditions that fails" (seed: u64) {
   var generator = Generator.new(seed)

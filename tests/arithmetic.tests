@@ -1,5 +1,6 @@
 import slopes { Definition, Model, Term }
-import ./helpers { by_x, fraction, fractions, table_of }
+import ./answers { fraction, fractions }
+import ./tables { by_x, table_of }
 
 test "a polynomial has exact slopes, and no conditions" {
   expect by_x("x^3/7 - 0.1*x*y + y") == "3/7*x^2 - 0.1*y"

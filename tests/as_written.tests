@@ -1,38 +1,36 @@
 // Floats work out each part as it's written, and that value settles every side.
 
-import json
 import slopes { Fraction, Table }
+import ./answers { floats, in_floats }
 import ./float_parts { Drawer }
-import ./helpers { answers_at, floats, table_of, written_out }
+import ./tables { stored, table_of, written_out }
 
 // Returns f's value and its slopes, which have to be the same once the table is stored.
-fn answers(formula: Str, variables: [Text], inputs: List<(Text, F64)>) -> Text {
-  found = slopes.differentiate(slopes.parse("f = {formula}"), variables)
-  fresh = answers_at(found, "f", Map.of_pairs(inputs))
-  stored = answers_at(json.decode<Table>(json.encode(found)), "f", Map.of_pairs(inputs))
-  if fresh == stored { fresh } else { "{fresh}, but once it's stored, {stored}" }
+fn fresh_and_stored(formula: Str, variables: [Text], point: Str) -> Text {
+  found = table_of("f = {formula}", variables)
+  fresh = in_floats(found, :value_and_slopes, point)
+  loaded = in_floats(stored(found), :value_and_slopes, point)
+  if fresh == loaded { fresh } else { "{fresh}, but once it's stored, {loaded}" }
 }
 
 test "a division is a division, and a product goes from left to right" {
-  expect answers(
-    "x*floor(100*done/total)",
-    ["x", "done"],
-    [("x", 1.0), ("done", 29.0), ("total", 100.0)],
-  ) == "29, 29, ruled out"
-  expect answers("rate*floor(days/49)", ["rate", "days"], [("rate", 3.0), ("days", 49.0)])
+  expect fresh_and_stored("x*floor(100*done/total)", ["x", "done"], "x=1 done=29 total=100")
+    == "29, 29, ruled out"
+  expect fresh_and_stored("rate*floor(days/49)", ["rate", "days"], "rate=3 days=49")
     == "3, 1, ruled out"
 }
 
 test "the written value settles a test, a corner and a domain" {
-  inputs: List<(Text, F64)> = [("x", 2.0), ("pct", 35.0)]
-  expect answers("if pct/100 <= 0.35 then x else 0", ["x", "pct"], inputs) == "2, 1, ruled out"
-  expect answers("abs(pct/100 - 0.35)", ["pct"], inputs) == "0, ruled out"
-  expect answers("sqrt(0.35 - pct/100)", ["pct"], inputs) == "0, ruled out"
+  point = "x=2 pct=35"
+  expect fresh_and_stored("if pct/100 <= 0.35 then x else 0", ["x", "pct"], point)
+    == "2, 1, ruled out"
+  expect fresh_and_stored("abs(pct/100 - 0.35)", ["pct"], point) == "0, ruled out"
+  expect fresh_and_stored("sqrt(0.35 - pct/100)", ["pct"], point) == "0, ruled out"
 }
 
 test "a number with an exponent is rounded once" {
   (text, number) = each(("2.3e-170", 2.3e-170), ("1.7e308", 1.7e308), ("4.9e-324", 4.9e-324))
-  expect answers("sign(x - {text})", ["x"], [("x", number)]) == "0, ruled out"
+  expect fresh_and_stored("sign(x - {text})", ["x"], "x={number}") == "0, ruled out"
 }
 
 test "a part that can only be one number is still rounded, if it's made from a variable" {
@@ -42,14 +40,14 @@ test "a part that can only be one number is still rounded, if it's made from a v
     "max(0.1, -x^2)",
     "0*x + 0.1",
   )
-  expect answers("{part} + 0.2", [], [("x", 1.0)]) == "0.30000000000000004"
+  expect fresh_and_stored("{part} + 0.2", [], "x=1") == "0.30000000000000004"
 }
 
 test "a long sum or product is regrouped, but its parts aren't gathered or inverted" {
-  inputs: List<(Text, F64)> = [("x", 1.0), ("y", 0.0), ("days", 49.0)]
-  expect answers("0.1*x + 0.2*x{" + y".repeat(40)}", [], inputs) == "0.30000000000000004"
-  expect answers("floor(days/49{"*x".repeat(40)})", ["days"], inputs) == "1, ruled out"
-  expect answers("days{"/2*x/x*4/2".repeat(40)}", ["days"], inputs) == "49, 1"
+  point = "x=1 y=0 days=49"
+  expect fresh_and_stored("0.1*x + 0.2*x{" + y".repeat(40)}", [], point) == "0.30000000000000004"
+  expect fresh_and_stored("floor(days/49{"*x".repeat(40)})", ["days"], point) == "1, ruled out"
+  expect fresh_and_stored("days{"/2*x/x*4/2".repeat(40)}", ["days"], point) == "49, 1"
 }
 
 test "a part that simplifies has no more corners than it would if it were written that way" {
@@ -60,12 +58,12 @@ test "a part that simplifies has no more corners than it would if it were writte
     ("max(sqrt(3*x*x), 1)", "1, 0"),
   )
 
-  expect answers(formula, ["x"], [("x", 0.0)]) == expected
+  expect fresh_and_stored(formula, ["x"], "x=0") == expected
 }
 
 test "of two sides that differ only in rounding, the slope is that of the one that wins" {
   sides = each("x*floor(d/49), x*floor(d*(1/49))", "x*floor(d*(1/49)), x*floor(d/49)")
-  expect answers("max({sides})", ["x"], [("x", 3.0), ("d", 49.0)]) == "3, 1"
+  expect fresh_and_stored("max({sides})", ["x"], "x=3 d=49") == "3, 1"
 }
 
 // Each has an edge where the part @ ties with t. With it come its value there, at z = 1, and its
@@ -86,11 +84,11 @@ test "a part has the value that plain code gives it, and is on the same side of 
   var drawer = Drawer.new(seed)
   for depth in [1, 1, 2, 2, 2, 3, 3, 4] {
     part = drawer.part(depth)
-    inputs: List<(Text, F64)> = [("x", drawer.x), ("y", drawer.y), ("z", 1.0), ("t", part.value)]
-    expect (part.text, answers(part.text, [], inputs)) == (part.text, "{part.value + 0.0}")
+    point = "x={drawer.x} y={drawer.y} z=1 t={part.value}"
+    expect (part.text, fresh_and_stored(part.text, [], point)) == (part.text, "{part.value + 0.0}")
     for (pattern, expected) in edges {
       formula = pattern.replace("@", part.text)
-      expect (formula, answers(formula, ["z", "t"], inputs)) == (formula, expected)
+      expect (formula, fresh_and_stored(formula, ["z", "t"], point)) == (formula, expected)
     }
   }
 }

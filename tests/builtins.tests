@@ -1,4 +1,5 @@
-import ./helpers { by_x, floats, fraction, fractions, table_of }
+import ./answers { floats, fraction, fractions }
+import ./tables { by_x, table_of }
 
 test by_x {
   "abs(x - y)"  => "sign(x - y) where x != y"

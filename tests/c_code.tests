@@ -1,4 +1,4 @@
-import ./helpers { table_of }
+import ./tables { table_of }
 
 test "the C code has a line for each term" {
   found = table_of("f = g(k)*ln(x)")

@@ -2,9 +2,10 @@
 
 import random { Rng }
 import slopes { Fraction }
-import ./helpers { exact_point, float_point, fractions, in_x, second_table }
+import ./answers { exact_point, float_point, fractions, in_both }
 import ./random_models { Formula, Generator, templates, written }
 import ./reference
+import ./tables { second_table, table_in_x }
 
 // At x = 1, each of these is continuous. Most have no slope there, and no formula for one.
 const corners: List<Text> = [
@@ -56,11 +57,11 @@ test "a switched-off product is a constant, however its factors are ordered, bra
     // A max or another moving factor needs the corner's value, and no fractional power is exact.
     needs_value = outer.starts_with("max") or factors.count(factor => factor.has('x')) > 1
     if needs_value and model.contains("^1.5") {
-      found = second_table(model, ["x"])
+      found = table_in_x(model)
       var at = found.at(float_point(point))
       expect at.slope("f", "x") == :value(2.0) and at.second_slope("f", "x", "x") == :value(2.0)
     } else {
-      expect (model, in_x(model, point)) == (model, "2, 2")
+      expect (model, in_both(table_in_x(model), :all_slopes, point)) == (model, "2, 2")
     }
   }
 }
@@ -124,8 +125,8 @@ test "a slope that doesn't depend on a factor holds where that has no value" (se
     product = grouped(edit rng, factors, edit lines)
     lines.push("let u = {product} + {pick(edit rng, others)}; f = x^2 + {pick(edit rng, wrappers)}")
     model = "{templates}; {lines.join("; ")}"
-    plain = second_table(model.replace("F", "k"), ["x"])
-    found = second_table(model.replace("F", pick(edit rng, valueless)), ["x"])
+    plain = table_in_x(model.replace("F", "k"))
+    found = table_in_x(model.replace("F", pick(edit rng, valueless)))
 
     point = "x={pick(edit rng, ["-1/2", "1", "3"])} w={rng.below(2)} a=2 n=4 k=800"
     var expected = plain.at(float_point(point), float_function)
@@ -155,11 +156,11 @@ test "a slope in which fractional powers cancel is exact" {
 
   (first, second) = each(("0.5", "0.5"), ("1.5", "0.5"), ("0.25", "2.75"))
   model = "f = {formula.replace("P", "y^{first}").replace("Q", "y^{second}")}"
-  expect in_x(model, "x=2 y=1") == slopes_at_two
+  expect in_both(table_in_x(model), :all_slopes, "x=2 y=1") == slopes_at_two
 }
 
 test "one in which whole powers cancel doesn't overflow" {
-  found = second_table("f = {each("x*y^2/y", "(x*y^3)*y^-2", "y^2*x/y")}", ["x"])
+  found = table_in_x("f = {each("x*y^2/y", "(x*y^3)*y^-2", "y^2*x/y")}")
   var at = found.at(Map.of_pairs([("x", 1.0), ("y", 1e200)]))
   expect at.slope("f", "x") == :value(1e200)
 }

@@ -1,4 +1,5 @@
-import ./helpers { floats, fraction, fractions, table_of }
+import ./answers { floats, fraction, fractions }
+import ./tables { table_of }
 
 test "a polynomial is evaluated exactly, or in floats" {
   found = table_of("f = x^3/7 - 0.1*x*y")

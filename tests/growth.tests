@@ -2,8 +2,9 @@
 
 import random { Rng }
 import slopes
-import ./helpers { answers_at, float_point, second_table }
+import ./answers { in_floats }
 import ./large_shapes { compounded, tiered }
+import ./tables { second_table }
 
 const count = 1000
 
@@ -65,8 +66,8 @@ test "a tiered rate on a weighted sum grows with the variables plus the tiers" {
 
   found = second_table(tiered(2, 2), ["x0", "x1"])
   point = "a0=0 a1=2 x0=5 t0=6 t1=10 c0=1 c1=4"
-  expect answers_at(found, "f", float_point("{point} x1=3")) == "24, 0, ruled out"
-  expect answers_at(found, "f", float_point("{point} x1=4")) == "32, 0, 8"
+  expect in_floats(found, :value_and_slopes, "{point} x1=3") == "24, 0, ruled out"
+  expect in_floats(found, :value_and_slopes, "{point} x1=4") == "32, 0, 8"
 }
 
 test "compound interest that's only tested or rounded grows with its steps" {
@@ -74,7 +75,7 @@ test "compound interest that's only tested or rounded grows with its steps" {
   expect term_count(compounded(200, "S + X*S*(1 - S)", "floor(S)"), 200) < 40 * 200
 
   found = second_table(compounded(3, "S + X*S", "if S > 0 then 1 else 0"), ["x0", "x1", "x2"])
-  expect answers_at(found, "f", float_point("x0=-1 x1=1 x2=1")) == "0, ruled out, 0, 0"
+  expect in_floats(found, :value_and_slopes, "x0=-1 x1=1 x2=1") == "0, ruled out, 0, 0"
 }
 
 // Draws a formula that has no edges, and uses S along any number of paths.

@@ -2,7 +2,8 @@
 
 import random
 import slopes { Fraction, MissingSlope }
-import ./helpers { by_x, floats, fraction, fractions, table_of }
+import ./answers { any_value, exactly, floats, fraction }
+import ./tables { by_x, table_of }
 
 // The coefficients of each function above 0, from the constant up. They're all 0 elsewhere.
 fn ramp(name: Str, arguments: [Fraction]) -> Fraction? {
@@ -23,17 +24,13 @@ fn ramp(name: Str, arguments: [Fraction]) -> Fraction? {
   value
 }
 
-fn slope_at(model: Str, x: Str) -> Text {
-  var at = table_of(model).exactly_at(fractions(x, "3"), ramp)
-  if at.slope("f", "x") is :value(slope) { "{slope}" } else { "ruled out" }
-}
-
 const jumping = "function c(u) \{ slope u = if u > 0 then 1 else 0 }"
 
 test "a jump is followed through any number of calls" {
   lower = "{jumping}; function b(u) \{ slope u = c(u) }"
-  model = "{lower}; function a(u) \{ slope u = b(u) }; f = a(x)"
-  expect ["-1", "0", "1"].map(x => slope_at(model, x)) == ["0", "ruled out", "5/2"]
+  found = table_of("{lower}; function a(u) \{ slope u = b(u) }; f = a(x)", ["x"])
+  expect ["-1", "0", "1"].map(x => exactly(found, :slopes, "x={x}", functions: ramp))
+    == ["0", "ruled out", "5/2"]
 
   between = List.filled_by(10, i => "function a{i + 1}(u) \{ slope u = a{i}(u) }").join("; ")
   expect by_x("a10(x); {between}; function a0(u) \{ slope u = b(u) }; {lower}")
@@ -43,9 +40,10 @@ test "a jump is followed through any number of calls" {
 // Returns the slopes at 0 of some formulas, where relu's template starts with these lines.
 fn relu_slopes(lines: Str) -> List<Text> {
   relu = "function relu(u) \{ {lines} slope u = if u > 0 then 1 else 0 }"
-  ["area(x)", "max(relu(x), 5)", "relu(x)", "max(relu(9*sign(x)), 5)"].map(
-    formula => slope_at("{relu}; function area(u) \{ slope u = relu(u) }; f = {formula}", "0")
-  )
+  ["area(x)", "max(relu(x), 5)", "relu(x)", "max(relu(9*sign(x)), 5)"].map(formula => {
+    found = table_of("{relu}; function area(u) \{ slope u = relu(u) }; f = {formula}", ["x"])
+    exactly(found, :slopes, "x=0", functions: ramp)
+  })
 }
 
 test "the edges of a continuous function are mere corners" {
@@ -56,7 +54,8 @@ test "the edges of a continuous function are mere corners" {
 
 test "the edge of a continuous function's domain still counts" {
   root = "function root(u) \{ continuous; defined where u >= 0; slope u = 1/(2*root(u)) }"
-  expect slope_at("{root}; f = max(root(x), 5)", "0") == "ruled out"
+  found = table_of("{root}; f = max(root(x), 5)", ["x"])
+  expect exactly(found, :slopes, "x=0", functions: ramp) == "ruled out"
   expect by_x("g(x); function g(u) \{ slope u = root(u) }; {root}") == "root(x) where x > 0"
 }
 
@@ -132,8 +131,6 @@ fn jumps_from(all: [List<Call>], path: List<Int>, shift: Int) -> Set<Int> {
 
   jumps
 }
-
-fn any_value(_name: Str, _arguments: [F64]) -> F64? { 1.0 }
 
 test "each jump that a template's calls lead to is ruled out, and with no rings, nothing else is" (
   seed: u64,

@@ -1,7 +1,7 @@
-import slopes { Fraction, Table }
-import ./helpers { by_x, floats, fractions, table_of }
+import ./answers { exactly, floats }
 import ./random_models { Generator, templates, written }
-import ./reference
+import ./reference { exact_function }
+import ./tables { by_x, table_of }
 
 test "a tie in a min or a max is ruled out" {
   expect by_x("min(x^2, y)") == "if x^2 < y then 2*x else 0 where x^2 != y"
@@ -53,17 +53,6 @@ test "a condition that the branch's own test implies is left out" {
   expect by_x("if x < 1 then ln(1 - x) else 0") == "if x < 1 then -1/(1 - x) else 0 where x != 1"
 }
 
-// Returns f's value and its slopes, with none for each that's undefined or ruled out.
-fn answers(found: Table, inputs: Map<Text, Fraction>) -> List<Fraction?> {
-  var at = found.exactly_at(inputs, reference.exact_function)
-  var all: List<Fraction?> = [at.value("f")]
-  for variable in found.variables {
-    all.push(if at.slope("f", variable) is :value(slope) { slope } else { none })
-  }
-
-  all
-}
-
 type PieceCount = Int where 30 <= it <= 140
 
 test "a long chain has the answers of the same pieces in brackets" (seed: u64, count: PieceCount) {
@@ -78,8 +67,8 @@ test "a long chain has the answers of the same pieces in brackets" (seed: u64, c
   chained = table_of("{templates}; f = {pieces.join("")}x*y")
   nested = table_of("{templates}; f = {pieces.join("(")}x*y{")".repeat(count - 1)}")
   for t in 0..=count {
-    var inputs = fractions("{t % 3 - 1}", "{t / 3 % 3}")
-    inputs["t"] = Fraction.whole(t)
-    expect answers(chained, inputs) == answers(nested, inputs)
+    point = "x={t % 3 - 1} y={t / 3 % 3} t={t}"
+    expect exactly(chained, :value_and_slopes, point, functions: exact_function)
+      == exactly(nested, :value_and_slopes, point, functions: exact_function)
   }
 }

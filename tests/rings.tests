@@ -1,7 +1,8 @@
 // Templates whose slopes call one another in a ring.
 
 import random { Rng }
-import ./helpers { by_x, floats, in_x, table_of }
+import ./answers { any_value, floats, in_both }
+import ./tables { by_x, table_in_x, table_of }
 
 // Each template calls the next two, on the negative of its argument. g12 starts with these lines.
 fn negating_ring(count: Size, lines: Str) -> Text {
@@ -40,7 +41,7 @@ test "a call round a ring only has to be continuous where its slope formula hide
     f = g(x, w)
     """
 
-  expect in_x(model, "x=1 w=0") == expected
+  expect in_both(table_in_x(model), :all_slopes, "x=1 w=0") == expected
 }
 
 // A call in a slope formula. It's only made where the formula's parameter is above `floor`.
@@ -144,8 +145,6 @@ fn meets_edge(ring: [Member], path: Path, at: Place) -> Bool {
 
   false
 }
-
-fn any_value(_name: Str, _arguments: [F64]) -> F64? { 1.0 }
 
 type RingSize = Int where 1 <= it <= 8
 

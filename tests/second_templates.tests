@@ -1,10 +1,10 @@
 // Second slopes of the user's functions, which come from their slope formulas.
 
-import json
 import slopes { Fraction, MissingSlope, NameError }
-import ./helpers { exact_seconds, fractions, in_x, second_table }
+import ./answers { exactly, fractions, in_both }
 import ./random_models { Generator, templates, written }
 import ./reference { exact_function }
+import ./tables { second_table, stored, table_in_x }
 
 test "a template's slope formulas are differentiated in each argument" {
   found = second_table("""
@@ -16,8 +16,8 @@ test "a template's slope formulas are differentiated in each argument" {
     f = parallel(x, y); g = parallel(x, x)
     """)
 
-  expect exact_seconds(found, "f", ["1", "2"]) == "-8/27, 4/27, -2/27"
-  expect exact_seconds(found, "g", ["1", "2"]) == "0, 0, 0"
+  expect exactly(found, :second_slopes_or_why, "x=1 y=2") == "-8/27, 4/27, -2/27"
+  expect exactly(found, :second_slopes_or_why, "x=1 y=2", "g") == "0, 0, 0"
 }
 
 fn inverse(_name: Str, arguments: [Fraction]) -> Fraction? { Fraction.whole(1).over(arguments[0]) }
@@ -27,7 +27,7 @@ test "a slope formula can call its own function" {
     "function inv(u) \{ defined where u != 0; slope u = -inv(u)^2 }; f = inv(x)",
     ["x"],
   )
-  expect exact_seconds(found, "f", ["2"], inverse) == "1/4"
+  expect exactly(found, :second_slopes_or_why, "x=2", functions: inverse) == "1/4"
 }
 
 test "a corner in a slope formula, or in its helper, rules out just the second slope" {
@@ -40,8 +40,9 @@ test "a corner in a slope formula, or in its helper, rules out just the second s
     ["x"],
   )
 
-  expect ["-1", "2", "0"].map(x => exact_seconds(found, "f", [x])) == ["0", "1", "needs x != 0"]
-  expect exact_seconds(found, "g", ["-1"]) == "2"
+  expect ["-1", "2", "0"].map(x => exactly(found, :second_slopes_or_why, "x={x}"))
+    == ["0", "1", "needs x != 0"]
+  expect exactly(found, :second_slopes_or_why, "x=-1", "g") == "2"
 
   var at = found.exactly_at(Map.of_pairs([("x", Fraction.whole(0))]), exact_function)
   expect at.slope("f", "x") == :value(Fraction.whole(0))
@@ -50,11 +51,14 @@ test "a corner in a slope formula, or in its helper, rules out just the second s
 test "a slope formula's tests aren't asked where the argument is still" {
   slope = each("if 1/u < 1 then 1/u else 1", "min(1/u, 1)")
   g = "function g(u) \{ defined where u >= 0; slope u = {slope} }"
-  expect ["-1", "0", "2"].map(x => in_x("{g}; f = x^2 + g(k*max(x, 0))", "x={x} k=2"))
+  clamped = table_in_x("{g}; f = x^2 + g(k*max(x, 0))")
+  expect ["-1", "0", "2"].map(x => in_both(clamped, :all_slopes, "x={x} k=2"))
     == ["-2, 2", "ruled out, ruled out", "9/2, 7/4"]
-  expect in_x("{g}; f = base + g(dose/x)", "base=1 dose=0 x=3") == "0, 0"
-  expect in_x("{g}; f = x^2 + g(w*x)", "x=1 w=0") == "2, 2"
-  expect in_x("{g}; f = x^2 + g(w*x)", "x=0 w=1") == "ruled out, ruled out"
+  expect in_both(table_in_x("{g}; f = base + g(dose/x)"), :all_slopes, "base=1 dose=0 x=3")
+    == "0, 0"
+  expect in_both(table_in_x("{g}; f = x^2 + g(w*x)"), :all_slopes, "x=1 w=0") == "2, 2"
+  expect in_both(table_in_x("{g}; f = x^2 + g(w*x)"), :all_slopes, "x=0 w=1")
+    == "ruled out, ruled out"
 }
 
 // Returns a stored table in x, where digamma's template ends with these lines.
@@ -64,7 +68,7 @@ fn gammas(lines: Str, named: Text, more: Str = "") -> slopes.Table {
     function digamma(u) \{ continuous; defined where u > 0; {lines} }
     f = lgamma(x); g = x^2; {more}
     """)
-  json.decode<slopes.Table>(json.encode(slopes.differentiate(model, ["x"], second_slopes: [named])))
+  stored(slopes.differentiate(model, ["x"], second_slopes: [named]))
 }
 
 test "a helper needs a slope, even if it's continuous, but only for an output that's named" {
@@ -73,7 +77,7 @@ test "a helper needs a slope, even if it's continuous, but only for an output th
   ])
 
   found = gammas("", "g")
-  expect exact_seconds(found, "g", ["3"]) == "2"
+  expect exactly(found, :second_slopes_or_why, "x=3", "g") == "2"
   expect found.second_entry("f", "x", "x") fails NameError.no_second_slopes("f")
 }
 
@@ -96,7 +100,7 @@ test "one error names what first and second slopes lack" {
 
 test "an argument that mentions no variable needs nothing new" {
   model = "function p(u) \{}; function g(a, b) \{ slope a = a*p(b); slope b = p(a) }; f = g(x, y)"
-  expect "{second_table(model, ["x"])}".ends_with("d2f/dx dx = if p(y) == 0 then 0 else p(y)")
+  expect "{table_in_x(model)}".ends_with("d2f/dx dx = if p(y) == 0 then 0 else p(y)")
   expect second_table(model) fails :missing_templates([MissingSlope { function: "p", argument: 1 }])
 }
 
@@ -112,7 +116,7 @@ test "a mixed slope is ruled out where its two orders could differ" {
     f = g(x, y)
     """)
 
-  expect exact_seconds(found, "f", ["0", "0"]) == "0, needs y != 0, 0"
+  expect exactly(found, :second_slopes_or_why, "x=0 y=0") == "0, needs y != 0, 0"
 }
 
 // This describes u*abs(u), which has a slope at 0 and no second one.
@@ -123,7 +127,8 @@ test "a second slope needs its template to be smooth nearby" {
     "function g(u) \{ smooth where {region}; slope u = 2*u }; f = g(x); h = x^2 + g(max(x, 0))",
     ["x"],
   )
-  expect exact_seconds(found, "f", ["1"]) == "2" and exact_seconds(found, "h", ["-1"]) == "2"
+  expect exactly(found, :second_slopes_or_why, "x=1") == "2"
+    and exactly(found, :second_slopes_or_why, "x=-1", "h") == "2"
 
   var at = found.at(Map.of_pairs([("x", 0.0)]))
   expect at.slope("f", "x") == :value(0.0) and at.second_slope("f", "x", "x") is :may_not_exist(_)
@@ -138,7 +143,7 @@ test "so does it need a helper to be" {
     f = g(x, y)
     """)
 
-  expect exact_seconds(found, "f", ["0", "0"]) == "0, needs y > 0, needs y > 0"
+  expect exactly(found, :second_slopes_or_why, "x=0 y=0") == "0, needs y > 0, needs y > 0"
 }
 
 test "either side of an `or` can keep a template smooth" {
@@ -146,8 +151,8 @@ test "either side of an `or` can keep a template smooth" {
   found = second_table(
     "function g(a, b) \{ smooth where {region}; slope a = b; slope b = a }; f = g(x, y)"
   )
-  expect exact_seconds(found, "f", ["0", "1"]) == "0, 1, 0"
-  expect exact_seconds(found, "f", ["1", "0"]) == "0, 1, 0"
+  expect exactly(found, :second_slopes_or_why, "x=0 y=1") == "0, 1, 0"
+  expect exactly(found, :second_slopes_or_why, "x=1 y=0") == "0, 1, 0"
 }
 
 test "a call's second slope is the first slope of its slope formula, and holds just where that does" (

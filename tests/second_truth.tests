@@ -4,10 +4,11 @@ import json
 import random
 import slopes { Slope, Table }
 import ../core/point
-import ./helpers { fraction, second_table, table_of }
+import ./answers { fraction }
 import ./random_models { Formula, Generator, Statement, templates, written_model }
 import ./real { OutOfRange, Real }
 import ./reference { Place }
+import ./tables { second_table, table_of }
 
 const coordinates: List<Text> = ["-1", "0", "1/2", "1", "2"]
 const pairs: List<(Text, Text)> = [("x", "x"), ("x", "y"), ("y", "y")]

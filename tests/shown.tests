@@ -2,10 +2,11 @@
 
 import slopes { Fraction, Table }
 import ../core/point
-import ./helpers { fraction, fractions, table_of, written_out }
+import ./answers { fraction, fractions }
 import ./random_models { Generator, templates, written }
 import ./real { Real }
 import ./reference
+import ./tables { table_of, written_out }
 
 // Returns a table whose one output is f's shown slope in x, where its shown condition holds.
 fn read_back(found: Table) -> Table {

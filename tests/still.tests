@@ -1,29 +1,14 @@
 // A part that's still for a variable counts as a constant, whatever is applied to it.
 
-import json
-import slopes { Fraction, Table }
-import ./helpers { answers_at, by_x, floats, fractions, table_of }
+import slopes { Fraction }
+import ./answers { exactly, floats, in_floats }
+import ./tables { by_x, stored, stored_table, table_of }
 
 const root_template = "function root(u) \{ defined where u >= 0; slope u = 1/(2*root(u)) }"
 
 // This is the square root, of the numbers that the cases give it.
 fn root(_name: Str, arguments: [Fraction]) -> Fraction? {
   [0, 1, 2].map(n => Fraction.whole(n)).first_where(n => n.times(n) == arguments[0])
-}
-
-// Returns the exact slopes of f in x and in y, from a table that has been stored and read back.
-fn slopes_at(model: Str, x: Str, y: Str) -> Text {
-  found = json.decode<Table>(json.encode(table_of("{root_template}; {model}")))
-  var at = found.exactly_at(fractions(x, y), root), answers = List<Text>()
-  for variable in ["x", "y"] {
-    answers.push(match at.slope("f", variable) {
-      :value(slope) => "{slope}"
-      :undefined => "undefined"
-      :may_not_exist(_) => "ruled out"
-    })
-  }
-
-  answers.join(", ")
 }
 
 test "a tank has a slope below its weir" {
@@ -36,40 +21,45 @@ test "a tank has a slope below its weir" {
 }
 
 test "a piece that ignores the variable is still where it's chosen" {
-  expect slopes_at("f = x + sqrt(if y > 0 then x else 0)", "1", "-1") == "1, 0"
-  expect slopes_at("f = x + sqrt(if y > 0 then x else 0)", "0", "1") == "ruled out, 0"
-  expect slopes_at("f = x + abs(if y > 0 then x else 0)", "1", "-1") == "1, 0"
-  expect slopes_at("f = x + floor(if y > 0 then x else 3)", "1", "-1") == "1, 0"
+  expect exactly(stored_table("f = x + sqrt(if y > 0 then x else 0)"), :slopes, "x=1 y=-1")
+    == "1, 0"
+  expect exactly(stored_table("f = x + sqrt(if y > 0 then x else 0)"), :slopes, "x=0 y=1")
+    == "ruled out, 0"
+  expect exactly(stored_table("f = x + abs(if y > 0 then x else 0)"), :slopes, "x=1 y=-1") == "1, 0"
+  expect exactly(stored_table("f = x + floor(if y > 0 then x else 3)"), :slopes, "x=1 y=-1")
+    == "1, 0"
 }
 
 test "a still part has to be in the domain of what's applied to it" {
-  expect slopes_at("f = sqrt(max(0, x))", "-1", "0") == "0, 0"
-  expect slopes_at("f = sqrt(max(0, x))", "4", "0") == "1/4, 0"
-  expect slopes_at("f = sqrt(max(0, x))", "0", "0") == "ruled out, 0"
-  expect slopes_at("f = ln(max(0, x))", "-1", "0") == "undefined, undefined"
+  expect exactly(stored_table("f = sqrt(max(0, x))"), :slopes, "x=-1 y=0") == "0, 0"
+  expect exactly(stored_table("f = sqrt(max(0, x))"), :slopes, "x=4 y=0") == "1/4, 0"
+  expect exactly(stored_table("f = sqrt(max(0, x))"), :slopes, "x=0 y=0") == "ruled out, 0"
+  expect exactly(stored_table("f = ln(max(0, x))"), :slopes, "x=-1 y=0") == "undefined, undefined"
 }
 
 test "a tie between still parts isn't a corner" {
-  expect slopes_at("f = min(max(x, 0), max(y, 0))", "-1", "-1") == "0, 0"
-  expect slopes_at("f = min(max(x, 0), max(y, 0))", "1", "1") == "ruled out, ruled out"
+  expect exactly(stored_table("f = min(max(x, 0), max(y, 0))"), :slopes, "x=-1 y=-1") == "0, 0"
+  expect exactly(stored_table("f = min(max(x, 0), max(y, 0))"), :slopes, "x=1 y=1")
+    == "ruled out, ruled out"
 }
 
 test "a comparison of still parts keeps its answer" {
   switched = "let on = if x > 0 then 1 else 0; f = if on == 1 then x^2 else -x"
-  expect slopes_at(switched, "2", "0") == "4, 0"
-  expect slopes_at(switched, "-1", "0") == "-1, 0"
-  expect slopes_at(switched, "0", "0") == "ruled out, 0"
+  expect exactly(stored_table(switched), :slopes, "x=2 y=0") == "4, 0"
+  expect exactly(stored_table(switched), :slopes, "x=-1 y=0") == "-1, 0"
+  expect exactly(stored_table(switched), :slopes, "x=0 y=0") == "ruled out, 0"
 
   stepped = "f = if floor(x) == 2 then x else 0"
-  expect slopes_at(stepped, "5/2", "0") == "1, 0"
-  expect slopes_at(stepped, "2", "0") == "ruled out, 0"
-  expect slopes_at(stepped, "3", "0") == "ruled out, 0"
+  expect exactly(stored_table(stepped), :slopes, "x=5/2 y=0") == "1, 0"
+  expect exactly(stored_table(stepped), :slopes, "x=2 y=0") == "ruled out, 0"
+  expect exactly(stored_table(stepped), :slopes, "x=3 y=0") == "ruled out, 0"
 }
 
 test "a function of a still part is still, but needs its template" {
-  expect slopes_at("f = x + root(max(x, 0))", "-1", "0") == "1, 0"
-  expect slopes_at("f = x + root(max(x, 0))", "4", "0") == "5/4, 0"
-  expect slopes_at("f = x + root(max(x, 0))", "0", "0") == "ruled out, 0"
+  found = stored_table("{root_template}; f = x + root(max(x, 0))")
+  expect exactly(found, :slopes, "x=-1 y=0", functions: root) == "1, 0"
+  expect exactly(found, :slopes, "x=4 y=0", functions: root) == "5/4, 0"
+  expect exactly(found, :slopes, "x=0 y=0", functions: root) == "ruled out, 0"
   expect table_of("f = x + root(max(x, 0))") fails :missing_templates([
     slopes.MissingSlope { function: "root", argument: 1 },
   ])
@@ -77,9 +67,9 @@ test "a function of a still part is still, but needs its template" {
 
 test "a part that's made only from still parts is still" {
   distance = "f = sqrt(max(x, 0)^2 + max(y, 0)^2)"
-  expect slopes_at(distance, "-1", "-1") == "0, 0"
-  expect slopes_at(distance, "3", "4") == "3/5, 4/5"
-  expect slopes_at(distance, "0", "-1") == "ruled out, 0"
+  expect exactly(stored_table(distance), :slopes, "x=-1 y=-1") == "0, 0"
+  expect exactly(stored_table(distance), :slopes, "x=3 y=4") == "3/5, 4/5"
+  expect exactly(stored_table(distance), :slopes, "x=0 y=-1") == "ruled out, 0"
 }
 
 test "a shown slope tests for stillness once, and only where it has to" {
@@ -93,31 +83,33 @@ test "a shown slope tests for stillness once, and only where it has to" {
 }
 
 test "one argument can be still while another moves" {
-  expect slopes_at("f = x^(if x > 0 then x else 2)", "-3", "0") == "-6, 0"
-  expect slopes_at("f = x*sqrt(max(x, 0)) + x", "-1", "0") == "1, 0"
+  expect exactly(stored_table("f = x^(if x > 0 then x else 2)"), :slopes, "x=-3 y=0") == "-6, 0"
+  expect exactly(stored_table("f = x*sqrt(max(x, 0)) + x"), :slopes, "x=-1 y=0") == "1, 0"
 
   scaled = """
     f = g(max(x, 0), x)
     function g(a, b) \{ defined where a >= 0; slope a = b/(2*sqrt(a)); slope b = 1 + sqrt(a) }
     """
-  expect slopes_at(scaled, "-1", "0") == "1, 0"
-  expect slopes_at(scaled, "0", "0") == "ruled out, 0"
-  expect slopes_at(scaled, "4", "0") == "4, 0"
+  expect exactly(stored_table(scaled), :slopes, "x=-1 y=0") == "1, 0"
+  expect exactly(stored_table(scaled), :slopes, "x=0 y=0") == "ruled out, 0"
+  expect exactly(stored_table(scaled), :slopes, "x=4 y=0") == "4, 0"
 }
 
 test "a still side can win over a corner, but not over a jump or a moving tie" {
-  expect slopes_at("f = x + sqrt(max(abs(x), 1) - 1)", "0", "0") == "1, 0"
-  expect slopes_at("f = sqrt(max(0, if x <= 0 then -1 else 1))", "0", "0") == "ruled out, 0"
-  expect slopes_at("f = max(max(x, 0), min(x, 0))", "0", "0") == "ruled out, 0"
-  expect slopes_at("f = max(max(x, 0), x + 1)", "-1", "0") == "ruled out, 0"
+  expect exactly(stored_table("f = x + sqrt(max(abs(x), 1) - 1)"), :slopes, "x=0 y=0") == "1, 0"
+  expect exactly(stored_table("f = sqrt(max(0, if x <= 0 then -1 else 1))"), :slopes, "x=0 y=0")
+    == "ruled out, 0"
+  expect exactly(stored_table("f = max(max(x, 0), min(x, 0))"), :slopes, "x=0 y=0")
+    == "ruled out, 0"
+  expect exactly(stored_table("f = max(max(x, 0), x + 1)"), :slopes, "x=-1 y=0") == "ruled out, 0"
 }
 
 test "a part that only cancels isn't still, and a moving operand keeps its edge" {
-  expect slopes_at("f = sqrt(x - x)", "1", "0") == "ruled out, 0"
-  expect slopes_at("f = sqrt(max(x - x, 0))", "1", "0") == "ruled out, 0"
-  expect slopes_at("f = sqrt(max(x, 0)^y)", "-1", "2") == "0, ruled out"
-  expect slopes_at("f = x^(x + 2)", "0", "0") == "ruled out, 0"
-  expect slopes_at("f = max(sign(x), 5)", "0", "0") == "ruled out, 0"
+  expect exactly(stored_table("f = sqrt(x - x)"), :slopes, "x=1 y=0") == "ruled out, 0"
+  expect exactly(stored_table("f = sqrt(max(x - x, 0))"), :slopes, "x=1 y=0") == "ruled out, 0"
+  expect exactly(stored_table("f = sqrt(max(x, 0)^y)"), :slopes, "x=-1 y=2") == "0, ruled out"
+  expect exactly(stored_table("f = x^(x + 2)"), :slopes, "x=0 y=0") == "ruled out, 0"
+  expect exactly(stored_table("f = max(sign(x), 5)"), :slopes, "x=0 y=0") == "ruled out, 0"
 }
 
 test "a fractional power of a part that can't be negative has only a corner at 0" {
@@ -127,7 +119,7 @@ test "a fractional power of a part that can't be negative has only a corner at 0
 }
 
 test "a power may jump at 0 if its base can go lower, or its exponent moves through 0" {
-  expect slopes_at("f = max(abs(x)^y, 2)", "0", "0") == "0, ruled out"
+  expect exactly(stored_table("f = max(abs(x)^y, 2)"), :slopes, "x=0 y=0") == "0, ruled out"
 
   var at = table_of("f = max(x^1.5, 1)").at(floats(0.0, 0.0))
   expect at.slope("f", "x") is :may_not_exist(_)
@@ -135,18 +127,18 @@ test "a power may jump at 0 if its base can go lower, or its exponent moves thro
 
 test "a still base of 0 under a positive exponent has the slope 0" {
   built = slopes.differentiate(slopes.parse("f = top*dose^h/(ec^h + dose^h)"), ["top", "h", "ec"])
-  inputs = Map<Text, F64>.of_pairs([("top", 10.0), ("dose", 0.0), ("h", 2.0), ("ec", 3.0)])
-  expect answers_at(built, "f", inputs) == "0, 0, 0, 0"
-  expect answers_at(json.decode<Table>(json.encode(built)), "f", inputs) == "0, 0, 0, 0"
+  point = "top=10 dose=0 h=2 ec=3"
+  expect in_floats(built, :value_and_slopes, point) == "0, 0, 0, 0"
+  expect in_floats(stored(built), :value_and_slopes, point) == "0, 0, 0, 0"
 
-  spill = json.decode<Table>(json.encode(table_of("f = max(x - 2, 0)^y")))
-  expect answers_at(spill, "f", floats(1.0, 1.5)) == "0, 0, 0"
-  expect answers_at(spill, "f", floats(1.0, 0.0)) == "1, 0, ruled out"
-  expect answers_at(spill, "f", floats(1.0, -1.0)) == "undefined"
+  spill = stored_table("f = max(x - 2, 0)^y")
+  expect in_floats(spill, :value_and_slopes, "x=1 y=1.5") == "0, 0, 0"
+  expect in_floats(spill, :value_and_slopes, "x=1 y=0") == "1, 0, ruled out"
+  expect in_floats(spill, :value_and_slopes, "x=1 y=-1") == "undefined"
 }
 
 test "so has any base under a still exponent of 0, if its own conditions hold" {
-  expect slopes_at("f = x^floor(y)", "0", "1/2") == "0, 0"
-  expect answers_at(table_of("f = x^floor(y)"), "f", floats(0.0, 0.5)) == "1, 0, 0"
-  expect slopes_at("f = sqrt(x)^y", "0", "0") == "ruled out, ruled out"
+  expect exactly(stored_table("f = x^floor(y)"), :slopes, "x=0 y=1/2") == "0, 0"
+  expect in_floats(table_of("f = x^floor(y)"), :value_and_slopes, "x=0 y=0.5") == "1, 0, 0"
+  expect exactly(stored_table("f = sqrt(x)^y"), :slopes, "x=0 y=0") == "ruled out, ruled out"
 }

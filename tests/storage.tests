@@ -1,7 +1,8 @@
 import json
 import slopes { Table }
-import ./helpers { floats, table_of }
+import ./answers { floats }
 import ./random_models { Generator, templates, written }
+import ./tables { table_of }
 
 // A table as it's stored today. Later versions have to go on reading this.
 const stored = """

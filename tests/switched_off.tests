@@ -1,96 +1,85 @@
 // A still factor of 0 switches its product off, and the product then counts as a constant.
 
 import slopes { Fraction, MissingSlope }
-import ./helpers {
-  answers_at, by_x, exact_point, exact_seconds, floats, fraction, fractions, in_x, second_table,
-  table_of,
-}
+import ./answers { exact_point, exactly, float_point, in_both, in_floats }
 import ./random_models { Generator, templates, written }
-import ./reference
-
-// Returns f's exact slope in x, from a table that has been stored and read back.
-fn slope_at(model: Str, x: Str, w: Str) -> Text {
-  inputs = Map<Text, Fraction>.of_pairs([("x", fraction(x)), ("w", fraction(w))])
-  found = second_table(model, ["x"])
-  var at = found.exactly_at(inputs)
-  match at.slope("f", "x") {
-    :value(slope) => "{slope}"
-    :undefined => "undefined"
-    :may_not_exist(_) => "ruled out"
-  }
-}
-
-fn dose_point(dose: F64, ec: F64, h: F64) -> Map<Text, F64> {
-  Map.of_pairs([("top", 10.0), ("dose", dose), ("ec", ec), ("h", h)])
-}
+import ./reference { exact_function }
+import ./tables { by_x, second_table, table_in_x, table_of }
 
 test "a dose curve has slopes at its control" {
   found = second_table("f = top/(1 + (dose/ec)^h); miss = (f - 9)^2", ["top", "ec", "h"])
   h = each(0.5, 1.5, 2.0)
-  expect answers_at(found, "f", dose_point(0.0, 3.0, h)) == "10, 1, 0, 0"
-  expect answers_at(found, "miss", dose_point(0.0, 3.0, h)) == "1, 2, 0, 0"
-  expect answers_at(found, each("f", "miss"), dose_point(0.0, 0.0, h)) == "undefined"
-  expect answers_at(found, "f", dose_point(3.0, 3.0, 1.5)) == "5, 0.5, 1.25, 0"
+  expect in_floats(found, :value_and_slopes, "top=10 dose=0 ec=3 h={h}") == "10, 1, 0, 0"
+  expect in_floats(found, :value_and_slopes, "top=10 dose=0 ec=3 h={h}", "miss") == "1, 2, 0, 0"
+  expect in_floats(found, :value_and_slopes, "top=10 dose=0 ec=0 h={h}", each("f", "miss"))
+    == "undefined"
+  expect in_floats(found, :value_and_slopes, "top=10 dose=3 ec=3 h=1.5") == "5, 0.5, 1.25, 0"
 }
 
 test "the factor can come anywhere in the product" {
   found = second_table("f = sqrt({each("2*d*t", "t*d*2", "d*(2*t)")})", ["d", "t"])
   (d, t, expected) =
     each((2.0, 0.0, "0, 0, ruled out"), (2.0, 1.0, "2, 0.5, 1"), (0.0, 1.0, "0, ruled out, 0"))
-  expect answers_at(found, "f", Map.of_pairs([("d", d), ("t", t)])) == expected
+  expect in_floats(found, :value_and_slopes, "d={d} t={t}") == expected
 }
 
 test "a weight of 0 takes away a corner, in another factor or in the divisor" {
   penalized = "f = x^2 + w*{each("abs(x - 1)", "sqrt(abs(x - 1))")}"
-  expect slope_at(penalized, "1", "0") == "2" and slope_at(penalized, "1", "3") == "ruled out"
-  expect slope_at("f = w/(1 + abs(x))", "0", "0") == "0"
+  expect exactly(table_in_x(penalized), :slopes, "x=1 w=0") == "2"
+    and exactly(table_in_x(penalized), :slopes, "x=1 w=3") == "ruled out"
+  expect exactly(table_in_x("f = w/(1 + abs(x))"), :slopes, "x=0 w=0") == "0"
 }
 
 test "the factor can be any still part" {
-  expect ["-1", "-3", "0", "1"].map(x => slope_at("f = x + sqrt(max(x, 0)*(x + 3))", x, "0"))
+  clamped = table_in_x("f = x + sqrt(max(x, 0)*(x + 3))")
+  expect ["-1", "-3", "0", "1"].map(x => exactly(clamped, :slopes, "x={x}"))
     == ["1", "1", "ruled out", "9/4"]
-  expect ["1/2", "0"].map(x => slope_at("f = x + sqrt(floor(x)*x)", x, "0")) == ["1", "ruled out"]
+
+  floored = table_in_x("f = x + sqrt(floor(x)*x)")
+  expect ["1/2", "0"].map(x => exactly(floored, :slopes, "x={x}")) == ["1", "ruled out"]
 }
 
 test "a test or a function of a switched-off product is still, but needs its template" {
   ramp = "function ramp(u) \{ slope u = if u > 0 then 1 else 0 }; f = ramp(w*x)"
   (model, slope) = each(("f = if w*x > 0 then 1 else x", "1"), (ramp, "0"))
-  expect slope_at(model, "2", "0") == slope and slope_at(model, "0", "1") == "ruled out"
+  expect exactly(table_in_x(model), :slopes, "x=2 w=0") == slope
+    and exactly(table_in_x(model), :slopes, "x=0 w=1") == "ruled out"
   expect table_of(each("f = ramp(w*x)", "f = ramp(0*x)", "f = 0*ramp(x)")) fails :missing_templates(
     [MissingSlope { function: "ramp", argument: 1 }]
   )
 }
 
 test "a factor that moves switches nothing off, even if it cancels or a 0 fixes it" {
-  expect by_x("sqrt(0*x)") == "0" and slope_at("f = sqrt(0*x)", "1", "0") == "0"
-  expect slope_at("f = sqrt(x*x)", "0", "0") == "ruled out"
-  expect slope_at("f = sqrt((x - x)*x)", "1", "0") == "ruled out"
-  expect slope_at("f = w^x*abs(x - 1)", "1", "0") == "ruled out"
+  expect by_x("sqrt(0*x)") == "0" and exactly(table_in_x("f = sqrt(0*x)"), :slopes, "x=1") == "0"
+  expect exactly(table_in_x("f = sqrt(x*x)"), :slopes, "x=0") == "ruled out"
+  expect exactly(table_in_x("f = sqrt((x - x)*x)"), :slopes, "x=1") == "ruled out"
+  expect exactly(table_in_x("f = w^x*abs(x - 1)"), :slopes, "x=1 w=0") == "ruled out"
 }
 
 test "a jump in another factor is still ruled out, and an undefined point stays so" {
   jumping = each("floor(x)", "sqrt(x - 1)", "(if x > 1 then x else 1)", "g(x)")
   template = "function g(u) \{ slope u = if u > 1 then 1 else 0 }"
-  expect slope_at("f = w*{jumping}; {template}", "1", "0") == "ruled out"
-  expect slope_at("f = w*ln(x)", "-1", "0") == "undefined"
-  expect slope_at("f = w/x", "0", "0") == "undefined"
+  expect exactly(table_in_x("f = w*{jumping}; {template}"), :slopes, "x=1 w=0") == "ruled out"
+  expect exactly(table_in_x("f = w*ln(x)"), :slopes, "x=-1 w=0") == "undefined"
+  expect exactly(table_in_x("f = w/x"), :slopes, "x=0 w=0") == "undefined"
 }
 
 test "the edge of a continuous function is only a corner" {
   model = "function g(u) \{ continuous; slope u = if u > 1 then 1 else 0 }; f = w*g(x)"
-  expect slope_at(model, "1", "0") == "0"
+  expect exactly(table_in_x(model), :slopes, "x=1 w=0") == "0"
 }
 
 test "a slope that's switched off isn't worked out, so it can't overflow or be irrational" {
-  expect slope_at("f = x + {each("w*sin(x)", "exp(x)*w", "exp(w*x + 1)")}", "1", "0") == "1"
-  expect answers_at(table_of("f = x + y/x"), "f", floats(1e-200, 0.0)).cut_text(", ").1
+  part = each("w*sin(x)", "exp(x)*w", "exp(w*x + 1)")
+  expect exactly(table_in_x("f = x + {part}"), :slopes, "x=1 w=0") == "1"
+  expect in_floats(table_of("f = x + y/x"), :value_and_slopes, "x=1e-200 y=0").cut_text(", ").1
       is some(rest)
     and rest.starts_with("1, ")
 }
 
 // Returns f's float slope in x at 0, where a, b and c have these values.
 fn float_slope(formula: Str, a: F64, b: F64, c: F64) -> slopes.Slope<F64> {
-  found = second_table("f = {formula}", ["x"])
+  found = table_in_x("f = {formula}")
   var at = found.at(Map.of_pairs([("x", 0.0), ("a", a), ("b", b), ("c", c)]))
   at.slope("f", "x")
 }
@@ -133,30 +122,23 @@ test "a dose curve has second slopes at its control" {
   variables: List<Text> = ["top", "ec", "h"]
   found = second_table("f = top/(1 + (dose/ec)^h); miss = (f - 9)^2", variables)
   (h, a, b) = (each(0.5, 1.5, 2.0), variables[each(0..3)], variables[each(0..3)])
-  var at = found.at(dose_point(0.0, 3.0, h))
+  var at = found.at(float_point("top=10 dose=0 ec=3 h={h}"))
   expect at.second_slope("f", a, b) == :value(0.0)
   expect at.second_slope("miss", a, b) == :value(if a == "top" and b == "top" { 2.0 } else { 0.0 })
 
-  var outside = found.at(dose_point(0.0, 0.0, h))
+  var outside = found.at(float_point("top=10 dose=0 ec=0 h={h}"))
   expect outside.second_slope(each("f", "miss"), a, b) is :undefined
-}
-
-// Returns f's exact second slopes, without the tests that those which are ruled out need.
-fn seconds(model: Str, variables: [Text], inputs: [Text]) -> Text {
-  exact_seconds(second_table(model, variables), "f", inputs)
-    .split_text(", ")
-    .map(answer => if answer.starts_with("needs") { "ruled out" } else { "{answer}" })
-    .join(", ")
 }
 
 test "a factor that's still for both variables switches their second slope off" {
   root = "f = sqrt({each("2*d*t", "t*d*2", "d*(2*t)")})"
-  expect seconds(root, ["d", "t"], ["2", "0"]) == "0, ruled out, ruled out"
-  expect seconds(root, ["d", "t"], ["2", "1"]) == "-1/8, 1/4, -1/2"
+  expect exactly(second_table(root, ["d", "t"]), :second_slopes, "d=2 t=0")
+    == "0, ruled out, ruled out"
+  expect exactly(second_table(root, ["d", "t"]), :second_slopes, "d=2 t=1") == "-1/8, 1/4, -1/2"
 
   penalized = "f = x^2 + w*{each("abs(x - 1)", "sqrt(abs(x - 1))")}"
-  expect seconds(penalized, ["x"], ["1", "0"]) == "2"
-  expect seconds(penalized, ["x"], ["1", "3"]) == "ruled out"
+  expect exactly(table_in_x(penalized), :second_slopes, "x=1 w=0") == "2"
+  expect exactly(table_in_x(penalized), :second_slopes, "x=1 w=3") == "ruled out"
 
   off = each(
     "sqrt(x*w*y)",
@@ -165,17 +147,17 @@ test "a factor that's still for both variables switches their second slope off" 
     "floor(x + 0.5)*abs(y)",
     "w*abs(x)^(y + 1)",
   )
-  expect seconds("f = x*y + {off} + w", ["x", "y"], ["0", "0", "0"]) == "0, 1, 0"
+  expect exactly(second_table("f = x*y + {off} + w"), :second_slopes, "x=0 y=0 w=0") == "0, 1, 0"
 }
 
 test "a corner stays switched off, however its product is scaled" {
   scaled = "let p = a*sqrt(abs(x - 1))/n; f = x^2 + w*p"
-  expect in_x(scaled, "x=1 a=2 n=3 w=3") == "ruled out, ruled out"
-  expect in_x(scaled, "x=2 a=2 n=3 w=3") == "5, 3/2"
+  expect in_both(table_in_x(scaled), :all_slopes, "x=1 a=2 n=3 w=3") == "ruled out, ruled out"
+  expect in_both(table_in_x(scaled), :all_slopes, "x=2 a=2 n=3 w=3") == "5, 3/2"
 
   model =
     each(scaled, "let p = a*abs(x - 1)^1.5/n; f = x^2 + w*p", "f = x^2 + a*sqrt(abs(x - 1))*b*c*w")
-  expect in_x(model, "x=1 a=2 n=3 b=1 c=1 w=0") == "2, 2"
+  expect in_both(table_in_x(model), :all_slopes, "x=1 a=2 n=3 b=1 c=1 w=0") == "2, 2"
 }
 
 test "a product that's switched off for each variable needn't be for the pair" {
@@ -191,11 +173,11 @@ test "a product that's switched off for each variable needn't be for the pair" {
     ("if x*y > 0 then 1 else 0", "ruled out"),
   )
 
-  expect seconds("f = {formula}", ["x", "y"], ["0", "0"]) == "0, {mixed}, 0"
+  expect exactly(second_table("f = {formula}"), :second_slopes, "x=0 y=0") == "0, {mixed}, 0"
 }
 
 test "a factor that's switched off has to stay defined as both variables move" {
-  expect seconds("f = w*x^y", ["x", "y"], ["0", "2", "0"]) == "0, ruled out, 0"
+  expect exactly(second_table("f = w*x^y"), :second_slopes, "x=0 y=2 w=0") == "0, ruled out, 0"
 }
 
 // At w = 1, sin(w) has no exact value.
@@ -209,22 +191,22 @@ test "a second slope that needs no factor's value still doesn't" {
     ("((w - 1)*x^2)*sin(w)", "0"),
   )
 
-  expect seconds("f = {formula}", ["x"], ["-1", "1"]) == expected
+  expect exactly(table_in_x("f = {formula}"), :second_slopes, "x=-1 w=1") == expected
 }
 
 test "nor does a slope away from a corner, or one in which roots cancel" {
   ramp = "function ramp(u) \{ continuous; slope u = if u > 0 then 1 else 0 }"
-  expect seconds("{ramp}; f = x^2 + sqrt(y)*ramp(x)", ["x"], ["1", "2"]) == "2"
-  expect in_x("f = x*y^0.5*y^0.5", "x=1 y=4") == "4, 0"
+  expect exactly(table_in_x("{ramp}; f = x^2 + sqrt(y)*ramp(x)"), :second_slopes, "x=1 y=2") == "2"
+  expect in_both(table_in_x("f = x*y^0.5*y^0.5"), :all_slopes, "x=1 y=4") == "4, 0"
 
   // In floats, exp(800) overflows.
   stepped = "function step(u) \{ smooth where u != 0; slope u = 0 }; f = exp(k)*step(x) + x^2"
-  expect in_x(stepped, "x=2 k={each(1, 800)}") == "4, 2"
+  expect in_both(table_in_x(stepped), :all_slopes, "x=2 k={each(1, 800)}") == "4, 2"
 }
 
 test "nor does an edge in another argument, or a pair whose other slope is still" {
   g = "function g(a, b) \{ smooth where {each("b", "b + 1")} != 0; slope a = 1 }"
-  expect seconds("{g}; f = g(sin(k)*x, b)", ["x"], ["1", "1", "1"]) == "0"
+  expect exactly(table_in_x("{g}; f = g(sin(k)*x, b)"), :second_slopes, "x=1 k=1 b=1") == "0"
 
   found = second_table("f = (w*max(x, 0))*(if sin(k) > 0 then y else 1)")
   var at = found.exactly_at(exact_point("x=-1 y=1 w=1 k=1"))
@@ -232,15 +214,8 @@ test "nor does an edge in another argument, or a pair whose other slope is still
 }
 
 test "a weight of 0 is all that a second slope looks at" {
-  expect seconds("f = w*(if sin(k) > 0 then x^3 else 1)", ["x"], ["1", "0", "1"]) == "0"
-}
-
-// Returns the output's exact first and second slopes, with none for each that it doesn't have.
-fn all_slopes(found: slopes.Table, output: Str, x: Str, y: Str) -> List<Fraction?> {
-  var at = found.exactly_at(fractions(x, y), reference.exact_function)
-  var all = ["x", "y"].map(variable => at.slope(output, variable))
-  for (a, b) in [("x", "x"), ("x", "y"), ("y", "y")] { all.push(at.second_slope(output, a, b)) }
-  all.map(slope => if slope is :value(number) { some(number) } else { none })
+  expect exactly(table_in_x("f = w*(if sin(k) > 0 then x^3 else 1)"), :second_slopes, "x=1 w=0 k=1")
+    == "0"
 }
 
 type FactorCount = Int where 2 <= it <= 7
@@ -265,7 +240,9 @@ test "a long product has the slopes of the same factors in brackets" (
 
   for x in ["-1", "0", "1/2", "1"] {
     for y in ["-1", "0", "1"] {
-      expect all_slopes(found, "f", x, y) == all_slopes(found, "g", x, y)
+      point = "x={x} y={y}"
+      expect exactly(found, :all_slopes, point, "f", exact_function)
+        == exactly(found, :all_slopes, point, "g", exact_function)
     }
   }
 }

@@ -1,5 +1,6 @@
 import slopes { MissingSlope }
-import ./helpers { by_x, floats, table_of }
+import ./answers { floats }
+import ./tables { by_x, table_of }
 
 test "a template gives a slope for each argument, and may call any function" {
   expect by_x("s(x^2); function s(u) \{ slope u = s(u)*(1 - s(u)) }") == "2*s(x^2)*(1 - s(x^2))*x"

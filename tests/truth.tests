@@ -2,10 +2,11 @@
 
 import slopes { Fraction, Slope, Table }
 import ../core/point
-import ./helpers { fraction, fractions, table_of }
+import ./answers { exactly, fraction, fractions }
 import ./random_models { Formula, Generator, Statement, templates, written, written_model }
 import ./real { OutOfRange, Real }
 import ./reference { Place }
+import ./tables { table_of }
 
 const coordinates: List<Text> = ["-1", "0", "1/2", "1", "2"]
 
