@@ -69,3 +69,19 @@ test "coefficients that are too long to gather are still exact" {
   expect at.slope("f", "x") == :value(fraction("34/3"))
   expect found.entries.all(entry => found.conditions(entry).is_empty())
 }
+
+fn continued_fraction(depth: Size) -> Model {
+  slopes.parse("f = {"1 - x/(".repeat(depth)}1{")^2".repeat(depth)}")
+}
+
+test "text that parses is refused if its operations nest too deeply" {
+  expect slopes.differentiate(continued_fraction(799), ["x"]).entries.size == 1
+
+  deeper = continued_fraction(800)
+  _ = slopes.differentiate(deeper, ["x"]) catch e {
+    expect "{e}" == "f nests too deeply, so give some of its parts names"
+    return
+  }
+
+  expect false
+}

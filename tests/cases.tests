@@ -1,9 +1,9 @@
 // A model with many variables may be worked out by cases, where much depends on one still part.
 
-import ./answers { exactly, float_point }
+import ./answers { exactly, float_point, in_both }
 import ./random_models { Formula, Generator, templates, written, written_model }
 import ./reference { exact_function }
-import ./tables { table_of }
+import ./tables { second_table, table_of }
 
 const many: List<Text> = ["x", "y", "v1", "v2", "v3", "v4", "v5", "v6", "v7"]
 
@@ -40,4 +40,21 @@ test "an input in a branch that isn't taken still spoils nothing" {
   inputs["w"] = F64.nan()
   var at = found.at(inputs)
   expect at.slope("f", "x") == :value(1.0)
+}
+
+test "tiers on a sum of nine variables have slopes inside a tier, and at its edge under a weight of 0" {
+  variables = List.filled_by(9, i => "x{i}")
+  sum = List.filled_by(9, i => "a{i}*x{i}").join(" + ")
+  tiers = List.filled_by(20, i => "if s < {i + 1} then s^2 + {i + 1} else").join(" ")
+  found = second_table("let s = {sum}; f = {tiers} 0", variables)
+  rest = "a0=0 x0=1 a1=1 {List.filled_by(7, i => "a{i + 2}=1 x{i + 2}=1").join(" ")}"
+
+  // The nine pairs that have x0 come first, and then (x1, x1) and (x1, x2).
+  inside = "x1=3/2 {rest}"
+  expect in_both(found, :value_and_slopes, inside) == "325/4, 0{", 17".repeat(8)}"
+  expect in_both(found, :second_slopes, inside) == "0{", 0".repeat(8)}{", 2".repeat(36)}"
+
+  at_edge = "x1=1 {rest}"
+  expect in_both(found, :value_and_slopes, at_edge) == "73, 0{", ruled out".repeat(8)}"
+  expect in_both(found, :second_slopes, at_edge) == "0{", ruled out".repeat(44)}"
 }

@@ -131,3 +131,11 @@ test "so does one whose tiers have slopes of their own, or test two sums" {
 
   expect 10 * sizes[1] < 23 * sizes[0]
 }
+
+test "tiers that each test three weighted sums grow with the variables plus the tiers" {
+  sums = ["p", "q", "r"].map(
+    name => "let {name} = {List.filled_by(200, i => "{name}{i}*x{i}").join(" + ")}"
+  )
+  tiers = List.filled_by(200, i => "if p < t{i} and q < t{i} and r < t{i} then c{i} else")
+  expect term_count("{sums.join("; ")}; f = {tiers.join(" ")} 0", 200) < 20_000
+}

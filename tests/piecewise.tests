@@ -72,3 +72,10 @@ test "a long chain has the answers of the same pieces in brackets" (seed: u64, c
       == exactly(nested, :value_and_slopes, point, functions: exact_function)
   }
 }
+
+test "a tie in the first half of a test is ruled out, even if the second would settle it" {
+  found =
+    table_of("f = if x > 0 or y > 0 then x else 0; g = if y > 0 or x > 0 then x else 0", ["x"])
+  expect exactly(found, :slopes, "x=0 y=1") == "ruled out"
+  expect exactly(found, :slopes, "x=0 y=1", "g") == "1"
+}

@@ -173,3 +173,9 @@ test "a call's second slope is the first slope of its slope formula, and holds j
     }
   }
 }
+
+test "a corner in a slope formula leaves the second slopes that only use its value" {
+  found = second_table("function g(u) \{ slope u = max(u, 0) + 2 }; f = y*g(x)")
+  expect in_both(found, :slopes, "x=0 y=3").starts_with("6, ")
+  expect in_both(found, :second_slopes, "x=0 y=3") == "ruled out, 2, 0"
+}

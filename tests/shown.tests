@@ -55,3 +55,11 @@ test "so are those that have roots, powers and transcendental functions" (seed: 
     }
   }
 }
+
+test "up to ten structural zeros are listed, and more are counted" {
+  variables = ["x"] + List.filled_by(11, i => "y{i + 1}")
+  expect "{table_of("f = x", variables[..11])}".ends_with(
+    "structural zeros: y1, y2, y3, y4, y5, y6, y7, y8, y9, y10"
+  )
+  expect "{table_of("f = x", variables)}".ends_with("structural zeros: 11 variables")
+}

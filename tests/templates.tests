@@ -1,5 +1,5 @@
-import slopes { MissingSlope }
-import ./answers { floats }
+import slopes { Fraction, MissingSlope }
+import ./answers { exactly, floats, in_both }
 import ./tables { by_x, table_of }
 
 test "a template gives a slope for each argument, and may call any function" {
@@ -139,4 +139,21 @@ test "a template can be built as data" {
 test "a function that the caller doesn't supply has no value" {
   var at = table_of("f = x*g(1)").at(floats(1.0, 1.0))
   expect at.slope("f", "x") fails :missing_function("g")
+}
+
+fn cube(_name: Str, arguments: [Fraction]) -> Fraction? {
+  arguments[0].times(arguments[0]).times(arguments[0])
+}
+
+test "of a function that's called in a `smooth where`, only the domain counts" {
+  h = "function h(u) \{ defined where u > 0; smooth where u != 1 }"
+  found = table_of("{h}; function g(u) \{ smooth where h(u) > 0; slope u = 1 }; f = g(x)", ["x"])
+  expect ["1", "0", "-1"].map(x => exactly(found, :slopes, "x={x}", functions: cube))
+    == ["1", "ruled out", "ruled out"]
+}
+
+test "a `smooth where` applies when any argument moves, even if it only names a still one" {
+  found = table_of("function g(a, b) \{ smooth where b != 0; slope a = 1 }; f = g(x, k)", ["x"])
+  expect in_both(found, :slopes, "x=2 k=1") == "1"
+  expect in_both(found, :slopes, "x=2 k=0") == "ruled out"
 }
