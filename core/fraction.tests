@@ -34,7 +34,7 @@ test "a power is repeated multiplication" {
   }
 }
 
-test "odd powers" {
+test "powers of 0 and -1 can be huge, and any that's undefined, long or fractional is refused" {
   huge = of("1000000000000000000000001")
   expect of("0").power(of("0"), 100) == of("1") and of("0").power(huge, 100) == of("0")
   expect of("-1").power(huge, 100) == of("-1")
@@ -43,7 +43,7 @@ test "odd powers" {
   expect of("4").power(of("1/2"), 100) is none
 }
 
-test "rounding" {
+test "a fraction is floored, and is rounded to a float if there is one" {
   expect of("-1/2").floor() == of("-1") and of("7/2").floor() == of("3")
   expect of("1/3").to_float() == 1.0 / 3.0
   expect of("1{"0".repeat(400)}").to_float() is none

@@ -22,7 +22,7 @@ test "a decimal is read exactly" {
     == :product([number("5/2"), :power(number("10"), number("-999"))])
 }
 
-test "calls, conditionals and names" {
+test "calls, conditionals and names are parsed" {
   expect parse_formula("min(iffy, θ_1, tank.level, g()) # A comment")
     == :call("min", [:name("iffy"), :name("θ_1"), :name("tank.level"), :call("g", [])])
 

@@ -51,7 +51,7 @@ test "a ring of Bessel functions takes about the work that it does if they're co
   expect work(bessel_fit("")) < 2 * work(bessel_fit("continuous;"))
 }
 
-test "so does a ring whose calls negate their arguments" {
+test "a ring whose calls negate their arguments takes work in proportion to its templates" {
   templates = List.filled_by(
     24,
     i => "function g{i}(u) \{ slope u = g{(i + 1) % 24}(-u) + g{(i + 2) % 24}(-u) }",
@@ -84,7 +84,7 @@ test "any ring takes work in proportion to its templates and their lists of argu
     < 70 * size * [1, 2, 8][lists.size - 1]
 }
 
-test "so does a chain of templates that call their neighbors, each under a test of its own" {
+test "templates that call their neighbors, each under a test of its own, take linear work" {
   templates = List.filled_by(100, i => {
     calls = "g{max(i - 1, 0)}(u) - g{min(i + 1, 99)}(u)"
     "function g{i}(u) \{ slope u = if u > {i} then {calls} else 0 }; f{i} = g{i}(x)"

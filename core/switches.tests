@@ -29,7 +29,7 @@ test "a fractional power is only worked out where it could underflow" {
   expect zero_tests("y^-2.5/x") == "abs(y) > 1 and y^(-3) == 0 and y^(-2.5) == 0"
 }
 
-test "so is a whole power, if it could cancel" {
+test "a whole power that could cancel is only worked out where it could underflow" {
   expect zero_tests("y^2/x") == "y^2 == 0" and zero_tests("y^2/y") == "abs(y) < 1 and y^2 == 0"
 }
 

@@ -143,7 +143,7 @@ test "an output that's shown is read back with the same float" (seed: u64) {
   }
 }
 
-test "so is a sum whose brackets keep it from being regrouped" {
+test "a sum whose brackets keep it from being regrouped is read back with the same float" {
   found = table_of("f = (x{" + y".repeat(20)}){" + y".repeat(20)}")
   var at = table_of("f = {written_out(found.show(found.outputs[0].value))}").at(floats(1e16, 1.0))
   expect at.value("f") == 1e16

@@ -159,7 +159,7 @@ test "a slope in which fractional powers cancel is exact" {
   expect in_both(table_in_x(model), :all_slopes, "x=2 y=1") == slopes_at_two
 }
 
-test "one in which whole powers cancel doesn't overflow" {
+test "a slope in which whole powers cancel doesn't overflow" {
   found = table_in_x("f = {each("x*y^2/y", "(x*y^3)*y^-2", "y^2*x/y")}")
   var at = found.at(Map.of_pairs([("x", 1.0), ("y", 1e200)]))
   expect at.slope("f", "x") == :value(1e200)

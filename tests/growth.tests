@@ -18,7 +18,7 @@ test "a lookup table can have a variable for each of its rows" {
   expect terms_per_variable("{rows.join(" ")} 0") < 200
 }
 
-test "so can any other list that a formula has, wherever the variables are in it" {
+test "any long list in a formula takes few terms for each variable, wherever they are in it" {
   // The # is an item's number, and the @ is the item.
   (opening, pattern, closing) = each(
     ("", "@ + ", "1"),
@@ -111,7 +111,7 @@ test "a table that only tests or rounds doubles when its steps and its tiers do"
   expect (step, tier, 10 * sizes[1] < 23 * sizes[0]) == (step, tier, true)
 }
 
-test "so does one whose tiers have slopes of their own, or test two sums" {
+test "a table whose tiers have slopes of their own, or test two sums, doubles when they do" {
   tier = each(
     "if s < t# then s + c# else",
     "if s < t# then c#*total else",

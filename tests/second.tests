@@ -45,7 +45,7 @@ test "a pair is ruled out with either first slope, even if it has no entry" {
   expect exactly(table_in_x("f = ln(x)"), :second_slopes_or_why, "x=-1") == "undefined"
 }
 
-test "a still part adds nothing, and rules nothing out" {
+test "a still part adds nothing to a second slope, and rules nothing out" {
   found = second_table("f = c*max(level - weir, 0)^1.5", ["c", "level"])
   var above = found.at(Map.of_pairs([("c", 2.0), ("level", 5.0), ("weir", 1.0)]))
   expect above.second_slope("f", "c", "level") == :value(3.0)
@@ -55,7 +55,7 @@ test "a still part adds nothing, and rules nothing out" {
     == "0, needs level != weir, needs level != weir and (level < weir or max(level - weir, 0) != 0) or c == 0"
 }
 
-test "nor does a branch that isn't taken, or a corner in a test" {
+test "a branch that isn't taken, or a corner in a test, rules out no second slope" {
   found = table_in_x("f = if x > 0 then x*ln(x) else x^2; g = if abs(x) < 1 then x^2 else 1")
   expect ["-1", "2", "0"].map(x => exactly(found, :second_slopes_or_why, "x={x}"))
     == ["2", "1/2", "needs x != 0"]

@@ -135,7 +135,7 @@ test "a second slope needs its template to be smooth nearby" {
 }
 
 // Below b = 0, g could be b^2*abs(a), which has no slope in a just below the origin.
-test "so does it need a helper to be" {
+test "a second slope needs its template's helpers to be smooth nearby" {
   found = second_table("""
     function g(a, b) \{ slope a = p(a, b); slope b = q(a, b) }
     function p(a, b) \{ smooth where b >= 0; slope a = 0; slope b = 0 }

@@ -124,14 +124,14 @@ test "a second slope is right in both orders, and is ruled out only at an edge" 
   }
 }
 
-test "so it is with roots, powers and transcendental functions" (seed: u64) {
+test "second slopes are right with roots, powers and transcendental functions" (seed: u64) {
   var generator = Generator.new(seed, is_rational: false)
   for depth in [1, 2, 3] {
     expect fault(generator.model(depth), some_points(seed, 3)) == ""
   }
 }
 
-test "so it is for a power, whichever of its operands move, and even if it loses a max" {
+test "a power's second slopes are right, whichever operands move, and even if it loses a max" {
   (x, y) = (Formula.variable("x"), Formula.variable("y"))
   operands: List<Formula> = [
     :number(0),
@@ -151,7 +151,9 @@ test "so it is for a power, whichever of its operands move, and even if it loses
   expect fault(model, every_point()) == ""
 }
 
-test "so it is for a product that may be switched off, whatever is applied to it" (seed: u64) {
+test "second slopes are right for a product that may be switched off, whatever is applied to it" (
+  seed: u64,
+) {
   var generator = Generator.new(seed), rng = random.new(seed)
   (x, y) = (Formula.variable("x"), Formula.variable("y"))
   factors: List<Formula> = [

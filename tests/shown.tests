@@ -37,7 +37,9 @@ test "a formula and its condition are read back with the same values" (seed: u64
   }
 }
 
-test "so are those that have roots, powers and transcendental functions" (seed: u64) {
+test "a formula with roots, powers and transcendental functions is read back with the same values" (
+  seed: u64,
+) {
   var generator = Generator.new(seed, is_rational: false)
   found = table_of("{templates}; f = x/3 - {written(generator.formula(3))}")
   reread = read_back(found)

@@ -137,7 +137,7 @@ test "a still base of 0 under a positive exponent has the slope 0" {
   expect in_floats(spill, :value_and_slopes, "x=1 y=-1") == "undefined"
 }
 
-test "so has any base under a still exponent of 0, if its own conditions hold" {
+test "any base under a still exponent of 0 has the slope 0, if its own conditions hold" {
   expect exactly(stored_table("f = x^floor(y)"), :slopes, "x=0 y=1/2") == "0, 0"
   expect in_floats(table_of("f = x^floor(y)"), :value_and_slopes, "x=0 y=0.5") == "1, 0, 0"
   expect exactly(stored_table("f = sqrt(x)^y"), :slopes, "x=0 y=0") == "ruled out, ruled out"

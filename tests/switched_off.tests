@@ -16,7 +16,7 @@ test "a dose curve has slopes at its control" {
   expect in_floats(found, :value_and_slopes, "top=10 dose=3 ec=3 h=1.5") == "5, 0.5, 1.25, 0"
 }
 
-test "the factor can come anywhere in the product" {
+test "a factor of 0 can come anywhere in its product" {
   found = second_table("f = sqrt({each("2*d*t", "t*d*2", "d*(2*t)")})", ["d", "t"])
   (d, t, expected) =
     each((2.0, 0.0, "0, 0, ruled out"), (2.0, 1.0, "2, 0.5, 1"), (0.0, 1.0, "0, ruled out, 0"))
@@ -30,7 +30,7 @@ test "a weight of 0 takes away a corner, in another factor or in the divisor" {
   expect exactly(table_in_x("f = w/(1 + abs(x))"), :slopes, "x=0 w=0") == "0"
 }
 
-test "the factor can be any still part" {
+test "a factor of 0 can be any still part" {
   clamped = table_in_x("f = x + sqrt(max(x, 0)*(x + 3))")
   expect ["-1", "-3", "0", "1"].map(x => exactly(clamped, :slopes, "x={x}"))
     == ["1", "1", "ruled out", "9/4"]
@@ -56,7 +56,7 @@ test "a factor that moves switches nothing off, even if it cancels or a 0 fixes 
   expect exactly(table_in_x("f = w^x*abs(x - 1)"), :slopes, "x=1 w=0") == "ruled out"
 }
 
-test "a jump in another factor is still ruled out, and an undefined point stays so" {
+test "a factor of 0 hides neither a jump in another factor nor an undefined point" {
   jumping = each("floor(x)", "sqrt(x - 1)", "(if x > 1 then x else 1)", "g(x)")
   template = "function g(u) \{ slope u = if u > 1 then 1 else 0 }"
   expect exactly(table_in_x("f = w*{jumping}; {template}"), :slopes, "x=1 w=0") == "ruled out"
@@ -64,7 +64,7 @@ test "a jump in another factor is still ruled out, and an undefined point stays 
   expect exactly(table_in_x("f = w/x"), :slopes, "x=0 w=0") == "undefined"
 }
 
-test "the edge of a continuous function is only a corner" {
+test "a factor of 0 hides the edge of a continuous function, which is only a corner" {
   model = "function g(u) \{ continuous; slope u = if u > 1 then 1 else 0 }; f = w*g(x)"
   expect exactly(table_in_x(model), :slopes, "x=1 w=0") == "0"
 }
@@ -97,7 +97,7 @@ test "in floats, a factor is 0 if it works out to 0 as it's written" {
 type Exponent = Int where -4000 <= it <= 4000
 type Magnitude = Int where -323 <= it <= 308
 
-test "so is a power, however large or small its base is" (
+test "in floats, a power is a factor of 0 just where it works out to 0, whatever its base is" (
   hundredths: Exponent,
   magnitude: Magnitude,
 ) {
@@ -181,7 +181,7 @@ test "a factor that's switched off has to stay defined as both variables move" {
 }
 
 // At w = 1, sin(w) has no exact value.
-test "a second slope that needs no factor's value still doesn't" {
+test "a second slope that doesn't use an irrational factor is exact" {
   (formula, expected) = each(
     ("sin(w)*x*max(x, 0)", "0"),
     ("(sin(w) + max(x, 0)^2)*max(x, 0)^2", "0"),
@@ -194,7 +194,7 @@ test "a second slope that needs no factor's value still doesn't" {
   expect exactly(table_in_x("f = {formula}"), :second_slopes, "x=-1 w=1") == expected
 }
 
-test "nor does a slope away from a corner, or one in which roots cancel" {
+test "a slope away from a corner, or one in which roots cancel, needs no unused factor's value" {
   ramp = "function ramp(u) \{ continuous; slope u = if u > 0 then 1 else 0 }"
   expect exactly(table_in_x("{ramp}; f = x^2 + sqrt(y)*ramp(x)"), :second_slopes, "x=1 y=2") == "2"
   expect in_both(table_in_x("f = x*y^0.5*y^0.5"), :all_slopes, "x=1 y=4") == "4, 0"
@@ -204,7 +204,7 @@ test "nor does a slope away from a corner, or one in which roots cancel" {
   expect in_both(table_in_x(stepped), :all_slopes, "x=2 k={each(1, 800)}") == "4, 2"
 }
 
-test "nor does an edge in another argument, or a pair whose other slope is still" {
+test "an edge in another argument, or a pair whose other slope is still, needs no factor's value" {
   g = "function g(a, b) \{ smooth where {each("b", "b + 1")} != 0; slope a = 1 }"
   expect exactly(table_in_x("{g}; f = g(sin(k)*x, b)"), :second_slopes, "x=1 k=1 b=1") == "0"
 

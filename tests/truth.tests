@@ -115,14 +115,14 @@ test "a slope is right where its conditions hold, and they fail only at an edge"
   }
 }
 
-test "so it is with roots, powers and transcendental functions" (seed: u64) {
+test "slopes are right with roots, powers and transcendental functions" (seed: u64) {
   var generator = Generator.new(seed, is_rational: false)
   for depth in [1, 2, 3] {
     expect fault(generator.model(depth), is_rational: false) == ""
   }
 }
 
-test "so it is for a power, whichever of its operands are still, smooth, at a corner or at a jump" {
+test "a power's slopes are right, whether its operands are still, smooth, at a corner or at a jump" {
   (x, y) = (Formula.variable("x"), Formula.variable("y"))
   operands: List<Formula> = [
     :number(0),

@@ -33,7 +33,7 @@ test "a slope that's worked out by cases is the same, and holds in the same plac
   }
 }
 
-test "an input in a branch that isn't taken still spoils nothing" {
+test "in a slope that's worked out by cases, an input in a branch that isn't taken spoils nothing" {
   model = "let s = w*x; {leaning_on("s")}; f = if y > 0 then abs(s) else x"
   found = table_of(model, many)
   var inputs = float_point("x=1 y=-1")
