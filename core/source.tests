@@ -1,14 +1,11 @@
 import random
+import ../tests/large_shapes { bessel_fit, negating_ring, norm }
 import ./parser
 
 fn node_count(model: Str) -> Size { Source.new(parser.parse_model(model)).nodes.size }
 
 test "a function whose slopes all call it is filled in with work in proportion to its arguments" {
-  parameters = List.filled_by(30, i => "a{i}")
-  call = "norm({parameters.join(", ")})"
-  domain = "defined where {parameters.map(a => "{a}^2").join(" + ")} > 0"
-  lines = parameters.map(a => "slope {a} = {a}/{call}")
-  expect node_count("function {call} \{ {domain}; {lines.join("; ")} }; f = {call}") < 30 * 30
+  expect node_count(norm(30)) < 30 * 30
 }
 
 test "the paths through a tangle of templates share their work" {
@@ -36,27 +33,12 @@ fn work(model: Str) -> Size {
   source.nodes.size + source.instances.size + source.ring_members.size
 }
 
-fn bessel_fit(lines: Str) -> Text {
-  var slopes: List<Text> = ["-J1(u)"]
-  for n in 1..100 { slopes.push("(J{n - 1}(u) - J{n + 1}(u))/2") }
-  slopes.push("J99(u) - 100*J100(u)/u")
-
-  templates = List.filled_by(101, n => "function J{n}(u) \{ {lines} slope u = {slopes[n]} }")
-  row = List.filled_by(101, n => "{n + 1}*J{n}(x*#)").join(" + ")
-  rows = List.filled_by(3, i => "({row.replace("#", "{i + 1}")} - {i % 7})^2")
-  "{templates.join("; ")}; f = {rows.join(" + ")}"
-}
-
 test "a ring of Bessel functions takes about the work that it does if they're continuous" {
-  expect work(bessel_fit("")) < 2 * work(bessel_fit("continuous;"))
+  expect work(bessel_fit(3)) < 2 * work(bessel_fit(3, "continuous;"))
 }
 
 test "a ring whose calls negate their arguments takes work in proportion to its templates" {
-  templates = List.filled_by(
-    24,
-    i => "function g{i}(u) \{ slope u = g{(i + 1) % 24}(-u) + g{(i + 2) % 24}(-u) }",
-  )
-  expect work("{templates.join("; ")}; f = g0(x)") < 20 * 24
+  expect work("{negating_ring(24)}; f = g0(x)") < 20 * 24
 }
 
 type RingSize = Int where 10 <= it <= 40

@@ -3,16 +3,11 @@
 
 import json
 import slopes { Definition, Expr, Model, Table }
-import ../tests/large_shapes { compounded, tiered }
-
-const size = 20_000
-
-fn numbered(count: Size, item: fn(Int) -> Text) -> List<Text> {
-  List.filled_by(count, i => item(i))
+import ../tests/large_shapes {
+  bessel_fit, compounded, length, negating_ring, norm, numbered, template_chain, tiered,
 }
 
-// This stands for any function that the models call.
-fn length(_name: Str, arguments: [F64]) -> F64? { arguments.sum(x => x * x).sqrt() }
+const size = 20_000
 
 // Asks for every slope, where all the variables have this value.
 fn evaluation_time(found: Table, value: F64) -> Duration {
@@ -73,25 +68,12 @@ fn build_time(text: Str) -> Duration {
   Clock.monotonic() - start
 }
 
-// Each template starts with these lines.
-fn bessel_fit(lines: Str) -> Text {
-  middle = numbered(99, n => "(J{n}(u) - J{n + 2}(u))/2")
-  formulas = ["-J1(u)"] + middle + ["J99(u) - 100*J100(u)/u"]
-  templates = numbered(101, n => "function J{n}(u) \{ {lines} slope u = {formulas[n]} }")
-  row = numbered(101, n => "{n + 1}*J{n}(x*#)").join(" + ")
-  rows = numbered(100, i => "({row.replace("#", "{i + 1}")} - {i % 7})^2")
-  "{templates.join("; ")}; f = {rows.join(" + ")}"
-}
-
 fn try_rings() {
-  (as_ring, as_continuous) = (build_time(bessel_fit("")), build_time(bessel_fit("continuous;")))
+  (as_ring, as_continuous) =
+    (build_time(bessel_fit(100)), build_time(bessel_fit(100, "continuous;")))
   if as_ring > as_continuous * 5 { panic("a ring takes {as_ring}, and not {as_continuous}") }
 
-  ring = numbered(
-    size,
-    i => "function g{i}(u) \{ slope u = g{(i + 1) % size}(-u) + g{(i + 2) % size}(-u) }",
-  )
-  try_model("ring", "{ring.join("\n")}; f = g0(x0)", 1, 2.0, max_terms: 8)
+  try_model("ring", "{negating_ring(size)}; f = g0(x0)", 1, 2.0, max_terms: 8)
 
   loops = numbered(size, i => "function g{i + 1}(u) \{ slope u = g{i}(u) + g{i + 1}(u) }")
   lowest = "function g0(u) \{ slope u = sign(u) }"
@@ -175,16 +157,9 @@ fn main() {
   squares = numbered(size, i => "max(x{i}, 0)^2").join(" + ")
   try_model("penalty", "f = sqrt({squares})", size, 1.0 / F64(size).sqrt(), max_terms: 11 * size)
 
-  // Each of this function's slopes calls it with all its arguments.
-  norm = "norm({numbered(300, i => "x{i}").join(", ")})"
-  domain = "defined where {numbered(300, i => "x{i}^2").join(" + ")} > 0"
-  ratios = numbered(300, i => "slope x{i} = x{i}/{norm}")
-  template = "function {norm} \{ {domain}; {ratios.join("; ")} }"
-  try_model("norm", "{template}; f = {norm}", 300, 1.0 / 300.0.sqrt(), max_terms: 5 * 300)
+  try_model("norm", norm(300), 300, 1.0 / 300.0.sqrt(), max_terms: 5 * 300)
 
-  helpers = numbered(size, i => "function g{i + 1}(u) \{ slope u = g{i}(u) }").join("\n")
-  lowest = "function g0(u) \{ slope u = sign(u) }"
-  try_model("helpers", "{lowest}; {helpers}; f = g{size}(x0)", 1, 1.0, max_terms: 6)
+  try_model("helpers", "{template_chain(size)}; f = g{size}(x0)", 1, 1.0, max_terms: 6)
 
   try_rings()
   try_tested_sums()

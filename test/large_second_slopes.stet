@@ -3,15 +3,9 @@
 
 import json
 import slopes { Table }
+import ../tests/large_shapes { length, norm, numbered, template_chain }
 
 const size = 20_000
-
-fn numbered(count: Size, item: fn(Int) -> Text) -> List<Text> {
-  List.filled_by(count, i => item(i))
-}
-
-// This stands for any function that the models call.
-fn length(_name: Str, arguments: [F64]) -> F64? { arguments.sum(x => x * x).sqrt() }
 
 // Only f is named, unless `named` says otherwise. Its second slope in x0 and x1 has to be `mixed`
 // where every variable is 1. Returns the number of terms.
@@ -90,9 +84,7 @@ fn try_sparse_models() {
     named: named,
   )
 
-  helpers = numbered(size, i => "function g{i + 1}(u) \{ slope u = g{i}(u) }").join("\n")
-  lowest = "function g0(u) \{ slope u = sign(u) }"
-  _ = try_model("helpers", "{lowest}; {helpers}; f = g{size}(x0*x1)", 2, entries: 3, mixed: 2.0)
+  _ = try_model("helpers", "{template_chain(size)}; f = g{size}(x0*x1)", 2, entries: 3, mixed: 2.0)
 }
 
 // The variables are the curve's top, its middle and its steepness. The first row is a control.
@@ -120,13 +112,7 @@ fn try_dense_models() {
   count = 300
   product = numbered(count, i => "x{i}").join("*")
   _ = try_model("product", "f = {product}", count, entries: count * (count - 1) / 2, mixed: 1.0)
-
-  // Each of this function's slopes calls it with all its arguments.
-  norm = "norm({numbered(100, i => "x{i}").join(", ")})"
-  domain = "defined where {numbered(100, i => "x{i}^2").join(" + ")} > 0"
-  template =
-    "function {norm} \{ {domain}; {numbered(100, i => "slope x{i} = x{i}/{norm}").join("; ")} }"
-  _ = try_model("norm", "{template}; f = {norm}", 100, entries: 5050, mixed: -0.001)
+  _ = try_model("norm", norm(100), 100, entries: 5050, mixed: -0.001)
 }
 
 // Its `smooth where` nests nearly as deeply as a formula can.

@@ -3,6 +3,7 @@
 import random { Rng }
 import slopes { Fraction }
 import ./answers { exact_point, float_point, fractions, in_both }
+import ./drawing { pick }
 import ./random_models { Formula, Generator, templates, written }
 import ./reference
 import ./tables { second_table, table_in_x }
@@ -107,8 +108,6 @@ const wrappers: List<Text> = [
   "u/a*(a - w)",
   "a*(if a > w then u else x)*w^2",
 ]
-
-fn pick(edit rng: Rng, items: [Text]) -> Text { items[rng.below(items.size)] }
 
 test "a slope that doesn't depend on a factor holds where that has no value" (seed: u64) {
   var rng = random.new(seed)

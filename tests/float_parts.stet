@@ -1,6 +1,7 @@
 // Random formulas in x and y, each with the float that plain code gives for it.
 
 import random { Rng }
+import ./drawing { pick }
 
 pub data Part { text: Text, value: F64 }
 
@@ -45,8 +46,8 @@ pub fn Drawer.part(edit self, depth: Int) -> Part {
   drawn = match @rng.below(9) {
     0 | 1 => @chain(first, ["+", "-"], depth)
     2 | 3 | 4 => @chain(first, ["*", "/"], depth)
-    5 | 6 => joined(first, @pick(["^", "^", "min", "max"]), @other(first, depth))
-    7 => applied(@pick(["-", "abs", "sign", "floor", "sqrt", "exp"]), first)
+    5 | 6 => joined(first, pick(edit @rng, ["^", "^", "min", "max"]), @other(first, depth))
+    7 => applied(pick(edit @rng, ["-", "abs", "sign", "floor", "sqrt", "exp"]), first)
     else => @conditional(first, depth)
   }
 
@@ -69,7 +70,7 @@ fn Drawer.chain(edit self, first: Part, operators: [Text], depth: Int) -> Part {
   }
 
   var total = parts[0]
-  for next in parts[1..] { total = joined(total, @pick(operators), next) }
+  for next in parts[1..] { total = joined(total, pick(edit @rng, operators), next) }
   total
 }
 
@@ -80,8 +81,6 @@ fn Drawer.conditional(edit self, first: Part, depth: Int) -> Part {
     value: if first.value <= limit.value { a.value } else { b.value },
   }
 }
-
-fn Drawer.pick(edit self, words: [Text]) -> Text { words[@rng.below(words.size)] }
 
 fn joined(a: Part, operator: Str, b: Part) -> Part {
   value = match operator {

@@ -3,7 +3,7 @@
 import random { Rng }
 import slopes
 import ./answers { in_floats }
-import ./large_shapes { compounded, tiered }
+import ./large_shapes { compounded, template_chain, tiered }
 import ./tables { second_table }
 
 const count = 1000
@@ -49,9 +49,8 @@ test "variables share their tests for a factor of 0, even where the table has no
 }
 
 test "a chain of templates tests once that its argument is switched off" {
-  helpers = List.filled_by(count, i => "function g{i + 1}(u) \{ slope u = g{i}(u) }").join("; ")
   call = "g{count}({each("x*y", "x*sqrt(y)")})"
-  model = slopes.parse("function g0(u) \{ slope u = sign(u) }; {helpers}; f = {call}")
+  model = slopes.parse("{template_chain(count)}; f = {call}")
   expect slopes.differentiate(model, ["x", "y"], second_slopes: ["f"]).terms().size < 100
 }
 

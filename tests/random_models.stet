@@ -1,6 +1,7 @@
 // Random piecewise models in x and y, for the tests and the scripts.
 
 import random { Rng }
+import ./drawing { pick }
 
 pub type Formula =
   | number(Int)
@@ -86,24 +87,24 @@ pub fn Generator.formula(edit self, depth: Int) -> Formula {
 
   match @rng.below(13) {
     0 => :power(first, @rng.between(-2, 3))
-    1 => :one(@pick(["abs", "sign", "floor"]), first)
-    2 => :one(@pick(one_argument_functions), first)
+    1 => :one(pick(edit @rng, ["abs", "sign", "floor"]), first)
+    2 => :one(pick(edit @rng, one_argument_functions), first)
     // These give a root and a variable power whose values are fractions.
     3 => if @rng.chance(0.5) {
       :one("sqrt", :power(first, 2))
     } else {
       :two("^", first, :one("sign", @formula(depth - 1)))
     }
-    4 => :extreme(@pick(["min", "max"]), [first, :number(@rng.between(0, 1))])
+    4 => :extreme(pick(edit @rng, ["min", "max"]), [first, :number(@rng.between(0, 1))])
     5 | 6 => :conditional(@question(depth - 1), first, @formula(depth - 1))
     7 | 8 => {
       var sides: List<Formula> = [first]
       for _ in 0..@rng.between(0, 1) { sides.push(@formula(depth - 1)) }
       for _ in 0..@rng.between(0, 3) { sides.push(@formula(min(depth - 1, 1))) }
       @rng.shuffle(edit sides)
-      :extreme(@pick(["min", "max"]), sides)
+      :extreme(pick(edit @rng, ["min", "max"]), sides)
     }
-    else => :two(@pick(["+", "-", "*", "*", "/", "parallel"]), first, @formula(depth - 1))
+    else => :two(pick(edit @rng, ["+", "-", "*", "*", "/", "parallel"]), first, @formula(depth - 1))
   }
 }
 
@@ -119,7 +120,7 @@ fn Generator.irrational(edit self, take first: Formula, depth: Int) -> Formula {
     0 => :one("sqrt", base)
     1 => :two("^", base, :two("/", :number(@rng.between(-1, 3)), :number(@rng.between(2, 3))))
     2 => :two("^", base, @formula(depth - 1))
-    else => :one(@pick(["exp", "ln", "sin", "cos", "tan", "atan", "tanh"]), first)
+    else => :one(pick(edit @rng, ["exp", "ln", "sin", "cos", "tan", "atan", "tanh"]), first)
   }
 }
 
@@ -132,13 +133,11 @@ fn Generator.question(edit self, depth: Int) -> Question {
   if depth > 0 and @rng.chance(0.4) {
     first = @question(depth - 1)
     if @rng.chance(0.3) { return :negated(first) }
-    return :joined(@pick(["and", "or"]), first, @question(depth - 1))
+    return :joined(pick(edit @rng, ["and", "or"]), first, @question(depth - 1))
   }
 
-  :compare(@pick(["<", "<=", "==", "!=", ">=", ">"]), @formula(depth), @formula(depth))
+  :compare(pick(edit @rng, ["<", "<=", "==", "!=", ">=", ">"]), @formula(depth), @formula(depth))
 }
-
-fn Generator.pick(edit self, words: [Text]) -> Text { words[@rng.below(words.size)] }
 
 // Writes a model's statements, without the templates.
 pub fn written_model(statements: [Statement]) -> Text {

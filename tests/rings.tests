@@ -2,21 +2,12 @@
 
 import random { Rng }
 import ./answers { any_value, floats, in_both }
+import ./large_shapes { negating_ring }
 import ./tables { by_x, table_in_x, table_of }
-
-// Each template calls the next two, on the negative of its argument. g12 starts with these lines.
-fn negating_ring(count: Size, lines: Str) -> Text {
-  List
-    .filled_by(count, i => {
-      slope = "g{(i + 1) % count}(-u) + g{(i + 2) % count}(-u)"
-      "function g{i}(u) \{ {if i == 12 { lines } else { "" }} slope u = {slope} }"
-    })
-    .join("; ")
-}
 
 test "a ring with countless paths and two lists of arguments has all its edges found" {
   for count in [24, 200] {
-    expect by_x("g0(x); {negating_ring(count, "")}") == "g1(-x) + g2(-x)"
+    expect by_x("g0(x); {negating_ring(count)}") == "g1(-x) + g2(-x)"
 
     (slope, condition) =
       by_x("g0(x); {negating_ring(count, "smooth where u != 1;")}").cut_text(" where ")
