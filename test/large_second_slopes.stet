@@ -1,15 +1,15 @@
 // Takes large and deep models through all that the package does with second slopes, and prints how
 // long it took.
 
-import json
-import slopes { Table }
+import slopes
+import ../tests/large_checks { try_writing }
 import ../tests/large_shapes { length, norm, numbered, template_chain }
 
 const size = 20_000
 
 // Only f is named, unless `named` says otherwise. Its second slope in x0 and x1 has to be `mixed`
 // where every variable is 1. Returns the number of terms.
-fn try_model(
+fn try_second_slopes(
   title: Str,
   text: Str,
   variable_count: Size,
@@ -28,16 +28,7 @@ fn try_model(
     panic("{title}: there are {found.second_entries.size} second entries")
   }
 
-  term_count = found.terms().size
-  if "{found}".size > 100 * (term_count + entries) {
-    panic("{title}: the text is out of proportion")
-  }
-
-  if found.c_code("model").lines().size < term_count + entries {
-    panic("{title}: the code is cut short")
-  }
-
-  loaded = json.decode<Table>(json.encode(found))
+  loaded = try_writing(title, found)
   var at = loaded.at(Map.of(variables, name => (name, 1.0)), length)
   for entry in loaded.second_entries {
     if at.second_slope_of(entry) is not :value(_) { panic("{title}: a second slope is ruled out") }
@@ -47,6 +38,7 @@ fn try_model(
     panic("{title}: the second slope is wrong")
   }
 
+  term_count = found.terms().size
   Console.print(
     "{title}: {entries} second entries and {term_count} terms in {built - start}, "
       + "and the rest in {Clock.monotonic() - built}"
@@ -56,7 +48,13 @@ fn try_model(
 
 fn try_valley(count: Size) -> Size {
   parts = numbered(count - 1, i => "100*(x{i + 1} - x{i}^2)^2 + (1 - x{i})^2")
-  try_model("valley", "f = {parts.join(" + ")}", count, entries: 2 * count - 1, mixed: -400.0)
+  try_second_slopes(
+    "valley",
+    "f = {parts.join(" + ")}",
+    count,
+    entries: 2 * count - 1,
+    mixed: -400.0,
+  )
 }
 
 fn try_sparse_models() {
@@ -64,18 +62,18 @@ fn try_sparse_models() {
   if not growth.is_near(2.0, 0.1) { panic("twice the variables take {growth} times the terms") }
 
   sizes = numbered(size, i => "abs(x{i})").join(" + ")
-  _ = try_model("sizes", "f = {sizes}", size, entries: 0, mixed: 0.0)
+  _ = try_second_slopes("sizes", "f = {sizes}", size, entries: 0, mixed: 0.0)
 
   // The factor is joined with every other variable, whether it's the first or the last.
   total = numbered(size, i => "x{i}").join(" + ")
-  _ = try_model("multiple", "f = x{size}*({total})", size + 1, entries: size, mixed: 0.0)
+  _ = try_second_slopes("multiple", "f = x{size}*({total})", size + 1, entries: size, mixed: 0.0)
   multiples = numbered(size, i => "x0*x{i + 1}").join(" + ")
-  _ = try_model("multiples", "f = {multiples}", size + 1, entries: size, mixed: 1.0)
+  _ = try_second_slopes("multiples", "f = {multiples}", size + 1, entries: size, mixed: 1.0)
 
   // Each step is an output that's made from all the earlier ones.
   steps = numbered(size, i => "s{i + 1} = min(s{i}*x1/x2, {i + 2})").join("\n")
   named = numbered(size, i => "s{i}") + ["f"]
-  _ = try_model(
+  _ = try_second_slopes(
     "simulation",
     "s0 = x0; {steps}; f = s{size}",
     3,
@@ -84,7 +82,13 @@ fn try_sparse_models() {
     named: named,
   )
 
-  _ = try_model("helpers", "{template_chain(size)}; f = g{size}(x0*x1)", 2, entries: 3, mixed: 2.0)
+  _ = try_second_slopes(
+    "helpers",
+    "{template_chain(size)}; f = g{size}(x0*x1)",
+    2,
+    entries: 3,
+    mixed: 2.0,
+  )
 }
 
 // The variables are the curve's top, its middle and its steepness. The first row is a control.
@@ -96,7 +100,7 @@ fn try_fit(row_count: Size) -> Size {
     mixed += 2.0 * (2.0 * share - F64(i % 7)) * F64(i) * share * share
   }
 
-  try_model("fit", "f = {rows.join(" + ")}", 3, entries: 6, mixed: mixed)
+  try_second_slopes("fit", "f = {rows.join(" + ")}", 3, entries: 6, mixed: mixed)
 }
 
 fn try_factors_of_zero() {
@@ -105,14 +109,20 @@ fn try_factors_of_zero() {
 
   // Each pair works out again only the parts that mention both its variables.
   sizes = numbered(size, i => "x0*abs(x{i + 1})").join(" + ")
-  _ = try_model("weights", "f = {sizes}", size + 1, entries: size, mixed: 1.0)
+  _ = try_second_slopes("weights", "f = {sizes}", size + 1, entries: size, mixed: 1.0)
 }
 
 fn try_dense_models() {
   count = 300
   product = numbered(count, i => "x{i}").join("*")
-  _ = try_model("product", "f = {product}", count, entries: count * (count - 1) / 2, mixed: 1.0)
-  _ = try_model("norm", norm(100), 100, entries: 5050, mixed: -0.001)
+  _ = try_second_slopes(
+    "product",
+    "f = {product}",
+    count,
+    entries: count * (count - 1) / 2,
+    mixed: 1.0,
+  )
+  _ = try_second_slopes("norm", norm(100), 100, entries: 5050, mixed: -0.001)
 }
 
 // Its `smooth where` nests nearly as deeply as a formula can.
