@@ -1,39 +1,34 @@
 // Compiles the C code for random models, and compares what it prints with the package's own
 // evaluation in floats. It has to give NaN wherever that gives no number.
 
-import exec
-import io
 import slopes { Table }
+import ../tests/answers { floats }
+import ../tests/c_runner { Program, agrees, own_results, results_text }
 import ../tests/random_models { Generator, templates, written_model }
 
 const model_count = 400
-const coordinates = [-1.0, 0.0, 0.5, 1.0, 2.0, 800.0, -1e308, F64.infinity(), F64.nan()]
+const coordinates: List<F64> = [-1.0, 0.0, 0.5, 1.0, 2.0, 800.0, -1e308, F64.infinity(), F64.nan()]
 
 // The random models' functions. Each returns something even outside its domain, as C needs.
 const functions = """
-  #include <stdio.h>
-  #define FUNCTIONS(m) \\
-    double m##_relu(double u) \{ return u > 0 ? u : 0; } \\
-    double m##_cap(double u) \{ return u * fabs(u); } \\
-    double m##_size(double u) \{ return fabs(u); } \\
-    double m##_step(double u) \{ return u > 0; } \\
-    double m##_toll(double u) \{ return u > 1 ? 2 * u : u; } \\
-    double m##_bill(double u) \{ return u > 1 ? u * u - 0.5 : u * u / 2; } \\
-    double m##_knee(double u) \{ return u > 0 ? u : 0; } \\
-    double m##_area(double u) \{ return u > 0 ? u * u / 2 : 0; } \\
-    double m##_parallel(double a, double b) \{ return a * b / (a + b); }
-  typedef void Model(const double *, double *, double *, double *);
-  static void run(Model *model, int rows, int entries, int seconds) \{
-    const double at[] = \{-1, 0, 0.5, 1, 2, 800, -1e308, INFINITY, NAN};
-    for (int i = 0; i < 81; i++) \{
-      double inputs[] = \{at[i / 9], at[i % 9]}, results[rows + entries + seconds];
-      model(inputs, results, results + rows, results + rows + entries);
-      for (int r = 0; r < rows + entries + seconds; r++) \{
-        isnan(results[r]) ? puts("none") : printf("%.17g\\n", results[r]);
-      }
-    }
-  }
+  double @_relu(double u) \{ return u > 0 ? u : 0; }
+  double @_cap(double u) \{ return u * fabs(u); }
+  double @_size(double u) \{ return fabs(u); }
+  double @_step(double u) \{ return u > 0; }
+  double @_toll(double u) \{ return u > 1 ? 2 * u : u; }
+  double @_bill(double u) \{ return u > 1 ? u * u - 0.5 : u * u / 2; }
+  double @_knee(double u) \{ return u > 0 ? u : 0; }
+  double @_area(double u) \{ return u > 0 ? u * u / 2 : 0; }
+  double @_parallel(double a, double b) \{ return a * b / (a + b); }
   """
+
+// A fused multiply and add would round differently, and so break ties differently.
+const program = Program {
+  source: "tmp/random.c",
+  compile: "cc -std=c99 -ffp-contract=off -Wall -Werror -o tmp/random tmp/random.c -lm",
+  start: "tmp/random",
+  functions,
+}
 
 fn user_function(name: Str, arguments: [F64]) -> F64? {
   match (name, arguments) {
@@ -49,71 +44,33 @@ fn user_function(name: Str, arguments: [F64]) -> F64? {
   }
 }
 
-fn expected_results(found: Table, x: F64, y: F64) -> List<F64?> {
-  var at = found.at(Map.of_pairs([("x", x), ("y", y)]), user_function), results = List<F64?>()
-  for output in found.outputs {
-    results.push(at.value(output.name) catch slopes.EvaluationError.not_finite { none })
-  }
-
-  for entry in found.entries {
-    answer = at.slope_of(entry) catch slopes.EvaluationError.not_finite { :undefined }
-    results.push(if answer is :value(slope) { slope } else { none })
-  }
-
-  for entry in found.second_entries {
-    answer = at.second_slope_of(entry) catch slopes.EvaluationError.not_finite { :undefined }
-    results.push(if answer is :value(slope) { slope } else { none })
-  }
-
-  results
-}
-
-fn agrees(line: Str, expected: F64?) -> Bool {
-  number = expected else return line == "none"
-  line.to_float() is some(printed) and printed.is_near(number, 1e-9 * (1.0 + number.abs()))
+fn random_model(seed: Size) -> Text {
+  var generator = Generator.new(u64(seed), is_rational: seed % 2 == 0)
+  written_model(generator.model(1 + seed / 2 % 4))
 }
 
 fn main() {
-  var models = List<(Text, Table)>(), code = "", calls = ""
+  var tables = List<Table>()
   for seed in 0..model_count {
-    var generator = Generator.new(u64(seed), is_rational: seed % 2 == 0)
-    text = written_model(generator.model(1 + seed / 2 % 4))
-    found = slopes.differentiate(slopes.parse("{templates}; {text}"), ["x", "y"], second_slopes: [
-      "f", "h", "k",
-    ])
-    code.add("{found.c_code("m{seed}")}FUNCTIONS(m{seed})\n")
-    sizes = "{found.outputs.size}, {found.entries.size}, {found.second_entries.size}"
-    calls.add("  run(m{seed}, {sizes});\n")
-    models.push((text, found))
+    model = slopes.parse("{templates}; {random_model(seed)}")
+    tables.push(slopes.differentiate(model, ["x", "y"], second_slopes: ["f", "h", "k"]))
   }
 
-  io.make_folders("tmp")
-  io.save("tmp/random.c", "#include <math.h>\n{functions}\n{code}int main(void) \{\n{calls}}\n")
-
-  // A fused multiply and add would round differently, and so break ties differently.
-  _ = exec.output("cc -std=c99 -Wall -Werror -ffp-contract=off -o tmp/random tmp/random.c -lm")
-  lines = exec.output("tmp/random").lines().map(line => "{line}")
-
-  var position = 0, at_finite_inputs = 0, numbers = 0
-  for (text, found) in models {
-    for x in coordinates {
-      for y in coordinates {
-        for index, expected in expected_results(found, x, y) {
-          line = lines[position]
-          if not agrees(line, expected) {
-            panic("{text}: at {x}, {y}, result {index} is {line} in C")
-          }
-
-          position += 1
-          if not x.is_finite() or not y.is_finite() { continue }
-          at_finite_inputs += 1
-          if expected is not none { numbers += 1 }
-        }
+  points = coordinates.flat_map(x => coordinates.map(y => (x, y)))
+  var at_finite_inputs = 0, numbers = 0
+  for seed, from_c in program.run(tables, points.map(((x, y)) => "{x}, {y}")) {
+    for position, (x, y) in points {
+      expected = own_results(tables[seed], floats(x, y), user_function, may_overflow: true)
+      if not agrees(from_c[position], expected, number => 1e-9 * (1.0 + number.abs())) {
+        panic("{random_model(seed)}: at {x}, {y}, C gives {results_text(from_c[position])}")
       }
+
+      if not x.is_finite() or not y.is_finite() { continue }
+      at_finite_inputs += expected.size
+      numbers += expected.count(result => result is not none)
     }
   }
 
-  if position != lines.size { panic("the C code printed too much") }
   if numbers < at_finite_inputs / 2 {
     panic("only {numbers} of the {at_finite_inputs} results at finite inputs are numbers")
   }
