@@ -11,6 +11,7 @@ import ./graph { TermId }
 import ./motion { Motion }
 import ./rules { Link, Node, NodeId }
 import ./share { Share, no_share }
+import ./slope_rules { muted }
 import ./switches { Switches }
 import ./walks { reached }
 
@@ -116,7 +117,7 @@ fn Pair.chosen(self, edit b: Builder, when: TermId, taken: NodeId?, otherwise: N
 fn Pair.chain_slope(self, edit b: Builder, id: NodeId, links: [Link]) -> Share {
   var total = no_share
   for position, link in links {
-    if @first.slope(link.operand).moving is none { continue }
+    if @first.slope(link.operand).bare is none { continue }
 
     total = total.plus(edit b, @change_in_partial(edit b, id, links, position))
     total = total.plus(edit b, @change_in_operand(edit b, id, link))
@@ -142,7 +143,7 @@ fn Pair.change_in_partial(
 
   var total = no_share
   for other, link in links {
-    if @second.slope(link.operand).moving is none { continue }
+    if @second.slope(link.operand).bare is none { continue }
 
     factor = second_partial(edit b, curve, node.value, position, other)
     total = total.plus(edit b, @crossed(edit b, id, factor, operand, link.operand))
@@ -155,13 +156,14 @@ fn Pair.change_in_operand(self, edit b: Builder, id: NodeId, link: Link) -> Shar
   inner = @slope(link.operand)
   if inner.amount == zero { return no_share }
 
-  partial = @first.muted(edit b, link).partial else panic("the first slope needed this partial")
-  still = @either_still(edit b, id, link.operand, link.operand)
+  partial = muted(edit b, link, @first.stillness(link.mute?.other)).partial
+    else panic("the first slope needed this partial")
+  vanishes = @either_vanishes(edit b, id, link.operand, link.operand)
   if @nodes[Int(id)].shape is not :chain(_, :product) or @switches.is_polynomial(id) {
-    return inner.times(edit b, partial, still)
+    return inner.times(edit b, partial, vanishes)
   }
 
-  @change_in_factor(edit b, id, link.operand, partial, still)
+  @change_in_factor(edit b, id, link.operand, partial, vanishes)
 }
 
 // Returns one side's second slope, times the other side. Either of those may have no value, so no
@@ -172,7 +174,7 @@ fn Pair.change_in_factor(
   id: NodeId,
   side: NodeId,
   other: TermId,
-  still: TermId,
+  vanishes: TermId,
 ) -> Share {
   var off = nowhere
   for each in @switches.of(id) {
@@ -182,13 +184,13 @@ fn Pair.change_in_factor(
 
   inner = @slope(side)
   unswitched = @unswitched_stillness(edit b, side)
-  if b.is_leaf(other) or (still == unswitched and off == nowhere) {
+  if b.is_leaf(other) or (vanishes == unswitched and off == nowhere) {
     return inner.times(edit b, other, unswitched).switched_off(edit b, off)
   }
 
   // The side's second slope is 0 wherever it's still, and may not need all its factors.
   var unless = if inner.unless == unswitched { nowhere } else { inner.unless }
-  if still != unswitched {
+  if vanishes != unswitched {
     unless = b.either(unless, @switches.is_zero(edit b, inner.amount))
   }
 
@@ -198,16 +200,16 @@ fn Pair.change_in_factor(
 
 // Returns the factor, times u's slope in the first variable, times v's in the second.
 fn Pair.crossed(self, edit b: Builder, id: NodeId, factor: TermId, u: NodeId, v: NodeId) -> Share {
-  by_first = @first.slope(u).moving else return no_share
-  by_second = @second.slope(v).moving else return no_share
+  by_first = @first.slope(u).bare else return no_share
+  by_second = @second.slope(v).bare else return no_share
   Share {
     amount: b.multiply(factor, b.multiply(by_first, by_second)),
-    unless: @either_still(edit b, id, u, v),
+    unless: @either_vanishes(edit b, id, u, v),
   }
 }
 
 // Returns the test that the node can leave out u for the first variable, or else v for the second.
-fn Pair.either_still(self, edit b: Builder, id: NodeId, u: NodeId, v: NodeId) -> TermId {
+fn Pair.either_vanishes(self, edit b: Builder, id: NodeId, u: NodeId, v: NodeId) -> TermId {
   if @switches.is_polynomial(id) { return nowhere }
 
   (by_first, by_second) = (@first.vanishing(u), @second.vanishing(v))

@@ -6,7 +6,7 @@ import ./meaning { Values }
 import ./ratio { Ratio }
 
 // A number that's 0 where the test `unless` holds, and `amount` elsewhere. The test is kept apart,
-// so that a chain of operations on a still part needs it only once, at its end. Like the amount, it
+// so that a chain of operations on such a part needs it only once, at its end. Like the amount, it
 // may be undefined wherever the second slope is ruled out.
 pub data Share { amount: TermId, unless: TermId = nowhere }
 
@@ -55,27 +55,27 @@ pub fn Share.switched_off(self, edit b: Builder, off: TermId) -> Share {
   Share { ..self, unless: b.either(off, @unless) }
 }
 
-// The share has to be 0 where `still` holds. The factor may be undefined there, so 0 times it won't
-// do, unless it's just a number or a variable.
-pub fn Share.times(self, edit b: Builder, factor: TermId, still: TermId) -> Share {
+// The share has to be 0 where `vanishes` holds. The factor may be undefined there, so 0 times it
+// won't do, unless it's just a number or a variable.
+pub fn Share.times(self, edit b: Builder, factor: TermId, vanishes: TermId) -> Share {
   claim every at: Values {
-    if at.fit(b.graph) and at.truth(still) == true and @at(at) == Ratio.whole(0) {
+    if at.fit(b.graph) and at.truth(vanishes) == true and @at(at) == Ratio.whole(0) {
       result.at(at) == Ratio.whole(0)
     }
   }
 
   claim every at: Values {
     if at.fit(b.graph)
-        and at.truth(still) == false
+        and at.truth(vanishes) == false
         and @at(at) is some(x)
         and at.number(factor) is some(y) {
       result.at(at) == y.times(x)
     }
   }
 
-  if @unless == still or b.is_leaf(factor) {
+  if @unless == vanishes or b.is_leaf(factor) {
     return Share { ..self, amount: b.multiply(factor, @amount) }
   }
 
-  Share { amount: b.multiply(factor, @formula(edit b)), unless: still }
+  Share { amount: b.multiply(factor, @formula(edit b)), unless: vanishes }
 }
