@@ -8,8 +8,8 @@
 import ./builder { Builder, everywhere, nowhere }
 import ./graph { TermId }
 import ./motion { Motion }
-import ./rules { Node, NodeId }
-import ./switches { Switches }
+import ./plan { Plan }
+import ./rules { NodeId }
 
 // Each split doubles the work for a variable.
 const max_splits = 3
@@ -23,13 +23,7 @@ pub fn usual_limit(variable_count: Size) -> Size? {
 // An output's slope is `formula` wherever `smooth` holds.
 pub data Found { formula: TermId, smooth: TermId }
 
-pub data Mover {
-  nodes: [Node],
-  switches: Switches,
-  outputs: Set<NodeId>,
-  needs_slope: List<Bool>,
-  max_uses: Size?,
-}
+pub data Mover { plan: Plan, max_uses: Size? }
 
 // Takes the nodes that mention the variable, in order.
 pub fn Mover.slopes(self, edit b: Builder, moving: [NodeId]) -> Map<NodeId, Found> {
@@ -50,19 +44,21 @@ fn Mover.assuming(
   var motion = Motion.new(max_uses)
   var found = Map<NodeId, Found>()
   for id in moving {
-    motion.work_out(edit b, @switches, id, @nodes[Int(id)].shape, @needs_slope[Int(id)])
-    if assumed.get(id) is some(is_still) { motion.assume(edit b, id, is_still) }
-    if @outputs.has(id) {
-      slope = motion.finished_slope(edit b, id)
+    motion.work_out(edit b, @plan, id, @plan.switches.of(id))
+    if assumed.get(id) is some(is_still) { motion.layers.assume(edit b, id, is_still) }
+    if @plan.roots.has(id) {
+      slope = motion.slope(edit b, id)
       found[id] = Found { formula: slope.formula, smooth: slope.smooth }
     }
 
-    base = motion.take_overused() else continue
+    base = motion.layers.uses.take_overused() else continue
     uses = @where_used(edit b, moving, base) else continue
     if assumed.size == max_splits { return none }
 
+    still = motion.layers.nearby(edit b, base).still
+
     // allow(may-not-terminate): Each split assumes one more node.
-    return @by_cases(edit b, moving, copy assumed, base, motion.stillness(base), uses)
+    return @by_cases(edit b, moving, copy assumed, base, still, uses)
   }
 
   found
@@ -98,7 +94,7 @@ fn Mover.by_cases(
 fn Mover.where_used(self, edit b: Builder, moving: [NodeId], base: NodeId) -> Map<NodeId, TermId>? {
   var uses = Map.of_pairs([(base, everywhere)])
   for id in moving[moving.partition_point(each => each <= base)..] {
-    shape = @nodes[Int(id)].shape
+    shape = @plan.nodes[Int(id)].shape
     var used = nowhere
     if shape is :branch(test, holds, taken, otherwise) {
       sides = [taken, otherwise].map(side => uses.get(side else return nowhere) else nowhere)

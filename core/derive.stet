@@ -2,6 +2,7 @@
 
 part second_order, derive_specs
 
+import ./axis { Axis }
 import ./builder { Builder }
 import ./cases { Mover }
 import ./joins { Joins }
@@ -9,12 +10,12 @@ import ./mentions { Marks, are_mentions, output_names }
 import ./model { Definition, Model }
 import ./motion { Motion }
 import ./pair { Pair, SlopeFormulas }
+import ./plan { Plan }
 import ./problem { MissingSlope, ModelError }
 import ./rules { Node, NodeId }
 import ./slope_table { Entry, Output, SecondEntry, SecondSlopes, Table, has_cell }
 import ./source { Source }
-import ./switches { Switches }
-import ./walks { parts_of, reached }
+import ./walks { parts_of }
 
 // Builds the partial derivatives of the model's outputs in these variables. Any other variable is
 // held constant. The outputs that are named in `second_slopes` get those too.
@@ -45,13 +46,8 @@ pub fn differentiate(model: Model, variables: [Text], second_slopes: [Text] = []
 
   users = users_of(source.nodes)
   rows = rows_of(source)
-  mover = Mover {
-    nodes: source.nodes,
-    switches: Switches.new(edit source.terms, source.nodes, source.has_variable),
-    outputs: Set.of(rows.keys()),
-    needs_slope: followed_from(source.nodes, rows.keys()),
-    max_uses: cases.usual_limit(variables.size),
-  }
+  plan = Plan.new(edit source.terms, source.nodes, source.has_variable, rows.keys())
+  mover = Mover { plan, max_uses: cases.usual_limit(variables.size) }
 
   var entries = List<Entry>()
   for column, name in variables {
@@ -97,7 +93,7 @@ fn column_entries(
   for id in moving {
     in_rows = rows.get(id) else continue
     slope = slopes.get(id) else panic("each output that moves has a slope")
-    condition = terms.both(mover.nodes[Int(id)].defined, slope.smooth)
+    condition = terms.both(mover.plan.nodes[Int(id)].defined, slope.smooth)
     entries.append(in_rows.map(row => Entry { row, column, formula: slope.formula, condition }))
   }
 
@@ -141,12 +137,6 @@ fn used_by_outputs(source: Source) -> List<Bool> {
   }
 
   is_used
-}
-
-// Says of each node whether its slope goes into one of the roots'.
-fn followed_from(nodes: [Node], roots: [NodeId]) -> List<Bool> {
-  followed = reached(roots, id => nodes[Int(id)].shape.followed())
-  List.filled_by(nodes.size, position => followed.has(NodeId(position)))
 }
 
 // Says of each node whether it mentions any of the variables.

@@ -5,13 +5,14 @@
 
 part pair_edges
 
+import ./axis { Axis }
 import ./builder { Builder, everywhere, nowhere, one, zero }
 import ./curves { second_partial }
 import ./graph { TermId }
-import ./motion { Motion }
+import ./plan { Plan }
 import ./rules { Link, Node, NodeId }
 import ./share { Share, no_share }
-import ./slope_rules { muted }
+import ./slope_rules { Response, muted }
 import ./switches { Switches }
 import ./walks { reached }
 
@@ -23,8 +24,8 @@ pub type Pair {
   nodes: [Node],
   switches: read Switches,
   formulas: read SlopeFormulas,
-  first: Motion,
-  second: Motion,
+  first: Axis,
+  second: Axis,
   slopes: Map<NodeId, Share> = Map(),
   // A need that's met everywhere is left out.
   needs: Map<(NodeId, Level), TermId> = Map(),
@@ -33,24 +34,16 @@ pub type Pair {
 // Works out these outputs, given what happens as each variable moves alone.
 pub fn Pair.new(
   edit b: Builder,
-  nodes: [Node],
-  switches: Switches,
+  plan: Plan,
   formulas: SlopeFormulas,
   outputs: [NodeId],
-  first: Frozen<Motion>,
-  second: Frozen<Motion>,
+  take first: Axis,
+  take second: Axis,
   is_mixed: Bool,
 ) -> Pair {
-  var pair = Pair {
-    nodes,
-    switches,
-    formulas,
-    first: Motion.over(first),
-    second: Motion.over(second),
-  }
-
+  var pair = Pair { nodes: plan.nodes, switches: plan.switches, formulas, first, second }
   parts = pair.shared_parts(outputs, part => pair.looked_at(part))
-  if is_mixed { pair.rework(edit b, parts) }
+  if is_mixed { pair.rework(edit b, plan, parts) }
 
   // A call's slope formulas can come after it, so they're finished before it needs them.
   for id in parts {
@@ -58,7 +51,7 @@ pub fn Pair.new(
     pair.note_need(edit b, id, :has_slopes)
   }
 
-  for id in pair.shared_parts(outputs, part => nodes[Int(part)].shape.followed()) {
+  for id in pair.shared_parts(outputs, part => plan.nodes[Int(part)].shape.followed()) {
     pair.note_need(edit b, id, :has_second_slopes)
     pair.slopes[id] = pair.find_slope(edit b, id)
   }
@@ -75,18 +68,19 @@ fn Pair.shared_parts(self, outputs: [NodeId], next: fn(NodeId) -> List<NodeId>) 
 
 // Only these parts can differ from when each variable moves alone. In any other that mentions one
 // of them, every factor is still for the other.
-fn Pair.rework(edit self, edit b: Builder, parts: [NodeId]) {
-  start = parts.find_where(id => @first.has_switch(id) or @second.has_switch(id)) else return
+fn Pair.rework(edit self, edit b: Builder, plan: Plan, parts: [NodeId]) {
+  start = parts.find_where(
+    id => @first.motion.layers.has_switch(id) or @second.motion.layers.has_switch(id)
+  ) else return
   for id in parts[start..] {
-    shape = @nodes[Int(id)].shape
-    @first.rework(edit b, @switches, id, shape, edit @second)
-    @second.rework(edit b, @switches, id, shape, edit @first)
+    @first.rework(edit b, plan, id, edit @second)
+    @second.rework(edit b, plan, id, edit @first)
   }
 }
 
-// Returns the test that the node is still for either variable, which needs no factor's value.
-fn Pair.unswitched_stillness(self, edit b: Builder, id: NodeId) -> TermId {
-  b.either(@first.unswitched_stillness(id), @second.unswitched_stillness(id))
+// Returns the test that the node has unswitched stillness for at least one of the variables.
+fn Pair.unswitched_for_either(edit self, edit b: Builder, id: NodeId) -> TermId {
+  b.either(@first.unswitched_stillness(edit b, id), @second.unswitched_stillness(edit b, id))
 }
 
 // Returns the node's second slope, which means something only where its condition holds.
@@ -96,8 +90,8 @@ pub fn Pair.formula(self, edit b: Builder, id: NodeId?) -> TermId {
 
 fn Pair.slope(self, id: NodeId) -> Share { @slopes.get(id) else no_share }
 
-fn Pair.find_slope(self, edit b: Builder, id: NodeId) -> Share {
-  if @first.is_flat(id) or @second.is_flat(id) { return no_share }
+fn Pair.find_slope(edit self, edit b: Builder, id: NodeId) -> Share {
+  if @first.motion.layers.is_flat(id) or @second.motion.layers.is_flat(id) { return no_share }
 
   match @nodes[Int(id)].shape {
     :constant | :variable(_) | :plateau(_, _) => no_share
@@ -114,10 +108,10 @@ fn Pair.chosen(self, edit b: Builder, when: TermId, taken: NodeId?, otherwise: N
 
 // The slope in the first variable adds up each operand's slope times the partial derivative in it.
 // Both of those change as the second variable moves.
-fn Pair.chain_slope(self, edit b: Builder, id: NodeId, links: [Link]) -> Share {
+fn Pair.chain_slope(edit self, edit b: Builder, id: NodeId, links: [Link]) -> Share {
   var total = no_share
   for position, link in links {
-    if @first.slope(link.operand).bare is none { continue }
+    if @first.motion.bare_slope(link.operand) is none { continue }
 
     total = total.plus(edit b, @change_in_partial(edit b, id, links, position))
     total = total.plus(edit b, @change_in_operand(edit b, id, link))
@@ -127,7 +121,7 @@ fn Pair.chain_slope(self, edit b: Builder, id: NodeId, links: [Link]) -> Share {
 }
 
 fn Pair.change_in_partial(
-  self,
+  edit self,
   edit b: Builder,
   id: NodeId,
   links: [Link],
@@ -143,7 +137,7 @@ fn Pair.change_in_partial(
 
   var total = no_share
   for other, link in links {
-    if @second.slope(link.operand).bare is none { continue }
+    if @second.motion.bare_slope(link.operand) is none { continue }
 
     factor = second_partial(edit b, curve, node.value, position, other)
     total = total.plus(edit b, @crossed(edit b, id, factor, operand, link.operand))
@@ -152,11 +146,11 @@ fn Pair.change_in_partial(
   total
 }
 
-fn Pair.change_in_operand(self, edit b: Builder, id: NodeId, link: Link) -> Share {
+fn Pair.change_in_operand(edit self, edit b: Builder, id: NodeId, link: Link) -> Share {
   inner = @slope(link.operand)
   if inner.amount == zero { return no_share }
 
-  partial = muted(edit b, link, @first.stillness(link.mute?.other)).partial
+  partial = muted(edit b, link, @first.stillness(edit b, link.mute?.other)).partial
     else panic("the first slope needed this partial")
   vanishes = @either_vanishes(edit b, id, link.operand, link.operand)
   if @nodes[Int(id)].shape is not :chain(_, :product) or @switches.is_polynomial(id) {
@@ -169,7 +163,7 @@ fn Pair.change_in_operand(self, edit b: Builder, id: NodeId, link: Link) -> Shar
 // Returns one side's second slope, times the other side. Either of those may have no value, so no
 // test here needs one before the share itself would.
 fn Pair.change_in_factor(
-  self,
+  edit self,
   edit b: Builder,
   id: NodeId,
   side: NodeId,
@@ -179,11 +173,15 @@ fn Pair.change_in_factor(
   var off = nowhere
   for each in @switches.of(id) {
     if each.rest != side or @switches.is_polynomial(side) { continue }
-    off = b.all([@first.stillness(each.factor), @second.stillness(each.factor), each.is_zero])
+    off = b.all([
+      @first.stillness(edit b, each.factor),
+      @second.stillness(edit b, each.factor),
+      each.is_zero,
+    ])
   }
 
   inner = @slope(side)
-  unswitched = @unswitched_stillness(edit b, side)
+  unswitched = @unswitched_for_either(edit b, side)
   if b.is_leaf(other) or (vanishes == unswitched and off == nowhere) {
     return inner.times(edit b, other, unswitched).switched_off(edit b, off)
   }
@@ -199,9 +197,16 @@ fn Pair.change_in_factor(
 }
 
 // Returns the factor, times u's slope in the first variable, times v's in the second.
-fn Pair.crossed(self, edit b: Builder, id: NodeId, factor: TermId, u: NodeId, v: NodeId) -> Share {
-  by_first = @first.slope(u).bare else return no_share
-  by_second = @second.slope(v).bare else return no_share
+fn Pair.crossed(
+  edit self,
+  edit b: Builder,
+  id: NodeId,
+  factor: TermId,
+  u: NodeId,
+  v: NodeId,
+) -> Share {
+  by_first = @first.motion.bare_slope(u) else return no_share
+  by_second = @second.motion.bare_slope(v) else return no_share
   Share {
     amount: b.multiply(factor, b.multiply(by_first, by_second)),
     unless: @either_vanishes(edit b, id, u, v),
@@ -209,18 +214,19 @@ fn Pair.crossed(self, edit b: Builder, id: NodeId, factor: TermId, u: NodeId, v:
 }
 
 // Returns the test that the node can leave out u for the first variable, or else v for the second.
-fn Pair.either_vanishes(self, edit b: Builder, id: NodeId, u: NodeId, v: NodeId) -> TermId {
+fn Pair.either_vanishes(edit self, edit b: Builder, id: NodeId, u: NodeId, v: NodeId) -> TermId {
   if @switches.is_polynomial(id) { return nowhere }
 
-  (by_first, by_second) = (@first.vanishing(u), @second.vanishing(v))
+  (by_first, by_second) =
+    (@first.motion.response(edit b, u).vanishing(), @second.motion.response(edit b, v).vanishing())
 
   // A call's slope formula is only sure to be defined where its argument moves.
   needs_motion = @nodes[Int(id)].shape is :call(_, _, _) and @nodes[Int(v)].defined != everywhere
-  plain_first = @first.unswitched_stillness(u)
+  plain_first = @first.unswitched_stillness(edit b, u)
   if needs_motion or by_first == plain_first { return b.either(by_first, by_second) }
 
   // A factor of u may have no value, so it's only looked at if it has to be.
-  unswitched = @second.unswitched_stillness(v)
+  unswitched = @second.unswitched_stillness(edit b, v)
   soonest = if b.cannot_fail(plain_first) { b.either(plain_first, unswitched) } else { unswitched }
   first_tests = b.either(soonest, by_first)
   if by_second == unswitched { first_tests } else { b.either(first_tests, by_second) }

@@ -15,12 +15,17 @@ type Level =
   | has_second_slopes
 
 // Returns the test that the node is defined, and that its second slope is its formula.
-pub fn Pair.condition(self, edit b: Builder, id: NodeId) -> TermId {
+pub fn Pair.condition(edit self, edit b: Builder, id: NodeId) -> TermId {
   b.all([@nodes[Int(id)].defined, @has_both_slopes(edit b, id), @need(id, :has_second_slopes)])
 }
 
-fn Pair.has_both_slopes(self, edit b: Builder, id: NodeId) -> TermId {
-  b.both(@first.slope(id).smooth, @second.slope(id).smooth)
+fn Pair.has_both_slopes(edit self, edit b: Builder, id: NodeId) -> TermId {
+  (first, second) = @responses(edit b, id)
+  b.both(first.slope.smooth, second.slope.smooth)
+}
+
+fn Pair.responses(edit self, edit b: Builder, id: NodeId) -> (Response, Response) {
+  (@first.motion.response(edit b, id), @second.motion.response(edit b, id))
 }
 
 // Returns what the node needs, to be at this level.
@@ -89,11 +94,11 @@ fn Pair.product_need(
   for each in @switches.of(id) {
     if not @mentions_either(each.rest) { continue }
 
-    off = b.both(@stillness(edit b, each.factor), each.is_zero)
+    off = b.both(@still_for_both(edit b, each.factor), each.is_zero)
     is_needed = if b.cannot_fail(off) {
       everywhere
     } else if level is :has_second_slopes and @slope(each.rest).amount != zero {
-      b.opposite(@unswitched_stillness(edit b, each.rest))
+      b.opposite(@unswitched_for_either(edit b, each.rest))
     } else {
       nowhere
     }
@@ -104,7 +109,6 @@ fn Pair.product_need(
 
   // The factors' own needs can only be tested where they have first slopes.
   for side in @nodes[Int(id)].shape.operands() {
-    @settle(edit b, side)
     early = b.either(early, b.both(b.opposite(@has_both_slopes(edit b, side)), late))
   }
 
@@ -123,7 +127,7 @@ fn Pair.power_need(
   if level is :continuous and b.is_never_negative(base) { return everywhere }
 
   has_still_operand =
-    b.either(@stillness(edit b, links[1].operand), @stillness(edit b, links[0].operand))
+    b.either(@still_for_both(edit b, links[1].operand), @still_for_both(edit b, links[0].operand))
   b.either(has_still_operand, b.compare(base, :unequal, zero))
 }
 
@@ -140,15 +144,18 @@ fn Pair.call_need(
     if not @mentions_either(link.operand) { continue }
 
     own = @template_need(edit b, link, @formulas.get((id, position)), level)
-    need =
-      b.all([need, @need(link.operand, level), b.excused(@stillness(edit b, link.operand), own)])
+    need = b.all([
+      need,
+      @need(link.operand, level),
+      b.excused(@still_for_both(edit b, link.operand), own),
+    ])
   }
 
   if level is :continuous { return need }
 
   // The first slopes have to exist nearby, and a test such as `u >= 0` needn't hold there.
   is_inside = @keeps_answer(edit b, smooth, true)
-  b.both(need, b.excused(@stillness(edit b, id), is_inside))
+  b.both(need, b.excused(@still_for_both(edit b, id), is_inside))
 }
 
 // Returns what a call needs of its template, where this argument moves.
@@ -195,17 +202,10 @@ fn Pair.keeps_answer(edit self, edit b: Builder, test: NodeId, answer: Bool) -> 
 // Returns the test that the node is continuous in each variable, and has what it needs at this
 // level.
 fn Pair.steadiness(edit self, edit b: Builder, id: NodeId, level: Level) -> TermId {
-  @settle(edit b, id)
-  b.all([@first.continuity(id), @second.continuity(id), @need(id, level)])
+  (first, second) = @responses(edit b, id)
+  b.all([first.continuous, second.continuous, @need(id, level)])
 }
 
-// Returns the test that the node is still for both variables.
-fn Pair.stillness(edit self, edit b: Builder, id: NodeId) -> TermId {
-  @settle(edit b, id)
-  b.both(@first.stillness(id), @second.stillness(id))
-}
-
-fn Pair.settle(edit self, edit b: Builder, id: NodeId) {
-  @first.settle(edit b, id)
-  @second.settle(edit b, id)
+fn Pair.still_for_both(edit self, edit b: Builder, id: NodeId) -> TermId {
+  b.both(@first.stillness(edit b, id), @second.stillness(edit b, id))
 }

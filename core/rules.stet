@@ -102,6 +102,16 @@ pub fn Shape.followed(self) -> List<NodeId> {
   }
 }
 
+// This is `followed().any(…)` without making the list, for what runs for each node and variable.
+pub fn Shape.follows_any(self, is_wanted: fn(NodeId) -> Bool) -> Bool {
+  match self {
+    :chain(links, _) | :call(_, links, _) => links.any(link => is_wanted(link.operand))
+    :branch(_, _, taken, otherwise) =>
+      [taken, otherwise].any(side => is_wanted(side else return false))
+    else => @followed().any(is_wanted)
+  }
+}
+
 pub fn sum(edit b: Builder, u: Operand, v: Operand) -> Node {
   claim result.shape.operand_list() == [u.node, v.node]
   claim every at: Values {

@@ -18,8 +18,7 @@ fn named_rows(source: Source, names: [Text]) -> List<Size> fails ModelError {
 data Reading {
   formulas: SlopeFormulas,
   // The named outputs, and those formulas.
-  roots: Set<NodeId>,
-  needs_slope: List<Bool>,
+  roots: List<NodeId>,
   missing: Set<MissingSlope>,
 }
 
@@ -42,12 +41,7 @@ fn read_for_second_slopes(edit source: Source, variables: [Text], rows: [Size]) 
   roots = outputs + formulas.values()
   used = parts_of(source.nodes, roots)
   is_used = List.filled_by(source.nodes.size, position => used.has(NodeId(position)))
-  Reading {
-    formulas,
-    roots: Set.of(roots),
-    needs_slope: followed_from(source.nodes, roots),
-    missing: missing_slopes(source, variables, is_used),
-  }
+  Reading { formulas, roots, missing: missing_slopes(source, variables, is_used) }
 }
 
 fn second_slopes_of(edit source: Source, variables: [Text], rows: [Size]) -> SecondSlopes
@@ -66,46 +60,35 @@ fn second_slopes_of(edit source: Source, variables: [Text], rows: [Size]) -> Sec
     outputs.get_or_insert(source.outputs[row].1.node, []).push(row)
   }
 
-  switches = Switches.new(edit source.terms, source.nodes, source.has_variable)
-  entries = second_entries(edit source.terms, source.nodes, switches, reading, outputs, columns)
+  plan = Plan.new(edit source.terms, source.nodes, source.has_variable, reading.roots)
+  entries = second_entries(edit source.terms, plan, reading.formulas, outputs, columns)
   SecondSlopes { rows, entries }
 }
 
 // Returns the entries, given the rows of the outputs' nodes and the columns of the variables'.
 fn second_entries(
   edit terms: Builder,
-  nodes: [Node],
-  switches: Switches,
-  reading: Reading,
+  plan: Plan,
+  formulas: SlopeFormulas,
   rows: Map<NodeId, List<Size>>,
   columns: Map<NodeId, Size>,
 ) -> List<SecondEntry> {
+  nodes = plan.nodes
   joins = Joins.new(nodes, rows.keys(), columns.keys())
   users = users_of(nodes)
 
-  var motions = Map<NodeId, Frozen<Motion>>(), waiting = copy columns, entries = List<SecondEntry>()
+  var axes = Map<NodeId, Axis>(), waiting = copy columns, entries = List<SecondEntry>()
   for variable, earlier in columns {
     for (other, outputs) in joins.partners(nodes, variable, id => waiting.has(id)) {
       for id in [variable, other] {
-        if not motions.has(id) {
-          motion = motion_of(edit terms, nodes, switches, mentioning(users, id), reading)
-          motions[id] = Frozen.of(motion)
-        }
+        if not axes.has(id) { axes[id] = axis_of(edit terms, plan, mentioning(users, id)) }
       }
 
-      first = motions.get(variable) else panic("it's been moved")
-      second = motions.get(other) else panic("it's been moved")
+      first = axes.get(variable) else panic("it's been moved")
+      second = axes.get(other) else panic("it's been moved")
       later = columns.get(other) else panic("a partner is one of the variables")
-      pair = Pair.new(
-        edit terms,
-        nodes,
-        switches,
-        reading.formulas,
-        outputs,
-        first,
-        second,
-        is_mixed: other != variable,
-      )
+      var pair =
+        Pair.new(edit terms, plan, formulas, outputs, first, second, is_mixed: other != variable)
       for output in outputs {
         formula = pair.formula(edit terms, output)
         condition = pair.condition(edit terms, output)
@@ -117,26 +100,19 @@ fn second_entries(
 
     // All of this variable's pairs are done.
     _ = waiting.swap_remove(variable)
-    _ = motions.swap_remove(variable)
+    _ = axes.swap_remove(variable)
   }
 
   entries
 }
 
 // Moves one variable, given the nodes that mention it, in order.
-fn motion_of(
-  edit terms: Builder,
-  nodes: [Node],
-  switches: Switches,
-  moving: [NodeId],
-  reading: Reading,
-) -> Motion {
+fn axis_of(edit terms: Builder, plan: Plan, moving: [NodeId]) -> Axis {
   var motion = Motion.new()
   for id in moving {
-    motion.work_out(edit terms, switches, id, nodes[Int(id)].shape, reading.needs_slope[Int(id)])
-    if reading.roots.has(id) { motion.settle(edit terms, id) }
+    motion.work_out(edit terms, plan, id, plan.switches.of(id))
+    if plan.roots.has(id) { motion.layers.settle(edit terms, id) }
   }
 
-  motion.note_unswitched(edit terms, nodes, moving)
-  motion
+  Axis.new(edit terms, plan, motion, moving)
 }

@@ -82,15 +82,14 @@ pub fn Parts.slope(self, edit b: Builder, shape: Shape, whole: Whole) -> Slope {
 // Works out where a slope vanishes as its stillness is worked out, if an operand makes those
 // differ.
 fn Parts.find_vanishing(self, edit b: Builder, shape: Shape, off: TermId) -> TermId? {
-  operands = shape.followed()
-  if operands.all(operand => @of(operand).slope.vanishes is none) { return none }
+  if not shape.follows_any(operand => @of(operand).slope.vanishes is not none) { return none }
 
   match shape {
     :branch(_, holds, taken, otherwise) =>
       b.choose_test(holds, @of(taken).vanishing(), @of(otherwise).vanishing())
     // Its own test needs the values of both sides.
     :extreme(_, _, _) => none
-    else => b.excused(b.all(operands.map(operand => @of(operand).vanishing())), off)
+    else => b.excused(b.all(shape.followed().map(operand => @of(operand).vanishing())), off)
   }
 }
 

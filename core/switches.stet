@@ -1,13 +1,19 @@
 // Finds the factors that can switch a product off, and the tests that they're 0. Nothing here
 // depends on which variable is moving.
 
-import ./builder { Builder, nowhere }
+import ./builder { Builder, everywhere, nowhere }
 import ./graph { TermId }
 import ./rules { Link, Node, NodeId, Shape }
 import ./walks { parts_of }
 
 // Where `factor` is still and `is_zero` holds, a product doesn't depend on its other side, `rest`.
-pub data Switch { factor: NodeId, is_zero: TermId, rest: NodeId }
+pub data Switch {
+  factor: NodeId,
+  is_zero: TermId,
+  rest: NodeId,
+  // For a second slope, where the factor is still for the other variable, as it has to be too.
+  partner_still: TermId = everywhere,
+}
 
 pub type Switches {
   polynomials: List<Bool> = [],
@@ -15,8 +21,6 @@ pub type Switches {
   // The bases of the divisors and the negative powers.
   divisors: Set<TermId> = Set(),
 }
-
-pub fn Switches.empty() -> Switches { Switches {} }
 
 // `has_variable` says of each node whether it's made from any variable.
 pub fn Switches.new(edit b: Builder, nodes: [Node], has_variable: [Bool]) -> Switches {
