@@ -7,12 +7,17 @@ import ./layers { Layers }
 import ./motion { Motion }
 import ./plan { Plan }
 import ./rules { NodeId }
+import ./sweep { Sweep }
 import ./switches { Switch }
 
 pub type Axis { pub motion: Motion, unswitched: Frozen<Map<NodeId, TermId>> }
 
-// Takes the variable's motion, and the nodes that mention it, in order.
-pub fn Axis.new(edit b: Builder, plan: Plan, take motion: Motion, moving: [NodeId]) -> Axis {
+// Takes the nodes that mention the variable, in order.
+pub fn Axis.new(edit b: Builder, plan: Plan, moving: [NodeId]) -> Axis {
+  var sweep = Sweep.new(plan, moving)
+  _ = sweep.run(edit b)  // With no limit on uses, this goes to the end.
+
+  var motion = take sweep.motion
   unswitched = find_unswitched(edit b, plan, motion.layers, moving)
   motion.share()
   Axis { motion, unswitched: Frozen.of(unswitched) }

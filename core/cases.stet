@@ -7,9 +7,9 @@
 
 import ./builder { Builder, everywhere, nowhere }
 import ./graph { TermId }
-import ./motion { Motion }
 import ./plan { Plan }
 import ./rules { NodeId }
+import ./sweep { Sweep }
 
 // Each split doubles the work for a variable.
 const max_splits = 3
@@ -23,12 +23,18 @@ pub fn usual_limit(variable_count: Size) -> Size? {
 // An output's slope is `formula` wherever `smooth` holds.
 pub data Found { formula: TermId, smooth: TermId }
 
-pub data Mover { plan: Plan, max_uses: Size? }
+pub data Mover {
+  plan: read Plan,
+  // The nodes that mention the variable, in order, and the outputs among them.
+  moving: [NodeId],
+  outputs: [NodeId],
+  max_uses: Size?,
+}
 
-// Takes the nodes that mention the variable, in order.
-pub fn Mover.slopes(self, edit b: Builder, moving: [NodeId]) -> Map<NodeId, Found> {
-  @assuming(edit b, moving, Map(), @max_uses)
-    else @assuming(edit b, moving, Map(), none)
+// Returns a slope for each of the outputs.
+pub fn Mover.slopes(self, edit b: Builder) -> List<Found> {
+  @assuming(edit b, Map(), @max_uses)
+    else @assuming(edit b, Map(), none)
     else panic("with no limit, there are no splits")
 }
 
@@ -37,63 +43,54 @@ pub fn Mover.slopes(self, edit b: Builder, moving: [NodeId]) -> Map<NodeId, Foun
 fn Mover.assuming(
   self,
   edit b: Builder,
-  moving: [NodeId],
   assumed: Map<NodeId, Bool>,
   max_uses: Size?,
-) -> Map<NodeId, Found>? {
-  var motion = Motion.new(max_uses)
-  var found = Map<NodeId, Found>()
-  for id in moving {
-    motion.work_out(edit b, @plan, id, @plan.switches.of(id))
-    if assumed.get(id) is some(is_still) { motion.layers.assume(edit b, id, is_still) }
-    if @plan.roots.has(id) {
-      slope = motion.slope(edit b, id)
-      found[id] = Found { formula: slope.formula, smooth: slope.smooth }
-    }
-
-    base = motion.layers.uses.take_overused() else continue
-    uses = @where_used(edit b, moving, base) else continue
+) -> List<Found>? {
+  var sweep = Sweep.new(@plan, @moving, assumed, max_uses)
+  while sweep.run(edit b) is some(base) {
+    uses = @where_used(edit b, base) else continue
     if assumed.size == max_splits { return none }
 
-    still = motion.layers.nearby(edit b, base).still
+    still = sweep.motion.layers.nearby(edit b, base).still
 
     // allow(may-not-terminate): Each split assumes one more node.
-    return @by_cases(edit b, moving, copy assumed, base, still, uses)
+    return @by_cases(edit b, copy assumed, base, still, uses)
   }
 
-  found
+  @outputs.map(id => {
+    slope = sweep.motion.slope(edit b, id)
+    Found { formula: slope.formula, smooth: slope.smooth }
+  })
 }
 
 fn Mover.by_cases(
   self,
   edit b: Builder,
-  moving: [NodeId],
   take assumed: Map<NodeId, Bool>,
   base: NodeId,
   still: TermId,
   uses: Map<NodeId, TermId>,
-) -> Map<NodeId, Found>? {
+) -> List<Found>? {
   assumed[base] = true
-  if_still = try @assuming(edit b, moving, assumed, @max_uses)
+  if_still = try @assuming(edit b, assumed, @max_uses)
   assumed[base] = false
-  var found = try @assuming(edit b, moving, assumed, @max_uses)
+  if_moving = try @assuming(edit b, assumed, @max_uses)
 
   // Where an output doesn't use the base, it may be undefined, and either case will do.
-  for id, first in if_still {
-    edit second = found.get(id) else panic("both cases have the same outputs")
-    when = b.both(uses.get(id) else nowhere, still)
-    second.formula = b.choose(when, first.formula, second.formula)
-    second.smooth = b.choose_test(when, first.smooth, second.smooth)
-  }
-
-  found
+  List.filled_by(@outputs.size, at => {
+    when = b.both(uses.get(@outputs[at]) else nowhere, still)
+    Found {
+      formula: b.choose(when, if_still[at].formula, if_moving[at].formula),
+      smooth: b.choose_test(when, if_still[at].smooth, if_moving[at].smooth),
+    }
+  })
 }
 
 // Returns, for each node that's made from the base, the test that it uses it. That's none if a
 // template may use it while its call's arguments don't, since a slope formula may be undefined.
-fn Mover.where_used(self, edit b: Builder, moving: [NodeId], base: NodeId) -> Map<NodeId, TermId>? {
+fn Mover.where_used(self, edit b: Builder, base: NodeId) -> Map<NodeId, TermId>? {
   var uses = Map.of_pairs([(base, everywhere)])
-  for id in moving[moving.partition_point(each => each <= base)..] {
+  for id in @moving[@moving.partition_point(each => each <= base)..] {
     shape = @plan.nodes[Int(id)].shape
     var used = nowhere
     if shape is :branch(test, holds, taken, otherwise) {

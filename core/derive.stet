@@ -8,7 +8,6 @@ import ./cases { Mover }
 import ./joins { Joins }
 import ./mentions { Marks, are_mentions, output_names }
 import ./model { Definition, Model }
-import ./motion { Motion }
 import ./pair { Pair, SlopeFormulas }
 import ./plan { Plan }
 import ./problem { MissingSlope, ModelError }
@@ -47,7 +46,7 @@ pub fn differentiate(model: Model, variables: [Text], second_slopes: [Text] = []
   users = users_of(source.nodes)
   rows = rows_of(source)
   plan = Plan.new(edit source.terms, source.nodes, source.has_variable, rows.keys())
-  mover = Mover { plan, max_uses: cases.usual_limit(variables.size) }
+  max_uses = cases.usual_limit(variables.size)
 
   var entries = List<Entry>()
   for column, name in variables {
@@ -62,7 +61,7 @@ pub fn differentiate(model: Model, variables: [Text], second_slopes: [Text] = []
       []
     }
 
-    added = column_entries(edit source.terms, mover, moving, rows, column)
+    added = column_entries(edit source.terms, plan, max_uses, moving, rows, column)
     proof column_is_right(source, model.definitions, name, users, moving, added, column)
     proof columns_join(entries, added, column, model.definitions, variables)
     entries.append(added)
@@ -81,19 +80,21 @@ pub fn differentiate(model: Model, variables: [Text], second_slopes: [Text] = []
 // Returns the entries for one variable, given the nodes that mention it, in order.
 fn column_entries(
   edit terms: Builder,
-  mover: Mover,
+  plan: Plan,
+  max_uses: Size?,
   moving: [NodeId],
   rows: Map<NodeId, List<Size>>,
   column: Size,
 ) -> List<Entry> {
   claim lists_rows(result, moving, rows, column)
 
-  slopes = mover.slopes(edit terms, moving)
+  outputs = moving.filter(id => rows.has(id))
+  slopes = Mover { plan, moving, outputs, max_uses }.slopes(edit terms)
   var entries = List<Entry>()
-  for id in moving {
-    in_rows = rows.get(id) else continue
-    slope = slopes.get(id) else panic("each output that moves has a slope")
-    condition = terms.both(mover.plan.nodes[Int(id)].defined, slope.smooth)
+  for position, id in outputs {
+    in_rows = rows.get(id) else panic("an output has a row")
+    slope = slopes[position]
+    condition = terms.both(plan.nodes[Int(id)].defined, slope.smooth)
     entries.append(in_rows.map(row => Entry { row, column, formula: slope.formula, condition }))
   }
 

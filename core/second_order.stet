@@ -60,7 +60,13 @@ fn second_slopes_of(edit source: Source, variables: [Text], rows: [Size]) -> Sec
     outputs.get_or_insert(source.outputs[row].1.node, []).push(row)
   }
 
-  plan = Plan.new(edit source.terms, source.nodes, source.has_variable, reading.roots)
+  plan = Plan.new(
+    edit source.terms,
+    source.nodes,
+    source.has_variable,
+    reading.roots,
+    is_for_second_slopes: true,
+  )
   entries = second_entries(edit source.terms, plan, reading.formulas, outputs, columns)
   SecondSlopes { rows, entries }
 }
@@ -81,7 +87,7 @@ fn second_entries(
   for variable, earlier in columns {
     for (other, outputs) in joins.partners(nodes, variable, id => waiting.has(id)) {
       for id in [variable, other] {
-        if not axes.has(id) { axes[id] = axis_of(edit terms, plan, mentioning(users, id)) }
+        if not axes.has(id) { axes[id] = Axis.new(edit terms, plan, mentioning(users, id)) }
       }
 
       first = axes.get(variable) else panic("it's been moved")
@@ -104,15 +110,4 @@ fn second_entries(
   }
 
   entries
-}
-
-// Moves one variable, given the nodes that mention it, in order.
-fn axis_of(edit terms: Builder, plan: Plan, moving: [NodeId]) -> Axis {
-  var motion = Motion.new()
-  for id in moving {
-    motion.work_out(edit terms, plan, id, plan.switches.of(id))
-    if plan.roots.has(id) { motion.layers.settle(edit terms, id) }
-  }
-
-  Axis.new(edit terms, plan, motion, moving)
 }
