@@ -14,7 +14,7 @@ import ./problem { MissingSlope, ModelError }
 import ./rules { Node, NodeId }
 import ./slope_table { Entry, Output, SecondEntry, SecondSlopes, Table, has_cell }
 import ./source { Source }
-import ./walks { parts_of }
+import ./walks { is_user, lists_users, parts_of, reached, users_of }
 
 // Builds the partial derivatives of the model's outputs in these variables. Any other variable is
 // held constant. The outputs that are named in `second_slopes` get those too.
@@ -35,16 +35,16 @@ pub fn differentiate(model: Model, variables: [Text], second_slopes: [Text] = []
   var source = Source.new(model)
   check_variables(source, variables)
   second_rows = named_rows(source, second_slopes)
-  is_used = used_by_outputs(source)
-  var missing = missing_slopes(source, variables, is_used)
+  rows = rows_of(source, List.filled_by(source.outputs.size, row => Size(row)))
+  var missing = missing_slopes(source, variables, rows.keys())
   if not missing.is_empty() {
     // The error names what second slopes lack too.
-    missing.add_all(read_for_second_slopes(edit source, variables, second_rows).missing)
+    named = rows_of(source, second_rows).keys()
+    missing.add_all(read_for_second_slopes(edit source, variables, named).missing)
     fail :missing_templates(missing.keys())
   }
 
   users = users_of(source.nodes)
-  rows = rows_of(source)
   plan = Plan.new(edit source.terms, source.nodes, source.has_variable, rows.keys())
   max_uses = cases.usual_limit(variables.size)
 
@@ -101,16 +101,22 @@ fn column_entries(
   entries
 }
 
-// Returns the rows of the outputs that each node is.
-fn rows_of(source: Source) -> Map<NodeId, List<Size>> {
-  claim every row, output in source.outputs { is_row_of(result, output.1.node, row) }
+// Groups these rows by the nodes that their outputs are.
+fn rows_of(source: Source, rows: [Size]) -> Map<NodeId, List<Size>> {
+  claim every row in rows {
+    source.outputs.get(row) is some(output) and is_row_of(result, output.1.node, row)
+  }
+
   claim every id, found in result {
     every row in found { source.outputs.get(row)?.1.node == id }
   }
 
-  var rows = Map<NodeId, List<Size>>()
-  for row, (_, output) in source.outputs { rows.get_or_insert(output.node, []).push(row) }
-  rows
+  var by_node = Map<NodeId, List<Size>>()
+  for row in rows {
+    by_node.get_or_insert(source.outputs[row].1.node, []).push(row)
+  }
+
+  by_node
 }
 
 fn check_variables(source: Source, variables: [Text]) fails ModelError {
@@ -125,96 +131,45 @@ fn check_variables(source: Source, variables: [Text]) fails ModelError {
   }
 }
 
-// Says of each node whether an output is made from it. The rest need no templates, since they're in
-// unused definitions or in templates.
-fn used_by_outputs(source: Source) -> List<Bool> {
-  claim every output in source.outputs { result.get(Int(output.1.node)) == true }
-
-  var is_used = List.filled(source.nodes.size, false)
-  for (_, output) in source.outputs { is_used[Int(output.node)] = true }
-  for position, node in reverse source.nodes {
-    if not is_used[position] { continue }
-    for operand in node.shape.operands() { is_used[Int(operand)] = true }
+// Returns the nodes that mention any of the variables.
+fn moved_by(source: Source, variables: [Text]) -> Set<NodeId> {
+  var moved = Set.of(variables.filter_map(name => source.variables.get(name)?.node))
+  for position, node in source.nodes {
+    if node.shape.operands().any(operand => moved.has(operand)) { moved.add(NodeId(position)) }
   }
 
-  is_used
+  moved
 }
 
-// Says of each node whether it mentions any of the variables.
-fn moved_by(source: Source, variables: [Text]) -> List<Bool> {
-  var moves = List.filled(source.nodes.size, false)
-  for name in variables {
-    if source.variables.get(name) is some(variable) { moves[Int(variable.node)] = true }
-  }
+// Returns the slopes that the roots need, and that no template gives.
+fn missing_slopes(source: Source, variables: [Text], roots: [NodeId]) -> Set<MissingSlope> {
+  moved = moved_by(source, variables)
+  var gaps = slope_gaps(source.nodes, moved)
+  if gaps.is_empty() { return Set() }
 
-  for position, node in source.nodes {
-    if node.shape.operands().any(operand => moves[Int(operand)]) { moves[position] = true }
-  }
+  // A function that only a slope formula calls needs a template, but that needs no slopes.
+  used = parts_of(source.nodes, roots)
+  gaps.retain(((id, slope)) => used.has(id) or not source.has_template(slope.function))
+  if gaps.is_empty() { return Set() }
 
-  moves
+  // A call that isn't looked at, as in an unused definition, needs nothing.
+  looked_at = reached(roots, id => source.nodes[Int(id)].shape.parts(operand => moved.has(operand)))
+  Set.of(gaps.filter(gap => looked_at.has(gap.0)).map(gap => gap.1))
 }
 
-// Returns the slopes that the used nodes need, and that no template gives.
-fn missing_slopes(source: Source, variables: [Text], is_used: [Bool]) -> Set<MissingSlope> {
-  moves = moved_by(source, variables)
-  is_watched = watched_for_jumps(source.nodes, is_used, moves)
-  var missing = Set<MissingSlope>()
-  for position, node in source.nodes {
+// Returns each call that has no slope in an argument that moves, whether or not it's used.
+fn slope_gaps(nodes: [Node], moved: Set<NodeId>) -> List<(NodeId, MissingSlope)> {
+  var gaps = List<(NodeId, MissingSlope)>()
+  for position, node in nodes {
     :call(function, links, _) = node.shape else continue
-
-    // A function that only a slope formula calls needs a template, but that needs no slopes.
-    lacks_template = is_watched[position] and not source.has_template(function)
-    if not is_used[position] and not lacks_template { continue }
     for index, link in links {
-      if link.partial is none and moves[Int(link.operand)] {
-        _ = missing.add(MissingSlope { function, argument: index + 1 })
+      if link.partial is none and moved.has(link.operand) {
+        gaps.push((NodeId(position), MissingSlope { function, argument: index + 1 }))
       }
     }
   }
 
-  missing
-}
-
-// Says of each node whether an output is made from it, or a template's formula that's looked at is.
-fn watched_for_jumps(nodes: [Node], is_used: [Bool], moves: [Bool]) -> List<Bool> {
-  var is_watched = copy is_used
-  for position, node in reverse nodes {
-    if not is_watched[position] { continue }
-    for operand in node.shape.operands() { is_watched[Int(operand)] = true }
-
-    :call(_, links, _) = node.shape else continue
-    for link in links {
-      if not moves[Int(link.operand)] { continue }
-      for part in link.watched_parts() { is_watched[Int(part)] = true }
-    }
-  }
-
-  is_watched
-}
-
-// Returns, for each node, the nodes that have it as an operand.
-fn users_of(nodes: [Node]) -> List<List<NodeId>> {
-  claim lists_users(result, nodes)
-
-  var users = List.filled(nodes.size, List<NodeId>())
-  for position, node in nodes {
-    add_user(edit users, NodeId(position), node.shape.operands())
-  }
-
-  users
-}
-
-fn add_user(edit users: List<List<NodeId>>, user: NodeId, operands: [NodeId]) {
-  claim users.size == old users.size
-    and every operand in operands { 0 <= Int(operand) < users.size }
-  claim every id, found in users {
-    every other: NodeId {
-      found.has(other)
-        == ((old users)[id].has(other) or (other == user and operands.has(NodeId(id))))
-    }
-  }
-
-  for operand in operands { users[Int(operand)].push(user) }
+  gaps
 }
 
 // Returns the variable's node and all that depend on it, in order.

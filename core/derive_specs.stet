@@ -47,19 +47,6 @@ spec fn lists_rows(
     }
 }
 
-spec fn is_user(users: [List<NodeId>], id: NodeId, user: NodeId) -> Bool {
-  users.get(Int(id)) is some(found) and found.has(user)
-}
-
-spec fn lists_users(users: [List<NodeId>], nodes: [Node]) -> Bool {
-  every id: NodeId {
-    every user: NodeId {
-      is_user(users, id, user)
-        == (nodes.get(Int(user)) is some(node) and node.shape.operand_list().has(id))
-    }
-  }
-}
-
 // Says whether the nodes are the variable's, and all that are made from it.
 spec fn is_reach(found: [NodeId], users: [List<NodeId>], variable: NodeId) -> Bool {
   found.has(variable)

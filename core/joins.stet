@@ -1,7 +1,7 @@
 // Finds the pairs of variables that outputs join, without looking at any other pair.
 
 import ./rules { Node, NodeId }
-import ./walks { parts_of, reached }
+import ./walks { parts_of, reached, users_among }
 
 // Outputs and variables are known here by their nodes.
 pub type Joins {
@@ -13,11 +13,7 @@ pub type Joins {
 }
 
 pub fn Joins.new(nodes: [Node], outputs: [NodeId], variables: [NodeId]) -> Joins {
-  var users = List.filled(nodes.size, List<NodeId>())
-  for id in parts_of(nodes, outputs) {
-    for operand in nodes[Int(id)].shape.operands() { users[Int(operand)].push(id) }
-  }
-
+  users = users_among(nodes, parts_of(nodes, outputs).keys())
   var mentioned = List.filled(nodes.size, List<NodeId>())
   for variable in variables {
     for id in made_from(users, [variable]) { mentioned[Int(id)].push(variable) }

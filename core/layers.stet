@@ -72,7 +72,8 @@ pub fn Layers.add(
 ) -> List<NodeId> {
   is_flat = shape is not :variable(_) and not shape.follows_any(operand => not @is_flat(operand))
   settles_now = needs_tests and not is_flat
-  parts = @moving_parts(shape)
+  var parts = shape.parts(operand => @reaches(operand))
+  parts.retain(part => @reaches(part))
   base = @common_base(parts, settles_now)
   if settles_now or base is none {
     for part in parts {
@@ -110,19 +111,6 @@ pub fn Layers.settle(edit self, edit b: Builder, id: NodeId) { _ = @nearby(edit 
 // Returns the test that one of a product's switches is off, as the variable moves.
 pub fn Layers.where_off(edit self, edit b: Builder, switches: [Switch]) -> TermId {
   @find_off(edit b, none, switches)
-}
-
-// Returns the operands that mention the variable, and the parts of templates that those move.
-fn Layers.moving_parts(self, shape: Shape) -> List<NodeId> {
-  var parts = shape.operands()
-  if shape is :call(_, links, _) {
-    for link in links {
-      if @reaches(link.operand) { parts.append(link.watched_parts()) }
-    }
-  }
-
-  parts.retain(part => @reaches(part))
-  parts
 }
 
 fn Layers.layer(self, id: NodeId) -> read Layer {

@@ -93,6 +93,18 @@ pub fn Shape.operands(self) -> List<NodeId> {
   }
 }
 
+// Returns the operands, and the parts of templates that are looked at for those that move.
+pub fn Shape.parts(self, moves: fn(NodeId) -> Bool) -> List<NodeId> {
+  var parts = @operands()
+  if self is :call(_, links, _) {
+    for link in links {
+      if moves(link.operand) { parts.append(link.watched_parts()) }
+    }
+  }
+
+  parts
+}
+
 // Returns the operands whose slopes go into the node's. The rest are only tested or rounded.
 pub fn Shape.followed(self) -> List<NodeId> {
   match self {

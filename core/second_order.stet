@@ -22,42 +22,34 @@ data Reading {
   missing: Set<MissingSlope>,
 }
 
-fn read_for_second_slopes(edit source: Source, variables: [Text], rows: [Size]) -> Reading {
-  moves = moved_by(source, variables)
-  outputs = rows.map(row => source.outputs[row].1.node)
+fn read_for_second_slopes(edit source: Source, variables: [Text], outputs: [NodeId]) -> Reading {
+  moved = moved_by(source, variables)
   var formulas = SlopeFormulas()
   for id in parts_of(source.nodes, outputs) {
     :call(function, links, _) = source.nodes[Int(id)].shape else continue
-    if not moves[Int(id)] { continue }
+    if not moved.has(id) { continue }
 
     operands = links.map(link => link.operand)
     for position, formula in source.slope_formulas(function, operands) {
-      if formula is some(part) and moves[Int(operands[position])] {
-        formulas[(id, position)] = part
-      }
+      if formula is some(part) and moved.has(operands[position]) { formulas[(id, position)] = part }
     }
   }
 
   roots = outputs + formulas.values()
-  used = parts_of(source.nodes, roots)
-  is_used = List.filled_by(source.nodes.size, position => used.has(NodeId(position)))
-  Reading { formulas, roots, missing: missing_slopes(source, variables, is_used) }
+  Reading { formulas, roots, missing: missing_slopes(source, variables, roots) }
 }
 
 fn second_slopes_of(edit source: Source, variables: [Text], rows: [Size]) -> SecondSlopes
     fails ModelError {
   if rows.is_empty() { return SecondSlopes {} }
 
-  reading = read_for_second_slopes(edit source, variables, rows)
+  outputs = rows_of(source, rows)
+  reading = read_for_second_slopes(edit source, variables, outputs.keys())
   if not reading.missing.is_empty() { fail :missing_templates(reading.missing.keys()) }
 
-  var columns = Map<NodeId, Size>(), outputs = Map<NodeId, List<Size>>()
+  var columns = Map<NodeId, Size>()
   for column, name in variables {
     if source.variables.get(name) is some(variable) { columns[variable.node] = column }
-  }
-
-  for row in rows {
-    outputs.get_or_insert(source.outputs[row].1.node, []).push(row)
   }
 
   plan = Plan.new(
