@@ -11,6 +11,7 @@ part nearby
 import ./builder { Builder, everywhere, nowhere }
 import ./graph { TermId }
 import ./node_map { NodeMap }
+import ./reasons { excused }
 import ./rules { Link, NodeId, Shape }
 import ./switches { Switch }
 import ./uses { Uses }

@@ -1,7 +1,7 @@
 // Builds tests, and terms that choose between others.
 //
 // A test is read from left to right, and its earlier parts may be what makes the later ones
-// defined. So no rule here reorders them.
+// defined. So no rule here reorders them. Where their order is free, reasons.stet chooses it.
 
 part of builder
 
@@ -178,12 +178,9 @@ pub fn Builder.either(edit self, first: TermId, second: TermId) -> TermId {
 }
 
 // This is `either`, for a second test that may end with `first or …` itself, as when each of a
-// chain of templates is excused by the same still argument. An excuse that could fail isn't asked
-// before a test that can't.
-pub fn Builder.excused(edit self, first: TermId, second: TermId) -> TermId {
+// chain of templates is excused by the same still argument. It drops that repeat.
+pub fn Builder.either_once(edit self, first: TermId, second: TermId) -> TermId {
   claim stands_for(@graph, result, :either(first, second))
-
-  if @cannot_fail(second) and not @cannot_fail(first) { return @either(second, first) }
 
   (earlier, last) = if @graph.terms[second] is :both(a, b) { (a, b) } else { (everywhere, second) }
   if @graph.terms[last] is :either(excuse, rest) and excuse == first {
@@ -191,33 +188,6 @@ pub fn Builder.excused(edit self, first: TermId, second: TermId) -> TermId {
   }
 
   @either(first, second)
-}
-
-// Says whether the test only compares numbers and variables, so that it always has an answer. It
-// may say no of a long one.
-pub fn Builder.cannot_fail(self, test: TermId, depth: Size = max_searched) -> Bool {
-  decreases depth
-  claim every at: Values {
-    if result and at.fit(@graph) { at.truth(test) is not none }
-  }
-
-  match @graph.terms[test] {
-    :truth(_) => true
-    :compare(a, _, b) => @is_simple(a) and @is_simple(b)
-    :both(a, b) | :either(a, b) => {
-      // allow(deep-input): The depth falls, and starts small.
-      depth > 0 and @cannot_fail(a, depth - 1) and @cannot_fail(b, depth - 1)
-    }
-    else => false
-  }
-}
-
-fn Builder.is_simple(self, id: TermId) -> Bool {
-  claim every at: Values {
-    if result and at.fit(@graph) { at.number(id) is not none }
-  }
-
-  @is_leaf(id) or (@graph.terms[id] is :binary(:add, a, b) and @is_leaf(a) and @is_leaf(b))
 }
 
 // Makes one test of two that compare the same terms.

@@ -84,7 +84,8 @@ fn Layers.chain_nearby(edit self, edit b: Builder, base: NodeId?, links: [Link])
     watched = b.all(link.watched.map(part => @seen_from(edit b, base, part).continuous))
     inner = @seen_from(edit b, base, link.operand)
     nearby = together(edit b, nearby, inner)
-    nearby.continuous = b.both(nearby.continuous, b.excused(inner.still, b.both(own, watched)))
+    nearby.continuous =
+      b.both(nearby.continuous, excused(edit b, inner.still, b.both(own, watched)))
   }
 
   nearby
@@ -95,8 +96,8 @@ fn Layers.find_off(edit self, edit b: Builder, base: NodeId?, switches: [Switch]
   var off = nowhere
   for each in switches {
     if not @reaches(each.rest) { continue }
-    is_still = b.both(@seen_from(edit b, base, each.factor).still, each.partner_still)
-    off = b.either(off, b.both(is_still, each.is_zero))
+    still = @seen_from(edit b, base, each.factor).still
+    off = b.either(off, each.where_off(edit b, still))
   }
 
   off
@@ -106,7 +107,7 @@ fn Layers.find_off(edit self, edit b: Builder, base: NodeId?, switches: [Switch]
 fn stacked(edit b: Builder, lower: Nearby, upper: Nearby) -> Nearby {
   // Where the base isn't used, its tests may be undefined.
   unused = upper.unused
-  continuous = b.excused(lower.still, where_used(b, upper.continuous, unused))
+  continuous = excused(edit b, lower.still, where_used(b, upper.continuous, unused))
   Nearby {
     continuous: b.either(unused, b.both(lower.continuous, continuous)),
     still: b.either(unused, b.either(lower.still, where_used(b, upper.still, unused))),

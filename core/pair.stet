@@ -10,10 +10,11 @@ import ./builder { Builder, everywhere, nowhere, one, zero }
 import ./curves { second_partial }
 import ./graph { TermId }
 import ./plan { Plan }
+import ./reasons { Reasons, cannot_fail, excused }
 import ./rules { Link, Node, NodeId }
 import ./share { Share, no_share }
 import ./slope_rules { Response, muted }
-import ./switches { Switches }
+import ./switches { Switch, Switches }
 import ./walks { reached }
 
 // The slope formulas that are differentiated, by their call and the position of their argument.
@@ -81,6 +82,14 @@ fn Pair.rework(edit self, edit b: Builder, plan: Plan, parts: [NodeId]) {
 // Returns the test that the node has unswitched stillness for at least one of the variables.
 fn Pair.unswitched_for_either(edit self, edit b: Builder, id: NodeId) -> TermId {
   b.either(@first.unswitched_stillness(edit b, id), @second.unswitched_stillness(edit b, id))
+}
+
+fn Pair.still_for_both(edit self, edit b: Builder, id: NodeId) -> TermId {
+  b.both(@first.stillness(edit b, id), @second.stillness(edit b, id))
+}
+
+fn Pair.where_off(edit self, edit b: Builder, switch: Switch) -> TermId {
+  switch.where_off(edit b, @still_for_both(edit b, switch.factor))
 }
 
 // Returns the node's second slope, which means something only where its condition holds.
@@ -160,8 +169,8 @@ fn Pair.change_in_operand(edit self, edit b: Builder, id: NodeId, link: Link) ->
   @change_in_factor(edit b, id, link.operand, partial, vanishes)
 }
 
-// Returns one side's second slope, times the other side. Either of those may have no value, so no
-// test here needs one before the share itself would.
+// Returns one side's second slope, times the other side. That's 0 where the side's first slope
+// vanishes for either variable, and where the other side switches it off.
 fn Pair.change_in_factor(
   edit self,
   edit b: Builder,
@@ -172,28 +181,26 @@ fn Pair.change_in_factor(
 ) -> Share {
   var off = nowhere
   for each in @switches.of(id) {
-    if each.rest != side or @switches.is_polynomial(side) { continue }
-    off = b.all([
-      @first.stillness(edit b, each.factor),
-      @second.stillness(edit b, each.factor),
-      each.is_zero,
-    ])
+    if each.rest == side and not @switches.is_polynomial(side) { off = @where_off(edit b, each) }
   }
 
   inner = @slope(side)
   unswitched = @unswitched_for_either(edit b, side)
+
+  // No reason is risky if the other side is just a name or a number, or if no factor is tested.
   if b.is_leaf(other) or (vanishes == unswitched and off == nowhere) {
     return inner.times(edit b, other, unswitched).switched_off(edit b, off)
   }
 
-  // The side's second slope is 0 wherever it's still, and may not need all its factors.
+  // `vanishes` may test factors that the side's second slope doesn't use. That slope is 0 there, so
+  // testing the slope itself is safe wherever the share has to be worked out.
   var unless = if inner.unless == unswitched { nowhere } else { inner.unless }
   if vanishes != unswitched {
     unless = b.either(unless, @switches.is_zero(edit b, inner.amount))
   }
 
   share = Share { amount: b.multiply(other, inner.amount), unless }
-  share.switched_off(edit b, b.either(unswitched, off))
+  share.switched_off(edit b, Reasons { safe: unswitched, risky: [off] }.any(edit b))
 }
 
 // Returns the factor, times u's slope in the first variable, times v's in the second.
@@ -213,21 +220,29 @@ fn Pair.crossed(
   }
 }
 
-// Returns the test that the node can leave out u for the first variable, or else v for the second.
+// Returns the test that u's slope vanishes in the first variable, or else v's in the second.
 fn Pair.either_vanishes(edit self, edit b: Builder, id: NodeId, u: NodeId, v: NodeId) -> TermId {
   if @switches.is_polynomial(id) { return nowhere }
 
-  (by_first, by_second) =
-    (@first.motion.response(edit b, u).vanishing(), @second.motion.response(edit b, v).vanishing())
+  by_first = @first.motion.response(edit b, u).vanishing()
+  by_second = @second.motion.response(edit b, v).vanishing()
 
-  // A call's slope formula is only sure to be defined where its argument moves.
-  needs_motion = @nodes[Int(id)].shape is :call(_, _, _) and @nodes[Int(v)].defined != everywhere
-  plain_first = @first.unswitched_stillness(edit b, u)
-  if needs_motion or by_first == plain_first { return b.either(by_first, by_second) }
+  // A call's slope formula is only sure to be defined where its argument moves, so the order isn't
+  // free.
+  if @nodes[Int(id)].shape is :call(_, _, _) and @nodes[Int(v)].defined != everywhere {
+    return b.either(by_first, by_second)
+  }
 
-  // A factor of u may have no value, so it's only looked at if it has to be.
-  unswitched = @second.unswitched_stillness(edit b, v)
-  soonest = if b.cannot_fail(plain_first) { b.either(plain_first, unswitched) } else { unswitched }
-  first_tests = b.either(soonest, by_first)
-  if by_second == unswitched { first_tests } else { b.either(first_tests, by_second) }
+  // If u's test is safe, the order is right as it is.
+  unswitched_first = @first.unswitched_stillness(edit b, u)
+  if by_first == unswitched_first { return b.either(by_first, by_second) }
+
+  // Otherwise the unswitched tests go before it. u's own is part of it, and so is only worth asking
+  // apart if it can't fail.
+  var reasons = Reasons { risky: [by_first] }
+  if cannot_fail(b, unswitched_first) { reasons.add_safe(edit b, unswitched_first) }
+  unswitched_second = @second.unswitched_stillness(edit b, v)
+  reasons.add_safe(edit b, unswitched_second)
+  if by_second != unswitched_second { reasons.add(edit b, by_second) }
+  reasons.any(edit b)
 }

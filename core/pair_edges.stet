@@ -77,9 +77,8 @@ fn Pair.note_need(edit self, edit b: Builder, id: NodeId, level: Level) {
   if need != everywhere { @needs[(id, level)] = need }
 }
 
-// Where a product is switched off, its factors only have to be continuous. A factor of 0 may have
-// no value, and nor may what it hides. So it's tested early if that can't fail, or if the formula
-// needs it anyway, and otherwise only where the product wouldn't do without it.
+// A product needs `inner` of its factors, but where it's switched off they only have to be
+// continuous.
 fn Pair.product_need(
   edit self,
   edit b: Builder,
@@ -90,29 +89,30 @@ fn Pair.product_need(
   hidden = @need(id, :continuous)
   if inner == hidden { return inner }
 
-  var early = nowhere, late = nowhere
+  var off = Reasons {}
   for each in @switches.of(id) {
     if not @mentions_either(each.rest) { continue }
 
-    off = b.both(@still_for_both(edit b, each.factor), each.is_zero)
-    is_needed = if b.cannot_fail(off) {
-      everywhere
-    } else if level is :has_second_slopes and @slope(each.rest).amount != zero {
-      b.opposite(@unswitched_for_either(edit b, each.rest))
-    } else {
-      nowhere
-    }
-
-    early = b.either(early, b.both(is_needed, off))
-    if is_needed != everywhere { late = b.either(late, off) }
+    test = @where_off(edit b, each)
+    off.add(edit b, test, is_safe: @where_safe(edit b, test, each.rest, level))
   }
 
-  // The factors' own needs can only be tested where they have first slopes.
+  // `inner` can only be asked where both sides have first slopes. Elsewhere, nothing but a switch
+  // can settle the matter.
+  risky = off.any_risky(edit b)
   for side in @nodes[Int(id)].shape.operands() {
-    early = b.either(early, b.both(b.opposite(@has_both_slopes(edit b, side)), late))
+    off.add_safe(edit b, b.both(b.opposite(@has_both_slopes(edit b, side)), risky))
   }
 
-  b.choose_test(early, hidden, b.either(inner, b.both(late, hidden)))
+  b.choose_test(off.safe, hidden, b.either(inner, b.both(risky, hidden)))
+}
+
+// Returns where it's safe to ask whether a factor switches off the rest of its product. The formula
+// multiplies the rest's second slope by that factor, wherever it can't leave the rest out.
+fn Pair.where_safe(edit self, edit b: Builder, off: TermId, rest: NodeId, level: Level) -> TermId {
+  if cannot_fail(b, off) { return everywhere }
+  if level is not :has_second_slopes or @slope(rest).amount == zero { return nowhere }
+  b.opposite(@unswitched_for_either(edit b, rest))
 }
 
 // The first slopes allow a base of 0 that moves with one variable, under a positive exponent that
@@ -147,7 +147,7 @@ fn Pair.call_need(
     need = b.all([
       need,
       @need(link.operand, level),
-      b.excused(@still_for_both(edit b, link.operand), own),
+      excused(edit b, @still_for_both(edit b, link.operand), own),
     ])
   }
 
@@ -155,7 +155,7 @@ fn Pair.call_need(
 
   // The first slopes have to exist nearby, and a test such as `u >= 0` needn't hold there.
   is_inside = @keeps_answer(edit b, smooth, true)
-  b.both(need, b.excused(@still_for_both(edit b, id), is_inside))
+  b.both(need, excused(edit b, @still_for_both(edit b, id), is_inside))
 }
 
 // Returns what a call needs of its template, where this argument moves.
@@ -204,8 +204,4 @@ fn Pair.keeps_answer(edit self, edit b: Builder, test: NodeId, answer: Bool) -> 
 fn Pair.steadiness(edit self, edit b: Builder, id: NodeId, level: Level) -> TermId {
   (first, second) = @responses(edit b, id)
   b.all([first.continuous, second.continuous, @need(id, level)])
-}
-
-fn Pair.still_for_both(edit self, edit b: Builder, id: NodeId) -> TermId {
-  b.both(@first.stillness(edit b, id), @second.stillness(edit b, id))
 }

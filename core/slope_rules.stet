@@ -7,6 +7,7 @@ import ./builder { Builder, everywhere, nowhere, one, zero }
 import ./graph { TermId }
 import ./meaning { Values, extends }
 import ./ratio { Ratio }
+import ./reasons { excused }
 import ./rules { Contest, Link, NodeId, Shape }
 
 // Given that a node is defined, its slope exists and is `formula` wherever `smooth` holds.
@@ -89,7 +90,7 @@ fn Parts.find_vanishing(self, edit b: Builder, shape: Shape, off: TermId) -> Ter
       b.choose_test(holds, @of(taken).vanishing(), @of(otherwise).vanishing())
     // Its own test needs the values of both sides.
     :extreme(_, _, _) => none
-    else => b.excused(b.all(shape.followed().map(operand => @of(operand).vanishing())), off)
+    else => excused(edit b, b.all(shape.followed().map(operand => @of(operand).vanishing())), off)
   }
 }
 
@@ -191,7 +192,7 @@ fn Parts.link_smoothness(self, edit b: Builder, link: Link, still: TermId) -> Te
 
   has_no_corner = b.both(link.smooth, @of(link.watched_for_corners).continuous)
   has_no_jump = b.both(link.continuous, b.all(link.watched.map(node => @of(node).continuous)))
-  b.excused(still, b.both(has_no_jump, has_no_corner))
+  excused(edit b, still, b.both(has_no_jump, has_no_corner))
 }
 
 // Adds an operand's slope, times the partial derivative in it.

@@ -15,6 +15,11 @@ pub data Switch {
   partner_still: TermId = everywhere,
 }
 
+// Returns the test that the product is switched off, given the test that the factor is still.
+pub fn Switch.where_off(self, edit b: Builder, still: TermId) -> TermId {
+  b.both(b.both(still, @partner_still), @is_zero)
+}
+
 pub type Switches {
   polynomials: List<Bool> = [],
   by_product: Map<NodeId, List<Switch>> = Map(),

@@ -35,26 +35,37 @@ fn least_size(term: Term, graph: Graph, signs: [Signs], least: [F64]) -> F64 {
 // Returns y, for a multiple of y^3 or of y itself.
 pub fn Builder.base_of(self, id: TermId) -> TermId { @split_exponent(@split_coefficient(id).1).0 }
 
-// Returns the test that the term is 0. A power can cancel in a slope, so where it may have no
-// value, it's only worked out here if it could have underflowed. A fractional one is never exact,
-// and a whole one may overflow, which only matters if something divides by its base.
+// Returns the test that the term is 0. A power can cancel in a slope, so comparing it with 0 is
+// risky (reasons.stet). Its base is asked first, and it's only worked out where it could have
+// underflowed.
 pub fn Builder.is_zero(edit self, id: TermId, is_divided: Bool) -> TermId {
   plain = @compare(id, :equal, zero)
   (coefficient, rest) = @split_coefficient(id)
   (base, exponent) = @split_exponent(rest)
-  scale = coefficient.abs().to_float() else 0.0
-  if base == rest or plain == nowhere or scale < safe_size { return plain }
 
+  // There's no power to spare, or the signs have settled the test without it.
+  if base == rest or plain == nowhere { return plain }
+
+  // With a coefficient this small, or one that has no float, the base can't rule out an underflow.
+  scale = coefficient.abs().to_float() else 0.0
+  if scale < safe_size { return plain }
+
+  // A power can only underflow where it's less than 1 in size.
   is_raised = exponent.sign() > 0
   shrinks = @compare(@apply(:abs, base), if is_raised { :less } else { :greater }, one)
+
+  // A whole power is exact, and may only overflow. That matters if it can cancel, which takes
+  // something that divides by its base.
   if exponent.is_whole() {
     return if is_divided { @both(shrinks, plain) } else { plain }
   }
 
+  // A root is nearer to 1 in size than its base is, so only a small coefficient can make it
+  // underflow.
   at_zero = if is_raised { @compare(base, :equal, zero) } else { nowhere }
   if scale >= 1.0 and exponent.abs().compare(Fraction.whole(1)) < 0 { return at_zero }
 
-  // The next whole power is smaller, so it underflows first.
+  // Any other fractional power is never exact. The next whole one is, and it underflows first.
   whole = if is_raised { exponent.floor().plus(Fraction.whole(1)) } else { exponent.floor() }
   smaller = @multiply(@number(coefficient), @power(base, @number(whole)))
   @either(at_zero, @all([shrinks, @compare(smaller, :equal, zero), plain]))
