@@ -15,6 +15,9 @@ type Filling {
   is_for_second_slopes: Bool = false,
 }
 
+// Says whether this is all of a template, as an output's call brings it in.
+fn Filling.is_whole(self) -> Bool { @last_part is :slopes and not @is_for_second_slopes }
+
 type Scope { filling: Filling, arguments: Map<Text, Operand>, part: Part }
 
 fn Source.declare(edit self, template: Template) fails ModelError {

@@ -100,7 +100,7 @@ fn Mover.where_used(self, edit b: Builder, base: NodeId) -> Map<NodeId, TermId>?
       for operand in shape.operands() { used = b.either(used, uses.get(operand) else nowhere) }
     }
 
-    if shape is :call(_, links, _)
+    if shape is :call(_, links, _) | :watcher(links)
         and used != everywhere
         and links.any(link => link.watched_parts().any(part => uses.has(part))) {
       return none

@@ -49,7 +49,7 @@ pub fn Joins.partners(
 fn joined_parts(id: NodeId, node: Node, moving: Set<NodeId>) -> List<NodeId> {
   match node.shape {
     :chain(_, :straight) | :plateau(_, _) | :extreme(_, _, _) | :branch(_, _, _, _) => []
-    :constant | :variable(_) => []
+    :constant | :variable(_) | :watcher(_) => []
     :chain(_, :product) => {
       [u, v] = node.shape.operands() else panic("a product's node has two factors")
       [(u, v), (v, u)].filter(sides => moving.has(sides.0)).map(sides => sides.1)

@@ -25,7 +25,7 @@ fn Layers.find_nearby(edit self, edit b: Builder, base: NodeId?, shape: Shape) -
   match shape {
     :constant => unmoved
     :variable(_) => just_moving
-    :chain(links, _) | :call(_, links, _) => @chain_nearby(edit b, base, links)
+    :chain(links, _) | :call(_, links, _) | :watcher(links) => @chain_nearby(edit b, base, links)
     :plateau(operands, is_level) => {
       var inner = unmoved
       for operand in operands {

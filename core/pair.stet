@@ -103,7 +103,7 @@ fn Pair.find_slope(edit self, edit b: Builder, id: NodeId) -> Share {
   if @first.motion.layers.is_flat(id) or @second.motion.layers.is_flat(id) { return no_share }
 
   match @nodes[Int(id)].shape {
-    :constant | :variable(_) | :plateau(_, _) => no_share
+    :constant | :variable(_) | :plateau(_, _) | :watcher(_) => no_share
     :chain(links, _) | :call(_, links, _) => @chain_slope(edit b, id, links)
     // Where the first slopes hold at a tie, both sides are still.
     :extreme(first, second, contest) => @chosen(edit b, contest.picks_first, first, second)

@@ -36,9 +36,9 @@ fn Pair.need(self, id: NodeId?, level: Level) -> TermId {
 // Returns the nodes that this one's needs depend on.
 fn Pair.looked_at(self, id: NodeId) -> List<NodeId> {
   shape = @nodes[Int(id)].shape
-  :call(_, links, smooth) = shape else return shape.operands()
+  :call(_, links, _) | :watcher(links) = shape else return shape.operands()
 
-  var parts: List<NodeId> = [smooth]
+  var parts: List<NodeId> = if shape is :call(_, _, smooth) { [smooth] } else { [] }
   for position, link in links {
     if not @mentions_either(link.operand) { continue }
     parts.push(link.operand)
@@ -63,6 +63,7 @@ fn Pair.note_need(edit self, edit b: Builder, id: NodeId, level: Level) {
       }
     }
     :call(_, links, smooth) => @call_need(edit b, id, links, smooth, level)
+    :watcher(links) => @call_need(edit b, id, links, none, level)
     :plateau(operands, _) => b.all(operands.map(operand => @need(operand, :continuous)))
     :extreme(first, second, contest) => b.both(
       b.choose_test(contest.picks_first, @need(first, level), @need(first, :continuous)),
@@ -131,12 +132,13 @@ fn Pair.power_need(
   b.either(has_still_operand, b.compare(base, :unequal, zero))
 }
 
+// A watcher needs what a call does, but has no `smooth where` of its own.
 fn Pair.call_need(
   edit self,
   edit b: Builder,
   id: NodeId,
   links: [Link],
-  smooth: NodeId,
+  smooth: NodeId?,
   level: Level,
 ) -> TermId {
   var need = everywhere
@@ -154,7 +156,7 @@ fn Pair.call_need(
   if level is :continuous { return need }
 
   // The first slopes have to exist nearby, and a test such as `u >= 0` needn't hold there.
-  is_inside = @keeps_answer(edit b, smooth, true)
+  is_inside = if smooth is some(test) { @keeps_answer(edit b, test, true) } else { everywhere }
   b.both(need, excused(edit b, @still_for_both(edit b, id), is_inside))
 }
 

@@ -8,9 +8,9 @@ part of source
 // A call in a ring, without the edges that its slope formulas' calls lead on to.
 data Member { instance: Instance, turns: List<Turn> }
 
+// Says whether filling this in means following its slopes round a ring.
 fn Source.goes_round(self, filling: Filling) -> Bool {
-  filling == Filling { function: filling.function, arguments: filling.arguments }
-    and @rings.get(filling.function)?.is_closed == true
+  filling.is_whole() and @rings.get(filling.function)?.is_closed == true
 }
 
 // This also keeps the instances of other calls in the ring, where they can share its work.
@@ -110,7 +110,7 @@ fn veil_over(edit b: Builder, nodes: [Node], shape: Shape, position: Size) -> Ve
       if is_divisor or b.compare(factor.value, :equal, zero) == nowhere { return none }
       :times(other.operand, other.is_group)
     }
-    :constant | :variable(_) | :chain(_, _) | :call(_, _, _) => none
+    :constant | :variable(_) | :chain(_, _) | :call(_, _, _) | :watcher(_) => none
   }
 }
 
@@ -121,27 +121,26 @@ fn Source.watcher(edit self, survey: Survey, stop: Stop, earlier: [NodeId]) -> N
     call = survey.calls[visit]
     instance = @alone(call)
     node = @push(rules.call(edit @terms, call.function, @as_arguments(call.arguments), instance))
-    links.push(Link { operand: node.node, partial: none })
+    links.push(watching(node.node))
     defined = @terms.both(defined, node.defined)
   }
 
   // Only the call at which a loop is entered is known to be defined.
   if stop.argument is some(operand) {
-    links.insert(0, Link { operand, partial: none, continuous: defined })
+    links.insert(0, Link { ..watching(operand), continuous: defined })
   }
 
   for step in stop.steps {
     var watched = earlier[step.to]
     for veil in reverse step.gate.veils { watched = @veiled(watched, veil) }
-    links.push(Link { operand: step.gate.argument, partial: none, watched: [watched] })
+    links.push(Link { ..watching(step.gate.argument), watched: [watched] })
   }
 
-  function = survey.calls[stop.visits[0]].function
-  smooth = @constant(everywhere).node
-  @valueless(:call(function, links, smooth))
+  @valueless(:watcher(links))
 }
 
-// Returns a node that hides this one as the slope formula hid its call.
+// Hides a watcher as the slope formula hid its call, by applying the same operation to it. So a
+// branch or a factor of 0 hides a ring's edges by the rules that hide any others.
 fn Source.veiled(edit self, watched: NodeId, veil: Veil) -> NodeId {
   shape: Shape = match veil {
     :taken_where(holds) => :branch(@constant(holds).node, holds, watched, none)
@@ -149,16 +148,17 @@ fn Source.veiled(edit self, watched: NodeId, veil: Veil) -> NodeId {
       :branch(@constant(wins).node, wins, watched, @valueless(:plateau([watched], everywhere)))
     }
     :tested => :plateau([watched], everywhere)
-    :times(operand, is_group) => :chain(
-      [Link { operand, partial: none, is_group }, Link { operand: watched, partial: none }],
-      :product,
-    )
+    :times(operand, is_group) =>
+      :chain([Link { ..watching(operand), is_group }, watching(watched)], :product)
   }
 
   @valueless(shape)
 }
 
-// The value isn't 0, so that it switches no product off.
+// A watcher's value is a constant, so its partial derivatives are 0.
+fn watching(operand: NodeId) -> Link { Link { operand, partial: zero } }
+
+// Nothing reads the value. It isn't 0, so that it switches no product off.
 fn Source.valueless(edit self, shape: Shape) -> NodeId {
   @push(Node { value: one, defined: everywhere, shape }).node
 }

@@ -24,7 +24,7 @@ spec fn Node.at(self, at: Values) -> Outcome { outcome(at, @value, @defined) }
 pub spec fn Shape.operand_list(self) -> [NodeId] {
   match self {
     :constant | :variable(_) => []
-    :chain(links, _) | :call(_, links, _) => links.map(link => link.operand)
+    :chain(links, _) | :call(_, links, _) | :watcher(links) => links.map(link => link.operand)
     :plateau(operands, _) => operands
     :extreme(first, second, _) => [first, second]
     :branch(test, _, some(a), some(b)) => [test, a, b]

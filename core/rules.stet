@@ -35,6 +35,8 @@ pub type Shape =
   // It applies to a call of one of the user's functions too, which has a link for each argument.
   // `smooth` is its template's test of that name.
   | call(function: Text, links: List<Link>, smooth: NodeId)
+  // A node that's only there to be continuous where some calls in a ring are. See rings.stet.
+  | watcher(List<Link>)
   // The value stays the same nearby, wherever the operands are continuous and `is_level` holds.
   | plateau(operands: List<NodeId>, is_level: TermId)
   // A min or a max, which is continuous even where it changes sides.
@@ -86,7 +88,7 @@ pub fn Shape.operands(self) -> List<NodeId> {
 
   match self {
     :constant | :variable(_) => []
-    :chain(links, _) | :call(_, links, _) => links.map(link => link.operand)
+    :chain(links, _) | :call(_, links, _) | :watcher(links) => links.map(link => link.operand)
     :plateau(operands, _) => operands
     :extreme(first, second, _) => [first, second]
     :branch(test, _, taken, otherwise) => [some(test), taken, otherwise].filter_map(node => node)
@@ -96,7 +98,7 @@ pub fn Shape.operands(self) -> List<NodeId> {
 // Returns the operands, and the parts of templates that are looked at for those that move.
 pub fn Shape.parts(self, moves: fn(NodeId) -> Bool) -> List<NodeId> {
   var parts = @operands()
-  if self is :call(_, links, _) {
+  if self is :call(_, links, _) | :watcher(links) {
     for link in links {
       if moves(link.operand) { parts.append(link.watched_parts()) }
     }
@@ -117,7 +119,8 @@ pub fn Shape.followed(self) -> List<NodeId> {
 // This is `followed().any(…)` without making the list, for what runs for each node and variable.
 pub fn Shape.follows_any(self, is_wanted: fn(NodeId) -> Bool) -> Bool {
   match self {
-    :chain(links, _) | :call(_, links, _) => links.any(link => is_wanted(link.operand))
+    :chain(links, _) | :call(_, links, _) | :watcher(links) =>
+      links.any(link => is_wanted(link.operand))
     :branch(_, _, taken, otherwise) =>
       [taken, otherwise].any(side => is_wanted(side else return false))
     else => @followed().any(is_wanted)

@@ -60,6 +60,7 @@ pub fn Parts.slope(self, edit b: Builder, shape: Shape, whole: Whole) -> Slope {
   vanishes = @find_vanishing(edit b, shape, whole.off)
   slope = match shape {
     :constant | :plateau(_, _) => panic("a flat node's slope isn't worked out")
+    :watcher(_) => panic("nothing follows a watcher's slope")
     :variable(_) => Slope { formula: one, smooth: everywhere, bare: one }
     :chain(links, _) if links.any(link => @can_be_muted(link)) => {
       moved = links.filter(link => @responses.has(link.operand))
