@@ -1,7 +1,8 @@
 // Finds the edges of a template whose slopes lead back to it.
 //
 // Each template in the ring is filled in alone, once for each list of arguments. Then nodes are
-// added that only watch those calls, so they have no value to speak of.
+// added that only watch those calls, so they have no value to speak of. rings.stet explains the
+// terms, and works through an example.
 
 part of source
 
@@ -19,7 +20,7 @@ fn Source.ring_instance(edit self, filling: Filling) -> Instance {
 
   // allow(deep-input): Each template in a chain may call itself. The tests go to the limit.
   survey = rings.survey(start, call => @turns_of(call))
-  tour = tours.unroll(survey.steps, survey.peers)
+  tour = tours.unroll(survey.hops, survey.peers)
 
   var watchers = List<NodeId>()
   for stop in tour.stops { watchers.push(@watcher(survey, stop, watchers)) }
@@ -114,7 +115,7 @@ fn veil_over(edit b: Builder, nodes: [Node], shape: Shape, position: Size) -> Ve
   }
 }
 
-// Returns a node that's continuous where the stop's calls are, and all that its open steps lead to.
+// Returns a node that's continuous where the stop's calls are, and all that its open hops lead to.
 fn Source.watcher(edit self, survey: Survey, stop: Stop, earlier: [NodeId]) -> NodeId {
   var links = List<Link>(), defined = everywhere
   for visit in stop.visits {
@@ -130,10 +131,10 @@ fn Source.watcher(edit self, survey: Survey, stop: Stop, earlier: [NodeId]) -> N
     links.insert(0, Link { ..watching(operand), continuous: defined })
   }
 
-  for step in stop.steps {
-    var watched = earlier[step.to]
-    for veil in reverse step.gate.veils { watched = @veiled(watched, veil) }
-    links.push(Link { ..watching(step.gate.argument), watched: [watched] })
+  for hop in stop.hops {
+    var watched = earlier[hop.to]
+    for veil in reverse hop.gate.veils { watched = @veiled(watched, veil) }
+    links.push(Link { ..watching(hop.gate.argument), watched: [watched] })
   }
 
   @valueless(:watcher(links))

@@ -1,4 +1,40 @@
 // Says how far to follow templates whose slopes call one another in a ring.
+//
+// A call has an edge wherever a call in its slope formula may jump, so a template is usually filled
+// in along with all that its slopes call. In a ring that would never end. Take this one:
+//
+//     function g(u) { slope u = if u > 0 then h(u) else 0 }
+//     function h(u) { smooth where u != 1; slope u = g(u) + g(u - 2) }
+//     f = g(x)
+//
+// Its edges are found in four stages.
+//
+// 1. ring_calls.stet fills in a template alone, and lists its *turns*, which are the calls that its
+//    slopes make within the ring. Each turn has a *gate* that says where it counts: an argument has
+//    to move, and no *veil*, such as a branch or a factor, may hide it. g(x) has one turn, to h(x),
+//    with the veil `x > 0`. h(x) has two, to g(x) and g(x - 2).
+//
+// 2. This file surveys the calls that the turns lead to. A turn that passes its arguments on is
+//    always followed. One that changes them is noted in the path's *lap*, and is only followed if
+//    neither of its functions has been at the same end of such a turn. A *visit* is a call with the
+//    lap that reached it, and a *hop* is a turn that's followed from one visit to another:
+//
+//        0: g(x)  <->  1: h(x)  -->  2: g(x - 2)  <->  3: h(x - 2)
+//
+//    The turn from h(x - 2) to g(x - 4) is left off, since that path has gone round once. A survey
+//    from h(x) would find the same visits, so visits 0 and 1 are *peers*, and share this one.
+//
+// 3. Hops can lead back, but a node can only use earlier ones. So tours.stet unrolls the visits
+//    into a *tour*, which is a list of *stops* that only hop backward. It repeats visits until each
+//    path is in the list. Here the stops are visits 3, 2, 3, 2, 0, 1, 0, 1. Visits that all reach
+//    one another through the same gate need no repeats, and share one stop.
+//
+// 4. ring_calls.stet adds a *watcher* node for each stop. That's continuous where the stop's own
+//    calls are, and where the watchers that it hops to are, unless their gates are shut. The call
+//    g(x) then watches the last stop for visit 0, as it would any other part of its template.
+//
+// So f's slope is ruled out at 0, 1, 2 and 3, but not at 4 or 5, which would take a second round.
+// rings.tests follows this example.
 
 import bitset { BitSet }
 import graph as graphs
@@ -39,18 +75,21 @@ pub data Gate { argument: NodeId, veils: List<Veil> }
 pub data Turn { gate: Gate, callee: Call }
 
 // A turn that's followed, to the visit with this position.
-pub data Step { gate: Gate, to: Size }
+pub data Hop { gate: Gate, to: Size }
 
 // The calls that one leads to, starting with itself. One that's reached in different ways may be
 // visited more than once.
 pub data Survey {
   calls: List<Call>,
-  steps: List<List<Step>>,
+  hops: List<List<Hop>>,
   // The visits that would have led to all the same ones, had they come first.
   peers: List<Size>,
 }
 
-// The paths to a call are told apart until there are more kinds than a ring of four can have.
+// The paths to a call are told apart until there are more kinds than a ring of four can have. A lap
+// that has changed its arguments k times has k callers and k callees. Each of those sets can be
+// chosen from four functions in 1, 4, 6, 4 or 1 ways, as k goes from 0 to 4, and the squares of
+// those add up to 70.
 const max_laps = 70
 
 // Follows each path until it's gone round once. A tangled ring has too many paths for that, and
@@ -65,7 +104,7 @@ pub fn survey<E>(start: Call, turns_of: fn(Call) -> List<Turn> fails E) -> Surve
 
   Survey {
     calls: search.visits.map(visit => visit.call),
-    steps: search.visits.map(visit => visit.steps.keys()),
+    hops: search.visits.map(visit => visit.hops.keys()),
     peers: search.peers(),
   }
 }
@@ -92,10 +131,10 @@ fn common(first: [u64], second: [u64]) -> List<u64> {
   both.key()
 }
 
-data Visit { call: Call, lap: Lap, turn_count: Size = 0, steps: Set<Step> = Set() }
+data Visit { call: Call, lap: Lap, turn_count: Size = 0, hops: Set<Hop> = Set() }
 
 // A turn that changes its arguments, from the visit with this position. Its ends are numbered.
-data Change { from: Size, turn: Turn, caller: Size, callee: Size }
+data ChangingTurn { from: Size, turn: Turn, caller: Size, callee: Size }
 
 type Search {
   // Says that a call gets just one visit, for all the paths to it.
@@ -129,8 +168,8 @@ fn Search.run<E>(edit self, start: Call, turns_of: fn(Call) -> List<Turn> fails 
 
 // Follows the turns that pass their arguments on, and returns the rest. Once laps are merged, any
 // list of arguments that's been reached counts as passed on.
-fn Search.pass_on<E>(edit self, turns_of: fn(Call) -> List<Turn> fails E) -> List<Change> {
-  var changes = List<Change>()
+fn Search.pass_on<E>(edit self, turns_of: fn(Call) -> List<Turn> fails E) -> List<ChangingTurn> {
+  var changes = List<ChangingTurn>()
   while @waiting.pop() is some(from) {
     (call, lap) = (@visits[from].call, @visits[from].lap)
     turns = turns_of(call)
@@ -142,7 +181,7 @@ fn Search.pass_on<E>(edit self, turns_of: fn(Call) -> List<Turn> fails E) -> Lis
       } else {
         caller = @callers.get_or_insert(call.function, @callers.size)
         callee = @callees.get_or_insert(turn.callee.function, @callees.size)
-        changes.push(Change { from, turn, caller, callee })
+        changes.push(ChangingTurn { from, turn, caller, callee })
       }
     }
   }
@@ -152,7 +191,7 @@ fn Search.pass_on<E>(edit self, turns_of: fn(Call) -> List<Turn> fails E) -> Lis
 
 fn Search.follow(edit self, from: Size, turn: Turn, lap: Lap) {
   to = @visit(turn.callee, lap)
-  @visits[from].steps.add(Step { gate: turn.gate, to })
+  @visits[from].hops.add(Hop { gate: turn.gate, to })
 }
 
 // Returns the position of the call's visit, which waits to be taken further if this lap is news.
@@ -176,11 +215,11 @@ fn Search.visit(edit self, call: Call, lap: Lap) -> Size {
 // The first visit's peers can reach it and be reached from it at no cost to their laps. If no turn
 // was left out, laps make no difference.
 fn Search.peers(self) -> List<Size> {
-  is_whole = @visits.all(visit => visit.steps.size == visit.turn_count)
+  is_whole = @visits.all(visit => visit.hops.size == visit.turn_count)
   free = @visits.map(
-    visit => visit.steps.keys()
-      .filter(step => is_whole or @visits[step.to].call.arguments == visit.call.arguments)
-      .map(step => Int(step.to))
+    visit => visit.hops.keys()
+      .filter(hop => is_whole or @visits[hop.to].call.arguments == visit.call.arguments)
+      .map(hop => Int(hop.to))
   )
   components = graphs.Graph.of_lists(free).strongly_connected_components()
   components.members(Int(components.labels[0])).map(at => Size(at))

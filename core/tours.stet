@@ -1,15 +1,15 @@
 // Unrolls the visits to a ring's calls, which can lead back to one another, into a list in which
 // each item only uses earlier ones. Whichever gates are open, an item still leads to all the calls
-// that its visit does.
+// that its visit does. rings.stet works through an example.
 
 import graph as graphs
-import ./rings { Gate, Step }
+import ./rings { Gate, Hop }
 import ./rules { NodeId }
 
-// Some visits whose own edges count, and the steps that lead on from them.
+// Some visits whose own edges count, and the hops that lead on from them.
 pub data Stop {
   visits: List<Size>,
-  steps: List<Step>,
+  hops: List<Hop>,
   // For a loop of visits, this is the argument that moves wherever it's entered.
   argument: NodeId? = none,
 }
@@ -17,10 +17,10 @@ pub data Stop {
 // `ends` has the position of the stop for each of the visits that were asked for.
 pub data Tour { stops: List<Stop>, ends: List<Size> }
 
-// Takes the steps from each visit.
-pub fn unroll(steps: [List<Step>], starts: [Size]) -> Tour {
-  stops = with_loops_joined(steps)
-  links = graphs.Graph.of_lists(stops.map(stop => stop.steps.map(step => Int(step.to))))
+// Takes the hops from each visit.
+pub fn unroll(hops: [List<Hop>], starts: [Size]) -> Tour {
+  stops = with_loops_joined(hops)
+  links = graphs.Graph.of_lists(stops.map(stop => stop.hops.map(hop => Int(hop.to))))
   components = links.strongly_connected_components()
 
   var groups = List.filled(components.count, List<Size>())
@@ -32,9 +32,9 @@ pub fn unroll(steps: [List<Step>], starts: [Size]) -> Tour {
 
   var unrolled = List<Stop>(), latest = Map<Size, Size>()
   for at in groups.flat_map(group => rounds(stops, group)) {
-    onward = stops[at].steps.filter_map(step => latest.get(step.to).map(to => Step { ..step, to }))
+    onward = stops[at].hops.filter_map(hop => latest.get(hop.to).map(to => Hop { ..hop, to }))
     latest[at] = unrolled.size
-    unrolled.push(Stop { ..stops[at], steps: onward })
+    unrolled.push(Stop { ..stops[at], hops: onward })
   }
 
   ends = starts.map(start => latest.get(start) else panic("each start is in a group"))
@@ -47,20 +47,21 @@ fn rounds(stops: [Stop], group: [Size]) -> List<Size> {
   var places = Map<Size, Size>()
   for place, at in group { places[at] = place }
 
-  // For each stop, the others that it has a step to or from, split by whether they come before it.
-  var sides = List.filled(group.size, [Neighbors {}, Neighbors {}])
+  var sides = List.filled(group.size, Sides {})
   for from, at in group {
-    for step in stops[at].steps {
-      to = places.get(step.to) else continue
-      sides[from][if to < from { 0 } else { 1 }].targets.add(to)
-      sides[to][if from < to { 0 } else { 1 }].sources.add(from)
+    for hop in stops[at].hops {
+      to = places.get(hop.to) else continue
+      edit targets = if to < from { sides[from].before.targets } else { sides[from].after.targets }
+      targets.add(to)
+      edit sources = if from < to { sides[to].before.sources } else { sides[to].after.sources }
+      sources.add(from)
     }
   }
 
-  // Going the same way each time, a step to a later stop takes another round. Going back and forth,
+  // Going the same way each time, a hop to a later stop takes another round. Going back and forth,
   // each change of direction does.
-  setbacks = sides.count(side => not side[0].sources.is_empty())
-  bends = sides.count(side => side.any(neighbors => neighbors.let_paths_through()))
+  setbacks = sides.count(side => not side.before.sources.is_empty())
+  bends = sides.count(side => side.before.let_paths_through() or side.after.let_paths_through())
   var order = List<Size>()
   for round in 0..=min(setbacks, bends + 1) {
     order.append(if setbacks > bends + 1 and round % 2 == 1 { group.reversed() } else { group })
@@ -69,6 +70,10 @@ fn rounds(stops: [Stop], group: [Size]) -> List<Size> {
   order
 }
 
+// A stop's neighbors, split by whether they come before it in its group.
+data Sides { before: Neighbors = Neighbors {}, after: Neighbors = Neighbors {} }
+
+// The stops that hop to one, and those that it hops to.
 data Neighbors { sources: Set<Size> = Set(), targets: Set<Size> = Set() }
 
 // Says whether a path can come from one of these, and go on to another.
@@ -77,15 +82,15 @@ fn Neighbors.let_paths_through(self) -> Bool {
 }
 
 // Returns a stop for each visit, and then one for each loop. A loop's visits all reach one another
-// through the same gate, so a step through that gate to one of them reaches them all.
-fn with_loops_joined(steps: [List<Step>]) -> List<Stop> {
+// through the same gate, so a hop through that gate to one of them reaches them all.
+fn with_loops_joined(hops: [List<Hop>]) -> List<Stop> {
   var by_gate = Map<Gate, List<(Size, Size)>>(), stops = List<Stop>()
-  for from, onward in steps {
-    stops.push(Stop { visits: [from], steps: onward.filter(step => step.to != from) })
-    for step in onward { by_gate.get_or_insert(step.gate, []).push((from, step.to)) }
+  for from, onward in hops {
+    stops.push(Stop { visits: [from], hops: onward.filter(hop => hop.to != from) })
+    for hop in onward { by_gate.get_or_insert(hop.gate, []).push((from, hop.to)) }
   }
 
-  var loops = Map<Step, Size>()
+  var loops = Map<Hop, Size>()
   for gate, pairs in by_gate {
     callers = Set.of(pairs.map(pair => pair.0))
     inner = pairs.filter(pair => callers.has(pair.1))
@@ -93,15 +98,14 @@ fn with_loops_joined(steps: [List<Step>]) -> List<Stop> {
       if visits.size == 1 { continue }
 
       members = Set.of(visits)
-      for to in visits { loops[Step { gate: copy gate, to }] = stops.size }
-      outward = visits.flat_map(at => steps[at].filter(step => not members.has(step.to)))
-      stops.push(Stop { visits, steps: outward, argument: gate.argument })
+      for to in visits { loops[Hop { gate: copy gate, to }] = stops.size }
+      outward = visits.flat_map(at => hops[at].filter(hop => not members.has(hop.to)))
+      stops.push(Stop { visits, hops: outward, argument: gate.argument })
     }
   }
 
   for edit stop in stops {
-    stop.steps =
-      Set.of(stop.steps.map(step => Step { ..step, to: loops.get(step) else step.to })).keys()
+    stop.hops = Set.of(stop.hops.map(hop => Hop { ..hop, to: loops.get(hop) else hop.to })).keys()
   }
 
   stops

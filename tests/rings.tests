@@ -16,6 +16,21 @@ test "a ring with countless paths and two lists of arguments has all its edges f
   }
 }
 
+// core/rings.stet works through this ring.
+test "a small ring has the edges of one round, and none of a second" {
+  found = table_of(
+    """
+      function g(u) \{ slope u = if u > 0 then h(u) else 0 }
+      function h(u) \{ smooth where u != 1; slope u = g(u) + g(u - 2) }
+      f = g(x)
+      """,
+    ["x"],
+  )
+
+  expect [-1, 0, 1, 2, 3, 4, 5].map(x => in_both(found, :slopes, "x={x}"))
+    == ["0", "ruled out", "ruled out", "ruled out", "ruled out", "4", "5"]
+}
+
 // At x = 1, k is smooth only on one side.
 test "a call round a ring only has to be continuous where its slope formula hides it" {
   (slope, expected) = each(
@@ -36,8 +51,8 @@ test "a call round a ring only has to be continuous where its slope formula hide
 }
 
 // A call in a slope formula. It's only made where the formula's parameter is above `floor`.
-data Call { callee: Int, change: Change, floor: Int? }
-type Change = same | swapped | negated | shifted
+data Call { callee: Int, change: Passing, floor: Int? }
+type Passing = same | swapped | negated | shifted
 
 // A function of a and b. For each of those, it has the calls that its slope makes.
 data Member { calls: List<List<Call>> }
@@ -49,7 +64,7 @@ fn random_ring(edit rng: Rng, size: Size) -> List<Member> {
     for count in 0..rng.between(1, 3) {
       call = Call {
         callee: if count == 0 { (number + 1) % size } else { rng.below(size) },
-        change: if rng.chance(0.5) { :same } else { Change.all[rng.below(4)] },
+        change: if rng.chance(0.5) { :same } else { Passing.all[rng.below(4)] },
         floor: if rng.chance(0.3) { rng.between(-6, 2) } else { none },
       }
 
@@ -62,7 +77,7 @@ fn random_ring(edit rng: Rng, size: Size) -> List<Member> {
   ring
 }
 
-table arguments_of(change: Change) -> Str {
+table arguments_of(change: Passing) -> Str {
   :same    => "a, b"
   :swapped => "b, a"
   :negated => "-a, b"
@@ -92,7 +107,7 @@ fn Member.template(self, number: Int) -> Text {
 // A function's two arguments, and which of them moves.
 data Place { values: [Int; 2], moving: Size }
 
-fn Place.after(self, change: Change) -> Place {
+fn Place.after(self, change: Passing) -> Place {
   (a, b) = (@values[0], @values[1])
   match change {
     :same => self
