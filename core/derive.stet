@@ -92,6 +92,8 @@ fn column_entries(
   slopes = Mover { plan, moving, outputs, max_uses }.slopes(edit terms)
   var entries = List<Entry>()
   for position, id in outputs {
+    invariant lists_rows(entries, outputs[..position], rows, column)
+
     in_rows = rows.get(id) else panic("an output has a row")
     slope = slopes[position]
     condition = terms.both(plan.nodes[Int(id)].defined, slope.smooth)
