@@ -9,10 +9,10 @@ README.md defines *still*, *switched off* and *joins*, and gives the limits that
 1. Wherever the conditions of a first or a second slope hold, its formula can be evaluated and is the true derivative, within the limits on factors with no value. So they never hold at a corner, at a jump, or where the output is undefined. A second slope, even the 0 of a pair with no entry, is the derivative in both orders.
 2. A polynomial's first and second derivatives are exact, and hold everywhere. No fraction is ever rounded.
 3. An output has an entry for exactly the variables that it mentions, and if it's named for second slopes, for exactly the pairs that it joins. It keeps an entry even if the formula is 0.
-4. A branch that isn't taken adds nothing to a slope, and rules nothing out. Nor does a part that's still, which for a second slope means still for both variables. That includes a product that's switched off, whatever corners its other factors have, though their jumps still count. Switching a product off never rules out a slope that holds without it. A second slope is ruled out wherever either of its first slopes is. Its entry may also be ruled out at an edge in a template, at a moving base of 0 under a moving or fractional exponent, or where a first slope needs a factor of 0 that moves with the other variable, but nowhere else.
+4. A branch that isn't taken adds nothing to a slope, and rules nothing out. Nor does a part that's still, which for a second slope means still for both variables. That includes a product that's switched off, whatever corners its other factors have, though their jumps do count. Switching a product off never rules out a slope that holds without it. A second slope is ruled out wherever either of its first slopes is. Its entry may also be ruled out at an edge in a template, at a moving base of 0 under a moving or fractional exponent, or where a first slope needs a factor of 0 that moves with the other variable, but nowhere else.
 5. If a function needs a derivative template and has none, the error names it. A slope is never guessed.
 6. Outputs share their work: a table holds each term once, after the terms that it uses.
-7. A table stays in proportion to what it would be with no products switched off, even if it only tests or rounds. Where the limits on growth say that it can't, the products are still switched off.
+7. A table stays in proportion to what it would be with no products switched off, even if it only tests or rounds. Where the limits on growth say that it can't, the products are switched off all the same.
 8. Simplifying never changes which side of a step a formula takes, in floats or in fractions, within the limits on floats.
 9. The C code never gives a number where `at` gives none.
 10. Asking for second slopes never changes a value or a first slope, or where either holds.
