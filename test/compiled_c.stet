@@ -1,7 +1,6 @@
 // Compiles a table's C code, and compares what it prints with the package's own evaluation.
 
 import slopes
-import ../tests/answers { floats }
 import ../tests/c_runner { Program, agrees, own_results, results_text }
 
 // This uses every kind of term.
@@ -28,7 +27,7 @@ fn main() {
   points = coordinates.flat_map(x => coordinates.map(y => (x, y)))
   from_c = program.run([found], points.map(((x, y)) => "{x}, {y}"))[0]
   for position, (x, y) in points {
-    if not agrees(from_c[position], own_results(found, floats(x, y), cube), _ => 1e-9) {
+    if not agrees(from_c[position], own_results(found, x, y, cube), _ => 1e-9) {
       panic("at {x}, {y}, C gives {results_text(from_c[position])}")
     }
   }

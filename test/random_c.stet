@@ -2,7 +2,6 @@
 // evaluation in floats. It has to give NaN wherever that gives no number.
 
 import slopes { Table }
-import ../tests/answers { floats }
 import ../tests/c_runner { Program, agrees, own_results, results_text }
 import ../tests/random_models { Generator, templates, written_model }
 
@@ -60,7 +59,7 @@ fn main() {
   var at_finite_inputs = 0, numbers = 0
   for seed, from_c in program.run(tables, points.map(((x, y)) => "{x}, {y}")) {
     for position, (x, y) in points {
-      expected = own_results(tables[seed], floats(x, y), user_function, may_overflow: true)
+      expected = own_results(tables[seed], x, y, user_function, may_overflow: true)
       if not agrees(from_c[position], expected, number => 1e-9 * (1.0 + number.abs())) {
         panic("{random_model(seed)}: at {x}, {y}, C gives {results_text(from_c[position])}")
       }

@@ -81,11 +81,12 @@ pub fn results_text(results: [F64?]) -> Text {
 // none, and otherwise it's a failure.
 pub fn own_results(
   found: Table,
-  inputs: Map<Text, F64>,
+  x: F64,
+  y: F64,
   take functions: fn(Str, [F64]) -> F64?,
   may_overflow: Bool = false,
 ) -> Results {
-  var at = found.at(inputs, functions), results = Results()
+  var at = found.at(Map.of_pairs([("x", x), ("y", y)]), functions), results = Results()
   for output in found.outputs {
     results.push(at.value(output.name) catch EvaluationError.not_finite { overflow(may_overflow) })
   }
